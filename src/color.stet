@@ -1,0 +1,58 @@
+// Colors of paint, and how they mix with the screen.
+
+// A pixel of the screen, as 0xRRGGBB. The screen is opaque.
+pub type Pixel = u32
+
+// Paint, as 0xRRGGBBAA. Its color isn't premultiplied by its alpha.
+pub data Color { rgba: u32 }
+
+pub fn Color.alpha(self) -> u32 { @rgba & 0xff }
+
+pub fn Color.rgb(self) -> Pixel { @rgba >> 8 }
+
+pub fn Color.is_opaque(self) -> Bool { @alpha() == 255 }
+
+// Reads RRGGBB or RRGGBBAA, in hex.
+pub fn Color.parse(digits: Str) -> Color? {
+  if digits.size != 6 and digits.size != 8 { return none }
+  number = u32(try digits.parse_digits(16))
+  Color { rgba: if digits.size == 6 { (number << 8) | 0xff } else { number } }
+}
+
+pub Color is Shown {
+  fn text(self) -> Text {
+    if @is_opaque() { u64(@rgb()).hex(6) } else { u64(@rgba).hex(8) }
+  }
+}
+
+pub inline fn Color.blend_over(self, below: Pixel) -> Pixel {
+  // Opaque paint may be copied instead, and it leaves no trace of what was below.
+  claim if @is_opaque() { result == @rgb() }
+
+  // Clear paint may be left out.
+  claim if @alpha() == 0 and below <= 0xff_ffff { result == below }
+
+  red = mix(@rgba >> 24, (below >> 16) & 0xff, @alpha())
+  green = mix((@rgba >> 16) & 0xff, (below >> 8) & 0xff, @alpha())
+  blue = mix((@rgba >> 8) & 0xff, below & 0xff, @alpha())
+  (red << 16) | (green << 8) | blue
+}
+
+// Returns the weighted mean of two channels, rounded to the nearest.
+inline fn mix(above: u32, below: u32, alpha: u32) -> u32 {
+  require above <= 255, below <= 255, alpha <= 255
+  claim result == (above * alpha + below * (255 - alpha) + 127) / 255
+  claim result <= 255
+
+  // This divides by 255 with shifts, which every vector unit has.
+  sum = above * alpha + below * (255 - alpha) + 128
+  (sum + (sum >> 8)) >> 8
+}
+
+test "a color is read and written in hex" {
+  expect Color.parse("10A0ff") == Color { rgba: 0x10a0_ffff }
+  expect "{Color { rgba: 0x00a0_ffff }} {Color { rgba: 0x00a0_ff80 }}" == "00a0ff 00a0ff80"
+  expect Color.parse(each("", "fff", "12345g", "+12345", "1234567", "123456789")) is none
+}
+
+expect Color { rgba: 0xff00_4080 }.blend_over(0x00ff40) == 0x807f40

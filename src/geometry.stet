@@ -1,0 +1,46 @@
+// Points and rectangles, in pixels. x runs to the right, and y runs down.
+
+pub data Point { x: Int, y: Int }
+
+// Includes `left` and `top`, but not `right` or `bottom`.
+pub data Rect { left: Int, top: Int, right: Int, bottom: Int }
+
+pub const nowhere = Rect { left: 0, top: 0, right: 0, bottom: 0 }
+
+pub fn Rect.at(x: Int, y: Int, width: Int, height: Int) -> Rect {
+  Rect { left: x, top: y, right: x + width, bottom: y + height }
+}
+
+pub fn Rect.width(self) -> Int { @right - @left }
+
+pub fn Rect.height(self) -> Int { @bottom - @top }
+
+pub fn Rect.is_empty(self) -> Bool { @right <= @left or @bottom <= @top }
+
+pub fn Rect.pixel_count(self) -> Int {
+  if @is_empty() { 0 } else { @width() * @height() }
+}
+
+pub fn Rect.has(self, x: Int, y: Int) -> Bool { @left <= x < @right and @top <= y < @bottom }
+
+// An empty result is always `nowhere`, so that its edges are safe to use as indexes.
+pub fn Rect.intersection(self, other: Rect) -> Rect {
+  claim every x: Int, y: Int { result.has(x, y) == (@has(x, y) and other.has(x, y)) }
+  claim result == nowhere or not result.is_empty()
+
+  overlap = Rect {
+    left: max(@left, other.left),
+    top: max(@top, other.top),
+    right: min(@right, other.right),
+    bottom: min(@bottom, other.bottom),
+  }
+
+  if overlap.is_empty() { nowhere } else { overlap }
+}
+
+test "rectangles that only touch share no pixels" {
+  square = Rect.at(0, 0, 4, 4)
+  expect square.intersection(Rect.at(4, 0, 4, 4)) == nowhere
+  expect square.intersection(Rect.at(3, -2, 4, 4)) == Rect.at(3, 0, 1, 2)
+  expect square.intersection(Rect.at(1, 1, 2, 3)).pixel_count() == 6
+}
