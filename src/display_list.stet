@@ -1,0 +1,29 @@
+// A list of drawing operations. Clips aren't operations here: each is already applied to the areas
+// of the operations that it encloses.
+import ./color { Color }
+import ./geometry { Rect }
+
+// The largest texture that common GPUs support. A limit is needed because one short line decides
+// how much memory the screen takes.
+pub const max_screen_side = 16_384
+
+pub type ScreenSide = Int where 1 <= it <= max_screen_side
+
+pub data DisplayList { width: ScreenSide, height: ScreenSide, ops: List<Op> = [] }
+
+pub data Op {
+  line: Int,    // where it was recorded, counting from 1
+  label: Text,  // the comment on that line
+  mode: Mode,
+  area: Rect,  // it paints nothing outside this, which is on the screen and inside its clips
+  paint: Paint,
+}
+
+pub table Mode | word: Str {
+  blended      | "blend"
+  copied       | "copy"
+}
+
+pub type Paint = | fill(Color)
+
+pub fn DisplayList.bounds(self) -> Rect { Rect.at(0, 0, @width, @height) }

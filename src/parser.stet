@@ -1,0 +1,123 @@
+// Reads the text of a display list. README.md gives the format.
+import ./color { Color }
+import ./display_list { DisplayList, Mode, Op, Paint, ScreenSide }
+import ./geometry { Point, Rect }
+
+pub data ParseError { line: Int, problem: Problem }
+
+pub table Problem | message: Str {
+  not_utf8        | "the line isn't UTF-8"
+  no_screen       | "a list has to begin with `screen WIDTH HEIGHT`"
+  second_screen   | "a list has only one screen"
+  bad_screen_size | "a screen's width and height have to be from 1 to 16384"
+  unknown_command | "unknown command"
+  too_few_values  | "the line has too few values"
+  too_many_values | "the line has too many values"
+  bad_number      | "expected a whole number from -2147483648 to 2147483647"
+  negative_size   | "a width or a height can't be negative"
+  bad_mode        | "expected `blend` or `copy`"
+  bad_color       | "expected a color, as RRGGBB or RRGGBBAA in hex"
+  no_clip         | "there's no clip to undo"
+}
+
+// Takes a list one line at a time, so that its text needn't be held in memory.
+pub type Parser {
+  line: Int = 0,
+  list: DisplayList? = none,
+  clips: List<Rect> = [],  // each is inside the one before it
+}
+
+pub fn Parser.new() -> Parser { Parser {} }
+
+pub fn Parser.add_line(edit self, bytes: [u8]) {
+  @line += 1
+  @read_line(bytes) catch problem { fail ParseError { line: @line, problem } }
+}
+
+pub fn Parser.finish(take self) -> DisplayList {
+  take @list else fail ParseError { line: @line + 1, problem: :no_screen }
+}
+
+pub fn parse(text: [u8]) -> DisplayList {
+  var parser = Parser.new()
+  for line in text.split('\n') { parser.add_line(line) }
+  parser.finish()
+}
+
+fn Parser.read_line(edit self, bytes: [u8]) {
+  text = bytes.utf8() else fail Problem.not_utf8
+  (code, comment) = text.cut('#')
+  var words = Words { all: code.words().list() }
+  if words.is_at_end() { return }
+
+  command = words.next()
+  if command == "screen" {
+    if @list is not none { fail Problem.second_screen }
+    @list = DisplayList { width: words.screen_side(), height: words.screen_side() }
+  } else {
+    @read_command(command, edit words, (comment else "").trim())
+  }
+
+  if not words.is_at_end() { fail Problem.too_many_values }
+}
+
+fn Parser.read_command(edit self, command: Str, edit words: Words, label: Str) {
+  edit list = @list else fail Problem.no_screen
+  clip = @clips.last() else list.bounds()
+  match command {
+    "clip" => @clips.push(words.rect().intersection(clip))
+    "unclip" => _ = @clips.pop() else fail Problem.no_clip
+    else => {
+      (mode, extent, paint) = read_drawing(command, edit words)
+      list.ops.push(Op { line: @line, label, mode, area: extent.intersection(clip), paint })
+    }
+  }
+}
+
+// Returns an operation's mode, the area that it would paint with no clip, and its paint.
+fn read_drawing(command: Str, edit words: Words) -> (Mode, Rect, Paint) {
+  match command {
+    "fill" => {
+      mode = words.mode()
+      color = words.color()
+      (mode, words.rect(), :fill(color))
+    }
+    else => fail Problem.unknown_command
+  }
+}
+
+// The words of a line, and how many of them have been read.
+type Words { all: List<Str>, used: Size = 0 }
+
+fn Words.is_at_end(self) -> Bool { @used == @all.size }
+
+fn Words.next(edit self) -> Str {
+  word = @all.get(@used) else fail Problem.too_few_values
+  @used += 1
+  word
+}
+
+fn Words.number(edit self) -> i32 {
+  number = @next().to_int() else fail Problem.bad_number
+  i32.of(number) else fail Problem.bad_number
+}
+
+fn Words.length(edit self) -> Size { Size.of(@number()) else fail Problem.negative_size }
+
+fn Words.screen_side(edit self) -> ScreenSide {
+  ScreenSide.of(@number()) else fail Problem.bad_screen_size
+}
+
+fn Words.point(edit self) -> Point { Point { x: @number(), y: @number() } }
+
+fn Words.rect(edit self) -> Rect {
+  corner = @point()
+  Rect.at(corner.x, corner.y, @length(), @length())
+}
+
+fn Words.mode(edit self) -> Mode {
+  word = @next()
+  Mode.all.first_where(mode => mode.word == word) else fail Problem.bad_mode
+}
+
+fn Words.color(edit self) -> Color { Color.parse(@next()) else fail Problem.bad_color }

@@ -1,0 +1,69 @@
+import ./geometry { nowhere }
+
+fn areas(text: Str) -> List<Rect> { parse(text).ops.map(op => op.area) }
+
+// Returns what's wrong with the last of some lines that follow `screen 8 8`.
+fn problem_in(lines: Str) -> Problem? {
+  _ = parse("screen 8 8\n{lines}") catch error {
+    expect error.line == 1 + lines.lines().size
+    return error.problem
+  }
+
+  none
+}
+
+test "a fill keeps its line and its comment" {
+  list = parse("# A frame\n\nscreen 8 6\r\n  fill\tblend 10203080 1 2 3 4  # the card \r\n")
+  expect list.bounds() == Rect.at(0, 0, 8, 6)
+  expect list.ops == [
+    Op {
+      line: 4,
+      label: "the card",
+      mode: :blended,
+      area: Rect.at(1, 2, 3, 4),
+      paint: :fill(Color { rgba: 0x1020_3080 }),
+    },
+  ]
+}
+
+test "clips nest, and the screen clips everything" {
+  text = """
+    screen 10 10
+    clip 2 2 20 6
+    clip 0 0 5 5
+    fill copy ffffff -2147483648 -9 2147483647 99
+    fill copy ffffff -9 -9 99 99
+    unclip
+    fill copy ffffff -9 -9 99 99
+    unclip
+    fill copy ffffff -9 -9 2147483647 2147483647
+    clip 0 0 0 0
+    fill copy ffffff -9 -9 99 99
+    """
+  expect areas(text)
+    == [nowhere, Rect.at(2, 2, 3, 3), Rect.at(2, 2, 8, 6), Rect.at(0, 0, 10, 10), nowhere]
+}
+
+test "a list begins with its screen" {
+  expect parse(each("", "clip 0 0 1 1")) fails ParseError { problem: :no_screen, .. }
+  expect parse(each("screen 0 1", "screen 1 16385")) fails ParseError {
+    line: 1,
+    problem: :bad_screen_size,
+  }
+
+  expect parse("screen 16384 1").width == 16_384
+  expect problem_in("screen 8 8") == :second_screen
+}
+
+test "a bad line is refused" {
+  expect problem_in("circle 1 1 4") == :unknown_command
+  expect problem_in("fill copy ffffff 0 0 1") == :too_few_values
+  expect problem_in("fill copy ffffff 0 0 1 1 1") == :too_many_values
+  expect problem_in("fill copy ffffff 0 0.5 1 1") == :bad_number
+  expect problem_in("fill copy ffffff 2147483648 0 1 1") == :bad_number
+  expect problem_in("fill copy ffffff 0 0 -1 1") == :negative_size
+  expect problem_in("fill xor ffffff 0 0 1 1") == :bad_mode
+  expect problem_in("fill copy red 0 0 1 1") == :bad_color
+  expect problem_in("clip 0 0 1 1\nunclip\nunclip") == :no_clip
+  expect parse([0xff]) fails ParseError { line: 1, problem: :not_utf8 }
+}
