@@ -1,0 +1,96 @@
+// A slow and plain reading of README.md, which works on one pixel at a time. It trusts the text
+// that it's given, and shares no code with the program.
+
+pub data Recording { width: Int, height: Int, steps: List<Step> }
+
+// One drawing operation, as every pixel that it writes.
+pub data Step { line: Int, is_blended: Bool, writes: List<Write> }
+
+// `at` counts pixels row by row.
+pub data Write { at: Int, source: Source }
+
+pub type Source = | paint(rgba: Int)
+
+pub fn load(text: Str) -> Recording {
+  var recording = Recording { width: 0, height: 0, steps: [] }, clips = List<List<Int>>()
+  for index, line in text.lines() {
+    words = line.cut('#').0.words().list()
+    match words {
+      [] => {}
+      ["screen", width, height] => {
+        recording.width = number(width)
+        recording.height = number(height)
+      }
+      ["clip", ..] => clips.push(numbers(words[1..]))
+      ["unclip"] => _ = clips.pop()
+      else => {
+        writes = writes_of(words, recording.width, recording.height, clips)
+        recording.steps.push(Step { line: index + 1, is_blended: words[1] == "blend", writes })
+      }
+    }
+  }
+
+  recording
+}
+
+fn writes_of(words: [Str], width: Int, height: Int, clips: [List<Int>]) -> List<Write> {
+  values = numbers(words[3..])
+  var writes = List<Write>()
+  for at in 0..width * height {
+    (x, y) = (at % width, at / width)
+    if not clips.all(clip => is_in_box(clip, x, y)) { continue }
+    source: Source? = match words[0] {
+      "fill" => if is_in_box(values, x, y) { :paint(rgba(words[2])) } else { none }
+      else => panic("the model doesn't know this command")
+    }
+
+    if source is some(found) { writes.push(Write { at, source: found }) }
+  }
+
+  writes
+}
+
+fn is_in_box(box: [Int], x: Int, y: Int) -> Bool {
+  box[0] <= x < box[0] + box[2] and box[1] <= y < box[1] + box[3]
+}
+
+fn number(word: Str) -> Int { word.to_int() else panic("expected a number") }
+
+fn numbers(words: [Str]) -> List<Int> { words.map(number) }
+
+fn rgba(word: Str) -> Int {
+  value = Int(word.parse_digits(16) else panic("expected a color"))
+  if word.size == 6 { value * 256 + 255 } else { value }
+}
+
+// A screen that's left over from an earlier frame, in which no two pixels are alike.
+pub fn Recording.leftovers(self) -> List<u32> {
+  List.filled_by(@width * @height, at => u32(at * 0x9e3779 % 0x100_0000))
+}
+
+// Returns what the leftovers look like after every step.
+pub fn Recording.picture(self) -> List<u32> {
+  var screen = @leftovers()
+  for step in @steps { step.apply(edit screen) }
+  screen
+}
+
+pub fn Step.apply(self, edit screen: List<u32>) {
+  for write in @writes {
+    screen[write.at] = match write.source {
+      :paint(paint) if @is_blended => blend(paint, screen[write.at])
+      :paint(paint) => u32(paint / 256)
+    }
+  }
+}
+
+fn blend(paint: Int, below: Int) -> u32 {
+  alpha = paint % 256
+  var mixed = 0
+  for unit in [1, 256, 65_536] {
+    sum = paint / 256 / unit % 256 * alpha + below / unit % 256 * (255 - alpha)
+    mixed += (sum + 127) / 255 * unit
+  }
+
+  u32(mixed)
+}

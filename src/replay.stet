@@ -1,0 +1,30 @@
+// Draws a display list.
+import ./color { Color, Pixel }
+import ./display_list { DisplayList, Mode }
+
+// Returns the screen's pixels, row by row, after the list is drawn on a black one.
+pub fn render(list: DisplayList) -> List<Pixel> {
+  var screen = List.filled(list.width * list.height, Pixel(0))
+  draw(list, edit screen)
+  screen
+}
+
+pub fn draw(list: DisplayList, edit screen: [Pixel]) {
+  require screen.size == list.width * list.height
+
+  for op in list.ops {
+    area = op.area
+    match op.paint {
+      :fill(color) => for y in area.top..area.bottom {
+        paint_run(edit screen.chunk(y, list.width)[area.left..area.right], color, op.mode)
+      }
+    }
+  }
+}
+
+simd fn paint_run(edit run: [Pixel], color: Color, mode: Mode) {
+  match mode {
+    :copied => run.fill(color.rgb())
+    :blended => for edit pixel in run { pixel = color.blend_over(pixel) }
+  }
+}

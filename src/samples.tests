@@ -1,0 +1,61 @@
+// Makes up recordings whose operations overlap a lot, and often run off the screen.
+import random
+
+type Maker { rng: random.Rng, width: Int, height: Int }
+
+pub fn recording(seed: u64) -> Text {
+  var rng = random.new(seed)
+
+  // Some screens are wide, so that a row takes several words of a bitmap.
+  (width, height) = match rng.below(4) {
+    0 => (rng.between(60, 140), rng.between(1, 6))
+    1 => (64 * rng.between(1, 2), rng.between(1, 6))
+    else => (rng.between(1, 24), rng.between(1, 20))
+  }
+
+  var maker = Maker { rng, width, height }, text = "screen {width} {height}\n", depth = 0
+  for _ in 0..maker.rng.between(1, 16) {
+    match maker.rng.below(10) {
+      0 => {
+        text.add("clip {maker.box()}\n")
+        depth += 1
+      }
+      1 | 2 if depth > 0 => {
+        text.add("unclip\n")
+        depth -= 1
+      }
+      else => text.add("{maker.drawing()}\n")
+    }
+  }
+
+  text
+}
+
+fn Maker.drawing(edit self) -> Text { "fill {@mode()} {@color()} {@box()}" }
+
+fn Maker.mode(edit self) -> Text {
+  if @rng.chance(0.75) { "blend" } else { "copy" }
+}
+
+fn Maker.color(edit self) -> Text {
+  alpha = match @rng.below(10) {
+    0 => 0
+    1 => 254
+    2 | 3 => @rng.between(1, 254)
+    else => 255
+  }
+
+  "{@rng.below(1 << 24).hex(6)}{alpha.hex(2)}"
+}
+
+fn Maker.point(edit self) -> Text {
+  "{@rng.between(-3, @width + 1)} {@rng.between(-3, @height + 1)}"
+}
+
+fn Maker.box(edit self) -> Text {
+  if @rng.chance(0.2) {
+    return "{@rng.below(3) - 1} {@rng.below(3) - 1} {@width} {@height}"
+  }
+
+  "{@point()} {@rng.between(0, @width + 3)} {@rng.between(0, @height + 3)}"
+}
