@@ -23,6 +23,8 @@ pub fn Rect.pixel_count(self) -> Int {
 
 pub fn Rect.has(self, x: Int, y: Int) -> Bool { @left <= x < @right and @top <= y < @bottom }
 
+pub fn Rect.row(self, y: Int) -> Rect { Rect { ..self, top: y, bottom: y + 1 } }
+
 // An empty result is always `nowhere`, so that its edges are safe to use as indexes.
 pub fn Rect.intersection(self, other: Rect) -> Rect {
   claim every x: Int, y: Int { result.has(x, y) == (@has(x, y) and other.has(x, y)) }

@@ -1,0 +1,91 @@
+// A bit for each pixel, worked on 64 pixels at a time. Every area that's passed in has to lie
+// inside the bitmap.
+import ./geometry { Rect, nowhere }
+
+// Each row begins a new word, and the lowest bit of a word is its leftmost pixel.
+pub type Bitmap { words_per_row: Size, words: List<u64> }
+
+const all_bits = u64.max_value()
+
+pub fn Bitmap.new(width: Size, height: Size) -> Bitmap {
+  words_per_row = width.ceil_div(64)
+  Bitmap { words_per_row, words: List.filled(words_per_row * height, u64(0)) }
+}
+
+pub fn Bitmap.has(self, x: Int, y: Int) -> Bool { ((@row(y)[x >> 6] >> (x & 63)) & 1) == 1 }
+
+pub simd fn Bitmap.set(edit self, area: Rect) {
+  each_word(@words_per_row, area, (at, mask) => @words[at] |= mask)
+}
+
+pub simd fn Bitmap.clear(edit self, area: Rect) {
+  each_word(@words_per_row, area, (at, mask) => @words[at] &= ~mask)
+}
+
+pub simd fn Bitmap.count(self, area: Rect) -> Int {
+  var count = 0
+  each_word(@words_per_row, area, (at, mask) => count += (@words[at] & mask).count_ones())
+  count
+}
+
+// Returns the smallest rectangle that holds all of an area's unset pixels. It works inward from
+// each edge, so it reads little of an area that's mostly unset.
+pub fn Bitmap.unset_bounds(self, area: Rect) -> Rect {
+  if area.is_empty() { return nowhere }
+
+  var top = area.top, bottom = area.bottom
+  while top < bottom and @is_full(area.row(top)) { top += 1 }
+  if top == bottom { return nowhere }
+  while @is_full(area.row(bottom - 1)) { bottom -= 1 }
+
+  rows = Rect { ..area, top, bottom }
+  var first = area.left >> 6, last = (area.right - 1) >> 6
+  while @unset_columns(first, rows) == 0 { first += 1 }
+  while @unset_columns(last, rows) == 0 { last -= 1 }
+
+  left = 64 * first + @unset_columns(first, rows).trailing_zeros()
+  right = 64 * last + @unset_columns(last, rows).bit_width()
+  Rect { left, top, right, bottom }
+}
+
+fn Bitmap.row(self, y: Int) -> [u64] { @words.chunk(y, @words_per_row) }
+
+fn Bitmap.is_full(self, area: Rect) -> Bool {
+  var unset: u64 = 0
+  each_word(@words_per_row, area, (at, mask) => unset |= ~@words[at] & mask)
+  unset == 0
+}
+
+// Returns a bit for each of a word's 64 columns that has an unset pixel in the area.
+fn Bitmap.unset_columns(self, word: Int, area: Rect) -> u64 {
+  var unset: u64 = 0
+  for y in area.top..area.bottom { unset |= ~@words[y * @words_per_row + word] }
+  unset & columns_mask(word, area.left, area.right)
+}
+
+// Visits the index of each word that an area touches, with a mask of its bits that are in the area.
+inline fn each_word(words_per_row: Size, area: Rect, visit: fn(Int, u64)) {
+  if area.is_empty() { return }
+
+  (first, last) = (area.left >> 6, (area.right - 1) >> 6)
+  first_mask = columns_mask(first, area.left, area.right)
+  last_mask = columns_mask(last, area.left, area.right)
+  for y in area.top..area.bottom {
+    start = y * words_per_row
+    visit(start + first, first_mask)
+    for at in start + first + 1..start + last { visit(at, all_bits) }
+    if last > first { visit(start + last, last_mask) }
+  }
+}
+
+// Returns the bits of a row's word that stand for columns from `left` up to `right`.
+inline fn columns_mask(word: Int, left: Int, right: Int) -> u64 {
+  bits_between(max(left - 64 * word, 0), min(right - 64 * word, 64))
+}
+
+inline fn bits_between(low: Int, high: Int) -> u64 {
+  require 0 <= low < high <= 64
+  claim every bit in 0..64 { (((result >> bit) & 1) == 1) == (low <= bit < high) } by bits
+
+  (all_bits <<% low) & (all_bits >> (64 - high))
+}
