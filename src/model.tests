@@ -94,3 +94,33 @@ fn blend(paint: Int, below: Int) -> u32 {
 
   u32(mixed)
 }
+
+// Counts how many times each pixel is written.
+pub fn Recording.heat(self) -> List<Int> {
+  var heat = List.filled(@width * @height, 0)
+  for step in @steps {
+    for write in step.writes { heat[write.at] += 1 }
+  }
+
+  heat
+}
+
+// Returns the writes of each step that can affect the final picture.
+pub fn Recording.seen_writes(self) -> List<List<Write>> {
+  var matters = List.filled(@width * @height, true), seen = List<List<Write>>()
+  for step in reverse @steps {
+    shown = step.writes.filter(write => not (step.is_blended and write.alpha() == 0))
+    seen.insert(0, shown.filter(write => matters[write.at]))
+    for write in step.writes {
+      if write.alpha() == 255 { matters[write.at] = false }
+    }
+  }
+
+  seen
+}
+
+pub fn Write.alpha(self) -> Int {
+  match @source {
+    :paint(paint) => paint % 256
+  }
+}

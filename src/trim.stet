@@ -1,0 +1,56 @@
+// Rewrites a display list so that it paints less. It walks the list backward, with a bitmap of the
+// pixels that later operations hide.
+import ./bitmap { Bitmap }
+import ./color { Color }
+import ./display_list { DisplayList, Mode, Op }
+import ./geometry { Rect }
+
+pub data Trimmed {
+  list: DisplayList,
+  wasted: List<Int>,  // for each of the original operations, the pixels that it painted for nothing
+}
+
+pub fn trim(list: DisplayList) -> Trimmed {
+  var walk = Walk { hidden: Bitmap.new(list.width, list.height) }
+  var wasted = List.filled(list.ops.size, 0)
+  for index, op in reverse list.ops { wasted[index] = walk.visit(op) }
+
+  var ops = take walk.kept
+  ops.reverse()
+  Trimmed { list: DisplayList { width: list.width, height: list.height, ops }, wasted }
+}
+
+type Walk {
+  // A pixel is set if its value at this point in the list can't affect the final picture. So an
+  // operation may paint it or leave it alone, whichever is cheaper.
+  hidden: Bitmap,
+
+  kept: List<Op> = [],  // the last comes first
+}
+
+// Keeps what's needed of an operation, and moves `hidden` to the point before it. Returns how many
+// pixels it painted for nothing.
+fn Walk.visit(edit self, op: Op) -> Int {
+  match op.paint {
+    :fill(color) => @visit_fill(op, color)
+  }
+}
+
+fn Walk.visit_fill(edit self, op: Op, color: Color) -> Int {
+  if changes_nothing(color, op.mode) { return op.area.pixel_count() }
+
+  wasted = @hidden.count(op.area)
+  if wasted == op.area.pixel_count() { return wasted }
+
+  @keep(op, @hidden.unset_bounds(op.area), cheapest_mode(color, op.mode))
+  if color.is_opaque() { @hidden.set(op.area) }
+  wasted
+}
+
+fn Walk.keep(edit self, op: Op, area: Rect, mode: Mode) { @kept.push(Op { ..op, area, mode }) }
+
+fn changes_nothing(color: Color, mode: Mode) -> Bool { mode is :blended and color.alpha() == 0 }
+
+fn cheapest_mode(color: Color, mode: Mode) -> Mode {
+  if color.is_opaque() { :copied } else { mode }
+}

@@ -1,0 +1,64 @@
+import ./model
+import ./parser
+import ./samples
+import ./writer
+
+fn trimmed_text(recording: Str) -> Text { writer.text(trim(parser.parse(recording)).list) }
+
+// Trims some lines on a screen of 100 by 100 pixels.
+fn trimmed(lines: [Str]) -> List<Text> {
+  text = trimmed_text("screen 100 100\n{lines.join("\n")}")
+  text.lines()[1..].map(line => "{line}")
+}
+
+test "a fill is dropped if it's covered, clear, or clipped away" {
+  lines = [
+    "fill blend 111111 10 10 80 80",
+    "fill copy 222222 0 0 50 100",
+    "fill copy 333333 50 0 50 100",
+    "fill blend 44444400 0 0 100 100",
+    "clip 0 0 5 5",
+    "fill blend 555555 5 5 5 5",
+  ]
+  expect trimmed(lines) == ["fill copy 222222 0 0 50 100", "fill copy 333333 50 0 50 100"]
+}
+
+test "a partly covered fill is shrunk, and an opaque one is copied" {
+  expect trimmed(["fill blend 11111180 0 0 100 100 # shade", "fill blend 222222 0 0 100 30"])
+    == ["fill blend 11111180 0 30 100 70  # shade", "fill copy 222222 0 0 100 30"]
+}
+
+test "translucent paint hides nothing, however many layers it has" {
+  layer = "fill {each("blend", "copy")} 222222fe 0 0 100 100"
+  lines = ["fill copy 111111 0 0 100 100", layer, layer, layer]
+  expect trimmed(lines).join("\n") == lines.join("\n")
+}
+
+// Checks the rules in NOTES.md with the model.
+fn check_rules(recording: Str) {
+  result = trim(parser.parse(recording))
+  before = model.load(recording)
+  after = model.load(writer.text(result.list))
+
+  expect after.picture() == before.picture()
+
+  // Not only is the total no higher, but no single pixel is written more often.
+  heat_before = before.heat()
+  for at, count in after.heat() { expect count <= heat_before[at] }
+
+  // The writes that can be seen are all kept. That includes those under translucent paint.
+  seen_before = before.seen_writes()
+  seen_after = after.seen_writes()
+  expect seen_after.sum(writes => writes.size) == seen_before.sum(writes => writes.size)
+
+  for index, step in after.steps {
+    expect not seen_after[index].is_empty()
+    if step.is_blended { expect step.writes.any(write => write.alpha() < 255) }
+  }
+
+  for index, step in before.steps {
+    expect result.wasted[index] == step.writes.size - seen_before[index].size
+  }
+}
+
+test "trimming keeps the rules" (seed: u64) { check_rules(samples.recording(seed)) }
