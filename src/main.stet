@@ -6,16 +6,24 @@ import ./display_list { DisplayList }
 import ./parser { ParseError, Parser }
 import ./png
 import ./replay
+import ./trim
+import ./writer
 
 // Finds the pixels that a list of drawing operations paints for nothing.
 type Command =
+  | trim(list: cli.File, TrimOptions)      // write a cheaper list that draws the same pixels
   | render(list: cli.File, RenderOptions)  // draw the list on a black screen
+
+data TrimOptions {
+  out: cli.File,  // where to write the cheaper list
+}
 
 data RenderOptions {
   out: cli.File,  // where to write the picture, as a PNG
 }
 
 Command is cli.Cli
+TrimOptions is cli.Cli { out as "-o --out FILE" }
 RenderOptions is cli.Cli { out as "-o --out FILE" }
 
 data Failure { exit_code: u8, message: Text }
@@ -35,8 +43,18 @@ fn main() -> u8 {
 
 fn run(command: Command) {
   match command {
+    :trim(list, options) => run_trim(list.path(), options)
     :render(list, options) => run_render(list.path(), options.out.path())
   }
+}
+
+fn run_trim(input: Path, options: TrimOptions) {
+  out = options.out.path()
+  list = read_list(input)
+  refuse_same_file(out, input, "--out would overwrite the list")
+
+  trimmed = trim.trim(list)
+  save(out, add => writer.write(trimmed.list, add))
 }
 
 fn run_render(input: Path, out: Path) {

@@ -18,6 +18,31 @@ fn refusal(exit_code: u8, message: Str) -> CommandResult {
   CommandResult { exit_code, stderr: "overdraw: {message}\n" }
 }
 
+const trimmed_frame = """
+  screen 40 30
+  fill copy ffffff 0 10 40 20  # window
+  fill blend 00000040 4 10 20 14  # shadow
+  fill copy 2060c0 0 0 40 10  # header
+
+  """
+
+test "trim writes a cheaper list, which renders the same" with scenarios {
+  with_tool(() => {
+    expect run_command("trim in -o out").exit_code == 0
+    expect read_file("out") == trimmed_frame
+    expect run_command("render in -o before.png").exit_code == 0
+    expect run_command("render out -o after.png").exit_code == 0
+    expect read_file_bytes("after.png") == read_file_bytes("before.png")
+  })
+}
+
+test "whatever fails, the output is the old one or the new one" with scenarios {
+  with_tool(() => {
+    write_file("out", "old")
+    scenarios.check_all_or_nothing("trim in -o out")
+  })
+}
+
 test "render writes a picture" with scenarios {
   with_tool(() => {
     expect run_command("render in -o out.png") == CommandResult {}
@@ -25,14 +50,15 @@ test "render writes a picture" with scenarios {
   })
 }
 
-test "render says what went wrong, and writes nothing" with scenarios {
+test "each command says what went wrong, and writes nothing" with scenarios {
+  command = each("trim", "render")
   with_tool(() => {
     write_file("bad", "screen 4 4\n\ncircle 1 1 1\n")
-    expect run_command("render bad -o out.png") == refusal(1, "line 3: unknown command")
-    expect run_command("render x -o out.png") == refusal(2, "\"x\": no such file or folder")
-    expect run_command("render in -o ./in") == refusal(2, "--out would overwrite the list")
-    expect run_command("render in -o x/y") == refusal(3, "\"x/y\": no such file or folder")
-    expect read_file("out.png") is none
+    expect run_command("{command} bad -o out") == refusal(1, "line 3: unknown command")
+    expect run_command("{command} x -o out") == refusal(2, "\"x\": no such file or folder")
+    expect run_command("{command} in -o ./in") == refusal(2, "--out would overwrite the list")
+    expect run_command("{command} in -o x/y") == refusal(3, "\"x/y\": no such file or folder")
+    expect read_file("out") is none
     expect read_file("in") == frame
   })
 }
