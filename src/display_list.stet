@@ -2,6 +2,7 @@
 // of the operations that it encloses.
 import ./color { Color }
 import ./geometry { Rect }
+import ./polygon { Corners }
 
 // The largest texture that common GPUs support. A limit is needed because one short line decides
 // how much memory the screen takes.
@@ -24,6 +25,6 @@ pub table Mode | word: Str {
   copied       | "copy"
 }
 
-pub type Paint = | fill(Color)
+pub type Paint = fill(Color) | polygon(Color, Corners)
 
 pub fn DisplayList.bounds(self) -> Rect { Rect.at(0, 0, @width, @height) }

@@ -40,6 +40,22 @@ pub fn Rect.intersection(self, other: Rect) -> Rect {
   if overlap.is_empty() { nowhere } else { overlap }
 }
 
+// Returns the smallest rectangle that holds the pixels of both.
+pub fn Rect.enclosing(self, other: Rect) -> Rect {
+  claim every x: Int, y: Int {
+    if @has(x, y) or other.has(x, y) { result.has(x, y) }
+  }
+
+  if @is_empty() { return other }
+  if other.is_empty() { return self }
+  Rect {
+    left: min(@left, other.left),
+    top: min(@top, other.top),
+    right: max(@right, other.right),
+    bottom: max(@bottom, other.bottom),
+  }
+}
+
 test "rectangles that only touch share no pixels" {
   square = Rect.at(0, 0, 4, 4)
   expect square.intersection(Rect.at(4, 0, 4, 4)) == nowhere

@@ -41,6 +41,7 @@ fn writes_of(words: [Str], width: Int, height: Int, clips: [List<Int>]) -> List<
     if not clips.all(clip => is_in_box(clip, x, y)) { continue }
     source: Source? = match words[0] {
       "fill" => if is_in_box(values, x, y) { :paint(rgba(words[2])) } else { none }
+      "polygon" => if is_in_polygon(values, x, y) { :paint(rgba(words[2])) } else { none }
       else => panic("the model doesn't know this command")
     }
 
@@ -52,6 +53,20 @@ fn writes_of(words: [Str], width: Int, height: Int, clips: [List<Int>]) -> List<
 
 fn is_in_box(box: [Int], x: Int, y: Int) -> Bool {
   box[0] <= x < box[0] + box[2] and box[1] <= y < box[1] + box[3]
+}
+
+// Counts the edges that cross the pixel's row at its center, or to the left of that.
+fn is_in_polygon(values: [Int], x: Int, y: Int) -> Bool {
+  var is_inside = false
+  for i in 0..values.size by 2 {
+    j = (i + 2) % values.size
+    (x1, y1, x2, y2) = (values[i], values[i + 1], values[j], values[j + 1])
+    if (y1 <= y) == (y2 <= y) { continue }
+    side = i128(2 * (x - x1) + 1) * (y2 - y1) - i128(2 * (y - y1) + 1) * (x2 - x1)
+    if side == 0 or (side > 0) == (y2 > y1) { is_inside = not is_inside }
+  }
+
+  is_inside
 }
 
 fn number(word: Str) -> Int { word.to_int() else panic("expected a number") }

@@ -2,6 +2,7 @@
 import ./color { Color }
 import ./display_list { DisplayList, Mode, Op, Paint, ScreenSide }
 import ./geometry { Point, Rect }
+import ./polygon { Corners }
 
 pub data ParseError { line: Int, problem: Problem }
 
@@ -17,6 +18,7 @@ pub table Problem | message: Str {
   negative_size   | "a width or a height can't be negative"
   bad_mode        | "expected `blend` or `copy`"
   bad_color       | "expected a color, as RRGGBB or RRGGBBAA in hex"
+  too_few_corners | "a polygon needs at least three corners"
   no_clip         | "there's no clip to undo"
 }
 
@@ -82,6 +84,12 @@ fn read_drawing(command: Str, edit words: Words) -> (Mode, Rect, Paint) {
       color = words.color()
       (mode, words.rect(), :fill(color))
     }
+    "polygon" => {
+      mode = words.mode()
+      color = words.color()
+      corners = words.corners()
+      (mode, polygon.bounds(corners), :polygon(color, corners))
+    }
     else => fail Problem.unknown_command
   }
 }
@@ -113,6 +121,13 @@ fn Words.point(edit self) -> Point { Point { x: @number(), y: @number() } }
 fn Words.rect(edit self) -> Rect {
   corner = @point()
   Rect.at(corner.x, corner.y, @length(), @length())
+}
+
+fn Words.corners(edit self) -> Corners {
+  var corners = List<Point>()
+  while not @is_at_end() { corners.push(@point()) }
+  if corners.size < 3 { fail Problem.too_few_corners }
+  corners
 }
 
 fn Words.mode(edit self) -> Mode {

@@ -64,6 +64,8 @@ test "a bad line is refused" {
   expect problem_in("fill copy ffffff 0 0 -1 1") == :negative_size
   expect problem_in("fill xor ffffff 0 0 1 1") == :bad_mode
   expect problem_in("fill copy red 0 0 1 1") == :bad_color
+  expect problem_in("polygon copy ffffff 0 0 1 1") == :too_few_corners
+  expect problem_in("polygon copy ffffff 0 0 1 1 2 0 5") == :too_few_values
   expect problem_in("clip 0 0 1 1\nunclip\nunclip") == :no_clip
   expect parse([0xff]) fails ParseError { line: 1, problem: :not_utf8 }
 }

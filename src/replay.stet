@@ -1,6 +1,7 @@
 // Draws a display list.
 import ./color { Color, Pixel }
 import ./display_list { DisplayList, Mode }
+import ./polygon
 
 // Returns the screen's pixels, row by row, after the list is drawn on a black one.
 pub fn render(list: DisplayList) -> List<Pixel> {
@@ -18,6 +19,9 @@ pub fn draw(list: DisplayList, edit screen: [Pixel]) {
       :fill(color) => for y in area.top..area.bottom {
         paint_run(edit screen.chunk(y, list.width)[area.left..area.right], color, op.mode)
       }
+      :polygon(color, corners) => polygon.each_span(corners, area, span => {
+        paint_run(edit screen.chunk(span.top, list.width)[span.left..span.right], color, op.mode)
+      })
     }
   }
 }

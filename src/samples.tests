@@ -31,7 +31,23 @@ pub fn recording(seed: u64) -> Text {
   text
 }
 
-fn Maker.drawing(edit self) -> Text { "fill {@mode()} {@color()} {@box()}" }
+fn Maker.drawing(edit self) -> Text {
+  match @rng.below(10) {
+    0..=2 => "polygon {@mode()} {@color()} {@corners()}"
+    else => "fill {@mode()} {@color()} {@box()}"
+  }
+}
+
+// The edges may cross each other, and a few corners are as far away as the format allows.
+fn Maker.corners(edit self) -> Text {
+  far = ["-2147483648 -2147483648", "2147483647 2147483647", "2147483647 -2147483648"]
+  var corners = List<Text>()
+  for _ in 0..@rng.between(3, 7) {
+    corners.push(if @rng.chance(0.1) { "{far[@rng.below(far.size)]}" } else { @point() })
+  }
+
+  corners.join(" ")
+}
 
 fn Maker.mode(edit self) -> Text {
   if @rng.chance(0.75) { "blend" } else { "copy" }

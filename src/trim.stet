@@ -3,7 +3,8 @@
 import ./bitmap { Bitmap }
 import ./color { Color }
 import ./display_list { DisplayList, Mode, Op }
-import ./geometry { Rect }
+import ./geometry { Rect, nowhere }
+import ./polygon { Corners }
 
 pub data Trimmed {
   list: DisplayList,
@@ -33,6 +34,7 @@ type Walk {
 fn Walk.visit(edit self, op: Op) -> Int {
   match op.paint {
     :fill(color) => @visit_fill(op, color)
+    :polygon(color, corners) => @visit_polygon(op, color, corners)
   }
 }
 
@@ -44,6 +46,26 @@ fn Walk.visit_fill(edit self, op: Op, color: Color) -> Int {
 
   @keep(op, @hidden.unset_bounds(op.area), cheapest_mode(color, op.mode))
   if color.is_opaque() { @hidden.set(op.area) }
+  wasted
+}
+
+fn Walk.visit_polygon(edit self, op: Op, color: Color, corners: Corners) -> Int {
+  var written = 0, wasted = 0, painted = nowhere, visible = nowhere
+  polygon.each_span(corners, op.area, span => {
+    written += span.width()
+    wasted += @hidden.count(span)
+    painted = painted.enclosing(span)
+    visible = visible.enclosing(@hidden.unset_bounds(span))
+  })
+
+  if changes_nothing(color, op.mode) or wasted == written { return written }
+
+  // Shrinking a polygon takes a clip, so it's left alone if that would save nothing.
+  @keep(op, if visible == painted { op.area } else { visible }, cheapest_mode(color, op.mode))
+  if color.is_opaque() {
+    polygon.each_span(corners, visible, span => @hidden.set(span))
+  }
+
   wasted
 }
 

@@ -34,6 +34,21 @@ test "translucent paint hides nothing, however many layers it has" {
   expect trimmed(lines).join("\n") == lines.join("\n")
 }
 
+test "a polygon is shrunk by a clip" {
+  expect trimmed(["polygon blend 111111 0 0 80 0 0 80", "fill copy 222222 0 0 100 40"]) == [
+    "clip 0 40 39 39",
+    "polygon copy 111111 0 0 80 0 0 80",
+    "unclip",
+    "fill copy 222222 0 0 100 40",
+  ]
+}
+
+test "a polygon hides its own pixels, and not its bounding box" {
+  triangle = "polygon copy 333333 0 0 80 0 0 80"
+  expect trimmed(["fill copy 111111 5 5 9 9", "fill copy 222222 60 60 9 9", triangle])
+    == ["fill copy 222222 60 60 9 9", triangle]
+}
+
 // Checks the rules in NOTES.md with the model.
 fn check_rules(recording: Str) {
   result = trim(parser.parse(recording))
