@@ -1,6 +1,6 @@
 // A bit for each pixel, worked on 64 pixels at a time. Every area that's passed in has to lie
 // inside the bitmap.
-import ./geometry { Rect, nowhere }
+import ./geometry { Point, Rect, nowhere }
 
 // Each row begins a new word, and the lowest bit of a word is its leftmost pixel.
 pub type Bitmap { words_per_row: Size, words: List<u64> }
@@ -12,6 +12,16 @@ pub fn Bitmap.new(width: Size, height: Size) -> Bitmap {
   Bitmap { words_per_row, words: List.filled(words_per_row * height, u64(0)) }
 }
 
+pub fn Bitmap.of(width: Size, height: Size, is_set: fn(Int, Int) -> Bool) -> Bitmap {
+  var bitmap = Bitmap.new(width, height)
+  for y in 0..height {
+    edit row = bitmap.words.chunk(y, bitmap.words_per_row)
+    for x in 0..width { row[x >> 6] |= u64(Int(is_set(x, y))) << (x & 63) }
+  }
+
+  bitmap
+}
+
 pub fn Bitmap.has(self, x: Int, y: Int) -> Bool { ((@row(y)[x >> 6] >> (x & 63)) & 1) == 1 }
 
 pub simd fn Bitmap.set(edit self, area: Rect) {
@@ -20,6 +30,26 @@ pub simd fn Bitmap.set(edit self, area: Rect) {
 
 pub simd fn Bitmap.clear(edit self, area: Rect) {
   each_word(@words_per_row, area, (at, mask) => @words[at] &= ~mask)
+}
+
+// Makes an area the same as it is in another bitmap of this width.
+pub simd fn Bitmap.copy_from(edit self, other: Bitmap, area: Rect) {
+  require other.words_per_row == @words_per_row
+
+  each_word(@words_per_row, area, (at, mask) => {
+    @words[at] = (@words[at] & ~mask) | (other.words[at] & mask)
+  })
+}
+
+// Sets each pixel of an area that is set in `source`, where it's found by adding `offset`.
+pub fn Bitmap.add_from(edit self, source: Bitmap, area: Rect, offset: Point) {
+  for y in area.top..area.bottom {
+    source_row = source.row(y + offset.y)
+    edit row = @words.chunk(y, @words_per_row)
+    each_word(@words_per_row, area.row(0), (word, mask) => {
+      row[word] |= bits_at(source_row, 64 * word + offset.x) & mask
+    })
+  }
 }
 
 pub simd fn Bitmap.count(self, area: Rect) -> Int {
@@ -61,6 +91,13 @@ fn Bitmap.unset_columns(self, word: Int, area: Rect) -> u64 {
   var unset: u64 = 0
   for y in area.top..area.bottom { unset |= ~@words[y * @words_per_row + word] }
   unset & columns_mask(word, area.left, area.right)
+}
+
+// Returns the 64 pixels that begin at `x`. Any that lie beyond an end of the row are unset.
+inline fn bits_at(row: [u64], x: Int) -> u64 {
+  (word, shift) = (x >> 6, x & 63)
+  (low, high) = (row.get(word) else 0, row.get(word + 1) else 0)
+  if shift == 0 { low } else { (low >> shift) | (high <<% (64 - shift)) }
 }
 
 // Visits the index of each word that an area touches, with a mask of its bits that are in the area.

@@ -1,5 +1,4 @@
 import random
-import ./geometry { Point }
 
 // Rows of three words, the last of which is only partly used.
 const whole = Rect.at(0, 0, 150, 4)
@@ -57,5 +56,28 @@ test "a bitmap agrees with a plain set of points" (seed: u64) {
     expect bitmap.count(area) == points_in(area).count(point => plain.has(point))
     expect bitmap.unset_bounds(area)
       == bounds_of(points_in(area).filter(point => not plain.has(point)))
+  }
+}
+
+test "bits are taken from another bitmap, at any offset" (seed: u64) {
+  var rng = random.new(seed)
+  (start, before) = any_bitmap(edit rng)
+  noise = rng.bytes(whole.pixel_count())
+  source = Bitmap.of(whole.right, whole.bottom, (x, y) => noise[y * whole.right + x] < 128)
+  area = any_area(edit rng)
+  offset = Point {
+    x: rng.between(-area.left, whole.right - area.right),
+    y: rng.between(-area.top, whole.bottom - area.bottom),
+  }
+
+  var added = copy start, copied = copy start
+  added.add_from(source, area, offset)
+  copied.copy_from(source, area)
+  for point in points_in(whole) {
+    (x, y, was_set) = (point.x, point.y, before.has(point))
+    is_added = area.has(x, y) and source.has(x + offset.x, y + offset.y)
+    expect added.has(x, y) == (was_set or is_added)
+    expect copied.has(x, y)
+      == if area.has(x, y) { noise[y * whole.right + x] < 128 } else { was_set }
   }
 }

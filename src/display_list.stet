@@ -1,8 +1,9 @@
 // A list of drawing operations. Clips aren't operations here: each is already applied to the areas
 // of the operations that it encloses.
 import ./color { Color }
-import ./geometry { Rect }
+import ./geometry { Point, Rect }
 import ./polygon { Corners }
+import ./texture { Texture }
 
 // The largest texture that common GPUs support. A limit is needed because one short line decides
 // how much memory the screen takes.
@@ -25,6 +26,7 @@ pub table Mode | word: Str {
   copied       | "copy"
 }
 
-pub type Paint = fill(Color) | polygon(Color, Corners)
+// An `offset` leads from a pixel of the operation's area to the pixel that it's taken from.
+pub type Paint = fill(Color) | polygon(Color, Corners) | image(Frozen<Texture>, offset: Point)
 
 pub fn DisplayList.bounds(self) -> Rect { Rect.at(0, 0, @width, @height) }

@@ -2,6 +2,8 @@
 
 pub data Point { x: Int, y: Int }
 
+pub fn Point.negated(self) -> Point { Point { x: -@x, y: -@y } }
+
 // Includes `left` and `top`, but not `right` or `bottom`.
 pub data Rect { left: Int, top: Int, right: Int, bottom: Int }
 
@@ -24,6 +26,10 @@ pub fn Rect.pixel_count(self) -> Int {
 pub fn Rect.has(self, x: Int, y: Int) -> Bool { @left <= x < @right and @top <= y < @bottom }
 
 pub fn Rect.row(self, y: Int) -> Rect { Rect { ..self, top: y, bottom: y + 1 } }
+
+pub fn Rect.moved(self, offset: Point) -> Rect {
+  Rect.at(@left + offset.x, @top + offset.y, @width(), @height())
+}
 
 // An empty result is always `nowhere`, so that its edges are safe to use as indexes.
 pub fn Rect.intersection(self, other: Rect) -> Rect {

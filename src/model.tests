@@ -13,10 +13,19 @@ pub type Source = | paint(rgba: Int)
 
 pub fn load(text: Str) -> Recording {
   var recording = Recording { width: 0, height: 0, steps: [] }, clips = List<List<Int>>()
+  var textures = Map<Text, List<List<Int>>>(), texture_name = "", rows_left = 0
   for index, line in text.lines() {
     words = line.cut('#').0.words().list()
     match words {
       [] => {}
+      _ if rows_left > 0 => {
+        textures.get_or_insert(texture_name, []).push(words.map(rgba))
+        rows_left -= 1
+      }
+      ["texture", name, _, height] => {
+        texture_name = name
+        rows_left = number(height)
+      }
       ["screen", width, height] => {
         recording.width = number(width)
         recording.height = number(height)
@@ -24,7 +33,7 @@ pub fn load(text: Str) -> Recording {
       ["clip", ..] => clips.push(numbers(words[1..]))
       ["unclip"] => _ = clips.pop()
       else => {
-        writes = writes_of(words, recording.width, recording.height, clips)
+        writes = writes_of(words, recording.width, recording.height, clips, textures)
         recording.steps.push(Step { line: index + 1, is_blended: words[1] == "blend", writes })
       }
     }
@@ -33,7 +42,13 @@ pub fn load(text: Str) -> Recording {
   recording
 }
 
-fn writes_of(words: [Str], width: Int, height: Int, clips: [List<Int>]) -> List<Write> {
+fn writes_of(
+  words: [Str],
+  width: Int,
+  height: Int,
+  clips: [List<Int>],
+  textures: Map<Text, List<List<Int>>>,
+) -> List<Write> {
   values = numbers(words[3..])
   var writes = List<Write>()
   for at in 0..width * height {
@@ -42,6 +57,7 @@ fn writes_of(words: [Str], width: Int, height: Int, clips: [List<Int>]) -> List<
     source: Source? = match words[0] {
       "fill" => if is_in_box(values, x, y) { :paint(rgba(words[2])) } else { none }
       "polygon" => if is_in_polygon(values, x, y) { :paint(rgba(words[2])) } else { none }
+      "image" => image_source(textures.get(words[2]) else panic("no texture"), values, x, y)
       else => panic("the model doesn't know this command")
     }
 
@@ -49,6 +65,13 @@ fn writes_of(words: [Str], width: Int, height: Int, clips: [List<Int>]) -> List<
   }
 
   writes
+}
+
+fn image_source(rows: [List<Int>], values: [Int], x: Int, y: Int) -> Source? {
+  if values.size > 2 and not is_in_box(values, x, y) { return none }
+  (from_x, from_y) = if values.size > 2 { (values[4], values[5]) } else { (0, 0) }
+  row = try rows.get(y - values[1] + from_y)
+  :paint(try row.get(x - values[0] + from_x))
 }
 
 fn is_in_box(box: [Int], x: Int, y: Int) -> Bool {

@@ -3,6 +3,7 @@ import ./color { Color }
 import ./display_list { DisplayList, Mode, Op, Paint, ScreenSide }
 import ./geometry { Point, Rect }
 import ./polygon { Corners }
+import ./texture { Texture }
 
 pub data ParseError { line: Int, problem: Problem }
 
@@ -20,6 +21,10 @@ pub table Problem | message: Str {
   bad_color       | "expected a color, as RRGGBB or RRGGBBAA in hex"
   too_few_corners | "a polygon needs at least three corners"
   no_clip         | "there's no clip to undo"
+  empty_texture   | "a texture's width and height have to be at least 1"
+  second_texture  | "there's already a texture with this name"
+  unknown_texture | "no texture with this name has been given yet"
+  missing_rows    | "the list ends before this texture's last row"
 }
 
 // Takes a list one line at a time, so that its text needn't be held in memory.
@@ -27,6 +32,19 @@ pub type Parser {
   line: Int = 0,
   list: DisplayList? = none,
   clips: List<Rect> = [],  // each is inside the one before it
+  textures: Textures = Map(),
+  unfinished: UnfinishedTexture? = none,
+}
+
+type Textures = Map<Text, Frozen<Texture>>
+
+// A texture whose rows are still to come. `colors` grows as they do, since the size may be a lie.
+type UnfinishedTexture {
+  line: Int,
+  name: Text,
+  width: Size,
+  height: Size,
+  colors: List<Color> = [],
 }
 
 pub fn Parser.new() -> Parser { Parser {} }
@@ -37,6 +55,10 @@ pub fn Parser.add_line(edit self, bytes: [u8]) {
 }
 
 pub fn Parser.finish(take self) -> DisplayList {
+  if @unfinished is some(texture) {
+    fail ParseError { line: texture.line, problem: :missing_rows }
+  }
+
   take @list else fail ParseError { line: @line + 1, problem: :no_screen }
 }
 
@@ -52,32 +74,58 @@ fn Parser.read_line(edit self, bytes: [u8]) {
   var words = Words { all: code.words().list() }
   if words.is_at_end() { return }
 
-  command = words.next()
-  if command == "screen" {
-    if @list is not none { fail Problem.second_screen }
-    @list = DisplayList { width: words.screen_side(), height: words.screen_side() }
+  if @unfinished is none {
+    @read_command(edit words, (comment else "").trim())
   } else {
-    @read_command(command, edit words, (comment else "").trim())
+    @read_texture_row(edit words)
   }
 
   if not words.is_at_end() { fail Problem.too_many_values }
 }
 
-fn Parser.read_command(edit self, command: Str, edit words: Words, label: Str) {
+fn Parser.read_command(edit self, edit words: Words, label: Str) {
+  command = words.next()
+  if command == "screen" {
+    if @list is not none { fail Problem.second_screen }
+    @list = DisplayList { width: words.screen_side(), height: words.screen_side() }
+    return
+  }
+
   edit list = @list else fail Problem.no_screen
   clip = @clips.last() else list.bounds()
   match command {
     "clip" => @clips.push(words.rect().intersection(clip))
     "unclip" => _ = @clips.pop() else fail Problem.no_clip
+    "texture" => @start_texture(edit words)
     else => {
-      (mode, extent, paint) = read_drawing(command, edit words)
+      (mode, extent, paint) = read_drawing(command, edit words, @textures)
       list.ops.push(Op { line: @line, label, mode, area: extent.intersection(clip), paint })
     }
   }
 }
 
+fn Parser.start_texture(edit self, edit words: Words) {
+  name = words.next()
+  if @textures.has(name) { fail Problem.second_texture }
+  (width, height) = (words.length(), words.length())
+  if width == 0 or height == 0 { fail Problem.empty_texture }
+  @unfinished = UnfinishedTexture { line: @line, name, width, height }
+}
+
+fn Parser.read_texture_row(edit self, edit words: Words) {
+  var partial = @unfinished.take() else panic("a texture has been started")
+  for _ in 0..partial.width { partial.colors.push(words.color()) }
+  if partial.colors.size < partial.width * partial.height {
+    @unfinished = partial
+    return
+  }
+
+  UnfinishedTexture { name, width, height, colors, .. } = take partial
+  @textures[name] = Frozen.of(Texture.new(name, width, height, colors))
+}
+
 // Returns an operation's mode, the area that it would paint with no clip, and its paint.
-fn read_drawing(command: Str, edit words: Words) -> (Mode, Rect, Paint) {
+fn read_drawing(command: Str, edit words: Words, textures: Textures) -> (Mode, Rect, Paint) {
   match command {
     "fill" => {
       mode = words.mode()
@@ -90,8 +138,30 @@ fn read_drawing(command: Str, edit words: Words) -> (Mode, Rect, Paint) {
       corners = words.corners()
       (mode, polygon.bounds(corners), :polygon(color, corners))
     }
+    "image" => {
+      mode = words.mode()
+      texture = textures.get(words.next()) else fail Problem.unknown_texture
+      corner = words.point()
+      (extent, offset) = if words.is_at_end() {
+        (texture.bounds().moved(corner), corner.negated())
+      } else {
+        read_part(edit words, corner, texture.bounds())
+      }
+
+      (mode, extent, :image(texture, offset))
+    }
     else => fail Problem.unknown_command
   }
+}
+
+// Reads `WIDTH HEIGHT FROM_X FROM_Y`, a part of a source that's drawn at `corner`. Returns the area
+// that it's drawn in, less any that lies outside the source, and the offset from there to the
+// source.
+fn read_part(edit words: Words, corner: Point, source: Rect) -> (Rect, Point) {
+  target = Rect.at(corner.x, corner.y, words.length(), words.length())
+  from = words.point()
+  offset = Point { x: from.x - corner.x, y: from.y - corner.y }
+  (target.intersection(source.moved(offset.negated())), offset)
 }
 
 // The words of a line, and how many of them have been read.

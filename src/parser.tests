@@ -69,3 +69,29 @@ test "a bad line is refused" {
   expect problem_in("clip 0 0 1 1\nunclip\nunclip") == :no_clip
   expect parse([0xff]) fails ParseError { line: 1, problem: :not_utf8 }
 }
+
+test "an image is cut off at the edges of its texture" {
+  text = """
+    screen 10 10
+    texture dot 2 2
+    ff0000 00ff0080  # Comments and blank lines may come between rows.
+
+    0000ff 00000000
+    image blend dot 3 4
+    image blend dot 3 4 9 9 1 -1
+    image blend dot 3 4 9 9 2 0
+    """
+  expect areas(text) == [Rect.at(3, 4, 2, 2), Rect.at(3, 5, 1, 2), nowhere]
+}
+
+test "a bad texture or image is refused" {
+  dot = "texture dot 1 1\nffffff"
+  expect problem_in("texture a 0 1") == :empty_texture
+  expect problem_in("texture a 2147483647 2147483647") == :missing_rows
+  expect problem_in("texture a 2 1\nffffff") == :too_few_values
+  expect problem_in("texture a 1 2\nffffff ffffff") == :too_many_values
+  expect problem_in("texture a 1 2\nffffff\nunclip") == :bad_color
+  expect problem_in("{dot}\ntexture dot 1 1") == :second_texture
+  expect problem_in("{dot}\nimage copy other 0 0") == :unknown_texture
+  expect problem_in("{dot}\nimage copy dot 0 0 1 1") == :too_few_values
+}

@@ -22,6 +22,10 @@ pub fn draw(list: DisplayList, edit screen: [Pixel]) {
       :polygon(color, corners) => polygon.each_span(corners, area, span => {
         paint_run(edit screen.chunk(span.top, list.width)[span.left..span.right], color, op.mode)
       })
+      :image(texture, offset) => for y in area.top..area.bottom {
+        colors = texture.row(y + offset.y)[area.left + offset.x..area.right + offset.x]
+        paint_colors(edit screen.chunk(y, list.width)[area.left..area.right], colors, op.mode)
+      }
     }
   }
 }
@@ -30,5 +34,14 @@ simd fn paint_run(edit run: [Pixel], color: Color, mode: Mode) {
   match mode {
     :copied => run.fill(color.rgb())
     :blended => for edit pixel in run { pixel = color.blend_over(pixel) }
+  }
+}
+
+simd fn paint_colors(edit run: [Pixel], colors: [Color], mode: Mode) {
+  require colors.size == run.size
+
+  match mode {
+    :copied => for x in 0..run.size { run[x] = colors[x].rgb() }
+    :blended => for x in 0..run.size { run[x] = colors[x].blend_over(run[x]) }
   }
 }

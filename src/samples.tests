@@ -1,6 +1,8 @@
 // Makes up recordings whose operations overlap a lot, and often run off the screen.
 import random
 
+const texture_count = 2
+
 type Maker { rng: random.Rng, width: Int, height: Int }
 
 pub fn recording(seed: u64) -> Text {
@@ -14,6 +16,7 @@ pub fn recording(seed: u64) -> Text {
   }
 
   var maker = Maker { rng, width, height }, text = "screen {width} {height}\n", depth = 0
+  for name in 0..texture_count { text.add(maker.texture(name)) }
   for _ in 0..maker.rng.between(1, 16) {
     match maker.rng.below(10) {
       0 => {
@@ -34,8 +37,23 @@ pub fn recording(seed: u64) -> Text {
 fn Maker.drawing(edit self) -> Text {
   match @rng.below(10) {
     0..=2 => "polygon {@mode()} {@color()} {@corners()}"
+    3 => "image {@mode()} t{@rng.below(texture_count)} {@point()}"
+    4 | 5 => "image {@mode()} t{@rng.below(texture_count)} {@box()} {@rng.between(-2, 5)} {@rng.between(-2, 2)}"
     else => "fill {@mode()} {@color()} {@box()}"
   }
+}
+
+// A texture is a few overlapping patches, so that it has opaque, translucent and clear areas.
+fn Maker.texture(edit self, name: Int) -> Text {
+  (width, height) = (@rng.between(1, @width + 5), @rng.between(1, @height + 2))
+  var rows = List.filled(height, List.filled(width, @color()))
+  for _ in 0..@rng.below(8) {
+    (left, top, color) = (@rng.below(width), @rng.below(height), @color())
+    right = @rng.between(left + 1, width)
+    for y in top..@rng.between(top + 1, height) { rows[y][left..right].fill(color) }
+  }
+
+  "texture t{name} {width} {height}\n" + rows.map(row => row.join(" ") + "\n").join("")
 }
 
 // The edges may cross each other, and a few corners are as far away as the format allows.

@@ -3,8 +3,9 @@
 import ./bitmap { Bitmap }
 import ./color { Color }
 import ./display_list { DisplayList, Mode, Op }
-import ./geometry { Rect, nowhere }
+import ./geometry { Point, Rect, nowhere }
 import ./polygon { Corners }
+import ./texture { Texture }
 
 pub data Trimmed {
   list: DisplayList,
@@ -12,7 +13,8 @@ pub data Trimmed {
 }
 
 pub fn trim(list: DisplayList) -> Trimmed {
-  var walk = Walk { hidden: Bitmap.new(list.width, list.height) }
+  blank = Bitmap.new(list.width, list.height)
+  var walk = Walk { hidden: blank, unneeded: blank }
   var wasted = List.filled(list.ops.size, 0)
   for index, op in reverse list.ops { wasted[index] = walk.visit(op) }
 
@@ -26,6 +28,9 @@ type Walk {
   // operation may paint it or leave it alone, whichever is cheaper.
   hidden: Bitmap,
 
+  // Scratch space, for the pixels that the current operation needn't paint.
+  unneeded: Bitmap,
+
   kept: List<Op> = [],  // the last comes first
 }
 
@@ -35,6 +40,7 @@ fn Walk.visit(edit self, op: Op) -> Int {
   match op.paint {
     :fill(color) => @visit_fill(op, color)
     :polygon(color, corners) => @visit_polygon(op, color, corners)
+    :image(texture, offset) => @visit_image(op, texture, offset)
   }
 }
 
@@ -66,6 +72,19 @@ fn Walk.visit_polygon(edit self, op: Op, color: Color, corners: Corners) -> Int 
     polygon.each_span(corners, visible, span => @hidden.set(span))
   }
 
+  wasted
+}
+
+fn Walk.visit_image(edit self, op: Op, texture: Texture, offset: Point) -> Int {
+  @unneeded.copy_from(@hidden, op.area)
+  if op.mode is :blended { @unneeded.add_from(texture.clear, op.area, offset) }
+  wasted = @unneeded.count(op.area)
+  if wasted == op.area.pixel_count() { return wasted }
+
+  visible = @unneeded.unset_bounds(op.area)
+  is_opaque = texture.opaque.count(visible.moved(offset)) == visible.pixel_count()
+  @keep(op, visible, if is_opaque { :copied } else { op.mode })
+  @hidden.add_from(texture.opaque, visible, offset)
   wasted
 }
 

@@ -49,6 +49,23 @@ test "a polygon hides its own pixels, and not its bounding box" {
     == ["fill copy 222222 60 60 9 9", triangle]
 }
 
+const badge = "texture badge 4 1\n00000000 ff000080 00ff00 0000ff"
+
+test "an image loses its clear margin, and hides only what's under its opaque pixels" {
+  expect trimmed([badge, "fill copy 111111 0 0 4 1", "image blend badge 0 0"]).join("\n")
+    == "fill copy 111111 0 0 2 1\n{badge}\nimage blend badge 1 0 3 1 1 0"
+}
+
+test "an image is copied if all that's left of it is opaque" {
+  expect trimmed([badge, "image blend badge 0 0", "fill copy 111111 0 0 2 1"]).join("\n")
+    == "{badge}\nimage copy badge 2 0 2 1 2 0\nfill copy 111111 0 0 2 1"
+}
+
+test "a texture is dropped with its last image" {
+  expect trimmed([badge, "image blend badge 0 0", "fill copy 111111 0 0 4 1"])
+    == ["fill copy 111111 0 0 4 1"]
+}
+
 // Checks the rules in NOTES.md with the model.
 fn check_rules(recording: Str) {
   result = trim(parser.parse(recording))

@@ -1,13 +1,21 @@
 // Writes a display list in the format that the parser reads.
 import ./display_list { DisplayList, Op }
-import ./geometry { Rect }
+import ./geometry { Point, Rect }
 import ./polygon
+import ./texture { Texture }
 
 // Passes the text to `add` a piece at a time. An operation with no area is left out.
 pub fn write<E>(list: DisplayList, add: fn([u8]) fails E) {
   add("screen {list.width} {list.height}\n")
+  var written_textures = Set<Text>()
   for op in list.ops {
-    if not op.area.is_empty() { add(op_text(list, op)) }
+    if op.area.is_empty() { continue }
+    if op.paint is :image(texture, _) and not written_textures.has(texture.name) {
+      written_textures.add(texture.name)
+      write_texture(texture, add)
+    }
+
+    add(op_text(list, op))
   }
 }
 
@@ -15,6 +23,13 @@ pub fn text(list: DisplayList) -> Text {
   var bytes = List<u8>()
   write(list, piece => bytes.extend(piece))
   bytes.into_text() else panic("a list is written as UTF-8")
+}
+
+fn write_texture<E>(texture: Texture, add: fn([u8]) fails E) {
+  add("texture {texture.name} {texture.width} {texture.height}\n")
+  for y in 0..texture.height {
+    add(texture.row(y).map(color => color.text()).join(" ") + "\n")
+  }
 }
 
 fn op_text(list: DisplayList, op: Op) -> Text {
@@ -27,7 +42,16 @@ fn op_text(list: DisplayList, op: Op) -> Text {
       is_whole = op.area == polygon.bounds(corners).intersection(list.bounds())
       if is_whole { line } else { "clip {rect_text(op.area)}\n{line}unclip\n" }
     }
+    :image(texture, offset) => {
+      is_whole = op.area.moved(offset) == texture.bounds()
+      place = if is_whole { "{op.area.left} {op.area.top}" } else { part_text(op.area, offset) }
+      "image {op.mode.word} {texture.name} {place}{ending}"
+    }
   }
 }
 
 fn rect_text(rect: Rect) -> Text { "{rect.left} {rect.top} {rect.width()} {rect.height()}" }
+
+fn part_text(area: Rect, offset: Point) -> Text {
+  "{rect_text(area)} {area.left + offset.x} {area.top + offset.y}"
+}
