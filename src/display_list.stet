@@ -27,6 +27,10 @@ pub table Mode | word: Str {
 }
 
 // An `offset` leads from a pixel of the operation's area to the pixel that it's taken from.
-pub type Paint = fill(Color) | polygon(Color, Corners) | image(Frozen<Texture>, offset: Point)
+pub type Paint =
+  | fill(Color)
+  | polygon(Color, Corners)
+  | image(Frozen<Texture>, offset: Point)
+  | screen_copy(offset: Point)
 
 pub fn DisplayList.bounds(self) -> Rect { Rect.at(0, 0, @width, @height) }

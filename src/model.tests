@@ -9,7 +9,7 @@ pub data Step { line: Int, is_blended: Bool, writes: List<Write> }
 // `at` counts pixels row by row.
 pub data Write { at: Int, source: Source }
 
-pub type Source = | paint(rgba: Int)
+pub type Source = paint(rgba: Int) | screen(at: Int)
 
 pub fn load(text: Str) -> Recording {
   var recording = Recording { width: 0, height: 0, steps: [] }, clips = List<List<Int>>()
@@ -49,7 +49,7 @@ fn writes_of(
   clips: [List<Int>],
   textures: Map<Text, List<List<Int>>>,
 ) -> List<Write> {
-  values = numbers(words[3..])
+  values = numbers(if words[0] == "screen-copy" { words[1..] } else { words[3..] })
   var writes = List<Write>()
   for at in 0..width * height {
     (x, y) = (at % width, at / width)
@@ -58,6 +58,11 @@ fn writes_of(
       "fill" => if is_in_box(values, x, y) { :paint(rgba(words[2])) } else { none }
       "polygon" => if is_in_polygon(values, x, y) { :paint(rgba(words[2])) } else { none }
       "image" => image_source(textures.get(words[2]) else panic("no texture"), values, x, y)
+      "screen-copy" => {
+        (from_x, from_y) = (x - values[0] + values[4], y - values[1] + values[5])
+        can_copy = is_in_box(values, x, y) and is_in_box([0, 0, width, height], from_x, from_y)
+        if can_copy { :screen(from_y * width + from_x) } else { none }
+      }
       else => panic("the model doesn't know this command")
     }
 
@@ -113,11 +118,17 @@ pub fn Recording.picture(self) -> List<u32> {
   screen
 }
 
-pub fn Step.apply(self, edit screen: List<u32>) {
+pub fn Recording.picture_before(self, line: Int) -> List<u32> {
+  Recording { ..self, steps: @steps.filter(step => step.line < line) }.picture()
+}
+
+fn Step.apply(self, edit screen: List<u32>) {
+  before = copy screen
   for write in @writes {
     screen[write.at] = match write.source {
       :paint(paint) if @is_blended => blend(paint, screen[write.at])
       :paint(paint) => u32(paint / 256)
+      :screen(from) => before[from]
     }
   }
 }
@@ -143,22 +154,40 @@ pub fn Recording.heat(self) -> List<Int> {
   heat
 }
 
-// Returns the writes of each step that can affect the final picture.
+// Returns the writes of each step that can affect the final picture, or that a screen copy reads.
 pub fn Recording.seen_writes(self) -> List<List<Write>> {
   var matters = List.filled(@width * @height, true), seen = List<List<Write>>()
   for step in reverse @steps {
-    shown = step.writes.filter(write => not (step.is_blended and write.alpha() == 0))
+    shown = step.writes.filter(write => not step.is_idle(write))
     seen.insert(0, shown.filter(write => matters[write.at]))
+    for write in shown {
+      if write.is_opaque() { matters[write.at] = false }
+    }
+
+    // A screen copy reads the smallest rectangle that has the pixels that are seen.
+    (some(first), some(last)) = (seen[0].first(), seen[0].last()) else continue
+    columns = seen[0].map(write => write.at % @width).sorted()
     for write in step.writes {
-      if write.alpha() == 255 { matters[write.at] = false }
+      is_read = first.at / @width <= write.at / @width <= last.at / @width
+        and columns[0] <= write.at % @width <= columns[columns.size - 1]
+      if is_read and write.source is :screen(from) { matters[from] = true }
     }
   }
 
   seen
 }
 
-pub fn Write.alpha(self) -> Int {
+// Whether a write is sure to leave its pixel as it was.
+fn Step.is_idle(self, write: Write) -> Bool {
+  match write.source {
+    :paint(paint) => @is_blended and paint % 256 == 0
+    :screen(from) => from == write.at
+  }
+}
+
+pub fn Write.is_opaque(self) -> Bool {
   match @source {
-    :paint(paint) => paint % 256
+    :paint(paint) => paint % 256 == 255
+    :screen(_) => true
   }
 }

@@ -98,7 +98,7 @@ fn Parser.read_command(edit self, edit words: Words, label: Str) {
     "unclip" => _ = @clips.pop() else fail Problem.no_clip
     "texture" => @start_texture(edit words)
     else => {
-      (mode, extent, paint) = read_drawing(command, edit words, @textures)
+      (mode, extent, paint) = read_drawing(command, edit words, @textures, list.bounds())
       list.ops.push(Op { line: @line, label, mode, area: extent.intersection(clip), paint })
     }
   }
@@ -125,7 +125,12 @@ fn Parser.read_texture_row(edit self, edit words: Words) {
 }
 
 // Returns an operation's mode, the area that it would paint with no clip, and its paint.
-fn read_drawing(command: Str, edit words: Words, textures: Textures) -> (Mode, Rect, Paint) {
+fn read_drawing(
+  command: Str,
+  edit words: Words,
+  textures: Textures,
+  screen: Rect,
+) -> (Mode, Rect, Paint) {
   match command {
     "fill" => {
       mode = words.mode()
@@ -149,6 +154,11 @@ fn read_drawing(command: Str, edit words: Words, textures: Textures) -> (Mode, R
       }
 
       (mode, extent, :image(texture, offset))
+    }
+    "screen-copy" => {
+      corner = words.point()
+      (extent, offset) = read_part(edit words, corner, screen)
+      (:copied, extent, :screen_copy(offset))
     }
     else => fail Problem.unknown_command
   }

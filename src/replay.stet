@@ -1,6 +1,7 @@
 // Draws a display list.
 import ./color { Color, Pixel }
 import ./display_list { DisplayList, Mode }
+import ./geometry { Point, Rect }
 import ./polygon
 
 // Returns the screen's pixels, row by row, after the list is drawn on a black one.
@@ -26,7 +27,17 @@ pub fn draw(list: DisplayList, edit screen: [Pixel]) {
         colors = texture.row(y + offset.y)[area.left + offset.x..area.right + offset.x]
         paint_colors(edit screen.chunk(y, list.width)[area.left..area.right], colors, op.mode)
       }
+      :screen_copy(offset) => copy_area(edit screen, list.width, area, offset)
     }
+  }
+}
+
+// The source may overlap the area, so the rows go in an order that reads each before writing it.
+fn copy_area(edit screen: [Pixel], width: Int, area: Rect, offset: Point) {
+  for i in 0..area.height() {
+    y = if offset.y >= 0 { area.top + i } else { area.bottom - 1 - i }
+    to = y * width + area.left
+    screen.copy_items(to + offset.y * width + offset.x, to, area.width())
   }
 }
 

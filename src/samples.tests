@@ -35,10 +35,12 @@ pub fn recording(seed: u64) -> Text {
 }
 
 fn Maker.drawing(edit self) -> Text {
-  match @rng.below(10) {
+  match @rng.below(12) {
     0..=2 => "polygon {@mode()} {@color()} {@corners()}"
     3 => "image {@mode()} t{@rng.below(texture_count)} {@point()}"
     4 | 5 => "image {@mode()} t{@rng.below(texture_count)} {@box()} {@rng.between(-2, 5)} {@rng.between(-2, 2)}"
+    6 => "screen-copy {@box()} {@point()}"
+    7 => "screen-copy {@box()} {@rng.below(3)} {@rng.below(3)}"
     else => "fill {@mode()} {@color()} {@box()}"
   }
 }

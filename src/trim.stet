@@ -41,6 +41,7 @@ fn Walk.visit(edit self, op: Op) -> Int {
     :fill(color) => @visit_fill(op, color)
     :polygon(color, corners) => @visit_polygon(op, color, corners)
     :image(texture, offset) => @visit_image(op, texture, offset)
+    :screen_copy(offset) => @visit_screen_copy(op, offset)
   }
 }
 
@@ -85,6 +86,21 @@ fn Walk.visit_image(edit self, op: Op, texture: Texture, offset: Point) -> Int {
   is_opaque = texture.opaque.count(visible.moved(offset)) == visible.pixel_count()
   @keep(op, visible, if is_opaque { :copied } else { op.mode })
   @hidden.add_from(texture.opaque, visible, offset)
+  wasted
+}
+
+fn Walk.visit_screen_copy(edit self, op: Op, offset: Point) -> Int {
+  if offset == Point { x: 0, y: 0 } { return op.area.pixel_count() }
+
+  wasted = @hidden.count(op.area)
+  if wasted == op.area.pixel_count() { return wasted }
+
+  visible = @hidden.unset_bounds(op.area)
+  @keep(op, visible, op.mode)
+
+  // The source is uncovered last, since a pixel that's both read and overwritten is still needed.
+  @hidden.set(visible)
+  @hidden.clear(visible.moved(offset))
   wasted
 }
 

@@ -66,6 +66,31 @@ test "a texture is dropped with its last image" {
     == ["fill copy 111111 0 0 4 1"]
 }
 
+test "what a screen copy reads is kept, though it's covered afterward" {
+  lines = [
+    "fill copy 111111 0 0 50 50",
+    "screen-copy 70 70 20 20 10 10",
+    "fill copy 222222 0 0 50 50",
+  ]
+  expect trimmed(lines) == ["fill copy 111111 10 10 20 20", lines[1], lines[2]]
+}
+
+test "a scroll needs the pixels that it both reads and overwrites" {
+  expect trimmed(["fill copy 111111 0 0 100 100", "screen-copy 0 0 100 90 0 10"])
+    == ["fill copy 111111 0 10 100 90", "screen-copy 0 0 100 90 0 10"]
+}
+
+test "a screen copy that's never seen is dropped, and reads nothing" {
+  cover = "fill copy 222222 0 0 100 100"
+  expect trimmed(["fill copy 111111 0 0 9 9", "screen-copy 50 50 9 9 0 0", cover]) == [cover]
+  expect trimmed([cover, "screen-copy 5 5 9 9 5 5"]) == [cover]
+}
+
+test "a screen copy hides nothing where its source is off the screen" {
+  expect trimmed(["fill copy 111111 0 0 20 20", "screen-copy 0 0 20 20 90 50"])
+    == ["fill copy 111111 10 0 10 20", "screen-copy 0 0 10 20 90 50"]
+}
+
 // Checks the rules in NOTES.md with the model.
 fn check_rules(recording: Str) {
   result = trim(parser.parse(recording))
@@ -73,6 +98,16 @@ fn check_rules(recording: Str) {
   after = model.load(writer.text(result.list))
 
   expect after.picture() == before.picture()
+
+  // Each screen copy that's left reads what it did before, even for the pixels that aren't seen.
+  for index, op in result.list.ops {
+    if op.paint is not :screen_copy(_) { continue }
+    screen_before = before.picture_before(op.line)
+    screen_after = after.picture_before(after.steps[index].line)
+    for write in after.steps[index].writes {
+      expect write.source is :screen(from) and screen_after[from] == screen_before[from]
+    }
+  }
 
   // Not only is the total no higher, but no single pixel is written more often.
   heat_before = before.heat()
@@ -85,7 +120,7 @@ fn check_rules(recording: Str) {
 
   for index, step in after.steps {
     expect not seen_after[index].is_empty()
-    if step.is_blended { expect step.writes.any(write => write.alpha() < 255) }
+    if step.is_blended { expect step.writes.any(write => not write.is_opaque()) }
   }
 
   for index, step in before.steps {

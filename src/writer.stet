@@ -47,6 +47,7 @@ fn op_text(list: DisplayList, op: Op) -> Text {
       place = if is_whole { "{op.area.left} {op.area.top}" } else { part_text(op.area, offset) }
       "image {op.mode.word} {texture.name} {place}{ending}"
     }
+    :screen_copy(offset) => "screen-copy {part_text(op.area, offset)}{ending}"
   }
 }
 
