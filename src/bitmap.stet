@@ -78,6 +78,37 @@ pub fn Bitmap.unset_bounds(self, area: Rect) -> Rect {
   Rect { left, top, right, bottom }
 }
 
+// Returns the first row of an area that differs from its top row, or else the area's bottom.
+pub fn Bitmap.end_of_band(self, area: Rect) -> Int {
+  for y in area.top + 1..area.bottom {
+    var changed: u64 = 0
+    each_word(@words_per_row, area.row(y), (at, mask) => {
+      changed |= (@words[at] ^ @words[at - @words_per_row]) & mask
+    })
+
+    if changed != 0 { return y }
+  }
+
+  area.bottom
+}
+
+// Visits where each run of set pixels starts and ends, in an area that's one row high.
+pub fn Bitmap.each_run(self, area: Rect, visit: fn(Int, Int)) {
+  row = @row(area.top)
+  var start: Int? = none
+  each_word(@words_per_row, area.row(0), (word, mask) => {
+    bits = row[word] & mask
+    var edges = bits ^ ((bits <<% 1) | u64(Int(start is not none)))
+    while edges != 0 {
+      x = 64 * word + edges.trailing_zeros()
+      edges &= edges - 1
+      if start.take() is some(left) { visit(left, x) } else { start = x }
+    }
+  })
+
+  if start is some(left) { visit(left, area.right) }
+}
+
 fn Bitmap.row(self, y: Int) -> [u64] { @words.chunk(y, @words_per_row) }
 
 fn Bitmap.is_full(self, area: Rect) -> Bool {

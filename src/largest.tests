@@ -1,0 +1,50 @@
+import random
+
+// Tries every top and bottom, and finds the widest run of columns that are set between them.
+fn plain_largest_size(bitmap: Bitmap, area: Rect) -> Int {
+  var largest = 0
+  for top in area.top..area.bottom {
+    for bottom in top + 1..=area.bottom {
+      var width = 0
+      for x in area.left..area.right {
+        width += 1
+        for y in top..bottom {
+          if not bitmap.has(x, y) { width = 0 }
+        }
+
+        largest = max(largest, width * (bottom - top))
+      }
+    }
+  }
+
+  largest
+}
+
+test "it finds as large a rectangle as a plain search does" (seed: u64) {
+  var rng = random.new(seed), bitmap = Bitmap.new(140, 8)
+  for _ in 0..rng.below(30) {
+    patch = Rect.at(rng.below(140), rng.below(8), rng.between(1, 100), rng.between(1, 8))
+    if rng.chance(0.6) {
+      bitmap.set(patch.intersection(Rect.at(0, 0, 140, 8)))
+    } else {
+      bitmap.clear(Rect.at(patch.left, patch.top, 1, 1))
+    }
+  }
+
+  area = Rect {
+    left: rng.below(70),
+    top: rng.below(3),
+    right: rng.between(70, 140),
+    bottom: rng.between(5, 8),
+  }
+
+  found = set_rect(bitmap, area)
+  expect found.intersection(area) == found
+  expect bitmap.count(found) == found.pixel_count()
+  expect found.pixel_count() == plain_largest_size(bitmap, area)
+}
+
+test "a tie goes to the middle" {
+  stripes = Bitmap.of(9, 2, (x, _) => x % 2 == 0)
+  expect set_rect(stripes, Rect.at(0, 0, 9, 2)) == Rect.at(4, 0, 1, 2)
+}
