@@ -62,6 +62,27 @@ pub fn Rect.enclosing(self, other: Rect) -> Rect {
   }
 }
 
+// Returns the parts above, to each side of and below a hole in this rectangle. Some may be empty.
+pub fn Rect.without(self, hole: Rect) -> [Rect; 4] {
+  require @left <= hole.left <= hole.right <= @right, @top <= hole.top <= hole.bottom <= @bottom
+
+  // Each pixel outside the hole is in exactly one part, and no other pixel is in any.
+  claim every x: Int, y: Int {
+    Int(result[0].has(x, y))
+        + Int(result[1].has(x, y))
+        + Int(result[2].has(x, y))
+        + Int(result[3].has(x, y))
+      == Int(@has(x, y) and not hole.has(x, y))
+  }
+
+  [
+    Rect { ..self, bottom: hole.top },
+    Rect { ..hole, left: @left, right: hole.left },
+    Rect { ..hole, left: hole.right, right: @right },
+    Rect { ..self, top: hole.bottom },
+  ]
+}
+
 test "rectangles that only touch share no pixels" {
   square = Rect.at(0, 0, 4, 4)
   expect square.intersection(Rect.at(4, 0, 4, 4)) == nowhere

@@ -15,7 +15,8 @@ type Command =
   | render(list: cli.File, RenderOptions)  // draw the list on a black screen
 
 data TrimOptions {
-  out: cli.File,  // where to write the cheaper list
+  out: cli.File,       // where to write the cheaper list
+  op_cost: u32 = 256,  // split an operation only where each extra piece saves more than N pixels
 }
 
 data RenderOptions {
@@ -53,7 +54,7 @@ fn run_trim(input: Path, options: TrimOptions) {
   list = read_list(input)
   refuse_same_file(out, input, "--out would overwrite the list")
 
-  trimmed = trim.trim(list)
+  trimmed = trim.trim(list, options.op_cost)
   save(out, add => writer.write(trimmed.list, add))
 }
 

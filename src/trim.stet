@@ -2,6 +2,7 @@
 // pixels that later operations hide.
 import ./bitmap { Bitmap }
 import ./color { Color }
+import ./cutting
 import ./display_list { DisplayList, Mode, Op }
 import ./geometry { Point, Rect, nowhere }
 import ./polygon { Corners }
@@ -12,9 +13,10 @@ pub data Trimmed {
   wasted: List<Int>,  // for each of the original operations, the pixels that it painted for nothing
 }
 
-pub fn trim(list: DisplayList) -> Trimmed {
+// An operation is split only where each extra piece saves more than `op_cost` pixels.
+pub fn trim(list: DisplayList, op_cost: u32) -> Trimmed {
   blank = Bitmap.new(list.width, list.height)
-  var walk = Walk { hidden: blank, unneeded: blank }
+  var walk = Walk { op_cost, hidden: blank, unneeded: blank, hidden_in_polygon: blank }
   var wasted = List.filled(list.ops.size, 0)
   for index, op in reverse list.ops { wasted[index] = walk.visit(op) }
 
@@ -24,12 +26,16 @@ pub fn trim(list: DisplayList) -> Trimmed {
 }
 
 type Walk {
+  op_cost: Int,
+
   // A pixel is set if its value at this point in the list can't affect the final picture. So an
   // operation may paint it or leave it alone, whichever is cheaper.
   hidden: Bitmap,
 
-  // Scratch space, for the pixels that the current operation needn't paint.
+  // Scratch space, for the pixels that the current operation needn't paint, and for those of them
+  // that a polygon would.
   unneeded: Bitmap,
+  hidden_in_polygon: Bitmap,
 
   kept: List<Op> = [],  // the last comes first
 }
@@ -51,7 +57,8 @@ fn Walk.visit_fill(edit self, op: Op, color: Color) -> Int {
   wasted = @hidden.count(op.area)
   if wasted == op.area.pixel_count() { return wasted }
 
-  @keep(op, @hidden.unset_bounds(op.area), cheapest_mode(color, op.mode))
+  pieces = cutting.around_holes(op.area, @hidden, @hidden, @op_cost)
+  @keep(op, pieces, cheapest_mode(color, op.mode))
   if color.is_opaque() { @hidden.set(op.area) }
   wasted
 }
@@ -67,13 +74,32 @@ fn Walk.visit_polygon(edit self, op: Op, color: Color, corners: Corners) -> Int 
 
   if changes_nothing(color, op.mode) or wasted == written { return written }
 
-  // Shrinking a polygon takes a clip, so it's left alone if that would save nothing.
-  @keep(op, if visible == painted { op.area } else { visible }, cheapest_mode(color, op.mode))
+  // Each piece repeats the whole polygon inside a clip, so it costs more the more corners there
+  // are.
+  piece_cost = @op_cost * corners.size
+  var pieces: List<Rect> = [visible]
+  if wasted > piece_cost { pieces = @cut_polygon(corners, visible, piece_cost) }
+
+  // A clip that would save nothing is left out.
+  if pieces == [painted] { pieces = [op.area] }
+
+  @keep(op, pieces, cheapest_mode(color, op.mode))
   if color.is_opaque() {
     polygon.each_span(corners, visible, span => @hidden.set(span))
   }
 
   wasted
+}
+
+fn Walk.cut_polygon(edit self, corners: Corners, area: Rect, piece_cost: Int) -> List<Rect> {
+  @unneeded.set(area)
+  @hidden_in_polygon.clear(area)
+  polygon.each_span(corners, area, span => {
+    @unneeded.copy_from(@hidden, span)
+    @hidden_in_polygon.copy_from(@hidden, span)
+  })
+
+  cutting.around_holes(area, @unneeded, @hidden_in_polygon, piece_cost)
 }
 
 fn Walk.visit_image(edit self, op: Op, texture: Texture, offset: Point) -> Int {
@@ -82,10 +108,12 @@ fn Walk.visit_image(edit self, op: Op, texture: Texture, offset: Point) -> Int {
   wasted = @unneeded.count(op.area)
   if wasted == op.area.pixel_count() { return wasted }
 
-  visible = @unneeded.unset_bounds(op.area)
-  is_opaque = texture.opaque.count(visible.moved(offset)) == visible.pixel_count()
-  @keep(op, visible, if is_opaque { :copied } else { op.mode })
-  @hidden.add_from(texture.opaque, visible, offset)
+  for piece in reverse cutting.around_holes(op.area, @unneeded, @unneeded, @op_cost) {
+    is_opaque = texture.opaque.count(piece.moved(offset)) == piece.pixel_count()
+    @keep(op, [piece], if is_opaque { :copied } else { op.mode })
+  }
+
+  @hidden.add_from(texture.opaque, op.area, offset)
   wasted
 }
 
@@ -95,8 +123,9 @@ fn Walk.visit_screen_copy(edit self, op: Op, offset: Point) -> Int {
   wasted = @hidden.count(op.area)
   if wasted == op.area.pixel_count() { return wasted }
 
+  // It's never split, since one piece could overwrite what another has yet to read.
   visible = @hidden.unset_bounds(op.area)
-  @keep(op, visible, op.mode)
+  @keep(op, [visible], op.mode)
 
   // The source is uncovered last, since a pixel that's both read and overwritten is still needed.
   @hidden.set(visible)
@@ -104,7 +133,9 @@ fn Walk.visit_screen_copy(edit self, op: Op, offset: Point) -> Int {
   wasted
 }
 
-fn Walk.keep(edit self, op: Op, area: Rect, mode: Mode) { @kept.push(Op { ..op, area, mode }) }
+fn Walk.keep(edit self, op: Op, pieces: [Rect], mode: Mode) {
+  for area in reverse pieces { @kept.push(Op { ..op, area, mode }) }
+}
 
 fn changes_nothing(color: Color, mode: Mode) -> Bool { mode is :blended and color.alpha() == 0 }
 

@@ -3,11 +3,10 @@ import ./parser
 import ./samples
 import ./writer
 
-fn trimmed_text(recording: Str) -> Text { writer.text(trim(parser.parse(recording)).list) }
-
 // Trims some lines on a screen of 100 by 100 pixels.
-fn trimmed(lines: [Str]) -> List<Text> {
-  text = trimmed_text("screen 100 100\n{lines.join("\n")}")
+fn trimmed(lines: [Str], op_cost: u32 = 256) -> List<Text> {
+  list = parser.parse("screen 100 100\n{lines.join("\n")}")
+  text = writer.text(trim(list, op_cost).list)
   text.lines()[1..].map(line => "{line}")
 }
 
@@ -91,9 +90,28 @@ test "a screen copy hides nothing where its source is off the screen" {
     == ["fill copy 111111 10 0 10 20", "screen-copy 0 0 10 20 90 50"]
 }
 
+test "a background is cut around a card" {
+  card = "fill copy 222222 10 20 70 50"
+  expect trimmed(["fill copy 111111 0 0 100 100", card]) == [
+    "fill copy 111111 0 0 100 20",
+    "fill copy 111111 0 20 10 50",
+    "fill copy 111111 80 20 20 50",
+    "fill copy 111111 0 70 100 30",
+    card,
+  ]
+}
+
+test "a polygon's pieces cost more than a fill's" {
+  shape = "polygon copy 111111 0 0 100 0 100 100 0 100"
+  band = "fill copy 222222 0 40 100 20"
+  expect trimmed([shape, band], op_cost: 500) == [shape, band]
+  expect trimmed([shape, band], op_cost: 499)
+    == ["clip 0 0 100 40", shape, "unclip", "clip 0 60 100 40", shape, "unclip", band]
+}
+
 // Checks the rules in NOTES.md with the model.
-fn check_rules(recording: Str) {
-  result = trim(parser.parse(recording))
+fn check_rules(recording: Str, op_cost: u32) {
+  result = trim(parser.parse(recording), op_cost)
   before = model.load(recording)
   after = model.load(writer.text(result.list))
 
@@ -123,9 +141,17 @@ fn check_rules(recording: Str) {
     if step.is_blended { expect step.writes.any(write => not write.is_opaque()) }
   }
 
+  // If pieces cost nothing, only a screen copy may still write pixels that aren't seen.
+  for index, op in result.list.ops {
+    if op_cost > 0 or op.paint is :screen_copy(_) { continue }
+    expect seen_after[index] == after.steps[index].writes
+  }
+
   for index, step in before.steps {
     expect result.wasted[index] == step.writes.size - seen_before[index].size
   }
 }
 
-test "trimming keeps the rules" (seed: u64) { check_rules(samples.recording(seed)) }
+test "trimming keeps the rules" (seed: u64) {
+  check_rules(samples.recording(seed), each(0, 2, 10, 256))
+}

@@ -1,0 +1,43 @@
+// Cuts an operation's area into rectangles, where that's cheaper than drawing it whole.
+import ./bitmap { Bitmap }
+import ./geometry { Rect }
+import ./largest
+
+// Returns pieces of an area that hold all of its needed pixels, and leave out the larger holes.
+// `wasted` has the unneeded pixels that the operation would paint. Each extra piece has to save
+// more than `piece_cost` of those.
+pub fn around_holes(area: Rect, unneeded: Bitmap, wasted: Bitmap, piece_cost: Int) -> List<Rect> {
+  // No needed pixel is left out, and no pixel is painted twice.
+  tested claim every y in area.top..area.bottom, x in area.left..area.right {
+    Int(not unneeded.has(x, y)) <= result.count(piece => piece.has(x, y)) <= 1
+  }
+
+  var pending = needed_parts([area], unneeded), pieces = List<Rect>()
+  while pending.pop() is some(piece) {
+    if cheaper_parts(piece, unneeded, wasted, piece_cost) is some(parts) {
+      pending.extend(parts)
+    } else {
+      pieces.push(piece)
+    }
+  }
+
+  pieces.sort_by(piece => (piece.top, piece.left))
+  pieces
+}
+
+// Returns what's left of a piece without its largest hole, if that's worth cutting out.
+fn cheaper_parts(piece: Rect, unneeded: Bitmap, wasted: Bitmap, piece_cost: Int) -> List<Rect>? {
+  waste = wasted.count(piece)
+  if waste <= piece_cost { return none }
+
+  parts = needed_parts(piece.without(largest.set_rect(wasted, piece)), unneeded)
+  saved = waste - parts.sum(part => wasted.count(part))
+  if saved > (parts.size - 1) * piece_cost { parts } else { none }
+}
+
+// Shrinks each rectangle to its needed pixels, and leaves out those that have none.
+fn needed_parts(rects: [Rect], unneeded: Bitmap) -> List<Rect> {
+  var parts = rects.map(rect => unneeded.unset_bounds(rect))
+  parts.retain(part => not part.is_empty())
+  parts
+}
