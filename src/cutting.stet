@@ -1,6 +1,7 @@
 // Cuts an operation's area into rectangles, where that's cheaper than drawing it whole.
 import ./bitmap { Bitmap }
-import ./geometry { Rect }
+import ./display_list { Mode }
+import ./geometry { Point, Rect }
 import ./largest
 
 // Returns pieces of an area that hold all of its needed pixels, and leave out the larger holes.
@@ -33,6 +34,43 @@ fn cheaper_parts(piece: Rect, unneeded: Bitmap, wasted: Bitmap, piece_cost: Int)
   parts = needed_parts(piece.without(largest.set_rect(wasted, piece)), unneeded)
   saved = waste - parts.sum(part => wasted.count(part))
   if saved > (parts.size - 1) * piece_cost { parts } else { none }
+}
+
+pub data Piece { area: Rect, mode: Mode }
+
+// Cuts a blended image into opaque pieces that are copied, and others that are still blended.
+// `offset` leads from the area to `opaque`. Each extra piece has to spare more than `piece_cost`
+// pixels from blending.
+pub fn by_opacity(
+  area: Rect,
+  unneeded: Bitmap,
+  opaque: Bitmap,
+  offset: Point,
+  piece_cost: Int,
+) -> List<Piece> {
+  var pending = needed_parts([area], unneeded), pieces = List<Piece>()
+  while pending.pop() is some(piece) {
+    source = piece.moved(offset)
+    opaque_count = opaque.count(source)
+    if opaque_count == piece.pixel_count() {
+      pieces.push(Piece { area: piece, mode: :copied })
+      continue
+    }
+
+    if opaque_count > piece_cost {
+      core = largest.set_rect(opaque, source).moved(offset.negated())
+      parts = needed_parts(piece.without(core).list() + [core], unneeded)
+      if core.pixel_count() > (parts.size - 1) * piece_cost {
+        pending.extend(parts)
+        continue
+      }
+    }
+
+    pieces.push(Piece { area: piece, mode: :blended })
+  }
+
+  pieces.sort_by(piece => (piece.area.top, piece.area.left))
+  pieces
 }
 
 // Shrinks each rectangle to its needed pixels, and leaves out those that have none.

@@ -108,9 +108,15 @@ fn Walk.visit_image(edit self, op: Op, texture: Texture, offset: Point) -> Int {
   wasted = @unneeded.count(op.area)
   if wasted == op.area.pixel_count() { return wasted }
 
-  for piece in reverse cutting.around_holes(op.area, @unneeded, @unneeded, @op_cost) {
-    is_opaque = texture.opaque.count(piece.moved(offset)) == piece.pixel_count()
-    @keep(op, [piece], if is_opaque { :copied } else { op.mode })
+  areas = cutting.around_holes(op.area, @unneeded, @unneeded, @op_cost)
+  match op.mode {
+    :copied => @keep(op, areas, :copied)
+    :blended => {
+      pieces = areas.flat_map(
+        area => cutting.by_opacity(area, @unneeded, texture.opaque, offset, @op_cost)
+      )
+      for piece in reverse pieces { @keep(op, [piece.area], piece.mode) }
+    }
   }
 
   @hidden.add_from(texture.opaque, op.area, offset)

@@ -109,6 +109,16 @@ test "a polygon's pieces cost more than a fill's" {
     == ["clip 0 0 100 40", shape, "unclip", "clip 0 60 100 40", shape, "unclip", band]
 }
 
+test "the opaque middle of an image is copied, if that pays for the extra pieces" {
+  pill = "texture pill 7 1\nff000080 ff0000 ff0000 ff0000 ff0000 ff0000 ff000080"
+  expect trimmed([pill, "image blend pill 0 0"], op_cost: 3)[2..] == ["image blend pill 0 0"]
+  expect trimmed([pill, "image blend pill 0 0"], op_cost: 2)[2..] == [
+    "image blend pill 0 0 1 1 0 0",
+    "image copy pill 1 0 5 1 1 0",
+    "image blend pill 6 0 1 1 6 0",
+  ]
+}
+
 // Checks the rules in NOTES.md with the model.
 fn check_rules(recording: Str, op_cost: u32) {
   result = trim(parser.parse(recording), op_cost)
@@ -141,10 +151,13 @@ fn check_rules(recording: Str, op_cost: u32) {
     if step.is_blended { expect step.writes.any(write => not write.is_opaque()) }
   }
 
-  // If pieces cost nothing, only a screen copy may still write pixels that aren't seen.
+  // If pieces cost nothing, no opaque pixel is blended, and only a screen copy may still write
+  // pixels that aren't seen.
   for index, op in result.list.ops {
     if op_cost > 0 or op.paint is :screen_copy(_) { continue }
-    expect seen_after[index] == after.steps[index].writes
+    step = after.steps[index]
+    expect seen_after[index] == step.writes
+    if step.is_blended { expect not step.writes.any(write => write.is_opaque()) }
   }
 
   for index, step in before.steps {
