@@ -34,3 +34,11 @@ pub type Paint =
   | screen_copy(offset: Point)
 
 pub fn DisplayList.bounds(self) -> Rect { Rect.at(0, 0, @width, @height) }
+
+// Visits the pixels that an operation writes, as rectangles that don't overlap and aren't empty.
+pub fn Op.each_rect(self, visit: fn(Rect)) {
+  match @paint {
+    :polygon(_, corners) => polygon.each_span(corners, @area, visit)
+    :fill(_) | :image(_, _) | :screen_copy(_) => if not @area.is_empty() { visit(@area) }
+  }
+}

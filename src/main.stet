@@ -2,7 +2,9 @@
 import cli
 import io
 import system
+import ./color { Pixel }
 import ./display_list { DisplayList }
+import ./heat
 import ./parser { ParseError, Parser }
 import ./png
 import ./replay
@@ -15,8 +17,9 @@ type Command =
   | render(list: cli.File, RenderOptions)  // draw the list on a black screen
 
 data TrimOptions {
-  out: cli.File,       // where to write the cheaper list
-  op_cost: u32 = 256,  // split an operation only where each extra piece saves more than N pixels
+  out: cli.File,        // where to write the cheaper list
+  heat_map: cli.File?,  // where to write a PNG of how often LIST paints each pixel
+  op_cost: u32 = 256,   // split an operation only where each extra piece saves more than N pixels
 }
 
 data RenderOptions {
@@ -51,18 +54,23 @@ fn run(command: Command) {
 
 fn run_trim(input: Path, options: TrimOptions) {
   out = options.out.path()
+  heat_map = options.heat_map?.path()
   list = read_list(input)
   refuse_same_file(out, input, "--out would overwrite the list")
+  if heat_map is some(path) {
+    refuse_same_file(path, input, "--heat-map would overwrite the list")
+    refuse_same_file(path, out, "--heat-map and --out are the same file")
+  }
 
   trimmed = trim.trim(list, options.op_cost)
   save(out, add => writer.write(trimmed.list, add))
+  if heat_map is some(path) { save_picture(path, list, heat.picture(heat.counts(list))) }
 }
 
 fn run_render(input: Path, out: Path) {
   list = read_list(input)
   refuse_same_file(out, input, "--out would overwrite the list")
-  picture = png.encode(list.width, list.height, replay.render(list))
-  save(out, add => add(picture))
+  save_picture(out, list, replay.render(list))
 }
 
 fn read_list(path: Path) -> DisplayList {
@@ -84,11 +92,18 @@ fn parse_file(path: Path) -> DisplayList {
 }
 
 fn refuse_same_file(output: Path, other: Path, message: Str) {
-  is_same = io.is_same_file(output, other) catch error {
+  // `is_within` also catches two names for a file that doesn't exist yet.
+  is_same = (io.is_same_file(output, other)
+      or (io.is_within(output, other) and io.is_within(other, output))) catch error {
     fail Failure { exit_code: exit_not_written, message: "{error}" }
   }
 
   if is_same { fail Failure { exit_code: exit_bad_arguments, message } }
+}
+
+fn save_picture(path: Path, list: DisplayList, pixels: [Pixel]) {
+  file = png.encode(list.width, list.height, pixels)
+  save(path, add => add(file))
 }
 
 fn save(path: Path, fill: fn(fn([u8]) fails io.Error) fails io.Error) {

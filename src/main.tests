@@ -36,6 +36,25 @@ test "trim writes a cheaper list, which renders the same" with scenarios {
   })
 }
 
+test "trim writes a heat map" with scenarios {
+  with_tool(() => {
+    write_file("in", "screen 3 1\nfill copy 111111 0 0 2 1\nfill copy 222222 0 0 1 1")
+    expect run_command("trim in -o out --heat-map heat.png").exit_code == 0
+    expect read_file_bytes("heat.png") == png.encode(3, 1, [0x7b2382, 0x1c2461, 0x000000])
+  })
+}
+
+test "the heat map can't overwrite either list" with scenarios {
+  with_tool(() => {
+    expect run_command("trim in -o out --heat-map in")
+      == refusal(2, "--heat-map would overwrite the list")
+    expect run_command("trim in -o out --heat-map ./out")
+      == refusal(2, "--heat-map and --out are the same file")
+    expect read_file("out") is none
+    expect read_file("in") == frame
+  })
+}
+
 test "whatever fails, the output is the old one or the new one" with scenarios {
   with_tool(() => {
     write_file("out", "old")
