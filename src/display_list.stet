@@ -33,6 +33,15 @@ pub type Paint =
   | image(Frozen<Texture>, offset: Point)
   | screen_copy(offset: Point)
 
+pub fn Paint.command(self) -> Str {
+  match self {
+    :fill(_) => "fill"
+    :polygon(_, _) => "polygon"
+    :image(_, _) => "image"
+    :screen_copy(_) => "screen-copy"
+  }
+}
+
 pub fn DisplayList.bounds(self) -> Rect { Rect.at(0, 0, @width, @height) }
 
 // Visits the pixels that an operation writes, as rectangles that don't overlap and aren't empty.

@@ -8,6 +8,7 @@ import ./heat
 import ./parser { ParseError, Parser }
 import ./png
 import ./replay
+import ./report
 import ./trim
 import ./writer
 
@@ -19,6 +20,7 @@ type Command =
 data TrimOptions {
   out: cli.File,        // where to write the cheaper list
   heat_map: cli.File?,  // where to write a PNG of how often LIST paints each pixel
+  top: u32 = 10,        // list the N worst offenders
   op_cost: u32 = 256,   // split an operation only where each extra piece saves more than N pixels
 }
 
@@ -64,7 +66,14 @@ fn run_trim(input: Path, options: TrimOptions) {
 
   trimmed = trim.trim(list, options.op_cost)
   save(out, add => writer.write(trimmed.list, add))
-  if heat_map is some(path) { save_picture(path, list, heat.picture(heat.counts(list))) }
+  var text = report.summary(list, trimmed, options.top)
+  if heat_map is some(path) {
+    counts = heat.counts(list)
+    save_picture(path, list, heat.picture(counts))
+    text.add(report.legend(counts))
+  }
+
+  save(none, add => add(text))
 }
 
 fn run_render(input: Path, out: Path) {
@@ -106,7 +115,8 @@ fn save_picture(path: Path, list: DisplayList, pixels: [Pixel]) {
   save(path, add => add(file))
 }
 
-fn save(path: Path, fill: fn(fn([u8]) fails io.Error) fails io.Error) {
+// Writes to standard output if there's no path.
+fn save(path: Path?, fill: fn(fn([u8]) fails io.Error) fails io.Error) {
   io.save_or_print(path, fill) catch error {
     fail Failure { exit_code: exit_not_written, message: "{error}" }
   }

@@ -36,6 +36,15 @@ test "trim writes a cheaper list, which renders the same" with scenarios {
   })
 }
 
+test "trim prints the worst offenders, and a legend if there's a heat map" with scenarios {
+  with_tool(() => {
+    plain = run_command("trim in -o out --top 1").stdout
+    expect plain.ends_with("   2  fill         1,200     400    400  shrunk  window\n")
+    expect run_command("trim in -o out --top 1 --heat-map map").stdout
+      .starts_with("{plain}\nHeat map:")
+  })
+}
+
 test "trim writes a heat map" with scenarios {
   with_tool(() => {
     write_file("in", "screen 3 1\nfill copy 111111 0 0 2 1\nfill copy 222222 0 0 1 1")

@@ -13,6 +13,13 @@ pub data Trimmed {
   wasted: List<Int>,  // for each of the original operations, the pixels that it painted for nothing
 }
 
+// Returns what became of one of the original operations. Its pieces still have its line number.
+pub fn Trimmed.pieces_of(self, original: Op) -> [Op] {
+  start = @list.ops.partition_point(op => op.line < original.line)
+  end = @list.ops.partition_point(op => op.line <= original.line)
+  @list.ops[start..end]
+}
+
 // An operation is split only where each extra piece saves more than `op_cost` pixels.
 pub fn trim(list: DisplayList, op_cost: u32) -> Trimmed {
   blank = Bitmap.new(list.width, list.height)
