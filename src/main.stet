@@ -29,7 +29,7 @@ data RenderOptions {
 }
 
 Command is cli.Cli
-TrimOptions is cli.Cli { out as "-o --out FILE" }
+TrimOptions is cli.Cli { out as "-o --out FILE", heat_map as "--heat-map FILE" }
 RenderOptions is cli.Cli { out as "-o --out FILE" }
 
 data Failure { exit_code: u8, message: Text }

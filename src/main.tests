@@ -49,7 +49,7 @@ test "trim writes a heat map" with scenarios {
   with_tool(() => {
     write_file("in", "screen 3 1\nfill copy 111111 0 0 2 1\nfill copy 222222 0 0 1 1")
     expect run_command("trim in -o out --heat-map heat.png").exit_code == 0
-    expect read_file_bytes("heat.png") == png.encode(3, 1, [0x7b2382, 0x1c2461, 0x000000])
+    expect read_file_bytes("heat.png") == png.encode(3, 1, [0x471f6d, 0x141c58, 0x000000])
   })
 }
 

@@ -27,13 +27,11 @@ pub fn summary(recorded: DisplayList, trimmed: Trimmed, top: Size) -> Text {
 
 // Says what the heat map's colors mean, and how much of the screen has each.
 pub fn legend(counts: [i32]) -> Text {
-  var pixels = List.filled(Level.all.size, 0)
-  for count in counts { pixels[Int(heat.level(count))] += 1 }
-
+  pixels = heat.pixels_by_level(counts)
   var rows: List<List<Text>> = [["color", "times painted", "pixels", "share"]]
   for level in Level.all {
     count = pixels[Int(level)]
-    rows.push([level.name, level.times, count.with_commas(), percent(count, counts.size)])
+    rows.push([level.name, level.times(), count.with_commas(), percent(count, counts.size)])
   }
 
   "\nHeat map:\n{unicode.format_table(rows, [:left, :left, :right, :right])}"

@@ -52,12 +52,12 @@ test "the legend counts the pixels of each color" {
     Heat map:
     color   times painted  pixels  share
     black   0                   1  12.5%
-    navy    1                   3  37.5%
-    purple  2                   0   0.0%
-    red     3                   0   0.0%
-    orange  4                   0   0.0%
-    yellow  5 to 7              2  25.0%
-    white   8 or more           2  25.0%
+    navy    1 to 2              3  37.5%
+    purple  3 to 5              1  12.5%
+    red     6 to 8              2  25.0%
+    orange  9 to 11             0   0.0%
+    yellow  12 to 23            0   0.0%
+    white   24 or more          1  12.5%
 
     """
 }
