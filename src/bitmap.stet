@@ -111,7 +111,7 @@ pub fn Bitmap.each_run(self, area: Rect, visit: fn(Int, Int)) {
 
 fn Bitmap.row(self, y: Int) -> [u64] { @words.chunk(y, @words_per_row) }
 
-fn Bitmap.is_full(self, area: Rect) -> Bool {
+pub fn Bitmap.is_full(self, area: Rect) -> Bool {
   var unset: u64 = 0
   each_word(@words_per_row, area, (at, mask) => unset |= ~@words[at] & mask)
   unset == 0

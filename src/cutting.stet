@@ -2,7 +2,7 @@
 import ./bitmap { Bitmap }
 import ./display_list { Mode }
 import ./geometry { Point, Rect }
-import ./largest
+import ./large_rect
 
 // Returns pieces of an area that hold all of its needed pixels, and leave out the larger holes.
 // `wasted` has the unneeded pixels that the operation would paint. Each extra piece has to save
@@ -26,12 +26,12 @@ pub fn around_holes(area: Rect, unneeded: Bitmap, wasted: Bitmap, piece_cost: In
   pieces
 }
 
-// Returns what's left of a piece without its largest hole, if that's worth cutting out.
+// Returns what's left of a piece without one of its largest holes, if that's worth cutting out.
 fn cheaper_parts(piece: Rect, unneeded: Bitmap, wasted: Bitmap, piece_cost: Int) -> List<Rect>? {
   waste = wasted.count(piece)
   if waste <= piece_cost { return none }
 
-  parts = needed_parts(piece.without(largest.set_rect(wasted, piece)), unneeded)
+  parts = needed_parts(piece.without(large_rect.find(wasted, piece)), unneeded)
   saved = waste - parts.sum(part => wasted.count(part))
   if saved > (parts.size - 1) * piece_cost { parts } else { none }
 }
@@ -58,7 +58,7 @@ pub fn by_opacity(
     }
 
     if opaque_count > piece_cost {
-      core = largest.set_rect(opaque, source).moved(offset.negated())
+      core = large_rect.find(opaque, source).moved(offset.negated())
       parts = needed_parts(piece.without(core).list() + [core], unneeded)
       if core.pixel_count() > (parts.size - 1) * piece_cost {
         pending.extend(parts)

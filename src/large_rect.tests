@@ -20,7 +20,7 @@ fn plain_largest_size(bitmap: Bitmap, area: Rect) -> Int {
   largest
 }
 
-test "it finds as large a rectangle as a plain search does" (seed: u64) {
+test "it finds a rectangle that can't grow, and is nearly the largest" (seed: u64) {
   var rng = random.new(seed), bitmap = Bitmap.new(140, 8)
   for _ in 0..rng.below(30) {
     patch = Rect.at(rng.below(140), rng.below(8), rng.between(1, 100), rng.between(1, 8))
@@ -38,13 +38,27 @@ test "it finds as large a rectangle as a plain search does" (seed: u64) {
     bottom: rng.between(5, 8),
   }
 
-  found = set_rect(bitmap, area)
+  found = find(bitmap, area)
   expect found.intersection(area) == found
   expect bitmap.count(found) == found.pixel_count()
-  expect found.pixel_count() == plain_largest_size(bitmap, area)
+  expect 5 * found.pixel_count() >= 4 * plain_largest_size(bitmap, area)
+  if found.is_empty() { return }
+
+  grown = [
+    Rect { ..found, left: found.left - 1 },
+    Rect { ..found, top: found.top - 1 },
+    Rect { ..found, right: found.right + 1 },
+    Rect { ..found, bottom: found.bottom + 1 },
+  ]
+  expect not grown.any(rect => rect.intersection(area) == rect and bitmap.is_full(rect))
 }
 
 test "a tie goes to the middle" {
   stripes = Bitmap.of(9, 2, (x, _) => x % 2 == 0)
-  expect set_rect(stripes, Rect.at(0, 0, 9, 2)) == Rect.at(4, 0, 1, 2)
+  expect find(stripes, Rect.at(0, 0, 9, 2)) == Rect.at(4, 0, 1, 2)
+}
+
+test "so does a near tie, at its full height" {
+  stairs = Bitmap.of(9, 80, (x, y) => x % 2 == 0 and y < 66 + x)
+  expect find(stairs, Rect.at(0, 0, 9, 80)) == Rect.at(4, 0, 1, 70)
 }

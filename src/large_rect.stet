@@ -1,4 +1,4 @@
-// Finds the largest rectangle of set pixels in a bitmap.
+// Finds a large rectangle of set pixels in a bitmap, to cut an area around.
 //
 // It's the usual search for the largest rectangle in a histogram, repeated down the area. But rows
 // that are alike are taken together, and so are columns, so the time depends on the number of edges
@@ -12,11 +12,13 @@ data Bar { left: Int, right: Int, top: Int }
 type Search {
   area: Rect,
   best: Rect = nowhere,
+  best_size: u64 = 0,      // its `rough_size`
   rising: List<Bar> = [],  // scratch space for `measure`
 }
 
-// Returns `nowhere` if no pixel of the area is set.
-pub fn set_rect(bitmap: Bitmap, area: Rect) -> Rect {
+// Returns a rectangle that can't grow on any side, and is at least four fifths of the size of the
+// largest. It's `nowhere` if no pixel of the area is set.
+pub fn find(bitmap: Bitmap, area: Rect) -> Rect {
   var search = Search { area }, above = List<Bar>(), bars = List<Bar>(), top = area.top
   while top < area.bottom {
     bottom = bitmap.end_of_band(Rect { ..area, top })
@@ -26,7 +28,15 @@ pub fn set_rect(bitmap: Bitmap, area: Rect) -> Rect {
     top = bottom
   }
 
-  search.best
+  // The search also tries rectangles that stop short of their last row.
+  var best = search.best
+  while not best.is_empty()
+      and best.bottom < area.bottom
+      and bitmap.is_full(best.row(best.bottom)) {
+    best.bottom += 1
+  }
+
+  best
 }
 
 // Works out a row's bars, from left to right, given those of the row above.
@@ -68,20 +78,27 @@ fn Search.close_bars(edit self, top: Int, right: Int, bottom: Int) -> Int {
   var left = right
   while @rising.last() is some(bar) and bar.top <= top {
     left = bar.left
-    @consider(Rect { left, top: bar.top, right, bottom })
+    if bar.top < top { @consider(Rect { left, top: bar.top, right, bottom }) }
     _ = @rising.pop()
   }
 
   left
 }
 
-// A tie goes to the rectangle that's nearest to the middle. So a regular pattern is cut in half
-// each time, and isn't searched again after each rectangle is peeled off one end.
+// Among rectangles of about the same size, the nearest to the middle wins. So a grid or a bar chart
+// is cut in half each time, and isn't searched again after each rectangle is peeled off one end.
 fn Search.consider(edit self, rect: Rect) {
-  (size, best_size) = (rect.pixel_count(), @best.pixel_count())
-  if size > best_size or (size == best_size and @off_center(rect) < @off_center(@best)) {
-    @best = rect
+  size = rough_size(rect)
+  if size > @best_size or (size == @best_size and @off_center(rect) < @off_center(@best)) {
+    (@best, @best_size) = (rect, size)
   }
+}
+
+// Keeps the top three bits of the size.
+fn rough_size(rect: Rect) -> u64 {
+  size = u64(rect.pixel_count())
+  dropped_bits = max(size.bit_width() - 3, 0)
+  (size >> dropped_bits) << dropped_bits
 }
 
 fn Search.off_center(self, rect: Rect) -> Int {
