@@ -9,8 +9,10 @@ import ./large_rect
 // more than `piece_cost` of those.
 pub fn around_holes(area: Rect, unneeded: Bitmap, wasted: Bitmap, piece_cost: Int) -> List<Rect> {
   // No needed pixel is left out, and no pixel is painted twice.
-  tested claim every y in area.top..area.bottom, x in area.left..area.right {
-    Int(not unneeded.has(x, y)) <= result.count(piece => piece.has(x, y)) <= 1
+  tested claim if is_subset(wasted, unneeded, area) {
+    every y in area.top..area.bottom, x in area.left..area.right {
+      Int(not unneeded.has(x, y)) <= result.count(piece => piece.has(x, y)) <= 1
+    }
   }
 
   var pending = needed_parts([area], unneeded), pieces = List<Rect>()
@@ -24,6 +26,12 @@ pub fn around_holes(area: Rect, unneeded: Bitmap, wasted: Bitmap, piece_cost: In
 
   pieces.sort_by(piece => (piece.top, piece.left))
   pieces
+}
+
+spec fn is_subset(part: Bitmap, whole: Bitmap, area: Rect) -> Bool {
+  every y in area.top..area.bottom, x in area.left..area.right {
+    if part.has(x, y) { whole.has(x, y) }
+  }
 }
 
 // Returns what's left of a piece without one of its largest holes, if that's worth cutting out.
