@@ -119,9 +119,18 @@ test "the opaque middle of an image is copied, if that pays for the extra pieces
   ]
 }
 
+test "a polygon is charged only for its own pixels, whatever was cut before it" {
+  sliver = "polygon copy 111111 0 0 2 0 100 100 98 100"
+  glass = "polygon blend 22222280 0 0 100 0 100 100 0 100"
+  blocks = ["fill copy 333333 10 10 20 20", "fill copy 333333 60 60 20 20"]
+  expect trimmed([sliver, glass, blocks[0], blocks[1]], op_cost: 15).count(line => line == sliver)
+    == 1
+}
+
 // Checks the rules in NOTES.md with the model.
 fn check_rules(recording: Str, op_cost: u32) {
-  result = trim(parser.parse(recording), op_cost)
+  list = parser.parse(recording)
+  result = trim(list, op_cost)
   before = model.load(recording)
   after = model.load(writer.text(result.list))
 
@@ -162,6 +171,25 @@ fn check_rules(recording: Str, op_cost: u32) {
 
   for index, step in before.steps {
     expect result.wasted[index] == step.writes.size - seen_before[index].size
+  }
+
+  // Each extra piece of a fill or a polygon pays for itself. An image's may pay in blending
+  // instead.
+  for index, op in list.ops {
+    piece_cost = match op.paint {
+      :fill(_) => Int(op_cost)
+      :polygon(_, corners) => Int(op_cost) * corners.size
+      :image(_, _) | :screen_copy(_) => continue
+    }
+
+    var saved = before.steps[index].writes.size, piece_count = 0
+    for at, piece in result.list.ops {
+      if piece.line != op.line { continue }
+      saved -= after.steps[at].writes.size
+      piece_count += 1
+    }
+
+    if piece_count > 1 { expect saved > (piece_count - 1) * piece_cost }
   }
 }
 
