@@ -20,3 +20,21 @@
 6. The heat map and the report count what my list really paints.
 7. A list that can't be understood is refused with its line number, and my recording is never
    overwritten.
+
+## Other rules
+- Where an image's or a screen copy's source lies outside the texture or the screen, nothing is
+  painted. A clip limits what a screen copy writes, and not what it reads.
+- A clip that's still open at the end of the list is fine. An `unclip` with no clip is an error.
+- A texture is given before its first image, and no two have the same name.
+- Blending a clear pixel, or copying a pixel onto itself, counts as a write, and as a wasted one.
+- A screen copy is shrunk to one rectangle and never split. All that this rectangle reads is kept.
+- An extra piece of a polygon has to save `--op-cost` pixels for each of the polygon's corners.
+- An image with some translucent pixels has its opaque parts copied only where they're large enough
+  to pay for the extra pieces.
+- The trimmed list keeps labels, and drops other comments and unused textures. Its only clips are
+  around single polygons, since other operations have theirs applied to their rectangles.
+- Offenders are ranked by wasted pixels, and then by line. One that wastes none isn't listed.
+- Each output file is replaced whole or not at all. The list is saved before the heat map, and the
+  report is printed last, on standard output.
+- The screen's limit of 16384 isn't from SPEC.md. It stops one line from asking for more memory than
+  a machine has.
