@@ -32,16 +32,26 @@ pub inline fn Color.blend_over(self, below: Pixel) -> Pixel {
   // Clear paint may be left out.
   claim if @alpha() == 0 and below <= 0xff_ffff { result == below }
 
+  // Each channel is the weighted mean of that channel in the paint and on the screen.
+  claim result <= 0xff_ffff
+  claim result / 65_536 == mean(@rgba / 0x100_0000, below / 65_536 % 256, @rgba % 256)
+  claim result / 256 % 256 == mean(@rgba / 65_536 % 256, below / 256 % 256, @rgba % 256)
+  claim result % 256 == mean(@rgba / 256 % 256, below % 256, @rgba % 256)
+
   red = mix(@rgba >> 24, (below >> 16) & 0xff, @alpha())
   green = mix((@rgba >> 16) & 0xff, (below >> 8) & 0xff, @alpha())
   blue = mix((@rgba >> 8) & 0xff, below & 0xff, @alpha())
   (red << 16) | (green << 8) | blue
 }
 
+spec fn mean(above: Int, below: Int, alpha: Int) -> Int {
+  (above * alpha + below * (255 - alpha) + 127) / 255
+}
+
 // Returns the weighted mean of two channels, rounded to the nearest.
 inline fn mix(above: u32, below: u32, alpha: u32) -> u32 {
   require above <= 255, below <= 255, alpha <= 255
-  claim result == (above * alpha + below * (255 - alpha) + 127) / 255
+  claim result == mean(above, below, alpha)
   claim result <= 255
 
   // This divides by 255 with shifts, which every vector unit has.
