@@ -36,5 +36,8 @@
 - Offenders are ranked by wasted pixels, and then by line. One that wastes none isn't listed.
 - Each output file is replaced whole or not at all. The list is saved before the heat map, and the
   report is printed last, on standard output.
+- An output that is the recording or the other output, even through a link, is refused before
+  anything is written. But if one output is a link to the other, and that doesn't exist yet, the
+  list is saved and only the heat map is refused.
 - The screen's limit of 16384 isn't from SPEC.md. It stops one line from asking for more memory than
   a machine has.

@@ -38,6 +38,8 @@ const exit_bad_list: u8 = 1
 const exit_bad_arguments: u8 = 2
 const exit_not_written: u8 = 3
 
+const same_outputs = "--heat-map and --out are the same file"
+
 fn main() -> u8 {
   command = cli.read<Command>("overdraw") catch error { return cli.report(error) }
   run(command) catch failure {
@@ -61,13 +63,15 @@ fn run_trim(input: Path, options: TrimOptions) {
   refuse_same_file(out, input, "--out would overwrite the list")
   if heat_map is some(path) {
     refuse_same_file(path, input, "--heat-map would overwrite the list")
-    refuse_same_file(path, out, "--heat-map and --out are the same file")
+    refuse_same_file(path, out, same_outputs)
   }
 
   trimmed = trim.trim(list, options.op_cost)
   save(out, add => writer.write(trimmed.list, add))
   var text = report.summary(list, trimmed, options.top)
   if heat_map is some(path) {
+    // If one name was a link to the other, that may only show now that the list is saved.
+    refuse_same_file(path, out, same_outputs)
     counts = heat.counts(list)
     save_picture(path, list, heat.picture(counts))
     text.add(report.legend(counts))
