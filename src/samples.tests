@@ -15,19 +15,32 @@ pub fn recording(seed: u64) -> Text {
     else => (rng.between(1, 24), rng.between(1, 20))
   }
 
-  var maker = Maker { rng, width, height }, text = "screen {width} {height}\n", depth = 0
-  for name in 0..texture_count { text.add(maker.texture(name)) }
-  for _ in 0..maker.rng.between(1, 16) {
-    match maker.rng.below(10) {
+  var maker = Maker { rng, width, height }
+  maker.recording(1, 16)
+}
+
+// Has room for operations that are worth splitting at the default cost of a piece.
+pub fn large_recording(seed: u64) -> Text {
+  var rng = random.new(seed)
+  (width, height) = (rng.between(100, 140), rng.between(50, 70))
+  var maker = Maker { rng, width, height }
+  maker.recording(20, 40)
+}
+
+fn Maker.recording(edit self, min_commands: Int, max_commands: Int) -> Text {
+  var text = "screen {@width} {@height}\n", depth = 0
+  for name in 0..texture_count { text.add(@texture(name)) }
+  for _ in 0..@rng.between(min_commands, max_commands) {
+    match @rng.below(10) {
       0 => {
-        text.add("clip {maker.box()}\n")
+        text.add("clip {@box()}\n")
         depth += 1
       }
       1 | 2 if depth > 0 => {
         text.add("unclip\n")
         depth -= 1
       }
-      else => text.add("{maker.drawing()}\n")
+      else => text.add("{@drawing()}\n")
     }
   }
 

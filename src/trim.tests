@@ -196,3 +196,19 @@ fn check_rules(recording: Str, op_cost: u32) {
 test "trimming keeps the rules" (seed: u64) {
   check_rules(samples.recording(seed), each(0, 2, 10, 256))
 }
+
+test "it keeps them on larger lists, at the default cost of a piece" (seed: u64) {
+  set_time_limit(120s)
+  check_rules(samples.large_recording(seed), 256)
+}
+
+test "most of those lists have something to split" {
+  var split_count = 0
+  for seed in 0..20 {
+    list = parser.parse(samples.large_recording(u64(seed)))
+    result = trim(list, 256)
+    split_count += Int(list.ops.any(op => result.pieces_of(op).size > 1))
+  }
+
+  expect split_count > 10
+}

@@ -1,0 +1,101 @@
+#!/usr/bin/env python3
+"""Trims lists that have a lot to split at the default cost, and checks them with model.py."""
+import os
+import random
+import re
+import subprocess
+from collections import Counter
+
+from model import Screen
+from pictures import read_png
+
+DEMO = os.path.join(os.path.dirname(os.path.abspath(__file__)), "..", "demo", "dashboard.txt")
+rng = random.Random(1)
+
+
+def run(*arguments):
+    return subprocess.check_output([os.environ["PROGRAM"], *arguments], text=True, timeout=60)
+
+
+def check(recording):
+    """Returns the trimmed list."""
+    with open("list", "w") as file:
+        file.write(recording)
+    report = run("trim", "list", "-o", "trimmed")
+    with open("trimmed") as file:
+        trimmed = file.read()
+
+    # Both start on the same noise, so that paint that's missing shows even if it's black.
+    before, after = (Screen(text, random.Random(2).randbytes) for text in [recording, trimmed])
+    assert after.rows == before.rows
+    for row_before, row_after in zip(before.heat(), after.heat()):
+        assert all(now <= was for was, now in zip(row_before, row_after))
+
+    assert re.search(f"pixels written +{before.written:,} +{after.written:,}\n", report)
+    assert re.search(f"pixels blended +{before.blended:,} +{after.blended:,}\n", report)
+    return trimmed
+
+
+def color():
+    return f"{rng.randrange(1 << 24):06x}{rng.choice([0, 40, 128, 254, 255, 255, 255, 255]):02x}"
+
+
+def texture(name, width, height):
+    rows = [[color()] * width for _ in range(height)]
+    for _ in range(8):
+        left, right = sorted(rng.sample(range(width + 1), 2))
+        top, bottom = sorted(rng.sample(range(height + 1), 2))
+        stripes = [color()] * width if rng.random() < 0.8 else [color() for _ in range(width)]
+        for row in rows[top:bottom]:
+            row[left:right] = stripes[left:right]
+    return [f"texture {name} {width} {height}", *(" ".join(row) for row in rows)]
+
+
+def frame(width, height, op_count, max_side):
+    """Each operation's label is its kind and its number, so that its pieces can be counted."""
+    lines, depth = [f"screen {width} {height}", *texture("a", 200, 130), *texture("b", 70, 190)], 0
+    for number in range(op_count):
+        x, y = rng.randrange(-50, width), rng.randrange(-50, height)
+        side = rng.choice([max_side // 8, max_side // 2, max_side])
+        box = f"{x} {y} {rng.randrange(side)} {rng.randrange(side)}"
+        near = lambda: f"{x + rng.randrange(-side, side)} {y + rng.randrange(-side, side)}"
+        mode, name = rng.choice(["blend", "blend", "blend", "copy"]), rng.choice("ab")
+        corners = " ".join(near() for _ in range(rng.randint(3, 8)))
+        line = rng.choice(
+            [
+                *[f"fill {mode} {color()} {box}"] * 4,
+                *[f"polygon {mode} {color()} {corners}"] * 2,
+                f"image {mode} {name} {x} {y}",
+                f"image {mode} {name} {box} {rng.randrange(-20, 60)} {rng.randrange(-20, 60)}",
+                f"screen-copy {box} {near()}",
+            ]
+        )
+        if rng.random() < 0.1:
+            lines.append(f"clip {x - 20} {y - 20} {width // 2} {height // 2}")
+            depth += 1
+        lines.append(f"{line}  # {line.split()[0]} {number}")
+        if depth > 0 and rng.random() < 0.6:
+            lines.append("unclip")
+            depth -= 1
+    return "\n".join(lines)
+
+
+with open(DEMO) as file:
+    demo = file.read()
+check(demo)
+
+split = Counter()
+for size in [(640, 480, 200, 400), (1000, 333, 400, 300), (1920, 1080, 1500, 500)]:
+    pieces = Counter(re.findall(r"# (\S+) (\d+)", check(frame(*size))))
+    split.update(kind for (kind, _), count in pieces.items() if count > 1)
+
+# The lists are only worth checking while many operations are split.
+assert min(split["fill"], split["polygon"], split["image"]) >= 30, split
+assert split["screen-copy"] == 0
+
+# Other scripts rely on `render`, so it's compared with the model at a real size too.
+for recording in [demo, frame(640, 480, 200, 400)]:
+    with open("list", "w") as file:
+        file.write(recording)
+    run("render", "list", "-o", "picture.png")
+    assert read_png("picture.png") == Screen(recording, bytes).pixels()
