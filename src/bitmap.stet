@@ -1,89 +1,242 @@
-// A bit for each pixel, worked on 64 pixels at a time. Every area that's passed in has to lie
-// inside the bitmap.
+// A bit for each pixel, worked on 64 pixels at a time.
 import ./geometry { Point, Rect, nowhere }
 
 // Each row begins a new word, and the lowest bit of a word is its leftmost pixel.
-pub type Bitmap { words_per_row: Size, words: List<u64> }
+pub type Bitmap { pub readonly bounds: Rect, words_per_row: Size, words: List<u64> }
+  claim @bounds.left == 0 and @bounds.top == 0 and @bounds.right <= 64 * @words_per_row
+
+pub spec fn Bitmap.is_set(self, x: Int, y: Int) -> Bool {
+  opaque
+  has_bit(@word(y, x.floor_div(64)), x.floor_mod(64))
+}
+
+pub spec fn Bitmap.is_all_set(self, area: Rect) -> Bool {
+  every x: Int, y: Int {
+    if area.covers(x, y) { @is_set(x, y) }
+  }
+}
+
+spec fn Bitmap.word(self, row: Int, word: Int) -> u64 {
+  opaque
+  if 0 <= word < @words_per_row { @words.get(row * @words_per_row + word) else 0 } else { 0 }
+}
 
 const all_bits = u64.max_value()
 
 pub fn Bitmap.new(width: Size, height: Size) -> Bitmap {
+  claim result.bounds == Rect.at(0, 0, width, height)
+  claim every x: Int, y: Int { not result.is_set(x, y) }
+
   words_per_row = width.ceil_div(64)
-  Bitmap { words_per_row, words: List.filled(words_per_row * height, u64(0)) }
+  words = List.filled(words_per_row * height, u64(0))
+  Bitmap { bounds: Rect.at(0, 0, width, height), words_per_row, words }
 }
 
 pub fn Bitmap.of(width: Size, height: Size, is_set: fn(Int, Int) -> Bool) -> Bitmap {
+  claim result.bounds == Rect.at(0, 0, width, height)
+  claim every y in 0..height, x in 0..width { result.is_set(x, y) == is_set(x, y) }
+
   var bitmap = Bitmap.new(width, height)
-  for y in 0..height {
-    edit row = bitmap.words.chunk(y, bitmap.words_per_row)
-    for x in 0..width { row[x >> 6] |= u64(Int(is_set(x, y))) << (x & 63) }
+  for row in 0..height {
+    invariant bitmap.bounds == Rect.at(0, 0, width, height)
+    invariant every y in 0..row, x in 0..width { bitmap.is_set(x, y) == is_set(x, y) }
+
+    for column in 0..width {
+      invariant bitmap.bounds == Rect.at(0, 0, width, height)
+      invariant every y in 0..row, x in 0..width { bitmap.is_set(x, y) == is_set(x, y) }
+      invariant every x in 0..column { bitmap.is_set(x, row) == is_set(x, row) }
+
+      word = column >> 6
+      bits = if is_set(column, row) { all_bits } else { 0 }
+      bitmap.put(row, word, columns_mask(word, column, column + 1), bits)
+    }
   }
 
   bitmap
 }
 
-pub fn Bitmap.has(self, x: Int, y: Int) -> Bool { ((@row(y)[x >> 6] >> (x & 63)) & 1) == 1 }
+pub fn Bitmap.has(self, x: Int, y: Int) -> Bool {
+  require @bounds.has(x, y)
+  claim result == @is_set(x, y)
+
+  ((@get(y, x >> 6) >> (x & 63)) & 1) == 1
+}
 
 pub simd fn Bitmap.set(edit self, area: Rect) {
-  each_word(@words_per_row, area, (at, mask) => @words[at] |= mask)
+  require area.is_inside(@bounds)
+  claim @bounds == old @bounds
+  claim every x: Int, y: Int {
+    @is_set(x, y) == (area.covers(x, y) or (old self).is_set(x, y))
+  }
+
+  each_word(area, (row, word, mask) => {
+    invariant @bounds == old @bounds
+    invariant every x: Int, y: Int {
+      @is_set(x, y) == (is_done(area, row, word, x, y) or (old self).is_set(x, y))
+    }
+
+    @put(row, word, mask, all_bits)
+  })
 }
 
 pub simd fn Bitmap.clear(edit self, area: Rect) {
-  each_word(@words_per_row, area, (at, mask) => @words[at] &= ~mask)
+  require area.is_inside(@bounds)
+  claim @bounds == old @bounds
+  claim every x: Int, y: Int {
+    @is_set(x, y) == (not area.covers(x, y) and (old self).is_set(x, y))
+  }
+
+  each_word(area, (row, word, mask) => {
+    invariant @bounds == old @bounds
+    invariant every x: Int, y: Int {
+      @is_set(x, y) == (not is_done(area, row, word, x, y) and (old self).is_set(x, y))
+    }
+
+    @put(row, word, mask, 0)
+  })
 }
 
-// Makes an area the same as it is in another bitmap of this width.
+// Makes an area the same as it is in another bitmap.
 pub simd fn Bitmap.copy_from(edit self, other: Bitmap, area: Rect) {
-  require other.words_per_row == @words_per_row
+  require area.is_inside(@bounds), area.is_inside(other.bounds)
+  claim @bounds == old @bounds
+  claim every x: Int, y: Int {
+    @is_set(x, y) == if area.covers(x, y) { other.is_set(x, y) } else { (old self).is_set(x, y) }
+  }
 
-  each_word(@words_per_row, area, (at, mask) => {
-    @words[at] = (@words[at] & ~mask) | (other.words[at] & mask)
+  each_word(area, (row, word, mask) => {
+    invariant @bounds == old @bounds
+    invariant every x: Int, y: Int {
+      @is_set(x, y)
+        == if is_done(area, row, word, x, y) { other.is_set(x, y) } else { (old self).is_set(x, y) }
+    }
+
+    @put(row, word, mask, other.get(row, word))
   })
 }
 
 // Sets each pixel of an area that is set in `source`, where it's found by adding `offset`.
 pub fn Bitmap.add_from(edit self, source: Bitmap, area: Rect, offset: Point) {
-  for y in area.top..area.bottom {
-    source_row = source.row(y + offset.y)
-    edit row = @words.chunk(y, @words_per_row)
-    each_word(@words_per_row, area.row(0), (word, mask) => {
-      row[word] |= bits_at(source_row, 64 * word + offset.x) & mask
-    })
+  require area.is_inside(@bounds), area.moved(offset).is_inside(source.bounds)
+  claim @bounds == old @bounds
+  claim every x: Int, y: Int {
+    @is_set(x, y)
+      == ((old self).is_set(x, y)
+        or (area.covers(x, y) and source.is_set(x + offset.x, y + offset.y)))
   }
+
+  each_word(area, (row, word, mask) => {
+    invariant @bounds == old @bounds
+    invariant every x: Int, y: Int {
+      @is_set(x, y)
+        == ((old self).is_set(x, y)
+          or (is_done(area, row, word, x, y) and source.is_set(x + offset.x, y + offset.y)))
+    }
+
+    @add(row, word, mask, source.bits_at(64 * word + offset.x, row + offset.y))
+  })
 }
 
+// Trimming drops an operation when this says that all of its pixels are set.
 pub simd fn Bitmap.count(self, area: Rect) -> Int {
+  require area.is_inside(@bounds)
+  claim 0 <= result <= area.pixel_count()
+  claim (result == area.pixel_count()) == @is_all_set(area)
+
   var count = 0
-  each_word(@words_per_row, area, (at, mask) => count += (@words[at] & mask).count_ones())
+  each_word(area, (row, word, mask) => {
+    invariant 0 <= count <= done_count(area, row, word)
+    invariant (count == done_count(area, row, word)) == @is_set_so_far(area, row, word)
+
+    bits = @get(row, word)
+    proof ones_under_mask(bits, mask)
+    count += (bits & mask).count_ones()
+  })
+
   count
+}
+
+pub fn Bitmap.is_full(self, area: Rect) -> Bool {
+  require area.is_inside(@bounds)
+  claim result == @is_all_set(area)
+
+  var unset: u64 = 0
+  each_word(area, (row, word, mask) => {
+    invariant (unset == 0) == @is_set_so_far(area, row, word)
+
+    missing = ~@get(row, word) & mask
+    spec x = 64 * word + lowest_bit(missing)
+    prove if missing != 0 {
+      area.covers(x, row) and x < 64 * word + 64 and not @is_set(x, row)
+    }
+
+    unset |= missing
+  })
+
+  unset == 0
 }
 
 // Returns the smallest rectangle that holds all of an area's unset pixels. It works inward from
 // each edge, so it reads little of an area that's mostly unset.
 pub fn Bitmap.unset_bounds(self, area: Rect) -> Rect {
+  require area.is_inside(@bounds)
+  claim result.is_inside(area)
+  claim every x: Int, y: Int {
+    if area.covers(x, y) and not @is_set(x, y) { result.covers(x, y) }
+  }
+
+  claim result == nowhere or not @is_all_set(result)
+
   if area.is_empty() { return nowhere }
 
   var top = area.top, bottom = area.bottom
-  while top < bottom and @is_full(area.row(top)) { top += 1 }
+  while top < bottom and @is_full(area.row(top)) {
+    invariant area.top <= top <= bottom and @is_all_set(Rect { ..area, bottom: top })
+
+    top += 1
+  }
+
   if top == bottom { return nowhere }
-  while @is_full(area.row(bottom - 1)) { bottom -= 1 }
+  while @is_full(area.row(bottom - 1)) {
+    invariant top < bottom <= area.bottom and @is_all_set(Rect { ..area, top: bottom })
+
+    bottom -= 1
+  }
 
   rows = Rect { ..area, top, bottom }
+  prove not @is_all_set(rows)
   var first = area.left >> 6, last = (area.right - 1) >> 6
-  while @unset_columns(first, rows) == 0 { first += 1 }
-  while @unset_columns(last, rows) == 0 { last -= 1 }
+  while @unset_columns(first, rows) == 0 {
+    invariant area.left >> 6 <= first <= last
+    invariant every x: Int, y: Int {
+      if rows.covers(x, y) and x < 64 * first { @is_set(x, y) }
+    }
 
-  left = 64 * first + @unset_columns(first, rows).trailing_zeros()
-  right = 64 * last + @unset_columns(last, rows).bit_width()
+    first += 1
+  }
+
+  while @unset_columns(last, rows) == 0 {
+    invariant first <= last <= (area.right - 1) >> 6
+    invariant every x: Int, y: Int {
+      if rows.covers(x, y) and x >= 64 * last + 64 { @is_set(x, y) }
+    }
+
+    last -= 1
+  }
+
+  left = 64 * first + lowest_bit(@unset_columns(first, rows))
+  right = 64 * last + highest_bit(@unset_columns(last, rows)) + 1
   Rect { left, top, right, bottom }
 }
 
 // Returns the first row of an area that differs from its top row, or else the area's bottom.
 pub fn Bitmap.end_of_band(self, area: Rect) -> Int {
+  require area.is_inside(@bounds)
+
   for y in area.top + 1..area.bottom {
     var changed: u64 = 0
-    each_word(@words_per_row, area.row(y), (at, mask) => {
-      changed |= (@words[at] ^ @words[at - @words_per_row]) & mask
+    each_word(area.row(y), (row, word, mask) => {
+      changed |= (@get(row, word) ^ @get(row - 1, word)) & mask
     })
 
     if changed != 0 { return y }
@@ -94,10 +247,11 @@ pub fn Bitmap.end_of_band(self, area: Rect) -> Int {
 
 // Visits where each run of set pixels starts and ends, in an area that's one row high.
 pub fn Bitmap.each_run(self, area: Rect, visit: fn(Int, Int)) {
-  row = @row(area.top)
+  require area.is_inside(@bounds)
+
   var start: Int? = none
-  each_word(@words_per_row, area.row(0), (word, mask) => {
-    bits = row[word] & mask
+  each_word(area, (row, word, mask) => {
+    bits = @get(row, word) & mask
     var edges = bits ^ ((bits <<% 1) | u64(Int(start is not none)))
     while edges != 0 {
       x = 64 * word + edges.trailing_zeros()
@@ -109,51 +263,155 @@ pub fn Bitmap.each_run(self, area: Rect, visit: fn(Int, Int)) {
   if start is some(left) { visit(left, area.right) }
 }
 
-fn Bitmap.row(self, y: Int) -> [u64] { @words.chunk(y, @words_per_row) }
-
-pub fn Bitmap.is_full(self, area: Rect) -> Bool {
-  var unset: u64 = 0
-  each_word(@words_per_row, area, (at, mask) => unset |= ~@words[at] & mask)
-  unset == 0
-}
-
 // Returns a bit for each of a word's 64 columns that has an unset pixel in the area.
 fn Bitmap.unset_columns(self, word: Int, area: Rect) -> u64 {
+  proved require 0 <= word < @words_per_row
+  claim every x in 64 * word..64 * word + 64 {
+    has_bit(result, x - 64 * word)
+      == (area.left <= x < area.right and any y in area.top..area.bottom { not @is_set(x, y) })
+  }
+
+  claim (result == 0) == every x: Int, y: Int {
+    if area.covers(x, y) and 64 * word <= x < 64 * word + 64 { @is_set(x, y) }
+  }
+
   var unset: u64 = 0
-  for y in area.top..area.bottom { unset |= ~@words[y * @words_per_row + word] }
+  for row in area.top..area.bottom {
+    invariant every x in 64 * word..64 * word + 64 {
+      has_bit(unset, x - 64 * word) == any y in area.top..row { not @is_set(x, y) }
+    }
+
+    unset |= ~@get(row, word)
+  }
+
   unset & columns_mask(word, area.left, area.right)
 }
 
+inline fn Bitmap.get(self, row: Int, word: Int) -> u64 {
+  proved require 0 <= word < @words_per_row
+  claim result == @word(row, word)
+  claim every x in 64 * word..64 * word + 64 { @is_set(x, row) == has_bit(result, x - 64 * word) }
+
+  @words[row * @words_per_row + word]
+}
+
+// Replaces the bits of a word that are under a mask.
+inline fn Bitmap.put(edit self, row: Int, word: Int, mask: u64, bits: u64) {
+  proved require 0 <= word < @words_per_row
+  claim @bounds == old @bounds
+  claim every x: Int, y: Int {
+    @is_set(x, y)
+      == if y == row and has_bit(mask, x - 64 * word) {
+        has_bit(bits, x - 64 * word)
+      } else {
+        (old self).is_set(x, y)
+      }
+  }
+
+  at = row * @words_per_row + word
+  @words[at] = (@words[at] & ~mask) | (bits & mask)
+}
+
+inline fn Bitmap.add(edit self, row: Int, word: Int, mask: u64, bits: u64) {
+  proved require 0 <= word < @words_per_row
+  claim @bounds == old @bounds
+  claim every x: Int, y: Int {
+    @is_set(x, y)
+      == ((y == row and has_bit(mask, x - 64 * word) and has_bit(bits, x - 64 * word))
+        or (old self).is_set(x, y))
+  }
+
+  @put(row, word, mask & bits, all_bits)
+}
+
 // Returns the 64 pixels that begin at `x`. Any that lie beyond an end of the row are unset.
-inline fn bits_at(row: [u64], x: Int) -> u64 {
+inline fn Bitmap.bits_at(self, x: Int, row: Int) -> u64 {
+  claim every bit in 0..64 { has_bit(result, bit) == @is_set(x + bit, row) }
+
   (word, shift) = (x >> 6, x & 63)
-  (low, high) = (row.get(word) else 0, row.get(word + 1) else 0)
+  low = if 0 <= word < @words_per_row { @get(row, word) } else { 0 }
+  high = if 0 <= word + 1 < @words_per_row { @get(row, word + 1) } else { 0 }
+  prove low == @word(row, word) and high == @word(row, word + 1)
+  shifted(low, high, shift)
+}
+
+inline fn shifted(low: u64, high: u64, shift: Int) -> u64 {
+  require 0 <= shift < 64
+  claim every bit in 0..64 {
+    has_bit(result, bit)
+      == if bit + shift < 64 { has_bit(low, bit + shift) } else { has_bit(high, bit + shift - 64) }
+  } by bits
+
   if shift == 0 { low } else { (low >> shift) | (high <<% (64 - shift)) }
 }
 
-// Visits the index of each word that an area touches, with a mask of its bits that are in the area.
-inline fn each_word(words_per_row: Size, area: Rect, visit: fn(Int, u64)) {
+inline fn lowest_bit(bits: u64) -> Int {
+  claim if bits != 0 { has_bit(bits, result) }
+  claim every bit in 0..64 {
+    if has_bit(bits, bit) { result <= bit }
+  }
+
+  bits.trailing_zeros()
+}
+
+inline fn highest_bit(bits: u64) -> Int {
+  claim if bits != 0 { has_bit(bits, result) }
+  claim every bit in 0..64 {
+    if has_bit(bits, bit) { bit <= result }
+  }
+
+  bits.bit_width() - 1
+}
+
+// Visits each word that an area touches, with a mask of its bits that are in the area.
+inline fn each_word(area: Rect, visit: fn(Int, Int, u64)) {
   if area.is_empty() { return }
 
   (first, last) = (area.left >> 6, (area.right - 1) >> 6)
   first_mask = columns_mask(first, area.left, area.right)
   last_mask = columns_mask(last, area.left, area.right)
-  for y in area.top..area.bottom {
-    start = y * words_per_row
-    visit(start + first, first_mask)
-    for at in start + first + 1..start + last { visit(at, all_bits) }
-    if last > first { visit(start + last, last_mask) }
+  for row in area.top..area.bottom {
+    visit(row, first, first_mask)
+    for word in first + 1..last { visit(row, word, all_bits) }
+    if last > first { visit(row, last, last_mask) }
   }
+}
+
+// Whether a pixel is in the part of an area that `each_word` visits before a given word.
+spec fn is_done(area: Rect, row: Int, word: Int, x: Int, y: Int) -> Bool {
+  area.covers(x, y) and (y < row or (y == row and x < 64 * word))
+}
+
+spec fn done_count(area: Rect, row: Int, word: Int) -> Int {
+  (row - area.top) * (area.right - area.left) + max(min(64 * word, area.right) - area.left, 0)
+}
+
+spec fn Bitmap.is_set_so_far(self, area: Rect, row: Int, word: Int) -> Bool {
+  every x: Int, y: Int {
+    if is_done(area, row, word, x, y) { @is_set(x, y) }
+  }
+}
+
+proof fn ones_under_mask(bits: u64, mask: u64) {
+  claim (bits & mask).count_ones() <= mask.count_ones()
+  claim ((bits & mask).count_ones() == mask.count_ones()) == (~bits & mask == 0)
 }
 
 // Returns the bits of a row's word that stand for columns from `left` up to `right`.
 inline fn columns_mask(word: Int, left: Int, right: Int) -> u64 {
+  claim every x: Int {
+    has_bit(result, x - 64 * word) == (64 * word <= x < 64 * word + 64 and left <= x < right)
+  }
+
+  claim result.count_ones() == min(right, 64 * word + 64) - max(left, 64 * word)
+
   bits_between(max(left - 64 * word, 0), min(right - 64 * word, 64))
 }
 
 inline fn bits_between(low: Int, high: Int) -> u64 {
   require 0 <= low < high <= 64
-  claim every bit in 0..64 { (((result >> bit) & 1) == 1) == (low <= bit < high) } by bits
+  claim every bit in 0..64 { has_bit(result, bit) == (low <= bit < high) } by bits
+  claim result.count_ones() == high - low by bits
 
   (all_bits <<% low) & (all_bits >> (64 - high))
 }

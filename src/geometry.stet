@@ -25,6 +25,20 @@ pub fn Rect.pixel_count(self) -> Int {
 
 pub fn Rect.has(self, x: Int, y: Int) -> Bool { @left <= x < @right and @top <= y < @bottom }
 
+// The same, for claims, whose numbers have no limit.
+pub spec fn Rect.covers(self, x: Int, y: Int) -> Bool {
+  @left <= x < @right and @top <= y < @bottom
+}
+
+// Whether all of this rectangle's pixels are in the other.
+pub fn Rect.is_inside(self, other: Rect) -> Bool {
+  @is_empty()
+    or (other.left <= @left
+      and @right <= other.right
+      and other.top <= @top
+      and @bottom <= other.bottom)
+}
+
 pub fn Rect.row(self, y: Int) -> Rect { Rect { ..self, top: y, bottom: y + 1 } }
 
 pub fn Rect.moved(self, offset: Point) -> Rect {
