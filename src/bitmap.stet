@@ -231,36 +231,131 @@ pub fn Bitmap.unset_bounds(self, area: Rect) -> Rect {
 
 // Returns the first row of an area that differs from its top row, or else the area's bottom.
 pub fn Bitmap.end_of_band(self, area: Rect) -> Int {
-  require area.is_inside(@bounds)
+  require area.is_inside(@bounds), area.top < area.bottom
+  claim area.top < result <= area.bottom
+  claim every x: Int, y: Int {
+    if area.covers(x, y) and y < result { @is_set(x, y) == @is_set(x, area.top) }
+  }
 
-  for y in area.top + 1..area.bottom {
+  for next in area.top + 1..area.bottom {
+    invariant every x: Int, y: Int {
+      if area.covers(x, y) and y < next { @is_set(x, y) == @is_set(x, area.top) }
+    }
+
     var changed: u64 = 0
-    each_word(area.row(y), (row, word, mask) => {
+    each_word(area.row(next), (row, word, mask) => {
+      invariant every x: Int {
+        if changed == 0 and is_done(area, row, word, x, next) {
+          @is_set(x, next) == @is_set(x, next - 1)
+        }
+      }
+
       changed |= (@get(row, word) ^ @get(row - 1, word)) & mask
     })
 
-    if changed != 0 { return y }
+    if changed != 0 { return next }
   }
 
   area.bottom
 }
 
-// Visits where each run of set pixels starts and ends, in an area that's one row high.
-pub fn Bitmap.each_run(self, area: Rect, visit: fn(Int, Int)) {
-  require area.is_inside(@bounds)
+// Lists the runs of set pixels in an area that's one row high, from left to right.
+pub fn Bitmap.find_runs(self, area: Rect, edit runs: List<Rect>) {
+  require area.is_inside(@bounds), area.height() == 1
+  claim @are_runs(runs, area)
 
+  runs.clear()
   var start: Int? = none
   each_word(area, (row, word, mask) => {
-    bits = @get(row, word) & mask
-    var edges = bits ^ ((bits <<% 1) | u64(Int(start is not none)))
-    while edges != 0 {
-      x = 64 * word + edges.trailing_zeros()
-      edges &= edges - 1
-      if start.take() is some(left) { visit(left, x) } else { start = x }
+    invariant @are_runs(runs, area)
+    invariant if start is some(left) {
+      @is_run(area, left, if row > area.top { area.right } else { min(64 * word, area.right) })
     }
+
+    @add_runs(area, word, @get(row, word) & mask, edit start, edit runs)
   })
 
-  if start is some(left) { visit(left, area.right) }
+  if start is some(left) { runs.push(Rect { ..area, left }) }
+}
+
+spec fn Bitmap.is_run(self, area: Rect, left: Int, right: Int) -> Bool {
+  area.left <= left and right <= area.right and every x in left..right { @is_set(x, area.top) }
+}
+
+spec fn Bitmap.are_runs(self, runs: [Rect], area: Rect) -> Bool {
+  every run in runs { @is_run(area, run.left, run.right) }
+}
+
+// Adds the runs that end among a word's bits. `start` is where an unfinished one began.
+inline fn Bitmap.add_runs(
+  self,
+  area: Rect,
+  word: Int,
+  bits: u64,
+  edit start: Int?,
+  edit runs: List<Rect>,
+) {
+  proved require every x in 64 * word..64 * word + 64 {
+    if has_bit(bits, x - 64 * word) { area.left <= x < area.right and @is_set(x, area.top) }
+  }
+
+  proved require @are_runs(runs, area), if start is some(left) { @is_run(area, left, 64 * word) }
+  claim @are_runs(runs, area), if start is some(left) { @is_run(area, left, 64 * word + 64) }
+
+  was_set = start is not none
+  var edges = edges_of(bits, was_set)
+  spec var done = 0
+  while edges != 0 {
+    invariant 0 <= done <= 64 and (start is not none) == bit_before(bits, was_set, done)
+    invariant every bit in 0..64 {
+      has_bit(edges, bit) == (bit >= done and is_edge(bits, was_set, bit))
+    }
+
+    invariant @are_runs(runs, area)
+    invariant if start is some(left) { @is_run(area, left, 64 * word + done) }
+
+    edge = lowest_bit(edges)
+    proof same_between_edges(bits, was_set, done, edge)
+    edges = without_lowest_bit(edges)
+    spec done = edge + 1
+    x = 64 * word + edge
+    if start.take() is some(left) { runs.push(Rect { ..area, left, right: x }) } else { start = x }
+  }
+
+  proof same_between_edges(bits, was_set, done, 64)
+}
+
+spec fn bit_before(bits: u64, was_set: Bool, bit: Int) -> Bool {
+  if bit == 0 { was_set } else { has_bit(bits, bit - 1) }
+}
+
+spec fn is_edge(bits: u64, was_set: Bool, bit: Int) -> Bool {
+  has_bit(bits, bit) != bit_before(bits, was_set, bit)
+}
+
+proof fn same_between_edges(bits: u64, was_set: Bool, from: Int, to: Int) {
+  require 0 <= from <= to <= 64, every bit in from..to { not is_edge(bits, was_set, bit) }
+  decreases to - from
+  claim bit_before(bits, was_set, to) == bit_before(bits, was_set, from)
+  claim every bit in from..to { has_bit(bits, bit) == bit_before(bits, was_set, from) }
+
+  if from < to { same_between_edges(bits, was_set, from, to - 1) }
+}
+
+// Returns the bits that differ from the one before them.
+inline fn edges_of(bits: u64, was_set: Bool) -> u64 {
+  claim every bit in 0..64 { has_bit(result, bit) == is_edge(bits, was_set, bit) }
+
+  bits ^ ((bits <<% 1) | u64(Int(was_set)))
+}
+
+inline fn without_lowest_bit(bits: u64) -> u64 {
+  require bits != 0
+  claim every bit in 0..64 {
+    has_bit(result, bit) == (bit > lowest_bit(bits) and has_bit(bits, bit))
+  }
+
+  bits & (bits - 1)
 }
 
 // Returns a bit for each of a word's 64 columns that has an unset pixel in the area.

@@ -9,20 +9,46 @@ import ./geometry { Rect, nowhere }
 // Neighboring columns whose pixels are all set from `top` down to the current row.
 data Bar { left: Int, right: Int, top: Int }
 
+spec fn Bar.is_set_in(self, bitmap: Bitmap, right: Int, bottom: Int) -> Bool {
+  @top <= bottom and every x: Int, y: Int {
+    if @left <= x < right and @top <= y < bottom { bitmap.is_set(x, y) }
+  }
+}
+
+spec fn are_set(bars: [Bar], bitmap: Bitmap, bottom: Int) -> Bool {
+  every bar in bars { bar.is_set_in(bitmap, bar.right, bottom) }
+}
+
+// Open bars get taller from left to right, and each is set as far as the column `right`.
+spec fn are_open(bars: [Bar], bitmap: Bitmap, right: Int, bottom: Int) -> Bool {
+  (every bar in bars { bar.is_set_in(bitmap, right, bottom) })
+    and every j in 0..bars.size, i in 0..j { bars[i].top > bars[j].top }
+}
+
 type Search {
   area: Rect,
+  bitmap: ProofOnly<Bitmap>,
   best: Rect = nowhere,
   best_size: u64 = 0,      // its `rough_size`
   rising: List<Bar> = [],  // scratch space for `measure`
 }
+  claim @bitmap.is_all_set(@best)
 
 // Returns a rectangle that can't grow on any side, and is at least four fifths of the size of the
 // largest. It's `nowhere` if no pixel of the area is set.
 pub fn find(bitmap: Bitmap, area: Rect) -> Rect {
-  var search = Search { area }, above = List<Bar>(), bars = List<Bar>(), top = area.top
+  // Trimming relies on this alone. The rectangle's size is only tested.
+  claim bitmap.is_all_set(result)
+
+  var search = Search { area, bitmap: proof_only(bitmap) }, top = area.top
+  var runs = List<Rect>(), above = List<Bar>(), bars = List<Bar>()
   while top < area.bottom {
+    invariant are_set(above, bitmap, top) and search.bitmap == bitmap and search.rising.is_empty()
+
     bottom = bitmap.end_of_band(Rect { ..area, top })
-    extend_bars(above, bitmap, area.row(top), edit bars)
+    bitmap.find_runs(area.row(top), edit runs)
+    extend_bars(above, runs, top, edit bars)
+    prove every bar in bars { bar.is_set_in(bitmap, bar.right, bottom) }
     search.measure(bars, bottom)
     swap(edit above, edit bars)
     top = bottom
@@ -33,39 +59,65 @@ pub fn find(bitmap: Bitmap, area: Rect) -> Rect {
   while not best.is_empty()
       and best.bottom < area.bottom
       and bitmap.is_full(best.row(best.bottom)) {
+    invariant bitmap.is_all_set(best)
+
     best.bottom += 1
   }
 
   best
 }
 
-// Works out a row's bars, from left to right, given those of the row above.
-fn extend_bars(above: [Bar], bitmap: Bitmap, row: Rect, edit bars: List<Bar>) {
+// Works out a row's bars, from left to right, given its runs and the bars of the row above.
+fn extend_bars(above: [Bar], runs: [Rect], row: Int, edit bars: List<Bar>) {
+  claim every bar in bars { is_extended(bar, above, runs, row) }
+
   bars.clear()
   var next = 0
-  bitmap.each_run(row, (start, end) => {
-    var left = start
-    while left < end {
+  for run in runs {
+    invariant every bar in bars { is_extended(bar, above, runs, row) }
+
+    var left = run.left
+    while left < run.right {
+      invariant run.left <= left and every bar in bars { is_extended(bar, above, runs, row) }
+
       while next < above.size and above[next].right <= left { next += 1 }
       bar = match above.get(next) {
         some(old_bar) if old_bar.left <= left => Bar {
           left,
-          right: min(old_bar.right, end),
+          right: min(old_bar.right, run.right),
           top: old_bar.top,
         }
-        some(old_bar) => Bar { left, right: min(old_bar.left, end), top: row.top }
-        none => Bar { left, right: end, top: row.top }
+        some(old_bar) => Bar { left, right: min(old_bar.left, run.right), top: row }
+        none => Bar { left, right: run.right, top: row }
       }
 
       bars.push(bar)
       left = bar.right
     }
-  })
+  }
+}
+
+// A bar is part of a run, and either begins in this row or continues a bar above.
+spec fn is_extended(bar: Bar, above: [Bar], runs: [Rect], row: Int) -> Bool {
+  (any run in runs { run.left <= bar.left and bar.right <= run.right })
+    and (bar.top == row or any old_bar in above {
+      old_bar.left <= bar.left and bar.right <= old_bar.right and old_bar.top == bar.top
+    })
 }
 
 // Tries each bar at its full height, widened over the neighbors that are at least as tall.
 fn Search.measure(edit self, bars: [Bar], bottom: Int) {
+  proved require are_set(bars, @bitmap, bottom), @rising.is_empty()
+  claim @rising.is_empty()
+
   for i, bar in bars {
+    invariant @bitmap == old @bitmap
+    invariant if i < bars.size {
+      are_open(@rising, @bitmap, bars[i].left, bottom)
+    } else {
+      @rising.is_empty()
+    }
+
     left = @close_bars(bar.top, bar.left, bottom)
     @rising.push(Bar { ..bar, left })
     is_end_of_run = i + 1 == bars.size or bars[i + 1].left > bar.right
@@ -75,8 +127,16 @@ fn Search.measure(edit self, bars: [Bar], bottom: Int) {
 
 // Ends the open bars that reach `top` or higher at column `right`. Returns where they began.
 fn Search.close_bars(edit self, top: Int, right: Int, bottom: Int) -> Int {
+  proved require are_open(@rising, @bitmap, right, bottom)
+  claim are_open(@rising, @bitmap, right, bottom) and @bitmap == old @bitmap
+  claim every bar in @rising { bar.top > top }
+  claim @bitmap.is_all_set(Rect { left: result, top, right, bottom })
+
   var left = right
   while @rising.last() is some(bar) and bar.top <= top {
+    invariant are_open(@rising, @bitmap, right, bottom) and @bitmap == old @bitmap
+    invariant @bitmap.is_all_set(Rect { left, top, right, bottom })
+
     left = bar.left
     if bar.top < top { @consider(Rect { left, top: bar.top, right, bottom }) }
     _ = @rising.pop()
@@ -88,6 +148,8 @@ fn Search.close_bars(edit self, top: Int, right: Int, bottom: Int) -> Int {
 // Among rectangles of about the same size, the nearest to the middle wins. So a grid or a bar chart
 // is cut in half each time, and isn't searched again after each rectangle is peeled off one end.
 fn Search.consider(edit self, rect: Rect) {
+  proved require @bitmap.is_all_set(rect)
+
   size = rough_size(rect)
   if size > @best_size or (size == @best_size and @off_center(rect) < @off_center(@best)) {
     (@best, @best_size) = (rect, size)
