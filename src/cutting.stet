@@ -4,19 +4,41 @@ import ./display_list { Mode }
 import ./geometry { Point, Rect }
 import ./large_rect
 
+pub spec fn times_covered(rects: [Rect], x: Int, y: Int) -> Int {
+  rects.count(rect => rect.covers(x, y))
+}
+
+// No needed pixel of the area is left out, none is painted twice, and none is added.
+pub spec fn is_cut_from(pieces: [Rect], area: Rect, unneeded: Bitmap) -> Bool {
+  every x: Int, y: Int {
+    Int(area.covers(x, y) and not unneeded.is_set(x, y))
+      <= times_covered(pieces, x, y)
+      <= Int(area.covers(x, y))
+  }
+}
+
+pub spec fn are_needed(pieces: [Rect], unneeded: Bitmap) -> Bool {
+  every piece in pieces { not unneeded.is_all_set(piece) }
+}
+
+spec fn is_subset(part: Bitmap, whole: Bitmap, area: Rect) -> Bool {
+  every x: Int, y: Int {
+    if area.covers(x, y) and part.is_set(x, y) { whole.is_set(x, y) }
+  }
+}
+
 // Returns pieces of an area that hold all of its needed pixels, and leave out the larger holes.
 // `wasted` has the unneeded pixels that the operation would paint. Each extra piece has to save
 // more than `piece_cost` of those.
 pub fn around_holes(area: Rect, unneeded: Bitmap, wasted: Bitmap, piece_cost: Int) -> List<Rect> {
-  // No needed pixel is left out, and no pixel is painted twice.
-  tested claim if is_subset(wasted, unneeded, area) {
-    every y in area.top..area.bottom, x in area.left..area.right {
-      Int(not unneeded.has(x, y)) <= result.count(piece => piece.has(x, y)) <= 1
-    }
-  }
+  proved require is_subset(wasted, unneeded, area)
+  claim is_cut_from(result, area, unneeded), are_needed(result, unneeded)
 
   var pending = needed_parts([area], unneeded), pieces = List<Rect>()
   while pending.pop() is some(piece) {
+    invariant is_cut_from(pending + pieces, area, unneeded)
+    invariant are_needed(pending, unneeded) and are_needed(pieces, unneeded)
+
     if cheaper_parts(piece, unneeded, wasted, piece_cost) is some(parts) {
       pending.extend(parts)
     } else {
@@ -28,14 +50,13 @@ pub fn around_holes(area: Rect, unneeded: Bitmap, wasted: Bitmap, piece_cost: In
   pieces
 }
 
-spec fn is_subset(part: Bitmap, whole: Bitmap, area: Rect) -> Bool {
-  every y in area.top..area.bottom, x in area.left..area.right {
-    if part.has(x, y) { whole.has(x, y) }
-  }
-}
-
 // Returns what's left of a piece without one of its largest holes, if that's worth cutting out.
 fn cheaper_parts(piece: Rect, unneeded: Bitmap, wasted: Bitmap, piece_cost: Int) -> List<Rect>? {
+  proved require is_subset(wasted, unneeded, piece)
+  claim if result is some(parts) {
+    is_cut_from(parts, piece, unneeded) and are_needed(parts, unneeded)
+  }
+
   waste = wasted.count(piece)
   if waste <= piece_cost { return none }
 
@@ -45,6 +66,21 @@ fn cheaper_parts(piece: Rect, unneeded: Bitmap, wasted: Bitmap, piece_cost: Int)
 }
 
 pub data Piece { area: Rect, mode: Mode }
+
+pub spec fn areas_of(pieces: [Piece]) -> [Rect] { pieces.map(piece => piece.area) }
+
+// A piece is copied if it's wholly opaque, and only then.
+pub spec fn have_right_modes(pieces: [Piece], opaque: Bitmap, offset: Point) -> Bool {
+  every piece in pieces {
+    (piece.mode is :copied) == is_opaque(piece.area, opaque, offset)
+  }
+}
+
+pub spec fn is_opaque(area: Rect, opaque: Bitmap, offset: Point) -> Bool {
+  every x: Int, y: Int {
+    if area.covers(x, y) { opaque.is_set(x + offset.x, y + offset.y) }
+  }
+}
 
 // Cuts a blended image into opaque pieces that are copied, and others that are still blended.
 // `offset` leads from the area to `opaque`. Each extra piece has to spare more than `piece_cost`
@@ -56,10 +92,23 @@ pub fn by_opacity(
   offset: Point,
   piece_cost: Int,
 ) -> List<Piece> {
+  claim is_cut_from(areas_of(result), area, unneeded), are_needed(areas_of(result), unneeded)
+  claim have_right_modes(result, opaque, offset)
+
   var pending = needed_parts([area], unneeded), pieces = List<Piece>()
   while pending.pop() is some(piece) {
+    invariant every x: Int, y: Int {
+      Int(area.covers(x, y) and not unneeded.is_set(x, y))
+        <= times_covered(pending, x, y) + pieces.count(done => done.area.covers(x, y))
+        <= Int(area.covers(x, y))
+    }
+
+    invariant are_needed(pending, unneeded) and are_needed(areas_of(pieces), unneeded)
+    invariant have_right_modes(pieces, opaque, offset)
+
     source = piece.moved(offset)
     opaque_count = opaque.count(source)
+    proof opaque_when_moved(piece, source, opaque, offset)
     if opaque_count == piece.pixel_count() {
       pieces.push(Piece { area: piece, mode: :copied })
       continue
@@ -67,7 +116,7 @@ pub fn by_opacity(
 
     if opaque_count > piece_cost {
       core = large_rect.find(opaque, source).moved(offset.negated())
-      parts = needed_parts(piece.without(core).list() + [core], unneeded)
+      parts = core_and_rim(piece, core, unneeded)
       if core.pixel_count() > (parts.size - 1) * piece_cost {
         pending.extend(parts)
         continue
@@ -81,9 +130,44 @@ pub fn by_opacity(
   pieces
 }
 
+fn core_and_rim(piece: Rect, core: Rect, unneeded: Bitmap) -> List<Rect> {
+  claim is_cut_from(result, piece, unneeded), are_needed(result, unneeded)
+
+  needed_parts(piece.without(core).list() + [core], unneeded)
+}
+
+proof fn opaque_when_moved(area: Rect, source: Rect, opaque: Bitmap, offset: Point) {
+  require source.left == area.left + offset.x, source.right == area.right + offset.x
+  require source.top == area.top + offset.y, source.bottom == area.bottom + offset.y
+  claim opaque.is_all_set(source) == is_opaque(area, opaque, offset)
+
+  prove every x: Int, y: Int {
+    if source.covers(x, y) and is_opaque(area, opaque, offset) { opaque.is_set(x, y) }
+  } by {
+    prove area.covers(x - offset.x, y - offset.y)
+  }
+}
+
 // Shrinks each rectangle to its needed pixels, and leaves out those that have none.
 fn needed_parts(rects: [Rect], unneeded: Bitmap) -> List<Rect> {
-  var parts = rects.map(rect => unneeded.unset_bounds(rect))
-  parts.retain(part => not part.is_empty())
+  claim are_needed(result, unneeded)
+  claim every x: Int, y: Int {
+    times_covered(result, x, y) <= times_covered(rects, x, y)
+      and (unneeded.is_set(x, y) or times_covered(result, x, y) == times_covered(rects, x, y))
+  }
+
+  var parts = List<Rect>()
+  for at, rect in rects {
+    invariant are_needed(parts, unneeded)
+    invariant every x: Int, y: Int {
+      times_covered(parts, x, y) <= times_covered(rects[..at], x, y)
+        and (unneeded.is_set(x, y)
+          or times_covered(parts, x, y) == times_covered(rects[..at], x, y))
+    }
+
+    part = unneeded.unset_bounds(rect)
+    if not part.is_empty() { parts.push(part) }
+  }
+
   parts
 }
