@@ -47,7 +47,7 @@ pub fn DisplayList.bounds(self) -> Rect { Rect.at(0, 0, @width, @height) }
 // Visits the pixels that an operation writes, as rectangles that don't overlap and aren't empty.
 pub fn Op.each_rect(self, visit: fn(Rect)) {
   match @paint {
-    :polygon(_, corners) => polygon.each_span(corners, @area, visit)
+    :polygon(_, corners) => for span in polygon.spans(corners, @area) { visit(span) }
     :fill(_) | :image(_, _) | :screen_copy(_) => if not @area.is_empty() { visit(@area) }
   }
 }

@@ -7,6 +7,31 @@ import ./geometry { Point, Rect }
 
 pub type Corners = List<Point> where it.size >= 3
 
+// This takes no area, so a clip can't change it.
+pub spec fn contains(corners: [Point], x: Int, y: Int) -> Bool {
+  opaque
+  sides_passed(corners, corners.size, x, y) % 2 == 1
+}
+
+// Counts the first `count` sides that cross a pixel's row at its center, or to the left of that.
+spec fn sides_passed(corners: [Point], count: Int, x: Int, y: Int) -> Int {
+  claim result >= 0
+
+  if count <= 0 or count > corners.size { return 0 }
+  (from, to) = (corners[if count == 1 { corners.size - 1 } else { count - 2 }], corners[count - 1])
+  sides_passed(corners, count - 1, x, y)
+    + Int(is_passed(from, to, x, y) or is_passed(to, from, x, y))
+}
+
+spec fn is_passed(upper: Point, lower: Point, x: Int, y: Int) -> Bool {
+  upper.y <= y < lower.y and is_on_or_right_of(upper, lower, x, y)
+}
+
+spec fn is_on_or_right_of(upper: Point, lower: Point, x: Int, y: Int) -> Bool {
+  opaque
+  (2 * (x - upper.x) + 1) * (lower.y - upper.y) >= (2 * (y - upper.y) + 1) * (lower.x - upper.x)
+}
+
 pub fn bounds(corners: Corners) -> Rect {
   var box = Rect.at(corners[0].x, corners[0].y, 0, 0)
   for corner in corners {
@@ -21,33 +46,208 @@ pub fn bounds(corners: Corners) -> Rect {
   box
 }
 
-// Visits the polygon's pixels in an area, as spans that are one row high and don't overlap.
-pub fn each_span(corners: Corners, area: Rect, visit: fn(Rect)) {
-  var waiting = edges_in(corners, area), active = List<Edge>(), crossings = List<Int>()
+// Gives the polygon's pixels in an area, as spans that are one row high and don't overlap.
+pub fn spans(corners: Corners, area: Rect) -> Spans {
+  claim every x: Int, y: Int {
+    result.will_give(x, y) == (area.covers(x, y) and contains(corners, x, y))
+  }
+
+  var waiting = edges_in(corners, area)
   waiting.sort_by(edge => -edge.top)
-  for y in area.top..area.bottom {
-    while waiting.last() is some(edge) and edge.top == y {
-      active.push(edge)
-      _ = waiting.pop()
+  Spans { area, sweep: Sweep { row: area.top, waiting } }
+}
+
+pub type Spans {
+  area: Rect,
+  sweep: Sweep,
+  crossings: List<Int> = [],  // those of the row above the sweep's
+  used: Size = 0,             // how many of them have been made into spans
+}
+  claim is_ascending(@crossings) and @used % 2 == 0
+  claim @area.top <= @sweep.row
+  claim @crossings.is_empty() or @area.top < @sweep.row <= @area.bottom
+
+// Whether a pixel is in one of the spans that are still to come.
+pub spec fn Spans.will_give(self, x: Int, y: Int) -> Bool {
+  opaque
+  passed = @crossings.count(crossing => crossing <= x)
+  @area.covers(x, y)
+    and if y >= @sweep.row {
+      @sweep.edges_passed(x, y) % 2 == 1
+    } else {
+      y == @sweep.row - 1 and passed % 2 == 1 and passed > @used
+    }
+}
+
+pub Spans is Iterator {
+  inline fn next(edit self) -> Rect? {
+    claim every x: Int, y: Int {
+      Int((old self).will_give(x, y))
+        == Int(@will_give(x, y)) + Int(result is some(span) and span.covers(x, y))
     }
 
-    active.retain(edge => edge.bottom > y)
-    crossings.clear()
-    for edit edge in active {
-      crossings.push(edge.x)
-      edge.step_down()
+    claim if result is some(span) {
+      span.left < span.right and span.bottom == span.top + 1
+    } else {
+      every x: Int, y: Int { not @will_give(x, y) }
     }
 
-    crossings.sort()
-    for i in 0..crossings.size by 2 {
-      (left, right) = (max(crossings[i], area.left), min(crossings[i + 1], area.right))
-      if left < right { visit(Rect { left, top: y, right, bottom: y + 1 }) }
+    loop {
+      invariant every x: Int, y: Int { @will_give(x, y) == (old self).will_give(x, y) }
+
+      if @used < @crossings.size {
+        span = @take_pair()
+        if not span.is_empty() { return span }
+      } else if @sweep.row < @area.bottom {
+        @start_row()
+      } else {
+        return none
+      }
     }
   }
 }
 
-// An edge that crosses the rows from `top` up to `bottom`. In the current row, `x` is the first
-// pixel to its right. `remainder` is the part that was rounded off, out of `denominator`.
+inline fn Spans.take_pair(edit self) -> Rect {
+  claim every x: Int, y: Int {
+    Int((old self).will_give(x, y)) == Int(@will_give(x, y)) + Int(result.covers(x, y))
+  }
+
+  claim result.bottom == result.top + 1
+
+  (left, right) = (@crossings[@used], @crossings[@used + 1])
+  prove every x: Int {
+    (left <= x < right) == (@crossings.count(crossing => crossing <= x) == @used + 1)
+  } by {
+    count_up_to(@crossings, x)
+  }
+
+  @used += 2
+  Rect {
+    left: max(left, @area.left),
+    top: @sweep.row - 1,
+    right: min(right, @area.right),
+    bottom: @sweep.row,
+  }
+}
+
+inline fn Spans.start_row(edit self) {
+  proved require @used >= @crossings.size, @sweep.row < @area.bottom
+  claim every x: Int, y: Int { @will_give(x, y) == (old self).will_give(x, y) }
+
+  @sweep.cross_row(edit @crossings)
+  @used = 0
+}
+
+spec fn is_ascending(numbers: [Int]) -> Bool {
+  every j in 0..numbers.size, i in 0..j { numbers[i] <= numbers[j] }
+}
+
+proof fn count_up_to(numbers: [Int], limit: Int) {
+  require is_ascending(numbers)
+  claim every i in 0..numbers.size {
+    (numbers[i] <= limit) == (i < numbers.count(number => number <= limit))
+  }
+
+  if numbers.size > 0 { count_up_to(numbers[..numbers.size - 1], limit) }
+}
+
+// Moves down a polygon a row at a time, with the edges that cross that row.
+type Sweep { row: Int, waiting: List<Edge>, active: List<Edge> = [] }
+  claim every edge in @active { edge.top == @row }
+  claim every edge in @waiting { edge.top >= @row }
+  claim every j in 0..@waiting.size, i in 0..j { @waiting[i].top >= @waiting[j].top }
+
+spec fn Sweep.edges_passed(self, x: Int, y: Int) -> Int {
+  passed_among(@waiting, x, y) + passed_among(@active, x, y)
+}
+
+spec fn passed_among(edges: [Edge], x: Int, y: Int) -> Int {
+  edges.count(edge => edge.is_passed(x, y))
+}
+
+// Lists where the edges cross the current row, and moves to the next.
+inline fn Sweep.cross_row(edit self, edit crossings: List<Int>) {
+  claim @row == old @row + 1 and is_ascending(crossings)
+  claim every x: Int {
+    crossings.count(crossing => crossing <= x) == (old self).edges_passed(x, old @row)
+  }
+
+  claim every x: Int, y: Int {
+    if y >= @row { @edges_passed(x, y) == (old self).edges_passed(x, y) }
+  }
+
+  activate(edit @waiting, edit @active, @row)
+  prove every x: Int { passed_among(@waiting, x, @row) == 0 }
+  drop_finished(edit @active, @row)
+  step_all(edit @active, @row, edit crossings)
+  crossings.sort()
+  @row += 1
+}
+
+inline fn activate(edit waiting: List<Edge>, edit active: List<Edge>, row: Int) {
+  proved require every edge in active { edge.top == row }
+  proved require every edge in waiting { edge.top >= row }
+  proved require every j in 0..waiting.size, i in 0..j { waiting[i].top >= waiting[j].top }
+  claim every edge in active { edge.top == row }
+  claim every edge in waiting { edge.top > row }
+  claim waiting.is_prefix_of(old waiting)
+  claim every x: Int, y: Int {
+    passed_among(waiting, x, y) + passed_among(active, x, y)
+      == passed_among(old waiting, x, y) + passed_among(old active, x, y)
+  }
+
+  while waiting.last() is some(edge) and edge.top == row {
+    invariant waiting.is_prefix_of(old waiting) and every each in active { each.top == row }
+    invariant every x: Int, y: Int {
+      passed_among(waiting, x, y) + passed_among(active, x, y)
+        == passed_among(old waiting, x, y) + passed_among(old active, x, y)
+    }
+
+    active.push(edge)
+    _ = waiting.pop()
+  }
+}
+
+inline fn drop_finished(edit active: List<Edge>, row: Int) {
+  proved require every edge in active { edge.top == row }
+  claim every edge in active { edge.top == row < edge.bottom }
+  claim every x: Int, y: Int {
+    if y >= row { passed_among(active, x, y) == passed_among(old active, x, y) }
+  }
+
+  active.retain(edge => edge.bottom > row)
+}
+
+inline fn step_all(edit active: List<Edge>, row: Int, edit crossings: List<Int>) {
+  proved require every edge in active { edge.top == row < edge.bottom }
+  claim every edge in active { edge.top == row + 1 }
+  claim every x: Int {
+    crossings.count(crossing => crossing <= x) == passed_among(old active, x, row)
+  }
+
+  claim every x: Int, y: Int {
+    if y > row { passed_among(active, x, y) == passed_among(old active, x, y) }
+  }
+
+  crossings.clear()
+  for at, edit edge in active {
+    invariant active.size == old active.size and active[at..] == (old active)[at..]
+    invariant every i in 0..at { active[i].top == row + 1 }
+    invariant every x: Int {
+      crossings.count(crossing => crossing <= x) == passed_among((old active)[..at], x, row)
+    }
+
+    invariant every x: Int, y: Int {
+      if y > row { passed_among(active, x, y) == passed_among(old active, x, y) }
+    }
+
+    crossings.push(edge.x)
+    edge.step_down()
+  }
+}
+
+// An edge that has yet to cross the rows from `top` up to `bottom`. In the first of them, `x` is
+// the first pixel to its right. `remainder` is the part that was rounded off, out of `denominator`.
 type Edge {
   top: Int,
   bottom: Int,
@@ -57,10 +257,35 @@ type Edge {
   remainder_step: Int,
   denominator: Int,
 }
+  claim 0 <= @remainder < @denominator and 0 <= @remainder_step < @denominator
+
+spec fn Edge.is_passed(self, x: Int, y: Int) -> Bool {
+  @top <= y < @bottom and @is_at_or_left_of(x, y - @top)
+}
+
+spec fn Edge.is_at_or_left_of(self, x: Int, rows_down: Int) -> Bool {
+  opaque
+  @remainder + rows_down * (@x_step * @denominator + @remainder_step) < (x - @x + 1) * @denominator
+}
 
 fn edges_in(corners: Corners, area: Rect) -> List<Edge> {
+  claim every edge in result { edge.top >= area.top }
+  claim every x: Int, y: Int {
+    if area.top <= y < area.bottom {
+      passed_among(result, x, y) == sides_passed(corners, corners.size, x, y)
+    }
+  }
+
   var edges = List<Edge>(), previous = corners[corners.size - 1]
-  for corner in corners {
+  for at, corner in corners {
+    invariant previous == corners[if at == 0 { corners.size - 1 } else { at - 1 }]
+    invariant every edge in edges { edge.top >= area.top }
+    invariant every x: Int, y: Int {
+      if area.top <= y < area.bottom {
+        passed_among(edges, x, y) == sides_passed(corners, at, x, y)
+      }
+    }
+
     (upper, lower) = if corner.y < previous.y { (corner, previous) } else { (previous, corner) }
     (top, bottom) = (max(upper.y, area.top), min(lower.y, area.bottom))
     if top < bottom { edges.push(Edge.new(upper, lower, top, bottom)) }
@@ -71,13 +296,17 @@ fn edges_in(corners: Corners, area: Rect) -> List<Edge> {
 }
 
 fn Edge.new(upper: Point, lower: Point, top: Int, bottom: Int) -> Edge {
-  require upper.y < lower.y
+  require upper.y <= top < bottom <= lower.y
+  claim result.top == top
+  claim every x: Int, y: Int {
+    result.is_passed(x, y) == (top <= y < bottom and is_passed(upper, lower, x, y))
+  }
 
   // Lengths are doubled, so that the centers of pixels are whole numbers.
   (dx, dy) = (lower.x - upper.x, lower.y - upper.y)
   denominator = 2 * dy
   numerator = i128(dx) * (2 * (top - upper.y) + 1) + dy - 1
-  Edge {
+  edge = Edge {
     top,
     bottom,
     x: upper.x + Int(numerator.floor_div(denominator)),
@@ -86,9 +315,41 @@ fn Edge.new(upper: Point, lower: Point, top: Int, bottom: Int) -> Edge {
     remainder_step: (2 * dx).floor_mod(denominator),
     denominator,
   }
+
+  prove edge.x_step * denominator + edge.remainder_step == 2 * dx
+  prove (edge.x - upper.x) * denominator + edge.remainder == dx * (2 * (top - upper.y) + 1) + dy - 1
+  prove every x: Int, y: Int {
+    edge.is_at_or_left_of(x, y - top) == is_on_or_right_of(upper, lower, x, y)
+  } by {
+    edge_is_exact(edge, upper, lower, x, y)
+  }
+
+  edge
+}
+
+proof fn edge_is_exact(edge: Edge, upper: Point, lower: Point, x: Int, y: Int) {
+  spec dx = lower.x - upper.x
+  spec dy = lower.y - upper.y
+
+  require edge.denominator == 2 * dy
+  require edge.x_step * edge.denominator + edge.remainder_step == 2 * dx
+  require (edge.x - upper.x) * edge.denominator + edge.remainder
+    == dx * (2 * (edge.top - upper.y) + 1) + dy - 1
+
+  claim edge.is_at_or_left_of(x, y - edge.top) == is_on_or_right_of(upper, lower, x, y)
 }
 
 fn Edge.step_down(edit self) {
+  claim @top == old @top + 1
+  claim every x: Int {
+    (old self).is_passed(x, old @top) == (old @top < @bottom and old @x <= x)
+  }
+
+  claim every x: Int, y: Int {
+    if y >= @top { @is_passed(x, y) == (old self).is_passed(x, y) }
+  }
+
+  @top += 1
   @x += @x_step
   @remainder += @remainder_step
   if @remainder >= @denominator {

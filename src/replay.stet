@@ -20,9 +20,9 @@ pub fn draw(list: DisplayList, edit screen: [Pixel]) {
       :fill(color) => for y in area.top..area.bottom {
         paint_run(edit screen.chunk(y, list.width)[area.left..area.right], color, op.mode)
       }
-      :polygon(color, corners) => polygon.each_span(corners, area, span => {
+      :polygon(color, corners) => for span in polygon.spans(corners, area) {
         paint_run(edit screen.chunk(span.top, list.width)[span.left..span.right], color, op.mode)
-      })
+      }
       :image(texture, offset) => for y in area.top..area.bottom {
         colors = texture.row(y + offset.y)[area.left + offset.x..area.right + offset.x]
         paint_colors(edit screen.chunk(y, list.width)[area.left..area.right], colors, op.mode)

@@ -72,12 +72,12 @@ fn Walk.visit_fill(edit self, op: Op, color: Color) -> Int {
 
 fn Walk.visit_polygon(edit self, op: Op, color: Color, corners: Corners) -> Int {
   var written = 0, wasted = 0, painted = nowhere, visible = nowhere
-  polygon.each_span(corners, op.area, span => {
+  for span in polygon.spans(corners, op.area) {
     written += span.width()
     wasted += @hidden.count(span)
     painted = painted.enclosing(span)
     visible = visible.enclosing(@hidden.unset_bounds(span))
-  })
+  }
 
   if changes_nothing(color, op.mode) or wasted == written { return written }
 
@@ -92,7 +92,7 @@ fn Walk.visit_polygon(edit self, op: Op, color: Color, corners: Corners) -> Int 
 
   @keep(op, pieces, cheapest_mode(color, op.mode))
   if color.is_opaque() {
-    polygon.each_span(corners, visible, span => @hidden.set(span))
+    for span in polygon.spans(corners, visible) { @hidden.set(span) }
   }
 
   wasted
@@ -101,10 +101,10 @@ fn Walk.visit_polygon(edit self, op: Op, color: Color, corners: Corners) -> Int 
 fn Walk.cut_polygon(edit self, corners: Corners, area: Rect, piece_cost: Int) -> List<Rect> {
   @unneeded.set(area)
   @hidden_in_polygon.clear(area)
-  polygon.each_span(corners, area, span => {
+  for span in polygon.spans(corners, area) {
     @unneeded.copy_from(@hidden, span)
     @hidden_in_polygon.copy_from(@hidden, span)
-  })
+  }
 
   cutting.around_holes(area, @unneeded, @hidden_in_polygon, piece_cost)
 }
