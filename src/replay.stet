@@ -1,11 +1,19 @@
 // Draws a display list.
 import ./color { Color, Pixel }
-import ./display_list { DisplayList, Mode }
+import ./display_list { DisplayList, Mode, Op }
 import ./geometry { Point, Rect }
-import ./polygon
+import ./meaning { Screen, painted, pixel_after, pixel_at }
+import ./polygon { Corners }
+import ./texture { Texture }
 
 // Returns the screen's pixels, row by row, after the list is drawn on a black one.
 pub fn render(list: DisplayList) -> List<Pixel> {
+  claim result.size == list.width * list.height
+  claim every y in 0..list.height, x in 0..list.width {
+    black = Screen { width: list.width, pixels: range_list(0, result.size).map(_ => Pixel(0)) }
+    pixel_at(result, list.width, x, y) == pixel_after(list.ops, black, x, y)
+  }
+
   var screen = List.filled(list.width * list.height, Pixel(0))
   draw(list, edit screen)
   screen
@@ -13,35 +21,179 @@ pub fn render(list: DisplayList) -> List<Pixel> {
 
 pub fn draw(list: DisplayList, edit screen: [Pixel]) {
   require screen.size == list.width * list.height
+  proved require every pixel in screen { pixel <= 0xff_ffff }
+  claim shows(screen, list.bounds(), list.ops, Screen { width: list.width, pixels: old screen })
 
-  for op in list.ops {
-    area = op.area
+  for at, op in list.ops {
+    invariant shows(screen, list.bounds(), list.ops[..at], Screen {
+      width: list.width,
+      pixels: old screen,
+    })
+
     match op.paint {
-      :fill(color) => for y in area.top..area.bottom {
-        paint_run(edit screen.chunk(y, list.width)[area.left..area.right], color, op.mode)
-      }
-      :polygon(color, corners) => for span in polygon.spans(corners, area) {
-        paint_run(edit screen.chunk(span.top, list.width)[span.left..span.right], color, op.mode)
-      }
-      :image(texture, offset) => for y in area.top..area.bottom {
-        colors = texture.row(y + offset.y)[area.left + offset.x..area.right + offset.x]
-        paint_colors(edit screen.chunk(y, list.width)[area.left..area.right], colors, op.mode)
-      }
-      :screen_copy(offset) => copy_area(edit screen, list.width, area, offset)
+      :fill(color) => fill_area(edit screen, list.width, op.area, color, op.mode)
+      :polygon(color, corners) =>
+        fill_polygon(edit screen, list.width, op.area, corners, color, op.mode)
+      :image(texture, offset) =>
+        draw_image(edit screen, list.width, op.area, texture, offset, op.mode)
+      :screen_copy(offset) => copy_area(edit screen, list.bounds(), op.area, offset)
     }
   }
 }
 
+spec fn shows(screen: [Pixel], bounds: Rect, ops: [Op], start: Screen) -> Bool {
+  every x: Int, y: Int {
+    if bounds.covers(x, y) {
+      pixel_at(screen, bounds.right, x, y) == pixel_after(ops, start, x, y)
+    }
+  }
+}
+
+inline fn fill_area(edit screen: [Pixel], width: Size, area: Rect, color: Color, mode: Mode) {
+  claim every x: Int, y: Int {
+    below = pixel_at(old screen, width, x, y)
+    pixel_at(screen, width, x, y)
+      == if area.covers(x, y) { painted(color, mode, below) } else { below }
+  }
+
+  for row in area.top..area.bottom {
+    invariant every x: Int, y: Int {
+      below = pixel_at(old screen, width, x, y)
+      pixel_at(screen, width, x, y)
+        == if area.covers(x, y) and y < row { painted(color, mode, below) } else { below }
+    }
+
+    spec before = screen
+    paint_run(edit screen.chunk(row, width)[area.left..area.right], color, mode)
+    proof only_run_changed(before, screen, width, row, area.left, area.right)
+  }
+}
+
+fn fill_polygon(
+  edit screen: [Pixel],
+  width: Size,
+  area: Rect,
+  corners: Corners,
+  color: Color,
+  mode: Mode,
+) {
+  claim every x: Int, y: Int {
+    below = pixel_at(old screen, width, x, y)
+    pixel_at(screen, width, x, y)
+      == if area.covers(x, y) and polygon.contains(corners, x, y) {
+        painted(color, mode, below)
+      } else {
+        below
+      }
+  }
+
+  for span in polygon.spans(corners, area) {
+    invariant every x: Int, y: Int {
+      below = pixel_at(old screen, width, x, y)
+      is_inside = area.covers(x, y) and polygon.contains(corners, x, y)
+      (is_inside or not _rest.will_give(x, y))
+        and pixel_at(screen, width, x, y)
+          == if is_inside and not _rest.will_give(x, y) {
+            painted(color, mode, below)
+          } else {
+            below
+          }
+    }
+
+    fill_area(edit screen, width, span, color, mode)
+  }
+}
+
+fn draw_image(
+  edit screen: [Pixel],
+  width: Size,
+  area: Rect,
+  texture: Texture,
+  offset: Point,
+  mode: Mode,
+) {
+  claim every x: Int, y: Int {
+    below = pixel_at(old screen, width, x, y)
+    color = texture.color_at(x + offset.x, y + offset.y)
+    pixel_at(screen, width, x, y)
+      == if area.covers(x, y) { painted(color, mode, below) } else { below }
+  }
+
+  for row in area.top..area.bottom {
+    invariant every x: Int, y: Int {
+      below = pixel_at(old screen, width, x, y)
+      color = texture.color_at(x + offset.x, y + offset.y)
+      pixel_at(screen, width, x, y)
+        == if area.covers(x, y) and y < row { painted(color, mode, below) } else { below }
+    }
+
+    colors = texture.row(row + offset.y)[area.left + offset.x..area.right + offset.x]
+    spec before = screen
+    paint_colors(edit screen.chunk(row, width)[area.left..area.right], colors, mode)
+    proof only_run_changed(before, screen, width, row, area.left, area.right)
+  }
+}
+
 // The source may overlap the area, so the rows go in an order that reads each before writing it.
-fn copy_area(edit screen: [Pixel], width: Int, area: Rect, offset: Point) {
+fn copy_area(edit screen: [Pixel], bounds: Rect, area: Rect, offset: Point) {
+  require bounds.left == 0, area.is_inside(bounds), area.moved(offset).is_inside(bounds)
+  spec width = bounds.right
+  claim every x: Int, y: Int {
+    pixel_at(screen, width, x, y)
+      == if area.covers(x, y) {
+        pixel_at(old screen, width, x + offset.x, y + offset.y)
+      } else {
+        pixel_at(old screen, width, x, y)
+      }
+  }
+
+  if area.is_empty() { return }
   for i in 0..area.height() {
-    y = if offset.y >= 0 { area.top + i } else { area.bottom - 1 - i }
-    to = y * width + area.left
-    screen.copy_items(to + offset.y * width + offset.x, to, area.width())
+    invariant every x: Int, y: Int {
+      is_done = area.covers(x, y)
+        and if offset.y >= 0 { y < area.top + i } else { y >= area.bottom - i }
+      pixel_at(screen, width, x, y)
+        == if is_done {
+          pixel_at(old screen, width, x + offset.x, y + offset.y)
+        } else {
+          pixel_at(old screen, width, x, y)
+        }
+    }
+
+    row = if offset.y >= 0 { area.top + i } else { area.bottom - 1 - i }
+    to = row * bounds.right + area.left
+    spec before = screen
+    screen.copy_items(to + offset.y * bounds.right + offset.x, to, area.width())
+    proof only_run_changed(before, screen, width, row, area.left, area.right)
+    prove every x in area.left..area.right {
+      pixel_at(screen, width, x, row) == pixel_at(before, width, x + offset.x, row + offset.y)
+    }
+  }
+}
+
+// Rows don't overlap, so changing part of one leaves the others alone.
+proof fn only_run_changed(
+  before: [Pixel],
+  after: [Pixel],
+  width: Int,
+  row: Int,
+  left: Int,
+  right: Int,
+) {
+  require after.size == before.size, 0 <= left, right <= width
+  require every at in 0..after.size {
+    row * width + left <= at < row * width + right or after[at] == before[at]
+  }
+
+  claim every x: Int, y: Int {
+    (y == row and left <= x < right)
+      or pixel_at(after, width, x, y) == pixel_at(before, width, x, y)
   }
 }
 
 simd fn paint_run(edit run: [Pixel], color: Color, mode: Mode) {
+  claim every x in 0..run.size { run[x] == painted(color, mode, (old run)[x]) }
+
   match mode {
     :copied => run.fill(color.rgb())
     :blended => for edit pixel in run { pixel = color.blend_over(pixel) }
@@ -50,6 +202,7 @@ simd fn paint_run(edit run: [Pixel], color: Color, mode: Mode) {
 
 simd fn paint_colors(edit run: [Pixel], colors: [Color], mode: Mode) {
   require colors.size == run.size
+  claim every x in 0..run.size { run[x] == painted(colors[x], mode, (old run)[x]) }
 
   match mode {
     :copied => for x in 0..run.size { run[x] = colors[x].rgb() }

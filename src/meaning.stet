@@ -1,0 +1,59 @@
+// What a list draws, one pixel at a time, as README.md describes it. The claims about trimming and
+// rendering are written in these terms. None of this is built into the program.
+import ./color { Color, Pixel }
+import ./display_list { Mode, Op, Paint }
+import ./polygon
+
+// Whatever is on the screen before a list is drawn, row by row.
+pub spec data Screen { width: Int, pixels: [Pixel] }
+
+pub spec fn pixel_at(pixels: [Pixel], width: Int, x: Int, y: Int) -> Pixel {
+  opaque
+  if 0 <= x < width { pixels.get(y * width + x) else 0 } else { 0 }
+}
+
+// Returns a pixel's color after some operations are drawn on a screen.
+pub spec fn pixel_after(ops: [Op], start: Screen, x: Int, y: Int) -> Pixel {
+  claim result <= 0xff_ffff
+
+  op = ops.last() else return pixel_at(start.pixels, start.width, x, y) % 0x100_0000
+  earlier = ops[..ops.size - 1]
+  if not writes(op, x, y) { return pixel_after(earlier, start, x, y) }
+  if op.paint is :screen_copy(offset) {
+    return pixel_after(earlier, start, x + offset.x, y + offset.y)
+  }
+
+  painted(color_of(op.paint, x, y), op.mode, pixel_after(earlier, start, x, y))
+}
+
+pub spec fn painted(color: Color, mode: Mode, below: Pixel) -> Pixel {
+  opaque
+
+  claim result <= 0xff_ffff
+  claim if color.is_opaque() { result == color.rgb() }
+  claim if mode is :blended and color.alpha() == 0 and below <= 0xff_ffff { result == below }
+
+  match mode {
+    :copied => color.rgb()
+    :blended => color.blend_over(below)
+  }
+}
+
+pub spec fn writes(op: Op, x: Int, y: Int) -> Bool {
+  op.area.covers(x, y) and is_in_shape(op.paint, x, y)
+}
+
+pub spec fn is_in_shape(paint: Paint, x: Int, y: Int) -> Bool {
+  if paint is :polygon(_, corners) { polygon.contains(corners, x, y) } else { true }
+}
+
+pub spec fn times_written(ops: [Op], x: Int, y: Int) -> Int { ops.count(op => writes(op, x, y)) }
+
+// What a screen copy paints is opaque, and its color is left to `pixel_after`.
+pub spec fn color_of(paint: Paint, x: Int, y: Int) -> Color {
+  match paint {
+    :fill(color) | :polygon(color, _) => color
+    :image(texture, offset) => texture.color_at(x + offset.x, y + offset.y)
+    :screen_copy(_) => Color { rgba: 0xff }
+  }
+}
