@@ -57,3 +57,28 @@ pub spec fn color_of(paint: Paint, x: Int, y: Int) -> Color {
     :screen_copy(_) => Color { rgba: 0xff }
   }
 }
+
+// Whether an operation writes a pixel, other than by blending clear paint or copying it onto
+// itself.
+pub spec fn affects(op: Op, x: Int, y: Int) -> Bool {
+  is_idle = match op.paint {
+    :screen_copy(offset) => offset.x == 0 and offset.y == 0
+    else => op.mode is :blended and color_of(op.paint, x, y).alpha() == 0
+  }
+
+  writes(op, x, y) and not is_idle
+}
+
+pub spec fn writes_opaquely(op: Op, x: Int, y: Int) -> Bool {
+  writes(op, x, y) and color_of(op.paint, x, y).is_opaque()
+}
+
+pub spec fn reads(op: Op, x: Int, y: Int) -> Bool {
+  op.paint is :screen_copy(offset) and op.area.covers(x - offset.x, y - offset.y)
+}
+
+// Whether some operations cover a pixel with opaque paint before any of them reads it.
+pub spec fn hides(ops: [Op], x: Int, y: Int) -> Bool {
+  op = ops.first() else return false
+  not reads(op, x, y) and (writes_opaquely(op, x, y) or hides(ops[1..], x, y))
+}
