@@ -36,13 +36,39 @@ pub spec fn stand_for(pieces: [Op], op: Op, later: [Op]) -> Bool {
 
 pub spec fn joined(groups: [List<Op>]) -> [Op] { groups.flat_map(pieces => pieces) }
 
-// Each operation has a group of pieces that stand for it.
-pub spec fn is_trimming(groups: [List<Op>], ops: [Op]) -> Bool {
-  groups.size == ops.size
-    and every i in 0..ops.size { stand_for(groups[i], ops[i], joined(groups[i + 1..])) }
+// Each piece affects a pixel that isn't hidden, and is blended only if it isn't wholly opaque.
+pub spec fn are_lean(pieces: [Op], later: [Op]) -> Bool {
+  opaque
+  every piece in pieces {
+    (any x: Int, y: Int { affects(piece, x, y) and not hides(later, x, y) })
+      and not blends_needlessly(piece)
+  }
 }
 
-pub proof fn split_at(groups: [List<Op>], i: Int) {
+pub spec fn blends_needlessly(op: Op) -> Bool {
+  op.mode is :blended and op.paint is not :screen_copy(_) and is_wholly_opaque(op)
+}
+
+// Each operation has a group of pieces that stand for it.
+pub spec fn is_trimming(groups: [List<Op>], ops: [Op]) -> Bool {
+  groups.size == ops.size and every i in 0..ops.size {
+    stand_for(groups[i], ops[i], joined(groups[i + 1..]))
+      and are_lean(groups[i], joined(groups[i + 1..]))
+  }
+}
+
+pub proof fn add_group(groups: [List<Op>], ops: [Op], pieces: [Op], op: Op) {
+  require is_trimming(groups, ops),
+    stand_for(pieces, op, joined(groups)),
+    are_lean(pieces, joined(groups))
+  claim is_trimming([pieces] + groups, [op] + ops)
+  claim joined([pieces] + groups) == pieces + joined(groups)
+
+  split_at([pieces] + groups, 0)
+  prove every i in 0..groups.size + 1 { ([pieces] + groups)[i + 1..] == groups[i..] }
+}
+
+proof fn split_at(groups: [List<Op>], i: Int) {
   require 0 <= i < groups.size
   claim joined(groups[i..]) == groups[i] + joined(groups[i + 1..])
   claim joined(groups[..i + 1]) == joined(groups[..i]) + groups[i]
@@ -228,31 +254,27 @@ proof fn only_opaque_hides(groups: [List<Op>], ops: [Op], from: Int, x: Int, y: 
   }
 }
 
-pub proof fn uncovered_paint_is_kept(groups: [List<Op>], ops: [Op], i: Int, x: Int, y: Int) {
+pub proof fn uncovered_paint_is_kept(groups: [List<Op>], ops: [Op], i: Int) {
   require is_trimming(groups, ops), 0 <= i < ops.size
-  claim if affects(ops[i], x, y)
-      and every j in i + 1..ops.size { not writes_opaquely(ops[j], x, y) } {
-    times_written(groups[i], x, y) == 1
+  claim every x: Int, y: Int {
+    is_covered = any j in i + 1..ops.size { writes_opaquely(ops[j], x, y) }
+    if affects(ops[i], x, y) and not is_covered { times_written(groups[i], x, y) == 1 }
+  } by {
+    only_opaque_hides(groups, ops, i + 1, x, y)
   }
-
-  only_opaque_hides(groups, ops, i + 1, x, y)
 }
 
-pub proof fn copy_reads_the_same(
-  groups: [List<Op>],
-  ops: [Op],
-  i: Int,
-  start: Screen,
-  x: Int,
-  y: Int,
-) {
+pub proof fn copy_reads_the_same(groups: [List<Op>], ops: [Op], i: Int) {
   require is_trimming(groups, ops), 0 <= i < ops.size
-  claim if groups[i].any(piece => reads(piece, x, y)) {
-    pixel_after(joined(groups[..i]), start, x, y) == pixel_after(ops[..i], start, x, y)
+  claim every start: Screen, x: Int, y: Int {
+    if groups[i].any(piece => reads(piece, x, y)) {
+      pixel_after(joined(groups[..i]), start, x, y) == pixel_after(ops[..i], start, x, y)
+    }
+  } by {
+    same_unless_hidden(groups, ops, i, start, x, y)
+    pieces_hide(groups[i], ops[i], joined(groups[i + 1..]), x, y)
   }
 
   split_at(groups, i)
-  same_unless_hidden(groups, ops, i, start, x, y)
   prove are_pieces_of(groups[i], ops[i])
-  pieces_hide(groups[i], ops[i], joined(groups[i + 1..]), x, y)
 }

@@ -1,16 +1,14 @@
-// Rewrites a display list so that it paints less. It walks the list backward, with a bitmap of the
-// pixels that later operations hide.
-import ./bitmap { Bitmap }
-import ./color { Color }
-import ./cutting
-import ./display_list { DisplayList, Mode, Op }
-import ./geometry { Point, Rect, nowhere }
-import ./polygon { Corners }
-import ./texture { Texture }
+// Rewrites a display list so that it paints less. It walks the list backward, and keeps what's
+// needed of each operation.
+import ./display_list { DisplayList, Op }
+import ./meaning { Screen, affects, hides, pixel_after, reads, times_written, writes_opaquely }
+import ./pieces { are_lean, are_pieces_of, is_trimming, joined }
+import ./walk { Walk }
 
 pub data Trimmed {
   list: DisplayList,
   wasted: List<Int>,  // for each of the original operations, the pixels that it painted for nothing
+  groups: ProofOnly<List<List<Op>>>,  // for each of them, its pieces
 }
 
 // Returns what became of one of the original operations. Its pieces still have its line number.
@@ -22,136 +20,88 @@ pub fn Trimmed.pieces_of(self, original: Op) -> [Op] {
 
 // An operation is split only where each extra piece saves more than `op_cost` pixels.
 pub fn trim(list: DisplayList, op_cost: u32) -> Trimmed {
-  blank = Bitmap.new(list.width, list.height)
-  var walk = Walk { op_cost, hidden: blank, unneeded: blank, hidden_in_polygon: blank }
-  var wasted = List.filled(list.ops.size, 0)
-  for index, op in reverse list.ops { wasted[index] = walk.visit(op) }
-
-  var ops = take walk.kept
-  ops.reverse()
-  Trimmed { list: DisplayList { width: list.width, height: list.height, ops }, wasted }
-}
-
-type Walk {
-  op_cost: Int,
-
-  // A pixel is set if its value at this point in the list can't affect the final picture. So an
-  // operation may paint it or leave it alone, whichever is cheaper.
-  hidden: Bitmap,
-
-  // Scratch space, for the pixels that the current operation needn't paint, and for those of them
-  // that a polygon would.
-  unneeded: Bitmap,
-  hidden_in_polygon: Bitmap,
-
-  kept: List<Op> = [],  // the last comes first
-}
-
-// Keeps what's needed of an operation, and moves `hidden` to the point before it. Returns how many
-// pixels it painted for nothing.
-fn Walk.visit(edit self, op: Op) -> Int {
-  match op.paint {
-    :fill(color) => @visit_fill(op, color)
-    :polygon(color, corners) => @visit_polygon(op, color, corners)
-    :image(texture, offset) => @visit_image(op, texture, offset)
-    :screen_copy(offset) => @visit_screen_copy(op, offset)
-  }
-}
-
-fn Walk.visit_fill(edit self, op: Op, color: Color) -> Int {
-  if changes_nothing(color, op.mode) { return op.area.pixel_count() }
-
-  wasted = @hidden.count(op.area)
-  if wasted == op.area.pixel_count() { return wasted }
-
-  pieces = cutting.around_holes(op.area, @hidden, @hidden, @op_cost)
-  @keep(op, pieces, cheapest_mode(color, op.mode))
-  if color.is_opaque() { @hidden.set(op.area) }
-  wasted
-}
-
-fn Walk.visit_polygon(edit self, op: Op, color: Color, corners: Corners) -> Int {
-  var written = 0, wasted = 0, painted = nowhere, visible = nowhere
-  for span in polygon.spans(corners, op.area) {
-    written += span.width()
-    wasted += @hidden.count(span)
-    painted = painted.enclosing(span)
-    visible = visible.enclosing(@hidden.unset_bounds(span))
+  // It draws the same pixels, whatever was on the screen before.
+  claim result.list.width == list.width and result.list.height == list.height
+  claim every start: Screen, x: Int, y: Int {
+    pixel_after(result.list.ops, start, x, y) == pixel_after(list.ops, start, x, y)
   }
 
-  if changes_nothing(color, op.mode) or wasted == written { return written }
-
-  // Each piece repeats the whole polygon inside a clip, so it costs more the more corners there
-  // are.
-  piece_cost = @op_cost * corners.size
-  var pieces: List<Rect> = [visible]
-  if wasted > piece_cost { pieces = @cut_polygon(corners, visible, piece_cost) }
-
-  // A clip that would save nothing is left out.
-  if pieces == [painted] { pieces = [op.area] }
-
-  @keep(op, pieces, cheapest_mode(color, op.mode))
-  if color.is_opaque() {
-    for span in polygon.spans(corners, visible) { @hidden.set(span) }
+  // It writes no pixel more often.
+  claim every x: Int, y: Int {
+    times_written(result.list.ops, x, y) <= times_written(list.ops, x, y)
   }
 
-  wasted
-}
+  // It's made of pieces of my operations, in their order.
+  claim result.list.ops == joined(result.groups) and result.groups.size == list.ops.size
+  claim every i, op in list.ops { are_pieces_of(result.groups[i], op) }
 
-fn Walk.cut_polygon(edit self, corners: Corners, area: Rect, piece_cost: Int) -> List<Rect> {
-  @unneeded.set(area)
-  @hidden_in_polygon.clear(area)
-  for span in polygon.spans(corners, area) {
-    @unneeded.copy_from(@hidden, span)
-    @hidden_in_polygon.copy_from(@hidden, span)
-  }
-
-  cutting.around_holes(area, @unneeded, @hidden_in_polygon, piece_cost)
-}
-
-fn Walk.visit_image(edit self, op: Op, texture: Texture, offset: Point) -> Int {
-  @unneeded.copy_from(@hidden, op.area)
-  if op.mode is :blended { @unneeded.add_from(texture.clear, op.area, offset) }
-  wasted = @unneeded.count(op.area)
-  if wasted == op.area.pixel_count() { return wasted }
-
-  areas = cutting.around_holes(op.area, @unneeded, @unneeded, @op_cost)
-  match op.mode {
-    :copied => @keep(op, areas, :copied)
-    :blended => {
-      pieces = areas.flat_map(
-        area => cutting.by_opacity(area, @unneeded, texture.opaque, offset, @op_cost)
-      )
-      for piece in reverse pieces { @keep(op, [piece.area], piece.mode) }
+  // Paint is kept unless something opaque covers it later, so translucent paint hides nothing.
+  claim every i, op in list.ops {
+    every x: Int, y: Int {
+      is_covered = any j in i + 1..list.ops.size { writes_opaquely(list.ops[j], x, y) }
+      if affects(op, x, y) and not is_covered { times_written(result.groups[i], x, y) == 1 }
     }
   }
 
-  @hidden.add_from(texture.opaque, op.area, offset)
-  wasted
-}
+  // Each pixel that a screen copy reads has the color that it had at that point in my list.
+  claim every i in 0..list.ops.size {
+    every start: Screen, x: Int, y: Int {
+      if result.groups[i].any(piece => reads(piece, x, y)) {
+        pixel_after(joined(result.groups[..i]), start, x, y)
+          == pixel_after(list.ops[..i], start, x, y)
+      }
+    }
+  }
 
-fn Walk.visit_screen_copy(edit self, op: Op, offset: Point) -> Int {
-  if offset == Point { x: 0, y: 0 } { return op.area.pixel_count() }
+  // Nothing invisible is left, and nothing wholly opaque is still blended.
+  claim every i in 0..list.ops.size { are_lean(result.groups[i], joined(result.groups[i + 1..])) }
 
-  wasted = @hidden.count(op.area)
-  if wasted == op.area.pixel_count() { return wasted }
+  var walk = Walk.new(list.width, list.height, op_cost), ops = List<Op>()
+  var wasted = List.filled(list.ops.size, 0)
+  spec var groups: [List<Op>] = []
+  for index, op in reverse list.ops {
+    invariant is_trimming(groups, list.ops[index..]) and ops.reversed() == joined(groups)
+    invariant walk.is_before(joined(groups))
 
-  // It's never split, since one piece could overwrite what another has yet to read.
-  visible = @hidden.unset_bounds(op.area)
-  @keep(op, [visible], op.mode)
+    spec before = walk
+    outcome = walk.visit(op)
+    proof before.step_back(walk, op, outcome.pieces, joined(groups))
+    proof pieces.add_group(groups, list.ops[index + 1..], outcome.pieces, op)
+    prove list.ops[index..] == [op] + list.ops[index + 1..]
+    spec groups = [outcome.pieces] + groups
 
-  // The source is uncovered last, since a pixel that's both read and overwritten is still needed.
-  @hidden.set(visible)
-  @hidden.clear(visible.moved(offset))
-  wasted
-}
+    wasted[index] = outcome.wasted
+    var kept = take outcome.pieces
+    kept.reverse()
+    proof reversed_join(ops, kept)
+    ops.append(kept)
+  }
 
-fn Walk.keep(edit self, op: Op, pieces: [Rect], mode: Mode) {
-  for area in reverse pieces { @kept.push(Op { ..op, area, mode }) }
-}
+  ops.reverse()
+  proof pieces.same_picture(groups, list.ops)
+  proof pieces.no_more_writes(groups, list.ops, list.ops.size)
+  prove every i, op in list.ops {
+    every x: Int, y: Int {
+      is_covered = any j in i + 1..list.ops.size { writes_opaquely(list.ops[j], x, y) }
+      if affects(op, x, y) and not is_covered { times_written(groups[i], x, y) == 1 }
+    }
+  } by {
+    pieces.uncovered_paint_is_kept(groups, list.ops, i)
+  }
 
-fn changes_nothing(color: Color, mode: Mode) -> Bool { mode is :blended and color.alpha() == 0 }
+  prove every i in 0..list.ops.size {
+    every start: Screen, x: Int, y: Int {
+      if groups[i].any(piece => reads(piece, x, y)) {
+        pixel_after(joined(groups[..i]), start, x, y) == pixel_after(list.ops[..i], start, x, y)
+      }
+    }
+  } by {
+    pieces.copy_reads_the_same(groups, list.ops, i)
+  }
 
-fn cheapest_mode(color: Color, mode: Mode) -> Mode {
-  if color.is_opaque() { :copied } else { mode }
+  Trimmed {
+    list: DisplayList { width: list.width, height: list.height, ops },
+    wasted,
+    groups: proof_only(groups),
+  }
 }
