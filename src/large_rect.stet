@@ -29,7 +29,8 @@ type Search {
   area: Rect,
   bitmap: ProofOnly<Bitmap>,
   best: Rect = nowhere,
-  best_size: u64 = 0,      // its `rough_size`
+  best_size: u64 = 0,  // its `rough_size`
+  best_off_center: Int = 0,
   rising: List<Bar> = [],  // scratch space for `measure`
 }
   claim @bitmap.is_all_set(@best)
@@ -151,8 +152,11 @@ fn Search.consider(edit self, rect: Rect) {
   proved require @bitmap.is_all_set(rect)
 
   size = rough_size(rect)
-  if size > @best_size or (size == @best_size and @off_center(rect) < @off_center(@best)) {
-    (@best, @best_size) = (rect, size)
+  if size < @best_size { return }
+
+  off_center = @off_center(rect)
+  if size > @best_size or off_center < @best_off_center {
+    (@best, @best_size, @best_off_center) = (rect, size, off_center)
   }
 }
 
