@@ -40,6 +40,17 @@ const exit_not_written: u8 = 3
 
 const same_outputs = "--heat-map and --out are the same file"
 
+// The recording is never overwritten: a file is only written once it's known to be another one.
+// - Another program could still make a link between the check and the save.
+claim before save(path, _) {
+  if path is some(output) {
+    read_list called
+      and every read_list(input) returned _ { io.is_same_file(output, input) returned false }
+  }
+}
+
+claim never uses files except [files.read, save]
+
 fn main() -> u8 {
   command = cli.read<Command>("overdraw") catch error { return cli.report(error) }
   run(command) catch failure {
