@@ -21,7 +21,7 @@ def check(recording):
     """Returns the trimmed list."""
     with open("list", "w") as file:
         file.write(recording)
-    report = run("trim", "list", "-o", "trimmed")
+    report = run("trim", "list", "-o", "trimmed", "--heat-map", "heat.png")
     with open("trimmed") as file:
         trimmed = file.read()
 
@@ -33,6 +33,11 @@ def check(recording):
 
     assert re.search(f"pixels written +{before.written:,} +{after.written:,}\n", report)
     assert re.search(f"pixels blended +{before.blended:,} +{after.blended:,}\n", report)
+
+    # A pixel's shade in the heat map goes by how often the recording writes it, up to 24 times.
+    counts = (min(count, 24) for row in before.heat() for count in row)
+    shades = set(zip(counts, (shade for row in read_png("heat.png") for shade in row)))
+    assert len(shades) == len(dict(shades)) == len({shade for _, shade in shades})
     return trimmed
 
 
