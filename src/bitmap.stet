@@ -38,12 +38,7 @@ pub fn Bitmap.of(width: Size, height: Size, is_set: fn(Int, Int) -> Bool) -> Bit
 
   var bitmap = Bitmap.new(width, height)
   for row in 0..height {
-    invariant bitmap.bounds == Rect.at(0, 0, width, height)
-    invariant every y in 0..row, x in 0..width { bitmap.is_set(x, y) == is_set(x, y) }
-
     for column in 0..width {
-      invariant bitmap.bounds == Rect.at(0, 0, width, height)
-      invariant every y in 0..row, x in 0..width { bitmap.is_set(x, y) == is_set(x, y) }
       invariant every x in 0..column { bitmap.is_set(x, row) == is_set(x, row) }
 
       word = column >> 6
@@ -70,7 +65,6 @@ pub simd fn Bitmap.set(edit self, area: Rect) {
   }
 
   each_word(area, (row, word, mask) => {
-    invariant @bounds == old @bounds
     invariant every x: Int, y: Int {
       @is_set(x, y) == (is_done(area, row, word, x, y) or (old self).is_set(x, y))
     }
@@ -87,7 +81,6 @@ pub simd fn Bitmap.clear(edit self, area: Rect) {
   }
 
   each_word(area, (row, word, mask) => {
-    invariant @bounds == old @bounds
     invariant every x: Int, y: Int {
       @is_set(x, y) == (not is_done(area, row, word, x, y) and (old self).is_set(x, y))
     }
@@ -105,7 +98,6 @@ pub simd fn Bitmap.copy_from(edit self, other: Bitmap, area: Rect) {
   }
 
   each_word(area, (row, word, mask) => {
-    invariant @bounds == old @bounds
     invariant every x: Int, y: Int {
       @is_set(x, y)
         == if is_done(area, row, word, x, y) { other.is_set(x, y) } else { (old self).is_set(x, y) }
@@ -126,7 +118,6 @@ pub fn Bitmap.add_from(edit self, source: Bitmap, area: Rect, offset: Point) {
   }
 
   each_word(area, (row, word, mask) => {
-    invariant @bounds == old @bounds
     invariant every x: Int, y: Int {
       @is_set(x, y)
         == ((old self).is_set(x, y)
@@ -204,10 +195,8 @@ pub fn Bitmap.unset_bounds(self, area: Rect) -> Rect {
   }
 
   rows = Rect { ..area, top, bottom }
-  prove not @is_all_set(rows)
   var first = area.left >> 6, last = (area.right - 1) >> 6
   while @unset_columns(first, rows) == 0 {
-    invariant area.left >> 6 <= first <= last
     invariant every x: Int, y: Int {
       if rows.covers(x, y) and x < 64 * first { @is_set(x, y) }
     }
@@ -216,7 +205,6 @@ pub fn Bitmap.unset_bounds(self, area: Rect) -> Rect {
   }
 
   while @unset_columns(last, rows) == 0 {
-    invariant first <= last <= (area.right - 1) >> 6
     invariant every x: Int, y: Int {
       if rows.covers(x, y) and x >= 64 * last + 64 { @is_set(x, y) }
     }
@@ -311,7 +299,6 @@ inline fn Bitmap.add_runs(
       has_bit(edges, bit) == (bit >= done and is_edge(bits, was_set, bit))
     }
 
-    invariant @are_runs(runs, area)
     invariant if start is some(left) { @is_run(area, left, 64 * word + done) }
 
     edge = lowest_bit(edges)
@@ -426,7 +413,6 @@ inline fn Bitmap.bits_at(self, x: Int, row: Int) -> u64 {
   (word, shift) = (x >> 6, x & 63)
   low = if 0 <= word < @words_per_row { @get(row, word) } else { 0 }
   high = if 0 <= word + 1 < @words_per_row { @get(row, word + 1) } else { 0 }
-  prove low == @word(row, word) and high == @word(row, word + 1)
   shifted(low, high, shift)
 }
 

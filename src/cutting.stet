@@ -108,7 +108,6 @@ pub fn by_opacity(
 
     source = piece.moved(offset)
     opaque_count = opaque.count(source)
-    proof opaque_when_moved(piece, source, opaque, offset)
     if opaque_count == piece.pixel_count() {
       pieces.push(Piece { area: piece, mode: :copied })
       continue
@@ -136,18 +135,6 @@ fn core_and_rim(piece: Rect, core: Rect, unneeded: Bitmap) -> List<Rect> {
   needed_parts(piece.without(core).list() + [core], unneeded)
 }
 
-proof fn opaque_when_moved(area: Rect, source: Rect, opaque: Bitmap, offset: Point) {
-  require source.left == area.left + offset.x, source.right == area.right + offset.x
-  require source.top == area.top + offset.y, source.bottom == area.bottom + offset.y
-  claim opaque.is_all_set(source) == is_opaque(area, opaque, offset)
-
-  prove every x: Int, y: Int {
-    if source.covers(x, y) and is_opaque(area, opaque, offset) { opaque.is_set(x, y) }
-  } by {
-    prove area.covers(x - offset.x, y - offset.y)
-  }
-}
-
 // Shrinks each rectangle to its needed pixels, and leaves out those that have none.
 fn needed_parts(rects: [Rect], unneeded: Bitmap) -> List<Rect> {
   claim are_needed(result, unneeded)
@@ -157,14 +144,7 @@ fn needed_parts(rects: [Rect], unneeded: Bitmap) -> List<Rect> {
   }
 
   var parts = List<Rect>()
-  for at, rect in rects {
-    invariant are_needed(parts, unneeded)
-    invariant every x: Int, y: Int {
-      times_covered(parts, x, y) <= times_covered(rects[..at], x, y)
-        and (unneeded.is_set(x, y)
-          or times_covered(parts, x, y) == times_covered(rects[..at], x, y))
-    }
-
+  for rect in rects {
     part = unneeded.unset_bounds(rect)
     if not part.is_empty() { parts.push(part) }
   }

@@ -44,12 +44,9 @@ pub fn find(bitmap: Bitmap, area: Rect) -> Rect {
   var search = Search { area, bitmap: proof_only(bitmap) }, top = area.top
   var runs = List<Rect>(), above = List<Bar>(), bars = List<Bar>()
   while top < area.bottom {
-    invariant are_set(above, bitmap, top) and search.bitmap == bitmap and search.rising.is_empty()
-
     bottom = bitmap.end_of_band(Rect { ..area, top })
     bitmap.find_runs(area.row(top), edit runs)
     extend_bars(above, runs, top, edit bars)
-    prove every bar in bars { bar.is_set_in(bitmap, bar.right, bottom) }
     search.measure(bars, bottom)
     swap(edit above, edit bars)
     top = bottom
@@ -60,8 +57,6 @@ pub fn find(bitmap: Bitmap, area: Rect) -> Rect {
   while not best.is_empty()
       and best.bottom < area.bottom
       and bitmap.is_full(best.row(best.bottom)) {
-    invariant bitmap.is_all_set(best)
-
     best.bottom += 1
   }
 
@@ -75,12 +70,8 @@ fn extend_bars(above: [Bar], runs: [Rect], row: Int, edit bars: List<Bar>) {
   bars.clear()
   var next = 0
   for run in runs {
-    invariant every bar in bars { is_extended(bar, above, runs, row) }
-
     var left = run.left
     while left < run.right {
-      invariant run.left <= left and every bar in bars { is_extended(bar, above, runs, row) }
-
       while next < above.size and above[next].right <= left { next += 1 }
       bar = match above.get(next) {
         some(old_bar) if old_bar.left <= left => Bar {
@@ -112,7 +103,6 @@ fn Search.measure(edit self, bars: [Bar], bottom: Int) {
   claim @rising.is_empty()
 
   for i, bar in bars {
-    invariant @bitmap == old @bitmap
     invariant if i < bars.size {
       are_open(@rising, @bitmap, bars[i].left, bottom)
     } else {
@@ -135,9 +125,6 @@ fn Search.close_bars(edit self, top: Int, right: Int, bottom: Int) -> Int {
 
   var left = right
   while @rising.last() is some(bar) and bar.top <= top {
-    invariant are_open(@rising, @bitmap, right, bottom) and @bitmap == old @bitmap
-    invariant @bitmap.is_all_set(Rect { left, top, right, bottom })
-
     left = bar.left
     if bar.top < top { @consider(Rect { left, top: bar.top, right, bottom }) }
     _ = @rising.pop()

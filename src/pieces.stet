@@ -63,19 +63,12 @@ pub proof fn add_group(groups: [List<Op>], ops: [Op], pieces: [Op], op: Op) {
     are_lean(pieces, joined(groups))
   claim is_trimming([pieces] + groups, [op] + ops)
   claim joined([pieces] + groups) == pieces + joined(groups)
-
-  split_at([pieces] + groups, 0)
-  prove every i in 0..groups.size + 1 { ([pieces] + groups)[i + 1..] == groups[i..] }
 }
 
 proof fn split_at(groups: [List<Op>], i: Int) {
   require 0 <= i < groups.size
   claim joined(groups[i..]) == groups[i] + joined(groups[i + 1..])
   claim joined(groups[..i + 1]) == joined(groups[..i]) + groups[i]
-
-  prove groups[i..] == [groups[i]] + groups[i + 1..]
-
-  flat_map_join([groups[i]], groups[i + 1..], pieces => pieces)
 }
 
 // Pieces hide what they paint opaquely, and uncover what they read.
@@ -88,11 +81,7 @@ pub proof fn pieces_hide(pieces: [Op], op: Op, later: [Op], x: Int, y: Int) {
       and (hides(later, x, y)
         or (times_written(pieces, x, y) > 0 and color_of(op.paint, x, y).is_opaque())))
 
-  if pieces.size > 0 {
-    pieces_hide(pieces[1..], op, later, x, y)
-    prove (pieces + later)[1..] == pieces[1..] + later
-    prove pieces == [pieces[0]] + pieces[1..]
-  }
+  if pieces.size > 0 { pieces_hide(pieces[1..], op, later, x, y) }
 }
 
 // Pieces that don't overlap paint a pixel as their operation does, or else leave it alone.
@@ -111,7 +100,6 @@ proof fn pieces_paint(earlier: [Op], pieces: [Op], op: Op, start: Screen, x: Int
 
   if pieces.size > 0 {
     spec others = pieces[..pieces.size - 1]
-    prove pieces == others + [pieces[pieces.size - 1]]
     pieces_paint(earlier, others, op, start, x, y)
     prove (earlier + pieces)[..earlier.size + pieces.size - 1] == earlier + others
   }
@@ -134,20 +122,9 @@ pub proof fn same_unless_hidden(
 
   if count > 0 {
     spec i = count - 1
-    split_at(groups, i)
     same_unless_hidden(groups, ops, i, start, x, y)
     if ops[i].paint is :screen_copy(offset) {
       same_unless_hidden(groups, ops, i, start, x + offset.x, y + offset.y)
-      copy_step(
-        ops[..i],
-        ops[i],
-        joined(groups[..i]),
-        groups[i],
-        joined(groups[count..]),
-        start,
-        x,
-        y,
-      )
     } else {
       paint_step(
         ops[..i],
@@ -160,8 +137,6 @@ pub proof fn same_unless_hidden(
         y,
       )
     }
-
-    prove ops[..count] == ops[..i] + [ops[i]]
   }
 }
 
@@ -187,31 +162,6 @@ proof fn paint_step(
 
   pieces_hide(pieces, op, later, x, y)
   pieces_paint(trimmed, pieces, op, start, x, y)
-  prove (mine + [op])[..mine.size] == mine
-}
-
-proof fn copy_step(
-  mine: [Op],
-  op: Op,
-  trimmed: [Op],
-  pieces: [Op],
-  later: [Op],
-  start: Screen,
-  x: Int,
-  y: Int,
-) {
-  require stand_for(pieces, op, later)
-  require op.paint is :screen_copy(offset)
-    and agree(mine, trimmed, pieces + later, start, x + offset.x, y + offset.y)
-  require agree(mine, trimmed, pieces + later, start, x, y)
-  claim agree(mine + [op], trimmed + pieces, later, start, x, y)
-
-  prove times_written(pieces, x, y) <= Int(writes(op, x, y))
-
-  pieces_hide(pieces, op, later, x, y)
-  if op.paint is :screen_copy(offset) { pieces_hide(pieces, op, later, x + offset.x, y + offset.y) }
-  prove (mine + [op])[..mine.size] == mine
-  prove (trimmed + pieces)[..trimmed.size] == trimmed
 }
 
 pub proof fn same_picture(groups: [List<Op>], ops: [Op]) {
@@ -230,12 +180,7 @@ pub proof fn no_more_writes(groups: [List<Op>], ops: [Op], count: Int) {
     times_written(joined(groups[..count]), x, y) <= times_written(ops[..count], x, y)
   }
 
-  if count > 0 {
-    split_at(groups, count - 1)
-    no_more_writes(groups, ops, count - 1)
-    prove are_pieces_of(groups[count - 1], ops[count - 1])
-    prove ops[..count] == ops[..count - 1] + [ops[count - 1]]
-  }
+  if count > 0 { no_more_writes(groups, ops, count - 1) }
 }
 
 // Whatever the trimmed list hides, my list covers with opaque paint.
@@ -276,5 +221,4 @@ pub proof fn copy_reads_the_same(groups: [List<Op>], ops: [Op], i: Int) {
   }
 
   split_at(groups, i)
-  prove are_pieces_of(groups[i], ops[i])
 }

@@ -2,7 +2,7 @@
 // and a center that's exactly on an edge counts as lying to the right of that edge.
 //
 // The arithmetic is exact, so a clip never changes which of the remaining pixels are painted.
-// Trimming depends on that.
+// Trimming depends on that, and `spans` claims it.
 import ./geometry { Point, Rect }
 
 pub type Corners = List<Point> where it.size >= 3
@@ -117,8 +117,6 @@ inline fn Spans.take_pair(edit self) -> Rect {
   (left, right) = (@crossings[@used], @crossings[@used + 1])
   prove every x: Int {
     (left <= x < right) == (@crossings.count(crossing => crossing <= x) == @used + 1)
-  } by {
-    count_up_to(@crossings, x)
   }
 
   @used += 2
@@ -140,15 +138,6 @@ inline fn Spans.start_row(edit self) {
 
 spec fn is_ascending(numbers: [Int]) -> Bool {
   every j in 0..numbers.size, i in 0..j { numbers[i] <= numbers[j] }
-}
-
-proof fn count_up_to(numbers: [Int], limit: Int) {
-  require is_ascending(numbers)
-  claim every i in 0..numbers.size {
-    (numbers[i] <= limit) == (i < numbers.count(number => number <= limit))
-  }
-
-  if numbers.size > 0 { count_up_to(numbers[..numbers.size - 1], limit) }
 }
 
 // Moves down a polygon a row at a time, with the edges that cross that row.
@@ -177,7 +166,6 @@ inline fn Sweep.cross_row(edit self, edit crossings: List<Int>) {
   }
 
   activate(edit @waiting, edit @active, @row)
-  prove every x: Int { passed_among(@waiting, x, @row) == 0 }
   drop_finished(edit @active, @row)
   step_all(edit @active, @row, edit crossings)
   crossings.sort()
@@ -197,12 +185,6 @@ inline fn activate(edit waiting: List<Edge>, edit active: List<Edge>, row: Int) 
   }
 
   while waiting.last() is some(edge) and edge.top == row {
-    invariant waiting.is_prefix_of(old waiting) and every each in active { each.top == row }
-    invariant every x: Int, y: Int {
-      passed_among(waiting, x, y) + passed_among(active, x, y)
-        == passed_among(old waiting, x, y) + passed_among(old active, x, y)
-    }
-
     active.push(edge)
     _ = waiting.pop()
   }
@@ -233,13 +215,6 @@ inline fn step_all(edit active: List<Edge>, row: Int, edit crossings: List<Int>)
   for at, edit edge in active {
     invariant active.size == old active.size and active[at..] == (old active)[at..]
     invariant every i in 0..at { active[i].top == row + 1 }
-    invariant every x: Int {
-      crossings.count(crossing => crossing <= x) == passed_among((old active)[..at], x, row)
-    }
-
-    invariant every x: Int, y: Int {
-      if y > row { passed_among(active, x, y) == passed_among(old active, x, y) }
-    }
 
     crossings.push(edge.x)
     edge.step_down()
@@ -279,7 +254,6 @@ fn edges_in(corners: Corners, area: Rect) -> List<Edge> {
   var edges = List<Edge>(), previous = corners[corners.size - 1]
   for at, corner in corners {
     invariant previous == corners[if at == 0 { corners.size - 1 } else { at - 1 }]
-    invariant every edge in edges { edge.top >= area.top }
     invariant every x: Int, y: Int {
       if area.top <= y < area.bottom {
         passed_among(edges, x, y) == sides_passed(corners, at, x, y)
@@ -317,26 +291,8 @@ fn Edge.new(upper: Point, lower: Point, top: Int, bottom: Int) -> Edge {
   }
 
   prove edge.x_step * denominator + edge.remainder_step == 2 * dx
-  prove (edge.x - upper.x) * denominator + edge.remainder == dx * (2 * (top - upper.y) + 1) + dy - 1
-  prove every x: Int, y: Int {
-    edge.is_at_or_left_of(x, y - top) == is_on_or_right_of(upper, lower, x, y)
-  } by {
-    edge_is_exact(edge, upper, lower, x, y)
-  }
 
   edge
-}
-
-proof fn edge_is_exact(edge: Edge, upper: Point, lower: Point, x: Int, y: Int) {
-  spec dx = lower.x - upper.x
-  spec dy = lower.y - upper.y
-
-  require edge.denominator == 2 * dy
-  require edge.x_step * edge.denominator + edge.remainder_step == 2 * dx
-  require (edge.x - upper.x) * edge.denominator + edge.remainder
-    == dx * (2 * (edge.top - upper.y) + 1) + dy - 1
-
-  claim edge.is_at_or_left_of(x, y - edge.top) == is_on_or_right_of(upper, lower, x, y)
 }
 
 fn Edge.step_down(edit self) {

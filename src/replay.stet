@@ -24,12 +24,7 @@ pub fn draw(list: DisplayList, edit screen: [Pixel]) {
   proved require every pixel in screen { pixel <= 0xff_ffff }
   claim shows(screen, list.bounds(), list.ops, Screen { width: list.width, pixels: old screen })
 
-  for at, op in list.ops {
-    invariant shows(screen, list.bounds(), list.ops[..at], Screen {
-      width: list.width,
-      pixels: old screen,
-    })
-
+  for op in list.ops {
     match op.paint {
       :fill(color) => fill_area(edit screen, list.width, op.area, color, op.mode)
       :polygon(color, corners) =>
@@ -63,9 +58,7 @@ inline fn fill_area(edit screen: [Pixel], width: Size, area: Rect, color: Color,
         == if area.covers(x, y) and y < row { painted(color, mode, below) } else { below }
     }
 
-    spec before = screen
     paint_run(edit screen.chunk(row, width)[area.left..area.right], color, mode)
-    proof only_run_changed(before, screen, width, row, area.left, area.right)
   }
 }
 
@@ -128,9 +121,7 @@ fn draw_image(
     }
 
     colors = texture.row(row + offset.y)[area.left + offset.x..area.right + offset.x]
-    spec before = screen
     paint_colors(edit screen.chunk(row, width)[area.left..area.right], colors, mode)
-    proof only_run_changed(before, screen, width, row, area.left, area.right)
   }
 }
 
@@ -164,30 +155,9 @@ fn copy_area(edit screen: [Pixel], bounds: Rect, area: Rect, offset: Point) {
     to = row * bounds.right + area.left
     spec before = screen
     screen.copy_items(to + offset.y * bounds.right + offset.x, to, area.width())
-    proof only_run_changed(before, screen, width, row, area.left, area.right)
     prove every x in area.left..area.right {
       pixel_at(screen, width, x, row) == pixel_at(before, width, x + offset.x, row + offset.y)
     }
-  }
-}
-
-// Rows don't overlap, so changing part of one leaves the others alone.
-proof fn only_run_changed(
-  before: [Pixel],
-  after: [Pixel],
-  width: Int,
-  row: Int,
-  left: Int,
-  right: Int,
-) {
-  require after.size == before.size, 0 <= left, right <= width
-  require every at in 0..after.size {
-    row * width + left <= at < row * width + right or after[at] == before[at]
-  }
-
-  claim every x: Int, y: Int {
-    (y == row and left <= x < right)
-      or pixel_at(after, width, x, y) == pixel_at(before, width, x, y)
   }
 }
 

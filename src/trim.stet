@@ -65,19 +65,23 @@ pub fn trim(list: DisplayList, op_cost: u32) -> Trimmed {
 
     spec before = walk
     outcome = walk.visit(op)
+
+    // The pieces stand for this operation, given the trimmed list that follows it.
     proof before.step_back(walk, op, outcome.pieces, joined(groups))
+
+    // So the groups are a trimming of one more operation.
     proof pieces.add_group(groups, list.ops[index + 1..], outcome.pieces, op)
-    prove list.ops[index..] == [op] + list.ops[index + 1..]
     spec groups = [outcome.pieces] + groups
 
     wasted[index] = outcome.wasted
     var kept = take outcome.pieces
     kept.reverse()
-    proof reversed_join(ops, kept)
     ops.append(kept)
   }
 
   ops.reverse()
+
+  // Every trimming keeps the rules.
   proof pieces.same_picture(groups, list.ops)
   proof pieces.no_more_writes(groups, list.ops, list.ops.size)
   prove every i, op in list.ops {

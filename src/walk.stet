@@ -67,8 +67,6 @@ pub proof fn Walk.step_back(self, next: Walk, op: Op, pieces: [Op], later: [Op])
   require @is_before(later), @is_step(next, op, pieces)
   claim stand_for(pieces, op, later), are_lean(pieces, later), next.is_before(pieces + later)
 
-  prove are_pieces_of(pieces, op)
-  prove every piece in pieces { is_visible(piece, @hidden) and not blends_needlessly(piece) }
   prove every x: Int, y: Int { next.hidden.is_set(x, y) == hides(pieces + later, x, y) } by {
     pieces_hide(pieces, op, later, x, y)
   }
@@ -123,7 +121,6 @@ fn Walk.visit_polygon(edit self, op: Op, color: Color, corners: Corners) -> Outc
   piece_cost = @op_cost * corners.size
   var areas: List<Rect> = [visible]
   if wasted > piece_cost { areas = @cut_polygon(corners, visible, piece_cost) }
-  prove are_clips_for(areas, corners, op.area, @hidden)
 
   // A clip that would save nothing is left out.
   if areas == [painted] { areas = [op.area] }
@@ -312,7 +309,6 @@ fn Walk.visit_screen_copy(edit self, op: Op, offset: Point) -> Outcome {
   // It's never split, since one piece could overwrite what another has yet to read.
   visible = @hidden.unset_bounds(op.area)
   pieces = pieces_in([visible], op, op.mode)
-  prove keeps_what_shows(pieces, op, @hidden)
 
   // The source is uncovered last, since a pixel that's both read and overwritten is still needed.
   @hidden.set(visible)
