@@ -67,25 +67,45 @@ stores the color and ignores its alpha, or `blend`, which sets each channel to
 
 ## What's proved, and what's tested
 
-These are proved for every input:
-- Blending an opaque color gives the same pixel as copying it, and blending a clear one changes
-  nothing. Each channel is mixed by the formula above.
+src/meaning.stet says what a list draws, a pixel at a time. In its terms, these are proved of
+trimming, for every list and every `--op-cost` (the claims are on `trim`, in src/trim.stet):
+- The trimmed list draws exactly the same pixels, whatever was on the screen before.
+- It writes no pixel more often than yours does.
+- Paint is kept unless opaque paint or a screen copy covers it later, so translucent paint hides
+  nothing. Blending clear paint, or copying a pixel onto itself, needn't be kept.
+- Each pixel that a remaining screen copy reads has the color that it had at that point in your
+  list, even if it's covered afterward.
+- Each remaining operation paints some pixel that isn't covered before it's read or shown, and none
+  that's wholly opaque is still blended.
+
+Those proofs go all the way down, through the cutting, the search for holes and the bitmap's words.
+These are proved too:
+- `render` works out the pixels that src/meaning.stet describes, with the blend formula above.
+- A polygon paints just the pixels that the even-odd rule gives, once each, and a clip never changes
+  which of its other pixels are painted.
 - The overlap of two rectangles, which is how clips are applied, has exactly the pixels in both.
-- Cutting a hole out of a rectangle leaves each of its other pixels in exactly one part.
-- The mask for a range of bits in a bitmap's word has exactly those bits.
+- No file is written until the system has said that it isn't the recording. Another program could
+  still swap in a link after that check.
 
-The backward walk that uses them is only tested. Generated lists are trimmed and then replayed, one
-pixel at a time, by a plain model that shares no code with the program. It checks that:
-- the picture is the same, on a screen that starts out full of leftovers
-- no pixel is written more often than before
-- whatever shows through translucent paint, or is read by a screen copy, is kept
-- no invisible operation is left, and no wholly opaque one is still blended
-- the counts of waste and the heat map's counts are right.
+**Where the proofs stop.** Those about pixels begin with the list that was parsed, and end before
+the result is written as text or as a PNG. They're about runs that finish, and don't rule out a
+crash or a hang. That an area lies inside its bitmap is checked at run time, as are the indexes and
+arithmetic that aren't proved safe. `trim` doesn't replay its own result.
 
-Parsing, the report's text and the refusal to overwrite a list are tested by examples. Scripts read
-the PNGs back with Python's zlib, and compare renders of large lists before and after trimming.
-Indexes and arithmetic that aren't proved safe are checked at run time. `trim` doesn't replay its
-own result.
+These are only tested:
+- Reading a list and applying its clips, and writing one back out.
+- The numbers in the report, and the heat map.
+- How much is saved: which holes are cut out, and that each extra piece pays for itself.
+- The messages and exit codes, the PNG encoder, and that an output is replaced whole or not at all.
+- That links to the recording are recognized, and that one output can't replace the other.
+
+Two models that share no code with the program check it from text to text, on a screen that starts
+out full of leftovers. src/model.tests works a pixel at a time, on generated lists of up to 40
+commands and 140 by 70 pixels. It checks the rules above, the counts of waste and the heat map's
+counts. test/model.py checks the picture, the writes, the report's totals and the heat map on lists
+of up to 1,500 operations and 1920 by 1080 pixels, in which hundreds are split at the default cost.
+Larger lists, up to the largest screen, are only compared by `render`. Scripts read the PNGs back
+with Python's zlib.
 
 ## Speed
 

@@ -12,7 +12,8 @@ def read(path):
 
 
 def expect_refusal(arguments, message):
-    done = subprocess.run([os.environ["PROGRAM"], *arguments.split()], capture_output=True, text=True)
+    command = [os.environ["PROGRAM"], *arguments.split()]
+    done = subprocess.run(command, capture_output=True, text=True)
     outcome = (done.returncode, done.stdout, done.stderr)
     assert outcome == (2, "", f"overdraw: {message}\n"), (arguments, outcome)
     assert read("in") == RECORDING, arguments

@@ -93,7 +93,8 @@ class Screen:
         texture = self.textures[name]
         size = (len(texture[0]), len(texture))
         width, height, from_x, from_y = part or (*size, 0, 0)
-        for row, left, right in self.runs_in((x, y, width, height), (x - from_x, y - from_y, *size)):
+        whole = (x - from_x, y - from_y, *size)
+        for row, left, right in self.runs_in((x, y, width, height), whole):
             self.count(is_blended, row, left, right)
             colors = texture[row - y + from_y][left - x + from_x : right - x + from_x]
             for c, channel in enumerate(self.rows[row]):
