@@ -75,8 +75,8 @@ trimming, for every list and every `--op-cost` (the claims are on `trim`, in src
   nothing. Blending clear paint, or copying a pixel onto itself, needn't be kept.
 - Each pixel that a remaining screen copy reads has the color that it had at that point in your
   list, even if it's covered afterward.
-- Each remaining operation paints some pixel that isn't covered before it's read or shown, and none
-  that's wholly opaque is still blended.
+- Each remaining operation paints some pixel that nothing opaque covers before it's read or shown,
+  and none that's wholly opaque is still blended.
 
 Those proofs go all the way down, through the cutting, the search for holes and the bitmap's words.
 These are proved too:
