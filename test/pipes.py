@@ -1,22 +1,53 @@
 #!/usr/bin/env python3
-"""Runs the built program on pipes and redirected streams, as a shell sets them up."""
+"""Checks that the built program writes the same bytes, whatever kinds of file a shell gives it."""
 import subprocess
+import tempfile
+from itertools import product
 from pathlib import Path
 
 RECORDING = b"screen 4 4\nfill blend 111111 0 0 4 4\nfill blend 222222 0 0 4 4\n"
 TRIMMED = b"screen 4 4\nfill copy 222222 0 0 4 4\n"
 
+# Each way to name the file @ is a command that prepares it, and then the argument.
+INPUTS = [
+    (":", "@"),
+    (":", "<(cat @)"),
+    (":", "/dev/stdin < @"),
+    (":", "/dev/stdin < <(cat @)"),
+    ("mkfifo @.pipe; (timeout 30 cp @ @.pipe &)", "@.pipe"),
+]
+OUTPUTS = [
+    (":", "@"),
+    ("echo old > @", "@"),
+    ("ln -s @ @.link", "@.link"),
+    (":", ">(cat > @)"),
+    ("exec {fd_@}> @", "/dev/fd/$fd_@"),
+    ("mkfifo @.pipe; (timeout 30 cp @.pipe @ &)", "@.pipe"),
+]
 
-def run(arguments):
-    """Returns standard output and standard error. `wait` is for the readers in `>(…)`."""
-    line = f'set -o pipefail; "$PROGRAM" {arguments} && wait'
-    done = subprocess.run(["bash", "-c", line], capture_output=True, timeout=60)
-    assert done.returncode == 0, (arguments, done.returncode, done.stderr)
-    return done.stdout, done.stderr
+
+def run(arguments, **ways):
+    """Returns the bytes of each file that's named, then standard output and standard error."""
+    setup = [way[0].replace("@", name) for name, way in ways.items()]
+    words = {name: way[1].replace("@", name) for name, way in ways.items()}
+    line = "; ".join([*setup, f'"$PROGRAM" {arguments.format(**words)}'])
+    with tempfile.TemporaryDirectory(dir=".") as folder:
+        Path(folder, "list").write_bytes(RECORDING)
+
+        # A pipe's other end holds standard error open, so this waits for that too.
+        done = subprocess.run(["bash", "-c", line], cwd=folder, capture_output=True, timeout=60)
+        assert done.returncode == 0, (line, done.returncode, done.stderr)
+        return [*(Path(folder, name).read_bytes() for name in ways), done.stdout, done.stderr]
 
 
-Path("in").write_bytes(RECORDING)
+TRIM, RENDER = "trim {list} -o {out} --heat-map {heat}", "render {list} -o {out}"
+PLAIN = INPUTS[0]
 
-# A recording can come from another program, such as one that unpacks it.
-run("trim <(cat in) -o out")
-assert Path("out").read_bytes() == TRIMMED
+_, _, heat_map, report, _ = run(TRIM, list=PLAIN, out=PLAIN, heat=PLAIN)
+for ways in product(INPUTS, OUTPUTS, OUTPUTS):
+    written = run(TRIM, list=ways[0], out=ways[1], heat=ways[2])
+    assert written == [RECORDING, TRIMMED, heat_map, report, b""], (ways, written)
+
+_, picture, _, _ = run(RENDER, list=PLAIN, out=PLAIN)
+for ways in product(INPUTS, OUTPUTS):
+    assert run(RENDER, list=ways[0], out=ways[1]) == [RECORDING, picture, b"", b""], ways
