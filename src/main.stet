@@ -116,13 +116,19 @@ fn parse_file(path: Path) -> DisplayList {
 }
 
 fn refuse_same_file(output: Path, other: Path, message: Str) {
-  // `is_within` also catches two names for a file that doesn't exist yet.
-  is_same = (io.is_same_file(output, other)
-      or (io.is_within(output, other) and io.is_within(other, output))) catch error {
+  is_same = is_one_file(output, other) catch error {
     fail Failure { exit_code: exit_not_written, message: "{error}" }
   }
 
   if is_same { fail Failure { exit_code: exit_bad_arguments, message } }
+}
+
+// Two names for a file that doesn't exist yet can only be compared by their full paths. That's no
+// way to compare others, since a pipe has no such path.
+fn is_one_file(first: Path, second: Path) -> Bool {
+  if io.is_same_file(first, second) { return true }
+  if io.exists(first) or io.exists(second) { return false }
+  io.is_within(first, second) and io.is_within(second, first)
 }
 
 fn save_picture(path: Path, list: DisplayList, pixels: [Pixel]) {
