@@ -51,3 +51,6 @@ for ways in product(INPUTS, OUTPUTS, OUTPUTS):
 _, picture, _, _ = run(RENDER, list=PLAIN, out=PLAIN)
 for ways in product(INPUTS, OUTPUTS):
     assert run(RENDER, list=ways[0], out=ways[1]) == [RECORDING, picture, b"", b""], ways
+
+# A list that's written to standard output can be read back.
+run("trim list -o /dev/stdout > again && \"$PROGRAM\" render again -o {out}", out=PLAIN)
