@@ -39,6 +39,7 @@ const exit_bad_arguments: u8 = 2
 const exit_not_written: u8 = 3
 
 const same_outputs = "--heat-map and --out are the same file"
+const standard_output: Path = "/dev/stdout"
 
 // The recording is never overwritten: a file is only written once it's known to be another one.
 // - Another program could still make a link between the check and the save.
@@ -47,6 +48,24 @@ claim before save(path, _) {
     read_list called
       and every read_list(input) returned _ { io.is_same_file(output, input) returned false }
   }
+}
+
+// The report can't end up in the recording or in an output. Nothing is saved after it's printed,
+// and by then standard output is known to be none of those, or else a device such as a terminal.
+claim before save(path, _) {
+  save(none, _) never called
+    and (path is not none or is_stdout_known_to_be_a_device() or is_stdout_known_to_be_unused())
+}
+
+spec fn is_stdout_known_to_be_a_device() -> Bool {
+  any io.stat(path) returned some(stat) { path == standard_output and stat.kind is :char_device }
+}
+
+spec fn is_stdout_known_to_be_unused() -> Bool {
+  (every read_list(input) returned _ { io.is_same_file(input, standard_output) returned false })
+    and every save(path, _) returned _ {
+      if path is some(output) { io.is_same_file(output, standard_output) returned false }
+    }
 }
 
 claim never uses files except [files.read, save]

@@ -24,6 +24,13 @@ OUTPUTS = [
     ("exec {fd_@}> @", "/dev/fd/$fd_@"),
     ("mkfifo @.pipe; (timeout 30 cp @.pipe @ &)", "@.pipe"),
 ]
+STANDARD_OUTPUTS = [
+    (":", "/dev/stdout > @"),
+    (":", "/dev/stdout > >(cat > @)"),
+    (":", "/dev/fd/1 > >(cat > @)"),
+    ("ln -s /dev/stdout @.link", "@.link > @"),
+    (":", "@ > @"),
+]
 
 
 def run(arguments, **ways):
@@ -49,8 +56,17 @@ for ways in product(INPUTS, OUTPUTS, OUTPUTS):
     assert written == [RECORDING, TRIMMED, heat_map, report, b""], (ways, written)
 
 _, picture, _, _ = run(RENDER, list=PLAIN, out=PLAIN)
-for ways in product(INPUTS, OUTPUTS):
+for ways in product(INPUTS, OUTPUTS + STANDARD_OUTPUTS):
     assert run(RENDER, list=ways[0], out=ways[1]) == [RECORDING, picture, b"", b""], ways
 
-# A list that's written to standard output can be read back.
-run("trim list -o /dev/stdout > again && \"$PROGRAM\" render again -o {out}", out=PLAIN)
+# If standard output is one of the files, the report moves to standard error.
+for ways in [
+    *product(INPUTS, STANDARD_OUTPUTS, OUTPUTS),
+    *product(INPUTS, OUTPUTS, STANDARD_OUTPUTS),
+    *product([(":", "@ >> @"), (":", "/dev/stdin < @ >> @")], OUTPUTS, OUTPUTS),
+]:
+    written = run(TRIM, list=ways[0], out=ways[1], heat=ways[2])
+    assert written == [RECORDING, TRIMMED, heat_map, b"", report], (ways, written)
+
+# But not if all of it is being thrown away.
+assert run("trim list -o /dev/null > /dev/null") == [b"", b""]
