@@ -36,6 +36,8 @@
 - Offenders are ranked by wasted pixels, and then by line. One that wastes none isn't listed.
 - Each output file is replaced whole or not at all. The list is saved before the heat map, and the
   report is printed last, on standard output.
+- If standard output is the recording or an output, as with `-o /dev/stdout`, the report goes to
+  standard error instead. It stays where it is on a terminal or /dev/null.
 - An output that is the recording or the other output, even through a link, is refused before
   anything is written. But if one output is a link to the other, and that doesn't exist yet, the
   list is saved and only the heat map is refused.

@@ -96,6 +96,12 @@ fn run_trim(input: Path, options: TrimOptions) {
     refuse_same_file(path, out, same_outputs)
   }
 
+  // This is asked first, since saving to a name makes it lead to a new file.
+  is_stdout_taken = not is_device(standard_output)
+    and (may_be_stdout(input)
+      or may_be_stdout(out)
+      or (heat_map is some(path) and may_be_stdout(path)))
+
   trimmed = trim.trim(list, options.op_cost)
   save(out, add => writer.write(trimmed.list, add))
   var text = report.summary(list, trimmed, options.top)
@@ -107,7 +113,7 @@ fn run_trim(input: Path, options: TrimOptions) {
     text.add(report.legend(counts))
   }
 
-  save(none, add => add(text))
+  if is_stdout_taken { print_to_stderr(text) } else { save(none, add => add(text)) }
 }
 
 fn run_render(input: Path, out: Path) {
@@ -150,6 +156,15 @@ fn is_one_file(first: Path, second: Path) -> Bool {
   io.is_within(first, second) and io.is_within(second, first)
 }
 
+// If the system can't tell, the report is safer on standard error.
+fn may_be_stdout(path: Path) -> Bool {
+  io.is_same_file(path, standard_output) catch _ { true }
+}
+
+fn is_device(path: Path) -> Bool {
+  (io.stat(path)?.kind is some(:char_device)) catch _ { false }
+}
+
 fn save_picture(path: Path, list: DisplayList, pixels: [Pixel]) {
   file = png.encode(list.width, list.height, pixels)
   save(path, add => add(file))
@@ -159,5 +174,11 @@ fn save_picture(path: Path, list: DisplayList, pixels: [Pixel]) {
 fn save(path: Path?, fill: fn(fn([u8]) fails io.Error) fails io.Error) {
   io.save_or_print(path, fill) catch error {
     fail Failure { exit_code: exit_not_written, message: "{error}" }
+  }
+}
+
+fn print_to_stderr(text: Str) {
+  if Stderr.write(text) is :failed(reason) {
+    fail Failure { exit_code: exit_not_written, message: "standard error: {reason}" }
   }
 }
