@@ -3,9 +3,18 @@
 ## Open questions
 - **Which format do recordings have?** SPEC.md names none, so the program has a text format of its
   own, which README.md gives.
+- **Should a list have to mark its end?** Here it doesn't, so a recording that was cut short is
+  trimmed without a warning, as long as its last line still makes sense. An `end` line would catch
+  that, but every recorder would have to write it.
+- **Does a lone CR end a line?** Here only LF and CR LF do. A list with lone CRs is refused, unless
+  its `screen` line has a comment: then the rest is part of that comment, and the list is empty. The
+  program could refuse a lone CR, or take it as a line's end.
 - **Does a screen copy that is never seen still keep what it reads?** Here it doesn't. If all that
   a copy writes is covered later, the copy is dropped, and then it reads nothing. A copy that is
   shrunk keeps what its remaining part reads. The pixels are the same either way.
+- **Should paint be kept for the covered middle of a screen copy?** Here it is, since a copy is only
+  shrunk to one rectangle. That paint can't be seen, but it isn't reported as wasted. Splitting a
+  copy that doesn't overlap its source would save it.
 - **What does it mean to copy translucent paint?** Here the screen is opaque, so `copy` stores the
   color and ignores its alpha. That does cover what lies beneath, but SPEC.md says that translucent
   paint never counts as hiding, so it doesn't count.
@@ -16,10 +25,12 @@
 3. Translucent paint never counts as hiding what lies beneath it.
 4. Whatever a later screen copy reads is still there when it reads it, even if it's covered
    afterward.
-5. Nothing invisible is left in the list, and nothing wholly opaque is still blended.
+5. No operation is left that opaque paint wholly covers before it's read or shown, and nothing
+   wholly opaque is still blended.
 6. The heat map and the report count what my list really paints.
 7. A list that can't be understood is refused with its line number, and my recording is never
    overwritten.
+8. The report never ends up in my recording or in an output, unless I send standard error there.
 
 ## Other rules
 - Where an image's or a screen copy's source lies outside the texture or the screen, nothing is
@@ -36,8 +47,8 @@
 - Offenders are ranked by wasted pixels, and then by line. One that wastes none isn't listed.
 - Each output file is replaced whole or not at all. The list is saved before the heat map, and the
   report is printed last, on standard output.
-- If standard output is the recording or an output, as with `-o /dev/stdout`, the report goes to
-  standard error instead. It stays where it is on a terminal or /dev/null.
+- The report also goes to standard error if standard output is the recording, or if the system can't
+  tell. It always stays on standard output if that's a terminal or /dev/null.
 - An output that is the recording or the other output, even through a link, is refused before
   anything is written. But if one output is a link to the other, and that doesn't exist yet, the
   list is saved and only the heat map is refused.

@@ -28,7 +28,9 @@ That prints this, and then the heat map's legend:
       22  fill       275,280  232,152  232,152  10 pieces  page background
 
 `wasted` counts the pixels that can't affect the picture, and `saved` those of them that are no
-longer written. The heat map shows the list that you gave, so trim the result again to see its map.
+longer written. Paint that a remaining screen copy reads, or that's under translucent paint, never
+counts as wasted. The heat map shows the list that you gave, so trim the result again to see its
+map.
 
 Extra operations cost time too, so one is split only where each extra piece saves more than 256
 pixels from being written or blended. `--op-cost N` changes that. With 0 it saves all it can, which
@@ -39,6 +41,10 @@ may take millions of pieces.
     tmp/overdraw render demo/dashboard.txt -o tmp/before.png
     tmp/overdraw render tmp/trimmed.txt -o tmp/after.png
     cmp tmp/before.png tmp/after.png
+
+Any of the files may be a pipe. If an output is standard output, the report goes to standard error:
+
+    tmp/overdraw trim <(zcat frame.gz) -o /dev/stdout | gzip > trimmed.gz
 
 It exits with 1 for a mistake in the list, 2 for bad arguments or an unreadable file, and 3 if it
 couldn't write its output.
@@ -84,8 +90,10 @@ These are proved too:
 - A polygon paints just the pixels that the even-odd rule gives, once each, and a clip never changes
   which of its other pixels are painted.
 - The overlap of two rectangles, which is how clips are applied, has exactly the pixels in both.
-- No file is written until the system has said that it isn't the recording. Another program could
+- No output is saved until the system has said that it isn't the recording. Another program could
   still swap in a link after that check.
+- The report isn't printed on standard output if that's the recording or an output, unless it's a
+  device such as a terminal. Standard error isn't checked, so keep it apart from those files.
 
 **Where the proofs stop.** Those about pixels begin with the list that was parsed, and end before
 the result is written as text or as a PNG. They're about runs that finish, and don't rule out a
@@ -98,6 +106,7 @@ These are only tested:
 - How much is saved: which holes are cut out, and that each extra piece pays for itself.
 - The messages and exit codes, the PNG encoder, and that an output is replaced whole or not at all.
 - That links to the recording are recognized, and that one output can't replace the other.
+- That pipes give the same bytes as plain files.
 
 Two models that share no code with the program check it from text to text, on a screen that starts
 out full of leftovers. src/model.tests works a pixel at a time, on generated lists of up to 40
@@ -109,6 +118,8 @@ with Python's zlib.
 
 ## Speed
 
-On a 3840 by 2160 screen, trimming a million fills takes under a second, and 100,000 polygons about
-two. The largest screen takes about 3 s and 2 GB with a heat map. `render` paints every pixel, so it
-takes far longer on a wasteful list.
+On a 3840 by 2160 screen, trimming a million fills takes under a second if they're up to 100 pixels
+a side, and about 6 s if they're up to 2,000. 100,000 polygons take about 2 s. The largest screen
+takes 3 to 5 s and 2 GB with a heat map, but most of a minute if its background has to be cut around
+thousands of long, thin shapes. `render` paints every pixel, so it takes far longer on a wasteful
+list.
