@@ -90,3 +90,62 @@ test "each command says what went wrong, and writes nothing" with scenarios {
     expect read_file("in") == frame
   })
 }
+
+fn stray_return_on(line: Int) -> CommandResult {
+  refusal(1, "line {line}: a carriage return may only come at the end of a line")
+}
+
+test "a carriage return inside a line is refused, and nothing is written" with scenarios {
+  command = each("trim in -o out --heat-map map", "render in -o out")
+  cases = [
+    (1, "screen 10 10 # frame 1\rfill copy ff0000 0 0 10 10\rfill copy 00ff00 0 0 5 5\r"),
+    (2, "screen 10 10\r\nfill copy ff0000 0 0 10 10 # page\rfill copy 00ff00 0 0 5 5\r\n"),
+    (4, "screen 10 10\nfill copy ff0000 0 0 10 10\n\n# dialog\rfill copy 00ff00 0 0 10 5\n"),
+    (3, "screen 10 10\ntexture t 1 1\nff0000 # red\rimage copy t 0 0\n"),
+    (1, "screen 10 10\rfill copy ff0000 0 0 10 10\r"),
+    (2, "screen 10 10\nfill copy ff0000 0 0 10 10\r \n"),
+  ]
+  with_tool(() => {
+    write_file("out", "old")
+    for (line, recording) in cases {
+      write_file("in", recording)
+      expect run_command(command) == stray_return_on(line)
+      expect read_file("out") == "old"
+      expect read_file("map") is none
+    }
+  })
+}
+
+test "a mistake on an earlier line comes before a carriage return" with scenarios {
+  with_tool(() => {
+    write_file("in", "screen 10 10\ncircle 1 1 1\nfill copy ff0000 0 0 10 10 # a\rb\n")
+    expect run_command("trim in -o out") == refusal(1, "line 2: unknown command")
+  })
+}
+
+test "a line may end in any number of carriage returns" with scenarios {
+  lines = [
+    "screen 20 10\r\r",
+    "\r",
+    "fill blend ffffff 0 0 20 10 # page\r\r",
+    "fill blend 2060c0 0 0 20 4 # header\r",
+  ]
+  stdout = """
+                      recorded  trimmed
+    operations               2        2
+    pixels written         280      200
+    pixels blended         280        0
+    writes per pixel      1.40     1.00
+
+    Painted for nothing: 80 (28.6%)
+
+    Worst offenders:
+    line  operation  painted  wasted  saved  result  label
+       3  fill           200      80     80  shrunk  page
+
+    """
+  with_tool(() => {
+    write_file("in", lines.join("\n"))
+    expect run_command("trim in -o out") == CommandResult { exit_code: 0, stdout }
+  })
+}
