@@ -1,5 +1,8 @@
 // These tests run the real main on a simulated machine.
+import sim
 import server/scenarios { CommandResult, read_file, read_file_bytes, run_command, write_file }
+import ./model
+import ./samples
 
 const frame = """
   screen 40 30
@@ -147,5 +150,59 @@ test "a line may end in any number of carriage returns" with scenarios {
   with_tool(() => {
     write_file("in", lines.join("\n"))
     expect run_command("trim in -o out") == CommandResult { exit_code: 0, stdout }
+  })
+}
+
+table LineEnd | text: Str {
+  lf          | "\n"
+  cr_lf       | "\r\n"
+  cr_cr_lf    | "\r\r\n"
+  cr          | "\r"
+}
+
+// The lines past the last of `ends` end in LF.
+fn joined(lines: [Text], ends: [LineEnd]) -> Text {
+  var text = ""
+  for index, line in lines { text.add(line + (ends.get(index) else :lf).text) }
+  text
+}
+
+// Returns what `trim` and `render` print, and then each file that they leave.
+fn outcome(recording: Str) -> (List<CommandResult>, List<List<u8>?>) {
+  commands = ["trim in -o out --heat-map map", "render in -o picture"]
+  outputs = ["out", "map", "picture"]
+  write_file("in", recording)
+  for name in outputs { write_file(name, "old") }
+  results = commands.map(command => run_command(command))
+  (results, outputs.map(name => read_file_bytes(name)))
+}
+
+test "however its lines end, a list is read whole or refused" (seed: u64, ends: List<LineEnd>)
+    with scenarios {
+  lines = samples.commented_lines(seed)
+  plain_ends = List.filled(Sim.below(lines.size), LineEnd.lf)
+  recording = joined(lines, plain_ends + ends)
+  with_tool(() => {
+    (results, files) = outcome(recording)
+    if model.line_with_stray_return(recording) is some(line) {
+      expect results.all(result => result == stray_return_on(line))
+      expect files.all(file => file == copy "old".bytes)
+    } else {
+      recorded = model.load(joined(lines, []))
+      expect results.all(result => result.exit_code == 0)
+      expect results[0].stdout.lines()[1].words().get(1) == "{recorded.steps.size}"
+      expect model.load(read_file("out") else panic("no list")).picture() == recorded.picture()
+    }
+  })
+}
+
+test "CR LF gives the same list, report and pictures as LF" (seed: u64) with scenarios {
+  lines = samples.commented_lines(seed)
+  with_tool(() => {
+    plain = outcome(joined(lines, []))
+    expect plain.0.all(result => result.exit_code == 0)
+    for end in [LineEnd.cr_lf, LineEnd.cr_cr_lf] {
+      expect outcome(joined(lines, List.filled(lines.size, end))) == plain
+    }
   })
 }

@@ -42,6 +42,18 @@ pub fn load(text: Str) -> Recording {
   recording
 }
 
+// Returns the first line on which a CR is followed by anything but more CRs.
+pub fn line_with_stray_return(text: [u8]) -> Int? {
+  var line = 1, is_after_return = false
+  for byte in text {
+    if is_after_return and byte is not '\r' | '\n' { return line }
+    if byte == '\n' { line += 1 }
+    is_after_return = byte == '\r'
+  }
+
+  none
+}
+
 fn writes_of(
   words: [Str],
   width: Int,

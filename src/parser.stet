@@ -49,9 +49,22 @@ type UnfinishedTexture {
 
 pub fn Parser.new() -> Parser { Parser {} }
 
+// Takes a line without its LF.
 pub fn Parser.add_line(edit self, bytes: [u8]) {
+  // A recorder may have meant a CR to end its line, so nothing can be left unread behind one.
+  claim if has_stray_return(bytes) { fails }
+
+  // Each line is counted once, and a mistake is reported with that count.
+  claim @line == old @line + 1
+  claim if fails ParseError { line, .. } { line == @line }
+
   @line += 1
   @read_line(bytes) catch problem { fail ParseError { line: @line, problem } }
+}
+
+// Whether anything but a CR follows a CR.
+spec fn has_stray_return(line: [u8]) -> Bool {
+  any at in 0..line.size { line[at] != '\r' and line[..at].has('\r') }
 }
 
 pub fn Parser.finish(take self) -> DisplayList {

@@ -27,6 +27,20 @@ pub fn large_recording(seed: u64) -> Text {
   maker.recording(20, 40)
 }
 
+// Returns the lines of a recording that also has labels, comments and blank lines.
+pub fn commented_lines(seed: u64) -> List<Text> {
+  var rng = random.new(seed), lines = List<Text>()
+  for index, line in recording(seed).lines() {
+    if rng.chance(0.2) {
+      lines.push(if rng.chance(0.5) { "# a remark" } else { "" })
+    }
+
+    lines.push(if rng.chance(0.5) { "{line}  # label {index}" } else { "{line}" })
+  }
+
+  lines
+}
+
 fn Maker.recording(edit self, min_commands: Int, max_commands: Int) -> Text {
   var text = "screen {@width} {@height}\n", depth = 0
   for name in 0..texture_count { text.add(@texture(name)) }
