@@ -8,6 +8,7 @@ import ./texture { Texture }
 pub data ParseError { line: Int, problem: Problem }
 
 pub table Problem | message: Str {
+  stray_return    | "a carriage return may only come at the end of a line"
   not_utf8        | "the line isn't UTF-8"
   no_screen       | "a list has to begin with `screen WIDTH HEIGHT`"
   second_screen   | "a list has only one screen"
@@ -52,7 +53,8 @@ pub fn Parser.new() -> Parser { Parser {} }
 // Takes a line without its LF.
 pub fn Parser.add_line(edit self, bytes: [u8]) {
   // A recorder may have meant a CR to end its line, so nothing can be left unread behind one.
-  claim if has_stray_return(bytes) { fails }
+  // That comes before the line's other mistakes, and is never said of the CRs at its end.
+  claim has_stray_return(bytes) == (fails ParseError { problem: :stray_return, .. })
 
   // Each line is counted once, and a mistake is reported with that count.
   claim @line == old @line + 1
@@ -82,7 +84,9 @@ pub fn parse(text: [u8]) -> DisplayList {
 }
 
 fn Parser.read_line(edit self, bytes: [u8]) {
-  text = bytes.utf8() else fail Problem.not_utf8
+  content = bytes.trim_end_chars("\r")
+  if content.has('\r') { fail Problem.stray_return }
+  text = content.utf8() else fail Problem.not_utf8
   (code, comment) = text.cut('#')
   var words = Words { all: code.words().list() }
   if words.is_at_end() { return }

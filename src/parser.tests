@@ -1,4 +1,5 @@
 import ./geometry { nowhere }
+import ./model
 
 fn areas(text: Str) -> List<Rect> { parse(text).ops.map(op => op.area) }
 
@@ -94,4 +95,32 @@ test "a bad texture or image is refused" {
   expect problem_in("{dot}\ntexture dot 1 1") == :second_texture
   expect problem_in("{dot}\nimage copy other 0 0") == :unknown_texture
   expect problem_in("{dot}\nimage copy dot 0 0 1 1") == :too_few_values
+}
+
+test "a carriage return is ignored at the end of a line, and refused anywhere else" {
+  text = """
+    # A frame
+    screen 8 8
+
+    texture dot 1 1
+    ff0000  # red
+    image copy dot 0 0  # café
+    fill copy 00ff00 0 0 5 5
+    """
+  for at in 0..=text.size {
+    for returns in ["\r", "\r\r"] {
+      changed = concat([text.bytes[..at], returns, text.bytes[at..]])
+      if model.line_with_stray_return(changed) is some(line) {
+        expect parse(changed) fails ParseError(error)
+          and error == ParseError { line, problem: :stray_return }
+      } else {
+        expect parse(changed) == parse(text)
+      }
+    }
+  }
+}
+
+test "a carriage return is reported before the other mistakes on its line" {
+  expect problem_in(each("circle\r1", "screen 8 8 # a\rb", "unclip\r ")) == :stray_return
+  expect parse([0xff, '\r', 0xff]) fails ParseError { line: 1, problem: :stray_return }
 }
