@@ -69,6 +69,22 @@ spec fn has_stray_return(line: [u8]) -> Bool {
   any at in 0..line.size { line[at] != '\r' and line[..at].has('\r') }
 }
 
+// A CR at the end of any line changes neither what's read nor the mistake that's reported. This
+// function is only here to be proved.
+pub fn final_return_is_ignored(parser: Parser, line: [u8]) -> ProofOnly<Bool> {
+  claim result
+
+  var plain = copy parser, ended = copy parser
+  plain_error = plain.mistake_in(line)
+  ended_error = ended.mistake_in(concat([line, "\r"]))
+  proof_only(plain_error == ended_error and identical(plain, ended))
+}
+
+fn Parser.mistake_in(edit self, line: [u8]) -> ParseError? {
+  @add_line(line) catch error { return error }
+  none
+}
+
 pub fn Parser.finish(take self) -> DisplayList {
   if @unfinished is some(texture) {
     fail ParseError { line: texture.line, problem: :missing_rows }
