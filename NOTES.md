@@ -6,9 +6,6 @@
 - **Should a list have to mark its end?** Here it doesn't, so a recording that was cut short is
   trimmed without a warning, as long as its last line still makes sense. An `end` line would catch
   that, but every recorder would have to write it.
-- **Does a lone CR end a line?** Here only LF and CR LF do. A list with lone CRs is refused, unless
-  its `screen` line has a comment: then the rest is part of that comment, and the list is empty. The
-  program could refuse a lone CR, or take it as a line's end.
 - **Does a screen copy that is never seen still keep what it reads?** Here it doesn't. If all that
   a copy writes is covered later, the copy is dropped, and then it reads nothing. A copy that is
   shrunk keeps what its remaining part reads. The pixels are the same either way.
@@ -31,11 +28,16 @@
 7. A list that can't be understood is refused with its line number, and my recording is never
    overwritten.
 8. The report never ends up in my recording or in an output, unless I send standard error there.
+9. A carriage return never makes an operation vanish: my list is read whole, or refused with its
+   line number.
+10. A list gives the same trimmed list, report and pictures whether its lines end in LF or in CR LF.
 
 ## Other rules
 - Where an image's or a screen copy's source lies outside the texture or the screen, nothing is
   painted. A clip limits what a screen copy writes, and not what it reads.
 - A clip that's still open at the end of the list is fine. An `unclip` with no clip is an error.
+- Only a list's first mistake is reported. On one line, a stray carriage return comes before any
+  other. A texture's missing rows are only noticed at the end of the list, so they come last.
 - A texture is given before its first image, and no two have the same name.
 - Blending a clear pixel, or copying a pixel onto itself, counts as a write, and as a wasted one.
 - A screen copy is shrunk to one rectangle and never split. All that this rectangle reads is kept.

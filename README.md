@@ -54,6 +54,10 @@ couldn't write its output.
 A list is text, with a command on each line. `#` starts a comment, and one that follows an operation
 is its label in the report.
 
+A line ends at a line feed (LF), or at the end of the file. Any carriage returns (CR) at its very
+end are ignored, so CR LF works too. A CR alone doesn't end a line: one that's anywhere else, even
+in a comment, is a mistake, and the list is refused with that line's number.
+
 | Command | What it does |
 |-|-|
 | `screen W H` | Comes first. Each side is from 1 to 16384. |
@@ -90,6 +94,8 @@ These are proved too:
 - A polygon paints just the pixels that the even-odd rule gives, once each, and a clip never changes
   which of its other pixels are painted.
 - The overlap of two rectangles, which is how clips are applied, has exactly the pixels in both.
+- The parser refuses a line for a stray CR just when something other than a CR follows one, whatever
+  else is wrong with that line. CRs at a line's end never change what it reads from the line.
 - No output is saved until the system has said that it isn't the recording. Another program could
   still swap in a link after that check.
 - The report isn't printed on standard output if that's the recording or an output, unless it's a
@@ -101,7 +107,10 @@ crash or a hang. That an area lies inside its bitmap is checked at run time, as 
 arithmetic that aren't proved safe. `trim` doesn't replay its own result.
 
 These are only tested:
-- Reading a list and applying its clips, and writing one back out.
+- The rest of reading a list, from splitting the file into lines to applying its clips, and writing
+  one back out.
+- That a list with mixed line ends is read whole or refused with no file written, and that LF and
+  CR LF give the same trimmed list, report and pictures.
 - The numbers in the report, and the heat map.
 - How much is saved: which holes are cut out, and that each extra piece pays for itself.
 - The messages and exit codes, the PNG encoder, and that an output is replaced whole or not at all.
