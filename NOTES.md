@@ -1,20 +1,7 @@
 # Notes
 
 ## Open questions
-- **Which format do recordings have?** SPEC.md names none, so the program has a text format of its
-  own, which README.md gives.
-- **Should a list have to mark its end?** Here it doesn't, so a recording that was cut short is
-  trimmed without a warning, as long as its last line still makes sense. An `end` line would catch
-  that, but every recorder would have to write it.
-- **Does a screen copy that is never seen still keep what it reads?** Here it doesn't. If all that
-  a copy writes is covered later, the copy is dropped, and then it reads nothing. A copy that is
-  shrunk keeps what its remaining part reads. The pixels are the same either way.
-- **Should paint be kept for the covered middle of a screen copy?** Here it is, since a copy is only
-  shrunk to one rectangle. That paint can't be seen, but it isn't reported as wasted. Splitting a
-  copy that doesn't overlap its source would save it.
-- **What does it mean to copy translucent paint?** Here the screen is opaque, so `copy` stores the
-  color and ignores its alpha. That does cover what lies beneath, but SPEC.md says that translucent
-  paint never counts as hiding, so it doesn't count.
+None.
 
 ## Rules that must always hold
 1. The trimmed list draws exactly the same pixels as mine, whatever was on the screen before.
@@ -33,6 +20,8 @@
 10. A list gives the same trimmed list, report and pictures whether its lines end in LF or in CR LF.
 
 ## Other rules
+- A recording is in the text format that README.md gives, and needn't mark its end.
+- Translucent paint hides nothing in `copy` mode either, although its color is stored.
 - Where an image's or a screen copy's source lies outside the texture or the screen, nothing is
   painted. A clip limits what a screen copy writes, and not what it reads.
 - A clip that's still open at the end of the list is fine. An `unclip` with no clip is an error.
@@ -40,7 +29,9 @@
   other. A texture's missing rows are only noticed at the end of the list, so they come last.
 - A texture is given before its first image, and no two have the same name.
 - Blending a clear pixel, or copying a pixel onto itself, counts as a write, and as a wasted one.
-- A screen copy is shrunk to one rectangle and never split. All that this rectangle reads is kept.
+- A screen copy that's never seen is dropped, and keeps nothing that it would have read.
+- A screen copy is shrunk to one rectangle and never split. All that this rectangle reads is kept,
+  and isn't reported as wasted, even where its middle is covered.
 - An extra piece of a polygon has to save `--op-cost` pixels for each of the polygon's corners.
 - An image with some translucent pixels has its opaque parts copied only where they're large enough
   to pay for the extra pieces.

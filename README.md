@@ -75,6 +75,9 @@ Numbers are whole, and fit in 32 bits with a sign. X runs right and Y runs down,
 stores the color and ignores its alpha, or `blend`, which sets each channel to
 `(paint * alpha + screen * (255 - alpha) + 127) / 255`.
 
+**A list doesn't mark its end.** So a recording that was cut short is trimmed as far as it goes,
+with no warning, if its last line still makes sense.
+
 ## What's proved, and what's tested
 
 src/meaning.stet says what a list draws, a pixel at a time. In its terms, these are proved of

@@ -56,6 +56,12 @@ test "a list begins with its screen" {
   expect problem_in("screen 8 8") == :second_screen
 }
 
+test "a list that's cut short is read as far as it goes, if its last line makes sense" {
+  whole = "screen 80 80\nfill copy ffffff 0 0 40 25\nfill copy 000000 0 0 1 1\n"
+  expect areas(whole.cut('5').0) == [Rect.at(0, 0, 40, 2)]
+  expect parse(whole.cut('2').0) fails ParseError { line: 2, problem: :too_few_values }
+}
+
 test "a bad line is refused" {
   expect problem_in("circle 1 1 4") == :unknown_command
   expect problem_in("fill copy ffffff 0 0 1") == :too_few_values

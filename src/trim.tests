@@ -85,6 +85,16 @@ test "a screen copy that's never seen is dropped, and reads nothing" {
   expect trimmed([cover, "screen-copy 5 5 9 9 5 5"]) == [cover]
 }
 
+test "a screen copy isn't split, so what its covered middle reads is kept" {
+  lines = [
+    "fill copy 111111 10 10 10 10",
+    "screen-copy 50 50 30 30 0 0",
+    "fill copy 222222 55 55 20 20",
+    "fill copy 333333 0 0 30 30",
+  ]
+  expect trimmed(lines, op_cost: 0).join("\n") == lines.join("\n")
+}
+
 test "a screen copy hides nothing where its source is off the screen" {
   expect trimmed(["fill copy 111111 0 0 20 20", "screen-copy 0 0 20 20 90 50"])
     == ["fill copy 111111 10 0 10 20", "screen-copy 0 0 10 20 90 50"]
