@@ -4,8 +4,9 @@
 None.
 
 ## Rules that must always hold
-1. The trimmed list draws exactly the same pixels as mine, whatever was on the screen before.
-2. The trimmed list never writes more pixels than mine.
+1. The trimmed list draws exactly the same pixels as mine, whatever was on the screen before, with
+   layers or without.
+2. The trimmed list writes no pixel more often than mine, with layers or without.
 3. Translucent paint never counts as hiding what lies beneath it.
 4. Whatever a later screen copy reads is still there when it reads it, even if it's covered
    afterward.
@@ -18,15 +19,19 @@ None.
 9. A carriage return never makes an operation vanish: my list is read whole, or refused with its
    line number.
 10. A list gives the same trimmed list, report and pictures whether its lines end in LF or in CR LF.
+11. Wherever a translucent layer is seen, what was drawn beneath it is kept, however opaque the
+    paint inside it.
 
 ## Other rules
 - A recording is in the text format that README.md gives, and needn't mark its end.
 - Translucent paint hides nothing in `copy` mode either, although its color is stored.
 - Where an image's or a screen copy's source lies outside the texture or the screen, nothing is
   painted. A clip limits what a screen copy writes, and not what it reads.
-- A clip that's still open at the end of the list is fine. An `unclip` with no clip is an error.
+- A clip that's still open at the end of the list is fine, but a layer isn't. An `unclip` with no
+  clip is an error, and so is one inside a layer that has no clip of its own.
 - Only a list's first mistake is reported. On one line, a stray carriage return comes before any
-  other. A texture's missing rows are only noticed at the end of the list, so they come last.
+  other. A texture's missing rows are only noticed at the end of the list, so they come after those.
+  Last comes a layer that's never closed, which is reported at the innermost one.
 - A texture is given before its first image, and no two have the same name.
 - Blending a clear pixel, or copying a pixel onto itself, counts as a write, and as a wasted one.
 - A screen copy that's never seen is dropped, and keeps nothing that it would have read.
@@ -35,6 +40,19 @@ None.
 - An extra piece of a polygon has to save `--op-cost` pixels for each of the polygon's corners.
 - An image with some translucent pixels has its opaque parts copied only where they're large enough
   to pay for the extra pieces.
+- A layer at opacity 0 goes with all that's in it, and hides and keeps nothing. At 255 only the
+  layer goes. Any other is dropped if nothing remains in it, and otherwise shrinks around the pixels
+  that its remaining contents write. It's never split or merged.
+- Paint beneath a translucent layer is wasted only where it's covered after the layer, and no
+  remaining screen copy needs it. A copy of opaque paint in its own layer doesn't need it.
+- A layer with its `unlayer` is one operation, which writes and blends each of its pixels once. At 0
+  or 255 it wastes them all. Otherwise it wastes those that are covered before they're read, and
+  those where nothing inside it paints anything but waste.
+- A layer at 255 is reported as `unwrapped` even if nothing remains of it, as inside a layer at 0.
+- Every layer counts toward the limits of 64 open layers and 268,435,456 open pixels, whatever its
+  opacity. An opacity that isn't a 32-bit whole number is refused as any other bad number is.
+- A layer takes time by its own size, and not the screen's.
+- A comment on an `unlayer` isn't a label.
 - The trimmed list keeps labels, and drops other comments and unused textures. Its only clips are
   around single polygons, since other operations have theirs applied to their rectangles.
 - Offenders are ranked by wasted pixels, and then by line. One that wastes none isn't listed.
