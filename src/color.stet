@@ -44,6 +44,11 @@ pub inline fn Color.blend_over(self, below: Pixel) -> Pixel {
   (red << 16) | (green << 8) | blue
 }
 
+// Blends what a layer has drawn over what was beneath it.
+pub inline fn fade(drawn: Pixel, beneath: Pixel, opacity: u8) -> Pixel {
+  Color { rgba: (drawn <<% 8) | u32(opacity) }.blend_over(beneath)
+}
+
 spec fn mean(above: Int, below: Int, alpha: Int) -> Int {
   (above * alpha + below * (255 - alpha) + 127) / 255
 }

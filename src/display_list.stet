@@ -1,5 +1,5 @@
 // A list of drawing operations. Clips aren't operations here: each is already applied to the areas
-// of the operations that it encloses.
+// of the operations that it encloses, and so is each layer's rectangle.
 import ./color { Color }
 import ./geometry { Point, Rect }
 import ./polygon { Corners }
@@ -32,6 +32,8 @@ pub type Paint =
   | polygon(Color, Corners)
   | image(Frozen<Texture>, offset: Point)
   | screen_copy(offset: Point)
+  | layer(opacity: u8)  // stands for the whole layer, as one blended write of its area
+  | unlayer             // only marks where the latest layer ends, and has no area
 
 pub fn Paint.command(self) -> Str {
   match self {
@@ -39,6 +41,8 @@ pub fn Paint.command(self) -> Str {
     :polygon(_, _) => "polygon"
     :image(_, _) => "image"
     :screen_copy(_) => "screen-copy"
+    :layer(_) => "layer"
+    :unlayer => "unlayer"
   }
 }
 
@@ -48,6 +52,9 @@ pub fn DisplayList.bounds(self) -> Rect { Rect.at(0, 0, @width, @height) }
 pub fn Op.each_rect(self, visit: fn(Rect)) {
   match @paint {
     :polygon(_, corners) => for span in polygon.spans(corners, @area) { visit(span) }
-    :fill(_) | :image(_, _) | :screen_copy(_) => if not @area.is_empty() { visit(@area) }
+    :fill(_) | :image(_, _) | :screen_copy(_) | :layer(_) => if not @area.is_empty() {
+      visit(@area)
+    }
+    :unlayer => {}
   }
 }

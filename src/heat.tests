@@ -3,7 +3,7 @@ import ./parser
 import ./samples
 
 test "the counts are the model's" (seed: u64) {
-  recording = samples.recording(seed)
+  recording = each(samples.recording(seed), samples.layered_recording(seed))
   expect counts(parser.parse(recording)).map(count => Int(count)) == model.load(recording).heat()
 }
 

@@ -94,6 +94,28 @@ test "each command says what went wrong, and writes nothing" with scenarios {
   })
 }
 
+test "a mistake with layers is refused, and nothing is written" with scenarios {
+  command = each("trim", "render")
+  layer = "layer 128 0 0 10 10\n"
+  cases = [
+    ("line 2: an opacity has to be from 0 to 255", "layer 256 0 0 10 10\nunlayer\n"),
+    ("line 4: there's no clip to undo", "clip 0 0 5 5\n{layer}unclip\nunlayer\n"),
+    ("line 4: there's no layer to close", "{layer}unlayer\nunlayer\n"),
+    ("line 66: too many layers are open", layer.repeat(65) + "unlayer\n".repeat(65)),
+    (
+      "line 3: this layer is never closed",
+      "{layer}layer 64 0 0 5 5\nlayer 32 0 0 2 2\nunlayer\nfill copy ff0000 0 0 5 5\n",
+    ),
+  ]
+  with_tool(() => {
+    for (message, lines) in cases {
+      write_file("in", "screen 10 10\n{lines}")
+      expect run_command("{command} in -o out") == refusal(1, message)
+      expect read_file("out") is none
+    }
+  })
+}
+
 fn stray_return_on(line: Int) -> CommandResult {
   refusal(1, "line {line}: a carriage return may only come at the end of a line")
 }

@@ -55,6 +55,7 @@ pub spec fn color_of(paint: Paint, x: Int, y: Int) -> Color {
     :fill(color) | :polygon(color, _) => color
     :image(texture, offset) => texture.color_at(x + offset.x, y + offset.y)
     :screen_copy(_) => Color { rgba: 0xff }
+    :layer(_) | :unlayer => Color { rgba: 0 }
   }
 }
 

@@ -4,16 +4,20 @@
 pub data Recording { width: Int, height: Int, steps: List<Step> }
 
 // One drawing operation, as every pixel that it writes.
-pub data Step { line: Int, is_blended: Bool, writes: List<Write> }
+pub data Step { line: Int, is_blended: Bool, writes: List<Write>, role: Role = :draws }
+
+// A layer's writes are listed in the step that opens it.
+pub type Role = draws | opens(opacity: Int) | closes
 
 // `at` counts pixels row by row.
 pub data Write { at: Int, source: Source }
 
-pub type Source = paint(rgba: Int) | screen(at: Int)
+pub type Source = paint(rgba: Int) | screen(at: Int) | layer
 
 pub fn load(text: Str) -> Recording {
   var recording = Recording { width: 0, height: 0, steps: [] }, clips = List<List<Int>>()
   var textures = Map<Text, List<List<Int>>>(), texture_name = "", rows_left = 0
+  var clips_outside = List<List<List<Int>>>()
   for index, line in text.lines() {
     words = line.cut('#').0.words().list()
     match words {
@@ -32,6 +36,17 @@ pub fn load(text: Str) -> Recording {
       }
       ["clip", ..] => clips.push(numbers(words[1..]))
       ["unclip"] => _ = clips.pop()
+      ["layer", opacity, ..] => {
+        writes = writes_of(words, recording.width, recording.height, clips, textures)
+        role = Role.opens(number(opacity))
+        recording.steps.push(Step { line: index + 1, is_blended: true, writes, role })
+        clips_outside.push(clips)
+        clips.push(numbers(words[2..]))
+      }
+      ["unlayer"] => {
+        recording.steps.push(Step { line: index + 1, is_blended: false, writes: [], role: :closes })
+        clips = clips_outside.pop() else panic("no layer")
+      }
       else => {
         writes = writes_of(words, recording.width, recording.height, clips, textures)
         recording.steps.push(Step { line: index + 1, is_blended: words[1] == "blend", writes })
@@ -61,7 +76,7 @@ fn writes_of(
   clips: [List<Int>],
   textures: Map<Text, List<List<Int>>>,
 ) -> List<Write> {
-  values = numbers(if words[0] == "screen-copy" { words[1..] } else { words[3..] })
+  values = numbers(if words[0] is "screen-copy" | "layer" { words[1..] } else { words[3..] })
   var writes = List<Write>()
   for at in 0..width * height {
     (x, y) = (at % width, at / width)
@@ -75,6 +90,7 @@ fn writes_of(
         can_copy = is_in_box(values, x, y) and is_in_box([0, 0, width, height], from_x, from_y)
         if can_copy { :screen(from_y * width + from_x) } else { none }
       }
+      "layer" => if is_in_box(values[1..], x, y) { :layer } else { none }
       else => panic("the model doesn't know this command")
     }
 
@@ -125,8 +141,20 @@ pub fn Recording.leftovers(self) -> List<u32> {
 
 // Returns what the leftovers look like after every step.
 pub fn Recording.picture(self) -> List<u32> {
-  var screen = @leftovers()
-  for step in @steps { step.apply(edit screen) }
+  var screen = @leftovers(), open = List<(Int, Step, List<u32>)>()
+  for step in @steps {
+    match step.role {
+      :draws => step.apply(edit screen)
+      :opens(opacity) => open.push((opacity, step, screen))
+      :closes => {
+        (opacity, layer, remembered) = open.pop() else panic("no layer")
+        for write in layer.writes {
+          screen[write.at] = blend(Int(screen[write.at]) * 256 + opacity, remembered[write.at])
+        }
+      }
+    }
+  }
+
   screen
 }
 
@@ -141,6 +169,7 @@ fn Step.apply(self, edit screen: List<u32>) {
       :paint(paint) if @is_blended => blend(paint, screen[write.at])
       :paint(paint) => u32(paint / 256)
       :screen(from) => before[from]
+      :layer => panic("a layer is drawn when it's closed")
     }
   }
 }
@@ -194,6 +223,7 @@ fn Step.is_idle(self, write: Write) -> Bool {
   match write.source {
     :paint(paint) => @is_blended and paint % 256 == 0
     :screen(from) => from == write.at
+    :layer => false
   }
 }
 
@@ -201,5 +231,6 @@ pub fn Write.is_opaque(self) -> Bool {
   match @source {
     :paint(paint) => paint % 256 == 255
     :screen(_) => true
+    :layer => false
   }
 }

@@ -1,7 +1,7 @@
 // Reads the text of a display list. README.md gives the format.
 import ./color { Color }
 import ./display_list { DisplayList, Mode, Op, Paint, ScreenSide }
-import ./geometry { Point, Rect }
+import ./geometry { Point, Rect, nowhere }
 import ./polygon { Corners }
 import ./texture { Texture }
 
@@ -26,16 +26,27 @@ pub table Problem | message: Str {
   second_texture  | "there's already a texture with this name"
   unknown_texture | "no texture with this name has been given yet"
   missing_rows    | "the list ends before this texture's last row"
+  bad_opacity     | "an opacity has to be from 0 to 255"
+  no_layer        | "there's no layer to close"
+  too_many_layers | "too many layers are open"
+  unclosed_layer  | "this layer is never closed"
 }
+
+const max_open_layers = 64
+const max_open_pixels = 268_435_456
 
 // Takes a list one line at a time, so that its text needn't be held in memory.
 pub type Parser {
   line: Int = 0,
   list: DisplayList? = none,
   clips: List<Rect> = [],  // each is inside the one before it
+  layers: List<OpenLayer> = [],
   textures: Textures = Map(),
   unfinished: UnfinishedTexture? = none,
 }
+
+// A layer's rectangle is also a clip, which has `outer_clips` others before it.
+type OpenLayer { line: Int, pixel_count: Int, outer_clips: Size }
 
 type Textures = Map<Text, Frozen<Texture>>
 
@@ -90,6 +101,10 @@ pub fn Parser.finish(take self) -> DisplayList {
     fail ParseError { line: texture.line, problem: :missing_rows }
   }
 
+  if @layers.last() is some(layer) {
+    fail ParseError { line: layer.line, problem: :unclosed_layer }
+  }
+
   take @list else fail ParseError { line: @line + 1, problem: :no_screen }
 }
 
@@ -128,13 +143,41 @@ fn Parser.read_command(edit self, edit words: Words, label: Str) {
   clip = @clips.last() else list.bounds()
   match command {
     "clip" => @clips.push(words.rect().intersection(clip))
-    "unclip" => _ = @clips.pop() else fail Problem.no_clip
+    "unclip" => {
+      if @layers.last() is some(layer) and @clips.size == layer.outer_clips + 1 {
+        fail Problem.no_clip
+      }
+
+      _ = @clips.pop() else fail Problem.no_clip
+    }
+    "layer" => {
+      opacity = words.opacity()
+      area = words.rect().intersection(clip)
+      @layers.push(OpenLayer {
+        line: @line,
+        pixel_count: area.pixel_count(),
+        outer_clips: @clips.size,
+      })
+
+      if are_too_many(@layers) { fail Problem.too_many_layers }
+      @clips.push(area)
+      list.ops.push(Op { line: @line, label, mode: :blended, area, paint: :layer(opacity) })
+    }
+    "unlayer" => {
+      layer = @layers.pop() else fail Problem.no_layer
+      @clips.truncate(layer.outer_clips)
+      list.ops.push(Op { line: @line, label: "", mode: :copied, area: nowhere, paint: :unlayer })
+    }
     "texture" => @start_texture(edit words)
     else => {
       (mode, extent, paint) = read_drawing(command, edit words, @textures, list.bounds())
       list.ops.push(Op { line: @line, label, mode, area: extent.intersection(clip), paint })
     }
   }
+}
+
+fn are_too_many(layers: [OpenLayer]) -> Bool {
+  layers.size > max_open_layers or layers.sum(layer => layer.pixel_count) > max_open_pixels
 }
 
 fn Parser.start_texture(edit self, edit words: Words) {
@@ -228,6 +271,8 @@ fn Words.length(edit self) -> Size { Size.of(@number()) else fail Problem.negati
 fn Words.screen_side(edit self) -> ScreenSide {
   ScreenSide.of(@number()) else fail Problem.bad_screen_size
 }
+
+fn Words.opacity(edit self) -> u8 { u8.of(@number()) else fail Problem.bad_opacity }
 
 fn Words.point(edit self) -> Point { Point { x: @number(), y: @number() } }
 

@@ -130,3 +130,49 @@ test "a carriage return is reported before the other mistakes on its line" {
   expect problem_in(each("circle\r1", "screen 8 8 # a\rb", "unclip\r ")) == :stray_return
   expect parse([0xff, '\r', 0xff]) fails ParseError { line: 1, problem: :stray_return }
 }
+
+test "a layer is cut by its clips, and clips all that's in it" {
+  text = """
+    screen 10 10
+    clip 0 0 8 20
+    layer 128 2 -5 100 10
+    clip 0 0 4 4
+    unclip
+    fill copy ffffff -9 -9 99 99
+    clip 0 0 3 3
+    unlayer
+    fill copy ffffff -9 -9 99 99
+    unclip
+    """
+  expect areas(text) == [Rect.at(2, 0, 6, 5), Rect.at(2, 0, 6, 5), nowhere, Rect.at(0, 0, 8, 10)]
+}
+
+test "a bad layer is refused" {
+  layer = "layer 128 0 0 8 8"
+  expect problem_in("layer {each(-1, 256)} 0 0 8 8") == :bad_opacity
+  expect problem_in("layer 0.5 0 0 8 8") == :bad_number
+  expect problem_in("layer 128 0 0 8") == :too_few_values
+  expect problem_in("layer 128 0 0 -1 8") == :negative_size
+  expect problem_in("{layer}\nunlayer 1") == :too_many_values
+  expect problem_in("clip 0 0 5 5\nunlayer") == :no_layer
+  expect problem_in("clip 0 0 5 5\n{layer}\nunclip") == :no_clip
+  expect problem_in("{layer}\nclip 0 0 5 5\nunlayer\nunclip") == :no_clip
+  expect problem_in("{layer}\n{layer}") == :unclosed_layer
+  expect problem_in("{layer}\ntexture a 1 1") == :missing_rows
+}
+
+test "64 layers may be open at once" {
+  layer = "layer {each(0, 128, 255)} 0 0 0 0\n"
+  expect problem_in((layer.repeat(64) + "unlayer\n".repeat(64)).repeat(2)) is none
+  expect parse("screen 8 8\n" + layer.repeat(66)) fails ParseError {
+    line: 66,
+    problem: :too_many_layers,
+  }
+}
+
+test "the open layers may hold as many pixels as the largest screen, after cutting" {
+  half = "layer 128 -9 -9 99999 8201\n"
+  full = "screen 16384 16384\n{half}{half}"
+  expect parse("{full}unlayer\n{half}layer 9 0 8192 1 1\nunlayer\nunlayer\nunlayer").ops.size == 8
+  expect parse("{full}layer 9 0 0 1 1") fails ParseError { line: 4, problem: :too_many_layers }
+}

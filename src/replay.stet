@@ -1,5 +1,5 @@
 // Draws a display list.
-import ./color { Color, Pixel }
+import ./color { Color, Pixel, fade }
 import ./display_list { DisplayList, Mode, Op }
 import ./geometry { Point, Rect }
 import ./meaning { Screen, painted, pixel_after, pixel_at }
@@ -24,6 +24,7 @@ pub fn draw(list: DisplayList, edit screen: [Pixel]) {
   proved require every pixel in screen { pixel <= 0xff_ffff }
   claim shows(screen, list.bounds(), list.ops, Screen { width: list.width, pixels: old screen })
 
+  var layers = List<OpenLayer>()
   for op in list.ops {
     match op.paint {
       :fill(color) => fill_area(edit screen, list.width, op.area, color, op.mode)
@@ -32,9 +33,20 @@ pub fn draw(list: DisplayList, edit screen: [Pixel]) {
       :image(texture, offset) =>
         draw_image(edit screen, list.width, op.area, texture, offset, op.mode)
       :screen_copy(offset) => copy_area(edit screen, list.bounds(), op.area, offset)
+      :layer(opacity) => {
+        beneath = pixels_in(screen, list.width, op.area)
+        layers.push(OpenLayer { area: op.area, opacity, beneath })
+      }
+      :unlayer => {
+        layer = layers.pop() else panic("a layer is open")
+        fade_area(edit screen, list.width, layer.area, layer.beneath, layer.opacity)
+      }
     }
   }
 }
+
+// `beneath` has the pixels that were in the area when the layer was opened, row by row.
+type OpenLayer { area: Rect, opacity: u8, beneath: List<Pixel> }
 
 spec fn shows(screen: [Pixel], bounds: Rect, ops: [Op], start: Screen) -> Bool {
   every x: Int, y: Int {
@@ -159,6 +171,29 @@ fn copy_area(edit screen: [Pixel], bounds: Rect, area: Rect, offset: Point) {
       pixel_at(screen, width, x, row) == pixel_at(before, width, x + offset.x, row + offset.y)
     }
   }
+}
+
+fn pixels_in(screen: [Pixel], width: Size, area: Rect) -> List<Pixel> {
+  var pixels = List<Pixel>()
+  pixels.reserve(area.pixel_count())
+  for row in area.top..area.bottom {
+    pixels.extend(screen.chunk(row, width)[area.left..area.right])
+  }
+
+  pixels
+}
+
+fn fade_area(edit screen: [Pixel], width: Size, area: Rect, beneath: [Pixel], opacity: u8) {
+  for row in area.top..area.bottom {
+    below = beneath.chunk(row - area.top, area.width())
+    fade_run(edit screen.chunk(row, width)[area.left..area.right], below, opacity)
+  }
+}
+
+simd fn fade_run(edit run: [Pixel], beneath: [Pixel], opacity: u8) {
+  require beneath.size == run.size
+
+  for x in 0..run.size { run[x] = fade(run[x], beneath[x], opacity) }
 }
 
 simd fn paint_run(edit run: [Pixel], color: Color, mode: Mode) {

@@ -6,6 +6,17 @@ const texture_count = 2
 type Maker { rng: random.Rng, width: Int, height: Int }
 
 pub fn recording(seed: u64) -> Text {
+  var maker = Maker.small(seed)
+  maker.recording(1, 16)
+}
+
+// Has layers of every kind, inside clips and inside each other.
+pub fn layered_recording(seed: u64) -> Text {
+  var maker = Maker.small(seed)
+  maker.header() + maker.group(0)
+}
+
+fn Maker.small(seed: u64) -> Maker {
   var rng = random.new(seed)
 
   // Some screens are wide, so that a row takes several words of a bitmap.
@@ -15,8 +26,7 @@ pub fn recording(seed: u64) -> Text {
     else => (rng.between(1, 24), rng.between(1, 20))
   }
 
-  var maker = Maker { rng, width, height }
-  maker.recording(1, 16)
+  Maker { rng, width, height }
 }
 
 // Has room for operations that are worth splitting at the default cost of a piece.
@@ -41,9 +51,14 @@ pub fn commented_lines(seed: u64) -> List<Text> {
   lines
 }
 
-fn Maker.recording(edit self, min_commands: Int, max_commands: Int) -> Text {
-  var text = "screen {@width} {@height}\n", depth = 0
+fn Maker.header(edit self) -> Text {
+  var text = "screen {@width} {@height}\n"
   for name in 0..texture_count { text.add(@texture(name)) }
+  text
+}
+
+fn Maker.recording(edit self, min_commands: Int, max_commands: Int) -> Text {
+  var text = @header(), depth = 0
   for _ in 0..@rng.between(min_commands, max_commands) {
     match @rng.below(10) {
       0 => {
@@ -59,6 +74,46 @@ fn Maker.recording(edit self, min_commands: Int, max_commands: Int) -> Text {
   }
 
   text
+}
+
+// Returns the commands that are inside `depth` layers. It may leave some clips open.
+fn Maker.group(edit self, depth: Int) -> Text {
+  var text = "", clip_count = 0
+  for _ in 0..if depth == 0 { @rng.between(3, 10) } else { @rng.between(0, 6) } {
+    match @rng.below(12) {
+      0 => {
+        text.add("clip {@wide_box()}\n")
+        clip_count += 1
+      }
+      1 | 2 if clip_count > 0 => {
+        text.add("unclip\n")
+        clip_count -= 1
+      }
+      3..=5 if depth < 4 =>
+        text.add("layer {@opacity()} {@wide_box()}\n{@group(depth + 1)}unlayer\n")
+      else => text.add("{@drawing()}\n")
+    }
+  }
+
+  text
+}
+
+fn Maker.opacity(edit self) -> Int {
+  match @rng.below(10) {
+    0 => 0
+    1 | 2 => 255
+    3 => 1
+    4 => 254
+    else => @rng.between(1, 254)
+  }
+}
+
+// These usually overlap, so that there's something left to draw inside several of them.
+fn Maker.wide_box(edit self) -> Text {
+  if @rng.chance(0.2) { return @box() }
+  (left, top) = (@rng.between(-2, @width / 3), @rng.between(-2, @height / 3))
+  (right, bottom) = (@width - @rng.between(-2, @width / 3), @height - @rng.between(-2, @height / 3))
+  "{left} {top} {right - left} {bottom - top}"
 }
 
 fn Maker.drawing(edit self) -> Text {

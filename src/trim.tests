@@ -189,7 +189,7 @@ fn check_rules(recording: Str, op_cost: u32) {
     piece_cost = match op.paint {
       :fill(_) => Int(op_cost)
       :polygon(_, corners) => Int(op_cost) * corners.size
-      :image(_, _) | :screen_copy(_) => continue
+      :image(_, _) | :screen_copy(_) | :layer(_) | :unlayer => continue
     }
 
     var saved = before.steps[index].writes.size, piece_count = 0
@@ -221,4 +221,10 @@ test "most of those lists have something to split" {
   }
 
   expect split_count > 10
+}
+
+test "a list with layers draws the same when it's trimmed" (seed: u64) {
+  recording = samples.layered_recording(seed)
+  after = writer.text(trim(parser.parse(recording), 0).list)
+  expect model.load(after).picture() == model.load(recording).picture()
 }

@@ -88,6 +88,12 @@ pub fn Walk.visit(edit self, op: Op) -> Outcome {
     :polygon(color, corners) => @visit_polygon(op, color, corners)
     :image(texture, offset) => @visit_image(op, texture, offset)
     :screen_copy(offset) => @visit_screen_copy(op, offset)
+
+    // For now a layer is kept as it is, and so is all that's beneath it.
+    :layer(_) | :unlayer => {
+      @hidden.clear(op.area)
+      Outcome { wasted: 0, pieces: [op] }
+    }
   }
 }
 

@@ -4,12 +4,12 @@ import ./geometry { Point, Rect }
 import ./polygon
 import ./texture { Texture }
 
-// Passes the text to `add` a piece at a time. An operation with no area is left out.
+// Passes the text to `add` a piece at a time. Paint with no area is left out.
 pub fn write<E>(list: DisplayList, add: fn([u8]) fails E) {
   add("screen {list.width} {list.height}\n")
   var written_textures = Set<Text>()
   for op in list.ops {
-    if op.area.is_empty() { continue }
+    if op.area.is_empty() and op.paint is not :layer(_) | :unlayer { continue }
     if op.paint is :image(texture, _) and not written_textures.has(texture.name) {
       written_textures.add(texture.name)
       write_texture(texture, add)
@@ -48,6 +48,8 @@ fn op_text(list: DisplayList, op: Op) -> Text {
       "image {op.mode.word} {texture.name} {place}{ending}"
     }
     :screen_copy(offset) => "screen-copy {part_text(op.area, offset)}{ending}"
+    :layer(opacity) => "layer {opacity} {rect_text(op.area)}{ending}"
+    :unlayer => "unlayer\n"
   }
 }
 

@@ -4,9 +4,10 @@ import ./samples
 
 fn rewritten(recording: Str) -> Text { text(parser.parse(recording)) }
 
-// Leaves out the line numbers, and the steps that write nothing.
+// Leaves out the line numbers, and the drawing steps that write nothing.
 fn painting(recording: Str) -> List<model.Step> {
-  steps = model.load(recording).steps.filter(step => not step.writes.is_empty())
+  steps = model.load(recording).steps
+    .filter(step => step.role is not :draws or not step.writes.is_empty())
   steps.map(step => model.Step { ..step, line: 0 })
 }
 
@@ -16,6 +17,6 @@ test "a fill is written with its clip applied" {
 }
 
 test "the written list paints just what the recording did" (seed: u64) {
-  recording = samples.recording(seed)
+  recording = each(samples.recording(seed), samples.layered_recording(seed))
   expect painting(rewritten(recording)) == painting(recording)
 }
