@@ -128,6 +128,38 @@ pub fn Bitmap.add_from(edit self, source: Bitmap, area: Rect, offset: Point) {
   })
 }
 
+// Clears each pixel of an area that is unset in `source`, where it's found by adding `offset`.
+pub fn Bitmap.keep_from(edit self, source: Bitmap, area: Rect, offset: Point) {
+  require area.is_inside(@bounds), area.moved(offset).is_inside(source.bounds)
+  claim @bounds == old @bounds
+  claim every x: Int, y: Int {
+    @is_set(x, y)
+      == ((old self).is_set(x, y)
+        and (not area.covers(x, y) or source.is_set(x + offset.x, y + offset.y)))
+  }
+
+  each_word(area, (row, word, mask) => {
+    invariant every x: Int, y: Int {
+      @is_set(x, y)
+        == ((old self).is_set(x, y)
+          and (not is_done(area, row, word, x, y) or source.is_set(x + offset.x, y + offset.y)))
+    }
+
+    @keep(row, word, mask, source.bits_at(64 * word + offset.x, row + offset.y))
+  })
+}
+
+// Returns a bitmap that's only as large as an area, with that area's pixels.
+pub fn Bitmap.part(self, area: Rect) -> Bitmap {
+  claim every x: Int, y: Int {
+    if area.covers(x, y) { result.is_set(x - area.left, y - area.top) == @is_set(x, y) }
+  }
+
+  var part = Bitmap.new(area.width(), area.height())
+  part.add_from(self, part.bounds, area.corner())
+  part
+}
+
 // Trimming drops an operation when this says that all of its pixels are set.
 pub simd fn Bitmap.count(self, area: Rect) -> Int {
   require area.is_inside(@bounds)
@@ -404,6 +436,18 @@ inline fn Bitmap.add(edit self, row: Int, word: Int, mask: u64, bits: u64) {
   }
 
   @put(row, word, mask & bits, all_bits)
+}
+
+inline fn Bitmap.keep(edit self, row: Int, word: Int, mask: u64, bits: u64) {
+  proved require 0 <= word < @words_per_row
+  claim @bounds == old @bounds
+  claim every x: Int, y: Int {
+    @is_set(x, y)
+      == (not (y == row and has_bit(mask, x - 64 * word) and not has_bit(bits, x - 64 * word))
+        and (old self).is_set(x, y))
+  }
+
+  @put(row, word, mask & ~bits, 0)
 }
 
 // Returns the 64 pixels that begin at `x`. Any that lie beyond an end of the row are unset.

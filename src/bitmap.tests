@@ -70,14 +70,27 @@ test "bits are taken from another bitmap, at any offset" (seed: u64) {
     y: rng.between(-area.top, whole.bottom - area.bottom),
   }
 
-  var added = copy start, copied = copy start
+  var added = copy start, kept = copy start, copied = copy start
   added.add_from(source, area, offset)
+  kept.keep_from(source, area, offset)
   copied.copy_from(source, area)
   for point in points_in(whole) {
     (x, y, was_set) = (point.x, point.y, before.has(point))
     is_added = area.has(x, y) and source.has(x + offset.x, y + offset.y)
     expect added.has(x, y) == (was_set or is_added)
+    expect kept.has(x, y) == (was_set and (is_added or not area.has(x, y)))
     expect copied.has(x, y)
       == if area.has(x, y) { noise[y * whole.right + x] < 128 } else { was_set }
+  }
+}
+
+test "a part has just an area's pixels" (seed: u64) {
+  var rng = random.new(seed)
+  (bitmap, plain) = any_bitmap(edit rng)
+  area = any_area(edit rng)
+  part = bitmap.part(area)
+  expect part.bounds.moved(area.corner()) == area
+  for point in points_in(area) {
+    expect part.has(point.x - area.left, point.y - area.top) == plain.has(point)
   }
 }

@@ -13,6 +13,8 @@ pub fn Rect.at(x: Int, y: Int, width: Int, height: Int) -> Rect {
   Rect { left: x, top: y, right: x + width, bottom: y + height }
 }
 
+pub fn Rect.corner(self) -> Point { Point { x: @left, y: @top } }
+
 pub fn Rect.width(self) -> Int { @right - @left }
 
 pub fn Rect.height(self) -> Int { @bottom - @top }
