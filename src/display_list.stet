@@ -1,7 +1,7 @@
 // A list of drawing operations. Clips aren't operations here: each is already applied to the areas
 // of the operations that it encloses, and so is each layer's rectangle.
 import ./color { Color }
-import ./geometry { Point, Rect }
+import ./geometry { Point, Rect, nowhere }
 import ./polygon { Corners }
 import ./texture { Texture }
 
@@ -57,4 +57,18 @@ pub fn Op.each_rect(self, visit: fn(Rect)) {
     }
     :unlayer => {}
   }
+}
+
+pub fn Op.pixels_written(self) -> Int {
+  var count = 0
+  @each_rect(rect => count += rect.pixel_count())
+  count
+}
+
+// Returns the smallest rectangle around the pixels that an operation writes.
+pub fn Op.written_bounds(self) -> Rect {
+  :polygon(_, corners) = @paint else return @area
+  var bounds = nowhere
+  for span in polygon.spans(corners, @area) { bounds = bounds.enclosing(span) }
+  bounds
 }

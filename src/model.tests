@@ -198,7 +198,26 @@ pub fn Recording.heat(self) -> List<Int> {
 // Returns the writes of each step that can affect the final picture, or that a screen copy reads.
 pub fn Recording.seen_writes(self) -> List<List<Write>> {
   var matters = List.filled(@width * @height, true), seen = List<List<Write>>()
-  for step in reverse @steps {
+
+  // For each layer that the walk is inside: its `unlayer`, and what matters after that.
+  var layers = List<(Int, List<Bool>)>()
+  for index, step in reverse @steps {
+    if step.role is :closes { layers.push((index, matters)) }
+    if step.role is :opens(opacity) {
+      (end, matters_after) = layers.pop() else panic("no unlayer")
+      contents = seen[..end - index].flat_map(writes => writes.map(write => write.at))
+      if opacity == 0 {
+        for edit writes in seen[..end - index] { writes.clear() }
+        matters = matters_after
+      }
+
+      shown = step.writes.filter(write => 0 < opacity < 255 and matters_after[write.at])
+      for write in shown { matters[write.at] = true }
+      painted = Set.of(contents)
+      seen.insert(0, shown.filter(write => painted.has(write.at)))
+      continue
+    }
+
     shown = step.writes.filter(write => not step.is_idle(write))
     seen.insert(0, shown.filter(write => matters[write.at]))
     for write in shown {
@@ -216,6 +235,31 @@ pub fn Recording.seen_writes(self) -> List<List<Write>> {
   }
 
   seen
+}
+
+// Returns the steps between a layer and its `unlayer`.
+pub fn Recording.contents_of(self, layer: Int) -> [Step] {
+  var depth = 0
+  for index in layer..@steps.size {
+    if @steps[index].role is :opens(_) { depth += 1 }
+    if @steps[index].role is :closes { depth -= 1 }
+    if depth == 0 { return @steps[layer + 1..index] }
+  }
+
+  panic("no unlayer")
+}
+
+// Lists the pixels of the smallest rectangle around all that some steps write.
+pub fn Recording.box_around(self, steps: [Step]) -> List<Int> {
+  written = steps.flat_map(step => step.writes.map(write => write.at))
+  (columns, rows) =
+    (written.map(at => at % @width).sorted(), written.map(at => at / @width).sorted())
+  var box = List<Int>()
+  for y in rows[0]..=rows[rows.size - 1] {
+    for x in columns[0]..=columns[columns.size - 1] { box.push(y * @width + x) }
+  }
+
+  box
 }
 
 // Whether a write is sure to leave its pixel as it was.

@@ -1,6 +1,6 @@
 // Tells the developer what trimming saved, and which operations wasted the most.
 import unicode
-import ./display_list { DisplayList, Op }
+import ./display_list { DisplayList }
 import ./heat { Level }
 import ./trim { Trimmed }
 
@@ -42,18 +42,12 @@ type Totals { written: Int = 0, blended: Int = 0 }
 fn Totals.of(list: DisplayList) -> Totals {
   var totals = Totals {}
   for op in list.ops {
-    written = pixels_written(op)
+    written = op.pixels_written()
     totals.written += written
     if op.mode is :blended { totals.blended += written }
   }
 
   totals
-}
-
-fn pixels_written(op: Op) -> Int {
-  var count = 0
-  op.each_rect(rect => count += rect.pixel_count())
-  count
 }
 
 fn offenders(recorded: DisplayList, trimmed: Trimmed, top: Size) -> Text {
@@ -67,8 +61,8 @@ fn offenders(recorded: DisplayList, trimmed: Trimmed, top: Size) -> Text {
   for index in worst.first_items(top) {
     op = recorded.ops[index]
     pieces = trimmed.pieces_of(op)
-    painted = pixels_written(op)
-    saved = painted - pieces.sum(pixels_written)
+    painted = op.pixels_written()
+    saved = painted - pieces.sum(piece => piece.pixels_written())
     rows.push([
       "{op.line}",
       op.paint.command(),

@@ -1,12 +1,14 @@
 // Rewrites a display list so that it paints less. It walks the list backward, and keeps what's
 // needed of each operation.
 import ./display_list { DisplayList, Op }
+import ./footprint { Footprint }
 import ./meaning { Screen, affects, hides, pixel_after, reads, times_written, writes_opaquely }
-import ./pieces { are_lean, are_pieces_of, is_trimming, joined }
-import ./walk { Walk }
+import ./nesting { Nesting }
+import ./pieces { are_lean, are_pieces_of, joined }
+import ./walk { Outcome, Walk }
 
 pub data Trimmed {
-  list: DisplayList,
+  list: DisplayList,  // a polygon's area may reach outside a shrunk layer, though its pixels don't
   wasted: List<Int>,  // for each of the original operations, the pixels that it painted for nothing
   groups: ProofOnly<List<List<Op>>>,  // for each of them, its pieces
 }
@@ -56,56 +58,91 @@ pub fn trim(list: DisplayList, op_cost: u32) -> Trimmed {
   // Nothing invisible is left, and nothing wholly opaque is still blended.
   claim every i in 0..list.ops.size { are_lean(result.groups[i], joined(result.groups[i + 1..])) }
 
-  var walk = Walk.new(list.width, list.height, op_cost), ops = List<Op>()
-  var wasted = List.filled(list.ops.size, 0)
-  spec var groups: [List<Op>] = []
-  for index, op in reverse list.ops {
-    invariant is_trimming(groups, list.ops[index..]) and ops.reversed() == joined(groups)
-    invariant walk.is_before(joined(groups))
-
-    spec before = walk
-    outcome = walk.visit(op)
-
-    // The pieces stand for this operation, given the trimmed list that follows it.
-    proof before.step_back(walk, op, outcome.pieces, joined(groups))
-
-    // So the groups are a trimming of one more operation.
-    proof pieces.add_group(groups, list.ops[index + 1..], outcome.pieces, op)
-    spec groups = [outcome.pieces] + groups
-
-    wasted[index] = outcome.wasted
-    var kept = take outcome.pieces
-    kept.reverse()
-    ops.append(kept)
+  var trimmer = Trimmer {
+    walk: Walk.new(list.width, list.height, op_cost),
+    wasted: List.filled(list.ops.size, 0),
+    groups: proof_only(list.ops.map(_ => List<Op>())),
   }
 
-  ops.reverse()
-
-  // Every trimming keeps the rules.
-  proof pieces.same_picture(groups, list.ops)
-  proof pieces.no_more_writes(groups, list.ops, list.ops.size)
-  prove every i, op in list.ops {
-    every x: Int, y: Int {
-      is_covered = any j in i + 1..list.ops.size { writes_opaquely(list.ops[j], x, y) }
-      if affects(op, x, y) and not is_covered { times_written(groups[i], x, y) == 1 }
-    }
-  } by {
-    pieces.uncovered_paint_is_kept(groups, list.ops, i)
-  }
-
-  prove every i in 0..list.ops.size {
-    every start: Screen, x: Int, y: Int {
-      if groups[i].any(piece => reads(piece, x, y)) {
-        pixel_after(joined(groups[..i]), start, x, y) == pixel_after(list.ops[..i], start, x, y)
-      }
-    }
-  } by {
-    pieces.copy_reads_the_same(groups, list.ops, i)
-  }
-
+  var no_layer: Footprint? = none
+  trimmer.trim_span(Nesting.of(list.ops), 0, list.ops.size, edit no_layer)
+  trimmer.kept.reverse()
   Trimmed {
-    list: DisplayList { width: list.width, height: list.height, ops },
-    wasted,
-    groups: proof_only(groups),
+    list: DisplayList { width: list.width, height: list.height, ops: take trimmer.kept },
+    wasted: take trimmer.wasted,
+    groups: trimmer.groups,
   }
+}
+
+type Trimmer {
+  walk: Walk,
+  kept: List<Op> = [],  // the trimmed list so far, from its end backward
+  wasted: List<Int>,
+  groups: ProofOnly<List<List<Op>>>,
+}
+
+// Trims the operations from `start` up to `end`, which leave no layer half done. `footprint`
+// belongs to the innermost translucent layer that they're in.
+fn Trimmer.trim_span(edit self, list: Nesting, start: Int, end: Int, edit footprint: Footprint?) {
+  var rest = end
+  while rest > start {
+    last = rest - 1
+    if list.ops[last].paint is :unlayer {
+      rest = list.open_layers[last]
+      @trim_layer(list, rest, last, edit footprint)
+    } else {
+      rest = last
+      @trim_paint(list.ops[last], last, edit footprint)
+    }
+  }
+}
+
+fn Trimmer.trim_paint(edit self, op: Op, index: Int, edit footprint: Footprint?) {
+  Outcome { wasted, pieces } = @walk.visit(op)
+  @wasted[index] = wasted
+  if edit footprint is some(painted) {
+    for piece in pieces { painted.add(piece) }
+  }
+
+  var kept = take pieces
+  kept.reverse()
+  @kept.append(kept)
+}
+
+// The layer is at `first`, and its `unlayer` is at `last`.
+fn Trimmer.trim_layer(edit self, list: Nesting, first: Int, last: Int, edit outer: Footprint?) {
+  match list.ops[first].paint {
+    :layer(0) => for index in first..last { @wasted[index] = list.ops[index].pixels_written() }
+    :layer(255) => {
+      @wasted[first] = list.ops[first].pixels_written()
+      @trim_span(list, first + 1, last, edit outer)
+    }
+    else => @trim_translucent(list, first, last, edit outer)
+  }
+}
+
+fn Trimmer.trim_translucent(
+  edit self,
+  list: Nesting,
+  first: Int,
+  last: Int,
+  edit outer: Footprint?,
+) {
+  layer = list.ops[first]
+  hidden_after = @walk.hidden_in(layer.area)
+  @kept.push(list.ops[last])
+  size_if_empty = @kept.size
+
+  var inner: Footprint? = Footprint.new(layer.area)
+  @trim_span(list, first + 1, last, edit inner)
+  footprint = take inner else panic("a footprint is only added to")
+  if @kept.size == size_if_empty {
+    _ = @kept.pop()
+  } else {
+    @kept.push(Op { ..layer, area: footprint.written })
+    @walk.show_through(footprint.written, hidden_after, layer.area.corner())
+    if edit outer is some(painted) { painted.add_layer(footprint) }
+  }
+
+  @wasted[first] = footprint.waste(hidden_after)
 }

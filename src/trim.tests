@@ -137,6 +137,65 @@ test "a polygon is charged only for its own pixels, whatever was cut before it" 
     == 1
 }
 
+const page = "fill copy 111111 0 0 100 100"
+
+test "a translucent layer shrinks around its contents, and what's beneath it is kept" {
+  lines = [page, "layer 254 0 0 100 100 # fade", "fill blend 222222 10 10 50 80", "unlayer # end"]
+  expect trimmed(lines)
+    == [page, "layer 254 10 10 50 80  # fade", "fill copy 222222 10 10 50 80", "unlayer"]
+}
+
+test "paint is hidden from inside its layer or after it, but not from a later translucent layer" {
+  lines = [
+    "layer 128 0 0 100 100",
+    "fill copy 111111 0 0 100 100",
+    "fill copy 222222 0 0 100 20",
+    "layer 128 0 20 100 20",
+    "fill copy 333333 0 0 100 100",
+    "unlayer",
+    "unlayer",
+    "fill copy 444444 0 70 100 30",
+  ]
+  expect trimmed(lines) == [
+    "layer 128 0 0 100 70",
+    "fill copy 111111 0 20 100 50",
+    "fill copy 222222 0 0 100 20",
+    "layer 128 0 20 100 20",
+    "fill copy 333333 0 20 100 20",
+    "unlayer",
+    "unlayer",
+    "fill copy 444444 0 70 100 30",
+  ]
+}
+
+test "a layer is dropped if nothing remains in it" {
+  fade = "layer 128 0 0 100 100"
+  expect trimmed([fade, fade, "fill copy 222222 0 0 9 9", "unlayer", "unlayer", page]) == [page]
+  expect trimmed([page, fade, "fill blend 22222200 0 0 9 9", "unlayer"]) == [page]
+}
+
+test "a layer at 0 goes with its contents, and hides and keeps nothing" {
+  menu = "layer 0 0 0 100 100\nfill copy 222222 0 0 9 100\nscreen-copy 0 0 9 9 50 50\nunlayer"
+  cover = "fill copy 333333 50 0 50 100"
+  expect trimmed([page, menu, cover]) == ["fill copy 111111 0 0 50 100", cover]
+}
+
+test "a layer at 255 is unwrapped, and its contents stay clipped and hide" {
+  expect trimmed([page, "layer 255 0 0 100 30", "fill blend 222222 0 0 100 100", "unlayer"])
+    == ["fill copy 111111 0 30 100 70", "fill copy 222222 0 0 100 30"]
+}
+
+test "a copy of opaque paint in its own layer doesn't need what's beneath that" {
+  layer = "layer 128 0 0 100 9\nfill copy 222222 0 0 9 9\nscreen-copy 91 0 9 9 0 0\nunlayer"
+  cover = "fill copy 333333 0 0 9 9"
+  expect trimmed(["fill copy 111111 0 0 9 9", layer, cover]).join("\n") == "{layer}\n{cover}"
+}
+
+test "a layer shrinks to a polygon's pixels, and not to its corners" {
+  expect trimmed(["layer 128 0 0 100 100", "polygon copy 111111 0 0 80 0 0 80", "unlayer"])
+    == ["layer 128 0 0 79 79", "polygon copy 111111 0 0 80 0 0 80", "unlayer"]
+}
+
 // Checks the rules in NOTES.md with the model.
 fn check_rules(recording: Str, op_cost: u32) {
   list = parser.parse(recording)
@@ -166,14 +225,14 @@ fn check_rules(recording: Str, op_cost: u32) {
   expect seen_after.sum(writes => writes.size) == seen_before.sum(writes => writes.size)
 
   for index, step in after.steps {
-    expect not seen_after[index].is_empty()
+    expect step.role is :closes or not seen_after[index].is_empty()
     if step.is_blended { expect step.writes.any(write => not write.is_opaque()) }
   }
 
-  // If pieces cost nothing, no opaque pixel is blended, and only a screen copy may still write
-  // pixels that aren't seen.
+  // If pieces cost nothing, no opaque pixel is blended, and only a screen copy or a layer may still
+  // write pixels that aren't seen.
   for index, op in result.list.ops {
-    if op_cost > 0 or op.paint is :screen_copy(_) { continue }
+    if op_cost > 0 or op.paint is :screen_copy(_) | :layer(_) { continue }
     step = after.steps[index]
     expect seen_after[index] == step.writes
     if step.is_blended { expect not step.writes.any(write => write.is_opaque()) }
@@ -181,6 +240,15 @@ fn check_rules(recording: Str, op_cost: u32) {
 
   for index, step in before.steps {
     expect result.wasted[index] == step.writes.size - seen_before[index].size
+  }
+
+  // A layer that's left is translucent, is in one piece, and is as small as its contents allow.
+  for index, op in result.list.ops {
+    :layer(opacity) = op.paint else continue
+    expect 0 < opacity < 255 and result.pieces_of(op).size == 1
+    expect before.steps.any(step => step.line == op.line and step.role == after.steps[index].role)
+    expect after.steps[index].writes.map(write => write.at)
+      == after.box_around(after.contents_of(index))
   }
 
   // Each extra piece of a fill or a polygon pays for itself. An image's may pay in blending
@@ -207,6 +275,25 @@ test "trimming keeps the rules" (seed: u64) {
   check_rules(samples.recording(seed), each(0, 2, 10, 256))
 }
 
+test "it keeps them with layers" (seed: u64) {
+  set_time_limit(120s)
+  check_rules(samples.layered_recording(seed), each(0, 2, 256))
+}
+
+test "layers are left in many of those lists, and some inside others" {
+  var kept_count = 0, nested_count = 0
+  for seed in 0..100 {
+    result = trim(parser.parse(samples.layered_recording(u64(seed))), 0)
+    list = parser.parse(writer.text(result.list))
+    nesting = Nesting.of(list.ops)
+    layers = nesting.open_layers.filter(open => open >= 0)
+    kept_count += Int(not layers.is_empty())
+    nested_count += Int(layers.any(open => nesting.open_layers[open] >= 0))
+  }
+
+  expect kept_count > 30 and nested_count > 10
+}
+
 test "it keeps them on larger lists, at the default cost of a piece" (seed: u64) {
   set_time_limit(120s)
   check_rules(samples.large_recording(seed), 256)
@@ -221,10 +308,4 @@ test "most of those lists have something to split" {
   }
 
   expect split_count > 10
-}
-
-test "a list with layers draws the same when it's trimmed" (seed: u64) {
-  recording = samples.layered_recording(seed)
-  after = writer.text(trim(parser.parse(recording), 0).list)
-  expect model.load(after).picture() == model.load(recording).picture()
 }

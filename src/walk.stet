@@ -88,13 +88,17 @@ pub fn Walk.visit(edit self, op: Op) -> Outcome {
     :polygon(color, corners) => @visit_polygon(op, color, corners)
     :image(texture, offset) => @visit_image(op, texture, offset)
     :screen_copy(offset) => @visit_screen_copy(op, offset)
-
-    // For now a layer is kept as it is, and so is all that's beneath it.
-    :layer(_) | :unlayer => {
-      @hidden.clear(op.area)
-      Outcome { wasted: 0, pieces: [op] }
-    }
+    :layer(_) | :unlayer => panic("a layer is trimmed along with its contents")
   }
+}
+
+pub fn Walk.hidden_in(self, area: Rect) -> Bitmap { @hidden.part(area) }
+
+// Moves `hidden` to the point before a translucent layer. What's beneath the layer shows through
+// its contents, so they've hidden only what was hidden after it too. `after` is that part of
+// `hidden`, from `corner` on.
+pub fn Walk.show_through(edit self, written: Rect, after: Bitmap, corner: Point) {
+  @hidden.keep_from(after, written, corner.negated())
 }
 
 fn Walk.visit_fill(edit self, op: Op, color: Color) -> Outcome {

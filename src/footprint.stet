@@ -1,0 +1,53 @@
+// Gathers where the remaining contents of a translucent layer paint. It takes time and memory by
+// the layer's size.
+import ./bitmap { Bitmap }
+import ./display_list { Op }
+import ./geometry { Point, Rect, nowhere }
+
+pub type Footprint {
+  pub readonly area: Rect,  // the layer's
+  pub readonly written: Rect = nowhere,  // the smallest rectangle around all that they write
+  unpainted: Bitmap,  // the pixels of `area` that they leave, or blend clear paint on
+}
+
+pub fn Footprint.new(area: Rect) -> Footprint {
+  var unpainted = Bitmap.new(area.width(), area.height())
+  unpainted.set(unpainted.bounds)
+  Footprint { area, unpainted }
+}
+
+pub fn Footprint.add(edit self, piece: Op) {
+  @enclose(piece.written_bounds())
+  if piece.paint is :image(texture, offset) and piece.mode is :blended {
+    @keep_unpainted(piece.area, texture.clear, offset)
+  } else {
+    to_bitmap = @area.corner().negated()
+    piece.each_rect(rect => @unpainted.clear(rect.moved(to_bitmap)))
+  }
+}
+
+pub fn Footprint.add_layer(edit self, inner: Footprint) {
+  @enclose(inner.written)
+  @keep_unpainted(inner.written, inner.unpainted, inner.area.corner().negated())
+}
+
+// Counts the pixels that the layer blends for nothing, given those of its area that are hidden
+// after it. Paint on any other pixel is seen, unless more paint inside the layer covers it.
+pub fn Footprint.waste(take self, hidden_after: Bitmap) -> Int {
+  var wasted = take @unpainted
+  wasted.add_from(hidden_after, wasted.bounds, Point { x: 0, y: 0 })
+  wasted.count(wasted.bounds)
+}
+
+fn Footprint.enclose(edit self, rect: Rect) {
+  require rect.is_inside(@area)
+
+  @written = @written.enclosing(rect)
+}
+
+// Notes paint on a part of the screen, except where `gaps` is set. `offset` leads from the screen
+// to `gaps`.
+fn Footprint.keep_unpainted(edit self, part: Rect, gaps: Bitmap, offset: Point) {
+  to_gaps = Point { x: @area.left + offset.x, y: @area.top + offset.y }
+  @unpainted.keep_from(gaps, part.moved(@area.corner().negated()), to_gaps)
+}
