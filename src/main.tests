@@ -94,6 +94,133 @@ test "each command says what went wrong, and writes nothing" with scenarios {
   })
 }
 
+test "a layer with its unlayer is one operation in the report" with scenarios {
+  recording = """
+    screen 20 10
+    fill blend ffffff 0 0 20 10 # page
+    layer 128 0 0 20 10 # fade
+    fill blend ff0000 4 2 10 6 # dialog
+    fill blend 0000ff 4 2 10 2 # title
+    unlayer
+    """
+  stdout = """
+                      recorded  trimmed
+    operations               4        4
+    pixels written         480      320
+    pixels blended         480       60
+    writes per pixel      2.40     1.60
+
+    Painted for nothing: 160 (33.3%)
+
+    Worst offenders:
+    line  operation  painted  wasted  saved  result  label
+       3  layer          200     140    140  shrunk  fade
+       4  fill            60      20     20  shrunk  dialog
+
+    """
+  with_tool(() => {
+    write_file("in", recording)
+    expect run_command("trim in -o out") == CommandResult { exit_code: 0, stdout }
+  })
+}
+
+test "layers are dropped, unwrapped or shrunk" with scenarios {
+  recording = """
+    screen 20 10
+    fill blend ffffff 0 0 20 10 # page
+    clip 0 0 16 10
+    layer 200 2 -5 100 100 # panel
+    layer 0 0 0 20 10 # closed menu
+    fill blend 000000 0 0 20 10 # menu
+    unlayer
+    layer 255 0 0 10 4 # bar
+    clip 0 0 20 2
+    fill blend 00ff00 0 0 20 10 # strip
+    unlayer
+    layer 64 0 0 20 10 # tip
+    fill blend 0000ff80 12 6 8 2 # text
+    unlayer
+    unlayer
+    unclip
+    layer 100 18 0 2 10 # badge
+    fill blend ff0000 18 0 2 3 # dot
+    unlayer
+    fill blend 202020 18 0 2 5 # scroll bar
+    """
+  stdout = """
+                      recorded  trimmed
+    operations              11        6
+    pixels written         852      354
+    pixels blended         852      128
+    writes per pixel      4.26     1.77
+
+    Painted for nothing: 596 (70.0%)
+
+    Worst offenders:
+    line  operation  painted  wasted  saved  result     label
+       5  layer          140     140    140  dropped    closed menu
+       6  fill           140     140    140  dropped    menu
+      12  layer          140     132    132  shrunk     tip
+       4  layer          140     116     28  shrunk     panel
+       8  layer           32      32     32  unwrapped  bar
+      17  layer           20      20     20  dropped    badge
+       2  fill           200      10      0  kept       page
+      18  fill             6       6      6  dropped    dot
+
+    """
+  trimmed = """
+    screen 20 10
+    fill copy ffffff 0 0 20 10  # page
+    layer 200 2 0 14 8  # panel
+    fill copy 00ff00 2 0 8 2  # strip
+    layer 64 12 6 4 2  # tip
+    fill blend 0000ff80 12 6 4 2  # text
+    unlayer
+    unlayer
+    fill copy 202020 18 0 2 5  # scroll bar
+
+    """
+  with_tool(() => {
+    write_file("in", recording)
+    expect run_command("trim in -o out") == CommandResult { exit_code: 0, stdout }
+    expect read_file("out") == trimmed
+  })
+}
+
+test "a layer wastes what's covered before it's read" with scenarios {
+  recording = """
+    screen 20 10
+    fill copy ffffff 0 0 20 10 # page
+    layer 128 0 0 20 5 # list
+    fill copy ff0000 0 0 6 2 # row
+    screen-copy 10 0 4 2 0 0 # repeat
+    unlayer
+    screen-copy 10 8 2 2 10 0 # thumbnail
+    fill copy 000000 0 0 20 5 # cover
+    """
+  stdout = """
+                      recorded  trimmed
+    operations               6        6
+    pixels written         424      336
+    pixels blended         100       24
+    writes per pixel      2.12     1.68
+
+    Painted for nothing: 208 (49.1%)
+
+    Worst offenders:
+    line  operation    painted  wasted  saved  result  label
+       2  fill             200     100      0  kept    page
+       3  layer            100      96     76  shrunk  list
+       4  fill              12       8      8  shrunk  row
+       5  screen-copy        8       4      4  shrunk  repeat
+
+    """
+  with_tool(() => {
+    write_file("in", recording)
+    expect run_command("trim in -o out") == CommandResult { exit_code: 0, stdout }
+  })
+}
+
 test "a mistake with layers is refused, and nothing is written" with scenarios {
   command = each("trim", "render")
   layer = "layer 128 0 0 10 10\n"

@@ -1,6 +1,6 @@
 // Tells the developer what trimming saved, and which operations wasted the most.
 import unicode
-import ./display_list { DisplayList }
+import ./display_list { DisplayList, Op }
 import ./heat { Level }
 import ./trim { Trimmed }
 
@@ -10,7 +10,7 @@ pub fn summary(recorded: DisplayList, trimmed: Trimmed, top: Size) -> Text {
   screen = recorded.bounds().pixel_count()
   rows: List<List<Text>> = [
     ["", "recorded", "trimmed"],
-    ["operations", recorded.ops.size.with_commas(), trimmed.list.ops.size.with_commas()],
+    ["operations", before.operations.with_commas(), after.operations.with_commas()],
     ["pixels written", before.written.with_commas(), after.written.with_commas()],
     ["pixels blended", before.blended.with_commas(), after.blended.with_commas()],
     ["writes per pixel", ratio(before.written, screen), ratio(after.written, screen)],
@@ -37,12 +37,13 @@ pub fn legend(counts: [i32]) -> Text {
   "\nHeat map:\n{unicode.format_table(rows, [:left, :left, :right, :right])}"
 }
 
-type Totals { written: Int = 0, blended: Int = 0 }
+type Totals { operations: Int = 0, written: Int = 0, blended: Int = 0 }
 
 fn Totals.of(list: DisplayList) -> Totals {
   var totals = Totals {}
   for op in list.ops {
     written = op.pixels_written()
+    if op.paint is not :unlayer { totals.operations += 1 }
     totals.written += written
     if op.mode is :blended { totals.blended += written }
   }
@@ -69,7 +70,7 @@ fn offenders(recorded: DisplayList, trimmed: Trimmed, top: Size) -> Text {
       painted.with_commas(),
       trimmed.wasted[index].with_commas(),
       saved.with_commas(),
-      outcome(pieces.size, saved),
+      outcome(op, pieces.size, saved),
       op.label,
     ])
   }
@@ -77,7 +78,8 @@ fn offenders(recorded: DisplayList, trimmed: Trimmed, top: Size) -> Text {
   unicode.format_table(rows, [:right, :left, :right, :right, :right])
 }
 
-fn outcome(piece_count: Size, saved: Int) -> Text {
+fn outcome(op: Op, piece_count: Size, saved: Int) -> Text {
+  if op.paint is :layer(255) { return "unwrapped" }
   match piece_count {
     0 => "dropped"
     1 => if saved > 0 { "shrunk" } else { "kept" }

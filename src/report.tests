@@ -35,6 +35,25 @@ test "the offenders are ranked by what they waste" {
     """
 }
 
+test "a layer can be kept though it wastes pixels, and one at 255 is always unwrapped" {
+  report = summary_of("""
+    screen 10 10
+    layer 128 0 0 10 10  # corners
+    fill copy 111111 0 0 1 1
+    fill copy 111111 9 9 1 1
+    unlayer
+    layer 0 0 0 3 1  # gone
+    layer 255 0 0 2 1  # inside
+    unlayer
+    unlayer
+    """)
+  expect report.lines().last_items(3).join("\n") == """
+       2  layer          100      98      0  kept       corners
+       6  layer            3       3      3  dropped    gone
+       7  layer            2       2      2  unwrapped  inside
+    """
+}
+
 test "the number of offenders can be limited" {
   expect summary_of(frame, top: 1).ends_with("2 pieces  window\n")
   expect summary_of(frame, top: 0).ends_with("(38.2%)\n")
