@@ -68,6 +68,23 @@ def bar_chart():
     yield from (f"fill blend ffffff {2 * x} 0 1 {200 + x}" for x in range(1920))
 
 
+def small_layers(count):
+    """If each took time by the screen's size, these would take minutes."""
+    yield "screen 8192 8192"
+    for _ in range(count):
+        x, y = rng.randrange(8192), rng.randrange(8192)
+        yield f"layer {rng.randrange(256)} {x} {y} 20 20"
+        yield f"fill blend {color()} {x + 2} {y + 2} 30 10\nunlayer"
+
+
+def deepest_layers():
+    """Has as many layers and as many pixels open as a list may."""
+    yield "screen 2048 2048"
+    for depth in range(64):
+        yield f"layer 254 0 0 2048 2048\nfill blend {color()} {16 * depth} {16 * depth} 1024 1024"
+    yield from ["unlayer"] * 64
+
+
 before, after = check(DEMO)
 assert after < before / 4
 heat = read_png("heat.png")
@@ -78,3 +95,5 @@ assert after < before / 20
 
 check_lines("bars", bar_chart())
 check_lines("largest screen", busy_frame(16384, 16384, 1000, 2000))
+check_lines("small layers", small_layers(100_000))
+check_lines("deepest layers", deepest_layers())

@@ -39,6 +39,7 @@ class Screen:
         self.heat_steps = [[0] * (self.width + 1) for _ in range(self.height)]
         self.written = self.blended = 0
         self.clips, self.textures = [(0, 0, self.width, self.height)], {}
+        self.layers = []
         for command, *words in lines:
             if command == "texture":
                 rows = [[rgba(word) for word in next(lines)] for _ in range(int(words[2]))]
@@ -47,6 +48,10 @@ class Screen:
                 self.clips.append(tuple(map(int, words)))
             elif command == "unclip":
                 self.clips.pop()
+            elif command == "layer":
+                self.layer(*map(int, words))
+            elif command == "unlayer":
+                self.unlayer()
             elif command == "screen-copy":
                 self.screen_copy(*map(int, words))
             else:
@@ -101,6 +106,24 @@ class Screen:
                 channel[left:right] = bytes(
                     mixes(color[c], color[3] if is_blended else 255)[below]
                     for color, below in zip(colors, channel[left:right])
+                )
+
+    def layer(self, opacity, *box):
+        remembered = [
+            ((y, left, right), [channel[left:right] for channel in self.rows[y]])
+            for y, left, right in self.runs_in(box)
+        ]
+        self.layers.append((opacity, remembered, self.clips))
+        self.clips = [*self.clips, box]
+
+    def unlayer(self):
+        opacity, remembered, self.clips = self.layers.pop()
+        for (y, left, right), channels in remembered:
+            self.count(True, y, left, right)
+            for channel, beneath in zip(self.rows[y], channels):
+                channel[left:right] = bytes(
+                    mixes(paint, opacity)[below]
+                    for paint, below in zip(channel[left:right], beneath)
                 )
 
     def screen_copy(self, x, y, width, height, from_x, from_y):

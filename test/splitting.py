@@ -9,7 +9,7 @@ from collections import Counter
 from model import Screen
 from pictures import read_png
 
-DEMO = os.path.join(os.path.dirname(os.path.abspath(__file__)), "..", "demo", "dashboard.txt")
+DEMOS = os.path.join(os.path.dirname(os.path.abspath(__file__)), "..", "demo")
 rng = random.Random(1)
 
 
@@ -85,9 +85,32 @@ def frame(width, height, op_count, max_side):
     return "\n".join(lines)
 
 
-with open(DEMO) as file:
-    demo = file.read()
+def with_layers(recording, width, height):
+    """Puts runs of a frame's operations in layers, which may be inside others."""
+    lines, open_count, depth = [], 0, 0
+    for line in recording.split("\n"):
+        if "#" in line and depth == 0:
+            if open_count > 0 and rng.random() < 0.15:
+                lines.append("unlayer")
+                open_count -= 1
+            if open_count < 3 and rng.random() < 0.15:
+                opacity = rng.choice([0, 1, 77, 128, 200, 254, 255, 255])
+                x, y = rng.randrange(-20, width // 3), rng.randrange(-20, height // 3)
+                lines.append(f"layer {opacity} {x} {y} {width * 3 // 4} {height * 3 // 4}")
+                open_count += 1
+        depth += line.startswith("clip") - line.startswith("unclip")
+        lines.append(line)
+    return "\n".join(lines + ["unlayer"] * open_count)
+
+
+def read_demo(name):
+    with open(os.path.join(DEMOS, name)) as file:
+        return file.read()
+
+
+demo, fading = read_demo("dashboard.txt"), read_demo("fading-dialog.txt")
 check(demo)
+check(fading)
 
 split = Counter()
 for size in [(640, 480, 200, 400), (1000, 333, 400, 300), (1920, 1080, 1500, 500)]:
@@ -98,8 +121,12 @@ for size in [(640, 480, 200, 400), (1000, 333, 400, 300), (1920, 1080, 1500, 500
 assert min(split["fill"], split["polygon"], split["image"]) >= 30, split
 assert split["screen-copy"] == 0
 
+layered = with_layers(frame(640, 480, 400, 300), 640, 480)
+trimmed = check(layered)
+assert 10 <= trimmed.count("unlayer") < layered.count("unlayer")
+
 # Other scripts rely on `render`, so it's compared with the model at a real size too.
-for recording in [demo, frame(640, 480, 200, 400)]:
+for recording in [demo, frame(640, 480, 200, 400), fading, layered]:
     with open("list", "w") as file:
         file.write(recording)
     run("render", "list", "-o", "picture.png")
