@@ -46,6 +46,14 @@ pub inline fn Color.blend_over(self, below: Pixel) -> Pixel {
 
 // Blends what a layer has drawn over what was beneath it.
 pub inline fn fade(drawn: Pixel, beneath: Pixel, opacity: u8) -> Pixel {
+  // It's the usual formula, with the opacity as alpha.
+  claim result <= 0xff_ffff
+  claim if drawn <= 0xff_ffff {
+    result / 65_536 == mean(drawn / 65_536, beneath / 65_536 % 256, opacity)
+      and result / 256 % 256 == mean(drawn / 256 % 256, beneath / 256 % 256, opacity)
+      and result % 256 == mean(drawn % 256, beneath % 256, opacity)
+  }
+
   Color { rgba: (drawn <<% 8) | u32(opacity) }.blend_over(beneath)
 }
 

@@ -1,6 +1,6 @@
 // What a list draws, one pixel at a time, as README.md describes it. The claims about trimming and
 // rendering are written in these terms. None of this is built into the program.
-import ./color { Color, Pixel }
+import ./color { Color, Pixel, fade }
 import ./display_list { Mode, Op, Paint }
 import ./polygon
 
@@ -18,7 +18,15 @@ pub spec fn pixel_after(ops: [Op], start: Screen, x: Int, y: Int) -> Pixel {
 
   op = ops.last() else return pixel_at(start.pixels, start.width, x, y) % 0x100_0000
   earlier = ops[..ops.size - 1]
-  if not writes(op, x, y) { return pixel_after(earlier, start, x, y) }
+  if op.paint is :unlayer {
+    first = open_layer(earlier)
+    if first >= 0 and earlier[first].area.covers(x, y) {
+      beneath = pixel_after(earlier[..first], start, x, y)
+      return faded(pixel_after(earlier, start, x, y), beneath, opacity_of(earlier[first]))
+    }
+  }
+
+  if not is_paint(op) or not writes(op, x, y) { return pixel_after(earlier, start, x, y) }
   if op.paint is :screen_copy(offset) {
     return pixel_after(earlier, start, x + offset.x, y + offset.y)
   }
@@ -39,12 +47,48 @@ pub spec fn painted(color: Color, mode: Mode, below: Pixel) -> Pixel {
   }
 }
 
+pub spec fn faded(drawn: Pixel, beneath: Pixel, opacity: u8) -> Pixel {
+  opaque
+
+  claim result <= 0xff_ffff
+  claim if opacity == 255 and drawn <= 0xff_ffff { result == drawn }
+  claim if (opacity == 0 or drawn == beneath) and beneath <= 0xff_ffff { result == beneath }
+
+  fade(drawn, beneath, opacity)
+}
+
+// Returns the position of the innermost layer that's still open after some operations, or else -1.
+pub spec fn open_layer(ops: [Op]) -> Int {
+  decreases ops.size
+  claim -1 <= result < ops.size
+  claim if result >= 0 { ops[result].paint is :layer(_) }
+
+  op = ops.last() else return -1
+  earlier = ops[..ops.size - 1]
+  match op.paint {
+    :layer(_) => earlier.size
+    :unlayer => open_layer(earlier[..max(open_layer(earlier), 0)])
+    else => open_layer(earlier)
+  }
+}
+
+pub spec fn is_paint(op: Op) -> Bool { op.paint is not :layer(_) | :unlayer }
+
+pub spec fn opacity_of(layer: Op) -> u8 {
+  if layer.paint is :layer(opacity) { opacity } else { 255 }
+}
+
+// A layer counts as writing each pixel of its area once, and its `unlayer` as writing none.
 pub spec fn writes(op: Op, x: Int, y: Int) -> Bool {
   op.area.covers(x, y) and is_in_shape(op.paint, x, y)
 }
 
 pub spec fn is_in_shape(paint: Paint, x: Int, y: Int) -> Bool {
-  if paint is :polygon(_, corners) { polygon.contains(corners, x, y) } else { true }
+  if paint is :polygon(_, corners) {
+    polygon.contains(corners, x, y)
+  } else {
+    paint is not :unlayer
+  }
 }
 
 pub spec fn times_written(ops: [Op], x: Int, y: Int) -> Int { ops.count(op => writes(op, x, y)) }

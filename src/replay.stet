@@ -2,7 +2,7 @@
 import ./color { Color, Pixel, fade }
 import ./display_list { DisplayList, Mode, Op }
 import ./geometry { Point, Rect }
-import ./meaning { Screen, painted, pixel_after, pixel_at }
+import ./meaning { Screen, faded, opacity_of, open_layer, painted, pixel_after, pixel_at }
 import ./polygon { Corners }
 import ./texture { Texture }
 
@@ -24,8 +24,13 @@ pub fn draw(list: DisplayList, edit screen: [Pixel]) {
   proved require every pixel in screen { pixel <= 0xff_ffff }
   claim shows(screen, list.bounds(), list.ops, Screen { width: list.width, pixels: old screen })
 
+  spec start = Screen { width: list.width, pixels: old screen }
   var layers = List<OpenLayer>()
-  for op in list.ops {
+  for index, op in list.ops {
+    invariant shows(screen, list.bounds(), list.ops[..index], start)
+    invariant are_open(layers, list.ops[..index], list.bounds(), start)
+
+    proof open_step(layers, list.ops[..index], op, list.bounds(), start)
     match op.paint {
       :fill(color) => fill_area(edit screen, list.width, op.area, color, op.mode)
       :polygon(color, corners) =>
@@ -43,6 +48,37 @@ pub fn draw(list: DisplayList, edit screen: [Pixel]) {
       }
     }
   }
+}
+
+// These are the layers that are open after some operations, from the outermost in.
+spec fn are_open(layers: [OpenLayer], ops: [Op], bounds: Rect, start: Screen) -> Bool {
+  first = open_layer(ops)
+  layer = layers.last() else return first < 0
+  first >= 0
+    and layer.area == ops[first].area
+    and layer.opacity == opacity_of(ops[first])
+    and remembers(layer, ops[..first], bounds, start)
+    and are_open(layers[..layers.size - 1], ops[..first], bounds, start)
+}
+
+spec fn remembers(layer: OpenLayer, ops: [Op], bounds: Rect, start: Screen) -> Bool {
+  every x: Int, y: Int {
+    if layer.area.covers(x, y) and bounds.covers(x, y) {
+      pixel_in(layer.beneath, layer.area, x, y) == pixel_after(ops, start, x, y)
+    }
+  }
+}
+
+proof fn open_step(layers: [OpenLayer], ops: [Op], op: Op, bounds: Rect, start: Screen) {
+  require are_open(layers, ops, bounds, start)
+  claim if op.paint is not :layer(_) | :unlayer { are_open(layers, ops + [op], bounds, start) }
+  claim if op.paint is :unlayer and layers.size > 0 {
+    are_open(layers[..layers.size - 1], ops + [op], bounds, start)
+  }
+}
+
+spec fn pixel_in(pixels: [Pixel], area: Rect, x: Int, y: Int) -> Pixel {
+  pixel_at(pixels, area.right - area.left, x - area.left, y - area.top)
 }
 
 // `beneath` has the pixels that were in the area when the layer was opened, row by row.
@@ -174,9 +210,22 @@ fn copy_area(edit screen: [Pixel], bounds: Rect, area: Rect, offset: Point) {
 }
 
 fn pixels_in(screen: [Pixel], width: Size, area: Rect) -> List<Pixel> {
+  claim every x: Int, y: Int {
+    if area.covers(x, y) {
+      pixel_in(result, area, x, y) == pixel_at(screen, width, x, y)
+    }
+  }
+
   var pixels = List<Pixel>()
   pixels.reserve(area.pixel_count())
   for row in area.top..area.bottom {
+    invariant pixels.size == (row - area.top) * (area.right - area.left)
+    invariant every x: Int, y: Int {
+      if area.covers(x, y) and y < row {
+        pixel_in(pixels, area, x, y) == pixel_at(screen, width, x, y)
+      }
+    }
+
     pixels.extend(screen.chunk(row, width)[area.left..area.right])
   }
 
@@ -184,7 +233,27 @@ fn pixels_in(screen: [Pixel], width: Size, area: Rect) -> List<Pixel> {
 }
 
 fn fade_area(edit screen: [Pixel], width: Size, area: Rect, beneath: [Pixel], opacity: u8) {
+  claim every x: Int, y: Int {
+    drawn = pixel_at(old screen, width, x, y)
+    pixel_at(screen, width, x, y)
+      == if area.covers(x, y) {
+        faded(drawn, pixel_in(beneath, area, x, y), opacity)
+      } else {
+        drawn
+      }
+  }
+
   for row in area.top..area.bottom {
+    invariant every x: Int, y: Int {
+      drawn = pixel_at(old screen, width, x, y)
+      pixel_at(screen, width, x, y)
+        == if area.covers(x, y) and y < row {
+          faded(drawn, pixel_in(beneath, area, x, y), opacity)
+        } else {
+          drawn
+        }
+    }
+
     below = beneath.chunk(row - area.top, area.width())
     fade_run(edit screen.chunk(row, width)[area.left..area.right], below, opacity)
   }
@@ -192,6 +261,7 @@ fn fade_area(edit screen: [Pixel], width: Size, area: Rect, beneath: [Pixel], op
 
 simd fn fade_run(edit run: [Pixel], beneath: [Pixel], opacity: u8) {
   require beneath.size == run.size
+  claim every x in 0..run.size { run[x] == faded((old run)[x], beneath[x], opacity) }
 
   for x in 0..run.size { run[x] = fade(run[x], beneath[x], opacity) }
 }
