@@ -2,6 +2,7 @@
 // of the operations that it encloses, and so is each layer's rectangle.
 import ./color { Color }
 import ./geometry { Point, Rect, nowhere }
+import ./meaning { writes }
 import ./polygon { Corners }
 import ./texture { Texture }
 
@@ -67,8 +68,19 @@ pub fn Op.pixels_written(self) -> Int {
 
 // Returns the smallest rectangle around the pixels that an operation writes.
 pub fn Op.written_bounds(self) -> Rect {
+  claim every x: Int, y: Int {
+    if writes(self, x, y) { result.covers(x, y) }
+  }
+
   :polygon(_, corners) = @paint else return @area
   var bounds = nowhere
-  for span in polygon.spans(corners, @area) { bounds = bounds.enclosing(span) }
+  for span in polygon.spans(corners, @area) {
+    invariant every x: Int, y: Int {
+      if writes(self, x, y) and not _rest.will_give(x, y) { bounds.covers(x, y) }
+    }
+
+    bounds = bounds.enclosing(span)
+  }
+
   bounds
 }

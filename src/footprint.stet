@@ -3,11 +3,20 @@
 import ./bitmap { Bitmap }
 import ./display_list { Op }
 import ./geometry { Point, Rect, nowhere }
+import ./meaning { times_written }
 
 pub type Footprint {
   pub readonly area: Rect,  // the layer's
   pub readonly written: Rect = nowhere,  // the smallest rectangle around all that they write
   unpainted: Bitmap,  // the pixels of `area` that they leave, or blend clear paint on
+}
+  claim @written.is_inside(@area)
+
+// Whether this is an earlier footprint with some pieces added.
+pub spec fn Footprint.has_added(self, earlier: Footprint, pieces: [Op]) -> Bool {
+  @area == earlier.area and every x: Int, y: Int {
+    if earlier.written.covers(x, y) or times_written(pieces, x, y) > 0 { @written.covers(x, y) }
+  }
 }
 
 pub fn Footprint.new(area: Rect) -> Footprint {
@@ -16,8 +25,18 @@ pub fn Footprint.new(area: Rect) -> Footprint {
   Footprint { area, unpainted }
 }
 
-pub fn Footprint.add(edit self, piece: Op) {
-  @enclose(piece.written_bounds())
+pub fn Footprint.add(edit self, pieces: [Op]) {
+  claim @has_added(old self, pieces)
+
+  for at, piece in pieces {
+    invariant @has_added(old self, pieces[..at])
+
+    @enclose(piece.written_bounds())
+    @paint(piece)
+  }
+}
+
+fn Footprint.paint(edit self, piece: Op) {
   if piece.paint is :image(texture, offset) and piece.mode is :blended {
     @keep_unpainted(piece.area, texture.clear, offset)
   } else {

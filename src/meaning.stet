@@ -72,6 +72,36 @@ pub spec fn open_layer(ops: [Op]) -> Int {
   }
 }
 
+// The same, of the layers whose opacity is below 255.
+pub spec fn fading_layer(ops: [Op]) -> Int {
+  decreases ops.size
+  claim -1 <= result < ops.size
+
+  first = open_layer(ops)
+  if first >= 0 and opacity_of(ops[first]) == 255 { fading_layer(ops[..first]) } else { first }
+}
+
+// Whether a layer of opacity 0 is still open after some operations.
+pub spec fn is_erasing(ops: [Op]) -> Bool {
+  decreases ops.size
+
+  first = open_layer(ops)
+  first >= 0 and (opacity_of(ops[first]) == 0 or is_erasing(ops[..first]))
+}
+
+// Returns what follows the end of the layer that some operations begin inside.
+pub spec fn after_layer(ops: [Op]) -> [Op] {
+  decreases ops.size
+  claim result.size <= ops.size
+
+  op = ops.first() else return ops
+  match op.paint {
+    :layer(_) => after_layer(after_layer(ops[1..]))
+    :unlayer => ops[1..]
+    else => after_layer(ops[1..])
+  }
+}
+
 pub spec fn is_paint(op: Op) -> Bool { op.paint is not :layer(_) | :unlayer }
 
 pub spec fn opacity_of(layer: Op) -> u8 {
@@ -93,7 +123,8 @@ pub spec fn is_in_shape(paint: Paint, x: Int, y: Int) -> Bool {
 
 pub spec fn times_written(ops: [Op], x: Int, y: Int) -> Int { ops.count(op => writes(op, x, y)) }
 
-// What a screen copy paints is opaque, and its color is left to `pixel_after`.
+// What a screen copy paints is opaque, and its color is left to `pixel_after`. A layer has no paint
+// of its own.
 pub spec fn color_of(paint: Paint, x: Int, y: Int) -> Color {
   match paint {
     :fill(color) | :polygon(color, _) => color
@@ -103,11 +134,12 @@ pub spec fn color_of(paint: Paint, x: Int, y: Int) -> Color {
   }
 }
 
-// Whether an operation writes a pixel, other than by blending clear paint or copying it onto
+// Whether an operation paints a pixel, other than by blending clear paint or copying it onto
 // itself.
 pub spec fn affects(op: Op, x: Int, y: Int) -> Bool {
   is_idle = match op.paint {
     :screen_copy(offset) => offset.x == 0 and offset.y == 0
+    :layer(_) | :unlayer => true
     else => op.mode is :blended and color_of(op.paint, x, y).alpha() == 0
   }
 
@@ -122,8 +154,15 @@ pub spec fn reads(op: Op, x: Int, y: Int) -> Bool {
   op.paint is :screen_copy(offset) and op.area.covers(x - offset.x, y - offset.y)
 }
 
-// Whether some operations cover a pixel with opaque paint before any of them reads it.
+// Whether some operations cover a pixel with opaque paint before any of them reads it. A layer
+// lets a pixel show through its contents, so that has to be covered after the layer too.
 pub spec fn hides(ops: [Op], x: Int, y: Int) -> Bool {
+  decreases ops.size
+
   op = ops.first() else return false
+  if op.paint is :layer(_) and writes(op, x, y) and not hides(after_layer(ops[1..]), x, y) {
+    return false
+  }
+
   not reads(op, x, y) and (writes_opaquely(op, x, y) or hides(ops[1..], x, y))
 }

@@ -6,7 +6,7 @@ import ./cutting { Piece, are_needed, areas_of, have_right_modes, is_cut_from, t
 import ./display_list { Mode, Op }
 import ./geometry { Point, Rect, nowhere }
 import ./meaning {
-  affects, color_of, hides, is_in_shape, reads, times_written, writes, writes_opaquely,
+  affects, color_of, hides, is_in_shape, is_paint, reads, times_written, writes, writes_opaquely,
 }
 import ./pieces {
   are_lean, are_pieces_of, blends_needlessly, is_wholly_opaque, pieces_hide, stand_for,
@@ -64,7 +64,7 @@ spec fn is_visible(op: Op, hidden: Bitmap) -> Bool {
 }
 
 pub proof fn Walk.step_back(self, next: Walk, op: Op, pieces: [Op], later: [Op]) {
-  require @is_before(later), @is_step(next, op, pieces)
+  require @is_before(later), @is_step(next, op, pieces), is_paint(op)
   claim stand_for(pieces, op, later), are_lean(pieces, later), next.is_before(pieces + later)
 
   prove every x: Int, y: Int { next.hidden.is_set(x, y) == hides(pieces + later, x, y) } by {
@@ -92,12 +92,27 @@ pub fn Walk.visit(edit self, op: Op) -> Outcome {
   }
 }
 
-pub fn Walk.hidden_in(self, area: Rect) -> Bitmap { @hidden.part(area) }
+pub fn Walk.hidden_in(self, area: Rect) -> Bitmap {
+  claim every x: Int, y: Int {
+    if area.covers(x, y) {
+      result.is_set(x - area.left, y - area.top) == @is_hidden(x, y)
+    }
+  }
+
+  @hidden.part(area)
+}
+
+pub spec fn Walk.is_hidden(self, x: Int, y: Int) -> Bool { @hidden.is_set(x, y) }
 
 // Moves `hidden` to the point before a translucent layer. What's beneath the layer shows through
 // its contents, so they've hidden only what was hidden after it too. `after` is that part of
 // `hidden`, from `corner` on.
 pub fn Walk.show_through(edit self, written: Rect, after: Bitmap, corner: Point) {
+  claim every x: Int, y: Int {
+    is_seen = written.covers(x, y) and not after.is_set(x - corner.x, y - corner.y)
+    @is_hidden(x, y) == ((old self).is_hidden(x, y) and not is_seen)
+  }
+
   @hidden.keep_from(after, written, corner.negated())
 }
 

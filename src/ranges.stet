@@ -1,0 +1,240 @@
+// How a trimming is put together from the end of a list, out of ranges that leave no layer half
+// done. None of this is built into the program.
+import ./display_list { Op }
+import ./meaning {
+  after_layer, hides, is_erasing, is_paint, opacity_of, open_layer, times_written, writes,
+}
+import ./pieces { are_lean, joined, paint_keeps_nesting, stand_for }
+import ./trimming { is_layer_trimmed, is_seen, is_trimmed, nesting_step, split_at, split_between }
+
+pub spec fn is_range_trimmed(groups: [List<Op>], ops: [Op], start: Int, end: Int) -> Bool {
+  opaque
+
+  if not 0 <= start <= end <= ops.size or groups.size != ops.size { return false }
+  (pieces, later) = (joined(groups[start..end]), joined(groups[end..]))
+  (every i in start..end { is_trimmed(groups, ops, i) and is_paired_from(ops, start, i) })
+    and after_layer(joined(groups[start..])) == after_layer(later)
+    and (pieces.is_empty() or is_seen(pieces, later))
+}
+
+spec fn is_paired_from(ops: [Op], start: Int, i: Int) -> Bool {
+  require 0 <= i < ops.size
+
+  ops[i].paint is not :unlayer or open_layer(ops[..i]) >= start
+}
+
+pub spec fn is_layer(ops: [Op], first: Int, last: Int) -> Bool {
+  0 <= first < last < ops.size and ops[last].paint is :unlayer and open_layer(ops[..last]) == first
+}
+
+pub proof fn earlier_groups_are_free(
+  groups: [List<Op>],
+  next: [List<Op>],
+  ops: [Op],
+  start: Int,
+  end: Int,
+) {
+  require is_range_trimmed(groups, ops, start, end), 0 <= start <= end <= ops.size
+  require groups.size == ops.size, next.size == ops.size, next[start..] == groups[start..]
+  claim is_range_trimmed(next, ops, start, end)
+  claim joined(next[start..end]) == joined(groups[start..end])
+
+  prove every i in start..end { is_trimmed(next, ops, i) } by {
+    prove is_trimmed(groups, ops, i) and is_paired_from(ops, start, i)
+    prove next[i] == groups[i] and next[i + 1..] == groups[i + 1..]
+    if ops[i].paint is :unlayer {
+      spec first = open_layer(ops[..i])
+      prove next[first] == groups[first] and next[first + 1..] == groups[first + 1..]
+      prove next[first + 1..i] == groups[first + 1..i]
+      prove is_layer_trimmed(next, ops, first, i)
+    }
+  }
+
+  prove next[start..end] == groups[start..end] and next[end..] == groups[end..]
+}
+
+pub proof fn join(groups: [List<Op>], ops: [Op], start: Int, middle: Int, end: Int) {
+  require is_range_trimmed(groups, ops, start, middle), is_range_trimmed(groups, ops, middle, end)
+  require 0 <= start <= middle <= end <= groups.size
+  claim is_range_trimmed(groups, ops, start, end)
+  claim joined(groups[start..end]) == joined(groups[start..middle]) + joined(groups[middle..end])
+
+  split_between(groups, middle, end)
+  prove joined(groups[start..end]) == joined(groups[start..middle]) + joined(groups[middle..end])
+}
+
+pub proof fn add_paint(groups: [List<Op>], ops: [Op], i: Int) {
+  require groups.size == ops.size, 0 <= i < ops.size, is_paint(ops[i]), not is_erasing(ops[..i])
+
+  spec later = joined(groups[i + 1..])
+
+  require stand_for(groups[i], ops[i], later), are_lean(groups[i], later)
+
+  claim is_range_trimmed(groups, ops, i, i + 1)
+
+  split_at(groups, i)
+  prove is_trimmed(groups, ops, i)
+  prove joined(groups[i..i + 1]) == groups[i]
+  paint_keeps_nesting([], groups[i], later)
+  if groups[i].size > 0 {
+    prove is_seen([groups[i][0]], later)
+    prove groups[i] == [groups[i][0]] + groups[i][1..]
+    prove is_seen(groups[i], later)
+  }
+}
+
+// A range that's inside a layer of opacity 0 has no pieces.
+proof fn is_all_erased(ops: [Op], start: Int, end: Int) {
+  require 0 < start <= end <= ops.size, open_layer(ops[..end]) == start - 1, is_erasing(ops[..end])
+  decreases end - start
+  claim every i in start..end { is_erasing(ops[..i]) and is_paired_from(ops, start, i) }
+
+  if start < end {
+    spec last = end - 1
+    nesting_step(ops, last)
+    if ops[last].paint is :unlayer {
+      spec first = open_layer(ops[..last])
+      is_all_erased(ops, start, first)
+      is_all_erased(ops, first + 1, last)
+    } else {
+      is_all_erased(ops, start, last)
+    }
+  }
+}
+
+proof fn no_pieces(groups: [List<Op>], start: Int, end: Int) {
+  require 0 <= start <= end <= groups.size
+  decreases end - start
+  claim joined(groups[start..end]).is_empty() == every i in start..end { groups[i].is_empty() }
+
+  if start < end {
+    no_pieces(groups, start + 1, end)
+    prove joined(groups[start..end]) == groups[start] + joined(groups[start + 1..end])
+  }
+}
+
+// A range may be left with no pieces if none of its paint needs any.
+proof fn drop_all(groups: [List<Op>], ops: [Op], start: Int, end: Int) {
+  require groups.size == ops.size, 0 <= start <= end <= ops.size
+  require every i in start..end {
+    groups[i].is_empty()
+      and is_paired_from(ops, start, i)
+      and (not is_paint(ops[i])
+        or is_erasing(ops[..i])
+        or stand_for([], ops[i], joined(groups[end..])))
+  }
+
+  claim is_range_trimmed(groups, ops, start, end), joined(groups[start..end]).is_empty()
+  claim joined(groups[start..]) == joined(groups[end..])
+
+  prove every i in start..end { is_trimmed(groups, ops, i) } by {
+    no_pieces(groups, i + 1, end)
+    split_between(groups, i + 1, end)
+    prove joined(groups[i + 1..]) == joined(groups[end..]) and groups[i] == []
+    if ops[i].paint is :unlayer { no_pieces(groups, open_layer(ops[..i]) + 1, i) }
+  }
+
+  no_pieces(groups, start, end)
+  split_between(groups, start, end)
+}
+
+pub proof fn erase_layer(groups: [List<Op>], ops: [Op], first: Int, last: Int) {
+  require groups.size == ops.size, is_layer(ops, first, last), opacity_of(ops[first]) == 0
+  require every i in first..last + 1 { groups[i].is_empty() }
+  claim is_range_trimmed(groups, ops, first, last + 1), joined(groups[first..last + 1]).is_empty()
+  claim joined(groups[first..]) == joined(groups[last + 1..])
+
+  is_all_erased(ops, first + 1, last)
+  drop_all(groups, ops, first, last + 1)
+}
+
+// `groups` has the `unlayer` of a layer in which nothing remained, and `next` doesn't.
+pub proof fn drop_layer(groups: [List<Op>], next: [List<Op>], ops: [Op], first: Int, last: Int) {
+  require groups.size == ops.size,
+    is_layer(ops, first, last),
+    is_range_trimmed(groups, ops, first + 1, last)
+  require groups[first].is_empty(),
+    joined(groups[first + 1..last]).is_empty(),
+    groups[last] == [ops[last]]
+  require next == groups.with_item_at(last, [])
+  claim is_range_trimmed(next, ops, first, last + 1), joined(next[first..last + 1]).is_empty()
+  claim joined(next[first..]) == joined(groups[last + 1..])
+
+  spec later = joined(groups[last + 1..])
+  no_pieces(groups, first + 1, last)
+  split_at(groups, last)
+  prove next[last + 1..] == groups[last + 1..]
+  prove every x: Int, y: Int { hides(joined(groups[last..]), x, y) == hides(later, x, y) }
+  prove every i in first + 1..last {
+    not is_paint(ops[i]) or is_erasing(ops[..i]) or stand_for([], ops[i], later)
+  } by {
+    prove is_trimmed(groups, ops, i)
+    no_pieces(groups, i + 1, last)
+    split_between(groups, i + 1, last)
+    prove joined(groups[i + 1..]) == joined(groups[last..]) and groups[i] == []
+  }
+
+  drop_all(next, ops, first, last + 1)
+}
+
+proof fn split_layer(groups: [List<Op>], first: Int, last: Int) {
+  require 0 <= first < last < groups.size
+
+  spec contents = joined(groups[first + 1..last])
+  claim joined(groups[first..last + 1]) == groups[first] + contents + groups[last]
+  claim joined(groups[first..]) == groups[first] + joined(groups[first + 1..])
+  claim joined(groups[first + 1..]) == contents + joined(groups[last..])
+  claim joined(groups[last..]) == groups[last] + joined(groups[last + 1..])
+
+  prove groups[first..last + 1] == [groups[first]] + groups[first + 1..last] + [groups[last]]
+}
+
+pub proof fn unwrap_layer(groups: [List<Op>], ops: [Op], first: Int, last: Int) {
+  require groups.size == ops.size, is_layer(ops, first, last), opacity_of(ops[first]) == 255
+  require is_range_trimmed(groups, ops, first + 1, last),
+    groups[first].is_empty(),
+    groups[last].is_empty()
+  claim is_range_trimmed(groups, ops, first, last + 1)
+  claim joined(groups[first..last + 1]) == joined(groups[first + 1..last])
+  claim joined(groups[first..]) == joined(groups[first + 1..])
+
+  split_layer(groups, first, last)
+  prove is_trimmed(groups, ops, first) and is_trimmed(groups, ops, last)
+}
+
+// `piece` is the layer, shrunk around its contents.
+pub proof fn keep_layer(groups: [List<Op>], ops: [Op], first: Int, last: Int, piece: Op) {
+  require groups.size == ops.size, is_layer(ops, first, last), 0 < opacity_of(ops[first]) < 255
+  require is_range_trimmed(groups, ops, first + 1, last),
+    groups[first] == [piece],
+    groups[last] == [ops[last]]
+  require piece == Op { ..ops[first], area: piece.area }
+
+  spec (contents, later) = (joined(groups[first + 1..last]), joined(groups[last + 1..]))
+
+  require not contents.is_empty(),
+    every x: Int, y: Int {
+      Int(times_written(contents, x, y) > 0)
+        <= Int(piece.area.covers(x, y))
+        <= Int(ops[first].area.covers(x, y))
+    }
+
+  claim is_range_trimmed(groups, ops, first, last + 1)
+  claim every x: Int, y: Int {
+    (times_written(joined(groups[first..last + 1]), x, y) > 0) == piece.area.covers(x, y)
+  }
+
+  claim every x: Int, y: Int {
+    hides(joined(groups[first..]), x, y)
+      == (hides(joined(groups[first + 1..]), x, y)
+        and (hides(later, x, y) or not piece.area.covers(x, y)))
+  }
+
+  split_layer(groups, first, last)
+  prove after_layer(joined(groups[first + 1..])) == later
+  prove every x: Int, y: Int { hides(joined(groups[last..]), x, y) == hides(later, x, y) }
+  prove is_seen(contents, later)
+  prove is_trimmed(groups, ops, first) and is_trimmed(groups, ops, last)
+  prove is_seen(joined(groups[first..last + 1]), later)
+  prove after_layer(joined(groups[first..])) == after_layer(later)
+}

@@ -1,0 +1,444 @@
+// When a group of pieces for each operation makes a trimming of a whole list, and why every
+// trimming keeps the rules. None of this is built into the program.
+import ./display_list { Op }
+import ./meaning {
+  Screen, affects, after_layer, faded, fading_layer, hides, is_erasing, is_paint, opacity_of,
+  open_layer, pixel_after, reads, times_written, writes, writes_opaquely,
+}
+import ./nesting { is_in_place, is_nested }
+import ./pieces {
+  agree, are_lean, are_pieces_of, joined, paint_keeps_nesting, paint_step, pieces_hide, stand_for,
+  unpainted_is_unchanged, unwritten_is_not_hidden,
+}
+
+pub spec fn is_trimming(groups: [List<Op>], ops: [Op]) -> Bool {
+  groups.size == ops.size
+    and is_nested(ops)
+    and every i in 0..ops.size { is_trimmed(groups, ops, i) }
+}
+
+pub spec fn is_trimmed(groups: [List<Op>], ops: [Op], i: Int) -> Bool {
+  opaque
+
+  require 0 <= i < ops.size, groups.size == ops.size
+
+  later = joined(groups[i + 1..])
+  are_pieces_of(groups[i], ops[i]) and match ops[i].paint {
+    :layer(opacity) => groups[i].size <= Int(0 < opacity < 255)
+    :unlayer => is_layer_trimmed(groups, ops, open_layer(ops[..i]), i)
+    _ if is_erasing(ops[..i]) => groups[i].is_empty()
+    else => stand_for(groups[i], ops[i], later) and are_lean(groups[i], later)
+  }
+}
+
+// What becomes of the layer from `first` to `last`. If it goes, so do its contents, unless its
+// opacity is 255. If it stays, it holds all that they write, and some of that is seen after it.
+pub spec fn is_layer_trimmed(groups: [List<Op>], ops: [Op], first: Int, last: Int) -> Bool {
+  if not 0 <= first < last < ops.size or groups.size != ops.size { return false }
+  contents = joined(groups[first + 1..last])
+  later = joined(groups[last + 1..])
+  if groups[first].is_empty() {
+    return groups[last].is_empty() and (opacity_of(ops[first]) == 255 or contents.is_empty())
+  }
+
+  groups[last] == [ops[last]]
+    and after_layer(joined(groups[first + 1..])) == later
+    and is_seen(contents, later)
+    and every x: Int, y: Int {
+      if times_written(contents, x, y) > 0 { writes(groups[first][0], x, y) }
+    }
+}
+
+pub spec fn is_seen(ops: [Op], later: [Op]) -> Bool {
+  any x: Int, y: Int { times_written(ops, x, y) > 0 and not hides(later, x, y) }
+}
+
+pub proof fn split_at(groups: [List<Op>], i: Int) {
+  require 0 <= i < groups.size
+  claim joined(groups[i..]) == groups[i] + joined(groups[i + 1..])
+  claim joined(groups[..i + 1]) == joined(groups[..i]) + groups[i]
+}
+
+pub proof fn split_between(groups: [List<Op>], from: Int, to: Int) {
+  require 0 <= from <= to <= groups.size
+  claim joined(groups[from..]) == joined(groups[from..to]) + joined(groups[to..])
+  claim joined(groups[..to]) == joined(groups[..from]) + joined(groups[from..to])
+}
+
+// What one more operation does to the layers that are open.
+pub proof fn nesting_step(ops: [Op], i: Int) {
+  require 0 <= i < ops.size
+
+  spec (before, after) = (ops[..i], ops[..i + 1])
+  spec outside = if ops[i].paint is :unlayer { ops[..max(open_layer(before), 0)] } else { before }
+  claim if ops[i].paint is :layer(opacity) {
+    open_layer(after) == i
+      and is_erasing(after) == (opacity == 0 or is_erasing(before))
+      and fading_layer(after) == if opacity == 255 { fading_layer(before) } else { i }
+  } else {
+    open_layer(after) == open_layer(outside)
+      and is_erasing(after) == is_erasing(outside)
+      and fading_layer(after) == fading_layer(outside)
+  }
+}
+
+// A layer's contents change nothing outside its area.
+proof fn layer_clips(ops: [Op], count: Int, start: Screen, x: Int, y: Int) {
+  require is_nested(ops), 0 <= count <= ops.size
+
+  spec first = open_layer(ops[..count])
+
+  require first >= 0, not ops[first].area.covers(x, y)
+  decreases count
+
+  claim pixel_after(ops[..count], start, x, y) == pixel_after(ops[..first], start, x, y)
+
+  spec i = count - 1
+  nesting_step(ops, i)
+  prove is_in_place(ops, i)
+  if is_paint(ops[i]) { layer_clips(ops, i, start, x, y) }
+  if ops[i].paint is :unlayer {
+    spec inner = open_layer(ops[..i])
+    prove is_in_place(ops, inner)
+    layer_clips(ops, i, start, x, y)
+    layer_clips(ops, inner, start, x, y)
+  }
+}
+
+// The pieces of a layer's contents leave no layer half done.
+pub proof fn nests_alike(groups: [List<Op>], ops: [Op], count: Int) {
+  require is_trimming(groups, ops), 0 <= count <= ops.size
+  decreases count
+  claim open_layer(joined(groups[..count]))
+    == open_layer(joined(groups[..open_layer(ops[..count]) + 1]))
+
+  if count > 0 {
+    spec i = count - 1
+    nesting_step(ops, i)
+    split_at(groups, i)
+    prove is_trimmed(groups, ops, i)
+    nests_alike(groups, ops, i)
+    if is_paint(ops[i]) { paint_keeps_nesting(joined(groups[..i]), groups[i], []) }
+    if ops[i].paint is :unlayer {
+      spec first = open_layer(ops[..i])
+      prove is_trimmed(groups, ops, first)
+      nests_alike(groups, ops, first)
+      split_at(groups, first)
+      split_between(groups, first + 1, i)
+      prove joined(groups[..i])[..joined(groups[..first]).size] == joined(groups[..first])
+      prove open_layer(joined(groups[..count])) == open_layer(joined(groups[..first]))
+    }
+  }
+}
+
+// What an `unlayer` draws in the trimmed list.
+proof fn trimmed_layer_draws(
+  groups: [List<Op>],
+  ops: [Op],
+  last: Int,
+  start: Screen,
+  x: Int,
+  y: Int,
+) {
+  require is_trimming(groups, ops), 0 <= last < ops.size, ops[last].paint is :unlayer
+
+  spec first = open_layer(ops[..last])
+  spec drawn = pixel_after(joined(groups[..last]), start, x, y)
+  claim first >= 0
+  claim pixel_after(joined(groups[..last + 1]), start, x, y)
+    == if times_written(groups[first], x, y) > 0 {
+      faded(drawn, pixel_after(joined(groups[..first]), start, x, y), opacity_of(ops[first]))
+    } else {
+      drawn
+    }
+
+  prove is_trimmed(groups, ops, last)
+  prove is_trimmed(groups, ops, first)
+  nests_alike(groups, ops, last)
+  split_at(groups, first)
+  split_at(groups, last)
+  split_between(groups, first + 1, last)
+  if not groups[first].is_empty() {
+    spec (beneath, inside) = (joined(groups[..first]), joined(groups[..last]))
+    prove open_layer(inside) == beneath.size
+    prove inside[..beneath.size] == beneath and inside[beneath.size] == groups[first][0]
+    prove joined(groups[..last + 1])[..inside.size] == inside
+  }
+}
+
+proof fn writes_add_up(groups: [List<Op>], from: Int, to: Int, x: Int, y: Int) {
+  require 0 <= from <= to <= groups.size
+  claim times_written(joined(groups[..to]), x, y)
+    == times_written(joined(groups[..from]), x, y) + times_written(joined(groups[from..to]), x, y)
+
+  split_between(groups, from, to)
+}
+
+// A pixel that none of the pieces in a layer has written so far is as it was beneath the layer.
+proof fn unwritten_is_unchanged(
+  groups: [List<Op>],
+  ops: [Op],
+  count: Int,
+  start: Screen,
+  x: Int,
+  y: Int,
+) {
+  require is_trimming(groups, ops), 0 <= count <= ops.size
+
+  spec first = open_layer(ops[..count])
+
+  require first >= 0
+  require times_written(joined(groups[..count]), x, y)
+    == times_written(joined(groups[..first + 1]), x, y)
+  decreases count
+
+  claim pixel_after(joined(groups[..count]), start, x, y)
+    == pixel_after(joined(groups[..first]), start, x, y)
+
+  spec i = count - 1
+  nesting_step(ops, i)
+  split_at(groups, i)
+  prove is_trimmed(groups, ops, i)
+  if is_paint(ops[i]) {
+    writes_add_up(groups, first + 1, i, x, y)
+    unwritten_is_unchanged(groups, ops, i, start, x, y)
+    unpainted_is_unchanged(joined(groups[..i]), groups[i], start, x, y)
+  }
+
+  if ops[i].paint is :unlayer {
+    spec inner = open_layer(ops[..i])
+    split_at(groups, inner)
+    writes_add_up(groups, first + 1, inner, x, y)
+    writes_add_up(groups, inner + 1, i, x, y)
+    unwritten_is_unchanged(groups, ops, i, start, x, y)
+    unwritten_is_unchanged(groups, ops, inner, start, x, y)
+    trimmed_layer_draws(groups, ops, i, start, x, y)
+  }
+}
+
+// A layer whose opacity is below 255 hides nothing.
+proof fn layer_hides_nothing(groups: [List<Op>], ops: [Op], last: Int, x: Int, y: Int) {
+  require is_trimming(groups, ops), 0 <= last < ops.size, ops[last].paint is :unlayer
+
+  spec first = open_layer(ops[..last])
+  claim first >= 0
+  claim hides(joined(groups[last..]), x, y) == hides(joined(groups[last + 1..]), x, y)
+  claim if opacity_of(ops[first]) < 255 and hides(joined(groups[first..]), x, y) {
+    hides(joined(groups[last + 1..]), x, y)
+  }
+
+  prove is_trimmed(groups, ops, last)
+  prove is_trimmed(groups, ops, first)
+  split_at(groups, first)
+  split_at(groups, last)
+  split_between(groups, first + 1, last)
+  spec contents = joined(groups[first + 1..last])
+  if times_written(contents, x, y) == 0 and hides(joined(groups[first + 1..]), x, y) {
+    unwritten_is_not_hidden(contents, joined(groups[last..]), x, y)
+  }
+}
+
+spec fn agree_at(groups: [List<Op>], ops: [Op], count: Int, start: Screen, x: Int, y: Int) -> Bool {
+  require 0 <= count <= ops.size, groups.size == ops.size
+
+  agree(ops[..count], joined(groups[..count]), joined(groups[count..]), start, x, y)
+}
+
+// After any number of operations and their pieces, the two screens differ only where the rest of
+// the trimmed list hides them, or while a layer of opacity 0 is open.
+proof fn same_unless_hidden(
+  groups: [List<Op>],
+  ops: [Op],
+  count: Int,
+  start: Screen,
+  x: Int,
+  y: Int,
+) {
+  require is_trimming(groups, ops), 0 <= count <= ops.size, not is_erasing(ops[..count])
+  decreases count
+  claim agree_at(groups, ops, count, start, x, y)
+
+  if count > 0 {
+    spec i = count - 1
+    nesting_step(ops, i)
+    split_at(groups, i)
+    prove is_trimmed(groups, ops, i)
+    if not is_erasing(ops[..i]) { same_unless_hidden(groups, ops, i, start, x, y) }
+    if ops[i].paint is :screen_copy(offset) {
+      same_unless_hidden(groups, ops, i, start, x + offset.x, y + offset.y)
+    }
+
+    match ops[i].paint {
+      :layer(_) => layer_step(groups, ops, i, start, x, y)
+      :unlayer => {
+        same_unless_hidden(groups, ops, open_layer(ops[..i]), start, x, y)
+        unlayer_step(groups, ops, i, start, x, y)
+      }
+      else => {
+        prove ops[..count] == ops[..i] + [ops[i]]
+        paint_step(
+          ops[..i],
+          ops[i],
+          joined(groups[..i]),
+          groups[i],
+          joined(groups[count..]),
+          start,
+          x,
+          y,
+        )
+      }
+    }
+  }
+}
+
+proof fn layer_step(groups: [List<Op>], ops: [Op], first: Int, start: Screen, x: Int, y: Int) {
+  require is_trimming(groups, ops), 0 <= first < ops.size, ops[first].paint is :layer(_)
+  require agree_at(groups, ops, first, start, x, y)
+  claim agree_at(groups, ops, first + 1, start, x, y)
+
+  prove is_trimmed(groups, ops, first)
+
+  split_at(groups, first)
+}
+
+proof fn unlayer_step(groups: [List<Op>], ops: [Op], last: Int, start: Screen, x: Int, y: Int) {
+  require is_trimming(groups, ops), 0 <= last < ops.size, ops[last].paint is :unlayer
+
+  spec first = open_layer(ops[..last])
+
+  require first >= 0, agree_at(groups, ops, first, start, x, y)
+  require opacity_of(ops[first]) == 0 or agree_at(groups, ops, last, start, x, y)
+
+  claim agree_at(groups, ops, last + 1, start, x, y)
+
+  prove is_trimmed(groups, ops, last)
+  prove is_trimmed(groups, ops, first)
+  trimmed_layer_draws(groups, ops, last, start, x, y)
+  layer_hides_nothing(groups, ops, last, x, y)
+  spec (drawn, beneath) =
+    (pixel_after(ops[..last], start, x, y), pixel_after(ops[..first], start, x, y))
+  prove pixel_after(ops[..last + 1], start, x, y)
+    == if ops[first].area.covers(x, y) {
+      faded(drawn, beneath, opacity_of(ops[first]))
+    } else {
+      drawn
+    }
+
+  if not ops[first].area.covers(x, y) { layer_clips(ops, last, start, x, y) }
+
+  // Where a layer no longer writes, it had only blended a pixel with itself.
+  if opacity_of(ops[first]) < 255 and times_written(groups[first], x, y) == 0 {
+    writes_add_up(groups, first + 1, last, x, y)
+    unwritten_is_unchanged(groups, ops, last, start, x, y)
+  }
+}
+
+pub proof fn same_picture(groups: [List<Op>], ops: [Op]) {
+  require is_trimming(groups, ops)
+  claim every start: Screen, x: Int, y: Int {
+    pixel_after(joined(groups), start, x, y) == pixel_after(ops, start, x, y)
+  } by {
+    same_unless_hidden(groups, ops, ops.size, start, x, y)
+  }
+}
+
+pub proof fn no_more_writes(groups: [List<Op>], ops: [Op], count: Int) {
+  require is_trimming(groups, ops), 0 <= count <= ops.size
+  decreases count
+  claim every x: Int, y: Int {
+    times_written(joined(groups[..count]), x, y) <= times_written(ops[..count], x, y)
+  }
+
+  if count > 0 {
+    no_more_writes(groups, ops, count - 1)
+    prove is_trimmed(groups, ops, count - 1)
+    split_at(groups, count - 1)
+  }
+}
+
+// Whether opaque paint covers a pixel after operation `i` and before `end`, and isn't in a later
+// layer that fades it.
+pub spec fn is_covered(ops: [Op], i: Int, end: Int, x: Int, y: Int) -> Bool {
+  require -1 <= i, end <= ops.size
+
+  any j in i + 1..end {
+    writes_opaquely(ops[j], x, y) and fading_layer(ops[..j]) <= i
+  }
+}
+
+// Whatever the trimmed list hides, my list covers with opaque paint.
+proof fn only_opaque_hides(groups: [List<Op>], ops: [Op], i: Int, end: Int, x: Int, y: Int) {
+  require is_trimming(groups, ops), 0 <= i < end <= ops.size, fading_layer(ops[..end]) <= i
+  require hides(joined(groups[i + 1..]), x, y)
+  decreases end
+  claim is_covered(ops, i, end, x, y) or hides(joined(groups[end..]), x, y)
+
+  if end > i + 1 {
+    spec last = end - 1
+    nesting_step(ops, last)
+    split_at(groups, last)
+    prove is_trimmed(groups, ops, last)
+    if is_paint(ops[last]) {
+      pieces_hide(groups[last], ops[last], joined(groups[end..]), x, y)
+    }
+
+    if ops[last].paint is :unlayer { layer_hides_nothing(groups, ops, last, x, y) }
+    only_opaque_hides(
+      groups,
+      ops,
+      i,
+      if fading_layer(ops[..last]) <= i { last } else { open_layer(ops[..last]) },
+      x,
+      y,
+    )
+  }
+}
+
+pub proof fn uncovered_paint_is_kept(groups: [List<Op>], ops: [Op], i: Int) {
+  require is_trimming(groups, ops), 0 <= i < ops.size
+  claim every x: Int, y: Int {
+    if affects(ops[i], x, y)
+        and not is_erasing(ops[..i])
+        and not is_covered(ops, i, ops.size, x, y) {
+      times_written(groups[i], x, y) == 1
+    }
+  } by {
+    prove is_trimmed(groups, ops, i)
+    prove fading_layer(ops[..ops.size]) < 0 and joined(groups[ops.size..]) == []
+    prove is_paint(ops[i]) or not affects(ops[i], x, y)
+    if hides(joined(groups[i + 1..]), x, y) { only_opaque_hides(groups, ops, i, ops.size, x, y) }
+  }
+}
+
+pub proof fn copy_reads_the_same(groups: [List<Op>], ops: [Op], i: Int) {
+  require is_trimming(groups, ops), 0 <= i < ops.size
+  claim every start: Screen, x: Int, y: Int {
+    if groups[i].any(piece => reads(piece, x, y)) {
+      pixel_after(joined(groups[..i]), start, x, y) == pixel_after(ops[..i], start, x, y)
+    }
+  } by {
+    same_unless_hidden(groups, ops, i, start, x, y)
+    pieces_hide(groups[i], ops[i], joined(groups[i + 1..]), x, y)
+  }
+
+  prove is_trimmed(groups, ops, i)
+
+  split_at(groups, i)
+}
+
+pub proof fn beneath_is_the_same(groups: [List<Op>], ops: [Op], last: Int) {
+  require is_trimming(groups, ops), 0 <= last < ops.size, ops[last].paint is :unlayer
+
+  spec first = open_layer(ops[..last])
+
+  require first >= 0, opacity_of(ops[first]) < 255, not is_erasing(ops[..first])
+
+  claim every start: Screen, x: Int, y: Int {
+    if not hides(joined(groups[last + 1..]), x, y) {
+      pixel_after(joined(groups[..first]), start, x, y) == pixel_after(ops[..first], start, x, y)
+    }
+  } by {
+    same_unless_hidden(groups, ops, first, start, x, y)
+    layer_hides_nothing(groups, ops, last, x, y)
+  }
+}
