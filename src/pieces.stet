@@ -121,8 +121,6 @@ pub proof fn paint_keeps_nesting(earlier: [Op], pieces: [Op], later: [Op]) {
   if pieces.size > 0 {
     paint_keeps_nesting(earlier, pieces[1..], later)
     paint_keeps_nesting(earlier, pieces[..pieces.size - 1], later)
-    prove (earlier + pieces)[..earlier.size + pieces.size - 1]
-      == earlier + pieces[..pieces.size - 1]
   }
 }
 
@@ -133,8 +131,6 @@ pub proof fn unpainted_is_unchanged(earlier: [Op], pieces: [Op], start: Screen, 
 
   if pieces.size > 0 {
     unpainted_is_unchanged(earlier, pieces[..pieces.size - 1], start, x, y)
-    prove (earlier + pieces)[..earlier.size + pieces.size - 1]
-      == earlier + pieces[..pieces.size - 1]
   }
 }
 

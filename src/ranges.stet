@@ -38,19 +38,6 @@ pub proof fn earlier_groups_are_free(
   require groups.size == ops.size, next.size == ops.size, next[start..] == groups[start..]
   claim is_range_trimmed(next, ops, start, end)
   claim joined(next[start..end]) == joined(groups[start..end])
-
-  prove every i in start..end { is_trimmed(next, ops, i) } by {
-    prove is_trimmed(groups, ops, i) and is_paired_from(ops, start, i)
-    prove next[i] == groups[i] and next[i + 1..] == groups[i + 1..]
-    if ops[i].paint is :unlayer {
-      spec first = open_layer(ops[..i])
-      prove next[first] == groups[first] and next[first + 1..] == groups[first + 1..]
-      prove next[first + 1..i] == groups[first + 1..i]
-      prove is_layer_trimmed(next, ops, first, i)
-    }
-  }
-
-  prove next[start..end] == groups[start..end] and next[end..] == groups[end..]
 }
 
 pub proof fn join(groups: [List<Op>], ops: [Op], start: Int, middle: Int, end: Int) {
@@ -73,14 +60,8 @@ pub proof fn add_paint(groups: [List<Op>], ops: [Op], i: Int) {
   claim is_range_trimmed(groups, ops, i, i + 1)
 
   split_at(groups, i)
-  prove is_trimmed(groups, ops, i)
-  prove joined(groups[i..i + 1]) == groups[i]
   paint_keeps_nesting([], groups[i], later)
-  if groups[i].size > 0 {
-    prove is_seen([groups[i][0]], later)
-    prove groups[i] == [groups[i][0]] + groups[i][1..]
-    prove is_seen(groups[i], later)
-  }
+  if groups[i].size > 0 { prove is_seen([groups[i][0]], later) }
 }
 
 // A range that's inside a layer of opacity 0 has no pieces.
@@ -91,7 +72,6 @@ proof fn is_all_erased(ops: [Op], start: Int, end: Int) {
 
   if start < end {
     spec last = end - 1
-    nesting_step(ops, last)
     if ops[last].paint is :unlayer {
       spec first = open_layer(ops[..last])
       is_all_erased(ops, start, first)
@@ -107,10 +87,7 @@ proof fn no_pieces(groups: [List<Op>], start: Int, end: Int) {
   decreases end - start
   claim joined(groups[start..end]).is_empty() == every i in start..end { groups[i].is_empty() }
 
-  if start < end {
-    no_pieces(groups, start + 1, end)
-    prove joined(groups[start..end]) == groups[start] + joined(groups[start + 1..end])
-  }
+  if start < end { no_pieces(groups, start + 1, end) }
 }
 
 // A range may be left with no pieces if none of its paint needs any.
@@ -127,15 +104,7 @@ proof fn drop_all(groups: [List<Op>], ops: [Op], start: Int, end: Int) {
   claim is_range_trimmed(groups, ops, start, end), joined(groups[start..end]).is_empty()
   claim joined(groups[start..]) == joined(groups[end..])
 
-  prove every i in start..end { is_trimmed(groups, ops, i) } by {
-    no_pieces(groups, i + 1, end)
-    split_between(groups, i + 1, end)
-    prove joined(groups[i + 1..]) == joined(groups[end..]) and groups[i] == []
-    if ops[i].paint is :unlayer { no_pieces(groups, open_layer(ops[..i]) + 1, i) }
-  }
-
-  no_pieces(groups, start, end)
-  split_between(groups, start, end)
+  prove every i in start..end { is_trimmed(groups, ops, i) }
 }
 
 pub proof fn erase_layer(groups: [List<Op>], ops: [Op], first: Int, last: Int) {
@@ -163,15 +132,11 @@ pub proof fn drop_layer(groups: [List<Op>], next: [List<Op>], ops: [Op], first: 
   spec later = joined(groups[last + 1..])
   no_pieces(groups, first + 1, last)
   split_at(groups, last)
-  prove next[last + 1..] == groups[last + 1..]
   prove every x: Int, y: Int { hides(joined(groups[last..]), x, y) == hides(later, x, y) }
   prove every i in first + 1..last {
     not is_paint(ops[i]) or is_erasing(ops[..i]) or stand_for([], ops[i], later)
   } by {
-    prove is_trimmed(groups, ops, i)
-    no_pieces(groups, i + 1, last)
     split_between(groups, i + 1, last)
-    prove joined(groups[i + 1..]) == joined(groups[last..]) and groups[i] == []
   }
 
   drop_all(next, ops, first, last + 1)
@@ -185,8 +150,6 @@ proof fn split_layer(groups: [List<Op>], first: Int, last: Int) {
   claim joined(groups[first..]) == groups[first] + joined(groups[first + 1..])
   claim joined(groups[first + 1..]) == contents + joined(groups[last..])
   claim joined(groups[last..]) == groups[last] + joined(groups[last + 1..])
-
-  prove groups[first..last + 1] == [groups[first]] + groups[first + 1..last] + [groups[last]]
 }
 
 pub proof fn unwrap_layer(groups: [List<Op>], ops: [Op], first: Int, last: Int) {
@@ -199,7 +162,6 @@ pub proof fn unwrap_layer(groups: [List<Op>], ops: [Op], first: Int, last: Int) 
   claim joined(groups[first..]) == joined(groups[first + 1..])
 
   split_layer(groups, first, last)
-  prove is_trimmed(groups, ops, first) and is_trimmed(groups, ops, last)
 }
 
 // `piece` is the layer, shrunk around its contents.
@@ -235,6 +197,4 @@ pub proof fn keep_layer(groups: [List<Op>], ops: [Op], first: Int, last: Int, pi
   prove every x: Int, y: Int { hides(joined(groups[last..]), x, y) == hides(later, x, y) }
   prove is_seen(contents, later)
   prove is_trimmed(groups, ops, first) and is_trimmed(groups, ops, last)
-  prove is_seen(joined(groups[first..last + 1]), later)
-  prove after_layer(joined(groups[first..])) == after_layer(later)
 }

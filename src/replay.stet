@@ -30,7 +30,6 @@ pub fn draw(list: DisplayList, edit screen: [Pixel]) {
     invariant shows(screen, list.bounds(), list.ops[..index], start)
     invariant are_open(layers, list.ops[..index], list.bounds(), start)
 
-    proof open_step(layers, list.ops[..index], op, list.bounds(), start)
     match op.paint {
       :fill(color) => fill_area(edit screen, list.width, op.area, color, op.mode)
       :polygon(color, corners) =>
@@ -66,14 +65,6 @@ spec fn remembers(layer: OpenLayer, ops: [Op], bounds: Rect, start: Screen) -> B
     if layer.area.covers(x, y) and bounds.covers(x, y) {
       pixel_in(layer.beneath, layer.area, x, y) == pixel_after(ops, start, x, y)
     }
-  }
-}
-
-proof fn open_step(layers: [OpenLayer], ops: [Op], op: Op, bounds: Rect, start: Screen) {
-  require are_open(layers, ops, bounds, start)
-  claim if op.paint is not :layer(_) | :unlayer { are_open(layers, ops + [op], bounds, start) }
-  claim if op.paint is :unlayer and layers.size > 0 {
-    are_open(layers[..layers.size - 1], ops + [op], bounds, start)
   }
 }
 

@@ -102,7 +102,6 @@ pub fn trim(list: DisplayList, op_cost: u32) -> Trimmed {
 
   // Every trimming keeps the rules.
   spec groups = trimmer.groups
-  prove is_trimming(groups, list.ops)
   proof trimming.same_picture(groups, list.ops)
   proof trimming.no_more_writes(groups, list.ops, list.ops.size)
   prove every i, op in list.ops {
@@ -194,14 +193,13 @@ fn Trimmer.trim_range(edit self, list: Nesting, start: Int, end: Int, edit footp
 
   var rest = end
   while rest > start {
+    // All from `rest` on is trimmed, and the walk is back in the layer that it began in.
     invariant start <= rest <= end and @has_trimmed(old self, list.ops, rest, end)
     invariant open_layer(list.ops[..rest]) == start - 1 and not is_erasing(list.ops[..rest])
     invariant has_gathered(footprint, old footprint, joined(@groups[rest..end]))
 
     spec groups = @groups
     last = rest - 1
-    proof trimming.nesting_step(list.ops, last)
-    prove is_in_place(list.ops, last)
     if list.ops[last].paint is :unlayer {
       rest = list.open_layers[last]
       @trim_layer(list, rest, last, edit footprint)
@@ -227,10 +225,8 @@ fn Trimmer.trim_paint(edit self, list: Nesting, index: Int, edit footprint: Foot
 
   // The pieces stand for this operation, given the trimmed list that follows it.
   proof before.step_back(@walk, list.ops[index], pieces, later)
-  prove @groups[index + 1..] == (old @groups)[index + 1..]
   proof ranges.add_paint(@groups, list.ops, index)
   proof trimming.split_at(@groups, index)
-  prove joined(@groups[index..index + 1]) == pieces
 
   @wasted[index] = wasted
   if edit footprint is some(painted) { painted.add(pieces) }
@@ -254,9 +250,7 @@ fn Trimmer.trim_layer(edit self, list: Nesting, first: Int, last: Int, edit oute
     }
     :layer(255) => {
       @wasted[first] = list.ops[first].pixels_written()
-      proof trimming.split_at(@groups, last)
       @trim_range(list, first + 1, last, edit outer)
-      prove @groups[last].is_empty() and @groups[last + 1..] == (old @groups)[last + 1..]
       proof ranges.unwrap_layer(@groups, list.ops, first, last)
     }
     else => @trim_translucent(list, first, last, edit outer)
@@ -279,14 +273,12 @@ fn Trimmer.trim_translucent(
 
   layer = list.ops[first]
   hidden_after = @walk.hidden_in(layer.area)
-  @kept.push(list.ops[last])
-  @groups = proof_only(@groups.with_item_at(last, [list.ops[last]]))
-  size_if_empty = @kept.size
 
-  spec later = joined((old @groups)[last + 1..])
-  prove @groups[last + 1..] == (old @groups)[last + 1..]
+  // The `unlayer` is taken back if nothing remains in the layer.
+  @kept.push(list.ops[last])
+  size_if_empty = @kept.size
+  @groups = proof_only(@groups.with_item_at(last, [list.ops[last]]))
   proof trimming.split_at(@groups, last)
-  prove every x: Int, y: Int { hides(joined(@groups[last..]), x, y) == hides(later, x, y) }
 
   var inner: Footprint? = Footprint.new(layer.area)
   @trim_range(list, first + 1, last, edit inner)
@@ -295,18 +287,13 @@ fn Trimmer.trim_translucent(
   spec groups = @groups
   prove groups[last] == [list.ops[last]] and groups[last + 1..] == (old @groups)[last + 1..]
   proof trimming.split_between(groups, first + 1, last)
-  prove (@kept.size == size_if_empty) == joined(groups[first + 1..last]).is_empty()
   if @kept.size == size_if_empty {
     _ = @kept.pop()
     @groups = proof_only(@groups.with_item_at(last, []))
     proof ranges.drop_layer(groups, @groups, list.ops, first, last)
-    prove @kept.reversed() == later
-    prove @walk.is_before(later)
-    prove @groups[last + 1..] == groups[last + 1..]
   } else {
     shrunk = Op { ..layer, area: footprint.written }
     @groups = proof_only(@groups.with_item_at(first, [shrunk]))
-    prove @groups[first + 1..] == groups[first + 1..] and @groups[last + 1..] == groups[last + 1..]
     proof ranges.earlier_groups_are_free(groups, @groups, list.ops, first + 1, last)
     proof ranges.keep_layer(@groups, list.ops, first, last, shrunk)
     proof trimming.split_at(@groups, first)

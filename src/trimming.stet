@@ -94,12 +94,9 @@ proof fn layer_clips(ops: [Op], count: Int, start: Screen, x: Int, y: Int) {
   claim pixel_after(ops[..count], start, x, y) == pixel_after(ops[..first], start, x, y)
 
   spec i = count - 1
-  nesting_step(ops, i)
-  prove is_in_place(ops, i)
   if is_paint(ops[i]) { layer_clips(ops, i, start, x, y) }
   if ops[i].paint is :unlayer {
     spec inner = open_layer(ops[..i])
-    prove is_in_place(ops, inner)
     layer_clips(ops, i, start, x, y)
     layer_clips(ops, inner, start, x, y)
   }
@@ -114,7 +111,6 @@ pub proof fn nests_alike(groups: [List<Op>], ops: [Op], count: Int) {
 
   if count > 0 {
     spec i = count - 1
-    nesting_step(ops, i)
     split_at(groups, i)
     prove is_trimmed(groups, ops, i)
     nests_alike(groups, ops, i)
@@ -170,8 +166,6 @@ proof fn writes_add_up(groups: [List<Op>], from: Int, to: Int, x: Int, y: Int) {
   require 0 <= from <= to <= groups.size
   claim times_written(joined(groups[..to]), x, y)
     == times_written(joined(groups[..from]), x, y) + times_written(joined(groups[from..to]), x, y)
-
-  split_between(groups, from, to)
 }
 
 // A pixel that none of the pieces in a layer has written so far is as it was beneath the layer.
@@ -260,7 +254,6 @@ proof fn same_unless_hidden(
 
   if count > 0 {
     spec i = count - 1
-    nesting_step(ops, i)
     split_at(groups, i)
     prove is_trimmed(groups, ops, i)
     if not is_erasing(ops[..i]) { same_unless_hidden(groups, ops, i, start, x, y) }
@@ -275,7 +268,6 @@ proof fn same_unless_hidden(
         unlayer_step(groups, ops, i, start, x, y)
       }
       else => {
-        prove ops[..count] == ops[..i] + [ops[i]]
         paint_step(
           ops[..i],
           ops[i],
@@ -297,8 +289,6 @@ proof fn layer_step(groups: [List<Op>], ops: [Op], first: Int, start: Screen, x:
   claim agree_at(groups, ops, first + 1, start, x, y)
 
   prove is_trimmed(groups, ops, first)
-
-  split_at(groups, first)
 }
 
 proof fn unlayer_step(groups: [List<Op>], ops: [Op], last: Int, start: Screen, x: Int, y: Int) {
@@ -315,14 +305,6 @@ proof fn unlayer_step(groups: [List<Op>], ops: [Op], last: Int, start: Screen, x
   prove is_trimmed(groups, ops, first)
   trimmed_layer_draws(groups, ops, last, start, x, y)
   layer_hides_nothing(groups, ops, last, x, y)
-  spec (drawn, beneath) =
-    (pixel_after(ops[..last], start, x, y), pixel_after(ops[..first], start, x, y))
-  prove pixel_after(ops[..last + 1], start, x, y)
-    == if ops[first].area.covers(x, y) {
-      faded(drawn, beneath, opacity_of(ops[first]))
-    } else {
-      drawn
-    }
 
   if not ops[first].area.covers(x, y) { layer_clips(ops, last, start, x, y) }
 
@@ -352,7 +334,6 @@ pub proof fn no_more_writes(groups: [List<Op>], ops: [Op], count: Int) {
   if count > 0 {
     no_more_writes(groups, ops, count - 1)
     prove is_trimmed(groups, ops, count - 1)
-    split_at(groups, count - 1)
   }
 }
 
@@ -403,9 +384,6 @@ pub proof fn uncovered_paint_is_kept(groups: [List<Op>], ops: [Op], i: Int) {
       times_written(groups[i], x, y) == 1
     }
   } by {
-    prove is_trimmed(groups, ops, i)
-    prove fading_layer(ops[..ops.size]) < 0 and joined(groups[ops.size..]) == []
-    prove is_paint(ops[i]) or not affects(ops[i], x, y)
     if hides(joined(groups[i + 1..]), x, y) { only_opaque_hides(groups, ops, i, ops.size, x, y) }
   }
 }
@@ -418,7 +396,6 @@ pub proof fn copy_reads_the_same(groups: [List<Op>], ops: [Op], i: Int) {
     }
   } by {
     same_unless_hidden(groups, ops, i, start, x, y)
-    pieces_hide(groups[i], ops[i], joined(groups[i + 1..]), x, y)
   }
 
   prove is_trimmed(groups, ops, i)
