@@ -32,6 +32,7 @@ pub fn Nesting.of(ops: [Op]) -> Nesting {
   claim result.ops == ops
 
   var open_layers = List<Int>(), open = -1
+  open_layers.reserve(ops.size)
   for index, op in ops {
     invariant open == open_layer(ops[..index]) and open_layers.size == index
     invariant every i in 0..index {
