@@ -69,6 +69,8 @@ in a comment, is a mistake, and the list is refused with that line's number.
 | `screen-copy X Y W H FROM_X FROM_Y` | Copies a part of the screen to X, Y. The two may overlap. |
 | `clip X Y W H` | Limits painting to a rectangle, within any clips before it. |
 | `unclip` | Undoes the latest clip. |
+| `layer OPACITY X Y W H` | Opens a layer, which fades all that's drawn in it as one. |
+| `unlayer` | Closes the latest layer. |
 
 Numbers are whole, and fit in 32 bits with a sign. X runs right and Y runs down, from 0. A COLOR is
 `RRGGBB` or `RRGGBBAA` in hex, and isn't premultiplied. The screen is opaque. MODE is `copy`, which
@@ -76,24 +78,72 @@ stores the color and ignores its alpha, or `blend`, which sets each channel to
 `(paint * alpha + screen * (255 - alpha) + 127) / 255`.
 
 **A list doesn't mark its end.** So a recording that was cut short is trimmed as far as it goes,
-with no warning, if its last line still makes sense.
+with no warning, if its last line still makes sense and no layer is open.
+
+## Layers
+
+`layer` remembers the pixels of its rectangle, and operations then draw on the screen as usual.
+`unlayer` blends what's now there over what was remembered, with OPACITY, from 0 to 255, as alpha.
+- The rectangle is cut to the screen and the current clips, and clips all that's in the layer.
+  `unlayer` undoes any clips that were opened inside, and `unclip` can't undo one from outside.
+- A screen copy inside reads anywhere on the screen, with the open layers' paint at full strength.
+- Every layer has to be closed. Up to 64 may be open at once, with up to 268,435,456 pixels in all
+  after cutting.
+
+A layer's contents are trimmed as usual. This is what becomes of the layer:
+
+| Opacity | Result | The pixels that it wastes |
+|-|-|-|
+| 0 | It's `dropped` with all that's in it. | All of its own, and all of its contents'. |
+| 255 | It's `unwrapped`. Its contents stay clipped, and hide like any other paint. | All of its own. |
+| Any other | It's `dropped` if nothing remains in it. Otherwise it's `shrunk` to the smallest rectangle around what its contents write, or `kept`. | Those that are covered before they're read, and those where its contents paint nothing but waste. |
+
+What's beneath a translucent layer shows through it, so opaque paint inside doesn't hide that. In
+the report and the heat map, a layer with its `unlayer` is one operation, which writes and blends
+each pixel of its rectangle once. Its contents count separately.
+
+demo/fading-dialog.txt has a layer of each kind, and a dialog that's half faded in:
+
+    tmp/overdraw render demo/fading-dialog.txt -o tmp/fading.png
+    tmp/overdraw trim demo/fading-dialog.txt -o tmp/trimmed.txt --top 3
+
+                       recorded  trimmed
+    operations               20       47
+    pixels written    2,555,143  965,663
+    pixels blended    2,546,503  508,663
+    writes per pixel       6.39     2.41
+
+    Painted for nothing: 1,589,480 (62.2%)
+
+    Worst offenders:
+    line  operation  painted   wasted    saved  result     label
+       5  layer      400,000  400,000  400,000  unwrapped  page
+      16  layer      400,000  400,000  400,000  dropped    closed menu
+      21  layer      400,000  337,600  337,600  shrunk     fading dialog
 
 ## What's proved, and what's tested
 
 src/meaning.stet says what a list draws, a pixel at a time. In its terms, these are proved of
-trimming, for every list and every `--op-cost` (the claims are on `trim`, in src/trim.stet):
+trimming, for every list, with layers or without, and every `--op-cost` (the claims are on `trim`,
+in src/trim.stet):
 - The trimmed list draws exactly the same pixels, whatever was on the screen before.
 - It writes no pixel more often than yours does.
 - Paint is kept unless opaque paint or a screen copy covers it later, so translucent paint hides
-  nothing. Blending clear paint, or copying a pixel onto itself, needn't be kept.
+  nothing. Nor does paint in a later layer whose opacity is below 255. Blending clear paint,
+  copying a pixel onto itself, and whatever is in a layer at 0 needn't be kept.
+- Wherever a translucent layer is seen, what's beneath it has the color that it had in your list.
 - Each pixel that a remaining screen copy reads has the color that it had at that point in your
   list, even if it's covered afterward.
-- Each remaining operation paints some pixel that nothing opaque covers before it's read or shown,
-  and none that's wholly opaque is still blended.
+- Each remaining fill, polygon, image or screen copy paints some pixel that nothing opaque covers
+  before it's read or shown, and none that's wholly opaque is still blended.
+- A layer at 0 goes with its contents, and none at 255 is left. Each remaining layer keeps its
+  opacity and is in one piece. It holds all that its contents write, and some of that is read or
+  shown after it.
 
 Those proofs go all the way down, through the cutting, the search for holes and the bitmap's words.
 These are proved too:
-- `render` works out the pixels that src/meaning.stet describes, with the blend formula above.
+- `render` works out the pixels that src/meaning.stet describes, with the blend formula above for
+  paint and for layers.
 - A polygon paints just the pixels that the even-odd rule gives, once each, and a clip never changes
   which of its other pixels are painted.
 - The overlap of two rectangles, which is how clips are applied, has exactly the pixels in both.
@@ -107,26 +157,29 @@ These are proved too:
 **Where the proofs stop.** Those about pixels begin with the list that was parsed, and end before
 the result is written as text or as a PNG. They're about runs that finish, and don't rule out a
 crash or a hang. That an area lies inside its bitmap is checked at run time, as are the indexes and
-arithmetic that aren't proved safe. `trim` doesn't replay its own result.
+arithmetic that aren't proved safe. `trim` also checks on every run that the parsed layers are
+closed and have clipped their contents. It doesn't replay its own result.
 
 These are only tested:
-- The rest of reading a list, from splitting the file into lines to applying its clips, and writing
-  one back out.
+- The rest of reading a list, from splitting the file into lines to applying its clips and the
+  limits on layers, and writing one back out.
 - That a list with mixed line ends is read whole or refused with no file written, and that LF and
   CR LF give the same trimmed list, report and pictures.
 - The numbers in the report, and the heat map.
-- How much is saved: which holes are cut out, and that each extra piece pays for itself.
+- How much is saved: which holes are cut out, that each extra piece pays for itself, and that a
+  layer is as small as it can be.
 - The messages and exit codes, the PNG encoder, and that an output is replaced whole or not at all.
 - That links to the recording are recognized, and that one output can't replace the other.
 - That pipes give the same bytes as plain files.
 
 Two models that share no code with the program check it from text to text, on a screen that starts
 out full of leftovers. src/model.tests works a pixel at a time, on generated lists of up to 40
-commands and 140 by 70 pixels. It checks the rules above, the counts of waste and the heat map's
-counts. test/model.py checks the picture, the writes, the report's totals and the heat map on lists
-of up to 1,500 operations and 1920 by 1080 pixels, in which hundreds are split at the default cost.
-Larger lists, up to the largest screen, are only compared by `render`. Scripts read the PNGs back
-with Python's zlib.
+commands and 140 by 70 pixels, and on small screens with layers up to four deep. It checks the rules
+above, the counts of waste and the heat map's counts. test/model.py checks the picture, the writes,
+the report's totals and the heat map on lists of up to 1,500 operations and 1920 by 1080 pixels, in
+which hundreds are split at the default cost, and on one of 400 operations with layers. Larger
+lists, up to the largest screen and the most layers, are only compared by `render`. Scripts read the
+PNGs back with Python's zlib.
 
 ## Speed
 
@@ -135,3 +188,7 @@ a side, and about 6 s if they're up to 2,000. 100,000 polygons take about 2 s. T
 takes 3 to 5 s and 2 GB with a heat map, but most of a minute if its background has to be cut around
 thousands of long, thin shapes. `render` paints every pixel, so it takes far longer on a wasteful
 list.
+
+A layer takes time by its own size. Trimming 100,000 layers of 20 by 20 pixels takes about 0.4 s,
+and one that fills a 3840 by 2160 screen takes about 2 ms. `render` needs 4 more bytes for each
+pixel of the open layers, so up to 1 GB.
