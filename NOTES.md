@@ -1,7 +1,11 @@
 # Notes
 
 ## Open questions
-None.
+1. May folding change a channel by 1? A layer over translucent paint rounds twice, and the folded
+   paint only once, so the ticket's formula usually draws slightly different pixels there. For
+   example, `fill blend 00000080` in `layer 128` turns `fdfdfd` into `bdbdbd`, and `00000040` turns
+   it into `bebebe`. Rule 1 outranks the ticket, so such a layer stays, as it did before. Opaque
+   paint and paint in `copy` mode always fold.
 
 ## Rules that must always hold
 1. The trimmed list draws exactly the same pixels as mine, whatever was on the screen before, with
@@ -21,6 +25,8 @@ None.
 10. A list gives the same trimmed list, report and pictures whether its lines end in LF or in CR LF.
 11. Wherever a translucent layer is seen, what was drawn beneath it is kept, however opaque the
     paint inside it.
+12. A folded layer leaves no `layer` or `unlayer` in the trimmed list, and costs no writes of its
+    own.
 
 ## Other rules
 - A recording is in the text format that README.md gives, and needn't mark its end.
@@ -41,13 +47,20 @@ None.
 - An image with some translucent pixels has its opaque parts copied only where they're large enough
   to pay for the extra pieces.
 - A layer at opacity 0 goes with all that's in it, and hides and keeps nothing. At 255 only the
-  layer goes. Any other is dropped if nothing remains in it, and otherwise shrinks around the pixels
-  that its remaining contents write. It's never split or merged.
+  layer goes. Any other is dropped if nothing remains in it, folded if it can be, and otherwise
+  shrinks around the pixels that its remaining contents write. It's never split or merged.
+- A translucent layer is folded if all that remains in it is one fill or polygon, and the folded
+  paint gives the same pixel as the layer over every color. Each layer is judged alone, from the
+  innermost out, whatever my list draws beneath it or over it.
+- Folded paint is blended, with alpha `(alpha * opacity + 127) / 255`, where `copy` mode counts as
+  alpha 255. It stays in the list, and has its row as before, even if that alpha is 0.
+- Folded paint with no label takes that of the innermost folded layer around it that has one. Its
+  row in the report still shows its own.
 - Paint beneath a translucent layer is wasted only where it's covered after the layer, and no
   remaining screen copy needs it. A copy of opaque paint in its own layer doesn't need it.
 - A layer with its `unlayer` is one operation, which writes and blends each of its pixels once. At 0
-  or 255 it wastes them all. Otherwise it wastes those that are covered before they're read, and
-  those where nothing inside it paints anything but waste.
+  or 255, or if it's folded, it wastes them all. Otherwise it wastes those that are covered before
+  they're read, and those where nothing inside it paints anything but waste.
 - A layer at 255 is reported as `unwrapped` even if nothing remains of it, as inside a layer at 0.
 - Every layer counts toward the limits of 64 open layers and 268,435,456 open pixels, whatever its
   opacity. An opacity that isn't a 32-bit whole number is refused as any other bad number is.
