@@ -139,6 +139,7 @@ test "layers are dropped, unwrapped or shrunk" with scenarios {
     unlayer
     layer 64 0 0 20 10 # tip
     fill blend 0000ff80 12 6 8 2 # text
+    fill blend 0000ff80 12 7 8 1 # underline
     unlayer
     unlayer
     unclip
@@ -149,12 +150,12 @@ test "layers are dropped, unwrapped or shrunk" with scenarios {
     """
   stdout = """
                       recorded  trimmed
-    operations              11        6
-    pixels written         852      354
-    pixels blended         852      128
-    writes per pixel      4.26     1.77
+    operations              12        7
+    pixels written         856      358
+    pixels blended         856      132
+    writes per pixel      4.28     1.79
 
-    Painted for nothing: 596 (70.0%)
+    Painted for nothing: 596 (69.6%)
 
     Worst offenders:
     line  operation  painted  wasted  saved  result     label
@@ -163,9 +164,9 @@ test "layers are dropped, unwrapped or shrunk" with scenarios {
       12  layer          140     132    132  shrunk     tip
        4  layer          140     116     28  shrunk     panel
        8  layer           32      32     32  unwrapped  bar
-      17  layer           20      20     20  dropped    badge
+      18  layer           20      20     20  dropped    badge
        2  fill           200      10      0  kept       page
-      18  fill             6       6      6  dropped    dot
+      19  fill             6       6      6  dropped    dot
 
     """
   trimmed = """
@@ -175,6 +176,7 @@ test "layers are dropped, unwrapped or shrunk" with scenarios {
     fill copy 00ff00 2 0 8 2  # strip
     layer 64 12 6 4 2  # tip
     fill blend 0000ff80 12 6 4 2  # text
+    fill blend 0000ff80 12 7 4 1  # underline
     unlayer
     unlayer
     fill copy 202020 18 0 2 5  # scroll bar

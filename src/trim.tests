@@ -139,10 +139,13 @@ test "a polygon is charged only for its own pixels, whatever was cut before it" 
 
 const page = "fill copy 111111 0 0 100 100"
 
+// A second operation, which keeps a layer from being folded.
+const dot = "fill copy 555555 30 30 1 1"
+
 test "a translucent layer shrinks around its contents, and what's beneath it is kept" {
-  lines = [page, "layer 254 0 0 100 100 # fade", "fill blend 222222 10 10 50 80", "unlayer # end"]
-  expect trimmed(lines)
-    == [page, "layer 254 10 10 50 80  # fade", "fill copy 222222 10 10 50 80", "unlayer"]
+  dialog = "fill blend 222222 10 10 50 80"
+  expect trimmed([page, "layer 254 0 0 100 100 # fade", dialog, dot, "unlayer # end"])
+    == [page, "layer 254 10 10 50 80  # fade", "fill copy 222222 10 10 50 80", dot, "unlayer"]
 }
 
 test "paint is hidden from inside its layer or after it, but not from a later translucent layer" {
@@ -152,6 +155,7 @@ test "paint is hidden from inside its layer or after it, but not from a later tr
     "fill copy 222222 0 0 100 20",
     "layer 128 0 20 100 20",
     "fill copy 333333 0 0 100 100",
+    dot,
     "unlayer",
     "unlayer",
     "fill copy 444444 0 70 100 30",
@@ -162,6 +166,7 @@ test "paint is hidden from inside its layer or after it, but not from a later tr
     "fill copy 222222 0 0 100 20",
     "layer 128 0 20 100 20",
     "fill copy 333333 0 20 100 20",
+    dot,
     "unlayer",
     "unlayer",
     "fill copy 444444 0 70 100 30",
@@ -192,8 +197,8 @@ test "a copy of opaque paint in its own layer doesn't need what's beneath that" 
 }
 
 test "a layer shrinks to a polygon's pixels, and not to its corners" {
-  expect trimmed(["layer 128 0 0 100 100", "polygon copy 111111 0 0 80 0 0 80", "unlayer"])
-    == ["layer 128 0 0 79 79", "polygon copy 111111 0 0 80 0 0 80", "unlayer"]
+  expect trimmed(["layer 128 0 0 100 100", "polygon copy 111111 0 0 80 0 0 80", dot, "unlayer"])
+    == ["layer 128 0 0 79 79", "polygon copy 111111 0 0 80 0 0 80", dot, "unlayer"]
 }
 
 // Checks the rules in NOTES.md with the model.
