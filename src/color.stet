@@ -12,6 +12,12 @@ pub fn Color.rgb(self) -> Pixel { @rgba >> 8 }
 
 pub fn Color.is_opaque(self) -> Bool { @alpha() == 255 }
 
+pub fn Color.with_alpha(self, alpha: u8) -> Color {
+  claim result.rgb() == @rgb() and result.alpha() == alpha
+
+  Color { rgba: (@rgb() << 8) | u32(alpha) }
+}
+
 // Reads RRGGBB or RRGGBBAA, in hex.
 pub fn Color.parse(digits: Str) -> Color? {
   if digits.size != 6 and digits.size != 8 { return none }
@@ -57,6 +63,30 @@ pub inline fn fade(drawn: Pixel, beneath: Pixel, opacity: u8) -> Pixel {
   Color { rgba: (drawn <<% 8) | u32(opacity) }.blend_over(beneath)
 }
 
+// Moves a layer's opacity into the alpha of the paint inside it.
+pub fn Color.folded(self, opacity: u8) -> Color {
+  claim result.rgb() == @rgb() and result.alpha() == (Int(@alpha()) * opacity + 127) / 255
+
+  @with_alpha(u8((@alpha() * opacity + 127) / 255))
+}
+
+// Whether the folded paint draws just what this does inside the layer, whatever is below. The layer
+// rounds twice and the folded paint once, so translucent paint is usually off by 1 somewhere.
+pub fn Color.folds_exactly(self, opacity: u8) -> Bool {
+  if @is_opaque() { return true }
+
+  // Channels don't affect each other, so the grays try every case.
+  for level in 0..256 {
+    if not @folds_over(u32(level * 0x01_0101), opacity) { return false }
+  }
+
+  true
+}
+
+fn Color.folds_over(self, below: Pixel, opacity: u8) -> Bool {
+  @folded(opacity).blend_over(below) == fade(@blend_over(below), below, opacity)
+}
+
 spec fn mean(above: Int, below: Int, alpha: Int) -> Int {
   (above * alpha + below * (255 - alpha) + 127) / 255
 }
@@ -79,3 +109,24 @@ test "a color is read and written in hex" {
 }
 
 expect Color { rgba: 0xff00_4080 }.blend_over(0x00ff40) == 0x807f40
+
+test "a layer's opacity is folded into alpha, to the nearest" {
+  expect Color { rgba: 0x2060_c0ff }.folded(138) == Color { rgba: 0x2060_c08a }
+  expect Color { rgba: 0x2060_c001 }.folded(127) == Color { rgba: 0x2060_c000 }
+  expect Color { rgba: 0x2060_c001 }.folded(128) == Color { rgba: 0x2060_c001 }
+}
+
+test "opaque paint folds exactly, and translucent paint only sometimes" {
+  expect Color { rgba: 0x2060_c0ff }.folds_exactly(each(1, 128, 254))
+  expect Color { rgba: 0x0000_0050 }.folds_exactly(51)
+
+  shade = Color { rgba: 0x0000_0080 }
+  expect not shade.folds_exactly(128)
+  expect fade(shade.blend_over(0xfdfdfd), 0xfdfdfd, 128) == 0xbdbdbd
+  expect shade.folded(128).blend_over(0xfdfdfd) == 0xbebebe
+}
+
+test "one channel is enough to spoil a fold" {
+  expect Color { rgba: 0x8080_808d }.folds_exactly(103)
+  expect not Color { rgba: each(0x0080_808d, 0x8000_808d, 0x8080_008d) }.folds_exactly(103)
+}
