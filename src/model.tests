@@ -4,7 +4,13 @@
 pub data Recording { width: Int, height: Int, steps: List<Step> }
 
 // One drawing operation, as every pixel that it writes.
-pub data Step { line: Int, is_blended: Bool, writes: List<Write>, role: Role = :draws }
+pub data Step {
+  line: Int,
+  is_blended: Bool,
+  writes: List<Write>,
+  role: Role = :draws,
+  rgba: Int? = none,  // only a fill or a polygon has one
+}
 
 // A layer's writes are listed in the step that opens it.
 pub type Role = draws | opens(opacity: Int) | closes
@@ -49,7 +55,9 @@ pub fn load(text: Str) -> Recording {
       }
       else => {
         writes = writes_of(words, recording.width, recording.height, clips, textures)
-        recording.steps.push(Step { line: index + 1, is_blended: words[1] == "blend", writes })
+        color = if words[0] is "fill" | "polygon" { some(rgba(words[2])) } else { none }
+        is_blended = words[1] == "blend"
+        recording.steps.push(Step { line: index + 1, is_blended, writes, rgba: color })
       }
     }
   }
@@ -235,6 +243,50 @@ pub fn Recording.seen_writes(self) -> List<List<Write>> {
   }
 
   seen
+}
+
+// The steps that are folded layers, and the color that each folded fill or polygon is blended with.
+pub data Folds { layers: Set<Int> = Set(), colors: Map<Int, Int> = Map() }
+
+pub fn Recording.folds(self) -> Folds {
+  seen = @seen_writes()
+  var folds = Folds {}, remaining = List<Int>(), open = List<(Int, Int)>()
+  for index, step in @steps {
+    if step.role is :draws and not seen[index].is_empty() { remaining.push(index) }
+    if step.role is :opens(opacity) { open.push((index, opacity)) }
+    if step.role is not :closes { continue }
+
+    (layer, opacity) = open.pop() else panic("no layer")
+    inside = remaining.filter(other => other > layer)
+    if opacity == 255 or inside.is_empty() { continue }
+    if inside is [only] and @steps[only].rgba is some(recorded) {
+      own = if @steps[only].is_blended { recorded } else { recorded / 256 * 256 + 255 }
+      paint = folds.colors.get(only) else own
+      folded = paint / 256 * 256 + (paint % 256 * opacity + 127) / 255
+      if is_same_in_layer(paint, opacity, folded) {
+        folds.layers.add(layer)
+        folds.colors[only] = folded
+        continue
+      }
+    }
+
+    remaining.push(layer)
+  }
+
+  folds
+}
+
+// Tries each value of each channel below.
+fn is_same_in_layer(paint: Int, opacity: Int, folded: Int) -> Bool {
+  for unit in [1, 256, 65_536] {
+    for value in 0..256 {
+      below = 0x80_8080 - 0x80 * unit + value * unit
+      in_layer = blend(Int(blend(paint, below)) * 256 + opacity, below)
+      if in_layer != blend(folded, below) { return false }
+    }
+  }
+
+  true
 }
 
 // Returns the steps between a layer and its `unlayer`.

@@ -16,6 +16,27 @@ pub fn layered_recording(seed: u64) -> Text {
   maker.header() + maker.group(0)
 }
 
+// Wraps single operations in layers, with other paint over them and under them.
+pub fn foldable_recording(seed: u64) -> Text {
+  var maker = Maker.small(seed)
+  var text = maker.header()
+  for _ in 0..maker.rng.between(2, 8) {
+    var lines = "{maker.drawing()}\n"
+    for _ in 0..maker.rng.below(4) {
+      if maker.rng.chance(0.2) { lines = "{maker.drawing()}\n{lines}" }
+      if maker.rng.chance(0.2) { lines.add("{maker.drawing()}\n") }
+
+      // Translucent paint folds exactly more often at 51 and 85, which divide 255.
+      opacity = if maker.rng.chance(0.4) { 51 + 34 * maker.rng.below(2) } else { maker.opacity() }
+      lines = "layer {opacity} {maker.wide_box()}\n{lines}unlayer\n"
+    }
+
+    text.add(lines)
+  }
+
+  text
+}
+
 fn Maker.small(seed: u64) -> Maker {
   var rng = random.new(seed)
 

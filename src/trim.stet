@@ -1,6 +1,7 @@
 // Rewrites a display list so that it paints less. It walks the list backward, and keeps what's
 // needed of each operation.
 import ./display_list { DisplayList, Op }
+import ./fold
 import ./footprint { Footprint }
 import ./meaning {
   Screen, affects, hides, is_erasing, is_paint, opacity_of, open_layer, pixel_after, reads,
@@ -15,6 +16,7 @@ import ./walk { Outcome, Walk }
 pub data Trimmed {
   list: DisplayList,  // a polygon's area may reach outside a shrunk layer, though its pixels don't
   wasted: List<Int>,  // for each of the original operations, the pixels that it painted for nothing
+  is_folded: List<Bool>,  // for each of them, whether it's a layer that was folded into its paint
   groups: ProofOnly<List<List<Op>>>,  // for each of them, its pieces
 }
 
@@ -93,6 +95,7 @@ pub fn trim(list: DisplayList, op_cost: u32) -> Trimmed {
   var trimmer = Trimmer {
     walk: Walk.new(list.width, list.height, op_cost),
     wasted: List.filled(list.ops.size, 0),
+    is_folded: List.filled(list.ops.size, false),
     groups: proof_only(list.ops.map(_ => List<Op>())),
   }
 
@@ -147,6 +150,7 @@ pub fn trim(list: DisplayList, op_cost: u32) -> Trimmed {
   Trimmed {
     list: DisplayList { width: list.width, height: list.height, ops: take trimmer.kept },
     wasted: take trimmer.wasted,
+    is_folded: take trimmer.is_folded,
     groups: trimmer.groups,
   }
 }
@@ -155,6 +159,7 @@ type Trimmer {
   walk: Walk,
   kept: List<Op> = [],  // the trimmed list so far, from its end backward
   wasted: List<Int>,
+  is_folded: List<Bool>,
   groups: ProofOnly<List<List<Op>>>,
 }
 
@@ -253,7 +258,8 @@ fn Trimmer.trim_layer(edit self, list: Nesting, first: Int, last: Int, edit oute
       @trim_range(list, first + 1, last, edit outer)
       proof ranges.unwrap_layer(@groups, list.ops, first, last)
     }
-    else => @trim_translucent(list, first, last, edit outer)
+    :layer(opacity) => @trim_translucent(list, first, last, opacity, edit outer)
+    else => panic("an `unlayer` is paired with a layer")
   }
 }
 
@@ -262,19 +268,20 @@ fn Trimmer.trim_translucent(
   list: Nesting,
   first: Int,
   last: Int,
+  opacity: u8,
   edit outer: Footprint?,
 ) {
   proved require @is_at(list.ops, last + 1),
     is_layer(list.ops, first, last),
     not is_erasing(list.ops[..first])
-  proved require 0 < opacity_of(list.ops[first]) < 255
+  proved require opacity == opacity_of(list.ops[first]), 0 < opacity < 255
   claim @has_trimmed(old self, list.ops, first, last + 1)
   claim has_gathered(outer, old outer, joined(@groups[first..last + 1]))
 
   layer = list.ops[first]
   hidden_after = @walk.hidden_in(layer.area)
 
-  // The `unlayer` is taken back if nothing remains in the layer.
+  // The `unlayer` is taken back if the layer is dropped or folded.
   @kept.push(list.ops[last])
   size_if_empty = @kept.size
   @groups = proof_only(@groups.with_item_at(last, [list.ops[last]]))
@@ -297,11 +304,22 @@ fn Trimmer.trim_translucent(
     proof ranges.earlier_groups_are_free(groups, @groups, list.ops, first + 1, last)
     proof ranges.keep_layer(@groups, list.ops, first, last, shrunk)
     proof trimming.split_at(@groups, first)
-    @kept.push(shrunk)
+    if fold.color_for(@kept[size_if_empty..], opacity) is some(color) {
+      for edit piece in @kept[size_if_empty..] { fold.apply(edit piece, color, layer.label) }
+      _ = @kept.remove(size_if_empty - 1)
+      @is_folded[first] = true
+    } else {
+      @kept.push(shrunk)
+    }
+
     @walk.show_through(footprint.written, hidden_after, layer.area.corner())
     prove @walk.is_before(joined(@groups[first..]))
     if edit outer is some(painted) { painted.add_layer(footprint) }
   }
 
-  @wasted[first] = footprint.waste(hidden_after)
+  @wasted[first] = if @is_folded[first] {
+    layer.pixels_written()
+  } else {
+    footprint.waste(hidden_after)
+  }
 }

@@ -201,6 +201,67 @@ test "a layer shrinks to a polygon's pixels, and not to its corners" {
     == ["layer 128 0 0 79 79", "polygon copy 111111 0 0 80 0 0 80", dot, "unlayer"]
 }
 
+fn in_layer(opacity: Int, contents: Str) -> Text {
+  "layer {opacity} 0 0 100 100 # at {opacity}\n{contents}\nunlayer"
+}
+
+test "a layer with one fill is folded, and copied paint counts as opaque" {
+  paint = each("blend 222222", "copy 222222", "copy 22222280", "copy 22222200")
+  expect trimmed([page, in_layer(100, "fill {paint} 0 0 9 9")])
+    == [page, "fill blend 22222264 0 0 9 9  # at 100"]
+}
+
+test "translucent paint is folded only if that changes no pixel, whatever is beneath" {
+  exact = in_layer(51, "fill blend 00000050 0 0 9 9")
+  expect trimmed([exact]) == ["fill blend 00000010 0 0 9 9  # at 51"]
+
+  // Folded, this would turn fdfdfd into bebebe, and not bdbdbd.
+  shade = "fill blend 00000080 0 0 9 9"
+  expect trimmed([in_layer(128, shade)]) == ["layer 128 0 0 9 9  # at 128", shade, "unlayer"]
+}
+
+test "an outer layer is folded after an inner one, if that's exact too" {
+  inner = in_layer(80, "fill blend 000000 0 0 9 9")
+  expect trimmed([in_layer(51, in_layer(255, inner))]) == ["fill blend 00000010 0 0 9 9  # at 80"]
+  expect trimmed([in_layer(128, inner)])
+    == ["layer 128 0 0 9 9  # at 128", "fill blend 00000050 0 0 9 9  # at 80", "unlayer"]
+}
+
+test "a layer around one that stays isn't folded" {
+  expect trimmed([in_layer(51, in_layer(128, "fill blend 00000080 0 0 9 9"))])
+      .count(line => line == "unlayer")
+    == 2
+}
+
+test "folded paint takes no label from a layer that's unwrapped" {
+  fill = "fill blend 000000 0 0 9 9"
+  expect trimmed([in_layer(80, in_layer(255, fill))]) == ["fill blend 00000050 0 0 9 9  # at 80"]
+  expect trimmed([in_layer(51, "layer 80 0 0 9 9\n{fill}\nunlayer")])
+    == ["fill blend 00000010 0 0 9 9  # at 51"]
+}
+
+test "folded paint is kept even if its alpha rounds to 0" {
+  expect trimmed([in_layer(1, "fill blend 22222240 0 0 9 9")])
+    == ["fill blend 22222200 0 0 9 9  # at 1"]
+}
+
+test "two fills aren't folded, even if they look like pieces of one" {
+  halves = "fill copy 222222 0 0 9 9\nfill copy 222222 9 0 9 9"
+  expect trimmed([in_layer(128, halves)]).join("\n")
+    == "layer 128 0 0 18 9  # at 128\n{halves}\nunlayer"
+}
+
+// Folding may leave paint clear, though it was seen. This counts that as the faintest paint.
+fn with_nothing_clear(take recording: model.Recording) -> model.Recording {
+  for edit step in recording.steps {
+    if step.is_blended and step.rgba is some(rgba) and rgba % 256 == 0 {
+      for edit write in step.writes { write.source = :paint(rgba + 1) }
+    }
+  }
+
+  recording
+}
+
 // Checks the rules in NOTES.md with the model.
 fn check_rules(recording: Str, op_cost: u32) {
   list = parser.parse(recording)
@@ -224,9 +285,28 @@ fn check_rules(recording: Str, op_cost: u32) {
   heat_before = before.heat()
   for at, count in after.heat() { expect count <= heat_before[at] }
 
-  // The writes that can be seen are all kept. That includes those under translucent paint.
-  seen_before = before.seen_writes()
-  seen_after = after.seen_writes()
+  // Just the right layers are folded, and only their paint changes its color.
+  folds = before.folds()
+  for index, op in list.ops {
+    expect result.is_folded[index] == folds.layers.has(index)
+    if result.is_folded[index] { expect result.pieces_of(op).is_empty() }
+    for at, piece in result.list.ops {
+      if piece.line != op.line { continue }
+      expect after.steps[at].rgba == (folds.colors.get(index) else before.steps[index].rgba)
+      if folds.colors.has(index) {
+        expect after.steps[at].is_blended
+      } else if after.steps[at].is_blended and after.steps[at].rgba is some(rgba) {
+        expect rgba % 256 > 0
+      }
+    }
+  }
+
+  // The writes that can be seen are all kept, apart from a folded layer's own. That includes those
+  // under translucent paint.
+  var seen_before = before.seen_writes()
+  for layer in folds.layers { seen_before[layer].clear() }
+  counted = with_nothing_clear(after)
+  seen_after = counted.seen_writes()
   expect seen_after.sum(writes => writes.size) == seen_before.sum(writes => writes.size)
 
   for index, step in after.steps {
@@ -238,7 +318,7 @@ fn check_rules(recording: Str, op_cost: u32) {
   // write pixels that aren't seen.
   for index, op in result.list.ops {
     if op_cost > 0 or op.paint is :screen_copy(_) | :layer(_) { continue }
-    step = after.steps[index]
+    step = counted.steps[index]
     expect seen_after[index] == step.writes
     if step.is_blended { expect not step.writes.any(write => write.is_opaque()) }
   }
@@ -297,6 +377,22 @@ test "layers are left in many of those lists, and some inside others" {
   }
 
   expect kept_count > 30 and nested_count > 10
+}
+
+test "it keeps them where most layers hold just one operation" (seed: u64) {
+  set_time_limit(120s)
+  check_rules(samples.foldable_recording(seed), each(0, 256))
+}
+
+test "many of those lists have layers to fold, and some have one folded inside another" {
+  var folded_count = 0, nested_count = 0
+  for seed in 0..100 {
+    folds = model.load(samples.foldable_recording(u64(seed))).folds()
+    folded_count += Int(not folds.layers.is_empty())
+    nested_count += Int(folds.layers.size > folds.colors.size)
+  }
+
+  expect folded_count > 50 and nested_count > 10
 }
 
 test "it keeps them on larger lists, at the default cost of a piece" (seed: u64) {
