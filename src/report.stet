@@ -70,7 +70,7 @@ fn offenders(recorded: DisplayList, trimmed: Trimmed, top: Size) -> Text {
       painted.with_commas(),
       trimmed.wasted[index].with_commas(),
       saved.with_commas(),
-      outcome(op, pieces.size, saved),
+      outcome(op, trimmed.is_folded[index], pieces.size, saved),
       op.label,
     ])
   }
@@ -78,7 +78,8 @@ fn offenders(recorded: DisplayList, trimmed: Trimmed, top: Size) -> Text {
   unicode.format_table(rows, [:right, :left, :right, :right, :right])
 }
 
-fn outcome(op: Op, piece_count: Size, saved: Int) -> Text {
+fn outcome(op: Op, is_folded: Bool, piece_count: Size, saved: Int) -> Text {
+  if is_folded { return "folded" }
   if op.paint is :layer(255) { return "unwrapped" }
   match piece_count {
     0 => "dropped"
