@@ -85,6 +85,16 @@ def deepest_layers():
     yield from ["unlayer"] * 64
 
 
+def table():
+    """Has a layer for each divider, and one for a shade that's cut into pieces around the cells."""
+    yield "screen 3840 2160\nfill blend ffffff 0 0 3840 2160"
+    for y in range(0, 2160, 40):
+        yield f"layer 30 0 0 3840 2160\nfill blend 000000 0 {y} 3840 1\nunlayer"
+    yield "layer 100 0 0 3840 2160\nfill blend 000000 0 0 3840 2160\nunlayer"
+    for y in range(5, 2160, 40):
+        yield from (f"fill blend 2060c0 {x} {y} 60 30" for x in range(0, 3840, 80))
+
+
 before, after = check(DEMO)
 assert after < before / 4
 heat = read_png("heat.png")
@@ -97,3 +107,7 @@ check_lines("bars", bar_chart())
 check_lines("largest screen", busy_frame(16384, 16384, 1000, 2000))
 check_lines("small layers", small_layers(100_000))
 check_lines("deepest layers", deepest_layers())
+
+check_lines("table", table())
+with open("trimmed") as file:
+    assert "layer" not in file.read()

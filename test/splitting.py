@@ -103,6 +103,16 @@ def with_layers(recording, width, height):
     return "\n".join(lines + ["unlayer"] * open_count)
 
 
+def with_lone_layers(recording, width, height):
+    """Gives half of a frame's operations a layer each."""
+    lines = []
+    for line in recording.split("\n"):
+        if "#" in line and rng.random() < 0.5:
+            line = f"layer {rng.randrange(1, 255)} 0 0 {width} {height}\n{line}\nunlayer"
+        lines.append(line)
+    return "\n".join(lines)
+
+
 def read_demo(name):
     with open(os.path.join(DEMOS, name)) as file:
         return file.read()
@@ -131,3 +141,8 @@ for recording in [demo, frame(640, 480, 200, 400), fading, layered]:
         file.write(recording)
     run("render", "list", "-o", "picture.png")
     assert read_png("picture.png") == Screen(recording, bytes).pixels()
+
+# Many layers fold, and others stay. Folded paint is known by an alpha that `color` doesn't give.
+trimmed = check(with_lone_layers(frame(320, 240, 150, 200), 320, 240))
+folded = set(re.findall(r"blend \w{6}(?!28|80|fe)\w\w .*# (.*)", trimmed))
+assert len(folded) >= 10 and trimmed.count("unlayer") >= 10
