@@ -73,18 +73,64 @@ pub fn Color.folded(self, opacity: u8) -> Color {
 // Whether the folded paint draws just what this does inside the layer, whatever is below. The layer
 // rounds twice and the folded paint once, so translucent paint is usually off by 1 somewhere.
 pub fn Color.folds_exactly(self, opacity: u8) -> Bool {
+  claim result == every below: Pixel { below > 0xff_ffff or @folds_over(below, opacity) }
+
   if @is_opaque() { return true }
 
   // Channels don't affect each other, so the grays try every case.
   for level in 0..256 {
+    invariant every done in 0..level { @folds_over(u32(done * 0x01_0101), opacity) }
+
     if not @folds_over(u32(level * 0x01_0101), opacity) { return false }
+  }
+
+  prove every below: Pixel { below > 0xff_ffff or @folds_over(below, opacity) } by {
+    if below <= 0xff_ffff {
+      @folds_by_channel(below, opacity)
+      @gray_folds_by_channel(below / 65_536 % 256, opacity)
+      @gray_folds_by_channel(below / 256 % 256, opacity)
+      @gray_folds_by_channel(below % 256, opacity)
+    }
   }
 
   true
 }
 
-fn Color.folds_over(self, below: Pixel, opacity: u8) -> Bool {
+pub fn Color.folds_over(self, below: Pixel, opacity: u8) -> Bool {
   @folded(opacity).blend_over(below) == fade(@blend_over(below), below, opacity)
+}
+
+spec fn Color.folds_channel(self, paint: Int, below: Int, opacity: u8) -> Bool {
+  opaque
+  mean(paint, below, @folded(opacity).rgba % 256)
+    == mean(mean(paint, below, @rgba % 256), below, opacity)
+}
+
+proof fn Color.folds_by_channel(self, below: Pixel, opacity: u8) {
+  require below <= 0xff_ffff
+  claim @folds_over(below, opacity)
+    == (@folds_channel(@rgba / 0x100_0000, below / 65_536 % 256, opacity)
+      and @folds_channel(@rgba / 65_536 % 256, below / 256 % 256, opacity)
+      and @folds_channel(@rgba / 256 % 256, below % 256, opacity))
+
+  spec folded = @folded(opacity)
+  spec (once, twice) = (folded.blend_over(below), fade(@blend_over(below), below, opacity))
+  prove folded.rgba / 256 == @rgba / 256
+  prove folded.rgba / 65_536 == @rgba / 65_536 and folded.rgba / 0x100_0000 == @rgba / 0x100_0000
+  prove @folds_channel(@rgba / 0x100_0000, below / 65_536 % 256, opacity)
+    == (once / 65_536 == twice / 65_536)
+  prove @folds_channel(@rgba / 65_536 % 256, below / 256 % 256, opacity)
+    == (once / 256 % 256 == twice / 256 % 256)
+  prove @folds_channel(@rgba / 256 % 256, below % 256, opacity) == (once % 256 == twice % 256)
+}
+
+proof fn Color.gray_folds_by_channel(self, level: Int, opacity: u8) {
+  require 0 <= level < 256, @folds_over(u32(level * 0x01_0101), opacity)
+  claim @folds_channel(@rgba / 0x100_0000, level, opacity)
+  claim @folds_channel(@rgba / 65_536 % 256, level, opacity)
+  claim @folds_channel(@rgba / 256 % 256, level, opacity)
+
+  @folds_by_channel(u32(level * 0x01_0101), opacity)
 }
 
 spec fn mean(above: Int, below: Int, alpha: Int) -> Int {

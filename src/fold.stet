@@ -1,26 +1,91 @@
 // Does without a translucent layer that holds just one fill or polygon, by moving the layer's
 // opacity into that paint.
-import ./color { Color }
-import ./display_list { Op }
+import ./color { Color, Pixel }
+import ./display_list { Op, Paint }
+import ./meaning { color_of, faded, painted }
+
+pub spec fn is_plain(paint: Paint) -> Bool { paint is :fill(_) | :polygon(_, _) }
+
+// A fill or a polygon has the same color everywhere.
+pub spec fn plain_color(piece: Op) -> Color { color_of(piece.paint, 0, 0) }
+
+pub spec fn folded_color(piece: Op, opacity: u8) -> Color {
+  color = plain_color(piece)
+  (if piece.mode is :copied { color.with_alpha(255) } else { color }).folded(opacity)
+}
+
+// Whether the folded color draws what a piece does inside a layer, whatever is below.
+pub spec fn is_exact(piece: Op, opacity: u8) -> Bool {
+  opaque
+  is_plain(piece.paint) and every below: Pixel {
+    if below <= 0xff_ffff {
+      painted(folded_color(piece, opacity), :blended, below)
+        == faded(painted(plain_color(piece), piece.mode, below), below, opacity)
+    }
+  }
+}
+
+// Whether a layer's contents are pieces of one fill or polygon, and folding changes no pixel.
+pub spec fn can_fold(contents: [Op], opacity: u8) -> Bool {
+  not contents.is_empty()
+    and every piece in contents { piece.line == contents[0].line and is_exact(piece, opacity) }
+}
 
 // Returns the color to blend in a layer's place, if all that remains in it is pieces of one fill or
 // polygon, and folding them would change no pixel.
 pub fn color_for(contents: [Op], opacity: u8) -> Color? {
+  claim if result is some(color) {
+    not contents.is_empty()
+      and (every piece in contents { piece.line == contents[0].line })
+      and is_exact(contents[0], opacity)
+      and color == folded_color(contents[0], opacity)
+  } else {
+    not can_fold(contents, opacity)
+  }
+
   piece = try contents.first()
   (:fill(color) | :polygon(color, _)) = piece.paint else return none
   if contents.any(other => other.line != piece.line) { return none }
 
   drawn = if piece.mode is :copied { color.with_alpha(255) } else { color }
+  prove every below: Pixel {
+    if below <= 0xff_ffff {
+      drawn.folds_over(below, opacity)
+        == (painted(folded_color(piece, opacity), :blended, below)
+          == faded(painted(plain_color(piece), piece.mode, below), below, opacity))
+    }
+  }
+
   if drawn.folds_exactly(opacity) { drawn.folded(opacity) } else { none }
 }
 
-// Makes a piece of a layer's paint stand for the layer too.
-pub fn apply(edit piece: Op, folded: Color, layer_label: Str) {
-  match edit piece.paint {
-    :fill(color) | :polygon(color, _) => color = folded
-    else => panic("only a fill or a polygon is folded")
+pub spec fn has_same_shape(paint: Paint, other: Paint) -> Bool {
+  match paint {
+    :fill(_) => other is :fill(_)
+    :polygon(_, corners) => other is :polygon(_, other_corners) and corners == other_corners
+    else => false
   }
+}
 
-  piece.mode = :blended
-  if piece.label.is_empty() { piece.label = layer_label }
+pub spec fn is_recolored(piece: Op, original: Op, color: Color) -> Bool {
+  piece.line == original.line
+    and piece.area == original.area
+    and has_same_shape(piece.paint, original.paint)
+    and piece.mode is :blended
+    and plain_color(piece) == color
+}
+
+// Makes the pieces of a layer's paint stand for the layer too.
+pub fn apply(edit pieces: [Op], folded: Color, layer_label: Str) {
+  claim every i, piece in pieces { is_recolored(piece, (old pieces)[i], folded) }
+
+  for edit piece in pieces {
+    match edit piece.paint {
+      :fill(color) | :polygon(color, _) => color = folded
+      else => panic("only a fill or a polygon is folded")
+    }
+
+    piece.mode = :blended
+    if piece.label.is_empty() { piece.label = layer_label }
+  }
 }

@@ -82,7 +82,7 @@ proof fn is_all_erased(ops: [Op], start: Int, end: Int) {
   }
 }
 
-proof fn no_pieces(groups: [List<Op>], start: Int, end: Int) {
+pub proof fn no_pieces(groups: [List<Op>], start: Int, end: Int) {
   require 0 <= start <= end <= groups.size
   decreases end - start
   claim joined(groups[start..end]).is_empty() == every i in start..end { groups[i].is_empty() }
@@ -142,7 +142,7 @@ pub proof fn drop_layer(groups: [List<Op>], next: [List<Op>], ops: [Op], first: 
   drop_all(next, ops, first, last + 1)
 }
 
-proof fn split_layer(groups: [List<Op>], first: Int, last: Int) {
+pub proof fn split_layer(groups: [List<Op>], first: Int, last: Int) {
   require 0 <= first < last < groups.size
 
   spec contents = joined(groups[first + 1..last])

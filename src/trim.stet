@@ -1,11 +1,13 @@
 // Rewrites a display list so that it paints less. It walks the list backward, and keeps what's
 // needed of each operation.
+import ./alike
 import ./display_list { DisplayList, Op }
-import ./fold
+import ./fold { can_fold }
+import ./folding { Folding, are_folded_from, first_left, has_one_left, is_in_fold }
 import ./footprint { Footprint }
 import ./meaning {
   Screen, affects, hides, is_erasing, is_paint, opacity_of, open_layer, pixel_after, reads,
-  times_written,
+  times_written, writes,
 }
 import ./nesting { Nesting, is_in_place }
 import ./pieces { are_lean, are_pieces_of, joined }
@@ -40,9 +42,17 @@ pub fn trim(list: DisplayList, op_cost: u32) -> Trimmed {
     times_written(result.list.ops, x, y) <= times_written(list.ops, x, y)
   }
 
-  // It's made of pieces of my operations, in their order.
+  // It's made of pieces of my operations, in their order. Those in a folded layer are of a fill or
+  // a polygon, and keep all but their alpha and their mode.
   claim result.list.ops == joined(result.groups) and result.groups.size == list.ops.size
-  claim every i, op in list.ops { are_pieces_of(result.groups[i], op) }
+  claim result.is_folded.size == list.ops.size
+  claim every i, op in list.ops {
+    if is_in_fold(list.ops, result.is_folded, i) {
+      are_folded_from(result.groups[i], op, joined(result.groups[i + 1..]))
+    } else {
+      are_pieces_of(result.groups[i], op)
+    }
+  }
 
   // Paint is kept unless it's in a layer of opacity 0, or something opaque covers it later. So
   // translucent paint hides nothing, and nor does any paint in a later layer that fades it.
@@ -67,8 +77,11 @@ pub fn trim(list: DisplayList, op_cost: u32) -> Trimmed {
   }
 
   // Wherever a translucent layer is seen, what's beneath it has the color that it had in my list.
+  // Of a folded layer and the layers inside it, that's said of the outermost.
   claim every first in 0..list.ops.size, last in 0..list.ops.size {
-    is_shown = is_layer(list.ops, first, last) and not is_erasing(list.ops[..first])
+    is_shown = is_layer(list.ops, first, last)
+      and not is_erasing(list.ops[..first])
+      and not is_in_fold(list.ops, result.is_folded, first)
     every start: Screen, x: Int, y: Int {
       if is_shown
           and opacity_of(list.ops[first]) < 255
@@ -79,16 +92,39 @@ pub fn trim(list: DisplayList, op_cost: u32) -> Trimmed {
     }
   }
 
-  // No invisible paint is left, and nothing wholly opaque is still blended.
+  // No invisible paint is left, and nothing wholly opaque is still blended. `are_folded_from` says
+  // as much of folded paint, except that its alpha may have rounded to 0.
   claim every i, op in list.ops {
-    if is_paint(op) { are_lean(result.groups[i], joined(result.groups[i + 1..])) }
+    if is_paint(op) and not is_in_fold(list.ops, result.is_folded, i) {
+      are_lean(result.groups[i], joined(result.groups[i + 1..]))
+    }
   }
 
   // Only translucent layers are left. Each is in one piece, which holds its contents and is seen.
   claim every first in 0..list.ops.size, last in 0..list.ops.size {
-    if is_layer(list.ops, first, last) {
+    if is_layer(list.ops, first, last) and not result.is_folded[first] {
       result.groups[first].size <= Int(0 < opacity_of(list.ops[first]) < 255)
         and is_layer_trimmed(result.groups, list.ops, first, last)
+    }
+  }
+
+  // A folded layer is translucent, and leaves nothing but the pieces of one operation inside it.
+  claim every i, op in list.ops {
+    if result.is_folded[i] { 0 < opacity_of(op) < 255 }
+  }
+
+  claim every first in 0..list.ops.size, last in 0..list.ops.size {
+    if is_layer(list.ops, first, last) and result.is_folded[first] {
+      result.groups[first].is_empty()
+        and result.groups[last].is_empty()
+        and has_one_left(result.groups, first + 1, last)
+    }
+  }
+
+  // No layer is left that could be folded without changing a pixel.
+  claim every first in 0..list.ops.size, last in 0..list.ops.size {
+    if is_layer(list.ops, first, last) and not result.groups[first].is_empty() {
+      not can_fold(joined(result.groups[first + 1..last]), opacity_of(list.ops[first]))
     }
   }
 
@@ -97,15 +133,32 @@ pub fn trim(list: DisplayList, op_cost: u32) -> Trimmed {
     wasted: List.filled(list.ops.size, 0),
     is_folded: List.filled(list.ops.size, false),
     groups: proof_only(list.ops.map(_ => List<Op>())),
+    unfolded: proof_only(list.ops.map(_ => List<Op>())),
   }
 
+  proof Folding.begin(trimmer.folding(list.ops))
   var no_layer: Footprint? = none
   trimmer.trim_range(Nesting.of(list.ops), 0, list.ops.size, edit no_layer)
   trimmer.kept.reverse()
 
-  // Every trimming keeps the rules.
-  spec groups = trimmer.groups
-  proof trimming.same_picture(groups, list.ops)
+  // Every trimming keeps the rules, and still does once it's folded.
+  spec (done, groups, unfolded) = (trimmer.folding(list.ops), trimmer.groups, trimmer.unfolded)
+  prove is_trimming(unfolded, list.ops)
+  proof trimming.same_picture(unfolded, list.ops)
+  proof done.is_alike_at(list.ops.size)
+  prove every i, op in list.ops {
+    (every x: Int, y: Int { times_written(groups[i], x, y) <= Int(writes(op, x, y)) })
+      and (not trimmer.is_folded[i] or 0 < opacity_of(op) < 255)
+      and if is_in_fold(list.ops, trimmer.is_folded, i) {
+        are_folded_from(groups[i], op, joined(groups[i + 1..]))
+      } else {
+        are_pieces_of(groups[i], op)
+          and (not is_paint(op) or are_lean(groups[i], joined(groups[i + 1..])))
+      }
+  } by {
+    done.pieces_keep_rules(i)
+  }
+
   proof trimming.no_more_writes(groups, list.ops, list.ops.size)
   prove every i, op in list.ops {
     every x: Int, y: Int {
@@ -116,7 +169,8 @@ pub fn trim(list: DisplayList, op_cost: u32) -> Trimmed {
       }
     }
   } by {
-    trimming.uncovered_paint_is_kept(groups, list.ops, i)
+    trimming.uncovered_paint_is_kept(unfolded, list.ops, i)
+    done.pieces_keep_rules(i)
   }
 
   prove every i in 0..list.ops.size {
@@ -126,11 +180,13 @@ pub fn trim(list: DisplayList, op_cost: u32) -> Trimmed {
       }
     }
   } by {
-    trimming.copy_reads_the_same(groups, list.ops, i)
+    done.copy_reads_the_same(i)
   }
 
   prove every first in 0..list.ops.size, last in 0..list.ops.size {
-    is_shown = is_layer(list.ops, first, last) and not is_erasing(list.ops[..first])
+    is_shown = is_layer(list.ops, first, last)
+      and not is_erasing(list.ops[..first])
+      and not is_in_fold(list.ops, trimmer.is_folded, first)
     every start: Screen, x: Int, y: Int {
       if is_shown
           and opacity_of(list.ops[first]) < 255
@@ -142,9 +198,16 @@ pub fn trim(list: DisplayList, op_cost: u32) -> Trimmed {
   } by {
     if is_layer(list.ops, first, last)
         and not is_erasing(list.ops[..first])
+        and not is_in_fold(list.ops, trimmer.is_folded, first)
         and opacity_of(list.ops[first]) < 255 {
-      trimming.beneath_is_the_same(groups, list.ops, last)
+      done.beneath_is_the_same(first, last)
     }
+  }
+
+  prove every first in 0..list.ops.size, last in 0..list.ops.size {
+    if is_layer(list.ops, first, last) { done.keeps_layer_rules(first, last) }
+  } by {
+    done.layer_keeps_rules(first, last)
   }
 
   Trimmed {
@@ -161,23 +224,31 @@ type Trimmer {
   wasted: List<Int>,
   is_folded: List<Bool>,
   groups: ProofOnly<List<List<Op>>>,
+  unfolded: ProofOnly<List<List<Op>>>,  // what `groups` would be if no layer were folded
+}
+
+spec fn Trimmer.folding(self, ops: [Op]) -> Folding {
+  Folding { ops, unfolded: @unfolded, groups: @groups, is_folded: @is_folded }
 }
 
 // Whether the operations from `index` on are the ones that have been trimmed.
 spec fn Trimmer.is_at(self, ops: [Op], index: Int) -> Bool {
-  0 <= index <= ops.size
-    and @groups.size == ops.size
-    and (every i in 0..index { @groups[i].is_empty() })
-    and @kept.reversed() == joined(@groups[index..])
-    and @walk.is_before(joined(@groups[index..]))
+  @folding(ops).begins_at(index)
+    and @folding(ops).is_right()
+    and @kept.reversed() == joined(@groups)
+    and @walk.is_before(joined(@unfolded[index..]))
 }
 
 spec fn Trimmer.has_trimmed(self, earlier: Trimmer, ops: [Op], start: Int, end: Int) -> Bool {
   @is_at(ops, start)
     and start <= end <= ops.size
+    and earlier.unfolded.size == ops.size
     and earlier.groups.size == ops.size
+    and earlier.is_folded.size == ops.size
+    and @unfolded[end..] == earlier.unfolded[end..]
     and @groups[end..] == earlier.groups[end..]
-    and is_range_trimmed(@groups, ops, start, end)
+    and @is_folded[end..] == earlier.is_folded[end..]
+    and is_range_trimmed(@unfolded, ops, start, end)
 }
 
 spec fn has_gathered(now: Footprint?, earlier: Footprint?, pieces: [Op]) -> Bool {
@@ -194,16 +265,16 @@ fn Trimmer.trim_range(edit self, list: Nesting, start: Int, end: Int, edit footp
   proved require @is_at(list.ops, end), 0 <= start <= end
   proved require open_layer(list.ops[..end]) == start - 1, not is_erasing(list.ops[..end])
   claim @has_trimmed(old self, list.ops, start, end)
-  claim has_gathered(footprint, old footprint, joined(@groups[start..end]))
+  claim has_gathered(footprint, old footprint, joined(@unfolded[start..end]))
 
   var rest = end
   while rest > start {
     // All from `rest` on is trimmed, and the walk is back in the layer that it began in.
     invariant start <= rest <= end and @has_trimmed(old self, list.ops, rest, end)
     invariant open_layer(list.ops[..rest]) == start - 1 and not is_erasing(list.ops[..rest])
-    invariant has_gathered(footprint, old footprint, joined(@groups[rest..end]))
+    invariant has_gathered(footprint, old footprint, joined(@unfolded[rest..end]))
 
-    spec groups = @groups
+    spec unfolded = @unfolded
     last = rest - 1
     if list.ops[last].paint is :unlayer {
       rest = list.open_layers[last]
@@ -213,8 +284,8 @@ fn Trimmer.trim_range(edit self, list: Nesting, start: Int, end: Int, edit footp
       @trim_paint(list, last, edit footprint)
     }
 
-    proof ranges.earlier_groups_are_free(groups, @groups, list.ops, last + 1, end)
-    proof ranges.join(@groups, list.ops, rest, last + 1, end)
+    proof ranges.earlier_groups_are_free(unfolded, @unfolded, list.ops, last + 1, end)
+    proof ranges.join(@unfolded, list.ops, rest, last + 1, end)
   }
 }
 
@@ -222,16 +293,19 @@ fn Trimmer.trim_paint(edit self, list: Nesting, index: Int, edit footprint: Foot
   proved require 0 <= index, @is_at(list.ops, index + 1)
   proved require is_paint(list.ops[index]), not is_erasing(list.ops[..index])
   claim @has_trimmed(old self, list.ops, index, index + 1)
-  claim has_gathered(footprint, old footprint, joined(@groups[index..index + 1]))
+  claim has_gathered(footprint, old footprint, joined(@unfolded[index..index + 1]))
 
-  spec (before, later) = (@walk, joined(@groups[index + 1..]))
+  spec earlier = @folding(list.ops)
+  spec (before, later) = (@walk, joined(@unfolded[index + 1..]))
   Outcome { wasted, pieces } = @walk.visit(list.ops[index])
+  @unfolded = proof_only(@unfolded.with_item_at(index, pieces))
   @groups = proof_only(@groups.with_item_at(index, pieces))
 
   // The pieces stand for this operation, given the trimmed list that follows it.
   proof before.step_back(@walk, list.ops[index], pieces, later)
-  proof ranges.add_paint(@groups, list.ops, index)
-  proof trimming.split_at(@groups, index)
+  proof ranges.add_paint(@unfolded, list.ops, index)
+  proof trimming.split_at(@unfolded, index)
+  proof earlier.add(@folding(list.ops), index)
 
   @wasted[index] = wasted
   if edit footprint is some(painted) { painted.add(pieces) }
@@ -246,20 +320,19 @@ fn Trimmer.trim_layer(edit self, list: Nesting, first: Int, last: Int, edit oute
     is_layer(list.ops, first, last),
     not is_erasing(list.ops[..first])
   claim @has_trimmed(old self, list.ops, first, last + 1)
-  claim has_gathered(outer, old outer, joined(@groups[first..last + 1]))
+  claim has_gathered(outer, old outer, joined(@unfolded[first..last + 1]))
 
   match list.ops[first].paint {
     :layer(0) => {
-      proof ranges.erase_layer(@groups, list.ops, first, last)
+      proof ranges.erase_layer(@unfolded, list.ops, first, last)
       for index in first..last { @wasted[index] = list.ops[index].pixels_written() }
     }
     :layer(255) => {
       @wasted[first] = list.ops[first].pixels_written()
       @trim_range(list, first + 1, last, edit outer)
-      proof ranges.unwrap_layer(@groups, list.ops, first, last)
+      proof ranges.unwrap_layer(@unfolded, list.ops, first, last)
     }
-    :layer(opacity) => @trim_translucent(list, first, last, opacity, edit outer)
-    else => panic("an `unlayer` is paired with a layer")
+    else => @trim_translucent(list, first, last, edit outer)
   }
 }
 
@@ -268,53 +341,62 @@ fn Trimmer.trim_translucent(
   list: Nesting,
   first: Int,
   last: Int,
-  opacity: u8,
   edit outer: Footprint?,
 ) {
   proved require @is_at(list.ops, last + 1),
     is_layer(list.ops, first, last),
     not is_erasing(list.ops[..first])
-  proved require opacity == opacity_of(list.ops[first]), 0 < opacity < 255
+  proved require 0 < opacity_of(list.ops[first]) < 255
   claim @has_trimmed(old self, list.ops, first, last + 1)
-  claim has_gathered(outer, old outer, joined(@groups[first..last + 1]))
+  claim has_gathered(outer, old outer, joined(@unfolded[first..last + 1]))
 
+  spec earlier = @folding(list.ops)
   layer = list.ops[first]
   hidden_after = @walk.hidden_in(layer.area)
 
   // The `unlayer` is taken back if the layer is dropped or folded.
   @kept.push(list.ops[last])
   size_if_empty = @kept.size
+  @unfolded = proof_only(@unfolded.with_item_at(last, [list.ops[last]]))
   @groups = proof_only(@groups.with_item_at(last, [list.ops[last]]))
-  proof trimming.split_at(@groups, last)
+  proof trimming.split_at(@unfolded, last)
+  proof earlier.add(@folding(list.ops), last)
 
   var inner: Footprint? = Footprint.new(layer.area)
   @trim_range(list, first + 1, last, edit inner)
   footprint = take inner else panic("a footprint is only added to")
 
-  spec groups = @groups
-  prove groups[last] == [list.ops[last]] and groups[last + 1..] == (old @groups)[last + 1..]
-  proof trimming.split_between(groups, first + 1, last)
+  spec unfolded = @unfolded
+  prove unfolded[last] == [list.ops[last]] and unfolded[last + 1..] == (old @unfolded)[last + 1..]
+  proof trimming.split_between(unfolded, first + 1, last)
+  spec inside = @folding(list.ops)
+  prove @groups[last] == [list.ops[last]] and @groups[last + 1..] == (old @groups)[last + 1..]
+  prove @is_folded[last] == (old @is_folded)[last]
+    and @is_folded[last + 1..] == (old @is_folded)[last + 1..]
+  proof inside.contents(first, last)
+  proof earlier.hides_alike(last + 1)
+  prove @kept.size == size_if_empty + joined(@groups[first + 1..last]).size
   if @kept.size == size_if_empty {
     _ = @kept.pop()
+    @unfolded = proof_only(@unfolded.with_item_at(last, []))
     @groups = proof_only(@groups.with_item_at(last, []))
-    proof ranges.drop_layer(groups, @groups, list.ops, first, last)
+    proof ranges.drop_layer(unfolded, @unfolded, list.ops, first, last)
+    proof inside.is_untouched(first, last)
+    prove @unfolded == old @unfolded and @groups == old @groups and @is_folded == old @is_folded
+    prove @folding(list.ops).is_right()
+    prove has_gathered(outer, old outer, joined(@unfolded[first..last + 1]))
   } else {
     shrunk = Op { ..layer, area: footprint.written }
-    @groups = proof_only(@groups.with_item_at(first, [shrunk]))
-    proof ranges.earlier_groups_are_free(groups, @groups, list.ops, first + 1, last)
-    proof ranges.keep_layer(@groups, list.ops, first, last, shrunk)
-    proof trimming.split_at(@groups, first)
-    if fold.color_for(@kept[size_if_empty..], opacity) is some(color) {
-      for edit piece in @kept[size_if_empty..] { fold.apply(edit piece, color, layer.label) }
-      _ = @kept.remove(size_if_empty - 1)
-      @is_folded[first] = true
-    } else {
-      @kept.push(shrunk)
-    }
-
+    spec next = unfolded.with_item_at(first, [shrunk])
+    proof ranges.earlier_groups_are_free(unfolded, next, list.ops, first + 1, last)
+    proof ranges.keep_layer(next, list.ops, first, last, shrunk)
+    proof trimming.split_at(next, first)
+    @close_layer(list, first, last, shrunk, size_if_empty)
     @walk.show_through(footprint.written, hidden_after, layer.area.corner())
-    prove @walk.is_before(joined(@groups[first..]))
+    prove @walk.is_before(joined(@unfolded[first..]))
     if edit outer is some(painted) { painted.add_layer(footprint) }
+    prove @unfolded == next
+    prove has_gathered(outer, old outer, joined(next[first..last + 1]))
   }
 
   @wasted[first] = if @is_folded[first] {
@@ -322,4 +404,51 @@ fn Trimmer.trim_translucent(
   } else {
     footprint.waste(hidden_after)
   }
+}
+
+// Puts a shrunk layer before its contents, which are `kept` from `start` on, or folds it into them.
+fn Trimmer.close_layer(
+  edit self,
+  list: Nesting,
+  first: Int,
+  last: Int,
+  take layer: Op,
+  start: Size,
+) {
+  proved require @folding(list.ops).is_at_layer(first, last)
+  proved require is_range_trimmed(@unfolded.with_item_at(first, [layer]), list.ops, first, last + 1)
+  proved require layer.paint == list.ops[first].paint
+  proved require @kept.reversed() == joined(@groups)
+  proved require start == @kept.size - joined(@groups[first + 1..last]).size
+  claim @folding(list.ops).begins_at(first) and @folding(list.ops).is_right()
+  claim @kept.reversed() == joined(@groups) and @walk == old @walk
+  claim @unfolded == (old @unfolded).with_item_at(first, [layer])
+  claim @groups[last + 1..] == (old @groups)[last + 1..]
+    and @is_folded[last + 1..] == (old @is_folded)[last + 1..]
+
+  :layer(opacity) = layer.paint else panic("an `unlayer` is paired with a layer")
+  spec inside = @folding(list.ops)
+  @unfolded = proof_only(@unfolded.with_item_at(first, [layer]))
+  spec shrunk = Folding { ..@folding(list.ops), groups: @groups.with_item_at(first, [layer]) }
+  prove inside.shrinks(shrunk, first, last)
+  spec (contents, later) = (joined(@groups[first + 1..last]), joined(@groups[last + 1..]))
+  proof inside.contents(first, last)
+  prove @kept[start..].reversed() == contents and @kept[..start - 1].reversed() == later
+  color = fold.color_for(@kept[start..], opacity) else {
+    prove not can_fold(contents, opacity)
+    @groups = proof_only(@groups.with_item_at(first, [layer]))
+    proof inside.keep(@folding(list.ops), first, last)
+    @kept.push(layer)
+    return
+  }
+
+  prove contents[contents.size - 1] == @kept[start]
+  proof inside.has_one_paint(first, last)
+  spec only = first_left(@groups)
+  fold.apply(edit @kept[start..], color, layer.label)
+  @groups = proof_only(@groups.with_item_at(last, []).with_item_at(only, @kept[start..].reversed()))
+  _ = @kept.remove(start - 1)
+  @is_folded[first] = true
+  prove alike.are_recolored(@groups[only], contents, color)
+  proof inside.fold(shrunk, @folding(list.ops), first, only, last)
 }

@@ -325,7 +325,11 @@ pub proof fn same_picture(groups: [List<Op>], ops: [Op]) {
 }
 
 pub proof fn no_more_writes(groups: [List<Op>], ops: [Op], count: Int) {
-  require is_trimming(groups, ops), 0 <= count <= ops.size
+  require groups.size == ops.size, 0 <= count <= ops.size
+  require every i, op in ops {
+    every x: Int, y: Int { times_written(groups[i], x, y) <= Int(writes(op, x, y)) }
+  }
+
   decreases count
   claim every x: Int, y: Int {
     times_written(joined(groups[..count]), x, y) <= times_written(ops[..count], x, y)
@@ -333,7 +337,7 @@ pub proof fn no_more_writes(groups: [List<Op>], ops: [Op], count: Int) {
 
   if count > 0 {
     no_more_writes(groups, ops, count - 1)
-    prove is_trimmed(groups, ops, count - 1)
+    split_at(groups, count - 1)
   }
 }
 

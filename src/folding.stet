@@ -1,0 +1,914 @@
+// How the groups of a trimming change when its layers are folded, and why they still keep the
+// rules. None of this is built into the program.
+import ./alike { Earlier, are_one_paint, are_recolored, draw_alike, hide_alike, is_fold }
+import ./display_list { Op }
+import ./fold { can_fold, folded_color, has_same_shape, is_exact, is_plain, plain_color }
+import ./meaning {
+  Screen, after_layer, hides, is_erasing, is_paint, opacity_of, open_layer, pixel_after, reads,
+  times_written, writes,
+}
+import ./nesting { are_lines_rising }
+import ./pieces { are_lean, are_pieces_of, joined, paint_keeps_nesting, pieces_hide }
+import ./ranges { is_layer, is_range_trimmed, no_pieces, split_layer }
+import ./trimming {
+  is_layer_trimmed, is_seen, is_trimmed, is_trimming, nesting_step, split_at, split_between,
+}
+
+// What has become of each operation. `unfolded` has the pieces that it would have if no layer were
+// folded, and `groups` those that it really has.
+pub spec data Folding { ops: [Op], unfolded: [List<Op>], groups: [List<Op>], is_folded: [Bool] }
+
+// Whether operation `i` is inside a folded layer, or is its `unlayer`.
+pub spec fn is_in_fold(ops: [Op], is_folded: [Bool], i: Int) -> Bool {
+  opaque
+  any first in 0..min(i, is_folded.size), last in i..ops.size {
+    is_folded[first] and is_layer(ops, first, last)
+  }
+}
+
+// The pieces are a fill or a polygon with smaller areas that don't overlap, blended with a lower
+// alpha than 255. Each writes a pixel that isn't hidden.
+pub spec fn are_folded_from(pieces: [Op], op: Op, later: [Op]) -> Bool {
+  opaque
+  (every piece in pieces {
+    piece.line == op.line
+      and has_same_shape(piece.paint, op.paint)
+      and piece.mode is :blended
+      and plain_color(piece) == plain_color(pieces[0])
+      and plain_color(piece).rgb() == plain_color(op).rgb()
+      and not plain_color(piece).is_opaque()
+      and any x: Int, y: Int { writes(piece, x, y) and not hides(later, x, y) }
+  }) and every x: Int, y: Int { times_written(pieces, x, y) <= Int(writes(op, x, y)) }
+}
+
+// Whether just one operation has any pieces in a range.
+pub spec fn has_one_left(groups: [List<Op>], start: Int, end: Int) -> Bool {
+  require 0 <= start, end <= groups.size
+
+  any only in start..end {
+    not groups[only].is_empty() and every i in start..end { i == only or groups[i].is_empty() }
+  }
+}
+
+pub spec fn Folding.is_sized(self) -> Bool {
+  @unfolded.size == @ops.size and @groups.size == @ops.size and @is_folded.size == @ops.size
+}
+
+pub spec fn Folding.is_right(self) -> Bool {
+  opaque
+  @is_sized() and @are_cuts_alike() and every i in 0..@ops.size { @is_right_at(i) }
+}
+
+// Wherever the list is cut outside a folded layer, folding has changed neither what the first part
+// draws, nor what the rest hides.
+spec fn Folding.are_cuts_alike(self) -> Bool {
+  opaque
+  @is_sized() and every i in 0..=@ops.size {
+    is_in_fold(@ops, @is_folded, i) or are_alike_at(@groups, @unfolded, i)
+  }
+}
+
+spec fn are_alike_at(groups: [List<Op>], unfolded: [List<Op>], i: Int) -> Bool {
+  opaque
+  0 <= i <= groups.size
+    and groups.size == unfolded.size
+    and draw_alike(joined(groups[..i]), joined(unfolded[..i]))
+    and hide_alike(joined(groups[i..]), joined(unfolded[i..]))
+}
+
+spec fn Folding.is_right_at(self, i: Int) -> Bool {
+  opaque
+
+  if not @is_sized() or not 0 <= i < @ops.size { return false }
+  (op, pieces, later) = (@ops[i], @groups[i], joined(@groups[i + 1..]))
+  is_inside = is_in_fold(@ops, @is_folded, i)
+  (not is_inside or are_folded_from(pieces, op, later)) and match op.paint {
+    :layer(_) if @is_folded[i] => pieces.is_empty() and not @unfolded[i].is_empty()
+    :layer(_) => pieces == @unfolded[i]
+    :unlayer => not @is_folded[i] and @is_layer_right(open_layer(@ops[..i]), i)
+    else => not @is_folded[i]
+      and write_alike(pieces, @unfolded[i])
+      and (is_inside or (pieces == @unfolded[i] and are_lean(pieces, later)))
+  }
+}
+
+spec fn write_alike(pieces: [Op], others: [Op]) -> Bool {
+  pieces.size == others.size
+    and every x: Int, y: Int { times_written(pieces, x, y) == times_written(others, x, y) }
+}
+
+spec fn Folding.is_layer_right(self, first: Int, last: Int) -> Bool {
+  opaque
+
+  if not @is_sized() or not first < last < @ops.size or last < 0 { return false }
+  if first >= 0 and @is_folded[first] {
+    return @groups[last].is_empty() and has_one_left(@groups, first + 1, last)
+  }
+
+  @groups[last] == @unfolded[last]
+    and (first < 0 or @groups[first].is_empty() or is_layer_kept(@groups, @ops, first, last))
+}
+
+// A layer is only kept if it can't be folded.
+pub spec fn is_layer_kept(groups: [List<Op>], ops: [Op], first: Int, last: Int) -> Bool {
+  opaque
+  is_layer_trimmed(groups, ops, first, last)
+    and not can_fold(joined(groups[first + 1..last]), opacity_of(ops[first]))
+}
+
+// Whether nothing has been done to the operations before `index`.
+pub spec fn Folding.begins_at(self, index: Int) -> Bool {
+  @is_sized() and 0 <= index <= @ops.size and every i in 0..index {
+    @unfolded[i].is_empty() and @groups[i].is_empty() and not @is_folded[i]
+  }
+}
+
+pub proof fn Folding.begin(self) {
+  require @begins_at(@ops.size)
+  claim @is_right(), joined(@groups).is_empty()
+
+  no_pieces(@groups, 0, @ops.size)
+  prove every i in 0..=@ops.size { are_alike_at(@groups, @unfolded, i) } by {
+    no_pieces(@groups, 0, i)
+    no_pieces(@unfolded, 0, i)
+    no_pieces(@groups, i, @ops.size)
+    no_pieces(@unfolded, i, @ops.size)
+  }
+
+  prove every i in 0..@ops.size { @is_right_at(i) } by {
+    prove not is_in_fold(@ops, @is_folded, i)
+    prove @is_layer_right(open_layer(@ops[..i]), i)
+  }
+}
+
+// A layer stays open up to its `unlayer`.
+proof fn stays_open(ops: [Op], end: Int) {
+  require 0 <= end <= ops.size
+  decreases end
+
+  spec first = open_layer(ops[..end])
+  claim every i in first + 1..=end { open_layer(ops[..i]) >= first }
+
+  if first >= 0 and first + 1 < end {
+    spec last = end - 1
+    nesting_step(ops, last)
+    stays_open(ops, last)
+    if ops[last].paint is :unlayer and open_layer(ops[..last]) >= 0 {
+      stays_open(ops, open_layer(ops[..last]))
+    }
+  }
+}
+
+proof fn has_one_end(ops: [Op], first: Int, last: Int) {
+  require is_layer(ops, first, last)
+  claim every other in 0..ops.size { other == last or not is_layer(ops, first, other) }
+
+  stays_open(ops, last)
+  nesting_step(ops, last)
+  prove every other in 0..ops.size { other == last or not is_layer(ops, first, other) } by {
+    stays_open(ops, other)
+    nesting_step(ops, other)
+  }
+}
+
+proof fn skip_empty(groups: [List<Op>], index: Int) {
+  require 0 <= index <= groups.size, every i in 0..index { groups[i].is_empty() }
+  claim every i in 0..=index {
+    joined(groups[..i]).is_empty() and joined(groups[i..]) == joined(groups)
+  }
+
+  prove every i in 0..=index {
+    joined(groups[..i]).is_empty() and joined(groups[i..]) == joined(groups)
+  } by {
+    no_pieces(groups, 0, i)
+    split_between(groups, 0, i)
+  }
+}
+
+// What's kept so far hides what it would have with nothing folded.
+pub proof fn Folding.hides_alike(self, index: Int) {
+  require @is_right(), @begins_at(index)
+  claim joined(@groups[index..]) == joined(@groups), joined(@unfolded[index..]) == joined(@unfolded)
+  claim hide_alike(joined(@groups), joined(@unfolded))
+
+  skip_empty(@groups, index)
+  skip_empty(@unfolded, index)
+  prove not is_in_fold(@ops, @is_folded, index)
+  prove are_alike_at(@groups, @unfolded, index)
+}
+
+// Whether `next` differs only in having some pieces for operation `index`, with none before.
+spec fn adds(groups: [List<Op>], next: [List<Op>], index: Int) -> Bool {
+  0 <= index < groups.size
+    and next == groups.with_item_at(index, next.get(index) else [])
+    and every i in 0..=index { groups[i].is_empty() }
+}
+
+proof fn add_to_front(groups: [List<Op>], next: [List<Op>], index: Int, i: Int) {
+  require adds(groups, next, index), 0 <= i <= groups.size
+  claim joined(next[..i]) == if i <= index { [] } else { next[index] + joined(groups[..i]) }
+  claim joined(next[i..])
+    == if i <= index { next[index] + joined(groups) } else { joined(groups[i..]) }
+
+  skip_empty(groups, index + 1)
+  skip_empty(next, index)
+  split_at(next, index)
+  prove next[index + 1..] == groups[index + 1..]
+  if i > index {
+    split_between(next, index + 1, i)
+    split_between(groups, index + 1, i)
+    prove next[index + 1..i] == groups[index + 1..i] and next[i..] == groups[i..]
+  }
+}
+
+// Whether `next` has the same pieces for operation `index` with and without folding.
+pub spec fn Folding.adds(self, next: Folding, index: Int) -> Bool {
+  0 <= index
+    and @begins_at(index + 1)
+    and next.is_sized()
+    and next.ops == @ops
+    and next.is_folded == @is_folded
+    and next.unfolded == @unfolded.with_item_at(index, next.unfolded[index])
+    and next.groups == @groups.with_item_at(index, next.unfolded[index])
+}
+
+proof fn Folding.add_keeps_cuts(self, next: Folding, index: Int) {
+  require @are_cuts_alike(), @adds(next, index)
+  require hide_alike(
+    next.unfolded[index] + joined(@groups),
+    next.unfolded[index] + joined(@unfolded),
+  )
+  claim next.are_cuts_alike(), joined(next.groups) == next.unfolded[index] + joined(@groups)
+
+  add_to_front(@groups, next.groups, index, 0)
+  prove every i in 0..=@ops.size {
+    if not is_in_fold(@ops, @is_folded, i) { are_alike_at(next.groups, next.unfolded, i) }
+  } by {
+    prove are_alike_at(@groups, @unfolded, i)
+    add_to_front(@groups, next.groups, index, i)
+    add_to_front(@unfolded, next.unfolded, index, i)
+    alike.prepend(next.unfolded[index], joined(@groups[..i]), joined(@unfolded[..i]))
+  }
+}
+
+// What's right of an operation depends only on those from it, or from its layer, on.
+proof fn Folding.stays_right_at(self, next: Folding, changed: Int, i: Int) {
+  require @is_sized(), next.is_sized(), next.ops == @ops, 0 <= changed <= i < @ops.size
+  require @is_right_at(i)
+  require next.groups[changed..] == @groups[changed..],
+    next.unfolded[changed..] == @unfolded[changed..]
+  require next.is_folded[changed..] == @is_folded[changed..]
+  require is_in_fold(@ops, next.is_folded, i) == is_in_fold(@ops, @is_folded, i)
+
+  spec first = open_layer(@ops[..i])
+
+  require if @ops[i].paint is :unlayer and 0 <= first < changed {
+    next.groups[first].is_empty() and not next.is_folded[first] and not @is_folded[first]
+  }
+
+  claim next.is_right_at(i)
+
+  prove next.groups[i + 1..] == @groups[i + 1..]
+  prove next.groups[i] == @groups[i]
+    and next.unfolded[i] == @unfolded[i]
+    and next.is_folded[i] == @is_folded[i]
+  if @ops[i].paint is :unlayer {
+    prove @is_layer_right(first, i)
+    if first >= changed {
+      prove next.groups[first] == @groups[first] and next.is_folded[first] == @is_folded[first]
+      prove next.groups[first + 1..] == @groups[first + 1..]
+      prove next.groups[first + 1..i] == @groups[first + 1..i]
+      prove every k in first..i { next.groups[k] == @groups[k] }
+      prove has_one_left(next.groups, first + 1, i) == has_one_left(@groups, first + 1, i)
+      prove is_layer_kept(next.groups, @ops, first, i) == is_layer_kept(@groups, @ops, first, i)
+    }
+
+    prove next.is_layer_right(first, i)
+  }
+}
+
+proof fn Folding.is_right_before(self, index: Int) {
+  require @begins_at(index)
+  claim every i in 0..index { @is_right_at(i) }
+
+  prove every i in 0..index { @is_right_at(i) } by {
+    prove not is_in_fold(@ops, @is_folded, i)
+    prove @is_layer_right(open_layer(@ops[..i]), i)
+  }
+}
+
+// Adds the pieces of some paint, or an `unlayer`.
+pub proof fn Folding.add(self, next: Folding, index: Int) {
+  require @is_right(), @adds(next, index)
+
+  spec (op, pieces) = (@ops[index], next.unfolded[index])
+
+  require if is_paint(op) {
+    are_pieces_of(pieces, op) and are_lean(pieces, joined(@unfolded[index + 1..]))
+  } else {
+    op.paint is :unlayer and pieces == [op]
+  }
+
+  claim next.is_right(), joined(next.groups) == pieces + joined(@groups)
+
+  @hides_alike(index + 1)
+  prove every x: Int, y: Int {
+    hides(pieces + joined(@groups), x, y) == hides(pieces + joined(@unfolded), x, y)
+  } by {
+    if is_paint(op) {
+      pieces_hide(pieces, op, joined(@groups), x, y)
+      pieces_hide(pieces, op, joined(@unfolded), x, y)
+    }
+  }
+
+  @add_keeps_cuts(next, index)
+  next.is_right_before(index)
+  prove next.groups[index + 1..] == @groups[index + 1..]
+  prove not is_in_fold(@ops, @is_folded, index)
+  if is_paint(op) {
+    prove are_lean(pieces, joined(@groups))
+  } else {
+    prove next.is_layer_right(open_layer(@ops[..index]), index)
+  }
+
+  prove next.is_right_at(index)
+  prove every i in index + 1..@ops.size { next.is_right_at(i) } by {
+    @stays_right_at(next, index + 1, i)
+  }
+}
+
+// What `is_range_trimmed` says of a range as a whole, and how it compares with nothing folded.
+spec fn Folding.is_whole(self, start: Int, end: Int) -> Bool {
+  opaque
+
+  if not @is_sized() or not 0 <= start <= end <= @ops.size { return false }
+  (pieces, later) = (joined(@groups[start..end]), joined(@groups[end..]))
+  after_layer(joined(@groups[start..])) == after_layer(later)
+    and (pieces.is_empty() or is_seen(pieces, later))
+    and pieces.is_empty() == joined(@unfolded[start..end]).is_empty()
+    and every x: Int, y: Int {
+      times_written(pieces, x, y) <= times_written(joined(@unfolded[start..end]), x, y)
+    }
+}
+
+proof fn Folding.join(self, start: Int, middle: Int, end: Int) {
+  require @is_sized(), 0 <= start <= middle <= end <= @ops.size
+  require @is_whole(start, middle), @is_whole(middle, end)
+  claim @is_whole(start, end)
+
+  split_between(@groups, middle, end)
+  prove joined(@groups[start..end]) == joined(@groups[start..middle]) + joined(@groups[middle..end])
+  prove joined(@unfolded[start..end])
+    == joined(@unfolded[start..middle]) + joined(@unfolded[middle..end])
+}
+
+proof fn Folding.paint_is_whole(self, i: Int) {
+  require @is_sized(), 0 <= i < @ops.size, is_paint(@ops[i]), @is_right_at(i)
+  require is_trimmed(@unfolded, @ops, i)
+  claim @is_whole(i, i + 1)
+
+  spec later = joined(@groups[i + 1..])
+  split_at(@groups, i)
+  prove joined(@groups[i..i + 1]) == @groups[i] and joined(@unfolded[i..i + 1]) == @unfolded[i]
+  prove every piece in @groups[i] { is_paint(piece) }
+  paint_keeps_nesting([], @groups[i], later)
+  if @groups[i].size > 0 { prove is_seen([@groups[i][0]], later) }
+}
+
+proof fn Folding.layer_is_whole(self, first: Int, last: Int) {
+  require @is_sized(), is_layer(@ops, first, last), @is_whole(first + 1, last)
+  require @is_right_at(first), @is_right_at(last)
+  require is_trimmed(@unfolded, @ops, first), is_trimmed(@unfolded, @ops, last)
+  claim @is_whole(first, last + 1)
+
+  split_layer(@groups, first, last)
+  split_layer(@unfolded, first, last)
+  prove @is_layer_right(first, last)
+  if @is_folded[first] { no_pieces(@groups, first + 1, last) }
+  if @groups[first].is_empty() {
+    prove @groups[last].is_empty()
+    prove joined(@groups[first..last + 1]) == joined(@groups[first + 1..last])
+    prove joined(@groups[last..]) == joined(@groups[last + 1..])
+    prove joined(@groups[first..]) == joined(@groups[first + 1..])
+  } else {
+    prove is_layer_trimmed(@groups, @ops, first, last)
+    prove @groups[first] == [@groups[first][0]] and @groups[first][0].paint is :layer(_)
+    prove after_layer(joined(@groups[first..])) == after_layer(joined(@groups[last + 1..]))
+    prove is_seen(joined(@groups[first..last + 1]), joined(@groups[last + 1..]))
+  }
+}
+
+proof fn Folding.range_is_whole(self, start: Int, end: Int) {
+  require @is_sized(), 0 <= start <= end <= @ops.size, open_layer(@ops[..end]) == start - 1
+  require every i in start..end { @is_right_at(i) and is_trimmed(@unfolded, @ops, i) }
+  decreases end - start
+  claim @is_whole(start, end)
+
+  if start < end {
+    spec last = end - 1
+    nesting_step(@ops, last)
+    if @ops[last].paint is :unlayer {
+      spec first = open_layer(@ops[..last])
+      prove is_trimmed(@unfolded, @ops, last)
+      prove first >= start
+      @range_is_whole(start, first)
+      @range_is_whole(first + 1, last)
+      @layer_is_whole(first, last)
+      @join(start, first, end)
+    } else {
+      @range_is_whole(start, last)
+      @paint_is_whole(last)
+      @join(start, last, end)
+    }
+  }
+}
+
+// The contents of the layer from `first` to `last` have been trimmed, and its `unlayer` is kept.
+pub spec fn Folding.is_at_layer(self, first: Int, last: Int) -> Bool {
+  @is_right()
+    and is_layer(@ops, first, last)
+    and @begins_at(first + 1)
+    and is_range_trimmed(@unfolded, @ops, first + 1, last)
+    and @groups[last] == [@ops[last]]
+    and @unfolded[last] == [@ops[last]]
+}
+
+pub proof fn Folding.contents(self, first: Int, last: Int) {
+  require @is_at_layer(first, last)
+
+  spec contents = joined(@groups[first + 1..last])
+  claim joined(@groups) == contents + [@ops[last]] + joined(@groups[last + 1..])
+  claim contents.is_empty() == joined(@unfolded[first + 1..last]).is_empty()
+  claim every x: Int, y: Int {
+    times_written(contents, x, y) <= times_written(joined(@unfolded[first + 1..last]), x, y)
+  }
+
+  @hides_alike(first + 1)
+  @range_is_whole(first + 1, last)
+  split_layer(@groups, first, last)
+}
+
+// A layer with nothing left in it has had nothing folded in it.
+pub proof fn Folding.is_untouched(self, first: Int, last: Int) {
+  require @is_at_layer(first, last), joined(@unfolded[first + 1..last]).is_empty()
+  claim @begins_at(last)
+
+  @contents(first, last)
+  no_pieces(@unfolded, first + 1, last)
+  no_pieces(@groups, first + 1, last)
+  prove every i in first + 1..last { not @is_folded[i] } by { prove @is_right_at(i) }
+}
+
+// `next` has the layer, shrunk around its contents.
+pub spec fn Folding.shrinks(self, next: Folding, first: Int, last: Int) -> Bool {
+  @is_at_layer(first, last)
+    and @adds(next, first)
+    and is_range_trimmed(next.unfolded, @ops, first, last + 1)
+    and not next.unfolded[first].is_empty()
+}
+
+proof fn Folding.shrink_keeps_cuts(self, next: Folding, first: Int, last: Int) {
+  require @shrinks(next, first, last)
+
+  spec layer = next.unfolded[first][0]
+  claim next.are_cuts_alike(), joined(next.groups) == [layer] + joined(@groups)
+  claim next.unfolded[first] == [layer], layer.paint == @ops[first].paint, opacity_of(layer) < 255
+  claim is_layer_trimmed(next.groups, @ops, first, last)
+
+  @hides_alike(first + 1)
+  @contents(first, last)
+  @range_is_whole(first + 1, last)
+  split_layer(@groups, first, last)
+  prove is_trimmed(next.unfolded, @ops, first) and is_trimmed(next.unfolded, @ops, last)
+  prove next.unfolded[first] == [layer] and layer.paint == @ops[first].paint
+  prove next.unfolded[first + 1..] == @unfolded[first + 1..]
+    and next.groups[first + 1..] == @groups[first + 1..]
+  prove next.unfolded[last + 1..] == @unfolded[last + 1..]
+    and next.groups[last + 1..] == @groups[last + 1..]
+  prove next.unfolded[first + 1..last] == @unfolded[first + 1..last]
+    and next.groups[first + 1..last] == @groups[first + 1..last]
+  spec later = joined(@groups[last + 1..])
+  prove after_layer(joined(@groups)) == later
+  prove after_layer(joined(@unfolded)) == joined(@unfolded[last + 1..])
+  prove not is_in_fold(@ops, @is_folded, first)
+  fold_ends_outside(@ops, @is_folded, first, last)
+  prove are_alike_at(@groups, @unfolded, last + 1)
+  prove hide_alike([layer] + joined(@groups), [layer] + joined(@unfolded))
+  @add_keeps_cuts(next, first)
+  prove every x: Int, y: Int { hides(joined(@groups[last..]), x, y) == hides(later, x, y) }
+  prove is_seen(joined(@groups[first + 1..last]), later)
+}
+
+// If a layer isn't in a folded one, nor is what comes next after it.
+proof fn fold_ends_outside(ops: [Op], is_folded: [Bool], first: Int, last: Int) {
+  require is_layer(ops, first, last), not is_in_fold(ops, is_folded, first)
+  claim not is_in_fold(ops, is_folded, last + 1)
+
+  nesting_step(ops, last)
+  prove every end in last + 1..ops.size {
+    open_layer(ops[..end]) < first or open_layer(ops[..end]) > last
+  } by {
+    stays_open(ops, end)
+  }
+}
+
+pub proof fn Folding.keep(self, next: Folding, first: Int, last: Int) {
+  require @shrinks(next, first, last)
+  require not can_fold(joined(@groups[first + 1..last]), opacity_of(@ops[first]))
+  claim next.is_right(), joined(next.groups) == next.unfolded[first] + joined(@groups)
+
+  @shrink_keeps_cuts(next, first, last)
+  has_one_end(@ops, first, last)
+  next.is_right_before(first)
+  prove not is_in_fold(@ops, @is_folded, first)
+  prove next.is_right_at(first)
+  prove next.groups[first + 1..last] == @groups[first + 1..last]
+  prove is_layer_kept(next.groups, @ops, first, last)
+  prove next.is_layer_right(first, last)
+  prove @is_right_at(last) and next.groups[last + 1..] == @groups[last + 1..]
+  prove next.is_right_at(last)
+  prove every i in first + 1..@ops.size {
+    if i != last { next.is_right_at(i) }
+  } by {
+    @stays_right_at(next, first + 1, i)
+  }
+}
+
+// The first operation that has any pieces.
+pub spec fn first_left(groups: [List<Op>]) -> Int {
+  groups.find_where(pieces => not pieces.is_empty()) else 0
+}
+
+proof fn is_in_joined(groups: [List<Op>], start: Int, end: Int, i: Int) {
+  require 0 <= start <= i < end <= groups.size, not groups[i].is_empty()
+  claim joined(groups[start..end]).has(groups[i][0])
+  claim joined(groups[start..end])
+    == joined(groups[start..i]) + groups[i] + joined(groups[i + 1..end])
+
+  prove joined(groups[start..end])
+    == joined(groups[start..i]) + groups[i] + joined(groups[i + 1..end])
+  prove joined(groups[start..end])[joined(groups[start..i]).size] == groups[i][0]
+}
+
+proof fn Folding.keeps_lines(self, i: Int) {
+  require @is_sized(), 0 <= i < @ops.size, @is_right_at(i), is_trimmed(@unfolded, @ops, i)
+  claim every piece in @groups[i] { piece.line == @ops[i].line }
+  claim every x: Int, y: Int {
+    times_written(@groups[i], x, y) <= Int(writes(@ops[i], x, y))
+  }
+
+  claim is_in_fold(@ops, @is_folded, i) or @groups[i].is_empty() or @groups[i] == @unfolded[i]
+
+  if @ops[i].paint is :unlayer { prove @is_layer_right(open_layer(@ops[..i]), i) }
+}
+
+// Contents whose pieces all have one line are what's left of one operation.
+pub proof fn Folding.has_one_paint(self, first: Int, last: Int) {
+  require @is_at_layer(first, last), are_lines_rising(@ops)
+
+  spec (contents, only) = (joined(@groups[first + 1..last]), first_left(@groups))
+
+  require not contents.is_empty()
+  require every piece in contents { piece.line == contents[contents.size - 1].line }
+
+  claim first < only < last, contents == @groups[only]
+  claim every i in 0..last { i == only or @groups[i].is_empty() }
+
+  no_pieces(@groups, first + 1, last)
+  prove first < only < last and not @groups[only].is_empty()
+  prove every i in first + 1..last {
+    if not @groups[i].is_empty() { @ops[i].line == contents[contents.size - 1].line }
+  } by {
+    is_in_joined(@groups, first + 1, last, i)
+    @keeps_lines(i)
+  }
+
+  prove every i in 0..last { i == only or @groups[i].is_empty() }
+  is_in_joined(@groups, first + 1, last, only)
+  no_pieces(@groups, first + 1, only)
+  no_pieces(@groups, only + 1, last)
+}
+
+proof fn Folding.is_one_paint(self, i: Int, folded: [Op], opacity: u8) {
+  require @is_sized(), 0 <= i < @ops.size, @is_right_at(i), is_trimmed(@unfolded, @ops, i)
+  require not @groups[i].is_empty()
+
+  spec (pieces, later) = (@groups[i], joined(@groups[i + 1..]))
+  spec model = pieces[pieces.size - 1]
+  spec color = folded_color(model, opacity)
+
+  require is_plain(model.paint), are_recolored(folded, pieces, color), opacity < 255
+
+  claim is_paint(@ops[i]), are_one_paint(pieces, model), write_alike(folded, pieces)
+  claim are_folded_from(folded, @ops[i], later)
+
+  @keeps_lines(i)
+  prove is_paint(@ops[i])
+  prove every piece in pieces {
+    has_same_shape(piece.paint, @ops[i].paint) and plain_color(piece) == plain_color(model)
+  }
+
+  prove every piece in pieces {
+    piece.mode == @ops[i].mode or piece.mode is :blended or plain_color(model).is_opaque()
+  }
+
+  prove every piece in pieces {
+    any x: Int, y: Int { writes(piece, x, y) and not hides(later, x, y) }
+  }
+
+  prove every x: Int, y: Int { times_written(folded, x, y) == times_written(pieces, x, y) } by {
+    alike.recolored_write_alike(folded, pieces, color, x, y)
+  }
+
+  prove color.rgb() == plain_color(@ops[i]).rgb() and not color.is_opaque()
+  prove every k in 0..folded.size {
+    any x: Int, y: Int { writes(folded[k], x, y) and not hides(later, x, y) }
+  } by {
+    prove every x: Int, y: Int { writes(folded[k], x, y) == writes(pieces[k], x, y) }
+  }
+}
+
+// `shrunk` has the layer, which `next` has folded into the pieces of operation `only`.
+pub spec fn Folding.folds(
+  self,
+  shrunk: Folding,
+  next: Folding,
+  first: Int,
+  only: Int,
+  last: Int,
+) -> Bool {
+  @shrinks(shrunk, first, last)
+    and first < only < last
+    and joined(@groups[first + 1..last]) == @groups[only]
+    and (every i in 0..last { i == only or @groups[i].is_empty() })
+    and next.is_sized()
+    and next.ops == @ops
+    and next.unfolded == shrunk.unfolded
+    and next.is_folded == @is_folded.with_item_at(first, true)
+    and next.groups == @groups.with_item_at(last, []).with_item_at(only, next.groups[only])
+    and @groups[only].last() is some(model)
+    and is_exact(model, opacity_of(@ops[first]))
+    and are_recolored(
+      next.groups[only],
+      @groups[only],
+      folded_color(model, opacity_of(@ops[first])),
+    )
+}
+
+proof fn fold_reaches(ops: [Op], is_folded: [Bool], first: Int, last: Int, i: Int) {
+  require is_layer(ops, first, last), is_folded.size == ops.size
+  claim is_in_fold(ops, is_folded.with_item_at(first, true), i)
+    == (first < i <= last or is_in_fold(ops, is_folded, i))
+
+  has_one_end(ops, first, last)
+  prove is_folded.with_item_at(first, true)[first]
+}
+
+proof fn replace_front(groups: [List<Op>], next: [List<Op>], end: Int, i: Int) {
+  require 0 <= end <= i <= groups.size, next.size == groups.size, next[end..] == groups[end..]
+  claim joined(groups[..i]) == joined(groups[..end]) + joined(groups[end..i])
+  claim joined(next[..i]) == joined(next[..end]) + joined(groups[end..i])
+  claim joined(next[i..]) == joined(groups[i..])
+
+  split_between(groups, end, i)
+  split_between(next, end, i)
+  prove next[end..i] == groups[end..i] and next[i..] == groups[i..]
+}
+
+proof fn Folding.fold_is_exact(
+  self,
+  shrunk: Folding,
+  next: Folding,
+  first: Int,
+  only: Int,
+  last: Int,
+) {
+  require @folds(shrunk, next, first, only, last)
+
+  spec (layer, pieces) = (shrunk.unfolded[first][0], next.groups[only])
+  claim is_fold(layer, @groups[only], @ops[last], pieces)
+  claim joined(shrunk.groups[..last + 1]) == [layer] + @groups[only] + [@ops[last]]
+  claim joined(next.groups[..last + 1]) == pieces
+
+  @shrink_keeps_cuts(shrunk, first, last)
+  prove @is_right_at(only) and is_trimmed(@unfolded, @ops, only)
+  @is_one_paint(only, pieces, opacity_of(@ops[first]))
+  prove shrunk.groups[first + 1..last] == @groups[first + 1..last]
+  split_layer(shrunk.groups, first, last)
+  no_pieces(shrunk.groups, 0, first)
+  split_between(shrunk.groups, first, last + 1)
+  is_in_joined(next.groups, 0, last + 1, only)
+  no_pieces(next.groups, 0, only)
+  no_pieces(next.groups, only + 1, last + 1)
+}
+
+proof fn Folding.fold_keeps_cuts(
+  self,
+  shrunk: Folding,
+  next: Folding,
+  first: Int,
+  only: Int,
+  last: Int,
+) {
+  require @folds(shrunk, next, first, only, last)
+  claim next.are_cuts_alike(),
+    joined(next.groups) == next.groups[only] + joined(@groups[last + 1..])
+
+  spec (layer, pieces, later) =
+    (shrunk.unfolded[first][0], next.groups[only], joined(@groups[last + 1..]))
+  @shrink_keeps_cuts(shrunk, first, last)
+  @fold_is_exact(shrunk, next, first, only, last)
+  prove next.groups[last + 1..] == @groups[last + 1..]
+    and shrunk.groups[last + 1..] == @groups[last + 1..]
+  split_between(next.groups, 0, last + 1)
+  split_between(shrunk.groups, 0, last + 1)
+  alike.fold_hides_nothing(layer, @groups[only], @ops[last], pieces, later)
+  prove hide_alike(joined(next.groups), joined(shrunk.groups))
+  skip_empty(next.groups, first)
+  skip_empty(shrunk.groups, first)
+  prove every i in 0..=@ops.size {
+    if not is_in_fold(@ops, next.is_folded, i) { are_alike_at(next.groups, next.unfolded, i) }
+  } by {
+    fold_reaches(@ops, @is_folded, first, last, i)
+    prove are_alike_at(shrunk.groups, shrunk.unfolded, i)
+    if i > last {
+      replace_front(shrunk.groups, next.groups, last + 1, i)
+      alike.fold_draws_alike(
+        layer,
+        @groups[only],
+        @ops[last],
+        pieces,
+        joined(shrunk.groups[last + 1..i]),
+      )
+      alike.chain(joined(next.groups[..i]), joined(shrunk.groups[..i]), joined(next.unfolded[..i]))
+    } else {
+      prove joined(next.groups[..i]) == joined(shrunk.groups[..i])
+    }
+  }
+}
+
+// Apart from its paint, what was in a folded layer had no pieces left already.
+proof fn Folding.fold_is_right_inside(
+  self,
+  shrunk: Folding,
+  next: Folding,
+  first: Int,
+  only: Int,
+  last: Int,
+  i: Int,
+) {
+  require @folds(shrunk, next, first, only, last), first < i < last
+  claim next.is_right_at(i)
+
+  fold_reaches(@ops, @is_folded, first, last, i)
+  prove @is_right_at(i) and is_trimmed(@unfolded, @ops, i)
+  prove next.unfolded[i] == @unfolded[i] and next.is_folded[i] == @is_folded[i]
+  if i == only {
+    @is_one_paint(only, next.groups[only], opacity_of(@ops[first]))
+    no_pieces(@groups, only + 1, last)
+    no_pieces(next.groups, only + 1, last + 1)
+    split_between(@groups, only + 1, last)
+    split_between(next.groups, only + 1, last + 1)
+    split_at(@groups, last)
+    prove next.groups[last + 1..] == @groups[last + 1..]
+    prove joined(@groups[i + 1..]) == [@ops[last]] + joined(next.groups[i + 1..])
+    prove hide_alike(joined(@groups[i + 1..]), joined(next.groups[i + 1..]))
+    prove are_folded_from(next.groups[i], @ops[i], joined(next.groups[i + 1..]))
+  } else {
+    prove are_folded_from(next.groups[i], @ops[i], joined(next.groups[i + 1..]))
+    if @ops[i].paint is :unlayer {
+      spec inner = open_layer(@ops[..i])
+      prove inner > first
+      prove @is_layer_right(inner, i)
+      prove @is_right_at(only) and is_trimmed(@unfolded, @ops, only)
+      @is_one_paint(only, next.groups[only], opacity_of(@ops[first]))
+      prove every k in inner..i { next.groups[k].is_empty() == @groups[k].is_empty() }
+      prove has_one_left(next.groups, inner + 1, i) == has_one_left(@groups, inner + 1, i)
+      prove next.is_layer_right(inner, i)
+    }
+  }
+}
+
+pub proof fn Folding.fold(self, shrunk: Folding, next: Folding, first: Int, only: Int, last: Int) {
+  require @folds(shrunk, next, first, only, last)
+  claim next.is_right(), joined(next.groups) == next.groups[only] + joined(@groups[last + 1..])
+
+  @fold_keeps_cuts(shrunk, next, first, only, last)
+  has_one_end(@ops, first, last)
+  next.is_right_before(first)
+  prove not is_in_fold(@ops, next.is_folded, first)
+  prove next.is_right_at(first)
+  prove every i in first + 1..last { next.is_right_at(i) } by {
+    @fold_is_right_inside(shrunk, next, first, only, last, i)
+  }
+
+  prove not next.groups[only].is_empty() and has_one_left(next.groups, first + 1, last)
+  prove next.is_layer_right(first, last)
+  prove @is_right_at(last)
+  prove are_folded_from(next.groups[last], @ops[last], joined(next.groups[last + 1..]))
+  prove next.is_right_at(last)
+  prove every i in last + 1..@ops.size { next.is_right_at(i) } by {
+    fold_reaches(@ops, @is_folded, first, last, i)
+    stays_open(@ops, i)
+    nesting_step(@ops, last)
+    @stays_right_at(next, last + 1, i)
+  }
+}
+
+// Outside a folded layer, what comes before an operation draws as it would with nothing folded.
+pub proof fn Folding.is_alike_at(self, i: Int) {
+  require @is_right(), @is_sized(), 0 <= i <= @ops.size
+  require i == @ops.size or not is_in_fold(@ops, @is_folded, i)
+  claim hide_alike(joined(@groups[i..]), joined(@unfolded[i..]))
+  claim every start: Screen, x: Int, y: Int {
+    pixel_after(joined(@groups[..i]), start, x, y)
+      == pixel_after(joined(@unfolded[..i]), start, x, y)
+  }
+
+  prove not is_in_fold(@ops, @is_folded, i)
+  prove are_alike_at(@groups, @unfolded, i)
+
+  alike.draw_alike_after(Earlier { ops: [] }, joined(@groups[..i]), joined(@unfolded[..i]))
+}
+
+// What `trim` says of one operation's pieces.
+pub proof fn Folding.pieces_keep_rules(self, i: Int) {
+  require @is_right(), @is_sized(), is_trimming(@unfolded, @ops), 0 <= i < @ops.size
+
+  spec (op, pieces, later) = (@ops[i], @groups[i], joined(@groups[i + 1..]))
+  claim if is_in_fold(@ops, @is_folded, i) {
+    are_folded_from(pieces, op, later) and every piece in pieces { is_plain(piece.paint) }
+  } else {
+    are_pieces_of(pieces, op) and (not is_paint(op) or are_lean(pieces, later))
+  }
+
+  claim every x: Int, y: Int { times_written(pieces, x, y) <= Int(writes(op, x, y)) }
+  claim if is_paint(op) {
+    every x: Int, y: Int {
+      times_written(pieces, x, y) == times_written(@unfolded[i], x, y)
+    }
+  }
+
+  claim is_in_fold(@ops, @is_folded, i) or pieces.is_empty() or pieces == @unfolded[i]
+  claim if @is_folded[i] { 0 < opacity_of(op) < 255 }
+
+  prove @is_right_at(i) and is_trimmed(@unfolded, @ops, i)
+  @keeps_lines(i)
+}
+
+// What `trim` says of one layer.
+pub spec fn Folding.keeps_layer_rules(self, first: Int, last: Int) -> Bool {
+  require @is_sized(), 0 <= first < last < @ops.size
+
+  @groups[first].size <= Int(0 < opacity_of(@ops[first]) < 255)
+    and if @is_folded[first] {
+      @groups[first].is_empty()
+        and @groups[last].is_empty()
+        and has_one_left(@groups, first + 1, last)
+    } else {
+      is_layer_trimmed(@groups, @ops, first, last)
+        and (@groups[first].is_empty()
+          or not can_fold(joined(@groups[first + 1..last]), opacity_of(@ops[first])))
+    }
+}
+
+pub proof fn Folding.layer_keeps_rules(self, first: Int, last: Int) {
+  require @is_right(), @is_sized(), is_trimming(@unfolded, @ops), is_layer(@ops, first, last)
+  claim @keeps_layer_rules(first, last)
+
+  prove every i in 0..@ops.size { @is_right_at(i) and is_trimmed(@unfolded, @ops, i) }
+  prove @is_right_at(first) and is_trimmed(@unfolded, @ops, first)
+  prove @is_right_at(last) and is_trimmed(@unfolded, @ops, last)
+  prove @is_layer_right(first, last)
+
+  @range_is_whole(first + 1, last)
+}
+
+pub proof fn Folding.copy_reads_the_same(self, i: Int) {
+  require @is_right(), @is_sized(), is_trimming(@unfolded, @ops), 0 <= i < @ops.size
+  claim every start: Screen, x: Int, y: Int {
+    if @groups[i].any(piece => reads(piece, x, y)) {
+      pixel_after(joined(@groups[..i]), start, x, y) == pixel_after(@ops[..i], start, x, y)
+    }
+  }
+
+  @pieces_keep_rules(i)
+  trimming.copy_reads_the_same(@unfolded, @ops, i)
+  if not is_in_fold(@ops, @is_folded, i) { @is_alike_at(i) }
+}
+
+pub proof fn Folding.beneath_is_the_same(self, first: Int, last: Int) {
+  require @is_right(), @is_sized(), is_trimming(@unfolded, @ops), is_layer(@ops, first, last)
+  require opacity_of(@ops[first]) < 255, not is_erasing(@ops[..first])
+  require not is_in_fold(@ops, @is_folded, first)
+  claim every start: Screen, x: Int, y: Int {
+    if not hides(joined(@groups[last + 1..]), x, y) {
+      pixel_after(joined(@groups[..first]), start, x, y) == pixel_after(@ops[..first], start, x, y)
+    }
+  }
+
+  trimming.beneath_is_the_same(@unfolded, @ops, last)
+  fold_ends_outside(@ops, @is_folded, first, last)
+  @is_alike_at(first)
+  @is_alike_at(last + 1)
+}
