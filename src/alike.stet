@@ -4,8 +4,7 @@ import ./color { Color }
 import ./display_list { Op }
 import ./fold { folded_color, is_exact, is_plain, is_recolored, plain_color }
 import ./meaning {
-  Screen, after_layer, faded, hides, is_paint, opacity_of, open_layer, painted, pixel_after,
-  times_written, writes,
+  Screen, faded, hides, opacity_of, open_layer, painted, pixel_after, times_written,
 }
 import ./pieces { paint_keeps_nesting }
 
@@ -68,16 +67,10 @@ proof fn open_alike(ops: [Op], others: [Op], shared: Int, later: [Op]) {
   if later.size > 0 {
     spec rest = later[..later.size - 1]
     open_alike(ops, others, shared, rest)
-    prove (ops + later)[..ops.size + rest.size] == ops + rest
-    prove (others + later)[..others.size + rest.size] == others + rest
     spec first = open_layer(ops + rest)
     if first >= ops.size {
       spec beneath = rest[..first - ops.size]
       open_alike(ops, others, shared, beneath)
-      prove (ops + rest)[..first] == ops + beneath
-      prove (others + rest)[..others.size + beneath.size] == others + beneath
-    } else {
-      prove (ops + rest)[..max(first, 0)] == (others + rest)[..max(first, 0)]
     }
   }
 }
@@ -103,8 +96,6 @@ proof fn stay_alike(
   if later.last() is some(op) {
     spec rest = later[..later.size - 1]
     stay_alike(ops, others, shared, rest, start, x, y)
-    prove (ops + later)[..ops.size + rest.size] == ops + rest
-    prove (others + later)[..others.size + rest.size] == others + rest
     if op.paint is :screen_copy(offset) {
       stay_alike(ops, others, shared, rest, start, x + offset.x, y + offset.y)
     }
@@ -115,12 +106,7 @@ proof fn stay_alike(
       if first >= ops.size {
         spec beneath = rest[..first - ops.size]
         stay_alike(ops, others, shared, beneath, start, x, y)
-        prove (ops + rest)[..first] == ops + beneath
-        prove (others + rest)[..others.size + beneath.size] == others + beneath
-      } else if first >= 0 {
-        prove (ops + rest)[..first] == (others + rest)[..first]
-        prove (ops + rest)[first] == (others + rest)[first]
-      }
+      } else if first >= 0 {}
     }
   }
 }
@@ -155,7 +141,6 @@ proof fn one_paint_draws(earlier: [Op], pieces: [Op], model: Op, start: Screen, 
   if pieces.size > 0 {
     spec others = pieces[..pieces.size - 1]
     one_paint_draws(earlier, others, model, start, x, y)
-    prove (earlier + pieces)[..earlier.size + pieces.size - 1] == earlier + others
   }
 }
 
@@ -211,7 +196,6 @@ proof fn fold_draws(
   paint_keeps_nesting(earlier + [layer], contents, [])
   prove pixel_after(earlier + [layer], start, x, y) == below
   prove open_layer(inside) == earlier.size
-  prove whole[..inside.size] == inside and inside[..earlier.size] == earlier
   prove pixel_after(whole, start, x, y)
     == if layer.area.covers(x, y) {
       faded(pixel_after(inside, start, x, y), below, opacity_of(layer))
@@ -229,11 +213,8 @@ proof fn fold_ends_alike(earlier: [Op], layer: Op, contents: [Op], unlayer: Op, 
   spec whole = earlier + [layer] + contents + [unlayer]
   claim end_alike(earlier + folded, whole, earlier.size)
 
-  spec inside = earlier + [layer] + contents
   paint_keeps_nesting(earlier + [layer], contents, [])
   paint_keeps_nesting(earlier, folded, [])
-  prove open_layer(inside) == earlier.size
-  prove whole[..inside.size] == inside and inside[..earlier.size] == earlier
 }
 
 pub proof fn fold_draws_alike(layer: Op, contents: [Op], unlayer: Op, folded: [Op], later: [Op]) {
@@ -253,8 +234,6 @@ pub proof fn fold_draws_alike(layer: Op, contents: [Op], unlayer: Op, folded: [O
 
     fold_ends_alike(earlier.ops, layer, contents, unlayer, folded)
     stay_alike(earlier.ops + folded, whole, earlier.ops.size, later, start, x, y)
-    prove earlier.ops + (folded + later) == earlier.ops + folded + later
-    prove earlier.ops + ([layer] + contents + [unlayer] + later) == whole + later
   }
 }
 
@@ -276,14 +255,12 @@ pub proof fn fold_hides_nothing(layer: Op, contents: [Op], unlayer: Op, folded: 
 
   spec model = contents[contents.size - 1]
   spec color = folded_color(model, opacity_of(layer))
-  prove not color.is_opaque()
   prove every x: Int, y: Int { hides(folded + later, x, y) == hides(later, x, y) } by {
     plain_paint_hides(folded, color, later, x, y)
   }
 
   spec whole = [layer] + contents + [unlayer] + later
   paint_keeps_nesting([], contents, [unlayer] + later)
-  prove whole[1..] == contents + ([unlayer] + later) and after_layer(whole[1..]) == later
   prove every x: Int, y: Int { hides(whole, x, y) == hides(later, x, y) } by {
     plain_paint_hides(contents, plain_color(model), [unlayer] + later, x, y)
   }

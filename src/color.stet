@@ -112,16 +112,6 @@ proof fn Color.folds_by_channel(self, below: Pixel, opacity: u8) {
     == (@folds_channel(@rgba / 0x100_0000, below / 65_536 % 256, opacity)
       and @folds_channel(@rgba / 65_536 % 256, below / 256 % 256, opacity)
       and @folds_channel(@rgba / 256 % 256, below % 256, opacity))
-
-  spec folded = @folded(opacity)
-  spec (once, twice) = (folded.blend_over(below), fade(@blend_over(below), below, opacity))
-  prove folded.rgba / 256 == @rgba / 256
-  prove folded.rgba / 65_536 == @rgba / 65_536 and folded.rgba / 0x100_0000 == @rgba / 0x100_0000
-  prove @folds_channel(@rgba / 0x100_0000, below / 65_536 % 256, opacity)
-    == (once / 65_536 == twice / 65_536)
-  prove @folds_channel(@rgba / 65_536 % 256, below / 256 % 256, opacity)
-    == (once / 256 % 256 == twice / 256 % 256)
-  prove @folds_channel(@rgba / 256 % 256, below % 256, opacity) == (once % 256 == twice % 256)
 }
 
 proof fn Color.gray_folds_by_channel(self, level: Int, opacity: u8) {

@@ -126,19 +126,6 @@ pub spec fn Folding.begins_at(self, index: Int) -> Bool {
 pub proof fn Folding.begin(self) {
   require @begins_at(@ops.size)
   claim @is_right(), joined(@groups).is_empty()
-
-  no_pieces(@groups, 0, @ops.size)
-  prove every i in 0..=@ops.size { are_alike_at(@groups, @unfolded, i) } by {
-    no_pieces(@groups, 0, i)
-    no_pieces(@unfolded, 0, i)
-    no_pieces(@groups, i, @ops.size)
-    no_pieces(@unfolded, i, @ops.size)
-  }
-
-  prove every i in 0..@ops.size { @is_right_at(i) } by {
-    prove not is_in_fold(@ops, @is_folded, i)
-    prove @is_layer_right(open_layer(@ops[..i]), i)
-  }
 }
 
 // A layer stays open up to its `unlayer`.
@@ -151,7 +138,6 @@ proof fn stays_open(ops: [Op], end: Int) {
 
   if first >= 0 and first + 1 < end {
     spec last = end - 1
-    nesting_step(ops, last)
     stays_open(ops, last)
     if ops[last].paint is :unlayer and open_layer(ops[..last]) >= 0 {
       stays_open(ops, open_layer(ops[..last]))
@@ -167,7 +153,6 @@ proof fn has_one_end(ops: [Op], first: Int, last: Int) {
   nesting_step(ops, last)
   prove every other in 0..ops.size { other == last or not is_layer(ops, first, other) } by {
     stays_open(ops, other)
-    nesting_step(ops, other)
   }
 }
 
@@ -175,13 +160,6 @@ proof fn skip_empty(groups: [List<Op>], index: Int) {
   require 0 <= index <= groups.size, every i in 0..index { groups[i].is_empty() }
   claim every i in 0..=index {
     joined(groups[..i]).is_empty() and joined(groups[i..]) == joined(groups)
-  }
-
-  prove every i in 0..=index {
-    joined(groups[..i]).is_empty() and joined(groups[i..]) == joined(groups)
-  } by {
-    no_pieces(groups, 0, i)
-    split_between(groups, 0, i)
   }
 }
 
@@ -191,10 +169,7 @@ pub proof fn Folding.hides_alike(self, index: Int) {
   claim joined(@groups[index..]) == joined(@groups), joined(@unfolded[index..]) == joined(@unfolded)
   claim hide_alike(joined(@groups), joined(@unfolded))
 
-  skip_empty(@groups, index)
-  skip_empty(@unfolded, index)
   prove not is_in_fold(@ops, @is_folded, index)
-  prove are_alike_at(@groups, @unfolded, index)
 }
 
 // Whether `next` differs only in having some pieces for operation `index`, with none before.
@@ -214,11 +189,7 @@ proof fn add_to_front(groups: [List<Op>], next: [List<Op>], index: Int, i: Int) 
   skip_empty(next, index)
   split_at(next, index)
   prove next[index + 1..] == groups[index + 1..]
-  if i > index {
-    split_between(next, index + 1, i)
-    split_between(groups, index + 1, i)
-    prove next[index + 1..i] == groups[index + 1..i] and next[i..] == groups[i..]
-  }
+  if i > index { split_between(groups, index + 1, i) }
 }
 
 // Whether `next` has the same pieces for operation `index` with and without folding.
@@ -244,7 +215,6 @@ proof fn Folding.add_keeps_cuts(self, next: Folding, index: Int) {
   prove every i in 0..=@ops.size {
     if not is_in_fold(@ops, @is_folded, i) { are_alike_at(next.groups, next.unfolded, i) }
   } by {
-    prove are_alike_at(@groups, @unfolded, i)
     add_to_front(@groups, next.groups, index, i)
     add_to_front(@unfolded, next.unfolded, index, i)
     alike.prepend(next.unfolded[index], joined(@groups[..i]), joined(@unfolded[..i]))
@@ -268,32 +238,10 @@ proof fn Folding.stays_right_at(self, next: Folding, changed: Int, i: Int) {
 
   claim next.is_right_at(i)
 
-  prove next.groups[i + 1..] == @groups[i + 1..]
-  prove next.groups[i] == @groups[i]
-    and next.unfolded[i] == @unfolded[i]
-    and next.is_folded[i] == @is_folded[i]
   if @ops[i].paint is :unlayer {
-    prove @is_layer_right(first, i)
     if first >= changed {
-      prove next.groups[first] == @groups[first] and next.is_folded[first] == @is_folded[first]
-      prove next.groups[first + 1..] == @groups[first + 1..]
-      prove next.groups[first + 1..i] == @groups[first + 1..i]
-      prove every k in first..i { next.groups[k] == @groups[k] }
       prove has_one_left(next.groups, first + 1, i) == has_one_left(@groups, first + 1, i)
-      prove is_layer_kept(next.groups, @ops, first, i) == is_layer_kept(@groups, @ops, first, i)
     }
-
-    prove next.is_layer_right(first, i)
-  }
-}
-
-proof fn Folding.is_right_before(self, index: Int) {
-  require @begins_at(index)
-  claim every i in 0..index { @is_right_at(i) }
-
-  prove every i in 0..index { @is_right_at(i) } by {
-    prove not is_in_fold(@ops, @is_folded, i)
-    prove @is_layer_right(open_layer(@ops[..i]), i)
   }
 }
 
@@ -322,16 +270,7 @@ pub proof fn Folding.add(self, next: Folding, index: Int) {
   }
 
   @add_keeps_cuts(next, index)
-  next.is_right_before(index)
-  prove next.groups[index + 1..] == @groups[index + 1..]
-  prove not is_in_fold(@ops, @is_folded, index)
-  if is_paint(op) {
-    prove are_lean(pieces, joined(@groups))
-  } else {
-    prove next.is_layer_right(open_layer(@ops[..index]), index)
-  }
 
-  prove next.is_right_at(index)
   prove every i in index + 1..@ops.size { next.is_right_at(i) } by {
     @stays_right_at(next, index + 1, i)
   }
@@ -368,9 +307,7 @@ proof fn Folding.paint_is_whole(self, i: Int) {
   claim @is_whole(i, i + 1)
 
   spec later = joined(@groups[i + 1..])
-  split_at(@groups, i)
   prove joined(@groups[i..i + 1]) == @groups[i] and joined(@unfolded[i..i + 1]) == @unfolded[i]
-  prove every piece in @groups[i] { is_paint(piece) }
   paint_keeps_nesting([], @groups[i], later)
   if @groups[i].size > 0 { prove is_seen([@groups[i][0]], later) }
 }
@@ -406,11 +343,8 @@ proof fn Folding.range_is_whole(self, start: Int, end: Int) {
 
   if start < end {
     spec last = end - 1
-    nesting_step(@ops, last)
     if @ops[last].paint is :unlayer {
       spec first = open_layer(@ops[..last])
-      prove is_trimmed(@unfolded, @ops, last)
-      prove first >= start
       @range_is_whole(start, first)
       @range_is_whole(first + 1, last)
       @layer_is_whole(first, last)
@@ -418,7 +352,6 @@ proof fn Folding.range_is_whole(self, start: Int, end: Int) {
     } else {
       @range_is_whole(start, last)
       @paint_is_whole(last)
-      @join(start, last, end)
     }
   }
 }
@@ -443,7 +376,6 @@ pub proof fn Folding.contents(self, first: Int, last: Int) {
     times_written(contents, x, y) <= times_written(joined(@unfolded[first + 1..last]), x, y)
   }
 
-  @hides_alike(first + 1)
   @range_is_whole(first + 1, last)
   split_layer(@groups, first, last)
 }
@@ -452,11 +384,6 @@ pub proof fn Folding.contents(self, first: Int, last: Int) {
 pub proof fn Folding.is_untouched(self, first: Int, last: Int) {
   require @is_at_layer(first, last), joined(@unfolded[first + 1..last]).is_empty()
   claim @begins_at(last)
-
-  @contents(first, last)
-  no_pieces(@unfolded, first + 1, last)
-  no_pieces(@groups, first + 1, last)
-  prove every i in first + 1..last { not @is_folded[i] } by { prove @is_right_at(i) }
 }
 
 // `next` has the layer, shrunk around its contents.
@@ -489,14 +416,11 @@ proof fn Folding.shrink_keeps_cuts(self, next: Folding, first: Int, last: Int) {
     and next.groups[first + 1..last] == @groups[first + 1..last]
   spec later = joined(@groups[last + 1..])
   prove after_layer(joined(@groups)) == later
-  prove after_layer(joined(@unfolded)) == joined(@unfolded[last + 1..])
-  prove not is_in_fold(@ops, @is_folded, first)
   fold_ends_outside(@ops, @is_folded, first, last)
   prove are_alike_at(@groups, @unfolded, last + 1)
   prove hide_alike([layer] + joined(@groups), [layer] + joined(@unfolded))
   @add_keeps_cuts(next, first)
   prove every x: Int, y: Int { hides(joined(@groups[last..]), x, y) == hides(later, x, y) }
-  prove is_seen(joined(@groups[first + 1..last]), later)
 }
 
 // If a layer isn't in a folded one, nor is what comes next after it.
@@ -504,11 +428,8 @@ proof fn fold_ends_outside(ops: [Op], is_folded: [Bool], first: Int, last: Int) 
   require is_layer(ops, first, last), not is_in_fold(ops, is_folded, first)
   claim not is_in_fold(ops, is_folded, last + 1)
 
-  nesting_step(ops, last)
   prove every end in last + 1..ops.size {
     open_layer(ops[..end]) < first or open_layer(ops[..end]) > last
-  } by {
-    stays_open(ops, end)
   }
 }
 
@@ -519,14 +440,7 @@ pub proof fn Folding.keep(self, next: Folding, first: Int, last: Int) {
 
   @shrink_keeps_cuts(next, first, last)
   has_one_end(@ops, first, last)
-  next.is_right_before(first)
-  prove not is_in_fold(@ops, @is_folded, first)
-  prove next.is_right_at(first)
-  prove next.groups[first + 1..last] == @groups[first + 1..last]
-  prove is_layer_kept(next.groups, @ops, first, last)
-  prove next.is_layer_right(first, last)
   prove @is_right_at(last) and next.groups[last + 1..] == @groups[last + 1..]
-  prove next.is_right_at(last)
   prove every i in first + 1..@ops.size {
     if i != last { next.is_right_at(i) }
   } by {
@@ -544,10 +458,6 @@ proof fn is_in_joined(groups: [List<Op>], start: Int, end: Int, i: Int) {
   claim joined(groups[start..end]).has(groups[i][0])
   claim joined(groups[start..end])
     == joined(groups[start..i]) + groups[i] + joined(groups[i + 1..end])
-
-  prove joined(groups[start..end])
-    == joined(groups[start..i]) + groups[i] + joined(groups[i + 1..end])
-  prove joined(groups[start..end])[joined(groups[start..i]).size] == groups[i][0]
 }
 
 proof fn Folding.keeps_lines(self, i: Int) {
@@ -558,8 +468,6 @@ proof fn Folding.keeps_lines(self, i: Int) {
   }
 
   claim is_in_fold(@ops, @is_folded, i) or @groups[i].is_empty() or @groups[i] == @unfolded[i]
-
-  if @ops[i].paint is :unlayer { prove @is_layer_right(open_layer(@ops[..i]), i) }
 }
 
 // Contents whose pieces all have one line are what's left of one operation.
@@ -574,8 +482,6 @@ pub proof fn Folding.has_one_paint(self, first: Int, last: Int) {
   claim first < only < last, contents == @groups[only]
   claim every i in 0..last { i == only or @groups[i].is_empty() }
 
-  no_pieces(@groups, first + 1, last)
-  prove first < only < last and not @groups[only].is_empty()
   prove every i in first + 1..last {
     if not @groups[i].is_empty() { @ops[i].line == contents[contents.size - 1].line }
   } by {
@@ -585,8 +491,6 @@ pub proof fn Folding.has_one_paint(self, first: Int, last: Int) {
 
   prove every i in 0..last { i == only or @groups[i].is_empty() }
   is_in_joined(@groups, first + 1, last, only)
-  no_pieces(@groups, first + 1, only)
-  no_pieces(@groups, only + 1, last)
 }
 
 proof fn Folding.is_one_paint(self, i: Int, folded: [Op], opacity: u8) {
@@ -621,11 +525,6 @@ proof fn Folding.is_one_paint(self, i: Int, folded: [Op], opacity: u8) {
   }
 
   prove color.rgb() == plain_color(@ops[i]).rgb() and not color.is_opaque()
-  prove every k in 0..folded.size {
-    any x: Int, y: Int { writes(folded[k], x, y) and not hides(later, x, y) }
-  } by {
-    prove every x: Int, y: Int { writes(folded[k], x, y) == writes(pieces[k], x, y) }
-  }
 }
 
 // `shrunk` has the layer, which `next` has folded into the pieces of operation `only`.
@@ -661,7 +560,6 @@ proof fn fold_reaches(ops: [Op], is_folded: [Bool], first: Int, last: Int, i: In
     == (first < i <= last or is_in_fold(ops, is_folded, i))
 
   has_one_end(ops, first, last)
-  prove is_folded.with_item_at(first, true)[first]
 }
 
 proof fn replace_front(groups: [List<Op>], next: [List<Op>], end: Int, i: Int) {
@@ -670,9 +568,7 @@ proof fn replace_front(groups: [List<Op>], next: [List<Op>], end: Int, i: Int) {
   claim joined(next[..i]) == joined(next[..end]) + joined(groups[end..i])
   claim joined(next[i..]) == joined(groups[i..])
 
-  split_between(groups, end, i)
   split_between(next, end, i)
-  prove next[end..i] == groups[end..i] and next[i..] == groups[i..]
 }
 
 proof fn Folding.fold_is_exact(
@@ -691,12 +587,8 @@ proof fn Folding.fold_is_exact(
   claim joined(next.groups[..last + 1]) == pieces
 
   @shrink_keeps_cuts(shrunk, first, last)
-  prove @is_right_at(only) and is_trimmed(@unfolded, @ops, only)
   @is_one_paint(only, pieces, opacity_of(@ops[first]))
-  prove shrunk.groups[first + 1..last] == @groups[first + 1..last]
-  split_layer(shrunk.groups, first, last)
   no_pieces(shrunk.groups, 0, first)
-  split_between(shrunk.groups, first, last + 1)
   is_in_joined(next.groups, 0, last + 1, only)
   no_pieces(next.groups, 0, only)
   no_pieces(next.groups, only + 1, last + 1)
@@ -723,7 +615,6 @@ proof fn Folding.fold_keeps_cuts(
   split_between(next.groups, 0, last + 1)
   split_between(shrunk.groups, 0, last + 1)
   alike.fold_hides_nothing(layer, @groups[only], @ops[last], pieces, later)
-  prove hide_alike(joined(next.groups), joined(shrunk.groups))
   skip_empty(next.groups, first)
   skip_empty(shrunk.groups, first)
   prove every i in 0..=@ops.size {
@@ -741,8 +632,6 @@ proof fn Folding.fold_keeps_cuts(
         joined(shrunk.groups[last + 1..i]),
       )
       alike.chain(joined(next.groups[..i]), joined(shrunk.groups[..i]), joined(next.unfolded[..i]))
-    } else {
-      prove joined(next.groups[..i]) == joined(shrunk.groups[..i])
     }
   }
 }
@@ -762,7 +651,6 @@ proof fn Folding.fold_is_right_inside(
 
   fold_reaches(@ops, @is_folded, first, last, i)
   prove @is_right_at(i) and is_trimmed(@unfolded, @ops, i)
-  prove next.unfolded[i] == @unfolded[i] and next.is_folded[i] == @is_folded[i]
   if i == only {
     @is_one_paint(only, next.groups[only], opacity_of(@ops[first]))
     no_pieces(@groups, only + 1, last)
@@ -770,7 +658,6 @@ proof fn Folding.fold_is_right_inside(
     split_between(@groups, only + 1, last)
     split_between(next.groups, only + 1, last + 1)
     split_at(@groups, last)
-    prove next.groups[last + 1..] == @groups[last + 1..]
     prove joined(@groups[i + 1..]) == [@ops[last]] + joined(next.groups[i + 1..])
     prove hide_alike(joined(@groups[i + 1..]), joined(next.groups[i + 1..]))
     prove are_folded_from(next.groups[i], @ops[i], joined(next.groups[i + 1..]))
@@ -778,13 +665,8 @@ proof fn Folding.fold_is_right_inside(
     prove are_folded_from(next.groups[i], @ops[i], joined(next.groups[i + 1..]))
     if @ops[i].paint is :unlayer {
       spec inner = open_layer(@ops[..i])
-      prove inner > first
-      prove @is_layer_right(inner, i)
       prove @is_right_at(only) and is_trimmed(@unfolded, @ops, only)
-      @is_one_paint(only, next.groups[only], opacity_of(@ops[first]))
-      prove every k in inner..i { next.groups[k].is_empty() == @groups[k].is_empty() }
       prove has_one_left(next.groups, inner + 1, i) == has_one_left(@groups, inner + 1, i)
-      prove next.is_layer_right(inner, i)
     }
   }
 }
@@ -795,22 +677,14 @@ pub proof fn Folding.fold(self, shrunk: Folding, next: Folding, first: Int, only
 
   @fold_keeps_cuts(shrunk, next, first, only, last)
   has_one_end(@ops, first, last)
-  next.is_right_before(first)
-  prove not is_in_fold(@ops, next.is_folded, first)
-  prove next.is_right_at(first)
   prove every i in first + 1..last { next.is_right_at(i) } by {
     @fold_is_right_inside(shrunk, next, first, only, last, i)
   }
 
   prove not next.groups[only].is_empty() and has_one_left(next.groups, first + 1, last)
-  prove next.is_layer_right(first, last)
   prove @is_right_at(last)
-  prove are_folded_from(next.groups[last], @ops[last], joined(next.groups[last + 1..]))
-  prove next.is_right_at(last)
   prove every i in last + 1..@ops.size { next.is_right_at(i) } by {
-    fold_reaches(@ops, @is_folded, first, last, i)
     stays_open(@ops, i)
-    nesting_step(@ops, last)
     @stays_right_at(next, last + 1, i)
   }
 }
@@ -826,7 +700,6 @@ pub proof fn Folding.is_alike_at(self, i: Int) {
   }
 
   prove not is_in_fold(@ops, @is_folded, i)
-  prove are_alike_at(@groups, @unfolded, i)
 
   alike.draw_alike_after(Earlier { ops: [] }, joined(@groups[..i]), joined(@unfolded[..i]))
 }
@@ -853,7 +726,6 @@ pub proof fn Folding.pieces_keep_rules(self, i: Int) {
   claim if @is_folded[i] { 0 < opacity_of(op) < 255 }
 
   prove @is_right_at(i) and is_trimmed(@unfolded, @ops, i)
-  @keeps_lines(i)
 }
 
 // What `trim` says of one layer.
@@ -877,9 +749,7 @@ pub proof fn Folding.layer_keeps_rules(self, first: Int, last: Int) {
   claim @keeps_layer_rules(first, last)
 
   prove every i in 0..@ops.size { @is_right_at(i) and is_trimmed(@unfolded, @ops, i) }
-  prove @is_right_at(first) and is_trimmed(@unfolded, @ops, first)
   prove @is_right_at(last) and is_trimmed(@unfolded, @ops, last)
-  prove @is_layer_right(first, last)
 
   @range_is_whole(first + 1, last)
 }
@@ -910,5 +780,4 @@ pub proof fn Folding.beneath_is_the_same(self, first: Int, last: Int) {
   trimming.beneath_is_the_same(@unfolded, @ops, last)
   fold_ends_outside(@ops, @is_folded, first, last)
   @is_alike_at(first)
-  @is_alike_at(last + 1)
 }

@@ -41,7 +41,6 @@ pub fn Nesting.of(ops: [Op]) -> Nesting {
   open_layers.reserve(ops.size)
   for index, op in ops {
     invariant open == open_layer(ops[..index]) and open_layers.size == index
-    invariant every i in 0..index, earlier in 0..i { ops[earlier].line < ops[i].line }
     invariant every i in 0..index {
       open_layers[i] == open_layer(ops[..i]) and is_in_place(ops, i)
     }

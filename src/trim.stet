@@ -143,7 +143,6 @@ pub fn trim(list: DisplayList, op_cost: u32) -> Trimmed {
 
   // Every trimming keeps the rules, and still does once it's folded.
   spec (done, groups, unfolded) = (trimmer.folding(list.ops), trimmer.groups, trimmer.unfolded)
-  prove is_trimming(unfolded, list.ops)
   proof trimming.same_picture(unfolded, list.ops)
   proof done.is_alike_at(list.ops.size)
   prove every i, op in list.ops {
@@ -375,7 +374,6 @@ fn Trimmer.trim_translucent(
     and @is_folded[last + 1..] == (old @is_folded)[last + 1..]
   proof inside.contents(first, last)
   proof earlier.hides_alike(last + 1)
-  prove @kept.size == size_if_empty + joined(@groups[first + 1..last]).size
   if @kept.size == size_if_empty {
     _ = @kept.pop()
     @unfolded = proof_only(@unfolded.with_item_at(last, []))
@@ -390,13 +388,10 @@ fn Trimmer.trim_translucent(
     spec next = unfolded.with_item_at(first, [shrunk])
     proof ranges.earlier_groups_are_free(unfolded, next, list.ops, first + 1, last)
     proof ranges.keep_layer(next, list.ops, first, last, shrunk)
-    proof trimming.split_at(next, first)
     @close_layer(list, first, last, shrunk, size_if_empty)
     @walk.show_through(footprint.written, hidden_after, layer.area.corner())
     prove @walk.is_before(joined(@unfolded[first..]))
     if edit outer is some(painted) { painted.add_layer(footprint) }
-    prove @unfolded == next
-    prove has_gathered(outer, old outer, joined(next[first..last + 1]))
   }
 
   @wasted[first] = if @is_folded[first] {
@@ -435,20 +430,17 @@ fn Trimmer.close_layer(
   proof inside.contents(first, last)
   prove @kept[start..].reversed() == contents and @kept[..start - 1].reversed() == later
   color = fold.color_for(@kept[start..], opacity) else {
-    prove not can_fold(contents, opacity)
     @groups = proof_only(@groups.with_item_at(first, [layer]))
     proof inside.keep(@folding(list.ops), first, last)
     @kept.push(layer)
     return
   }
 
-  prove contents[contents.size - 1] == @kept[start]
   proof inside.has_one_paint(first, last)
   spec only = first_left(@groups)
   fold.apply(edit @kept[start..], color, layer.label)
   @groups = proof_only(@groups.with_item_at(last, []).with_item_at(only, @kept[start..].reversed()))
   _ = @kept.remove(start - 1)
   @is_folded[first] = true
-  prove alike.are_recolored(@groups[only], contents, color)
   proof inside.fold(shrunk, @folding(list.ops), first, only, last)
 }

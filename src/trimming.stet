@@ -335,10 +335,7 @@ pub proof fn no_more_writes(groups: [List<Op>], ops: [Op], count: Int) {
     times_written(joined(groups[..count]), x, y) <= times_written(ops[..count], x, y)
   }
 
-  if count > 0 {
-    no_more_writes(groups, ops, count - 1)
-    split_at(groups, count - 1)
-  }
+  if count > 0 { no_more_writes(groups, ops, count - 1) }
 }
 
 // Whether opaque paint covers a pixel after operation `i` and before `end`, and isn't in a later
