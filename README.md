@@ -96,13 +96,13 @@ A layer's contents are trimmed as usual. This is what becomes of the layer:
 |-|-|-|
 | 0 | It's `dropped` with all that's in it. | All of its own, and all of its contents'. |
 | 255 | It's `unwrapped`. Its contents stay clipped, and hide like any other paint. | All of its own. |
-| Any other | It's `dropped` if nothing remains in it. Otherwise it's `shrunk` to the smallest rectangle around what its contents write, or `kept`. | Those that are covered before they're read, and those where its contents paint nothing but waste. |
+| Any other | It's `dropped` if nothing remains in it, and `folded` if it can be. Otherwise it's `shrunk` to the smallest rectangle around what its contents write, or `kept`. | All of its own if it's folded. Otherwise, those that are covered before they're read, and those where its contents paint nothing but waste. |
 
 What's beneath a translucent layer shows through it, so opaque paint inside doesn't hide that. In
 the report and the heat map, a layer with its `unlayer` is one operation, which writes and blends
 each pixel of its rectangle once. Its contents count separately.
 
-demo/fading-dialog.txt has a layer of each kind, and a dialog that's half faded in:
+demo/fading-dialog.txt has a layer at 0, one at 255, and a dialog that's half faded in:
 
     tmp/overdraw render demo/fading-dialog.txt -o tmp/fading.png
     tmp/overdraw trim demo/fading-dialog.txt -o tmp/trimmed.txt --top 3
@@ -121,6 +121,29 @@ demo/fading-dialog.txt has a layer of each kind, and a dialog that's half faded 
       16  layer      400,000  400,000  400,000  dropped    closed menu
       21  layer      400,000  337,600  337,600  shrunk     fading dialog
 
+### Folding
+
+If all that remains in a translucent layer is one of your fills or polygons, whole or in pieces, the
+layer goes and the paint is blended in its place. So this:
+
+    layer 100 0 0 20 10  # scrim
+    fill blend 000000 0 0 20 10
+    unlayer
+
+becomes `fill blend 00000064 0 0 20 10  # scrim`.
+- The paint keeps its color, pieces and clips. Its alpha becomes `(alpha * opacity + 127) / 255`,
+  even if that's 0. Paint in `copy` mode counts as having alpha 255.
+- It keeps its own label, or takes the layer's if it has none.
+- Inner layers are folded first, and each then counts as its paint.
+- A layer that's left with an image, a screen copy, or two or more operations isn't folded.
+- In the report, the layer wastes and saves all of its own pixels. Its paint's row and the heat map
+  are as they would be without folding.
+
+**A layer isn't folded if that could change a pixel.** Opaque paint and paint in `copy` mode always
+fold. But a layer over translucent paint rounds twice where the folded paint rounds once, so the two
+usually differ by 1 over some colors. Such paint is folded only if they agree over every color,
+which is rare. The same goes for a second layer around paint that's already been folded.
+
 ## What's proved, and what's tested
 
 src/meaning.stet says what a list draws, a pixel at a time. In its terms, these are proved of
@@ -132,6 +155,7 @@ in src/trim.stet):
   nothing. Nor does paint in a later layer whose opacity is below 255. Blending clear paint,
   copying a pixel onto itself, and whatever is in a layer at 0 needn't be kept.
 - Wherever a translucent layer is seen, what's beneath it has the color that it had in your list.
+  Of a folded layer and the layers inside it, that's proved of the outermost.
 - Each pixel that a remaining screen copy reads has the color that it had at that point in your
   list, even if it's covered afterward.
 - Each remaining fill, polygon, image or screen copy paints some pixel that nothing opaque covers
@@ -139,6 +163,9 @@ in src/trim.stet):
 - A layer at 0 goes with its contents, and none at 255 is left. Each remaining layer keeps its
   opacity and is in one piece. It holds all that its contents write, and some of that is read or
   shown after it.
+- A folded layer leaves neither its `layer` nor its `unlayer`, and nothing inside it but blended
+  pieces of one fill or polygon, with their color and shape. No layer is left around one fill or
+  polygon that the formula for folding would draw the same over every color.
 
 Those proofs go all the way down, through the cutting, the search for holes and the bitmap's words.
 These are proved too:
@@ -157,8 +184,9 @@ These are proved too:
 **Where the proofs stop.** Those about pixels begin with the list that was parsed, and end before
 the result is written as text or as a PNG. They're about runs that finish, and don't rule out a
 crash or a hang. That an area lies inside its bitmap is checked at run time, as are the indexes and
-arithmetic that aren't proved safe. `trim` also checks on every run that the parsed layers are
-closed and have clipped their contents. It doesn't replay its own result.
+arithmetic that aren't proved safe. `trim` also checks on every run that the parsed operations are in
+the order of their lines, and that the layers are closed and have clipped their contents. It doesn't
+replay its own result.
 
 These are only tested:
 - The rest of reading a list, from splitting the file into lines to applying its clips and the
@@ -166,6 +194,7 @@ These are only tested:
 - That a list with mixed line ends is read whole or refused with no file written, and that LF and
   CR LF give the same trimmed list, report and pictures.
 - The numbers in the report, and the heat map.
+- The labels, and that folded paint has just the formula's alpha and the same pieces as before.
 - How much is saved: which holes are cut out, that each extra piece pays for itself, and that a
   layer is as small as it can be.
 - The messages and exit codes, the PNG encoder, and that an output is replaced whole or not at all.
@@ -175,11 +204,11 @@ These are only tested:
 Two models that share no code with the program check it from text to text, on a screen that starts
 out full of leftovers. src/model.tests works a pixel at a time, on generated lists of up to 40
 commands and 140 by 70 pixels, and on small screens with layers up to four deep. It checks the rules
-above, the counts of waste and the heat map's counts. test/model.py checks the picture, the writes,
-the report's totals and the heat map on lists of up to 1,500 operations and 1920 by 1080 pixels, in
-which hundreds are split at the default cost, and on one of 400 operations with layers. Larger
-lists, up to the largest screen and the most layers, are only compared by `render`. Scripts read the
-PNGs back with Python's zlib.
+above, which layers fold, the counts of waste and the heat map's counts. test/model.py checks the
+picture, the writes, the report's totals and the heat map on lists of up to 1,500 operations and
+1920 by 1080 pixels, in which hundreds are split at the default cost, and on two of up to 400
+operations with layers. Larger lists, up to the largest screen and the most layers, are only
+compared by `render`. Scripts read the PNGs back with Python's zlib.
 
 ## Speed
 
@@ -192,3 +221,6 @@ list.
 A layer takes time by its own size. Trimming 100,000 layers of 20 by 20 pixels takes about 0.4 s,
 and one that fills a 3840 by 2160 screen takes about 2 ms. `render` needs 4 more bytes for each
 pixel of the open layers, so up to 1 GB.
+
+Folding opaque paint takes no time to speak of. Trying translucent paint over every color takes up
+to about 2 µs for each layer that holds nothing else, and usually ends at one of the first few.
