@@ -146,47 +146,48 @@ which is rare. The same goes for a second layer around paint that's already been
 
 ## What's proved, and what's tested
 
-src/meaning.stet says what a list draws, a pixel at a time. In its terms, these are proved of
-trimming, for every list, with layers or without, and every `--op-cost` (the claims are on `trim`,
-in src/trim.stet):
+src/meaning.stet says what a list draws, a pixel at a time. These are proved of trimming, for every
+list, with layers or without, and every `--op-cost` (the claims are on `trim`, in src/trim.stet):
 - The trimmed list draws exactly the same pixels, whatever was on the screen before.
 - It writes no pixel more often than yours does.
-- Paint is kept unless opaque paint or a screen copy covers it later, so translucent paint hides
-  nothing. Nor does paint in a later layer whose opacity is below 255. Blending clear paint,
-  copying a pixel onto itself, and whatever is in a layer at 0 needn't be kept.
+- Paint is kept unless opaque paint or a screen copy covers it later. So translucent paint hides
+  nothing, and nor does paint in a later layer whose opacity is below 255. Paint that does nothing
+  needn't be kept: clear paint that's blended, a pixel copied onto itself, and all in a layer at 0.
 - Wherever a translucent layer is seen, what's beneath it has the color that it had in your list.
-  Of a folded layer and the layers inside it, that's proved of the outermost.
+  This leaves out layers that are inside a folded one.
 - Each pixel that a remaining screen copy reads has the color that it had at that point in your
   list, even if it's covered afterward.
-- Each remaining fill, polygon, image or screen copy paints some pixel that nothing opaque covers
-  before it's read or shown, and none that's wholly opaque is still blended.
+- No fill, polygon, image or screen copy is left that opaque paint wholly covers before it's read
+  or shown. Folded paint can still be invisible, if its alpha rounds to 0.
+- Nothing that's wholly opaque is still blended.
 - A layer at 0 goes with its contents, and none at 255 is left. Each remaining layer keeps its
   opacity and is in one piece. It holds all that its contents write, and some of that is read or
   shown after it.
-- A folded layer leaves neither its `layer` nor its `unlayer`, and nothing inside it but blended
-  pieces of one fill or polygon, with their color and shape. No layer is left around one fill or
-  polygon that the formula for folding would draw the same over every color.
+- A folded layer leaves no `layer` or `unlayer`. All that's left of it is blended pieces of one fill
+  or polygon, with the same color and shape.
+- A translucent layer that's left with just one fill or polygon is folded, unless that would change
+  a pixel over some color.
 
-Those proofs go all the way down, through the cutting, the search for holes and the bitmap's words.
-These are proved too:
+Those proofs include the cutting, the search for holes and the bitmap. These are proved too:
 - `render` works out the pixels that src/meaning.stet describes, with the blend formula above for
   paint and for layers.
 - A polygon paints just the pixels that the even-odd rule gives, once each, and a clip never changes
-  which of its other pixels are painted.
-- The overlap of two rectangles, which is how clips are applied, has exactly the pixels in both.
-- The parser refuses a line for a stray CR just when something other than a CR follows one, whatever
-  else is wrong with that line. CRs at a line's end never change what it reads from the line.
-- No output is saved until the system has said that it isn't the recording. Another program could
-  still swap in a link after that check.
+  which of its other pixels are painted. That's proved within the box around its corners. Working
+  out that box is only tested.
+- The overlap of two rectangles, as of a fill and its clip, has exactly the pixels in both.
+- A line is refused for a stray CR just when something other than a CR follows one, whatever else is
+  wrong with that line. CRs at a line's end never change what's read from it.
+- No output is saved until the system has said that it isn't the file that the list was read from.
+  That can't protect a recording that comes through a pipe, as in `<(zcat frame.gz) -o frame.gz`.
+  Another program could also swap in a link after the check.
 - The report isn't printed on standard output if that's the recording or an output, unless it's a
   device such as a terminal. Standard error isn't checked, so keep it apart from those files.
 
-**Where the proofs stop.** Those about pixels begin with the list that was parsed, and end before
-the result is written as text or as a PNG. They're about runs that finish, and don't rule out a
-crash or a hang. That an area lies inside its bitmap is checked at run time, as are the indexes and
-arithmetic that aren't proved safe. `trim` also checks on every run that the parsed operations are in
-the order of their lines, and that the layers are closed and have clipped their contents. It doesn't
-replay its own result.
+**Where the proofs stop.** Those about pixels begin after your list has been read, and end before
+the result is written as text or as a PNG. `trim` doesn't replay the file that it writes. The proofs
+are about runs that finish, so they don't rule out a crash or a very slow run. Some things are
+checked on every run instead: that areas, indexes and arithmetic stay in range, that operations are
+in the order of their lines, and that layers are closed and have clipped their contents.
 
 These are only tested:
 - The rest of reading a list, from splitting the file into lines to applying its clips and the
