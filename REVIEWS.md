@@ -68,3 +68,80 @@ Each of these was seen. All but the last two are described in README.md or NOTES
 6. **`--op-cost 0` can make a huge list from a polygon,** since each piece repeats all its corners.
    A chart of 3,842 corners under 15 diagonal stripes went from 38 KB to 313 MB, and took 500 MB of
    memory, to save 4% of the writes.
+
+## 2027-01-09, at 3a92f25
+A second review of the same code, which looked where the first didn't. Again no wrong pixel, wrong
+count or crash was found. Another kind of list is far too slow.
+
+### What was tried
+- 6,000 random lists of up to 330 by 90 pixels, each at four values of `--op-cost`. Besides the
+  pixels and totals, this checked each row of the report against the trimmed list, that waste doesn't
+  depend on the cost, that cost 0 saves all the waste of fills, polygons and images, and that extra
+  pieces of fills and polygons pay for themselves. Each list was also drawn twice over, and put
+  inside a clip and a layer at 255.
+- The same lists against the program from before folding (3a70ba9). The output is the same byte for
+  byte if nothing folds, and otherwise the paint keeps its pieces, clips and rows.
+- 40,000 damaged lists against a new reader of the format. The two always agreed on whether to
+  refuse a list and at which line, and the 7,480 that were accepted were trimmed without an error.
+- About 35 large lists: scrolling, meshes, graphs, sprites, 4K textures, polygons with millions of
+  corners, a million open clips, deep layers, and 300,000 offenders with many ties. An 849 MB PNG
+  of the largest screen was read back. README.md's examples give what it says.
+- Signals at 45 moments of a run, four runs saving one file at once, a limit on file size, the
+  recording replaced while it's read, outputs opened for appending, odd names, terminals and sockets.
+  No output file was left half written.
+
+### Bugs
+**1. Trimming takes minutes over the part of a polygon that's off the side of the screen.** This
+writes a list of 35 MB, like a minute of noisy sound at 48 kHz in an editor that's zoomed in to a
+sample for each pixel. Only the first 3,840 samples are on the screen:
+
+```python
+import random
+r, n = random.Random(1), 2_880_000
+print("screen 3840 2160\nfill blend ffffff 0 0 3840 2160")
+print("polygon blend 2060c0 0 1080", *(f"{x} {r.randrange(600, 1560)}" for x in range(n)), n, 1080)
+```
+
+- **Right answer:** a trimmed list in a second or two. With `n = 4_000` the picture and the report
+  are the same byte for byte, and `trim` takes 0.15 s. With the long polygon inside `clip 0 0 0 0`
+  it takes 0.25 s, so reading it is quick. README.md's Speed section gives no warning of this.
+- **What it did:** `trim` took 110 s, twice, with nothing else running. `render` took 23 s. With
+  `n = 1_000_000` they took 36 s and 8 s. The picture is right.
+- It needs jagged data: a smooth tone of the same length took 7 s to trim.
+- Clips show it too. A jagged polygon of 100,000 corners, drawn once in each of the screen's 135
+  tiles of 256 by 256, took 45 s to trim (with up to two other runs going).
+
+### For the owner to decide
+Each of these was seen. The first review's bug and its six items are still open.
+1. **A trimmed list can be slower to draw than the recording,** at the default cost. This one goes
+   from 165 operations to 1,976 to save 11% of the writes, and `render` then takes about twice as
+   long (1.4 s against 0.7 s). The promise about writes is kept, but SPEC.md also says "cheaper".
+
+   ```python
+   import random
+   r = random.Random(1)
+   print("screen 3840 2160\nfill blend ffffff 0 0 3840 2160")
+   for _ in range(100):  # translucent area charts
+       print("polygon blend 2060c020 3840 2160 0 2160", *(f"{i * 3840 // 100} {r.randrange(1000)}" for i in range(101)))
+   for x in range(0, 3840, 60):  # opaque bars over them
+       print("fill copy 000000", x, 0, 30, 2160)
+   ```
+2. **A screen copy whose middle is covered keeps invisible paint, and the report doesn't show it.**
+   NOTES.md says so. In this list no red pixel is ever seen, but the red fill's 960,400 pixels are
+   all still written, and none is counted as wasted:
+
+       screen 1000 1000
+       fill blend ff0000 10 10 980 980
+       screen-copy 0 0 1000 999 0 1
+       fill copy 000000 1 1 998 998
+       fill copy 000000 0 999 1000 1
+3. **A recording that's rewritten in place while it's read gives a mix of two frames,** with exit
+   code 0. Of a million fills, 586,953 came from the old frame and the rest from the new one. A
+   recording that's replaced by a rename is read whole.
+4. **A list can't be piped in from Node,** although README.md says that any file may be a pipe. Node's
+   pipes are sockets, so `spawnSync` of `trim /dev/stdin` with an `input` exits with 2: "it's a pipe,
+   a socket or a device that can't be used here". `-` is refused too. Output to a socket works.
+5. **Two harmless uses of a device are refused,** with exit code 2. `-o /dev/null --heat-map
+   /dev/null`, to see only the report and the legend, gives "the same file". `trim /dev/stdin -o
+   /dev/stdout`, to paste a list into a terminal, reads it all and then says "--out would overwrite
+   the list".
