@@ -423,6 +423,150 @@ test "a layer is folded inside one that stays" with scenarios {
   })
 }
 
+test "paint that folds to alpha 0 is dropped with its layer, and both are waste" with scenarios {
+  recording = """
+    screen 20 10
+    fill copy ffffff 0 0 20 10 # page
+    layer 8 0 0 20 10 # fade
+    fill blend 0000000c 0 0 20 10 # tint
+    unlayer
+    """
+  stdout = """
+                      recorded  trimmed
+    operations               3        1
+    pixels written         600      200
+    pixels blended         400        0
+    writes per pixel      3.00     1.00
+
+    Painted for nothing: 400 (66.7%)
+
+    Worst offenders:
+    line  operation  painted  wasted  saved  result   label
+       3  layer          200     200    200  dropped  fade
+       4  fill           200     200    200  dropped  tint
+
+    """
+  with_tool(() => {
+    write_file("in", recording)
+    expect run_command("trim in -o out") == CommandResult { exit_code: 0, stdout }
+  })
+}
+
+test "paint goes only if its folded alpha is 0" with scenarios {
+  recording = """
+    screen 20 10
+    layer 1 0 0 10 5 # under
+    fill blend 0000007f 0 0 10 5
+    unlayer
+    layer 1 10 0 10 5 # over
+    fill blend 00000080 10 0 10 5
+    unlayer
+    layer 127 0 5 10 5 # arrow
+    polygon blend ffffff01 0 5 10 5 0 10
+    unlayer
+    layer 1 10 5 10 5 # copied
+    fill copy ff000001 10 5 10 5
+    unlayer
+    """
+  trimmed = """
+    screen 20 10
+    layer 1 10 0 10 5  # over
+    fill blend 00000080 10 0 10 5
+    unlayer
+    fill blend ff000001 10 5 10 5  # copied
+
+    """
+  with_tool(() => {
+    write_file("in", recording)
+    expect run_command("trim in -o out").exit_code == 0
+    expect read_file("out") == trimmed
+  })
+}
+
+test "an outer layer folds by what else it holds" with scenarios {
+  recording = """
+    screen 20 10
+    layer 100 0 0 20 10 # panel
+    fill blend 2060c0 2 2 6 4 # card
+    layer 8 0 0 20 10 # fade
+    fill blend 0000000c 0 0 20 10 # tint
+    unlayer
+    unlayer
+    """
+  trimmed = """
+    screen 20 10
+    fill blend 2060c064 2 2 6 4  # card
+
+    """
+  with_tool(() => {
+    write_file("in", recording)
+    expect run_command("trim in -o out").exit_code == 0
+    expect read_file("out") == trimmed
+  })
+}
+
+test "the layers that held only such paint go, and one with more in it shrinks" with scenarios {
+  recording = """
+    screen 20 10
+    layer 200 0 0 20 10 # dialog
+    fill blend ffffff 2 2 6 4 # sheet
+    fill blend ff000080 4 4 6 4 # badge
+    layer 10 0 0 20 10 # fade
+    layer 255 0 0 20 9 # group
+    layer 12 10 0 10 10 # stripe
+    fill blend 000000 12 0 8 8 # ink
+    unlayer
+    unlayer
+    unlayer
+    unlayer
+    """
+  stdout = """
+                      recorded  trimmed
+    operations               7        3
+    pixels written         782       96
+    pixels blended         782       72
+    writes per pixel      3.91     0.48
+
+    Painted for nothing: 694 (88.7%)
+
+    Worst offenders:
+    line  operation  painted  wasted  saved  result     label
+       5  layer          200     200    200  dropped    fade
+       6  layer          180     180    180  unwrapped  group
+       2  layer          200     160    152  shrunk     dialog
+       7  layer           90      90     90  dropped    stripe
+       8  fill            64      64     64  dropped    ink
+
+    """
+  with_tool(() => {
+    write_file("in", recording)
+    expect run_command("trim in -o out") == CommandResult { exit_code: 0, stdout }
+  })
+}
+
+test "two faint fills aren't folded, so they stay" with scenarios {
+  recording = """
+    screen 20 10
+    layer 8 0 0 20 10 # fade
+    fill blend 0000000c 0 0 20 10 # tint
+    fill blend 0000000c 0 0 20 10 # second tint
+    unlayer
+    """
+  trimmed = """
+    screen 20 10
+    layer 8 0 0 20 10  # fade
+    fill blend 0000000c 0 0 20 10  # tint
+    fill blend 0000000c 0 0 20 10  # second tint
+    unlayer
+
+    """
+  with_tool(() => {
+    write_file("in", recording)
+    expect run_command("trim in -o out").exit_code == 0
+    expect read_file("out") == trimmed
+  })
+}
+
 test "a mistake with layers is refused, and nothing is written" with scenarios {
   command = each("trim", "render")
   layer = "layer 128 0 0 10 10\n"

@@ -240,9 +240,9 @@ test "folded paint takes no label from a layer that's unwrapped" {
     == ["fill blend 00000010 0 0 9 9  # at 51"]
 }
 
-test "folded paint is kept even if its alpha rounds to 0" {
-  expect trimmed([in_layer(1, "fill blend 22222240 0 0 9 9")])
-    == ["fill blend 22222200 0 0 9 9  # at 1"]
+test "paint goes with its layer if its folded alpha rounds to 0" {
+  shape = each("fill blend 22222240 0 0 9 9", "polygon blend 22222240 0 0 9 0 0 9")
+  expect trimmed([page, in_layer(1, shape)]) == [page]
 }
 
 test "two fills aren't folded, even if they look like pieces of one" {
