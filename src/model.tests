@@ -246,7 +246,18 @@ pub fn Recording.seen_writes(self) -> List<List<Write>> {
 }
 
 // The steps that are folded layers, and the color that each folded fill or polygon is blended with.
-pub data Folds { layers: Set<Int> = Set(), colors: Map<Int, Int> = Map() }
+pub data Folds {
+  layers: Set<Int> = Set(),
+  colors: Map<Int, Int> = Map(),
+  clearing: List<Int> = [],  // the layers whose folded paint has an alpha of 0
+}
+
+// Paint whose folded alpha is 0 goes as if its layer were at 0. The layers around that are then
+// judged by what else they hold.
+pub fn Recording.without_faded_paint(take self) -> Recording {
+  while @folds().clearing.first() is some(layer) { @steps[layer].role = :opens(0) }
+  self
+}
 
 pub fn Recording.folds(self) -> Folds {
   seen = @seen_writes()
@@ -266,6 +277,7 @@ pub fn Recording.folds(self) -> Folds {
       if is_same_in_layer(paint, opacity, folded) {
         folds.layers.add(layer)
         folds.colors[only] = folded
+        if folded % 256 == 0 { folds.clearing.push(layer) }
         continue
       }
     }

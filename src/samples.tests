@@ -3,7 +3,7 @@ import random
 
 const texture_count = 2
 
-type Maker { rng: random.Rng, width: Int, height: Int }
+type Maker { rng: random.Rng, width: Int, height: Int, is_faint: Bool = false }
 
 pub fn recording(seed: u64) -> Text {
   var maker = Maker.small(seed)
@@ -19,16 +19,26 @@ pub fn layered_recording(seed: u64) -> Text {
 // Wraps single operations in layers, with other paint over them and under them.
 pub fn foldable_recording(seed: u64) -> Text {
   var maker = Maker.small(seed)
-  var text = maker.header()
-  for _ in 0..maker.rng.between(2, 8) {
-    var lines = "{maker.drawing()}\n"
-    for _ in 0..maker.rng.below(4) {
-      if maker.rng.chance(0.2) { lines = "{maker.drawing()}\n{lines}" }
-      if maker.rng.chance(0.2) { lines.add("{maker.drawing()}\n") }
+  maker.foldable()
+}
+
+// The same, with many alphas and opacities whose product rounds to 0 or 1.
+pub fn faint_recording(seed: u64) -> Text {
+  var maker = Maker { ..Maker.small(seed), is_faint: true }
+  maker.foldable()
+}
+
+fn Maker.foldable(edit self) -> Text {
+  var text = @header()
+  for _ in 0..@rng.between(2, 8) {
+    var lines = "{@drawing()}\n"
+    for _ in 0..@rng.below(4) {
+      if @rng.chance(0.2) { lines = "{@drawing()}\n{lines}" }
+      if @rng.chance(0.2) { lines.add("{@drawing()}\n") }
 
       // Translucent paint folds exactly more often at 51 and 85, which divide 255.
-      opacity = if maker.rng.chance(0.4) { 51 + 34 * maker.rng.below(2) } else { maker.opacity() }
-      lines = "layer {opacity} {maker.wide_box()}\n{lines}unlayer\n"
+      opacity = if @rng.chance(0.4) { 51 + 34 * @rng.below(2) } else { @opacity() }
+      lines = "layer {opacity} {@wide_box()}\n{lines}unlayer\n"
     }
 
     text.add(lines)
@@ -120,6 +130,7 @@ fn Maker.group(edit self, depth: Int) -> Text {
 }
 
 fn Maker.opacity(edit self) -> Int {
+  if @is_faint and @rng.chance(0.7) { return @rng.between(1, 14) }
   match @rng.below(10) {
     0 => 0
     1 | 2 => 255
@@ -178,6 +189,7 @@ fn Maker.mode(edit self) -> Text {
 
 fn Maker.color(edit self) -> Text {
   alpha = match @rng.below(10) {
+    _ if @is_faint and @rng.chance(0.5) => @rng.between(1, 14)
     0 => 0
     1 => 254
     2 | 3 => @rng.between(1, 254)

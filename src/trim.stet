@@ -92,12 +92,9 @@ pub fn trim(list: DisplayList, op_cost: u32) -> Trimmed {
     }
   }
 
-  // No invisible paint is left, and nothing wholly opaque is still blended. `are_folded_from` says
-  // as much of folded paint, except that its alpha may have rounded to 0.
+  // No invisible paint is left, folded or not, and nothing wholly opaque is still blended.
   claim every i, op in list.ops {
-    if is_paint(op) and not is_in_fold(list.ops, result.is_folded, i) {
-      are_lean(result.groups[i], joined(result.groups[i + 1..]))
-    }
+    if is_paint(op) { are_lean(result.groups[i], joined(result.groups[i + 1..])) }
   }
 
   // Only translucent layers are left. Each is in one piece, which holds its contents and is seen.

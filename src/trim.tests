@@ -251,17 +251,6 @@ test "two fills aren't folded, even if they look like pieces of one" {
     == "layer 128 0 0 18 9  # at 128\n{halves}\nunlayer"
 }
 
-// Folding may leave paint clear, though it was seen. This counts that as the faintest paint.
-fn with_nothing_clear(take recording: model.Recording) -> model.Recording {
-  for edit step in recording.steps {
-    if step.is_blended and step.rgba is some(rgba) and rgba % 256 == 0 {
-      for edit write in step.writes { write.source = :paint(rgba + 1) }
-    }
-  }
-
-  recording
-}
-
 // Checks the rules in NOTES.md with the model.
 fn check_rules(recording: Str, op_cost: u32) {
   list = parser.parse(recording)
@@ -286,27 +275,24 @@ fn check_rules(recording: Str, op_cost: u32) {
   for at, count in after.heat() { expect count <= heat_before[at] }
 
   // Just the right layers are folded, and only their paint changes its color.
-  folds = before.folds()
+  visible = before.without_faded_paint()
+  folds = visible.folds()
   for index, op in list.ops {
     expect result.is_folded[index] == folds.layers.has(index)
     if result.is_folded[index] { expect result.pieces_of(op).is_empty() }
     for at, piece in result.list.ops {
       if piece.line != op.line { continue }
       expect after.steps[at].rgba == (folds.colors.get(index) else before.steps[index].rgba)
-      if folds.colors.has(index) {
-        expect after.steps[at].is_blended
-      } else if after.steps[at].is_blended and after.steps[at].rgba is some(rgba) {
-        expect rgba % 256 > 0
-      }
+      if folds.colors.has(index) { expect after.steps[at].is_blended }
+      if after.steps[at].is_blended and after.steps[at].rgba is some(rgba) { expect rgba % 256 > 0 }
     }
   }
 
   // The writes that can be seen are all kept, apart from a folded layer's own. That includes those
   // under translucent paint.
-  var seen_before = before.seen_writes()
+  var seen_before = visible.seen_writes()
   for layer in folds.layers { seen_before[layer].clear() }
-  counted = with_nothing_clear(after)
-  seen_after = counted.seen_writes()
+  seen_after = after.seen_writes()
   expect seen_after.sum(writes => writes.size) == seen_before.sum(writes => writes.size)
 
   for index, step in after.steps {
@@ -318,7 +304,7 @@ fn check_rules(recording: Str, op_cost: u32) {
   // write pixels that aren't seen.
   for index, op in result.list.ops {
     if op_cost > 0 or op.paint is :screen_copy(_) | :layer(_) { continue }
-    step = counted.steps[index]
+    step = after.steps[index]
     expect seen_after[index] == step.writes
     if step.is_blended { expect not step.writes.any(write => write.is_opaque()) }
   }
@@ -393,6 +379,21 @@ test "many of those lists have layers to fold, and some have one folded inside a
   }
 
   expect folded_count > 50 and nested_count > 10
+}
+
+test "it keeps them where paint and layers are faint" (seed: u64) {
+  set_time_limit(120s)
+  check_rules(samples.faint_recording(seed), each(0, 256))
+}
+
+test "many of those lists have paint that folds to nothing" {
+  var faded_count = 0
+  for seed in 0..100 {
+    recording = model.load(samples.faint_recording(u64(seed)))
+    faded_count += Int(recording.without_faded_paint() != recording)
+  }
+
+  expect faded_count > 30
 }
 
 test "it keeps them on larger lists, at the default cost of a piece" (seed: u64) {
