@@ -1,11 +1,7 @@
 # Notes
 
 ## Open questions
-1. May folding change a channel by 1? A layer over translucent paint rounds twice, and the folded
-   paint only once, so the ticket's formula usually draws slightly different pixels there. For
-   example, `fill blend 00000080` in `layer 128` turns `fdfdfd` into `bdbdbd`, and `00000040` turns
-   it into `bebebe`. Rule 1 outranks the ticket, so such a layer stays, as it did before. Opaque
-   paint and paint in `copy` mode always fold.
+None.
 
 ## Rules that must always hold
 1. The trimmed list draws exactly the same pixels as mine, whatever was on the screen before, with
@@ -14,8 +10,8 @@
 3. Translucent paint never counts as hiding what lies beneath it.
 4. Whatever a later screen copy reads is still there when it reads it, even if it's covered
    afterward.
-5. No operation is left that opaque paint wholly covers before it's read or shown, and nothing
-   wholly opaque is still blended.
+5. No operation is left that opaque paint wholly covers before it's read or shown, and no paint
+   that's wholly clear, folded or not. Nothing wholly opaque is still blended.
 6. The heat map and the report count what my list really paints.
 7. A list that can't be understood is refused with its line number, and my recording is never
    overwritten.
@@ -53,7 +49,9 @@
   paint gives the same pixel as the layer over every color. Each layer is judged alone, from the
   innermost out, whatever my list draws beneath it or over it.
 - Folded paint is blended, with alpha `(alpha * opacity + 127) / 255`, where `copy` mode counts as
-  alpha 255. It stays in the list, and has its row as before, even if that alpha is 0.
+  alpha 255. If that's 0, it's `dropped` with the translucent layers that held only it.
+- Only paint that's folded has a folded alpha. So two faint fills in one layer stay, and so does
+  paint in a layer that can't be folded exactly, however faint the layers around that are.
 - Folded paint with no label takes that of the innermost folded layer around it that has one. Its
   row in the report still shows its own.
 - Paint beneath a translucent layer is wasted only where it's covered after the layer, and no

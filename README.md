@@ -131,13 +131,15 @@ layer goes and the paint is blended in its place. So this:
     unlayer
 
 becomes `fill blend 00000064 0 0 20 10  # scrim`.
-- The paint keeps its color, pieces and clips. Its alpha becomes `(alpha * opacity + 127) / 255`,
-  even if that's 0. Paint in `copy` mode counts as having alpha 255.
+- The paint keeps its color, pieces and clips. Its alpha becomes `(alpha * opacity + 127) / 255`.
+  Paint in `copy` mode counts as having alpha 255.
 - It keeps its own label, or takes the layer's if it has none.
 - Inner layers are folded first, and each then counts as its paint.
 - A layer that's left with an image, a screen copy, or two or more operations isn't folded.
 - In the report, the layer wastes and saves all of its own pixels. Its paint's row and the heat map
   are as they would be without folding.
+- Paint whose folded alpha is 0 goes. It and the translucent layers that held only it are `dropped`,
+  and waste and save all their pixels. A layer around those is judged by what else it holds.
 
 **A layer isn't folded if that could change a pixel.** Opaque paint and paint in `copy` mode always
 fold. But a layer over translucent paint rounds twice where the folded paint rounds once, so the two
@@ -152,13 +154,14 @@ list, with layers or without, and every `--op-cost` (the claims are on `trim`, i
 - It writes no pixel more often than yours does.
 - Paint is kept unless opaque paint or a screen copy covers it later. So translucent paint hides
   nothing, and nor does paint in a later layer whose opacity is below 255. Paint that does nothing
-  needn't be kept: clear paint that's blended, a pixel copied onto itself, and all in a layer at 0.
+  needn't be kept: clear paint that's blended, a pixel copied onto itself, and all in a layer at 0
+  or in a translucent one that changes no uncovered pixel, as when its paint folds to alpha 0.
 - Wherever a translucent layer is seen, what's beneath it has the color that it had in your list.
-  This leaves out layers that are inside a folded one.
+  This leaves out layers that are inside a folded one, or one that changes no uncovered pixel.
 - Each pixel that a remaining screen copy reads has the color that it had at that point in your
   list, even if it's covered afterward.
 - No fill, polygon, image or screen copy is left that opaque paint wholly covers before it's read
-  or shown. Folded paint can still be invisible, if its alpha rounds to 0.
+  or shown. Nor is any that blends only clear paint. That goes for folded paint too.
 - Nothing that's wholly opaque is still blended.
 - A layer at 0 goes with its contents, and none at 255 is left. Each remaining layer keeps its
   opacity and is in one piece. It holds all that its contents write, and some of that is read or
@@ -196,6 +199,7 @@ These are only tested:
   CR LF give the same trimmed list, report and pictures.
 - The numbers in the report, and the heat map.
 - The labels, and that folded paint has just the formula's alpha and the same pieces as before.
+- That the only paint to go with a translucent layer is waste, or has a folded alpha of 0.
 - How much is saved: which holes are cut out, that each extra piece pays for itself, and that a
   layer is as small as it can be.
 - The messages and exit codes, the PNG encoder, and that an output is replaced whole or not at all.

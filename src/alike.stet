@@ -265,3 +265,43 @@ pub proof fn fold_hides_nothing(layer: Op, contents: [Op], unlayer: Op, folded: 
     plain_paint_hides(contents, plain_color(model), [unlayer] + later, x, y)
   }
 }
+
+// Whether a layer holds nothing, or one paint that folds exactly to an alpha of 0.
+pub spec fn is_faint(contents: [Op], opacity: u8) -> Bool {
+  model = contents.last() else return true
+  are_one_paint(contents, model)
+    and is_exact(model, opacity)
+    and folded_color(model, opacity).alpha() == 0
+}
+
+pub proof fn faint_paint_fades(
+  earlier: [Op],
+  contents: [Op],
+  opacity: u8,
+  start: Screen,
+  x: Int,
+  y: Int,
+) {
+  require is_faint(contents, opacity)
+
+  spec below = pixel_after(earlier, start, x, y)
+  claim faded(pixel_after(earlier + contents, start, x, y), below, opacity) == below
+
+  if contents.last() is some(model) {
+    one_paint_draws(earlier, contents, model, start, x, y)
+    prove painted(folded_color(model, opacity), :blended, below)
+      == faded(painted(plain_color(model), model.mode, below), below, opacity)
+  }
+}
+
+pub proof fn faint_paint_hides_nothing(contents: [Op], opacity: u8, later: [Op]) {
+  require is_faint(contents, opacity), opacity > 0
+  claim hide_alike(contents + later, later)
+
+  if contents.last() is some(model) {
+    prove not plain_color(model).is_opaque()
+    prove every x: Int, y: Int { hides(contents + later, x, y) == hides(later, x, y) } by {
+      plain_paint_hides(contents, plain_color(model), later, x, y)
+    }
+  }
+}

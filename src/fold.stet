@@ -31,17 +31,19 @@ pub spec fn can_fold(contents: [Op], opacity: u8) -> Bool {
     and every piece in contents { piece.line == contents[0].line and is_exact(piece, opacity) }
 }
 
+// Whether `folded` is the color that a layer's contents fold to, or none if they can't be folded.
+pub spec fn is_color_for(folded: Color?, contents: [Op], opacity: u8) -> Bool {
+  color = folded else return not can_fold(contents, opacity)
+  contents.last() is some(model)
+    and (every piece in contents { piece.line == model.line })
+    and is_exact(model, opacity)
+    and color == folded_color(model, opacity)
+}
+
 // Returns the color to blend in a layer's place, if all that remains in it is pieces of one fill or
-// polygon, and folding them would change no pixel.
+// polygon, and folding them would change no pixel. The pieces come from the last backward.
 pub fn color_for(contents: [Op], opacity: u8) -> Color? {
-  claim if result is some(color) {
-    not contents.is_empty()
-      and (every piece in contents { piece.line == contents[0].line })
-      and is_exact(contents[0], opacity)
-      and color == folded_color(contents[0], opacity)
-  } else {
-    not can_fold(contents, opacity)
-  }
+  claim is_color_for(result, contents.reversed(), opacity)
 
   piece = try contents.first()
   (:fill(color) | :polygon(color, _)) = piece.paint else return none

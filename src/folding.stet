@@ -1,17 +1,18 @@
 // How the groups of a trimming change when its layers are folded, and why they still keep the
 // rules. None of this is built into the program.
-import ./alike { Earlier, are_one_paint, are_recolored, draw_alike, hide_alike, is_fold }
+import ./alike { Earlier, are_one_paint, are_recolored, draw_alike, hide_alike, is_faint, is_fold }
 import ./display_list { Op }
 import ./fold { can_fold, folded_color, has_same_shape, is_exact, is_plain, plain_color }
 import ./meaning {
-  Screen, after_layer, hides, is_erasing, is_paint, opacity_of, open_layer, pixel_after, reads,
-  times_written, writes,
+  Screen, affects, after_layer, hides, is_erasing, is_paint, opacity_of, open_layer, pixel_after,
+  reads, times_written, writes,
 }
-import ./nesting { are_lines_rising }
+import ./nesting { are_lines_rising, is_nested }
 import ./pieces { are_lean, are_pieces_of, joined, paint_keeps_nesting, pieces_hide }
 import ./ranges { is_layer, is_range_trimmed, no_pieces, split_layer }
 import ./trimming {
-  is_layer_trimmed, is_seen, is_trimmed, is_trimming, nesting_step, split_at, split_between,
+  is_idle_before, is_in_idle_layer, is_layer_trimmed, is_seen, is_trimmed, is_trimming,
+  nesting_step, split_at, split_between, stays_open,
 }
 
 // What has become of each operation. `unfolded` has the pieces that it would have if no layer were
@@ -27,7 +28,7 @@ pub spec fn is_in_fold(ops: [Op], is_folded: [Bool], i: Int) -> Bool {
 }
 
 // The pieces are a fill or a polygon with smaller areas that don't overlap, blended with a lower
-// alpha than 255. Each writes a pixel that isn't hidden.
+// alpha than 255. Each affects a pixel that isn't hidden.
 pub spec fn are_folded_from(pieces: [Op], op: Op, later: [Op]) -> Bool {
   opaque
   (every piece in pieces {
@@ -37,7 +38,7 @@ pub spec fn are_folded_from(pieces: [Op], op: Op, later: [Op]) -> Bool {
       and plain_color(piece) == plain_color(pieces[0])
       and plain_color(piece).rgb() == plain_color(op).rgb()
       and not plain_color(piece).is_opaque()
-      and any x: Int, y: Int { writes(piece, x, y) and not hides(later, x, y) }
+      and any x: Int, y: Int { affects(piece, x, y) and not hides(later, x, y) }
   }) and every x: Int, y: Int { times_written(pieces, x, y) <= Int(writes(op, x, y)) }
 }
 
@@ -126,23 +127,6 @@ pub spec fn Folding.begins_at(self, index: Int) -> Bool {
 pub proof fn Folding.begin(self) {
   require @begins_at(@ops.size)
   claim @is_right(), joined(@groups).is_empty()
-}
-
-// A layer stays open up to its `unlayer`.
-proof fn stays_open(ops: [Op], end: Int) {
-  require 0 <= end <= ops.size
-  decreases end
-
-  spec first = open_layer(ops[..end])
-  claim every i in first + 1..=end { open_layer(ops[..i]) >= first }
-
-  if first >= 0 and first + 1 < end {
-    spec last = end - 1
-    stays_open(ops, last)
-    if ops[last].paint is :unlayer and open_layer(ops[..last]) >= 0 {
-      stays_open(ops, open_layer(ops[..last]))
-    }
-  }
 }
 
 proof fn has_one_end(ops: [Op], first: Int, last: Int) {
@@ -380,12 +364,6 @@ pub proof fn Folding.contents(self, first: Int, last: Int) {
   split_layer(@groups, first, last)
 }
 
-// A layer with nothing left in it has had nothing folded in it.
-pub proof fn Folding.is_untouched(self, first: Int, last: Int) {
-  require @is_at_layer(first, last), joined(@unfolded[first + 1..last]).is_empty()
-  claim @begins_at(last)
-}
-
 // `next` has the layer, shrunk around its contents.
 pub spec fn Folding.shrinks(self, next: Folding, first: Int, last: Int) -> Bool {
   @is_at_layer(first, last)
@@ -493,18 +471,21 @@ pub proof fn Folding.has_one_paint(self, first: Int, last: Int) {
   is_in_joined(@groups, first + 1, last, only)
 }
 
-proof fn Folding.is_one_paint(self, i: Int, folded: [Op], opacity: u8) {
+proof fn Folding.is_one_paint(self, i: Int) {
   require @is_sized(), 0 <= i < @ops.size, @is_right_at(i), is_trimmed(@unfolded, @ops, i)
   require not @groups[i].is_empty()
 
   spec (pieces, later) = (@groups[i], joined(@groups[i + 1..]))
   spec model = pieces[pieces.size - 1]
-  spec color = folded_color(model, opacity)
 
-  require is_plain(model.paint), are_recolored(folded, pieces, color), opacity < 255
+  require is_plain(model.paint)
 
-  claim is_paint(@ops[i]), are_one_paint(pieces, model), write_alike(folded, pieces)
-  claim are_folded_from(folded, @ops[i], later)
+  claim is_paint(@ops[i]), are_one_paint(pieces, model)
+  claim plain_color(model).rgb() == plain_color(@ops[i]).rgb()
+  claim every piece in pieces { has_same_shape(piece.paint, @ops[i].paint) }
+  claim every piece in pieces {
+    any x: Int, y: Int { writes(piece, x, y) and not hides(later, x, y) }
+  }
 
   @keeps_lines(i)
   prove is_paint(@ops[i])
@@ -515,16 +496,81 @@ proof fn Folding.is_one_paint(self, i: Int, folded: [Op], opacity: u8) {
   prove every piece in pieces {
     piece.mode == @ops[i].mode or piece.mode is :blended or plain_color(model).is_opaque()
   }
+}
 
-  prove every piece in pieces {
-    any x: Int, y: Int { writes(piece, x, y) and not hides(later, x, y) }
-  }
+proof fn Folding.folds_one_paint(self, i: Int, folded: [Op], opacity: u8) {
+  require @is_sized(), 0 <= i < @ops.size, @is_right_at(i), is_trimmed(@unfolded, @ops, i)
+  require not @groups[i].is_empty()
 
+  spec (pieces, later) = (@groups[i], joined(@groups[i + 1..]))
+  spec model = pieces[pieces.size - 1]
+  spec color = folded_color(model, opacity)
+
+  require is_plain(model.paint), are_recolored(folded, pieces, color), opacity < 255
+  require color.alpha() > 0
+
+  claim is_paint(@ops[i]), are_one_paint(pieces, model), write_alike(folded, pieces)
+  claim are_folded_from(folded, @ops[i], later)
+
+  @keeps_lines(i)
+  @is_one_paint(i)
   prove every x: Int, y: Int { times_written(folded, x, y) == times_written(pieces, x, y) } by {
     alike.recolored_write_alike(folded, pieces, color, x, y)
   }
 
   prove color.rgb() == plain_color(@ops[i]).rgb() and not color.is_opaque()
+}
+
+// A layer may go if nothing remains in it, or only paint that folds to nothing.
+pub proof fn Folding.may_drop(self, first: Int, last: Int) {
+  require @is_at_layer(first, last), is_nested(@ops), are_lines_rising(@ops)
+  require not is_erasing(@ops[..last])
+
+  spec (contents, opacity) = (joined(@groups[first + 1..last]), opacity_of(@ops[first]))
+
+  require opacity > 0
+  require if contents.last() is some(model) {
+    (every piece in contents { piece.line == model.line })
+      and is_exact(model, opacity)
+      and folded_color(model, opacity).alpha() == 0
+  }
+
+  spec later = joined(@unfolded[last + 1..])
+  claim is_idle_before(@ops, first, last, later)
+  claim hide_alike(joined(@unfolded[first + 1..]), later)
+
+  if not contents.is_empty() {
+    @has_one_paint(first, last)
+    @is_one_paint(first_left(@groups))
+  }
+
+  prove is_faint(contents, opacity)
+  @contents(first, last)
+  @hides_alike(first + 1)
+  stays_open(@ops, last)
+  prove not is_in_fold(@ops, @is_folded, last)
+  prove are_alike_at(@groups, @unfolded, last)
+  split_between(@groups, first + 1, last)
+  split_between(@unfolded, first + 1, last)
+  no_pieces(@groups, 0, first + 1)
+  no_pieces(@unfolded, 0, first + 1)
+  split_at(@groups, last)
+  split_at(@unfolded, last)
+  alike.faint_paint_hides_nothing(contents, opacity, joined(@groups[last..]))
+  prove hide_alike(joined(@unfolded[last..]), later)
+
+  spec drawn = joined(@unfolded[first + 1..last])
+  alike.draw_alike_after(Earlier { ops: @ops[..first + 1] }, contents, drawn)
+  ranges.draws_the_same(@unfolded, @ops, first + 1, last)
+  prove every start: Screen, x: Int, y: Int {
+    hides(later, x, y)
+      or pixel_after(@ops[..last + 1], start, x, y) == pixel_after(@ops[..first], start, x, y)
+  } by {
+    spec below = pixel_after(@ops[..first], start, x, y)
+    prove pixel_after(@ops[..first + 1], start, x, y) == below
+    alike.faint_paint_fades(@ops[..first + 1], contents, opacity, start, x, y)
+    trimming.layer_draws(@ops, first, last, start, x, y)
+  }
 }
 
 // `shrunk` has the layer, which `next` has folded into the pieces of operation `only`.
@@ -547,6 +593,7 @@ pub spec fn Folding.folds(
     and next.groups == @groups.with_item_at(last, []).with_item_at(only, next.groups[only])
     and @groups[only].last() is some(model)
     and is_exact(model, opacity_of(@ops[first]))
+    and folded_color(model, opacity_of(@ops[first])).alpha() > 0
     and are_recolored(
       next.groups[only],
       @groups[only],
@@ -587,7 +634,7 @@ proof fn Folding.fold_is_exact(
   claim joined(next.groups[..last + 1]) == pieces
 
   @shrink_keeps_cuts(shrunk, first, last)
-  @is_one_paint(only, pieces, opacity_of(@ops[first]))
+  @folds_one_paint(only, pieces, opacity_of(@ops[first]))
   no_pieces(shrunk.groups, 0, first)
   is_in_joined(next.groups, 0, last + 1, only)
   no_pieces(next.groups, 0, only)
@@ -652,7 +699,7 @@ proof fn Folding.fold_is_right_inside(
   fold_reaches(@ops, @is_folded, first, last, i)
   prove @is_right_at(i) and is_trimmed(@unfolded, @ops, i)
   if i == only {
-    @is_one_paint(only, next.groups[only], opacity_of(@ops[first]))
+    @folds_one_paint(only, next.groups[only], opacity_of(@ops[first]))
     no_pieces(@groups, only + 1, last)
     no_pieces(next.groups, only + 1, last + 1)
     split_between(@groups, only + 1, last)
@@ -712,9 +759,10 @@ pub proof fn Folding.pieces_keep_rules(self, i: Int) {
   claim if is_in_fold(@ops, @is_folded, i) {
     are_folded_from(pieces, op, later) and every piece in pieces { is_plain(piece.paint) }
   } else {
-    are_pieces_of(pieces, op) and (not is_paint(op) or are_lean(pieces, later))
+    are_pieces_of(pieces, op)
   }
 
+  claim not is_paint(op) or are_lean(pieces, later)
   claim every x: Int, y: Int { times_written(pieces, x, y) <= Int(writes(op, x, y)) }
   claim if is_paint(op) {
     every x: Int, y: Int {
@@ -770,7 +818,7 @@ pub proof fn Folding.copy_reads_the_same(self, i: Int) {
 pub proof fn Folding.beneath_is_the_same(self, first: Int, last: Int) {
   require @is_right(), @is_sized(), is_trimming(@unfolded, @ops), is_layer(@ops, first, last)
   require opacity_of(@ops[first]) < 255, not is_erasing(@ops[..first])
-  require not is_in_fold(@ops, @is_folded, first)
+  require not is_in_fold(@ops, @is_folded, first), not is_in_idle_layer(@ops, first)
   claim every start: Screen, x: Int, y: Int {
     if not hides(joined(@groups[last + 1..]), x, y) {
       pixel_after(joined(@groups[..first]), start, x, y) == pixel_after(@ops[..first], start, x, y)

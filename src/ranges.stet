@@ -2,25 +2,24 @@
 // done. None of this is built into the program.
 import ./display_list { Op }
 import ./meaning {
-  after_layer, hides, is_erasing, is_paint, opacity_of, open_layer, times_written, writes,
+  Screen, after_layer, hides, is_erasing, is_paint, opacity_of, open_layer, pixel_after,
+  times_written, writes,
 }
+import ./nesting { is_nested }
 import ./pieces { are_lean, joined, paint_keeps_nesting, stand_for }
-import ./trimming { is_layer_trimmed, is_seen, is_trimmed, nesting_step, split_at, split_between }
+import ./trimming {
+  fades_out, is_faded_out, is_idle_before, is_layer_trimmed, is_paired_from, is_seen, is_trimmed,
+  is_trimming_of_range, keeps_paint, stays_open, nesting_step, split_at, split_between,
+}
 
 pub spec fn is_range_trimmed(groups: [List<Op>], ops: [Op], start: Int, end: Int) -> Bool {
   opaque
 
   if not 0 <= start <= end <= ops.size or groups.size != ops.size { return false }
   (pieces, later) = (joined(groups[start..end]), joined(groups[end..]))
-  (every i in start..end { is_trimmed(groups, ops, i) and is_paired_from(ops, start, i) })
+  is_trimming_of_range(groups, ops, start, end)
     and after_layer(joined(groups[start..])) == after_layer(later)
     and (pieces.is_empty() or is_seen(pieces, later))
-}
-
-spec fn is_paired_from(ops: [Op], start: Int, i: Int) -> Bool {
-  require 0 <= i < ops.size
-
-  ops[i].paint is not :unlayer or open_layer(ops[..i]) >= start
 }
 
 pub spec fn is_layer(ops: [Op], first: Int, last: Int) -> Bool {
@@ -94,11 +93,7 @@ pub proof fn no_pieces(groups: [List<Op>], start: Int, end: Int) {
 proof fn drop_all(groups: [List<Op>], ops: [Op], start: Int, end: Int) {
   require groups.size == ops.size, 0 <= start <= end <= ops.size
   require every i in start..end {
-    groups[i].is_empty()
-      and is_paired_from(ops, start, i)
-      and (not is_paint(ops[i])
-        or is_erasing(ops[..i])
-        or stand_for([], ops[i], joined(groups[end..])))
+    groups[i].is_empty() and is_paired_from(ops, start, i) and keeps_paint(groups, ops, i, end)
   }
 
   claim is_range_trimmed(groups, ops, start, end), joined(groups[start..end]).is_empty()
@@ -117,29 +112,42 @@ pub proof fn erase_layer(groups: [List<Op>], ops: [Op], first: Int, last: Int) {
   drop_all(groups, ops, first, last + 1)
 }
 
-// `groups` has the `unlayer` of a layer in which nothing remained, and `next` doesn't.
-pub proof fn drop_layer(groups: [List<Op>], next: [List<Op>], ops: [Op], first: Int, last: Int) {
-  require groups.size == ops.size,
-    is_layer(ops, first, last),
-    is_range_trimmed(groups, ops, first + 1, last)
-  require groups[first].is_empty(),
-    joined(groups[first + 1..last]).is_empty(),
-    groups[last] == [ops[last]]
-  require next == groups.with_item_at(last, [])
-  claim is_range_trimmed(next, ops, first, last + 1), joined(next[first..last + 1]).is_empty()
-  claim joined(next[first..]) == joined(groups[last + 1..])
+pub proof fn drop_layer(groups: [List<Op>], ops: [Op], first: Int, last: Int) {
+  require groups.size == ops.size, is_layer(ops, first, last), opacity_of(ops[first]) < 255
+  require every i in first..last + 1 { groups[i].is_empty() }
+  require is_idle_before(ops, first, last, joined(groups[last + 1..]))
+  claim is_range_trimmed(groups, ops, first, last + 1), joined(groups[first..last + 1]).is_empty()
+  claim joined(groups[first..]) == joined(groups[last + 1..])
 
-  spec later = joined(groups[last + 1..])
-  no_pieces(groups, first + 1, last)
-  split_at(groups, last)
-  prove every x: Int, y: Int { hides(joined(groups[last..]), x, y) == hides(later, x, y) }
-  prove every i in first + 1..last {
-    not is_paint(ops[i]) or is_erasing(ops[..i]) or stand_for([], ops[i], later)
-  } by {
-    split_between(groups, i + 1, last)
+  stays_open(ops, last)
+  prove fades_out(groups, ops, last)
+  prove every i in first + 1..last { is_faded_out(groups, ops, i, last + 1) }
+  drop_all(groups, ops, first, last + 1)
+}
+
+// After what my list draws before a range, its pieces draw the same, wherever that isn't hidden.
+pub proof fn draws_the_same(groups: [List<Op>], ops: [Op], from: Int, end: Int) {
+  require is_range_trimmed(groups, ops, from, end), 0 < from <= end <= ops.size
+  require groups.size == ops.size, is_nested(ops), not is_erasing(ops[..end])
+  require every i in 0..from { groups[i].is_empty() }
+  claim every start: Screen, x: Int, y: Int {
+    hides(joined(groups[end..]), x, y)
+      or pixel_after(ops[..from] + joined(groups[from..end]), start, x, y)
+        == pixel_after(ops[..end], start, x, y)
   }
 
-  drop_all(next, ops, first, last + 1)
+  spec whole = groups.with_item_at(from - 1, ops[..from])
+  earlier_groups_are_free(groups, whole, ops, from, end)
+  no_pieces(whole, 0, from - 1)
+  split_at(whole, from - 1)
+  split_between(whole, from, end)
+  prove joined(whole[..from]) == ops[..from] and whole[end..] == groups[end..]
+  prove every start: Screen, x: Int, y: Int {
+    hides(joined(whole[end..]), x, y)
+      or pixel_after(joined(whole[..end]), start, x, y) == pixel_after(ops[..end], start, x, y)
+  } by {
+    trimming.same_unless_hidden(whole, ops, from, end, end, start, x, y)
+  }
 }
 
 pub proof fn split_layer(groups: [List<Op>], first: Int, last: Int) {

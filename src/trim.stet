@@ -1,8 +1,9 @@
 // Rewrites a display list so that it paints less. It walks the list backward, and keeps what's
 // needed of each operation.
 import ./alike
+import ./color { Color }
 import ./display_list { DisplayList, Op }
-import ./fold { can_fold }
+import ./fold { can_fold, is_color_for }
 import ./folding { Folding, are_folded_from, first_left, has_one_left, is_in_fold }
 import ./footprint { Footprint }
 import ./meaning {
@@ -12,7 +13,7 @@ import ./meaning {
 import ./nesting { Nesting, is_in_place }
 import ./pieces { are_lean, are_pieces_of, joined }
 import ./ranges { is_layer, is_range_trimmed }
-import ./trimming { is_covered, is_layer_trimmed, is_trimming }
+import ./trimming { is_covered, is_in_idle_layer, is_layer_trimmed, is_trimming }
 import ./walk { Outcome, Walk }
 
 pub data Trimmed {
@@ -54,12 +55,13 @@ pub fn trim(list: DisplayList, op_cost: u32) -> Trimmed {
     }
   }
 
-  // Paint is kept unless it's in a layer of opacity 0, or something opaque covers it later. So
-  // translucent paint hides nothing, and nor does any paint in a later layer that fades it.
+  // Paint is kept unless it's in a layer that changes nothing, or something opaque covers it later.
+  // So translucent paint hides nothing, and nor does any paint in a later layer that fades it.
   claim every i, op in list.ops {
     every x: Int, y: Int {
       if affects(op, x, y)
           and not is_erasing(list.ops[..i])
+          and not is_in_idle_layer(list.ops, i)
           and not is_covered(list.ops, i, list.ops.size, x, y) {
         times_written(result.groups[i], x, y) == 1
       }
@@ -77,10 +79,12 @@ pub fn trim(list: DisplayList, op_cost: u32) -> Trimmed {
   }
 
   // Wherever a translucent layer is seen, what's beneath it has the color that it had in my list.
-  // Of a folded layer and the layers inside it, that's said of the outermost.
+  // Of a folded layer, or one that changes nothing, and the layers inside it, that's said of the
+  // outermost.
   claim every first in 0..list.ops.size, last in 0..list.ops.size {
     is_shown = is_layer(list.ops, first, last)
       and not is_erasing(list.ops[..first])
+      and not is_in_idle_layer(list.ops, first)
       and not is_in_fold(list.ops, result.is_folded, first)
     every start: Screen, x: Int, y: Int {
       if is_shown
@@ -145,11 +149,11 @@ pub fn trim(list: DisplayList, op_cost: u32) -> Trimmed {
   prove every i, op in list.ops {
     (every x: Int, y: Int { times_written(groups[i], x, y) <= Int(writes(op, x, y)) })
       and (not trimmer.is_folded[i] or 0 < opacity_of(op) < 255)
+      and (not is_paint(op) or are_lean(groups[i], joined(groups[i + 1..])))
       and if is_in_fold(list.ops, trimmer.is_folded, i) {
         are_folded_from(groups[i], op, joined(groups[i + 1..]))
       } else {
         are_pieces_of(groups[i], op)
-          and (not is_paint(op) or are_lean(groups[i], joined(groups[i + 1..])))
       }
   } by {
     done.pieces_keep_rules(i)
@@ -160,6 +164,7 @@ pub fn trim(list: DisplayList, op_cost: u32) -> Trimmed {
     every x: Int, y: Int {
       if affects(op, x, y)
           and not is_erasing(list.ops[..i])
+          and not is_in_idle_layer(list.ops, i)
           and not is_covered(list.ops, i, list.ops.size, x, y) {
         times_written(groups[i], x, y) == 1
       }
@@ -182,6 +187,7 @@ pub fn trim(list: DisplayList, op_cost: u32) -> Trimmed {
   prove every first in 0..list.ops.size, last in 0..list.ops.size {
     is_shown = is_layer(list.ops, first, last)
       and not is_erasing(list.ops[..first])
+      and not is_in_idle_layer(list.ops, first)
       and not is_in_fold(list.ops, trimmer.is_folded, first)
     every start: Screen, x: Int, y: Int {
       if is_shown
@@ -194,6 +200,7 @@ pub fn trim(list: DisplayList, op_cost: u32) -> Trimmed {
   } by {
     if is_layer(list.ops, first, last)
         and not is_erasing(list.ops[..first])
+        and not is_in_idle_layer(list.ops, first)
         and not is_in_fold(list.ops, trimmer.is_folded, first)
         and opacity_of(list.ops[first]) < 255 {
       done.beneath_is_the_same(first, last)
@@ -371,31 +378,50 @@ fn Trimmer.trim_translucent(
     and @is_folded[last + 1..] == (old @is_folded)[last + 1..]
   proof inside.contents(first, last)
   proof earlier.hides_alike(last + 1)
-  if @kept.size == size_if_empty {
-    _ = @kept.pop()
-    @unfolded = proof_only(@unfolded.with_item_at(last, []))
-    @groups = proof_only(@groups.with_item_at(last, []))
-    proof ranges.drop_layer(unfolded, @unfolded, list.ops, first, last)
-    proof inside.is_untouched(first, last)
-    prove @unfolded == old @unfolded and @groups == old @groups and @is_folded == old @is_folded
+  spec contents = joined(@groups[first + 1..last])
+  prove @kept[size_if_empty..].reversed() == contents
+  prove @kept[..size_if_empty - 1].reversed() == joined(@groups[last + 1..])
+
+  :layer(opacity) = layer.paint else panic("an `unlayer` is paired with a layer")
+  folded = fold.color_for(@kept[size_if_empty..], opacity)
+  if @kept.size == size_if_empty or (folded is some(color) and color.alpha() == 0) {
+    proof inside.may_drop(first, last)
+    @drop_layer(list, first, last, size_if_empty)
+    @unfolded = proof_only(old @unfolded)
+    @groups = proof_only(old @groups)
+    proof ranges.drop_layer(@unfolded, list.ops, first, last)
+    prove @is_folded == old @is_folded
     prove @folding(list.ops).is_right()
     prove has_gathered(outer, old outer, joined(@unfolded[first..last + 1]))
-  } else {
-    shrunk = Op { ..layer, area: footprint.written }
-    spec next = unfolded.with_item_at(first, [shrunk])
-    proof ranges.earlier_groups_are_free(unfolded, next, list.ops, first + 1, last)
-    proof ranges.keep_layer(next, list.ops, first, last, shrunk)
-    @close_layer(list, first, last, shrunk, size_if_empty)
-    @walk.show_through(footprint.written, hidden_after, layer.area.corner())
-    prove @walk.is_before(joined(@unfolded[first..]))
-    if edit outer is some(painted) { painted.add_layer(footprint) }
+    return
   }
 
+  shrunk = Op { ..layer, area: footprint.written }
+  spec next = unfolded.with_item_at(first, [shrunk])
+  proof ranges.earlier_groups_are_free(unfolded, next, list.ops, first + 1, last)
+  proof ranges.keep_layer(next, list.ops, first, last, shrunk)
+  @close_layer(list, first, last, shrunk, size_if_empty, folded)
+  @walk.show_through(footprint.written, hidden_after, layer.area.corner())
+  prove @walk.is_before(joined(@unfolded[first..]))
+  if edit outer is some(painted) { painted.add_layer(footprint) }
   @wasted[first] = if @is_folded[first] {
     layer.pixels_written()
   } else {
     footprint.waste(hidden_after)
   }
+}
+
+// Takes back a layer's `unlayer`, and any pieces that are `kept` from `start` on. Those are of one
+// paint that folds to nothing, so it's all waste, and the layers that were folded into it go too.
+fn Trimmer.drop_layer(edit self, list: Nesting, first: Int, last: Int, start: Size) {
+  if @kept.get(start) is some(piece) {
+    paint = list.ops.partition_point(op => op.line < piece.line)
+    @wasted[paint] = list.ops[paint].pixels_written()
+  }
+
+  @wasted[first] = list.ops[first].pixels_written()
+  @is_folded[first..last].fill(false)
+  @kept.truncate(start - 1)
 }
 
 // Puts a shrunk layer before its contents, which are `kept` from `start` on, or folds it into them.
@@ -406,19 +432,21 @@ fn Trimmer.close_layer(
   last: Int,
   take layer: Op,
   start: Size,
+  folded: Color?,
 ) {
   proved require @folding(list.ops).is_at_layer(first, last)
   proved require is_range_trimmed(@unfolded.with_item_at(first, [layer]), list.ops, first, last + 1)
   proved require layer.paint == list.ops[first].paint
   proved require @kept.reversed() == joined(@groups)
   proved require start == @kept.size - joined(@groups[first + 1..last]).size
+  proved require is_color_for(folded, joined(@groups[first + 1..last]), opacity_of(layer))
+  proved require if folded is some(color) { color.alpha() > 0 }
   claim @folding(list.ops).begins_at(first) and @folding(list.ops).is_right()
   claim @kept.reversed() == joined(@groups) and @walk == old @walk
   claim @unfolded == (old @unfolded).with_item_at(first, [layer])
   claim @groups[last + 1..] == (old @groups)[last + 1..]
     and @is_folded[last + 1..] == (old @is_folded)[last + 1..]
 
-  :layer(opacity) = layer.paint else panic("an `unlayer` is paired with a layer")
   spec inside = @folding(list.ops)
   @unfolded = proof_only(@unfolded.with_item_at(first, [layer]))
   spec shrunk = Folding { ..@folding(list.ops), groups: @groups.with_item_at(first, [layer]) }
@@ -426,7 +454,7 @@ fn Trimmer.close_layer(
   spec (contents, later) = (joined(@groups[first + 1..last]), joined(@groups[last + 1..]))
   proof inside.contents(first, last)
   prove @kept[start..].reversed() == contents and @kept[..start - 1].reversed() == later
-  color = fold.color_for(@kept[start..], opacity) else {
+  color = folded else {
     @groups = proof_only(@groups.with_item_at(first, [layer]))
     proof inside.keep(@folding(list.ops), first, last)
     @kept.push(layer)

@@ -12,9 +12,28 @@ import ./pieces {
 }
 
 pub spec fn is_trimming(groups: [List<Op>], ops: [Op]) -> Bool {
+  is_nested(ops) and is_trimming_of_range(groups, ops, 0, ops.size)
+}
+
+pub spec fn is_trimming_of_range(groups: [List<Op>], ops: [Op], start: Int, end: Int) -> Bool {
+  groups.size == ops.size and 0 <= start <= end <= ops.size and every i in start..end {
+    is_trimmed(groups, ops, i)
+      and is_paired_from(ops, start, i)
+      and keeps_paint(groups, ops, i, end)
+  }
+}
+
+spec fn are_trimmed(groups: [List<Op>], ops: [Op], start: Int, end: Int) -> Bool {
   groups.size == ops.size
     and is_nested(ops)
-    and every i in 0..ops.size { is_trimmed(groups, ops, i) }
+    and 0 <= start <= end <= ops.size
+    and every i in start..end { is_trimmed(groups, ops, i) }
+}
+
+pub spec fn is_paired_from(ops: [Op], start: Int, i: Int) -> Bool {
+  require 0 <= i < ops.size
+
+  ops[i].paint is not :unlayer or open_layer(ops[..i]) >= start
 }
 
 pub spec fn is_trimmed(groups: [List<Op>], ops: [Op], i: Int) -> Bool {
@@ -27,7 +46,49 @@ pub spec fn is_trimmed(groups: [List<Op>], ops: [Op], i: Int) -> Bool {
     :layer(opacity) => groups[i].size <= Int(0 < opacity < 255)
     :unlayer => is_layer_trimmed(groups, ops, open_layer(ops[..i]), i)
     _ if is_erasing(ops[..i]) => groups[i].is_empty()
-    else => stand_for(groups[i], ops[i], later) and are_lean(groups[i], later)
+    else => are_lean(groups[i], later)
+  }
+}
+
+// What shows of some paint is kept, unless it goes with a layer that ends before `end`.
+pub spec fn keeps_paint(groups: [List<Op>], ops: [Op], i: Int, end: Int) -> Bool {
+  opaque
+
+  require 0 <= i < end <= ops.size, groups.size == ops.size
+
+  not is_paint(ops[i])
+    or is_erasing(ops[..i])
+    or is_faded_out(groups, ops, i, end)
+    or stand_for(groups[i], ops[i], joined(groups[i + 1..]))
+}
+
+pub spec fn is_faded_out(groups: [List<Op>], ops: [Op], i: Int, end: Int) -> Bool {
+  require 0 <= i, end <= ops.size, groups.size == ops.size
+
+  any last in i..end { fades_out(groups, ops, last) and open_layer(ops[..last]) < i }
+}
+
+// Whether a layer ends at `last` that's dropped, and changed nothing that's seen.
+pub spec fn fades_out(groups: [List<Op>], ops: [Op], last: Int) -> Bool {
+  require 0 <= last < ops.size, groups.size == ops.size
+
+  first = open_layer(ops[..last])
+  ops[last].paint is :unlayer
+    and first >= 0
+    and opacity_of(ops[first]) < 255
+    and groups[last].is_empty()
+    and is_idle_before(ops, first, last, joined(groups[last + 1..]))
+}
+
+// Whether a layer leaves each pixel as it was, apart from those that `later` hides.
+pub spec fn is_idle_before(ops: [Op], first: Int, last: Int, later: [Op]) -> Bool {
+  opaque
+
+  require 0 <= first < last < ops.size
+
+  every start: Screen, x: Int, y: Int {
+    hides(later, x, y)
+      or pixel_after(ops[..last + 1], start, x, y) == pixel_after(ops[..first], start, x, y)
   }
 }
 
@@ -82,6 +143,23 @@ pub proof fn nesting_step(ops: [Op], i: Int) {
   }
 }
 
+// A layer stays open up to its `unlayer`.
+pub proof fn stays_open(ops: [Op], end: Int) {
+  require 0 <= end <= ops.size
+  decreases end
+
+  spec first = open_layer(ops[..end])
+  claim every i in first + 1..=end { open_layer(ops[..i]) >= first }
+
+  if first >= 0 and first + 1 < end {
+    spec last = end - 1
+    stays_open(ops, last)
+    if ops[last].paint is :unlayer and open_layer(ops[..last]) >= 0 {
+      stays_open(ops, open_layer(ops[..last]))
+    }
+  }
+}
+
 // A layer's contents change nothing outside its area.
 proof fn layer_clips(ops: [Op], count: Int, start: Screen, x: Int, y: Int) {
   require is_nested(ops), 0 <= count <= ops.size
@@ -102,15 +180,28 @@ proof fn layer_clips(ops: [Op], count: Int, start: Screen, x: Int, y: Int) {
   }
 }
 
+// What an `unlayer` draws in my list.
+pub proof fn layer_draws(ops: [Op], first: Int, last: Int, start: Screen, x: Int, y: Int) {
+  require is_nested(ops), 0 <= first < last < ops.size
+  require ops[last].paint is :unlayer, open_layer(ops[..last]) == first
+
+  spec below = pixel_after(ops[..first], start, x, y)
+  claim pixel_after(ops[..last + 1], start, x, y)
+    == faded(pixel_after(ops[..last], start, x, y), below, opacity_of(ops[first]))
+
+  if not ops[first].area.covers(x, y) { layer_clips(ops, last, start, x, y) }
+}
+
 // The pieces of a layer's contents leave no layer half done.
-pub proof fn nests_alike(groups: [List<Op>], ops: [Op], count: Int) {
-  require is_trimming(groups, ops), 0 <= count <= ops.size
+proof fn nests_alike(groups: [List<Op>], ops: [Op], count: Int) {
+  require 0 <= count <= ops.size, are_trimmed(groups, ops, open_layer(ops[..count]) + 1, count)
   decreases count
   claim open_layer(joined(groups[..count]))
     == open_layer(joined(groups[..open_layer(ops[..count]) + 1]))
 
-  if count > 0 {
+  if count > open_layer(ops[..count]) + 1 {
     spec i = count - 1
+    nesting_step(ops, i)
     split_at(groups, i)
     prove is_trimmed(groups, ops, i)
     nests_alike(groups, ops, i)
@@ -136,7 +227,8 @@ proof fn trimmed_layer_draws(
   x: Int,
   y: Int,
 ) {
-  require is_trimming(groups, ops), 0 <= last < ops.size, ops[last].paint is :unlayer
+  require 0 <= last < ops.size, ops[last].paint is :unlayer
+  require are_trimmed(groups, ops, open_layer(ops[..last]), last + 1)
 
   spec first = open_layer(ops[..last])
   spec drawn = pixel_after(joined(groups[..last]), start, x, y)
@@ -177,11 +269,11 @@ proof fn unwritten_is_unchanged(
   x: Int,
   y: Int,
 ) {
-  require is_trimming(groups, ops), 0 <= count <= ops.size
+  require 0 <= count <= ops.size
 
   spec first = open_layer(ops[..count])
 
-  require first >= 0
+  require are_trimmed(groups, ops, first, count)
   require times_written(joined(groups[..count]), x, y)
     == times_written(joined(groups[..first + 1]), x, y)
   decreases count
@@ -212,7 +304,8 @@ proof fn unwritten_is_unchanged(
 
 // A layer whose opacity is below 255 hides nothing.
 proof fn layer_hides_nothing(groups: [List<Op>], ops: [Op], last: Int, x: Int, y: Int) {
-  require is_trimming(groups, ops), 0 <= last < ops.size, ops[last].paint is :unlayer
+  require 0 <= last < ops.size, ops[last].paint is :unlayer
+  require are_trimmed(groups, ops, open_layer(ops[..last]), last + 1)
 
   spec first = open_layer(ops[..last])
   claim first >= 0
@@ -238,34 +331,50 @@ spec fn agree_at(groups: [List<Op>], ops: [Op], count: Int, start: Screen, x: In
   agree(ops[..count], joined(groups[..count]), joined(groups[count..]), start, x, y)
 }
 
-// After any number of operations and their pieces, the two screens differ only where the rest of
-// the trimmed list hides them, or while a layer of opacity 0 is open.
-proof fn same_unless_hidden(
+// If the two screens are the same before a range, then after any number of its operations and their
+// pieces, they differ only where the rest of the trimmed list hides them, or inside a layer that
+// has gone with its contents.
+pub proof fn same_unless_hidden(
   groups: [List<Op>],
   ops: [Op],
+  from: Int,
+  end: Int,
   count: Int,
   start: Screen,
   x: Int,
   y: Int,
 ) {
-  require is_trimming(groups, ops), 0 <= count <= ops.size, not is_erasing(ops[..count])
+  require is_nested(ops), is_trimming_of_range(groups, ops, from, end), from <= count <= end
+  require joined(groups[..from]) == ops[..from]
+  require not is_erasing(ops[..count]), not is_faded_out(groups, ops, count, end)
   decreases count
   claim agree_at(groups, ops, count, start, x, y)
 
-  if count > 0 {
+  if count > from {
     spec i = count - 1
+    nesting_step(ops, i)
     split_at(groups, i)
     prove is_trimmed(groups, ops, i)
-    if not is_erasing(ops[..i]) { same_unless_hidden(groups, ops, i, start, x, y) }
+      and is_paired_from(ops, from, i)
+      and keeps_paint(groups, ops, i, end)
+    if not is_erasing(ops[..i]) and not fades_out(groups, ops, i) {
+      same_unless_hidden(groups, ops, from, end, i, start, x, y)
+    }
+
     if ops[i].paint is :screen_copy(offset) {
-      same_unless_hidden(groups, ops, i, start, x + offset.x, y + offset.y)
+      same_unless_hidden(groups, ops, from, end, i, start, x + offset.x, y + offset.y)
     }
 
     match ops[i].paint {
       :layer(_) => layer_step(groups, ops, i, start, x, y)
       :unlayer => {
-        same_unless_hidden(groups, ops, open_layer(ops[..i]), start, x, y)
-        unlayer_step(groups, ops, i, start, x, y)
+        stays_open(ops, i)
+        same_unless_hidden(groups, ops, from, end, open_layer(ops[..i]), start, x, y)
+        if fades_out(groups, ops, i) {
+          faded_step(groups, ops, i, start, x, y)
+        } else {
+          unlayer_step(groups, ops, i, start, x, y)
+        }
       }
       else => {
         paint_step(
@@ -284,7 +393,7 @@ proof fn same_unless_hidden(
 }
 
 proof fn layer_step(groups: [List<Op>], ops: [Op], first: Int, start: Screen, x: Int, y: Int) {
-  require is_trimming(groups, ops), 0 <= first < ops.size, ops[first].paint is :layer(_)
+  require are_trimmed(groups, ops, first, first + 1), ops[first].paint is :layer(_)
   require agree_at(groups, ops, first, start, x, y)
   claim agree_at(groups, ops, first + 1, start, x, y)
 
@@ -292,7 +401,8 @@ proof fn layer_step(groups: [List<Op>], ops: [Op], first: Int, start: Screen, x:
 }
 
 proof fn unlayer_step(groups: [List<Op>], ops: [Op], last: Int, start: Screen, x: Int, y: Int) {
-  require is_trimming(groups, ops), 0 <= last < ops.size, ops[last].paint is :unlayer
+  require 0 <= last < ops.size, ops[last].paint is :unlayer
+  require are_trimmed(groups, ops, open_layer(ops[..last]), last + 1)
 
   spec first = open_layer(ops[..last])
 
@@ -315,12 +425,29 @@ proof fn unlayer_step(groups: [List<Op>], ops: [Op], last: Int, start: Screen, x
   }
 }
 
+proof fn faded_step(groups: [List<Op>], ops: [Op], last: Int, start: Screen, x: Int, y: Int) {
+  require 0 <= last < ops.size
+
+  spec first = open_layer(ops[..last])
+
+  require are_trimmed(groups, ops, first, last + 1), fades_out(groups, ops, last)
+  require agree_at(groups, ops, first, start, x, y)
+
+  claim agree_at(groups, ops, last + 1, start, x, y)
+
+  prove is_trimmed(groups, ops, last)
+  split_at(groups, first)
+  split_at(groups, last)
+  split_between(groups, first + 1, last)
+  if not ops[first].area.covers(x, y) { layer_clips(ops, last, start, x, y) }
+}
+
 pub proof fn same_picture(groups: [List<Op>], ops: [Op]) {
   require is_trimming(groups, ops)
   claim every start: Screen, x: Int, y: Int {
     pixel_after(joined(groups), start, x, y) == pixel_after(ops, start, x, y)
   } by {
-    same_unless_hidden(groups, ops, ops.size, start, x, y)
+    same_unless_hidden(groups, ops, 0, ops.size, ops.size, start, x, y)
   }
 }
 
@@ -376,17 +503,83 @@ proof fn only_opaque_hides(groups: [List<Op>], ops: [Op], i: Int, end: Int, x: I
   }
 }
 
+// Whether operation `i` is inside a layer that changes no pixel, whatever was on the screen, apart
+// from those that opaque paint covers later. So it is with paint whose folded alpha is 0.
+pub spec fn is_in_idle_layer(ops: [Op], i: Int) -> Bool {
+  opaque
+
+  require 0 <= i
+
+  any last in i..ops.size {
+    first = open_layer(ops[..last])
+    ops[last].paint is :unlayer
+      and 0 <= first < i
+      and opacity_of(ops[first]) < 255
+      and is_idle(ops, first, last)
+  }
+}
+
+spec fn is_idle(ops: [Op], first: Int, last: Int) -> Bool {
+  opaque
+
+  require 0 <= first < last < ops.size
+
+  every start: Screen, x: Int, y: Int {
+    is_covered(ops, last, ops.size, x, y)
+      or pixel_after(ops[..last + 1], start, x, y) == pixel_after(ops[..first], start, x, y)
+  }
+}
+
+proof fn only_idle_layers_fade(groups: [List<Op>], ops: [Op], i: Int) {
+  require is_trimming(groups, ops), 0 <= i < ops.size
+  claim if is_faded_out(groups, ops, i, ops.size) {
+    is_in_idle_layer(ops, i) and groups[i].is_empty()
+  }
+
+  prove every last in i..ops.size {
+    first = open_layer(ops[..last])
+    if fades_out(groups, ops, last) and first < i {
+      is_idle(ops, first, last) and groups[i].is_empty()
+    }
+  } by {
+    if fades_out(groups, ops, last) and open_layer(ops[..last]) < i {
+      faded_layer_is_idle(groups, ops, i, last)
+    }
+  }
+}
+
+proof fn faded_layer_is_idle(groups: [List<Op>], ops: [Op], i: Int, last: Int) {
+  require is_trimming(groups, ops), 0 <= i <= last < ops.size, fades_out(groups, ops, last)
+
+  spec first = open_layer(ops[..last])
+
+  require first < i
+
+  claim is_idle(ops, first, last), groups[i].is_empty()
+
+  prove is_trimmed(groups, ops, last)
+  prove every x: Int, y: Int {
+    if hides(joined(groups[last + 1..]), x, y) { is_covered(ops, last, ops.size, x, y) }
+  } by {
+    only_opaque_hides(groups, ops, last, ops.size, x, y)
+  }
+}
+
 pub proof fn uncovered_paint_is_kept(groups: [List<Op>], ops: [Op], i: Int) {
   require is_trimming(groups, ops), 0 <= i < ops.size
   claim every x: Int, y: Int {
     if affects(ops[i], x, y)
         and not is_erasing(ops[..i])
+        and not is_in_idle_layer(ops, i)
         and not is_covered(ops, i, ops.size, x, y) {
       times_written(groups[i], x, y) == 1
     }
   } by {
     if hides(joined(groups[i + 1..]), x, y) { only_opaque_hides(groups, ops, i, ops.size, x, y) }
   }
+
+  only_idle_layers_fade(groups, ops, i)
+  prove keeps_paint(groups, ops, i, ops.size)
 }
 
 pub proof fn copy_reads_the_same(groups: [List<Op>], ops: [Op], i: Int) {
@@ -396,10 +589,12 @@ pub proof fn copy_reads_the_same(groups: [List<Op>], ops: [Op], i: Int) {
       pixel_after(joined(groups[..i]), start, x, y) == pixel_after(ops[..i], start, x, y)
     }
   } by {
-    same_unless_hidden(groups, ops, i, start, x, y)
+    same_unless_hidden(groups, ops, 0, ops.size, i, start, x, y)
   }
 
   prove is_trimmed(groups, ops, i)
+
+  only_idle_layers_fade(groups, ops, i)
 
   split_at(groups, i)
 }
@@ -410,13 +605,15 @@ pub proof fn beneath_is_the_same(groups: [List<Op>], ops: [Op], last: Int) {
   spec first = open_layer(ops[..last])
 
   require first >= 0, opacity_of(ops[first]) < 255, not is_erasing(ops[..first])
+  require not is_in_idle_layer(ops, first)
 
   claim every start: Screen, x: Int, y: Int {
     if not hides(joined(groups[last + 1..]), x, y) {
       pixel_after(joined(groups[..first]), start, x, y) == pixel_after(ops[..first], start, x, y)
     }
   } by {
-    same_unless_hidden(groups, ops, first, start, x, y)
+    only_idle_layers_fade(groups, ops, first)
+    same_unless_hidden(groups, ops, 0, ops.size, first, start, x, y)
     layer_hides_nothing(groups, ops, last, x, y)
   }
 }
