@@ -23,6 +23,8 @@ None.
     paint inside it.
 12. A folded layer leaves no `layer` or `unlayer` in the trimmed list, and costs no writes of its
     own.
+13. A recording whose size or modification time changes while it's read is refused, and my outputs
+    are left as they were.
 
 ## Other rules
 - A recording is in the text format that README.md gives, and needn't mark its end.
@@ -34,6 +36,7 @@ None.
 - Only a list's first mistake is reported. On one line, a stray carriage return comes before any
   other. A texture's missing rows are only noticed at the end of the list, so they come after those.
   Last comes a layer that's never closed, which is reported at the innermost one.
+- Reading stops at a list's first mistake, so a change to the file after that isn't reported.
 - A texture is given before its first image, and no two have the same name.
 - Blending a clear pixel, or copying a pixel onto itself, counts as a write, and as a wasted one.
 - A screen copy that's never seen is dropped, and keeps nothing that it would have read.

@@ -49,6 +49,16 @@ Any of the files may be a pipe. If an output is standard output, the report goes
 It exits with 1 for a mistake in the list, 2 for bad arguments or an unreadable file, and 3 if it
 couldn't write its output.
 
+If a plain file's size or modification time changes while it's read, both commands say "the list
+changed while it was read", write nothing and exit with 2, even if the list has a mistake too.
+**That can't notice every change.** It misses:
+- one that keeps both the size and the time: within a tick of the disk's clock (a few milliseconds,
+  or 2 s on FAT), through a memory mapping, or by a program that puts the time back
+- a rewrite that began before the read, and is paused or in one long write for all of it
+- any change to a file that comes through a pipe
+
+So have your recorder write a new file, and rename it over the old. That's always read whole.
+
 ## The list
 
 A list is text, with a command on each line. `#` starts a comment, and one that follows an operation
@@ -204,6 +214,7 @@ These are only tested:
   layer is as small as it can be.
 - The messages and exit codes, the PNG encoder, and that an output is replaced whole or not at all.
 - That links to the recording are recognized, and that one output can't replace the other.
+- That a recording that changes while it's read is refused, with the outputs left as they were.
 - That pipes give the same bytes as plain files.
 
 Two models that share no code with the program check it from text to text, on a screen that starts

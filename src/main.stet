@@ -33,6 +33,7 @@ TrimOptions is cli.Cli { out as "-o --out FILE", heat_map as "--heat-map FILE" }
 RenderOptions is cli.Cli { out as "-o --out FILE" }
 
 data Failure { exit_code: u8, message: Text }
+data ListChanged {}
 
 const exit_bad_list: u8 = 1
 const exit_bad_arguments: u8 = 2
@@ -129,15 +130,34 @@ fn read_list(path: Path) -> DisplayList {
         exit_code: exit_bad_list,
         message: "line {bad.line}: {bad.problem.message}",
       }
+      ListChanged(_) => Failure {
+        exit_code: exit_bad_arguments,
+        message: "the list changed while it was read",
+      }
       io.Error(reason) => Failure { exit_code: exit_bad_arguments, message: "{reason}" }
     }
   }
 }
 
 fn parse_file(path: Path) -> DisplayList {
+  file = io.open(path)
+  before = file.stat()
   var parser = Parser.new()
-  io.reader(path).each_line(system.no_limit, line => parser.add_line(line))
+  file.reader().each_line(system.no_limit, line => parser.add_line(line)) catch error {
+    // A change comes first, since it may be what caused the mistake or cut the read short.
+    refuse_if_changed(file, before)
+    fail error
+  }
+
+  refuse_if_changed(file, before)
   parser.finish()
+}
+
+// This asks the open file and not its name, so one that's replaced by a rename hasn't changed.
+fn refuse_if_changed(file: io.File, before: system.Stat) {
+  if before.kind is not :file { return }
+  now = file.stat()
+  if now.size != before.size or now.modified != before.modified { fail ListChanged {} }
 }
 
 fn refuse_same_file(output: Path, other: Path, message: Str) {
