@@ -567,6 +567,32 @@ test "two faint fills aren't folded, so they stay" with scenarios {
   })
 }
 
+test "a polygon may run off both sides of the screen" with scenarios {
+  recording = """
+    screen 20 10
+    fill blend ffffff 0 0 20 10 # page
+    polygon blend 2060c0 -90 4 -80 0 -70 9 -60 1 -50 7 0 7 10 2 20 7 50 0 60 9 70 1 80 8 90 10 -90 10 # wave
+    """
+  stdout = """
+                      recorded  trimmed
+    operations               2        2
+    pixels written         310      250
+    pixels blended         310        0
+    writes per pixel      1.55     1.25
+
+    Painted for nothing: 110 (35.5%)
+
+    Worst offenders:
+    line  operation  painted  wasted  saved  result  label
+       2  fill           200     110     60  shrunk  page
+
+    """
+  with_tool(() => {
+    write_file("in", recording)
+    expect run_command("trim in -o out") == CommandResult { exit_code: 0, stdout }
+  })
+}
+
 test "a mistake with layers is refused, and nothing is written" with scenarios {
   command = each("trim", "render")
   layer = "layer 128 0 0 10 10\n"
