@@ -24,4 +24,29 @@ def outcome(name, corners):
     return report, render(name)
 
 
-assert outcome("long", waveform(2_880_000)) == outcome("short", waveform(4000))
+samples = waveform(2_880_000)
+assert outcome("long", samples) == outcome("short", waveform(4000))
+
+# Wherever the screen is along a waveform, only the samples near it matter.
+for start in [1_440_000, 2_880_000 - 3840]:
+    moved = [(x - start, y) for x, y in samples]
+    near = [moved[0], *moved[start - 100 : start + 4000], moved[-1]]
+    near[1:1] = [(near[1][0], 1080)]
+    near[-1:-1] = [(near[-2][0], 1080)]
+    assert outcome("long", moved) == outcome("short", near), start
+    upright = [[(y, x) for x, y in corners] for corners in [moved, near]]
+    assert outcome("long upright", upright[0]) == outcome("short upright", upright[1]), start
+
+# These sides pass the screen in a row or two, and are beside it in hundreds.
+rng = random.Random(2)
+outcome("zigzag", [((-1) ** i * 10**9, rng.randrange(2160)) for i in range(2_000_000)])
+
+# The same goes for what's beside a clip. A polygon draws the same in tiles as it does whole.
+for name, corners in [
+    ("tiled waveform", [(x * 3840 // 100_000, y) for x, y in waveform(100_000)]),
+    ("tiled scribble", [(rng.randrange(3840), rng.randrange(2160)) for _ in range(30_000)]),
+]:
+    line = f"polygon blend 2060c0 {numbers(corners)}"
+    places = [(x, y) for y in range(0, 2160, 256) for x in range(0, 3840, 256)]
+    trim(name, [PAGE, *(f"clip {x} {y} 256 256\n{line}\nunclip" for x, y in places)])
+    assert render("trimmed") == render(name) == outcome("whole", corners)[1], name
