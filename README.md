@@ -234,6 +234,10 @@ takes 3 to 5 s and 2 GB with a heat map, but most of a minute if its background 
 thousands of long, thin shapes. `render` paints every pixel, so it takes far longer on a wasteful
 list.
 
+A polygon's sides are only followed where they're on the screen and inside its clips. So a waveform
+of 3 million corners that's mostly off the screen takes under a second, to trim or to render, and a
+jagged polygon of 100,000 corners that's drawn in 135 clipped tiles takes 1 to 5 s.
+
 A layer takes time by its own size. Trimming 100,000 layers of 20 by 20 pixels takes about 0.4 s,
 and one that fills a 3840 by 2160 screen takes about 2 ms. `render` needs 4 more bytes for each
 pixel of the open layers, so up to 1 GB.

@@ -114,9 +114,12 @@ inline fn Spans.take_pair(edit self) -> Rect {
 
   claim result.bottom == result.top + 1
 
-  (left, right) = (@crossings[@used], @crossings[@used + 1])
+  // Sides to the right of the area aren't followed, so the last span may have no end.
+  (left, right) = (@crossings[@used], @crossings.get(@used + 1) else @area.right)
   prove every x: Int {
-    (left <= x < right) == (@crossings.count(crossing => crossing <= x) == @used + 1)
+    if x < @area.right {
+      (left <= x < right) == (@crossings.count(crossing => crossing <= x) == @used + 1)
+    }
   }
 
   @used += 2
@@ -243,30 +246,139 @@ spec fn Edge.is_at_or_left_of(self, x: Int, rows_down: Int) -> Bool {
   @remainder + rows_down * (@x_step * @denominator + @remainder_step) < (x - @x + 1) * @denominator
 }
 
+// A side is only followed through the rows in which it crosses the area. To the right of that it
+// affects no pixel, and to the left all that matters is whether a row has an odd number of sides.
 fn edges_in(corners: Corners, area: Rect) -> List<Edge> {
   claim every edge in result { edge.top >= area.top }
   claim every x: Int, y: Int {
-    if area.top <= y < area.bottom {
-      passed_among(result, x, y) == sides_passed(corners, corners.size, x, y)
+    if area.covers(x, y) {
+      passed_among(result, x, y) % 2 == sides_passed(corners, corners.size, x, y) % 2
     }
   }
 
+  if area.is_empty() { return [] }
+
+  // How the number of sides to the left of the area changes at each of its rows.
+  var changes = List.filled(area.height() + 1, 0)
   var edges = List<Edge>(), previous = corners[corners.size - 1]
   for at, corner in corners {
     invariant previous == corners[if at == 0 { corners.size - 1 } else { at - 1 }]
+    invariant changes.size == area.bottom - area.top + 1
     invariant every x: Int, y: Int {
-      if area.top <= y < area.bottom {
-        passed_among(edges, x, y) == sides_passed(corners, at, x, y)
+      if area.covers(x, y) {
+        passed_among(edges, x, y) + changes[..y - area.top + 1].sum()
+          == sides_passed(corners, at, x, y)
       }
     }
 
     (upper, lower) = if corner.y < previous.y { (corner, previous) } else { (previous, corner) }
-    (top, bottom) = (max(upper.y, area.top), min(lower.y, area.bottom))
-    if top < bottom { edges.push(Edge.new(upper, lower, top, bottom)) }
+    add_side(upper, lower, area, edit edges, edit changes)
     previous = corner
   }
 
+  add_left_edges(changes, area, edit edges)
   edges
+}
+
+inline fn add_side(
+  upper: Point,
+  lower: Point,
+  area: Rect,
+  edit edges: List<Edge>,
+  edit changes: [Int],
+) {
+  proved require changes.size == area.bottom - area.top + 1, area.left < area.right
+  proved require every edge in edges { edge.top >= area.top }
+  claim every edge in edges { edge.top >= area.top }
+  claim every x: Int, y: Int {
+    if area.covers(x, y) {
+      passed_among(edges, x, y) + changes[..y - area.top + 1].sum()
+        == passed_among(old edges, x, y)
+          + (old changes)[..y - area.top + 1].sum()
+          + Int(is_passed(upper, lower, x, y))
+    }
+  }
+
+  (top, bottom) = (max(upper.y, area.top), min(lower.y, area.bottom))
+  if top >= bottom { return }
+
+  at_left = turning_row(upper, lower, area.left).clamp(top, bottom)
+  at_right = turning_row(upper, lower, area.right - 1).clamp(top, bottom)
+  (left_top, left_bottom) = if upper.x <= lower.x { (top, at_left) } else { (at_left, bottom) }
+  changes[left_top - area.top] += 1
+  changes[left_bottom - area.top] -= 1
+  if at_left != at_right {
+    edges.push(Edge.new(upper, lower, min(at_left, at_right), max(at_left, at_right)))
+  }
+}
+
+// Returns the row in which a side gets past a column's center. Until then, that center is on or to
+// the right of a side that leans right or is upright, and to the left of one that leans left.
+inline fn turning_row(upper: Point, lower: Point, x: Int) -> Int {
+  require upper.y < lower.y
+  claim every y in upper.y..lower.y {
+    is_on_or_right_of(upper, lower, x, y) == ((y < result) == (upper.x <= lower.x))
+  }
+
+  (dx, dy) = (lower.x - upper.x, lower.y - upper.y)
+  if x < min(upper.x, lower.x) {
+    return if dx >= 0 { upper.y } else { lower.y }
+  }
+
+  if x >= max(upper.x, lower.x) {
+    return if dx >= 0 { lower.y } else { upper.y }
+  }
+
+  across = i128(2 * (x - upper.x) + 1) * dy
+  rows = if dx > 0 {
+    (across + dx).floor_div(2 * dx)
+  } else {
+    (-across - dx - 1).floor_div(-2 * dx)
+  }
+
+  upper.y + Int(rows)
+}
+
+// Adds an edge down the area's left for each run of rows that have an odd number of sides there.
+fn add_left_edges(changes: [Int], area: Rect, edit edges: List<Edge>) {
+  proved require changes.size == area.bottom - area.top + 1, area.top < area.bottom
+  proved require every edge in edges { edge.top >= area.top }
+  claim every edge in edges { edge.top >= area.top }
+  claim every x: Int, y: Int {
+    if area.covers(x, y) {
+      passed_among(edges, x, y) % 2
+        == (passed_among(old edges, x, y) + changes[..y - area.top + 1].sum()).floor_mod(2)
+    }
+  }
+
+  var start: Int? = none
+  for row in area.top..area.bottom {
+    invariant (start is not none) == (changes[..row - area.top].sum().floor_mod(2) == 1)
+    invariant if start is some(top) { area.top <= top < row }
+    invariant every x: Int, y: Int {
+      if area.covers(x, y) {
+        passed_among(edges, x, y) + Int(start is some(top) and top <= y < row)
+          == passed_among(old edges, x, y)
+            + if y < row { changes[..y - area.top + 1].sum().floor_mod(2) } else { 0 }
+      }
+    }
+
+    if changes[row - area.top] % 2 == 0 { continue }
+    if start.take() is some(top) {
+      edges.push(Edge.upright(area.left, top, row))
+    } else {
+      start = row
+    }
+  }
+
+  if start is some(top) { edges.push(Edge.upright(area.left, top, area.bottom)) }
+}
+
+fn Edge.upright(left: Int, top: Int, bottom: Int) -> Edge {
+  claim result.top == top
+  claim every x: Int, y: Int { result.is_passed(x, y) == (top <= y < bottom and left <= x) }
+
+  Edge { top, bottom, x: left, remainder: 0, x_step: 0, remainder_step: 0, denominator: 1 }
 }
 
 fn Edge.new(upper: Point, lower: Point, top: Int, bottom: Int) -> Edge {
