@@ -75,7 +75,9 @@ None.
 - The report also goes to standard error if standard output is the recording, or if the system can't
   tell. It always stays on standard output if that's a terminal or /dev/null.
 - An output that is the recording or the other output, even through a link, is refused before
-  anything is written. But if one output is a link to the other, and that doesn't exist yet, the
-  list is saved and only the heat map is refused.
+  anything is written, unless it's a character device. But if one output is a link to the other, and
+  that doesn't exist yet, the list is saved and only the heat map is refused.
+- The only devices that can be outputs are terminals and /dev/null, which can't be named by a link.
+  Any other gives exit code 3, whether it's named once or twice.
 - The screen's limit of 16384 isn't from SPEC.md. It stops one line from asking for more memory than
   a machine has.

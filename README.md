@@ -46,6 +46,10 @@ Any of the files may be a pipe. If an output is standard output, the report goes
 
     tmp/overdraw trim <(zcat frame.gz) -o /dev/stdout | gzip > trimmed.gz
 
+A plain file or a pipe can't be named twice, but a character device such as a terminal can. So
+`-o /dev/null --heat-map /dev/null` prints only the report and the legend, and a list can be pasted
+into `trim /dev/stdin -o /dev/stdout`.
+
 It exits with 1 for a mistake in the list, 2 for bad arguments or an unreadable file, and 3 if it
 couldn't write its output.
 
@@ -190,9 +194,9 @@ Those proofs include the cutting, the search for holes and the bitmap. These are
 - The overlap of two rectangles, as of a fill and its clip, has exactly the pixels in both.
 - A line is refused for a stray CR just when something other than a CR follows one, whatever else is
   wrong with that line. CRs at a line's end never change what's read from it.
-- No output is saved until the system has said that it isn't the file that the list was read from.
-  That can't protect a recording that comes through a pipe, as in `<(zcat frame.gz) -o frame.gz`.
-  Another program could also swap in a link after the check.
+- No output is saved until the system has said that it isn't the file that the list was read from,
+  or that it's a character device. That can't protect a recording that comes through a pipe, as in
+  `<(zcat frame.gz) -o frame.gz`. Another program could also swap in a link after the check.
 - The report isn't printed on standard output if that's the recording or an output, unless it's a
   device such as a terminal. Standard error isn't checked, so keep it apart from those files.
 
@@ -213,7 +217,8 @@ These are only tested:
 - How much is saved: which holes are cut out, that each extra piece pays for itself, and that a
   layer is as small as it can be.
 - The messages and exit codes, the PNG encoder, and that an output is replaced whole or not at all.
-- That links to the recording are recognized, and that one output can't replace the other.
+- That links to the recording are recognized, that one output can't replace the other, and that a
+  device may be named twice.
 - That a recording that changes while it's read is refused, with the outputs left as they were.
 - That pipes give the same bytes as plain files.
 

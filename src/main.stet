@@ -42,12 +42,14 @@ const exit_not_written: u8 = 3
 const same_outputs = "--heat-map and --out are the same file"
 const standard_output: Path = "/dev/stdout"
 
-// The recording is never overwritten: a file is only written once it's known to be another one.
+// The recording is never overwritten: a file is only written once it's known to be another one, or
+// else a device such as a terminal.
 // - Another program could still make a link between the check and the save.
 claim before save(path, _) {
   if path is some(output) {
     read_list called
-      and every read_list(input) returned _ { io.is_same_file(output, input) returned false }
+      and (is_known_to_be_a_device(output)
+        or every read_list(input) returned _ { io.is_same_file(output, input) returned false })
   }
 }
 
@@ -55,11 +57,13 @@ claim before save(path, _) {
 // and by then standard output is known to be none of those, or else a device such as a terminal.
 claim before save(path, _) {
   save(none, _) never called
-    and (path is not none or is_stdout_known_to_be_a_device() or is_stdout_known_to_be_unused())
+    and (path is not none
+      or is_known_to_be_a_device(standard_output)
+      or is_stdout_known_to_be_unused())
 }
 
-spec fn is_stdout_known_to_be_a_device() -> Bool {
-  any io.stat(path) returned some(stat) { path == standard_output and stat.kind is :char_device }
+spec fn is_known_to_be_a_device(file: Path) -> Bool {
+  any io.stat(path) returned some(stat) { path == file and stat.kind is :char_device }
 }
 
 spec fn is_stdout_known_to_be_unused() -> Bool {
@@ -160,7 +164,9 @@ fn refuse_if_changed(file: io.File, before: system.Stat) {
   if now.size != before.size or now.modified != before.modified { fail ListChanged {} }
 }
 
+// A device such as a terminal may be named twice, since a write to it replaces nothing.
 fn refuse_same_file(output: Path, other: Path, message: Str) {
+  if is_device(output) { return }
   is_same = is_one_file(output, other) catch error {
     fail Failure { exit_code: exit_not_written, message: "{error}" }
   }

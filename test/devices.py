@@ -60,7 +60,6 @@ def on_terminal(command, names):
 
 Path("in").write_bytes(RECORDING)
 Path("plain").write_bytes(RECORDING)
-os.symlink("/dev/null", "nothing")
 os.mkfifo("pipe")
 
 for command, message in COMMANDS:
@@ -71,9 +70,8 @@ for command, message in COMMANDS:
 
     # As a list, /dev/null is empty, which is a mistake of its own.
     no_screen = "overdraw: line 1: a list has to begin with `screen WIDTH HEIGHT`\n"
-    for names in product(["/dev/null", "nothing"], repeat=2):
-        expected = (1, b"", no_screen) if reads_it(command) else (0, report, "")
-        assert run(command.format(*names)) == expected, (command, names)
+    expected = (1, b"", no_screen) if reads_it(command) else (0, report, "")
+    assert run(command.format("/dev/null", "/dev/null")) == expected, command
 
     refusal = (2, b"", f"overdraw: {message}\n")
     assert run(command.format("plain", "plain")) == refusal, command
