@@ -1,6 +1,7 @@
 #!/usr/bin/env python3
 """Checks that paint that hides nothing is quick to trim, however much small stuff lies over it."""
 import random
+import re
 
 from timing import render, trim
 
@@ -16,6 +17,13 @@ def letters():
             ink = lambda x: 1 < y < 14 and 0 < x < 9 and (x in xs or y in ys)
             shade = lambda x: "000000" if ink(x) else "00000080" if ink(x - 1) else "00000000"
             yield " ".join(map(shade, range(10)))
+
+
+def ragged_letters():
+    for i in range(60):
+        yield f"texture g{i} 10 16"
+        for _ in range(16):
+            yield " ".join(rng.choices(["000000", "00000080", "00000000"], k=10))
 
 
 def underlined_text():
@@ -36,5 +44,36 @@ def fills(count):
     return [f"fill blend 2060c020 {box(2000)}" for _ in range(count)]
 
 
+def check(name, lines):
+    """Returns the report's numbers for each operation that wastes any pixels, by its label."""
+    report, _ = trim(name, lines, "--top", "100000")
+    rows = re.findall(r"^ *\d+  \S+ +\S+ +(\S+) +(\S+) .*  (\w+)$", report, re.MULTILINE)
+    return {label: [int(n.replace(",", "")) for n in numbers] for *numbers, label in rows}
+
+
 trim("plot", [*letters(), *fills(10_000), *underlined_text()])
 assert render("trimmed") == render("plot")
+
+# Any kind of paint that hides nothing meets the same small holes again and again.
+mist = ["texture mist 800 600", *[" ".join(["2060c020"] * 800)] * 600]
+PAINTS = {
+    "washes": ["fill blend 2060c020 0 0 3840 2160"] * 100,
+    "polygons": [f"polygon blend 2060c020 {place()} {place()} {place()}" for _ in range(3000)],
+    "images": [*mist, *(f"image blend mist {place()}" for _ in range(5000))],
+    "layers": [f"layer 30 {box(2000)}\nfill copy 2060c0 0 0 3840 2160\nunlayer" for _ in range(5000)],
+}
+text = [*ragged_letters(), *underlined_text()]
+for name, paint in PAINTS.items():
+    check(name, [*paint, *text])
+
+# Even then, large holes are cut out, and opaque paint is cut as it would be by itself.
+page, dialog = "fill blend ffffff 0 0 3840 2160 # page", "fill blend eeeeee 1201 703 1000 600"
+wash = "fill blend 2060c020 0 0 3840 2160 # wash"
+alone = check("alone", [page, wash, *text, dialog])
+crowded = check("crowded", [page, wash, *fills(10_000), *text, dialog])
+assert crowded["page"] == alone["page"]
+assert crowded["wash"][0] == alone["wash"][0] and crowded["wash"][1] >= 1000 * 600
+
+million = fills(1_000_000)
+trim("million", million)
+trim("million under dots", [*million, *(f"fill blend 000000 {box(10)}" for _ in range(1000))])
