@@ -36,6 +36,14 @@ Extra operations cost time too, so one is split only where each extra piece save
 pixels from being written or blended. `--op-cost N` changes that. With 0 it saves all it can, which
 may take millions of pieces.
 
+**A list with a lot of translucent paint under many small shapes, such as text, has fewer holes cut
+out.** Paint that hides nothing shares an allowance of a few seconds for finding holes, from the end
+of the list backward. That's translucent fills and polygons, images that are mostly not opaque, and
+all that's in a translucent layer. Once it's spent, such paint is still dropped or shrunk, and cut
+around holes from about 128 by 128 pixels up, but seldom around smaller ones. The allowance
+counts work and not time, so a list always gives the same result. It doesn't change `wasted`, and
+doesn't apply to other paint or at `--op-cost 0`.
+
 `render` draws a list on a black screen, so you can see for yourself that nothing changed:
 
     tmp/overdraw render demo/dashboard.txt -o tmp/before.png

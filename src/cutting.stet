@@ -1,7 +1,8 @@
 // Cuts an operation's area into rectangles, where that's cheaper than drawing it whole.
 import ./bitmap { Bitmap }
 import ./display_list { Mode }
-import ./geometry { Point, Rect }
+import ./effort { Effort }
+import ./geometry { Point, Rect, nowhere }
 import ./large_rect
 
 pub spec fn times_covered(rects: [Rect], x: Int, y: Int) -> Int {
@@ -29,8 +30,14 @@ spec fn is_subset(part: Bitmap, whole: Bitmap, area: Rect) -> Bool {
 
 // Returns pieces of an area that hold all of its needed pixels, and leave out the larger holes.
 // `wasted` has the unneeded pixels that the operation would paint. Each extra piece has to save
-// more than `piece_cost` of those.
-pub fn around_holes(area: Rect, unneeded: Bitmap, wasted: Bitmap, piece_cost: Int) -> List<Rect> {
+// more than `piece_cost` of those. Once `effort` is spent, only large holes are looked for.
+pub fn around_holes(
+  area: Rect,
+  unneeded: Bitmap,
+  wasted: Bitmap,
+  piece_cost: Int,
+  edit effort: Effort,
+) -> List<Rect> {
   proved require is_subset(wasted, unneeded, area)
   claim is_cut_from(result, area, unneeded), are_needed(result, unneeded)
 
@@ -39,7 +46,7 @@ pub fn around_holes(area: Rect, unneeded: Bitmap, wasted: Bitmap, piece_cost: In
     invariant is_cut_from(pending + pieces, area, unneeded)
     invariant are_needed(pending, unneeded) and are_needed(pieces, unneeded)
 
-    if cheaper_parts(piece, unneeded, wasted, piece_cost) is some(parts) {
+    if cheaper_parts(piece, unneeded, wasted, piece_cost, edit effort) is some(parts) {
       pending.extend(parts)
     } else {
       pieces.push(piece)
@@ -51,16 +58,35 @@ pub fn around_holes(area: Rect, unneeded: Bitmap, wasted: Bitmap, piece_cost: In
 }
 
 // Returns what's left of a piece without one of its largest holes, if that's worth cutting out.
-fn cheaper_parts(piece: Rect, unneeded: Bitmap, wasted: Bitmap, piece_cost: Int) -> List<Rect>? {
+fn cheaper_parts(
+  piece: Rect,
+  unneeded: Bitmap,
+  wasted: Bitmap,
+  piece_cost: Int,
+  edit effort: Effort,
+) -> List<Rect>? {
   proved require is_subset(wasted, unneeded, piece)
   claim if result is some(parts) {
     is_cut_from(parts, piece, unneeded) and are_needed(parts, unneeded)
   }
 
+  // A coarse search comes before the count, since it's quicker and usually finds nothing.
+  var hole = nowhere
+  if effort.is_spent() {
+    hole = large_rect.find_coarsely(wasted, piece)
+    if hole.is_empty() { return none }
+  }
+
   waste = wasted.count(piece)
   if waste <= piece_cost { return none }
 
-  parts = needed_parts(piece.without(large_rect.find(wasted, piece)), unneeded)
+  if hole.is_empty() {
+    found = large_rect.find(wasted, piece)
+    effort.spend(found.steps)
+    hole = found.rect
+  }
+
+  parts = needed_parts(piece.without(hole), unneeded)
   saved = waste - parts.sum(part => wasted.count(part))
   if saved > (parts.size - 1) * piece_cost { parts } else { none }
 }
@@ -114,7 +140,7 @@ pub fn by_opacity(
     }
 
     if opaque_count > piece_cost {
-      core = large_rect.find(opaque, source).moved(offset.negated())
+      core = large_rect.find(opaque, source).rect.moved(offset.negated())
       parts = core_and_rim(piece, core, unneeded)
       if core.pixel_count() > (parts.size - 1) * piece_cost {
         pending.extend(parts)

@@ -6,6 +6,11 @@
 import ./bitmap { Bitmap }
 import ./geometry { Rect, nowhere }
 
+const steps_per_row = 10
+const steps_per_bar = 12
+
+const block_side = 64
+
 // Neighboring columns whose pixels are all set from `top` down to the current row.
 data Bar { left: Int, right: Int, top: Int }
 
@@ -35,19 +40,24 @@ type Search {
 }
   claim @bitmap.is_all_set(@best)
 
-// Returns a rectangle that can't grow on any side, and is at least four fifths of the size of the
+// `steps` is how much work the search was. One is about the time that it takes to read a word.
+pub data Found { rect: Rect, steps: Int }
+
+// Finds a rectangle that can't grow on any side, and is at least four fifths of the size of the
 // largest. It's `nowhere` if no pixel of the area is set.
-pub fn find(bitmap: Bitmap, area: Rect) -> Rect {
+pub fn find(bitmap: Bitmap, area: Rect) -> Found {
   // Trimming relies on this alone. The rectangle's size is only tested.
-  claim bitmap.is_all_set(result)
+  claim bitmap.is_all_set(result.rect)
 
   var search = Search { area, bitmap: proof_only(bitmap) }, top = area.top
+  var steps = area.height() * (area.width() / 64 + steps_per_row)
   var runs = List<Rect>(), above = List<Bar>(), bars = List<Bar>()
   while top < area.bottom {
     bottom = bitmap.end_of_band(Rect { ..area, top })
     bitmap.find_runs(area.row(top), edit runs)
     extend_bars(above, runs, top, edit bars)
     search.measure(bars, bottom)
+    steps += bars.size * steps_per_bar
     swap(edit above, edit bars)
     top = bottom
   }
@@ -60,7 +70,80 @@ pub fn find(bitmap: Bitmap, area: Rect) -> Rect {
     best.bottom += 1
   }
 
+  Found { rect: best, steps }
+}
+
+// Finds a rectangle too, but looks only at whole blocks, so small shapes take it no time. It finds
+// one if the area has a square of set pixels that's two blocks a side.
+pub fn find_coarsely(bitmap: Bitmap, area: Rect) -> Rect {
+  claim bitmap.is_all_set(result)
+
+  blocks = full_blocks(bitmap, area)
+  if blocks.count(blocks.bounds) == 0 { return nowhere }
+
+  // Each side is less than a block short of where it could be.
+  var best = in_pixels(find(blocks, blocks.bounds).rect, area)
+  for step in [32, 16, 8, 4, 2, 1] {
+    invariant bitmap.is_all_set(best)
+
+    grow(edit best, Rect { ..best, left: best.left - step, right: best.left }, bitmap, area)
+    grow(edit best, Rect { ..best, left: best.right, right: best.right + step }, bitmap, area)
+    grow(edit best, Rect { ..best, top: best.top - step, bottom: best.top }, bitmap, area)
+    grow(edit best, Rect { ..best, top: best.bottom, bottom: best.bottom + step }, bitmap, area)
+  }
+
   best
+}
+
+// Returns a bit for each of an area's whole blocks, which is set if all of that block is.
+fn full_blocks(bitmap: Bitmap, area: Rect) -> Bitmap {
+  claim are_full(result, bitmap, area)
+
+  var blocks = Bitmap.new(area.width() / block_side, area.height() / block_side)
+  for row in 0..area.height() / block_side {
+    for column in 0..area.width() / block_side {
+      invariant are_full(blocks, bitmap, area)
+
+      // Most blocks are ruled out by their first pixel or row.
+      bit = Rect.at(column, row, 1, 1)
+      block = in_pixels(bit, area)
+      if not bitmap.has(block.left, block.top) { continue }
+      if bitmap.is_full(block.row(block.top)) and bitmap.is_full(block) { blocks.set(bit) }
+    }
+  }
+
+  blocks
+}
+
+spec fn are_full(blocks: Bitmap, bitmap: Bitmap, area: Rect) -> Bool {
+  every x: Int, y: Int {
+    if blocks.is_set((x - area.left).floor_div(block_side), (y - area.top).floor_div(block_side)) {
+      bitmap.is_set(x, y)
+    }
+  }
+}
+
+fn in_pixels(blocks: Rect, area: Rect) -> Rect {
+  Rect {
+    left: area.left + block_side * blocks.left,
+    top: area.top + block_side * blocks.top,
+    right: area.left + block_side * blocks.right,
+    bottom: area.top + block_side * blocks.bottom,
+  }
+}
+
+// Adds a strip that lies along one side of a rectangle, if it's all set.
+fn grow(edit rect: Rect, strip: Rect, bitmap: Bitmap, area: Rect) {
+  proved require bitmap.is_all_set(rect)
+  proved require (strip.top == rect.top
+      and strip.bottom == rect.bottom
+      and (strip.left == rect.right or strip.right == rect.left))
+    or (strip.left == rect.left
+      and strip.right == rect.right
+      and (strip.top == rect.bottom or strip.bottom == rect.top))
+  claim bitmap.is_all_set(rect)
+
+  if strip.is_inside(area) and bitmap.is_full(strip) { rect = rect.enclosing(strip) }
 }
 
 // Works out a row's bars, from left to right, given its runs and the bars of the row above.

@@ -300,7 +300,7 @@ fn Trimmer.trim_paint(edit self, list: Nesting, index: Int, edit footprint: Foot
 
   spec earlier = @folding(list.ops)
   spec (before, later) = (@walk, joined(@unfolded[index + 1..]))
-  Outcome { wasted, pieces } = @walk.visit(list.ops[index])
+  Outcome { wasted, pieces } = @walk.visit(list.ops[index], footprint is not none)
   @unfolded = proof_only(@unfolded.with_item_at(index, pieces))
   @groups = proof_only(@groups.with_item_at(index, pieces))
 

@@ -4,6 +4,7 @@ import ./bitmap { Bitmap }
 import ./color { Color }
 import ./cutting { Piece, are_needed, areas_of, have_right_modes, is_cut_from, times_covered }
 import ./display_list { Mode, Op }
+import ./effort { Effort }
 import ./geometry { Point, Rect, nowhere }
 import ./meaning {
   affects, color_of, hides, is_in_shape, is_paint, reads, times_written, writes, writes_opaquely,
@@ -16,6 +17,7 @@ import ./texture { Texture }
 
 pub type Walk {
   op_cost: Int,
+  effort: Effort,
 
   // A pixel is set if its value at this point in the list can't affect the final picture. So an
   // operation may paint it or leave it alone, whichever is cheaper.
@@ -76,19 +78,33 @@ pub fn Walk.new(width: Size, height: Size, op_cost: u32) -> Walk {
   claim result.is_before([])
 
   blank = Bitmap.new(width, height)
-  Walk { op_cost, hidden: blank, unneeded: blank, hidden_in_polygon: blank }
+  Walk { op_cost, effort: Effort.new(), hidden: blank, unneeded: blank, hidden_in_polygon: blank }
 }
 
-// Returns what's needed of an operation, and moves `hidden` to the point before it.
-pub fn Walk.visit(edit self, op: Op) -> Outcome {
+// Returns what's needed of an operation, and moves `hidden` to the point before it. `is_faded` says
+// whether it's in a translucent layer.
+pub fn Walk.visit(edit self, op: Op, is_faded: Bool) -> Outcome {
   claim (old self).is_step(self, op, result.pieces)
 
+  @effort.is_limited = @op_cost > 0 and @leaves_holes(op, is_faded)
   match op.paint {
     :fill(color) => @visit_fill(op, color)
     :polygon(color, corners) => @visit_polygon(op, color, corners)
     :image(texture, offset) => @visit_image(op, texture, offset)
     :screen_copy(offset) => @visit_screen_copy(op, offset)
     :layer(_) | :unlayer => panic("a layer is trimmed along with its contents")
+  }
+}
+
+// Whether the holes in an operation will mostly still be there for the paint beneath it to search.
+// An image's own clear pixels won't.
+fn Walk.leaves_holes(self, op: Op, is_faded: Bool) -> Bool {
+  match op.paint {
+    :fill(color) | :polygon(color, _) => is_faded or not color.is_opaque()
+    :image(texture, offset) => op.area.pixel_count() > @op_cost
+      and (is_faded or 2 * texture.opaque.count(op.area.moved(offset)) < op.area.pixel_count())
+      and @hidden.count(op.area) > @op_cost
+    else => false
   }
 }
 
@@ -125,7 +141,7 @@ fn Walk.visit_fill(edit self, op: Op, color: Color) -> Outcome {
   wasted = @hidden.count(op.area)
   if wasted == op.area.pixel_count() { return Outcome { wasted } }
 
-  areas = cutting.around_holes(op.area, @hidden, @hidden, @op_cost)
+  areas = cutting.around_holes(op.area, @hidden, @hidden, @op_cost, edit @effort)
   pieces = pieces_in(areas, op, cheapest_mode(color, op.mode))
   prove keeps_what_shows(pieces, op, @hidden)
   if color.is_opaque() { @hidden.set(op.area) }
@@ -228,7 +244,7 @@ fn Walk.cut_polygon(edit self, corners: Corners, area: Rect, piece_cost: Int) ->
     @hidden_in_polygon.copy_from(@hidden, span)
   }
 
-  cutting.around_holes(area, @unneeded, @hidden_in_polygon, piece_cost)
+  cutting.around_holes(area, @unneeded, @hidden_in_polygon, piece_cost, edit @effort)
 }
 
 fn set_polygon(edit bitmap: Bitmap, corners: Corners, area: Rect) {
@@ -264,7 +280,7 @@ fn Walk.visit_image(edit self, op: Op, texture: Texture, offset: Point) -> Outco
   wasted = @unneeded.count(op.area)
   if wasted == op.area.pixel_count() { return Outcome { wasted } }
 
-  areas = cutting.around_holes(op.area, @unneeded, @unneeded, @op_cost)
+  areas = cutting.around_holes(op.area, @unneeded, @unneeded, @op_cost, edit @effort)
   pieces = match op.mode {
     :copied => pieces_in(areas, op, :copied)
     :blended => @cut_by_opacity(areas, op, texture, offset)
