@@ -224,6 +224,7 @@ These are only tested:
 - That the only paint to go with a translucent layer is waste, or has a folded alpha of 0.
 - How much is saved: which holes are cut out, that each extra piece pays for itself, and that a
   layer is as small as it can be.
+- How long it takes, and which paint the allowance for finding holes applies to.
 - The messages and exit codes, the PNG encoder, and that an output is replaced whole or not at all.
 - That links to the recording are recognized, that one output can't replace the other, and that a
   device may be named twice.
@@ -241,11 +242,23 @@ compared by `render`. Scripts read the PNGs back with Python's zlib.
 
 ## Speed
 
-On a 3840 by 2160 screen, trimming a million fills takes under a second if they're up to 100 pixels
-a side, and about 6 s if they're up to 2,000. 100,000 polygons take about 2 s. The largest screen
-takes 3 to 5 s and 2 GB with a heat map, but most of a minute if its background has to be cut around
-thousands of long, thin shapes. `render` paints every pixel, so it takes far longer on a wasteful
-list.
+These are times to trim a list for a 3840 by 2160 screen:
+
+| List | Time |
+|-|-|
+| A million fills of up to 100 pixels a side | under 1 s |
+| A million fills of up to 2,000 a side, half of them opaque | 3 to 6 s |
+| The same, all translucent | about 1 s |
+| Those under a thousand small opaque dots | 5 to 10 s |
+| 10,000 such translucent fills, or 100 of the whole screen, under a page of text | 2 to 6 s |
+| 100,000 polygons | 1 to 2 s |
+
+The lists under dots and text use up the allowance for finding holes. At `--op-cost 0` there's no
+such limit, so they can take more time and memory than you have.
+
+The largest screen takes 3 to 5 s and 2 GB with a heat map, but most of a minute if its background
+has to be cut around thousands of long, thin shapes. `render` paints every pixel, so it takes far
+longer on a wasteful list.
 
 A polygon's sides are only followed where they're on the screen and inside its clips. So a waveform
 of 3 million corners that's mostly off the screen takes under a second, to trim or to render, and a

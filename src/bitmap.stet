@@ -389,6 +389,7 @@ fn Bitmap.unset_columns(self, word: Int, area: Rect) -> u64 {
     if area.covers(x, y) and 64 * word <= x < 64 * word + 64 { @is_set(x, y) }
   }
 
+  mask = columns_mask(word, area.left, area.right)
   var unset: u64 = 0
   for row in area.top..area.bottom {
     invariant every x in 64 * word..64 * word + 64 {
@@ -396,9 +397,10 @@ fn Bitmap.unset_columns(self, word: Int, area: Rect) -> u64 {
     }
 
     unset |= ~@get(row, word)
+    if (unset & mask) == mask { return mask }
   }
 
-  unset & columns_mask(word, area.left, area.right)
+  unset & mask
 }
 
 inline fn Bitmap.get(self, row: Int, word: Int) -> u64 {

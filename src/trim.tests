@@ -411,3 +411,22 @@ test "most of those lists have something to split" {
 
   expect split_count > 10
 }
+
+// A fill's waste is counted by tiles that are remembered, and a polygon's afresh by rows.
+test "large fills waste what polygons would, before and after each kind of operation" {
+  lines: List<Text> = each(
+    ["fill copy 222222 10 10 100 90"],
+    ["polygon copy 222222 10 10 150 30 40 120"],
+    ["image blend badge 70 70"],
+    ["screen-copy 0 0 50 50 140 80", "fill copy 222222 130 70 70 70"],
+    ["layer 128 0 0 200 140", "fill copy 222222 10 10 100 90", "unlayer"],
+  )
+  shapes = ["fill blend 11111180 0 0 200 140", "polygon blend 11111180 0 0 200 0 200 140 0 140"]
+  wasted = shapes.map(shape => {
+    glass = "{shape}\n".repeat(10)
+    text = "screen 200 140\n{badge}\n{glass}" + lines.map(line => "{line}\n{glass}").join("")
+    trim(parser.parse(text), 256).wasted
+  })
+
+  expect wasted[0] == wasted[1]
+}

@@ -13,6 +13,7 @@ import ./pieces {
   are_lean, are_pieces_of, blends_needlessly, is_wholly_opaque, pieces_hide, stand_for,
 }
 import ./polygon { Corners }
+import ./tally { Tally }
 import ./texture { Texture }
 
 pub type Walk {
@@ -22,6 +23,7 @@ pub type Walk {
   // A pixel is set if its value at this point in the list can't affect the final picture. So an
   // operation may paint it or leave it alone, whichever is cheaper.
   hidden: Bitmap,
+  tally: Tally,  // of `hidden`
 
   // Scratch space, for the pixels that the current operation needn't paint, and for those of them
   // that a polygon would.
@@ -78,7 +80,14 @@ pub fn Walk.new(width: Size, height: Size, op_cost: u32) -> Walk {
   claim result.is_before([])
 
   blank = Bitmap.new(width, height)
-  Walk { op_cost, effort: Effort.new(), hidden: blank, unneeded: blank, hidden_in_polygon: blank }
+  Walk {
+    op_cost,
+    effort: Effort.new(),
+    hidden: blank,
+    tally: Tally.new(width, height),
+    unneeded: blank,
+    hidden_in_polygon: blank,
+  }
 }
 
 // Returns what's needed of an operation, and moves `hidden` to the point before it. `is_faded` says
@@ -130,21 +139,35 @@ pub fn Walk.show_through(edit self, written: Rect, after: Bitmap, corner: Point)
   }
 
   @hidden.keep_from(after, written, corner.negated())
+  @tally.forget(written)
 }
 
 fn Walk.visit_fill(edit self, op: Op, color: Color) -> Outcome {
   proved require op.paint == :fill(color)
   claim (old self).is_step(self, op, result.pieces)
 
-  if changes_nothing(color, op.mode) { return Outcome { wasted: op.area.pixel_count() } }
+  size = op.area.pixel_count()
+  if size == 0 or changes_nothing(color, op.mode) { return Outcome { wasted: size } }
 
-  wasted = @hidden.count(op.area)
-  if wasted == op.area.pixel_count() { return Outcome { wasted } }
+  // Most fills that can be seen show in their top row, so they needn't be read in full.
+  if @hidden.is_full(op.area.row(op.area.top)) and @hidden.count(op.area) == size {
+    return Outcome { wasted: size }
+  }
 
-  areas = cutting.around_holes(op.area, @hidden, @hidden, @op_cost, edit @effort)
+  wasted = @tally.count(@hidden, op.area)
+  areas = if wasted > @op_cost {
+    cutting.around_holes(op.area, @hidden, @hidden, @op_cost, edit @effort)
+  } else {
+    [@hidden.unset_bounds(op.area)]
+  }
+
   pieces = pieces_in(areas, op, cheapest_mode(color, op.mode))
   prove keeps_what_shows(pieces, op, @hidden)
-  if color.is_opaque() { @hidden.set(op.area) }
+  if color.is_opaque() {
+    @hidden.set(op.area)
+    @tally.forget(op.area)
+  }
+
   Outcome { wasted, pieces }
 }
 
@@ -169,7 +192,11 @@ fn Walk.visit_polygon(edit self, op: Op, color: Color, corners: Corners) -> Outc
 
   pieces = pieces_in(areas, op, cheapest_mode(color, op.mode))
   prove keeps_what_shows(pieces, op, @hidden)
-  if color.is_opaque() { set_polygon(edit @hidden, corners, visible) }
+  if color.is_opaque() {
+    set_polygon(edit @hidden, corners, visible)
+    @tally.forget(visible)
+  }
+
   Outcome { wasted, pieces }
 }
 
@@ -288,6 +315,7 @@ fn Walk.visit_image(edit self, op: Op, texture: Texture, offset: Point) -> Outco
 
   prove keeps_what_shows(pieces, op, @hidden)
   @hidden.add_from(texture.opaque, op.area, offset)
+  @tally.forget(op.area)
   Outcome { wasted, pieces }
 }
 
@@ -354,6 +382,8 @@ fn Walk.visit_screen_copy(edit self, op: Op, offset: Point) -> Outcome {
   // The source is uncovered last, since a pixel that's both read and overwritten is still needed.
   @hidden.set(visible)
   @hidden.clear(visible.moved(offset))
+  @tally.forget(visible)
+  @tally.forget(visible.moved(offset))
   Outcome { wasted, pieces }
 }
 

@@ -45,7 +45,7 @@ def fills(count):
 
 
 def check(name, lines):
-    """Returns the report's numbers for each operation that wastes any pixels, by its label."""
+    """Returns the pixels that each operation with a label wastes and saves."""
     report, _ = trim(name, lines, "--top", "100000")
     rows = re.findall(r"^ *\d+  \S+ +\S+ +(\S+) +(\S+) .*  (\w+)$", report, re.MULTILINE)
     return {label: [int(n.replace(",", "")) for n in numbers] for *numbers, label in rows}
@@ -56,15 +56,16 @@ assert render("trimmed") == render("plot")
 
 # Any kind of paint that hides nothing meets the same small holes again and again.
 mist = ["texture mist 800 600", *[" ".join(["2060c020"] * 800)] * 600]
+solid = "fill copy 2060c0 0 0 3840 2160"
 PAINTS = {
     "washes": ["fill blend 2060c020 0 0 3840 2160"] * 100,
     "polygons": [f"polygon blend 2060c020 {place()} {place()} {place()}" for _ in range(3000)],
     "images": [*mist, *(f"image blend mist {place()}" for _ in range(5000))],
-    "layers": [f"layer 30 {box(2000)}\nfill copy 2060c0 0 0 3840 2160\nunlayer" for _ in range(5000)],
+    "layers": [f"layer 30 {box(2000)}\n{solid}\nunlayer" for _ in range(5000)],
 }
 text = [*ragged_letters(), *underlined_text()]
 for name, paint in PAINTS.items():
-    check(name, [*paint, *text])
+    trim(name, [*paint, *text])
 
 # Even then, large holes are cut out, and opaque paint is cut as it would be by itself.
 page, dialog = "fill blend ffffff 0 0 3840 2160 # page", "fill blend eeeeee 1201 703 1000 600"
@@ -75,5 +76,6 @@ assert crowded["page"] == alone["page"]
 assert crowded["wash"][0] == alone["wash"][0] and crowded["wash"][1] >= 1000 * 600
 
 million = fills(1_000_000)
-trim("million", million)
-trim("million under dots", [*million, *(f"fill blend 000000 {box(10)}" for _ in range(1000))])
+trim("million", million, seconds=5)
+dots = [f"fill blend 000000 {box(10)}" for _ in range(1000)]
+trim("million under dots", [*million, *dots], seconds=20)
