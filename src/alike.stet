@@ -299,7 +299,6 @@ pub proof fn faint_paint_hides_nothing(contents: [Op], opacity: u8, later: [Op])
   claim hide_alike(contents + later, later)
 
   if contents.last() is some(model) {
-    prove not plain_color(model).is_opaque()
     prove every x: Int, y: Int { hides(contents + later, x, y) == hides(later, x, y) } by {
       plain_paint_hides(contents, plain_color(model), later, x, y)
     }

@@ -361,7 +361,6 @@ pub proof fn Folding.contents(self, first: Int, last: Int) {
   }
 
   @range_is_whole(first + 1, last)
-  split_layer(@groups, first, last)
 }
 
 // `next` has the layer, shrunk around its contents.
@@ -388,15 +387,12 @@ proof fn Folding.shrink_keeps_cuts(self, next: Folding, first: Int, last: Int) {
   prove next.unfolded[first] == [layer] and layer.paint == @ops[first].paint
   prove next.unfolded[first + 1..] == @unfolded[first + 1..]
     and next.groups[first + 1..] == @groups[first + 1..]
-  prove next.unfolded[last + 1..] == @unfolded[last + 1..]
-    and next.groups[last + 1..] == @groups[last + 1..]
   prove next.unfolded[first + 1..last] == @unfolded[first + 1..last]
     and next.groups[first + 1..last] == @groups[first + 1..last]
   spec later = joined(@groups[last + 1..])
   prove after_layer(joined(@groups)) == later
   fold_ends_outside(@ops, @is_folded, first, last)
   prove are_alike_at(@groups, @unfolded, last + 1)
-  prove hide_alike([layer] + joined(@groups), [layer] + joined(@unfolded))
   @add_keeps_cuts(next, first)
   prove every x: Int, y: Int { hides(joined(@groups[last..]), x, y) == hides(later, x, y) }
 }
@@ -487,8 +483,6 @@ proof fn Folding.is_one_paint(self, i: Int) {
     any x: Int, y: Int { writes(piece, x, y) and not hides(later, x, y) }
   }
 
-  @keeps_lines(i)
-  prove is_paint(@ops[i])
   prove every piece in pieces {
     has_same_shape(piece.paint, @ops[i].paint) and plain_color(piece) == plain_color(model)
   }
@@ -544,17 +538,11 @@ pub proof fn Folding.may_drop(self, first: Int, last: Int) {
     @is_one_paint(first_left(@groups))
   }
 
-  prove is_faint(contents, opacity)
-  @contents(first, last)
   @hides_alike(first + 1)
   stays_open(@ops, last)
   prove not is_in_fold(@ops, @is_folded, last)
   prove are_alike_at(@groups, @unfolded, last)
   split_between(@groups, first + 1, last)
-  split_between(@unfolded, first + 1, last)
-  no_pieces(@groups, 0, first + 1)
-  no_pieces(@unfolded, 0, first + 1)
-  split_at(@groups, last)
   split_at(@unfolded, last)
   alike.faint_paint_hides_nothing(contents, opacity, joined(@groups[last..]))
   prove hide_alike(joined(@unfolded[last..]), later)
@@ -566,10 +554,7 @@ pub proof fn Folding.may_drop(self, first: Int, last: Int) {
     hides(later, x, y)
       or pixel_after(@ops[..last + 1], start, x, y) == pixel_after(@ops[..first], start, x, y)
   } by {
-    spec below = pixel_after(@ops[..first], start, x, y)
-    prove pixel_after(@ops[..first + 1], start, x, y) == below
     alike.faint_paint_fades(@ops[..first + 1], contents, opacity, start, x, y)
-    trimming.layer_draws(@ops, first, last, start, x, y)
   }
 }
 
@@ -614,8 +599,6 @@ proof fn replace_front(groups: [List<Op>], next: [List<Op>], end: Int, i: Int) {
   claim joined(groups[..i]) == joined(groups[..end]) + joined(groups[end..i])
   claim joined(next[..i]) == joined(next[..end]) + joined(groups[end..i])
   claim joined(next[i..]) == joined(groups[i..])
-
-  split_between(next, end, i)
 }
 
 proof fn Folding.fold_is_exact(
@@ -708,13 +691,6 @@ proof fn Folding.fold_is_right_inside(
     prove joined(@groups[i + 1..]) == [@ops[last]] + joined(next.groups[i + 1..])
     prove hide_alike(joined(@groups[i + 1..]), joined(next.groups[i + 1..]))
     prove are_folded_from(next.groups[i], @ops[i], joined(next.groups[i + 1..]))
-  } else {
-    prove are_folded_from(next.groups[i], @ops[i], joined(next.groups[i + 1..]))
-    if @ops[i].paint is :unlayer {
-      spec inner = open_layer(@ops[..i])
-      prove @is_right_at(only) and is_trimmed(@unfolded, @ops, only)
-      prove has_one_left(next.groups, inner + 1, i) == has_one_left(@groups, inner + 1, i)
-    }
   }
 }
 
@@ -795,9 +771,6 @@ pub spec fn Folding.keeps_layer_rules(self, first: Int, last: Int) -> Bool {
 pub proof fn Folding.layer_keeps_rules(self, first: Int, last: Int) {
   require @is_right(), @is_sized(), is_trimming(@unfolded, @ops), is_layer(@ops, first, last)
   claim @keeps_layer_rules(first, last)
-
-  prove every i in 0..@ops.size { @is_right_at(i) and is_trimmed(@unfolded, @ops, i) }
-  prove @is_right_at(last) and is_trimmed(@unfolded, @ops, last)
 
   @range_is_whole(first + 1, last)
 }

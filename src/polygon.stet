@@ -215,10 +215,7 @@ inline fn step_all(edit active: List<Edge>, row: Int, edit crossings: List<Int>)
   }
 
   crossings.clear()
-  for at, edit edge in active {
-    invariant active.size == old active.size and active[at..] == (old active)[at..]
-    invariant every i in 0..at { active[i].top == row + 1 }
-
+  for edit edge in active {
     crossings.push(edge.x)
     edge.step_down()
   }
@@ -263,7 +260,6 @@ fn edges_in(corners: Corners, area: Rect) -> List<Edge> {
   var edges = List<Edge>(), previous = corners[corners.size - 1]
   for at, corner in corners {
     invariant previous == corners[if at == 0 { corners.size - 1 } else { at - 1 }]
-    invariant changes.size == area.bottom - area.top + 1
     invariant every x: Int, y: Int {
       if area.covers(x, y) {
         passed_among(edges, x, y) + changes[..y - area.top + 1].sum()

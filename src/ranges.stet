@@ -60,7 +60,6 @@ pub proof fn add_paint(groups: [List<Op>], ops: [Op], i: Int) {
 
   split_at(groups, i)
   paint_keeps_nesting([], groups[i], later)
-  if groups[i].size > 0 { prove is_seen([groups[i][0]], later) }
 }
 
 // A range that's inside a layer of opacity 0 has no pieces.
@@ -120,8 +119,9 @@ pub proof fn drop_layer(groups: [List<Op>], ops: [Op], first: Int, last: Int) {
   claim joined(groups[first..]) == joined(groups[last + 1..])
 
   stays_open(ops, last)
+
+  // None of the paint inside needs any pieces, since the layer as a whole changes nothing.
   prove fades_out(groups, ops, last)
-  prove every i in first + 1..last { is_faded_out(groups, ops, i, last + 1) }
   drop_all(groups, ops, first, last + 1)
 }
 
@@ -139,9 +139,6 @@ pub proof fn draws_the_same(groups: [List<Op>], ops: [Op], from: Int, end: Int) 
   spec whole = groups.with_item_at(from - 1, ops[..from])
   earlier_groups_are_free(groups, whole, ops, from, end)
   no_pieces(whole, 0, from - 1)
-  split_at(whole, from - 1)
-  split_between(whole, from, end)
-  prove joined(whole[..from]) == ops[..from] and whole[end..] == groups[end..]
   prove every start: Screen, x: Int, y: Int {
     hides(joined(whole[end..]), x, y)
       or pixel_after(joined(whole[..end]), start, x, y) == pixel_after(ops[..end], start, x, y)

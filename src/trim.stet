@@ -450,10 +450,7 @@ fn Trimmer.close_layer(
   spec inside = @folding(list.ops)
   @unfolded = proof_only(@unfolded.with_item_at(first, [layer]))
   spec shrunk = Folding { ..@folding(list.ops), groups: @groups.with_item_at(first, [layer]) }
-  prove inside.shrinks(shrunk, first, last)
-  spec (contents, later) = (joined(@groups[first + 1..last]), joined(@groups[last + 1..]))
   proof inside.contents(first, last)
-  prove @kept[start..].reversed() == contents and @kept[..start - 1].reversed() == later
   color = folded else {
     @groups = proof_only(@groups.with_item_at(first, [layer]))
     proof inside.keep(@folding(list.ops), first, last)

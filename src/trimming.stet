@@ -180,18 +180,6 @@ proof fn layer_clips(ops: [Op], count: Int, start: Screen, x: Int, y: Int) {
   }
 }
 
-// What an `unlayer` draws in my list.
-pub proof fn layer_draws(ops: [Op], first: Int, last: Int, start: Screen, x: Int, y: Int) {
-  require is_nested(ops), 0 <= first < last < ops.size
-  require ops[last].paint is :unlayer, open_layer(ops[..last]) == first
-
-  spec below = pixel_after(ops[..first], start, x, y)
-  claim pixel_after(ops[..last + 1], start, x, y)
-    == faded(pixel_after(ops[..last], start, x, y), below, opacity_of(ops[first]))
-
-  if not ops[first].area.covers(x, y) { layer_clips(ops, last, start, x, y) }
-}
-
 // The pieces of a layer's contents leave no layer half done.
 proof fn nests_alike(groups: [List<Op>], ops: [Op], count: Int) {
   require 0 <= count <= ops.size, are_trimmed(groups, ops, open_layer(ops[..count]) + 1, count)
@@ -201,7 +189,6 @@ proof fn nests_alike(groups: [List<Op>], ops: [Op], count: Int) {
 
   if count > open_layer(ops[..count]) + 1 {
     spec i = count - 1
-    nesting_step(ops, i)
     split_at(groups, i)
     prove is_trimmed(groups, ops, i)
     nests_alike(groups, ops, i)
@@ -352,11 +339,7 @@ pub proof fn same_unless_hidden(
 
   if count > from {
     spec i = count - 1
-    nesting_step(ops, i)
     split_at(groups, i)
-    prove is_trimmed(groups, ops, i)
-      and is_paired_from(ops, from, i)
-      and keeps_paint(groups, ops, i, end)
     if not is_erasing(ops[..i]) and not fades_out(groups, ops, i) {
       same_unless_hidden(groups, ops, from, end, i, start, x, y)
     }
@@ -436,7 +419,6 @@ proof fn faded_step(groups: [List<Op>], ops: [Op], last: Int, start: Screen, x: 
   claim agree_at(groups, ops, last + 1, start, x, y)
 
   prove is_trimmed(groups, ops, last)
-  split_at(groups, first)
   split_at(groups, last)
   split_between(groups, first + 1, last)
   if not ops[first].area.covers(x, y) { layer_clips(ops, last, start, x, y) }
@@ -579,7 +561,6 @@ pub proof fn uncovered_paint_is_kept(groups: [List<Op>], ops: [Op], i: Int) {
   }
 
   only_idle_layers_fade(groups, ops, i)
-  prove keeps_paint(groups, ops, i, ops.size)
 }
 
 pub proof fn copy_reads_the_same(groups: [List<Op>], ops: [Op], i: Int) {
