@@ -257,8 +257,8 @@ The lists under dots and text use up the allowance for finding holes. At `--op-c
 such limit, so they can take more time and memory than you have.
 
 The largest screen takes 3 to 5 s and 2 GB with a heat map, but most of a minute if its background
-has to be cut around thousands of long, thin shapes. `render` paints every pixel, so it takes far
-longer on a wasteful list.
+has to be cut around thousands of long, thin shapes, and about 20 s with a thousand translucent fills
+under a million dots. `render` paints every pixel, so it takes far longer on a wasteful list.
 
 A polygon's sides are only followed where they're on the screen and inside its clips. So a waveform
 of 3 million corners that's mostly off the screen takes under a second, to trim or to render, and a

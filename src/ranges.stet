@@ -8,8 +8,8 @@ import ./meaning {
 import ./nesting { is_nested }
 import ./pieces { are_lean, joined, paint_keeps_nesting, stand_for }
 import ./trimming {
-  fades_out, is_faded_out, is_idle_before, is_layer_trimmed, is_paired_from, is_seen, is_trimmed,
-  is_trimming_of_range, keeps_paint, stays_open, nesting_step, split_at, split_between,
+  fades_out, is_idle_before, is_layer_trimmed, is_paired_from, is_seen, is_trimmed,
+  is_trimming_of_range, keeps_paint, nesting_step, split_at, split_between, stays_open,
 }
 
 pub spec fn is_range_trimmed(groups: [List<Op>], ops: [Op], start: Int, end: Int) -> Bool {

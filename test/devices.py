@@ -1,5 +1,5 @@
 #!/usr/bin/env python3
-"""Names one file in each pair of roles. The built program allows that only of a character device."""
+"""Names one file in each pair of roles, which is only allowed of a character device."""
 import os
 import pty
 import subprocess
