@@ -170,7 +170,7 @@ which is rare. The same goes for a second layer around paint that's already been
 
 ## What's proved, and what's tested
 
-src/meaning.stet says what a list draws, a pixel at a time. These are proved of trimming, for every
+src/spec/meaning.stet says what a list draws, a pixel at a time. These are proved of trimming, for every
 list, with layers or without, and every `--op-cost` (the claims are on `trim`, in src/trim.stet):
 - The trimmed list draws exactly the same pixels, whatever was on the screen before.
 - It writes no pixel more often than yours does.
@@ -194,7 +194,7 @@ list, with layers or without, and every `--op-cost` (the claims are on `trim`, i
   a pixel over some color.
 
 Those proofs include the cutting, the search for holes and the bitmap. These are proved too:
-- `render` works out the pixels that src/meaning.stet describes, with the blend formula above for
+- `render` works out the pixels that src/spec/meaning.stet describes, with the blend formula above for
   paint and for layers.
 - A polygon paints just the pixels that the even-odd rule gives, once each, and a clip never changes
   which of its other pixels are painted. That's proved within the box around its corners. Working

@@ -2,9 +2,9 @@
 // of the operations that it encloses, and so is each layer's rectangle.
 import ./color { Color }
 import ./geometry { Point, Rect, nowhere }
-import ./meaning { writes }
 import ./polygon { Corners }
 import ./texture { Texture }
+import ./spec/meaning { writes }
 
 // The largest texture that common GPUs support. A limit is needed because one short line decides
 // how much memory the screen takes.

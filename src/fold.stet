@@ -2,7 +2,7 @@
 // opacity into that paint.
 import ./color { Color, Pixel }
 import ./display_list { Op, Paint }
-import ./meaning { color_of, faded, painted }
+import ./spec/meaning { color_of, faded, painted }
 
 pub spec fn is_plain(paint: Paint) -> Bool { paint is :fill(_) | :polygon(_, _) }
 

@@ -3,7 +3,7 @@
 import ./bitmap { Bitmap }
 import ./display_list { Op }
 import ./geometry { Point, Rect, nowhere }
-import ./meaning { times_written }
+import ./spec/meaning { times_written }
 
 pub type Footprint {
   pub readonly area: Rect,  // the layer's

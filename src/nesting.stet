@@ -1,6 +1,6 @@
 // Pairs each `unlayer` with its layer, for a walk that meets the `unlayer` first.
 import ./display_list { Op }
-import ./meaning { open_layer }
+import ./spec/meaning { open_layer }
 
 pub type Nesting {
   pub readonly ops: [Op],

@@ -2,9 +2,9 @@
 import ./color { Color, Pixel, fade }
 import ./display_list { DisplayList, Mode, Op }
 import ./geometry { Point, Rect }
-import ./meaning { Screen, faded, opacity_of, open_layer, painted, pixel_after, pixel_at }
 import ./polygon { Corners }
 import ./texture { Texture }
+import ./spec/meaning { Screen, faded, opacity_of, open_layer, painted, pixel_after, pixel_at }
 
 // Returns the screen's pixels, row by row, after the list is drawn on a black one.
 pub fn render(list: DisplayList) -> List<Pixel> {

@@ -1,20 +1,20 @@
 // Rewrites a display list so that it paints less. It walks the list backward, and keeps what's
 // needed of each operation.
-import ./alike
 import ./color { Color }
 import ./display_list { DisplayList, Op }
 import ./fold { can_fold, is_color_for }
-import ./folding { Folding, are_folded_from, first_left, has_one_left, is_in_fold }
 import ./footprint { Footprint }
-import ./meaning {
+import ./nesting { Nesting, is_in_place }
+import ./walk { Outcome, Walk }
+import ./spec/meaning {
   Screen, affects, hides, is_erasing, is_paint, opacity_of, open_layer, pixel_after, reads,
   times_written, writes,
 }
-import ./nesting { Nesting, is_in_place }
-import ./pieces { are_lean, are_pieces_of, joined }
-import ./ranges { is_layer, is_range_trimmed }
-import ./trimming { is_covered, is_in_idle_layer, is_layer_trimmed, is_trimming }
-import ./walk { Outcome, Walk }
+import ./proofs/after_folds { Folding, are_folded_from, first_left, has_one_left, is_in_fold }
+import ./proofs/before_folds { is_covered, is_in_idle_layer, is_layer_trimmed, is_trimming }
+import ./proofs/one_fold
+import ./proofs/one_paint { are_lean, are_pieces_of, joined }
+import ./proofs/ranges { is_layer, is_range_trimmed }
 
 pub data Trimmed {
   list: DisplayList,  // a polygon's area may reach outside a shrunk layer, though its pixels don't
@@ -144,7 +144,7 @@ pub fn trim(list: DisplayList, op_cost: u32) -> Trimmed {
 
   // Every trimming keeps the rules, and still does once it's folded.
   spec (done, groups, unfolded) = (trimmer.folding(list.ops), trimmer.groups, trimmer.unfolded)
-  proof trimming.same_picture(unfolded, list.ops)
+  proof before_folds.same_picture(unfolded, list.ops)
   proof done.is_alike_at(list.ops.size)
   prove every i, op in list.ops {
     (every x: Int, y: Int { times_written(groups[i], x, y) <= Int(writes(op, x, y)) })
@@ -159,7 +159,7 @@ pub fn trim(list: DisplayList, op_cost: u32) -> Trimmed {
     done.pieces_keep_rules(i)
   }
 
-  proof trimming.no_more_writes(groups, list.ops, list.ops.size)
+  proof before_folds.no_more_writes(groups, list.ops, list.ops.size)
   prove every i, op in list.ops {
     every x: Int, y: Int {
       if affects(op, x, y)
@@ -170,7 +170,7 @@ pub fn trim(list: DisplayList, op_cost: u32) -> Trimmed {
       }
     }
   } by {
-    trimming.uncovered_paint_is_kept(unfolded, list.ops, i)
+    before_folds.uncovered_paint_is_kept(unfolded, list.ops, i)
     done.pieces_keep_rules(i)
   }
 
@@ -307,7 +307,7 @@ fn Trimmer.trim_paint(edit self, list: Nesting, index: Int, edit footprint: Foot
   // The pieces stand for this operation, given the trimmed list that follows it.
   proof before.step_back(@walk, list.ops[index], pieces, later)
   proof ranges.add_paint(@unfolded, list.ops, index)
-  proof trimming.split_at(@unfolded, index)
+  proof before_folds.split_at(@unfolded, index)
   proof earlier.add(@folding(list.ops), index)
 
   @wasted[index] = wasted
@@ -362,7 +362,7 @@ fn Trimmer.trim_translucent(
   size_if_empty = @kept.size
   @unfolded = proof_only(@unfolded.with_item_at(last, [list.ops[last]]))
   @groups = proof_only(@groups.with_item_at(last, [list.ops[last]]))
-  proof trimming.split_at(@unfolded, last)
+  proof before_folds.split_at(@unfolded, last)
   proof earlier.add(@folding(list.ops), last)
 
   var inner: Footprint? = Footprint.new(layer.area)
@@ -371,7 +371,7 @@ fn Trimmer.trim_translucent(
 
   spec unfolded = @unfolded
   prove unfolded[last] == [list.ops[last]] and unfolded[last + 1..] == (old @unfolded)[last + 1..]
-  proof trimming.split_between(unfolded, first + 1, last)
+  proof before_folds.split_between(unfolded, first + 1, last)
   spec inside = @folding(list.ops)
   prove @groups[last] == [list.ops[last]] and @groups[last + 1..] == (old @groups)[last + 1..]
   prove @is_folded[last] == (old @is_folded)[last]

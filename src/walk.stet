@@ -6,15 +6,15 @@ import ./cutting { Piece, are_needed, areas_of, have_right_modes, is_cut_from, t
 import ./display_list { Mode, Op }
 import ./effort { Effort }
 import ./geometry { Point, Rect, nowhere }
-import ./meaning {
-  affects, color_of, hides, is_in_shape, is_paint, reads, times_written, writes, writes_opaquely,
-}
-import ./pieces {
-  are_lean, are_pieces_of, blends_needlessly, is_wholly_opaque, pieces_hide, stand_for,
-}
 import ./polygon { Corners }
 import ./tally { Tally }
 import ./texture { Texture }
+import ./spec/meaning {
+  affects, color_of, hides, is_in_shape, is_paint, reads, times_written, writes, writes_opaquely,
+}
+import ./proofs/one_paint {
+  are_lean, are_pieces_of, blends_needlessly, is_wholly_opaque, pieces_hide, stand_for,
+}
 
 pub type Walk {
   op_cost: Int,

@@ -1,16 +1,16 @@
-// How a trimming is put together from the end of a list, out of ranges that leave no layer half
-// done. None of this is built into the program.
-import ./display_list { Op }
-import ./meaning {
+// How the groups of before_folds.stet are put together from the end of a list, out of ranges that
+// leave no layer half done.
+import ../display_list { Op }
+import ../nesting { is_nested }
+import ../spec/meaning {
   Screen, after_layer, hides, is_erasing, is_paint, opacity_of, open_layer, pixel_after,
   times_written, writes,
 }
-import ./nesting { is_nested }
-import ./pieces { are_lean, joined, paint_keeps_nesting, stand_for }
-import ./trimming {
+import ./before_folds {
   fades_out, is_idle_before, is_layer_trimmed, is_paired_from, is_seen, is_trimmed,
   is_trimming_of_range, keeps_paint, nesting_step, split_at, split_between, stays_open,
 }
+import ./one_paint { are_lean, joined, paint_keeps_nesting, stand_for }
 
 pub spec fn is_range_trimmed(groups: [List<Op>], ops: [Op], start: Int, end: Int) -> Bool {
   opaque
@@ -143,7 +143,7 @@ pub proof fn draws_the_same(groups: [List<Op>], ops: [Op], from: Int, end: Int) 
     hides(joined(whole[end..]), x, y)
       or pixel_after(joined(whole[..end]), start, x, y) == pixel_after(ops[..end], start, x, y)
   } by {
-    trimming.same_unless_hidden(whole, ops, from, end, end, start, x, y)
+    before_folds.same_unless_hidden(whole, ops, from, end, end, start, x, y)
   }
 }
 

@@ -1,7 +1,7 @@
-// When some pieces may stand for an operation, and why the picture is then the same. None of this
-// is built into the program.
-import ./display_list { Op }
-import ./meaning {
+// When some pieces may stand for one fill, polygon, image or screen copy, and why the picture is
+// then the same.
+import ../display_list { Op }
+import ../spec/meaning {
   Screen, affects, after_layer, color_of, hides, is_paint, open_layer, painted, pixel_after, reads,
   times_written, writes, writes_opaquely,
 }

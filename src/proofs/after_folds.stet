@@ -1,19 +1,21 @@
-// How the groups of a trimming change when its layers are folded, and why they still keep the
-// rules. None of this is built into the program.
-import ./alike { Earlier, are_one_paint, are_recolored, draw_alike, hide_alike, is_faint, is_fold }
-import ./display_list { Op }
-import ./fold { can_fold, folded_color, has_same_shape, is_exact, is_plain, plain_color }
-import ./meaning {
+// How the groups of before_folds.stet change when layers are folded, and why they still keep the
+// rules.
+import ../display_list { Op }
+import ../fold { can_fold, folded_color, has_same_shape, is_exact, is_plain, plain_color }
+import ../nesting { are_lines_rising, is_nested }
+import ../spec/meaning {
   Screen, affects, after_layer, hides, is_erasing, is_paint, opacity_of, open_layer, pixel_after,
   reads, times_written, writes,
 }
-import ./nesting { are_lines_rising, is_nested }
-import ./pieces { are_lean, are_pieces_of, joined, paint_keeps_nesting, pieces_hide }
-import ./ranges { is_layer, is_range_trimmed, no_pieces, split_layer }
-import ./trimming {
+import ./before_folds {
   is_idle_before, is_in_idle_layer, is_layer_trimmed, is_seen, is_trimmed, is_trimming,
   nesting_step, split_at, split_between, stays_open,
 }
+import ./one_fold {
+  Earlier, are_one_paint, are_recolored, draw_alike, hide_alike, is_faint, is_fold,
+}
+import ./one_paint { are_lean, are_pieces_of, joined, paint_keeps_nesting, pieces_hide }
+import ./ranges { is_layer, is_range_trimmed, no_pieces, split_layer }
 
 // What has become of each operation. `unfolded` has the pieces that it would have if no layer were
 // folded, and `groups` those that it really has.
@@ -201,7 +203,7 @@ proof fn Folding.add_keeps_cuts(self, next: Folding, index: Int) {
   } by {
     add_to_front(@groups, next.groups, index, i)
     add_to_front(@unfolded, next.unfolded, index, i)
-    alike.prepend(next.unfolded[index], joined(@groups[..i]), joined(@unfolded[..i]))
+    one_fold.prepend(next.unfolded[index], joined(@groups[..i]), joined(@unfolded[..i]))
   }
 }
 
@@ -509,7 +511,7 @@ proof fn Folding.folds_one_paint(self, i: Int, folded: [Op], opacity: u8) {
   @keeps_lines(i)
   @is_one_paint(i)
   prove every x: Int, y: Int { times_written(folded, x, y) == times_written(pieces, x, y) } by {
-    alike.recolored_write_alike(folded, pieces, color, x, y)
+    one_fold.recolored_write_alike(folded, pieces, color, x, y)
   }
 
   prove color.rgb() == plain_color(@ops[i]).rgb() and not color.is_opaque()
@@ -544,17 +546,17 @@ pub proof fn Folding.may_drop(self, first: Int, last: Int) {
   prove are_alike_at(@groups, @unfolded, last)
   split_between(@groups, first + 1, last)
   split_at(@unfolded, last)
-  alike.faint_paint_hides_nothing(contents, opacity, joined(@groups[last..]))
+  one_fold.faint_paint_hides_nothing(contents, opacity, joined(@groups[last..]))
   prove hide_alike(joined(@unfolded[last..]), later)
 
   spec drawn = joined(@unfolded[first + 1..last])
-  alike.draw_alike_after(Earlier { ops: @ops[..first + 1] }, contents, drawn)
+  one_fold.draw_alike_after(Earlier { ops: @ops[..first + 1] }, contents, drawn)
   ranges.draws_the_same(@unfolded, @ops, first + 1, last)
   prove every start: Screen, x: Int, y: Int {
     hides(later, x, y)
       or pixel_after(@ops[..last + 1], start, x, y) == pixel_after(@ops[..first], start, x, y)
   } by {
-    alike.faint_paint_fades(@ops[..first + 1], contents, opacity, start, x, y)
+    one_fold.faint_paint_fades(@ops[..first + 1], contents, opacity, start, x, y)
   }
 }
 
@@ -644,7 +646,7 @@ proof fn Folding.fold_keeps_cuts(
     and shrunk.groups[last + 1..] == @groups[last + 1..]
   split_between(next.groups, 0, last + 1)
   split_between(shrunk.groups, 0, last + 1)
-  alike.fold_hides_nothing(layer, @groups[only], @ops[last], pieces, later)
+  one_fold.fold_hides_nothing(layer, @groups[only], @ops[last], pieces, later)
   skip_empty(next.groups, first)
   skip_empty(shrunk.groups, first)
   prove every i in 0..=@ops.size {
@@ -654,14 +656,18 @@ proof fn Folding.fold_keeps_cuts(
     prove are_alike_at(shrunk.groups, shrunk.unfolded, i)
     if i > last {
       replace_front(shrunk.groups, next.groups, last + 1, i)
-      alike.fold_draws_alike(
+      one_fold.fold_draws_alike(
         layer,
         @groups[only],
         @ops[last],
         pieces,
         joined(shrunk.groups[last + 1..i]),
       )
-      alike.chain(joined(next.groups[..i]), joined(shrunk.groups[..i]), joined(next.unfolded[..i]))
+      one_fold.chain(
+        joined(next.groups[..i]),
+        joined(shrunk.groups[..i]),
+        joined(next.unfolded[..i]),
+      )
     }
   }
 }
@@ -724,7 +730,7 @@ pub proof fn Folding.is_alike_at(self, i: Int) {
 
   prove not is_in_fold(@ops, @is_folded, i)
 
-  alike.draw_alike_after(Earlier { ops: [] }, joined(@groups[..i]), joined(@unfolded[..i]))
+  one_fold.draw_alike_after(Earlier { ops: [] }, joined(@groups[..i]), joined(@unfolded[..i]))
 }
 
 // What `trim` says of one operation's pieces.
@@ -784,7 +790,7 @@ pub proof fn Folding.copy_reads_the_same(self, i: Int) {
   }
 
   @pieces_keep_rules(i)
-  trimming.copy_reads_the_same(@unfolded, @ops, i)
+  before_folds.copy_reads_the_same(@unfolded, @ops, i)
   if not is_in_fold(@ops, @is_folded, i) { @is_alike_at(i) }
 }
 
@@ -798,7 +804,7 @@ pub proof fn Folding.beneath_is_the_same(self, first: Int, last: Int) {
     }
   }
 
-  trimming.beneath_is_the_same(@unfolded, @ops, last)
+  before_folds.beneath_is_the_same(@unfolded, @ops, last)
   fold_ends_outside(@ops, @is_folded, first, last)
   @is_alike_at(first)
 }

@@ -1,8 +1,8 @@
 // What a list draws, one pixel at a time, as README.md describes it. The claims about trimming and
 // rendering are written in these terms. None of this is built into the program.
-import ./color { Color, Pixel, fade }
-import ./display_list { Mode, Op, Paint }
-import ./polygon
+import ../color { Color, Pixel, fade }
+import ../display_list { Mode, Op, Paint }
+import ../polygon
 
 // Whatever is on the screen before a list is drawn, row by row.
 pub spec data Screen { width: Int, pixels: [Pixel] }

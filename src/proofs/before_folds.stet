@@ -1,12 +1,12 @@
-// When a group of pieces for each operation makes a trimming of a whole list, and why every
-// trimming keeps the rules. None of this is built into the program.
-import ./display_list { Op }
-import ./meaning {
+// When a group of pieces for each operation may replace a whole list, and why it then keeps the
+// rules. This is about the groups as they'd be if no layer were folded.
+import ../display_list { Op }
+import ../nesting { is_in_place, is_nested }
+import ../spec/meaning {
   Screen, affects, after_layer, faded, fading_layer, hides, is_erasing, is_paint, opacity_of,
   open_layer, pixel_after, reads, times_written, writes, writes_opaquely,
 }
-import ./nesting { is_in_place, is_nested }
-import ./pieces {
+import ./one_paint {
   agree, are_lean, are_pieces_of, joined, paint_keeps_nesting, paint_step, pieces_hide, stand_for,
   unpainted_is_unchanged, unwritten_is_not_hidden,
 }
