@@ -1,35 +1,9 @@
 // Does without a translucent layer that holds just one fill or polygon, by moving the layer's
 // opacity into that paint.
 import ./color { Color, Pixel }
-import ./display_list { Op, Paint }
-import ./spec/meaning { color_of, faded, painted }
-
-pub spec fn is_plain(paint: Paint) -> Bool { paint is :fill(_) | :polygon(_, _) }
-
-// A fill or a polygon has the same color everywhere.
-pub spec fn plain_color(piece: Op) -> Color { color_of(piece.paint, 0, 0) }
-
-pub spec fn folded_color(piece: Op, opacity: u8) -> Color {
-  color = plain_color(piece)
-  (if piece.mode is :copied { color.with_alpha(255) } else { color }).folded(opacity)
-}
-
-// Whether the folded color draws what a piece does inside a layer, whatever is below.
-pub spec fn is_exact(piece: Op, opacity: u8) -> Bool {
-  opaque
-  is_plain(piece.paint) and every below: Pixel {
-    if below <= 0xff_ffff {
-      painted(folded_color(piece, opacity), :blended, below)
-        == faded(painted(plain_color(piece), piece.mode, below), below, opacity)
-    }
-  }
-}
-
-// Whether a layer's contents are pieces of one fill or polygon, and folding changes no pixel.
-pub spec fn can_fold(contents: [Op], opacity: u8) -> Bool {
-  not contents.is_empty()
-    and every piece in contents { piece.line == contents[0].line and is_exact(piece, opacity) }
-}
+import ./display_list { Op }
+import ./spec/meaning { faded, painted }
+import ./spec/terms { can_fold, folded_color, has_same_shape, is_exact, plain_color }
 
 // Whether `folded` is the color that a layer's contents fold to, or none if they can't be folded.
 pub spec fn is_color_for(folded: Color?, contents: [Op], opacity: u8) -> Bool {
@@ -59,14 +33,6 @@ pub fn color_for(contents: [Op], opacity: u8) -> Color? {
   }
 
   if drawn.folds_exactly(opacity) { drawn.folded(opacity) } else { none }
-}
-
-pub spec fn has_same_shape(paint: Paint, other: Paint) -> Bool {
-  match paint {
-    :fill(_) => other is :fill(_)
-    :polygon(_, corners) => other is :polygon(_, other_corners) and corners == other_corners
-    else => false
-  }
 }
 
 pub spec fn is_recolored(piece: Op, original: Op, color: Color) -> Bool {

@@ -2,19 +2,21 @@
 // needed of each operation.
 import ./color { Color }
 import ./display_list { DisplayList, Op }
-import ./fold { can_fold, is_color_for }
+import ./fold { is_color_for }
 import ./footprint { Footprint }
-import ./nesting { Nesting, is_in_place }
+import ./nesting { Nesting }
 import ./walk { Outcome, Walk }
 import ./spec/meaning {
   Screen, affects, hides, is_erasing, is_paint, opacity_of, open_layer, pixel_after, reads,
   times_written, writes,
 }
-import ./proofs/after_folds { Folding, are_folded_from, first_left, has_one_left, is_in_fold }
-import ./proofs/before_folds { is_covered, is_in_idle_layer, is_layer_trimmed, is_trimming }
-import ./proofs/one_fold
-import ./proofs/one_paint { are_lean, are_pieces_of, joined }
-import ./proofs/ranges { is_layer, is_range_trimmed }
+import ./spec/terms {
+  are_folded_from, are_lean, are_pieces_of, can_fold, has_one_left, is_covered, is_in_fold,
+  is_in_idle_layer, is_layer, is_layer_trimmed, joined,
+}
+import ./proofs/after_folds { Folding, first_left }
+import ./proofs/before_folds
+import ./proofs/ranges { is_range_trimmed }
 
 pub data Trimmed {
   list: DisplayList,  // a polygon's area may reach outside a shrunk layer, though its pixels don't

@@ -10,11 +10,10 @@ import ./polygon { Corners }
 import ./tally { Tally }
 import ./texture { Texture }
 import ./spec/meaning {
-  affects, color_of, hides, is_in_shape, is_paint, reads, times_written, writes, writes_opaquely,
+  affects, hides, is_in_shape, is_paint, reads, times_written, writes_opaquely,
 }
-import ./proofs/one_paint {
-  are_lean, are_pieces_of, blends_needlessly, is_wholly_opaque, pieces_hide, stand_for,
-}
+import ./spec/terms { are_lean, are_pieces_of, blends_needlessly, is_wholly_opaque }
+import ./proofs/one_paint { pieces_hide, stand_for }
 
 pub type Walk {
   op_cost: Int,

@@ -1,57 +1,26 @@
 // How the groups of before_folds.stet change when layers are folded, and why they still keep the
 // rules.
 import ../display_list { Op }
-import ../fold { can_fold, folded_color, has_same_shape, is_exact, is_plain, plain_color }
 import ../nesting { are_lines_rising, is_nested }
 import ../spec/meaning {
-  Screen, affects, after_layer, hides, is_erasing, is_paint, opacity_of, open_layer, pixel_after,
-  reads, times_written, writes,
+  Screen, after_layer, hides, is_erasing, is_paint, opacity_of, open_layer, pixel_after, reads,
+  times_written, writes,
+}
+import ../spec/terms {
+  are_folded_from, are_lean, are_pieces_of, can_fold, folded_color, has_one_left, has_same_shape,
+  is_exact, is_in_fold, is_in_idle_layer, is_layer, is_layer_trimmed, is_plain, is_seen, joined,
+  plain_color,
 }
 import ./before_folds {
-  is_idle_before, is_in_idle_layer, is_layer_trimmed, is_seen, is_trimmed, is_trimming,
-  nesting_step, split_at, split_between, stays_open,
+  is_idle_before, is_trimmed, is_trimming, nesting_step, split_at, split_between, stays_open,
 }
-import ./one_fold {
-  Earlier, are_one_paint, are_recolored, draw_alike, hide_alike, is_faint, is_fold,
-}
-import ./one_paint { are_lean, are_pieces_of, joined, paint_keeps_nesting, pieces_hide }
-import ./ranges { is_layer, is_range_trimmed, no_pieces, split_layer }
+import ./one_fold { Earlier, are_one_paint, are_recolored, draw_alike, hide_alike, is_fold }
+import ./one_paint { paint_keeps_nesting, pieces_hide }
+import ./ranges { is_range_trimmed, no_pieces, split_layer }
 
 // What has become of each operation. `unfolded` has the pieces that it would have if no layer were
 // folded, and `groups` those that it really has.
 pub spec data Folding { ops: [Op], unfolded: [List<Op>], groups: [List<Op>], is_folded: [Bool] }
-
-// Whether operation `i` is inside a folded layer, or is its `unlayer`.
-pub spec fn is_in_fold(ops: [Op], is_folded: [Bool], i: Int) -> Bool {
-  opaque
-  any first in 0..min(i, is_folded.size), last in i..ops.size {
-    is_folded[first] and is_layer(ops, first, last)
-  }
-}
-
-// The pieces are a fill or a polygon with smaller areas that don't overlap, blended with a lower
-// alpha than 255. Each affects a pixel that isn't hidden.
-pub spec fn are_folded_from(pieces: [Op], op: Op, later: [Op]) -> Bool {
-  opaque
-  (every piece in pieces {
-    piece.line == op.line
-      and has_same_shape(piece.paint, op.paint)
-      and piece.mode is :blended
-      and plain_color(piece) == plain_color(pieces[0])
-      and plain_color(piece).rgb() == plain_color(op).rgb()
-      and not plain_color(piece).is_opaque()
-      and any x: Int, y: Int { affects(piece, x, y) and not hides(later, x, y) }
-  }) and every x: Int, y: Int { times_written(pieces, x, y) <= Int(writes(op, x, y)) }
-}
-
-// Whether just one operation has any pieces in a range.
-pub spec fn has_one_left(groups: [List<Op>], start: Int, end: Int) -> Bool {
-  require 0 <= start, end <= groups.size
-
-  any only in start..end {
-    not groups[only].is_empty() and every i in start..end { i == only or groups[i].is_empty() }
-  }
-}
 
 pub spec fn Folding.is_sized(self) -> Bool {
   @unfolded.size == @ops.size and @groups.size == @ops.size and @is_folded.size == @ops.size

@@ -1,14 +1,17 @@
 // When a group of pieces for each operation may replace a whole list, and why it then keeps the
 // rules. This is about the groups as they'd be if no layer were folded.
 import ../display_list { Op }
-import ../nesting { is_in_place, is_nested }
+import ../nesting { is_nested }
 import ../spec/meaning {
-  Screen, affects, after_layer, faded, fading_layer, hides, is_erasing, is_paint, opacity_of,
-  open_layer, pixel_after, reads, times_written, writes, writes_opaquely,
+  Screen, affects, faded, fading_layer, hides, is_erasing, is_paint, opacity_of, open_layer,
+  pixel_after, reads, times_written, writes,
+}
+import ../spec/terms {
+  are_lean, are_pieces_of, is_covered, is_idle, is_in_idle_layer, is_layer_trimmed, joined,
 }
 import ./one_paint {
-  agree, are_lean, are_pieces_of, joined, paint_keeps_nesting, paint_step, pieces_hide, stand_for,
-  unpainted_is_unchanged, unwritten_is_not_hidden,
+  agree, paint_keeps_nesting, paint_step, pieces_hide, stand_for, unpainted_is_unchanged,
+  unwritten_is_not_hidden,
 }
 
 pub spec fn is_trimming(groups: [List<Op>], ops: [Op]) -> Bool {
@@ -90,28 +93,6 @@ pub spec fn is_idle_before(ops: [Op], first: Int, last: Int, later: [Op]) -> Boo
     hides(later, x, y)
       or pixel_after(ops[..last + 1], start, x, y) == pixel_after(ops[..first], start, x, y)
   }
-}
-
-// What becomes of the layer from `first` to `last`. If it goes, so do its contents, unless its
-// opacity is 255. If it stays, it holds all that they write, and some of that is seen after it.
-pub spec fn is_layer_trimmed(groups: [List<Op>], ops: [Op], first: Int, last: Int) -> Bool {
-  if not 0 <= first < last < ops.size or groups.size != ops.size { return false }
-  contents = joined(groups[first + 1..last])
-  later = joined(groups[last + 1..])
-  if groups[first].is_empty() {
-    return groups[last].is_empty() and (opacity_of(ops[first]) == 255 or contents.is_empty())
-  }
-
-  groups[last] == [ops[last]]
-    and after_layer(joined(groups[first + 1..])) == later
-    and is_seen(contents, later)
-    and every x: Int, y: Int {
-      if times_written(contents, x, y) > 0 { writes(groups[first][0], x, y) }
-    }
-}
-
-pub spec fn is_seen(ops: [Op], later: [Op]) -> Bool {
-  any x: Int, y: Int { times_written(ops, x, y) > 0 and not hides(later, x, y) }
 }
 
 pub proof fn split_at(groups: [List<Op>], i: Int) {
@@ -447,16 +428,6 @@ pub proof fn no_more_writes(groups: [List<Op>], ops: [Op], count: Int) {
   if count > 0 { no_more_writes(groups, ops, count - 1) }
 }
 
-// Whether opaque paint covers a pixel after operation `i` and before `end`, and isn't in a later
-// layer that fades it.
-pub spec fn is_covered(ops: [Op], i: Int, end: Int, x: Int, y: Int) -> Bool {
-  require -1 <= i, end <= ops.size
-
-  any j in i + 1..end {
-    writes_opaquely(ops[j], x, y) and fading_layer(ops[..j]) <= i
-  }
-}
-
 // Whatever the trimmed list hides, my list covers with opaque paint.
 proof fn only_opaque_hides(groups: [List<Op>], ops: [Op], i: Int, end: Int, x: Int, y: Int) {
   require is_trimming(groups, ops), 0 <= i < end <= ops.size, fading_layer(ops[..end]) <= i
@@ -482,33 +453,6 @@ proof fn only_opaque_hides(groups: [List<Op>], ops: [Op], i: Int, end: Int, x: I
       x,
       y,
     )
-  }
-}
-
-// Whether operation `i` is inside a layer that changes no pixel, whatever was on the screen, apart
-// from those that opaque paint covers later. So it is with paint whose folded alpha is 0.
-pub spec fn is_in_idle_layer(ops: [Op], i: Int) -> Bool {
-  opaque
-
-  require 0 <= i
-
-  any last in i..ops.size {
-    first = open_layer(ops[..last])
-    ops[last].paint is :unlayer
-      and 0 <= first < i
-      and opacity_of(ops[first]) < 255
-      and is_idle(ops, first, last)
-  }
-}
-
-spec fn is_idle(ops: [Op], first: Int, last: Int) -> Bool {
-  opaque
-
-  require 0 <= first < last < ops.size
-
-  every start: Screen, x: Int, y: Int {
-    is_covered(ops, last, ops.size, x, y)
-      or pixel_after(ops[..last + 1], start, x, y) == pixel_after(ops[..first], start, x, y)
   }
 }
 

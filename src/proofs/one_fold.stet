@@ -1,10 +1,11 @@
 // When one run of operations can take another's place, and why folded paint can take its layer's.
 import ../color { Color }
 import ../display_list { Op }
-import ../fold { folded_color, is_exact, is_plain, is_recolored, plain_color }
+import ../fold { is_recolored }
 import ../spec/meaning {
   Screen, faded, hides, opacity_of, open_layer, painted, pixel_after, times_written,
 }
+import ../spec/terms { folded_color, is_exact, is_plain, plain_color }
 import ./one_paint { paint_keeps_nesting }
 
 // Whatever is drawn before a run of operations.

@@ -3,28 +3,9 @@
 import ../display_list { Op }
 import ../spec/meaning {
   Screen, affects, after_layer, color_of, hides, is_paint, open_layer, painted, pixel_after, reads,
-  times_written, writes, writes_opaquely,
+  times_written, writes,
 }
-
-// The pieces are the operation with smaller areas that don't overlap. One changes its mode only if
-// it's opaque, and a screen copy isn't split.
-pub spec fn are_pieces_of(pieces: [Op], op: Op) -> Bool {
-  (every piece in pieces { is_piece_of(piece, op) })
-    and (op.paint is not :screen_copy(_) or pieces.size <= 1)
-    and every x: Int, y: Int { times_written(pieces, x, y) <= Int(writes(op, x, y)) }
-}
-
-pub spec fn is_piece_of(piece: Op, op: Op) -> Bool {
-  piece.paint == op.paint
-    and piece.line == op.line
-    and (piece.mode == op.mode or is_wholly_opaque(piece))
-}
-
-pub spec fn is_wholly_opaque(op: Op) -> Bool {
-  every x: Int, y: Int {
-    if writes(op, x, y) { writes_opaquely(op, x, y) }
-  }
-}
+import ../spec/terms { are_pieces_of, is_piece_of }
 
 // `later` is the part of the trimmed list that follows the pieces.
 pub spec fn stand_for(pieces: [Op], op: Op, later: [Op]) -> Bool {
@@ -32,21 +13,6 @@ pub spec fn stand_for(pieces: [Op], op: Op, later: [Op]) -> Bool {
   are_pieces_of(pieces, op) and every x: Int, y: Int {
     if affects(op, x, y) and not hides(later, x, y) { times_written(pieces, x, y) == 1 }
   }
-}
-
-pub spec fn joined(groups: [List<Op>]) -> [Op] { groups.flat_map(pieces => pieces) }
-
-// Each piece affects a pixel that isn't hidden, and is blended only if it isn't wholly opaque.
-pub spec fn are_lean(pieces: [Op], later: [Op]) -> Bool {
-  opaque
-  every piece in pieces {
-    (any x: Int, y: Int { affects(piece, x, y) and not hides(later, x, y) })
-      and not blends_needlessly(piece)
-  }
-}
-
-pub spec fn blends_needlessly(op: Op) -> Bool {
-  op.mode is :blended and op.paint is not :screen_copy(_) and is_wholly_opaque(op)
 }
 
 // Pieces hide what they paint opaquely, and uncover what they read.

@@ -4,13 +4,14 @@ import ../display_list { Op }
 import ../nesting { is_nested }
 import ../spec/meaning {
   Screen, after_layer, hides, is_erasing, is_paint, opacity_of, open_layer, pixel_after,
-  times_written, writes,
+  times_written,
 }
+import ../spec/terms { are_lean, is_layer, is_seen, joined }
 import ./before_folds {
-  fades_out, is_idle_before, is_layer_trimmed, is_paired_from, is_seen, is_trimmed,
-  is_trimming_of_range, keeps_paint, nesting_step, split_at, split_between, stays_open,
+  fades_out, is_idle_before, is_paired_from, is_trimmed, is_trimming_of_range, keeps_paint,
+  split_at, split_between, stays_open,
 }
-import ./one_paint { are_lean, joined, paint_keeps_nesting, stand_for }
+import ./one_paint { paint_keeps_nesting, stand_for }
 
 pub spec fn is_range_trimmed(groups: [List<Op>], ops: [Op], start: Int, end: Int) -> Bool {
   opaque
@@ -20,10 +21,6 @@ pub spec fn is_range_trimmed(groups: [List<Op>], ops: [Op], start: Int, end: Int
   is_trimming_of_range(groups, ops, start, end)
     and after_layer(joined(groups[start..])) == after_layer(later)
     and (pieces.is_empty() or is_seen(pieces, later))
-}
-
-pub spec fn is_layer(ops: [Op], first: Int, last: Int) -> Bool {
-  0 <= first < last < ops.size and ops[last].paint is :unlayer and open_layer(ops[..last]) == first
 }
 
 pub proof fn earlier_groups_are_free(
