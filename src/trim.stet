@@ -11,12 +11,12 @@ import ./spec/meaning {
   times_written, writes,
 }
 import ./spec/terms {
-  are_folded_from, are_lean, are_pieces_of, can_fold, has_one_left, is_covered, is_in_fold,
-  is_in_idle_layer, is_layer, is_layer_trimmed, joined,
+  are_folded_from, are_lean, are_pieces_of, can_fold, has_one_left, is_covered, is_gone_or_needed,
+  is_in_fold, is_in_idle_layer, is_layer, joined,
 }
-import ./proofs/after_folds { Folding, first_left }
+import ./proofs/after_folds { Progress, first_left }
 import ./proofs/before_folds
-import ./proofs/ranges { is_range_trimmed }
+import ./proofs/ranges { is_finished_range }
 
 pub data Trimmed {
   list: DisplayList,  // a polygon's area may reach outside a shrunk layer, though its pixels don't
@@ -107,7 +107,7 @@ pub fn trim(list: DisplayList, op_cost: u32) -> Trimmed {
   claim every first in 0..list.ops.size, last in 0..list.ops.size {
     if is_layer(list.ops, first, last) and not result.is_folded[first] {
       result.groups[first].size <= Int(0 < opacity_of(list.ops[first]) < 255)
-        and is_layer_trimmed(result.groups, list.ops, first, last)
+        and is_gone_or_needed(result.groups, list.ops, first, last)
     }
   }
 
@@ -139,13 +139,13 @@ pub fn trim(list: DisplayList, op_cost: u32) -> Trimmed {
     unfolded: proof_only(list.ops.map(_ => List<Op>())),
   }
 
-  proof Folding.begin(trimmer.folding(list.ops))
+  proof Progress.begin(trimmer.progress(list.ops))
   var no_layer: Footprint? = none
   trimmer.trim_range(Nesting.of(list.ops), 0, list.ops.size, edit no_layer)
   trimmer.kept.reverse()
 
   // Every trimming keeps the rules, and still does once it's folded.
-  spec (done, groups, unfolded) = (trimmer.folding(list.ops), trimmer.groups, trimmer.unfolded)
+  spec (done, groups, unfolded) = (trimmer.progress(list.ops), trimmer.groups, trimmer.unfolded)
   proof before_folds.same_picture(unfolded, list.ops)
   proof done.is_alike_at(list.ops.size)
   prove every i, op in list.ops {
@@ -232,14 +232,14 @@ type Trimmer {
   unfolded: ProofOnly<List<List<Op>>>,  // what `groups` would be if no layer were folded
 }
 
-spec fn Trimmer.folding(self, ops: [Op]) -> Folding {
-  Folding { ops, unfolded: @unfolded, groups: @groups, is_folded: @is_folded }
+spec fn Trimmer.progress(self, ops: [Op]) -> Progress {
+  Progress { ops, unfolded: @unfolded, groups: @groups, is_folded: @is_folded }
 }
 
 // Whether the operations from `index` on are the ones that have been trimmed.
 spec fn Trimmer.is_at(self, ops: [Op], index: Int) -> Bool {
-  @folding(ops).begins_at(index)
-    and @folding(ops).is_right()
+  @progress(ops).begins_at(index)
+    and @progress(ops).is_right()
     and @kept.reversed() == joined(@groups)
     and @walk.is_before(joined(@unfolded[index..]))
 }
@@ -253,7 +253,7 @@ spec fn Trimmer.has_trimmed(self, earlier: Trimmer, ops: [Op], start: Int, end: 
     and @unfolded[end..] == earlier.unfolded[end..]
     and @groups[end..] == earlier.groups[end..]
     and @is_folded[end..] == earlier.is_folded[end..]
-    and is_range_trimmed(@unfolded, ops, start, end)
+    and is_finished_range(@unfolded, ops, start, end)
 }
 
 spec fn has_gathered(now: Footprint?, earlier: Footprint?, pieces: [Op]) -> Bool {
@@ -300,7 +300,7 @@ fn Trimmer.trim_paint(edit self, list: Nesting, index: Int, edit footprint: Foot
   claim @has_trimmed(old self, list.ops, index, index + 1)
   claim has_gathered(footprint, old footprint, joined(@unfolded[index..index + 1]))
 
-  spec earlier = @folding(list.ops)
+  spec earlier = @progress(list.ops)
   spec (before, later) = (@walk, joined(@unfolded[index + 1..]))
   Outcome { wasted, pieces } = @walk.visit(list.ops[index], footprint is not none)
   @unfolded = proof_only(@unfolded.with_item_at(index, pieces))
@@ -310,7 +310,7 @@ fn Trimmer.trim_paint(edit self, list: Nesting, index: Int, edit footprint: Foot
   proof before.step_back(@walk, list.ops[index], pieces, later)
   proof ranges.add_paint(@unfolded, list.ops, index)
   proof before_folds.split_at(@unfolded, index)
-  proof earlier.add(@folding(list.ops), index)
+  proof earlier.add(@progress(list.ops), index)
 
   @wasted[index] = wasted
   if edit footprint is some(painted) { painted.add(pieces) }
@@ -355,7 +355,7 @@ fn Trimmer.trim_translucent(
   claim @has_trimmed(old self, list.ops, first, last + 1)
   claim has_gathered(outer, old outer, joined(@unfolded[first..last + 1]))
 
-  spec earlier = @folding(list.ops)
+  spec earlier = @progress(list.ops)
   layer = list.ops[first]
   hidden_after = @walk.hidden_in(layer.area)
 
@@ -365,7 +365,7 @@ fn Trimmer.trim_translucent(
   @unfolded = proof_only(@unfolded.with_item_at(last, [list.ops[last]]))
   @groups = proof_only(@groups.with_item_at(last, [list.ops[last]]))
   proof before_folds.split_at(@unfolded, last)
-  proof earlier.add(@folding(list.ops), last)
+  proof earlier.add(@progress(list.ops), last)
 
   var inner: Footprint? = Footprint.new(layer.area)
   @trim_range(list, first + 1, last, edit inner)
@@ -374,7 +374,7 @@ fn Trimmer.trim_translucent(
   spec unfolded = @unfolded
   prove unfolded[last] == [list.ops[last]] and unfolded[last + 1..] == (old @unfolded)[last + 1..]
   proof before_folds.split_between(unfolded, first + 1, last)
-  spec inside = @folding(list.ops)
+  spec inside = @progress(list.ops)
   prove @groups[last] == [list.ops[last]] and @groups[last + 1..] == (old @groups)[last + 1..]
   prove @is_folded[last] == (old @is_folded)[last]
     and @is_folded[last + 1..] == (old @is_folded)[last + 1..]
@@ -393,7 +393,7 @@ fn Trimmer.trim_translucent(
     @groups = proof_only(old @groups)
     proof ranges.drop_layer(@unfolded, list.ops, first, last)
     prove @is_folded == old @is_folded
-    prove @folding(list.ops).is_right()
+    prove @progress(list.ops).is_right()
     prove has_gathered(outer, old outer, joined(@unfolded[first..last + 1]))
     return
   }
@@ -436,26 +436,31 @@ fn Trimmer.close_layer(
   start: Size,
   folded: Color?,
 ) {
-  proved require @folding(list.ops).is_at_layer(first, last)
-  proved require is_range_trimmed(@unfolded.with_item_at(first, [layer]), list.ops, first, last + 1)
+  proved require @progress(list.ops).is_at_layer(first, last)
+  proved require is_finished_range(
+    @unfolded.with_item_at(first, [layer]),
+    list.ops,
+    first,
+    last + 1,
+  )
   proved require layer.paint == list.ops[first].paint
   proved require @kept.reversed() == joined(@groups)
   proved require start == @kept.size - joined(@groups[first + 1..last]).size
   proved require is_color_for(folded, joined(@groups[first + 1..last]), opacity_of(layer))
   proved require if folded is some(color) { color.alpha() > 0 }
-  claim @folding(list.ops).begins_at(first) and @folding(list.ops).is_right()
+  claim @progress(list.ops).begins_at(first) and @progress(list.ops).is_right()
   claim @kept.reversed() == joined(@groups) and @walk == old @walk
   claim @unfolded == (old @unfolded).with_item_at(first, [layer])
   claim @groups[last + 1..] == (old @groups)[last + 1..]
     and @is_folded[last + 1..] == (old @is_folded)[last + 1..]
 
-  spec inside = @folding(list.ops)
+  spec inside = @progress(list.ops)
   @unfolded = proof_only(@unfolded.with_item_at(first, [layer]))
-  spec shrunk = Folding { ..@folding(list.ops), groups: @groups.with_item_at(first, [layer]) }
+  spec shrunk = Progress { ..@progress(list.ops), groups: @groups.with_item_at(first, [layer]) }
   proof inside.contents(first, last)
   color = folded else {
     @groups = proof_only(@groups.with_item_at(first, [layer]))
-    proof inside.keep(@folding(list.ops), first, last)
+    proof inside.keep(@progress(list.ops), first, last)
     @kept.push(layer)
     return
   }
@@ -466,5 +471,5 @@ fn Trimmer.close_layer(
   @groups = proof_only(@groups.with_item_at(last, []).with_item_at(only, @kept[start..].reversed()))
   _ = @kept.remove(start - 1)
   @is_folded[first] = true
-  proof inside.fold(shrunk, @folding(list.ops), first, only, last)
+  proof inside.fold(shrunk, @progress(list.ops), first, only, last)
 }

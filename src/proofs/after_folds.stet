@@ -8,32 +8,33 @@ import ../spec/meaning {
 }
 import ../spec/terms {
   are_folded_from, are_lean, are_pieces_of, can_fold, folded_color, has_one_left, has_same_shape,
-  is_exact, is_in_fold, is_in_idle_layer, is_layer, is_layer_trimmed, is_plain, is_seen, joined,
+  is_exact, is_gone_or_needed, is_in_fold, is_in_idle_layer, is_layer, is_plain, is_seen, joined,
   plain_color,
 }
 import ./before_folds {
-  is_idle_before, is_trimmed, is_trimming, nesting_step, split_at, split_between, stays_open,
+  can_replace_list, changes_no_pixel, is_valid_group, nesting_step, split_at, split_between,
+  stays_open,
 }
 import ./one_fold { Earlier, are_one_paint, are_recolored, draw_alike, hide_alike, is_fold }
 import ./one_paint { paint_keeps_nesting, pieces_hide }
-import ./ranges { is_range_trimmed, no_pieces, split_layer }
+import ./ranges { is_finished_range, no_pieces, split_layer }
 
 // What has become of each operation. `unfolded` has the pieces that it would have if no layer were
 // folded, and `groups` those that it really has.
-pub spec data Folding { ops: [Op], unfolded: [List<Op>], groups: [List<Op>], is_folded: [Bool] }
+pub spec data Progress { ops: [Op], unfolded: [List<Op>], groups: [List<Op>], is_folded: [Bool] }
 
-pub spec fn Folding.is_sized(self) -> Bool {
+pub spec fn Progress.is_sized(self) -> Bool {
   @unfolded.size == @ops.size and @groups.size == @ops.size and @is_folded.size == @ops.size
 }
 
-pub spec fn Folding.is_right(self) -> Bool {
+pub spec fn Progress.is_right(self) -> Bool {
   opaque
   @is_sized() and @are_cuts_alike() and every i in 0..@ops.size { @is_right_at(i) }
 }
 
 // Wherever the list is cut outside a folded layer, folding has changed neither what the first part
 // draws, nor what the rest hides.
-spec fn Folding.are_cuts_alike(self) -> Bool {
+spec fn Progress.are_cuts_alike(self) -> Bool {
   opaque
   @is_sized() and every i in 0..=@ops.size {
     is_in_fold(@ops, @is_folded, i) or are_alike_at(@groups, @unfolded, i)
@@ -48,7 +49,7 @@ spec fn are_alike_at(groups: [List<Op>], unfolded: [List<Op>], i: Int) -> Bool {
     and hide_alike(joined(groups[i..]), joined(unfolded[i..]))
 }
 
-spec fn Folding.is_right_at(self, i: Int) -> Bool {
+spec fn Progress.is_right_at(self, i: Int) -> Bool {
   opaque
 
   if not @is_sized() or not 0 <= i < @ops.size { return false }
@@ -69,7 +70,7 @@ spec fn write_alike(pieces: [Op], others: [Op]) -> Bool {
     and every x: Int, y: Int { times_written(pieces, x, y) == times_written(others, x, y) }
 }
 
-spec fn Folding.is_layer_right(self, first: Int, last: Int) -> Bool {
+spec fn Progress.is_layer_right(self, first: Int, last: Int) -> Bool {
   opaque
 
   if not @is_sized() or not first < last < @ops.size or last < 0 { return false }
@@ -84,18 +85,18 @@ spec fn Folding.is_layer_right(self, first: Int, last: Int) -> Bool {
 // A layer is only kept if it can't be folded.
 pub spec fn is_layer_kept(groups: [List<Op>], ops: [Op], first: Int, last: Int) -> Bool {
   opaque
-  is_layer_trimmed(groups, ops, first, last)
+  is_gone_or_needed(groups, ops, first, last)
     and not can_fold(joined(groups[first + 1..last]), opacity_of(ops[first]))
 }
 
 // Whether nothing has been done to the operations before `index`.
-pub spec fn Folding.begins_at(self, index: Int) -> Bool {
+pub spec fn Progress.begins_at(self, index: Int) -> Bool {
   @is_sized() and 0 <= index <= @ops.size and every i in 0..index {
     @unfolded[i].is_empty() and @groups[i].is_empty() and not @is_folded[i]
   }
 }
 
-pub proof fn Folding.begin(self) {
+pub proof fn Progress.begin(self) {
   require @begins_at(@ops.size)
   claim @is_right(), joined(@groups).is_empty()
 }
@@ -119,7 +120,7 @@ proof fn skip_empty(groups: [List<Op>], index: Int) {
 }
 
 // What's kept so far hides what it would have with nothing folded.
-pub proof fn Folding.hides_alike(self, index: Int) {
+pub proof fn Progress.hides_alike(self, index: Int) {
   require @is_right(), @begins_at(index)
   claim joined(@groups[index..]) == joined(@groups), joined(@unfolded[index..]) == joined(@unfolded)
   claim hide_alike(joined(@groups), joined(@unfolded))
@@ -148,7 +149,7 @@ proof fn add_to_front(groups: [List<Op>], next: [List<Op>], index: Int, i: Int) 
 }
 
 // Whether `next` has the same pieces for operation `index` with and without folding.
-pub spec fn Folding.adds(self, next: Folding, index: Int) -> Bool {
+pub spec fn Progress.adds(self, next: Progress, index: Int) -> Bool {
   0 <= index
     and @begins_at(index + 1)
     and next.is_sized()
@@ -158,7 +159,7 @@ pub spec fn Folding.adds(self, next: Folding, index: Int) -> Bool {
     and next.groups == @groups.with_item_at(index, next.unfolded[index])
 }
 
-proof fn Folding.add_keeps_cuts(self, next: Folding, index: Int) {
+proof fn Progress.add_keeps_cuts(self, next: Progress, index: Int) {
   require @are_cuts_alike(), @adds(next, index)
   require hide_alike(
     next.unfolded[index] + joined(@groups),
@@ -177,7 +178,7 @@ proof fn Folding.add_keeps_cuts(self, next: Folding, index: Int) {
 }
 
 // What's right of an operation depends only on those from it, or from its layer, on.
-proof fn Folding.stays_right_at(self, next: Folding, changed: Int, i: Int) {
+proof fn Progress.stays_right_at(self, next: Progress, changed: Int, i: Int) {
   require @is_sized(), next.is_sized(), next.ops == @ops, 0 <= changed <= i < @ops.size
   require @is_right_at(i)
   require next.groups[changed..] == @groups[changed..],
@@ -201,7 +202,7 @@ proof fn Folding.stays_right_at(self, next: Folding, changed: Int, i: Int) {
 }
 
 // Adds the pieces of some paint, or an `unlayer`.
-pub proof fn Folding.add(self, next: Folding, index: Int) {
+pub proof fn Progress.add(self, next: Progress, index: Int) {
   require @is_right(), @adds(next, index)
 
   spec (op, pieces) = (@ops[index], next.unfolded[index])
@@ -231,8 +232,8 @@ pub proof fn Folding.add(self, next: Folding, index: Int) {
   }
 }
 
-// What `is_range_trimmed` says of a range as a whole, and how it compares with nothing folded.
-spec fn Folding.is_whole(self, start: Int, end: Int) -> Bool {
+// What `is_finished_range` says of a range as a whole, and how it compares with nothing folded.
+spec fn Progress.is_whole(self, start: Int, end: Int) -> Bool {
   opaque
 
   if not @is_sized() or not 0 <= start <= end <= @ops.size { return false }
@@ -245,7 +246,7 @@ spec fn Folding.is_whole(self, start: Int, end: Int) -> Bool {
     }
 }
 
-proof fn Folding.join(self, start: Int, middle: Int, end: Int) {
+proof fn Progress.join(self, start: Int, middle: Int, end: Int) {
   require @is_sized(), 0 <= start <= middle <= end <= @ops.size
   require @is_whole(start, middle), @is_whole(middle, end)
   claim @is_whole(start, end)
@@ -256,9 +257,9 @@ proof fn Folding.join(self, start: Int, middle: Int, end: Int) {
     == joined(@unfolded[start..middle]) + joined(@unfolded[middle..end])
 }
 
-proof fn Folding.paint_is_whole(self, i: Int) {
+proof fn Progress.paint_is_whole(self, i: Int) {
   require @is_sized(), 0 <= i < @ops.size, is_paint(@ops[i]), @is_right_at(i)
-  require is_trimmed(@unfolded, @ops, i)
+  require is_valid_group(@unfolded, @ops, i)
   claim @is_whole(i, i + 1)
 
   spec later = joined(@groups[i + 1..])
@@ -267,10 +268,10 @@ proof fn Folding.paint_is_whole(self, i: Int) {
   if @groups[i].size > 0 { prove is_seen([@groups[i][0]], later) }
 }
 
-proof fn Folding.layer_is_whole(self, first: Int, last: Int) {
+proof fn Progress.layer_is_whole(self, first: Int, last: Int) {
   require @is_sized(), is_layer(@ops, first, last), @is_whole(first + 1, last)
   require @is_right_at(first), @is_right_at(last)
-  require is_trimmed(@unfolded, @ops, first), is_trimmed(@unfolded, @ops, last)
+  require is_valid_group(@unfolded, @ops, first), is_valid_group(@unfolded, @ops, last)
   claim @is_whole(first, last + 1)
 
   split_layer(@groups, first, last)
@@ -283,16 +284,16 @@ proof fn Folding.layer_is_whole(self, first: Int, last: Int) {
     prove joined(@groups[last..]) == joined(@groups[last + 1..])
     prove joined(@groups[first..]) == joined(@groups[first + 1..])
   } else {
-    prove is_layer_trimmed(@groups, @ops, first, last)
+    prove is_gone_or_needed(@groups, @ops, first, last)
     prove @groups[first] == [@groups[first][0]] and @groups[first][0].paint is :layer(_)
     prove after_layer(joined(@groups[first..])) == after_layer(joined(@groups[last + 1..]))
     prove is_seen(joined(@groups[first..last + 1]), joined(@groups[last + 1..]))
   }
 }
 
-proof fn Folding.range_is_whole(self, start: Int, end: Int) {
+proof fn Progress.range_is_whole(self, start: Int, end: Int) {
   require @is_sized(), 0 <= start <= end <= @ops.size, open_layer(@ops[..end]) == start - 1
-  require every i in start..end { @is_right_at(i) and is_trimmed(@unfolded, @ops, i) }
+  require every i in start..end { @is_right_at(i) and is_valid_group(@unfolded, @ops, i) }
   decreases end - start
   claim @is_whole(start, end)
 
@@ -312,16 +313,16 @@ proof fn Folding.range_is_whole(self, start: Int, end: Int) {
 }
 
 // The contents of the layer from `first` to `last` have been trimmed, and its `unlayer` is kept.
-pub spec fn Folding.is_at_layer(self, first: Int, last: Int) -> Bool {
+pub spec fn Progress.is_at_layer(self, first: Int, last: Int) -> Bool {
   @is_right()
     and is_layer(@ops, first, last)
     and @begins_at(first + 1)
-    and is_range_trimmed(@unfolded, @ops, first + 1, last)
+    and is_finished_range(@unfolded, @ops, first + 1, last)
     and @groups[last] == [@ops[last]]
     and @unfolded[last] == [@ops[last]]
 }
 
-pub proof fn Folding.contents(self, first: Int, last: Int) {
+pub proof fn Progress.contents(self, first: Int, last: Int) {
   require @is_at_layer(first, last)
 
   spec contents = joined(@groups[first + 1..last])
@@ -335,26 +336,26 @@ pub proof fn Folding.contents(self, first: Int, last: Int) {
 }
 
 // `next` has the layer, shrunk around its contents.
-pub spec fn Folding.shrinks(self, next: Folding, first: Int, last: Int) -> Bool {
+pub spec fn Progress.shrinks(self, next: Progress, first: Int, last: Int) -> Bool {
   @is_at_layer(first, last)
     and @adds(next, first)
-    and is_range_trimmed(next.unfolded, @ops, first, last + 1)
+    and is_finished_range(next.unfolded, @ops, first, last + 1)
     and not next.unfolded[first].is_empty()
 }
 
-proof fn Folding.shrink_keeps_cuts(self, next: Folding, first: Int, last: Int) {
+proof fn Progress.shrink_keeps_cuts(self, next: Progress, first: Int, last: Int) {
   require @shrinks(next, first, last)
 
   spec layer = next.unfolded[first][0]
   claim next.are_cuts_alike(), joined(next.groups) == [layer] + joined(@groups)
   claim next.unfolded[first] == [layer], layer.paint == @ops[first].paint, opacity_of(layer) < 255
-  claim is_layer_trimmed(next.groups, @ops, first, last)
+  claim is_gone_or_needed(next.groups, @ops, first, last)
 
   @hides_alike(first + 1)
   @contents(first, last)
   @range_is_whole(first + 1, last)
   split_layer(@groups, first, last)
-  prove is_trimmed(next.unfolded, @ops, first) and is_trimmed(next.unfolded, @ops, last)
+  prove is_valid_group(next.unfolded, @ops, first) and is_valid_group(next.unfolded, @ops, last)
   prove next.unfolded[first] == [layer] and layer.paint == @ops[first].paint
   prove next.unfolded[first + 1..] == @unfolded[first + 1..]
     and next.groups[first + 1..] == @groups[first + 1..]
@@ -378,7 +379,7 @@ proof fn fold_ends_outside(ops: [Op], is_folded: [Bool], first: Int, last: Int) 
   }
 }
 
-pub proof fn Folding.keep(self, next: Folding, first: Int, last: Int) {
+pub proof fn Progress.keep(self, next: Progress, first: Int, last: Int) {
   require @shrinks(next, first, last)
   require not can_fold(joined(@groups[first + 1..last]), opacity_of(@ops[first]))
   claim next.is_right(), joined(next.groups) == next.unfolded[first] + joined(@groups)
@@ -405,8 +406,8 @@ proof fn is_in_joined(groups: [List<Op>], start: Int, end: Int, i: Int) {
     == joined(groups[start..i]) + groups[i] + joined(groups[i + 1..end])
 }
 
-proof fn Folding.keeps_lines(self, i: Int) {
-  require @is_sized(), 0 <= i < @ops.size, @is_right_at(i), is_trimmed(@unfolded, @ops, i)
+proof fn Progress.keeps_lines(self, i: Int) {
+  require @is_sized(), 0 <= i < @ops.size, @is_right_at(i), is_valid_group(@unfolded, @ops, i)
   claim every piece in @groups[i] { piece.line == @ops[i].line }
   claim every x: Int, y: Int {
     times_written(@groups[i], x, y) <= Int(writes(@ops[i], x, y))
@@ -416,7 +417,7 @@ proof fn Folding.keeps_lines(self, i: Int) {
 }
 
 // Contents whose pieces all have one line are what's left of one operation.
-pub proof fn Folding.has_one_paint(self, first: Int, last: Int) {
+pub proof fn Progress.has_one_paint(self, first: Int, last: Int) {
   require @is_at_layer(first, last), are_lines_rising(@ops)
 
   spec (contents, only) = (joined(@groups[first + 1..last]), first_left(@groups))
@@ -438,8 +439,8 @@ pub proof fn Folding.has_one_paint(self, first: Int, last: Int) {
   is_in_joined(@groups, first + 1, last, only)
 }
 
-proof fn Folding.is_one_paint(self, i: Int) {
-  require @is_sized(), 0 <= i < @ops.size, @is_right_at(i), is_trimmed(@unfolded, @ops, i)
+proof fn Progress.is_one_paint(self, i: Int) {
+  require @is_sized(), 0 <= i < @ops.size, @is_right_at(i), is_valid_group(@unfolded, @ops, i)
   require not @groups[i].is_empty()
 
   spec (pieces, later) = (@groups[i], joined(@groups[i + 1..]))
@@ -463,8 +464,8 @@ proof fn Folding.is_one_paint(self, i: Int) {
   }
 }
 
-proof fn Folding.folds_one_paint(self, i: Int, folded: [Op], opacity: u8) {
-  require @is_sized(), 0 <= i < @ops.size, @is_right_at(i), is_trimmed(@unfolded, @ops, i)
+proof fn Progress.folds_one_paint(self, i: Int, folded: [Op], opacity: u8) {
+  require @is_sized(), 0 <= i < @ops.size, @is_right_at(i), is_valid_group(@unfolded, @ops, i)
   require not @groups[i].is_empty()
 
   spec (pieces, later) = (@groups[i], joined(@groups[i + 1..]))
@@ -487,7 +488,7 @@ proof fn Folding.folds_one_paint(self, i: Int, folded: [Op], opacity: u8) {
 }
 
 // A layer may go if nothing remains in it, or only paint that folds to nothing.
-pub proof fn Folding.may_drop(self, first: Int, last: Int) {
+pub proof fn Progress.may_drop(self, first: Int, last: Int) {
   require @is_at_layer(first, last), is_nested(@ops), are_lines_rising(@ops)
   require not is_erasing(@ops[..last])
 
@@ -501,7 +502,7 @@ pub proof fn Folding.may_drop(self, first: Int, last: Int) {
   }
 
   spec later = joined(@unfolded[last + 1..])
-  claim is_idle_before(@ops, first, last, later)
+  claim changes_no_pixel(@ops, first, last, later)
   claim hide_alike(joined(@unfolded[first + 1..]), later)
 
   if not contents.is_empty() {
@@ -515,7 +516,7 @@ pub proof fn Folding.may_drop(self, first: Int, last: Int) {
   prove are_alike_at(@groups, @unfolded, last)
   split_between(@groups, first + 1, last)
   split_at(@unfolded, last)
-  one_fold.faint_paint_hides_nothing(contents, opacity, joined(@groups[last..]))
+  one_fold.clear_fold_hides_nothing(contents, opacity, joined(@groups[last..]))
   prove hide_alike(joined(@unfolded[last..]), later)
 
   spec drawn = joined(@unfolded[first + 1..last])
@@ -525,15 +526,15 @@ pub proof fn Folding.may_drop(self, first: Int, last: Int) {
     hides(later, x, y)
       or pixel_after(@ops[..last + 1], start, x, y) == pixel_after(@ops[..first], start, x, y)
   } by {
-    one_fold.faint_paint_fades(@ops[..first + 1], contents, opacity, start, x, y)
+    one_fold.clear_fold_draws_nothing(@ops[..first + 1], contents, opacity, start, x, y)
   }
 }
 
 // `shrunk` has the layer, which `next` has folded into the pieces of operation `only`.
-pub spec fn Folding.folds(
+pub spec fn Progress.folds(
   self,
-  shrunk: Folding,
-  next: Folding,
+  shrunk: Progress,
+  next: Progress,
   first: Int,
   only: Int,
   last: Int,
@@ -572,10 +573,10 @@ proof fn replace_front(groups: [List<Op>], next: [List<Op>], end: Int, i: Int) {
   claim joined(next[i..]) == joined(groups[i..])
 }
 
-proof fn Folding.fold_is_exact(
+proof fn Progress.fold_is_exact(
   self,
-  shrunk: Folding,
-  next: Folding,
+  shrunk: Progress,
+  next: Progress,
   first: Int,
   only: Int,
   last: Int,
@@ -595,10 +596,10 @@ proof fn Folding.fold_is_exact(
   no_pieces(next.groups, only + 1, last + 1)
 }
 
-proof fn Folding.fold_keeps_cuts(
+proof fn Progress.fold_keeps_cuts(
   self,
-  shrunk: Folding,
-  next: Folding,
+  shrunk: Progress,
+  next: Progress,
   first: Int,
   only: Int,
   last: Int,
@@ -642,10 +643,10 @@ proof fn Folding.fold_keeps_cuts(
 }
 
 // Apart from its paint, what was in a folded layer had no pieces left already.
-proof fn Folding.fold_is_right_inside(
+proof fn Progress.fold_is_right_inside(
   self,
-  shrunk: Folding,
-  next: Folding,
+  shrunk: Progress,
+  next: Progress,
   first: Int,
   only: Int,
   last: Int,
@@ -655,7 +656,7 @@ proof fn Folding.fold_is_right_inside(
   claim next.is_right_at(i)
 
   fold_reaches(@ops, @is_folded, first, last, i)
-  prove @is_right_at(i) and is_trimmed(@unfolded, @ops, i)
+  prove @is_right_at(i) and is_valid_group(@unfolded, @ops, i)
   if i == only {
     @folds_one_paint(only, next.groups[only], opacity_of(@ops[first]))
     no_pieces(@groups, only + 1, last)
@@ -669,7 +670,14 @@ proof fn Folding.fold_is_right_inside(
   }
 }
 
-pub proof fn Folding.fold(self, shrunk: Folding, next: Folding, first: Int, only: Int, last: Int) {
+pub proof fn Progress.fold(
+  self,
+  shrunk: Progress,
+  next: Progress,
+  first: Int,
+  only: Int,
+  last: Int,
+) {
   require @folds(shrunk, next, first, only, last)
   claim next.is_right(), joined(next.groups) == next.groups[only] + joined(@groups[last + 1..])
 
@@ -688,7 +696,7 @@ pub proof fn Folding.fold(self, shrunk: Folding, next: Folding, first: Int, only
 }
 
 // Outside a folded layer, what comes before an operation draws as it would with nothing folded.
-pub proof fn Folding.is_alike_at(self, i: Int) {
+pub proof fn Progress.is_alike_at(self, i: Int) {
   require @is_right(), @is_sized(), 0 <= i <= @ops.size
   require i == @ops.size or not is_in_fold(@ops, @is_folded, i)
   claim hide_alike(joined(@groups[i..]), joined(@unfolded[i..]))
@@ -703,8 +711,8 @@ pub proof fn Folding.is_alike_at(self, i: Int) {
 }
 
 // What `trim` says of one operation's pieces.
-pub proof fn Folding.pieces_keep_rules(self, i: Int) {
-  require @is_right(), @is_sized(), is_trimming(@unfolded, @ops), 0 <= i < @ops.size
+pub proof fn Progress.pieces_keep_rules(self, i: Int) {
+  require @is_right(), @is_sized(), can_replace_list(@unfolded, @ops), 0 <= i < @ops.size
 
   spec (op, pieces, later) = (@ops[i], @groups[i], joined(@groups[i + 1..]))
   claim if is_in_fold(@ops, @is_folded, i) {
@@ -724,11 +732,11 @@ pub proof fn Folding.pieces_keep_rules(self, i: Int) {
   claim is_in_fold(@ops, @is_folded, i) or pieces.is_empty() or pieces == @unfolded[i]
   claim if @is_folded[i] { 0 < opacity_of(op) < 255 }
 
-  prove @is_right_at(i) and is_trimmed(@unfolded, @ops, i)
+  prove @is_right_at(i) and is_valid_group(@unfolded, @ops, i)
 }
 
 // What `trim` says of one layer.
-pub spec fn Folding.keeps_layer_rules(self, first: Int, last: Int) -> Bool {
+pub spec fn Progress.keeps_layer_rules(self, first: Int, last: Int) -> Bool {
   require @is_sized(), 0 <= first < last < @ops.size
 
   @groups[first].size <= Int(0 < opacity_of(@ops[first]) < 255)
@@ -737,21 +745,21 @@ pub spec fn Folding.keeps_layer_rules(self, first: Int, last: Int) -> Bool {
         and @groups[last].is_empty()
         and has_one_left(@groups, first + 1, last)
     } else {
-      is_layer_trimmed(@groups, @ops, first, last)
+      is_gone_or_needed(@groups, @ops, first, last)
         and (@groups[first].is_empty()
           or not can_fold(joined(@groups[first + 1..last]), opacity_of(@ops[first])))
     }
 }
 
-pub proof fn Folding.layer_keeps_rules(self, first: Int, last: Int) {
-  require @is_right(), @is_sized(), is_trimming(@unfolded, @ops), is_layer(@ops, first, last)
+pub proof fn Progress.layer_keeps_rules(self, first: Int, last: Int) {
+  require @is_right(), @is_sized(), can_replace_list(@unfolded, @ops), is_layer(@ops, first, last)
   claim @keeps_layer_rules(first, last)
 
   @range_is_whole(first + 1, last)
 }
 
-pub proof fn Folding.copy_reads_the_same(self, i: Int) {
-  require @is_right(), @is_sized(), is_trimming(@unfolded, @ops), 0 <= i < @ops.size
+pub proof fn Progress.copy_reads_the_same(self, i: Int) {
+  require @is_right(), @is_sized(), can_replace_list(@unfolded, @ops), 0 <= i < @ops.size
   claim every start: Screen, x: Int, y: Int {
     if @groups[i].any(piece => reads(piece, x, y)) {
       pixel_after(joined(@groups[..i]), start, x, y) == pixel_after(@ops[..i], start, x, y)
@@ -763,8 +771,8 @@ pub proof fn Folding.copy_reads_the_same(self, i: Int) {
   if not is_in_fold(@ops, @is_folded, i) { @is_alike_at(i) }
 }
 
-pub proof fn Folding.beneath_is_the_same(self, first: Int, last: Int) {
-  require @is_right(), @is_sized(), is_trimming(@unfolded, @ops), is_layer(@ops, first, last)
+pub proof fn Progress.beneath_is_the_same(self, first: Int, last: Int) {
+  require @is_right(), @is_sized(), can_replace_list(@unfolded, @ops), is_layer(@ops, first, last)
   require opacity_of(@ops[first]) < 255, not is_erasing(@ops[..first])
   require not is_in_fold(@ops, @is_folded, first), not is_in_idle_layer(@ops, first)
   claim every start: Screen, x: Int, y: Int {

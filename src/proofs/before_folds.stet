@@ -7,39 +7,42 @@ import ../spec/meaning {
   pixel_after, reads, times_written, writes,
 }
 import ../spec/terms {
-  are_lean, are_pieces_of, is_covered, is_idle, is_in_idle_layer, is_layer_trimmed, joined,
+  are_lean, are_pieces_of, is_covered, is_gone_or_needed, is_idle, is_in_idle_layer, joined,
 }
 import ./one_paint {
   agree, paint_keeps_nesting, paint_step, pieces_hide, stand_for, unpainted_is_unchanged,
   unwritten_is_not_hidden,
 }
 
-pub spec fn is_trimming(groups: [List<Op>], ops: [Op]) -> Bool {
-  is_nested(ops) and is_trimming_of_range(groups, ops, 0, ops.size)
+pub spec fn can_replace_list(groups: [List<Op>], ops: [Op]) -> Bool {
+  is_nested(ops) and can_replace_range(groups, ops, 0, ops.size)
 }
 
-pub spec fn is_trimming_of_range(groups: [List<Op>], ops: [Op], start: Int, end: Int) -> Bool {
+// Each group in a range is valid, and keeps what shows of its operation.
+pub spec fn can_replace_range(groups: [List<Op>], ops: [Op], start: Int, end: Int) -> Bool {
   groups.size == ops.size and 0 <= start <= end <= ops.size and every i in start..end {
-    is_trimmed(groups, ops, i)
+    is_valid_group(groups, ops, i)
       and is_paired_from(ops, start, i)
       and keeps_paint(groups, ops, i, end)
   }
 }
 
-spec fn are_trimmed(groups: [List<Op>], ops: [Op], start: Int, end: Int) -> Bool {
+spec fn are_valid_groups(groups: [List<Op>], ops: [Op], start: Int, end: Int) -> Bool {
   groups.size == ops.size
     and is_nested(ops)
     and 0 <= start <= end <= ops.size
-    and every i in start..end { is_trimmed(groups, ops, i) }
+    and every i in start..end { is_valid_group(groups, ops, i) }
 }
 
+// If operation `i` is an `unlayer`, its layer is at `start` or later.
 pub spec fn is_paired_from(ops: [Op], start: Int, i: Int) -> Bool {
   require 0 <= i < ops.size
 
   ops[i].paint is not :unlayer or open_layer(ops[..i]) >= start
 }
 
-pub spec fn is_trimmed(groups: [List<Op>], ops: [Op], i: Int) -> Bool {
+// The group of operation `i` is made of its pieces, and has none that isn't needed.
+pub spec fn is_valid_group(groups: [List<Op>], ops: [Op], i: Int) -> Bool {
   opaque
 
   require 0 <= i < ops.size, groups.size == ops.size
@@ -47,7 +50,7 @@ pub spec fn is_trimmed(groups: [List<Op>], ops: [Op], i: Int) -> Bool {
   later = joined(groups[i + 1..])
   are_pieces_of(groups[i], ops[i]) and match ops[i].paint {
     :layer(opacity) => groups[i].size <= Int(0 < opacity < 255)
-    :unlayer => is_layer_trimmed(groups, ops, open_layer(ops[..i]), i)
+    :unlayer => is_gone_or_needed(groups, ops, open_layer(ops[..i]), i)
     _ if is_erasing(ops[..i]) => groups[i].is_empty()
     else => are_lean(groups[i], later)
   }
@@ -61,18 +64,20 @@ pub spec fn keeps_paint(groups: [List<Op>], ops: [Op], i: Int, end: Int) -> Bool
 
   not is_paint(ops[i])
     or is_erasing(ops[..i])
-    or is_faded_out(groups, ops, i, end)
+    or goes_with_its_layer(groups, ops, i, end)
     or stand_for(groups[i], ops[i], joined(groups[i + 1..]))
 }
 
-pub spec fn is_faded_out(groups: [List<Op>], ops: [Op], i: Int, end: Int) -> Bool {
+pub spec fn goes_with_its_layer(groups: [List<Op>], ops: [Op], i: Int, end: Int) -> Bool {
   require 0 <= i, end <= ops.size, groups.size == ops.size
 
-  any last in i..end { fades_out(groups, ops, last) and open_layer(ops[..last]) < i }
+  any last in i..end {
+    ends_vanished_layer(groups, ops, last) and open_layer(ops[..last]) < i
+  }
 }
 
 // Whether a layer ends at `last` that's dropped, and changed nothing that's seen.
-pub spec fn fades_out(groups: [List<Op>], ops: [Op], last: Int) -> Bool {
+pub spec fn ends_vanished_layer(groups: [List<Op>], ops: [Op], last: Int) -> Bool {
   require 0 <= last < ops.size, groups.size == ops.size
 
   first = open_layer(ops[..last])
@@ -80,11 +85,11 @@ pub spec fn fades_out(groups: [List<Op>], ops: [Op], last: Int) -> Bool {
     and first >= 0
     and opacity_of(ops[first]) < 255
     and groups[last].is_empty()
-    and is_idle_before(ops, first, last, joined(groups[last + 1..]))
+    and changes_no_pixel(ops, first, last, joined(groups[last + 1..]))
 }
 
 // Whether a layer leaves each pixel as it was, apart from those that `later` hides.
-pub spec fn is_idle_before(ops: [Op], first: Int, last: Int, later: [Op]) -> Bool {
+pub spec fn changes_no_pixel(ops: [Op], first: Int, last: Int, later: [Op]) -> Bool {
   opaque
 
   require 0 <= first < last < ops.size
@@ -163,7 +168,7 @@ proof fn layer_clips(ops: [Op], count: Int, start: Screen, x: Int, y: Int) {
 
 // The pieces of a layer's contents leave no layer half done.
 proof fn nests_alike(groups: [List<Op>], ops: [Op], count: Int) {
-  require 0 <= count <= ops.size, are_trimmed(groups, ops, open_layer(ops[..count]) + 1, count)
+  require 0 <= count <= ops.size, are_valid_groups(groups, ops, open_layer(ops[..count]) + 1, count)
   decreases count
   claim open_layer(joined(groups[..count]))
     == open_layer(joined(groups[..open_layer(ops[..count]) + 1]))
@@ -171,12 +176,12 @@ proof fn nests_alike(groups: [List<Op>], ops: [Op], count: Int) {
   if count > open_layer(ops[..count]) + 1 {
     spec i = count - 1
     split_at(groups, i)
-    prove is_trimmed(groups, ops, i)
+    prove is_valid_group(groups, ops, i)
     nests_alike(groups, ops, i)
     if is_paint(ops[i]) { paint_keeps_nesting(joined(groups[..i]), groups[i], []) }
     if ops[i].paint is :unlayer {
       spec first = open_layer(ops[..i])
-      prove is_trimmed(groups, ops, first)
+      prove is_valid_group(groups, ops, first)
       nests_alike(groups, ops, first)
       split_at(groups, first)
       split_between(groups, first + 1, i)
@@ -196,7 +201,7 @@ proof fn trimmed_layer_draws(
   y: Int,
 ) {
   require 0 <= last < ops.size, ops[last].paint is :unlayer
-  require are_trimmed(groups, ops, open_layer(ops[..last]), last + 1)
+  require are_valid_groups(groups, ops, open_layer(ops[..last]), last + 1)
 
   spec first = open_layer(ops[..last])
   spec drawn = pixel_after(joined(groups[..last]), start, x, y)
@@ -208,8 +213,8 @@ proof fn trimmed_layer_draws(
       drawn
     }
 
-  prove is_trimmed(groups, ops, last)
-  prove is_trimmed(groups, ops, first)
+  prove is_valid_group(groups, ops, last)
+  prove is_valid_group(groups, ops, first)
   nests_alike(groups, ops, last)
   split_at(groups, first)
   split_at(groups, last)
@@ -241,7 +246,7 @@ proof fn unwritten_is_unchanged(
 
   spec first = open_layer(ops[..count])
 
-  require are_trimmed(groups, ops, first, count)
+  require are_valid_groups(groups, ops, first, count)
   require times_written(joined(groups[..count]), x, y)
     == times_written(joined(groups[..first + 1]), x, y)
   decreases count
@@ -252,7 +257,7 @@ proof fn unwritten_is_unchanged(
   spec i = count - 1
   nesting_step(ops, i)
   split_at(groups, i)
-  prove is_trimmed(groups, ops, i)
+  prove is_valid_group(groups, ops, i)
   if is_paint(ops[i]) {
     writes_add_up(groups, first + 1, i, x, y)
     unwritten_is_unchanged(groups, ops, i, start, x, y)
@@ -273,7 +278,7 @@ proof fn unwritten_is_unchanged(
 // A layer whose opacity is below 255 hides nothing.
 proof fn layer_hides_nothing(groups: [List<Op>], ops: [Op], last: Int, x: Int, y: Int) {
   require 0 <= last < ops.size, ops[last].paint is :unlayer
-  require are_trimmed(groups, ops, open_layer(ops[..last]), last + 1)
+  require are_valid_groups(groups, ops, open_layer(ops[..last]), last + 1)
 
   spec first = open_layer(ops[..last])
   claim first >= 0
@@ -282,8 +287,8 @@ proof fn layer_hides_nothing(groups: [List<Op>], ops: [Op], last: Int, x: Int, y
     hides(joined(groups[last + 1..]), x, y)
   }
 
-  prove is_trimmed(groups, ops, last)
-  prove is_trimmed(groups, ops, first)
+  prove is_valid_group(groups, ops, last)
+  prove is_valid_group(groups, ops, first)
   split_at(groups, first)
   split_at(groups, last)
   split_between(groups, first + 1, last)
@@ -312,16 +317,16 @@ pub proof fn same_unless_hidden(
   x: Int,
   y: Int,
 ) {
-  require is_nested(ops), is_trimming_of_range(groups, ops, from, end), from <= count <= end
+  require is_nested(ops), can_replace_range(groups, ops, from, end), from <= count <= end
   require joined(groups[..from]) == ops[..from]
-  require not is_erasing(ops[..count]), not is_faded_out(groups, ops, count, end)
+  require not is_erasing(ops[..count]), not goes_with_its_layer(groups, ops, count, end)
   decreases count
   claim agree_at(groups, ops, count, start, x, y)
 
   if count > from {
     spec i = count - 1
     split_at(groups, i)
-    if not is_erasing(ops[..i]) and not fades_out(groups, ops, i) {
+    if not is_erasing(ops[..i]) and not ends_vanished_layer(groups, ops, i) {
       same_unless_hidden(groups, ops, from, end, i, start, x, y)
     }
 
@@ -334,8 +339,8 @@ pub proof fn same_unless_hidden(
       :unlayer => {
         stays_open(ops, i)
         same_unless_hidden(groups, ops, from, end, open_layer(ops[..i]), start, x, y)
-        if fades_out(groups, ops, i) {
-          faded_step(groups, ops, i, start, x, y)
+        if ends_vanished_layer(groups, ops, i) {
+          vanished_layer_step(groups, ops, i, start, x, y)
         } else {
           unlayer_step(groups, ops, i, start, x, y)
         }
@@ -357,16 +362,16 @@ pub proof fn same_unless_hidden(
 }
 
 proof fn layer_step(groups: [List<Op>], ops: [Op], first: Int, start: Screen, x: Int, y: Int) {
-  require are_trimmed(groups, ops, first, first + 1), ops[first].paint is :layer(_)
+  require are_valid_groups(groups, ops, first, first + 1), ops[first].paint is :layer(_)
   require agree_at(groups, ops, first, start, x, y)
   claim agree_at(groups, ops, first + 1, start, x, y)
 
-  prove is_trimmed(groups, ops, first)
+  prove is_valid_group(groups, ops, first)
 }
 
 proof fn unlayer_step(groups: [List<Op>], ops: [Op], last: Int, start: Screen, x: Int, y: Int) {
   require 0 <= last < ops.size, ops[last].paint is :unlayer
-  require are_trimmed(groups, ops, open_layer(ops[..last]), last + 1)
+  require are_valid_groups(groups, ops, open_layer(ops[..last]), last + 1)
 
   spec first = open_layer(ops[..last])
 
@@ -375,8 +380,8 @@ proof fn unlayer_step(groups: [List<Op>], ops: [Op], last: Int, start: Screen, x
 
   claim agree_at(groups, ops, last + 1, start, x, y)
 
-  prove is_trimmed(groups, ops, last)
-  prove is_trimmed(groups, ops, first)
+  prove is_valid_group(groups, ops, last)
+  prove is_valid_group(groups, ops, first)
   trimmed_layer_draws(groups, ops, last, start, x, y)
   layer_hides_nothing(groups, ops, last, x, y)
 
@@ -389,24 +394,31 @@ proof fn unlayer_step(groups: [List<Op>], ops: [Op], last: Int, start: Screen, x
   }
 }
 
-proof fn faded_step(groups: [List<Op>], ops: [Op], last: Int, start: Screen, x: Int, y: Int) {
+proof fn vanished_layer_step(
+  groups: [List<Op>],
+  ops: [Op],
+  last: Int,
+  start: Screen,
+  x: Int,
+  y: Int,
+) {
   require 0 <= last < ops.size
 
   spec first = open_layer(ops[..last])
 
-  require are_trimmed(groups, ops, first, last + 1), fades_out(groups, ops, last)
+  require are_valid_groups(groups, ops, first, last + 1), ends_vanished_layer(groups, ops, last)
   require agree_at(groups, ops, first, start, x, y)
 
   claim agree_at(groups, ops, last + 1, start, x, y)
 
-  prove is_trimmed(groups, ops, last)
+  prove is_valid_group(groups, ops, last)
   split_at(groups, last)
   split_between(groups, first + 1, last)
   if not ops[first].area.covers(x, y) { layer_clips(ops, last, start, x, y) }
 }
 
 pub proof fn same_picture(groups: [List<Op>], ops: [Op]) {
-  require is_trimming(groups, ops)
+  require can_replace_list(groups, ops)
   claim every start: Screen, x: Int, y: Int {
     pixel_after(joined(groups), start, x, y) == pixel_after(ops, start, x, y)
   } by {
@@ -430,7 +442,7 @@ pub proof fn no_more_writes(groups: [List<Op>], ops: [Op], count: Int) {
 
 // Whatever the trimmed list hides, my list covers with opaque paint.
 proof fn only_opaque_hides(groups: [List<Op>], ops: [Op], i: Int, end: Int, x: Int, y: Int) {
-  require is_trimming(groups, ops), 0 <= i < end <= ops.size, fading_layer(ops[..end]) <= i
+  require can_replace_list(groups, ops), 0 <= i < end <= ops.size, fading_layer(ops[..end]) <= i
   require hides(joined(groups[i + 1..]), x, y)
   decreases end
   claim is_covered(ops, i, end, x, y) or hides(joined(groups[end..]), x, y)
@@ -439,7 +451,7 @@ proof fn only_opaque_hides(groups: [List<Op>], ops: [Op], i: Int, end: Int, x: I
     spec last = end - 1
     nesting_step(ops, last)
     split_at(groups, last)
-    prove is_trimmed(groups, ops, last)
+    prove is_valid_group(groups, ops, last)
     if is_paint(ops[last]) {
       pieces_hide(groups[last], ops[last], joined(groups[end..]), x, y)
     }
@@ -457,25 +469,27 @@ proof fn only_opaque_hides(groups: [List<Op>], ops: [Op], i: Int, end: Int, x: I
 }
 
 proof fn only_idle_layers_fade(groups: [List<Op>], ops: [Op], i: Int) {
-  require is_trimming(groups, ops), 0 <= i < ops.size
-  claim if is_faded_out(groups, ops, i, ops.size) {
+  require can_replace_list(groups, ops), 0 <= i < ops.size
+  claim if goes_with_its_layer(groups, ops, i, ops.size) {
     is_in_idle_layer(ops, i) and groups[i].is_empty()
   }
 
   prove every last in i..ops.size {
     first = open_layer(ops[..last])
-    if fades_out(groups, ops, last) and first < i {
+    if ends_vanished_layer(groups, ops, last) and first < i {
       is_idle(ops, first, last) and groups[i].is_empty()
     }
   } by {
-    if fades_out(groups, ops, last) and open_layer(ops[..last]) < i {
+    if ends_vanished_layer(groups, ops, last) and open_layer(ops[..last]) < i {
       faded_layer_is_idle(groups, ops, i, last)
     }
   }
 }
 
 proof fn faded_layer_is_idle(groups: [List<Op>], ops: [Op], i: Int, last: Int) {
-  require is_trimming(groups, ops), 0 <= i <= last < ops.size, fades_out(groups, ops, last)
+  require can_replace_list(groups, ops),
+    0 <= i <= last < ops.size,
+    ends_vanished_layer(groups, ops, last)
 
   spec first = open_layer(ops[..last])
 
@@ -483,7 +497,7 @@ proof fn faded_layer_is_idle(groups: [List<Op>], ops: [Op], i: Int, last: Int) {
 
   claim is_idle(ops, first, last), groups[i].is_empty()
 
-  prove is_trimmed(groups, ops, last)
+  prove is_valid_group(groups, ops, last)
   prove every x: Int, y: Int {
     if hides(joined(groups[last + 1..]), x, y) { is_covered(ops, last, ops.size, x, y) }
   } by {
@@ -492,7 +506,7 @@ proof fn faded_layer_is_idle(groups: [List<Op>], ops: [Op], i: Int, last: Int) {
 }
 
 pub proof fn uncovered_paint_is_kept(groups: [List<Op>], ops: [Op], i: Int) {
-  require is_trimming(groups, ops), 0 <= i < ops.size
+  require can_replace_list(groups, ops), 0 <= i < ops.size
   claim every x: Int, y: Int {
     if affects(ops[i], x, y)
         and not is_erasing(ops[..i])
@@ -508,7 +522,7 @@ pub proof fn uncovered_paint_is_kept(groups: [List<Op>], ops: [Op], i: Int) {
 }
 
 pub proof fn copy_reads_the_same(groups: [List<Op>], ops: [Op], i: Int) {
-  require is_trimming(groups, ops), 0 <= i < ops.size
+  require can_replace_list(groups, ops), 0 <= i < ops.size
   claim every start: Screen, x: Int, y: Int {
     if groups[i].any(piece => reads(piece, x, y)) {
       pixel_after(joined(groups[..i]), start, x, y) == pixel_after(ops[..i], start, x, y)
@@ -517,7 +531,7 @@ pub proof fn copy_reads_the_same(groups: [List<Op>], ops: [Op], i: Int) {
     same_unless_hidden(groups, ops, 0, ops.size, i, start, x, y)
   }
 
-  prove is_trimmed(groups, ops, i)
+  prove is_valid_group(groups, ops, i)
 
   only_idle_layers_fade(groups, ops, i)
 
@@ -525,7 +539,7 @@ pub proof fn copy_reads_the_same(groups: [List<Op>], ops: [Op], i: Int) {
 }
 
 pub proof fn beneath_is_the_same(groups: [List<Op>], ops: [Op], last: Int) {
-  require is_trimming(groups, ops), 0 <= last < ops.size, ops[last].paint is :unlayer
+  require can_replace_list(groups, ops), 0 <= last < ops.size, ops[last].paint is :unlayer
 
   spec first = open_layer(ops[..last])
 

@@ -267,14 +267,14 @@ pub proof fn fold_hides_nothing(layer: Op, contents: [Op], unlayer: Op, folded: 
 }
 
 // Whether a layer holds nothing, or one paint that folds exactly to an alpha of 0.
-pub spec fn is_faint(contents: [Op], opacity: u8) -> Bool {
+pub spec fn folds_to_clear(contents: [Op], opacity: u8) -> Bool {
   model = contents.last() else return true
   are_one_paint(contents, model)
     and is_exact(model, opacity)
     and folded_color(model, opacity).alpha() == 0
 }
 
-pub proof fn faint_paint_fades(
+pub proof fn clear_fold_draws_nothing(
   earlier: [Op],
   contents: [Op],
   opacity: u8,
@@ -282,7 +282,7 @@ pub proof fn faint_paint_fades(
   x: Int,
   y: Int,
 ) {
-  require is_faint(contents, opacity)
+  require folds_to_clear(contents, opacity)
 
   spec below = pixel_after(earlier, start, x, y)
   claim faded(pixel_after(earlier + contents, start, x, y), below, opacity) == below
@@ -294,8 +294,8 @@ pub proof fn faint_paint_fades(
   }
 }
 
-pub proof fn faint_paint_hides_nothing(contents: [Op], opacity: u8, later: [Op]) {
-  require is_faint(contents, opacity), opacity > 0
+pub proof fn clear_fold_hides_nothing(contents: [Op], opacity: u8, later: [Op]) {
+  require folds_to_clear(contents, opacity), opacity > 0
   claim hide_alike(contents + later, later)
 
   if contents.last() is some(model) {

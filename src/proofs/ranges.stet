@@ -8,17 +8,18 @@ import ../spec/meaning {
 }
 import ../spec/terms { are_lean, is_layer, is_seen, joined }
 import ./before_folds {
-  fades_out, is_idle_before, is_paired_from, is_trimmed, is_trimming_of_range, keeps_paint,
-  split_at, split_between, stays_open,
+  can_replace_range, changes_no_pixel, ends_vanished_layer, is_paired_from, is_valid_group,
+  keeps_paint, split_at, split_between, stays_open,
 }
 import ./one_paint { paint_keeps_nesting, stand_for }
 
-pub spec fn is_range_trimmed(groups: [List<Op>], ops: [Op], start: Int, end: Int) -> Bool {
+// The groups can replace a range, leave no layer half done, and are seen unless they're empty.
+pub spec fn is_finished_range(groups: [List<Op>], ops: [Op], start: Int, end: Int) -> Bool {
   opaque
 
   if not 0 <= start <= end <= ops.size or groups.size != ops.size { return false }
   (pieces, later) = (joined(groups[start..end]), joined(groups[end..]))
-  is_trimming_of_range(groups, ops, start, end)
+  can_replace_range(groups, ops, start, end)
     and after_layer(joined(groups[start..])) == after_layer(later)
     and (pieces.is_empty() or is_seen(pieces, later))
 }
@@ -30,16 +31,16 @@ pub proof fn earlier_groups_are_free(
   start: Int,
   end: Int,
 ) {
-  require is_range_trimmed(groups, ops, start, end), 0 <= start <= end <= ops.size
+  require is_finished_range(groups, ops, start, end), 0 <= start <= end <= ops.size
   require groups.size == ops.size, next.size == ops.size, next[start..] == groups[start..]
-  claim is_range_trimmed(next, ops, start, end)
+  claim is_finished_range(next, ops, start, end)
   claim joined(next[start..end]) == joined(groups[start..end])
 }
 
 pub proof fn join(groups: [List<Op>], ops: [Op], start: Int, middle: Int, end: Int) {
-  require is_range_trimmed(groups, ops, start, middle), is_range_trimmed(groups, ops, middle, end)
+  require is_finished_range(groups, ops, start, middle), is_finished_range(groups, ops, middle, end)
   require 0 <= start <= middle <= end <= groups.size
-  claim is_range_trimmed(groups, ops, start, end)
+  claim is_finished_range(groups, ops, start, end)
   claim joined(groups[start..end]) == joined(groups[start..middle]) + joined(groups[middle..end])
 
   split_between(groups, middle, end)
@@ -53,7 +54,7 @@ pub proof fn add_paint(groups: [List<Op>], ops: [Op], i: Int) {
 
   require stand_for(groups[i], ops[i], later), are_lean(groups[i], later)
 
-  claim is_range_trimmed(groups, ops, i, i + 1)
+  claim is_finished_range(groups, ops, i, i + 1)
 
   split_at(groups, i)
   paint_keeps_nesting([], groups[i], later)
@@ -92,16 +93,16 @@ proof fn drop_all(groups: [List<Op>], ops: [Op], start: Int, end: Int) {
     groups[i].is_empty() and is_paired_from(ops, start, i) and keeps_paint(groups, ops, i, end)
   }
 
-  claim is_range_trimmed(groups, ops, start, end), joined(groups[start..end]).is_empty()
+  claim is_finished_range(groups, ops, start, end), joined(groups[start..end]).is_empty()
   claim joined(groups[start..]) == joined(groups[end..])
 
-  prove every i in start..end { is_trimmed(groups, ops, i) }
+  prove every i in start..end { is_valid_group(groups, ops, i) }
 }
 
 pub proof fn erase_layer(groups: [List<Op>], ops: [Op], first: Int, last: Int) {
   require groups.size == ops.size, is_layer(ops, first, last), opacity_of(ops[first]) == 0
   require every i in first..last + 1 { groups[i].is_empty() }
-  claim is_range_trimmed(groups, ops, first, last + 1), joined(groups[first..last + 1]).is_empty()
+  claim is_finished_range(groups, ops, first, last + 1), joined(groups[first..last + 1]).is_empty()
   claim joined(groups[first..]) == joined(groups[last + 1..])
 
   is_all_erased(ops, first + 1, last)
@@ -111,20 +112,20 @@ pub proof fn erase_layer(groups: [List<Op>], ops: [Op], first: Int, last: Int) {
 pub proof fn drop_layer(groups: [List<Op>], ops: [Op], first: Int, last: Int) {
   require groups.size == ops.size, is_layer(ops, first, last), opacity_of(ops[first]) < 255
   require every i in first..last + 1 { groups[i].is_empty() }
-  require is_idle_before(ops, first, last, joined(groups[last + 1..]))
-  claim is_range_trimmed(groups, ops, first, last + 1), joined(groups[first..last + 1]).is_empty()
+  require changes_no_pixel(ops, first, last, joined(groups[last + 1..]))
+  claim is_finished_range(groups, ops, first, last + 1), joined(groups[first..last + 1]).is_empty()
   claim joined(groups[first..]) == joined(groups[last + 1..])
 
   stays_open(ops, last)
 
   // None of the paint inside needs any pieces, since the layer as a whole changes nothing.
-  prove fades_out(groups, ops, last)
+  prove ends_vanished_layer(groups, ops, last)
   drop_all(groups, ops, first, last + 1)
 }
 
 // After what my list draws before a range, its pieces draw the same, wherever that isn't hidden.
 pub proof fn draws_the_same(groups: [List<Op>], ops: [Op], from: Int, end: Int) {
-  require is_range_trimmed(groups, ops, from, end), 0 < from <= end <= ops.size
+  require is_finished_range(groups, ops, from, end), 0 < from <= end <= ops.size
   require groups.size == ops.size, is_nested(ops), not is_erasing(ops[..end])
   require every i in 0..from { groups[i].is_empty() }
   claim every start: Screen, x: Int, y: Int {
@@ -156,10 +157,10 @@ pub proof fn split_layer(groups: [List<Op>], first: Int, last: Int) {
 
 pub proof fn unwrap_layer(groups: [List<Op>], ops: [Op], first: Int, last: Int) {
   require groups.size == ops.size, is_layer(ops, first, last), opacity_of(ops[first]) == 255
-  require is_range_trimmed(groups, ops, first + 1, last),
+  require is_finished_range(groups, ops, first + 1, last),
     groups[first].is_empty(),
     groups[last].is_empty()
-  claim is_range_trimmed(groups, ops, first, last + 1)
+  claim is_finished_range(groups, ops, first, last + 1)
   claim joined(groups[first..last + 1]) == joined(groups[first + 1..last])
   claim joined(groups[first..]) == joined(groups[first + 1..])
 
@@ -169,7 +170,7 @@ pub proof fn unwrap_layer(groups: [List<Op>], ops: [Op], first: Int, last: Int) 
 // `piece` is the layer, shrunk around its contents.
 pub proof fn keep_layer(groups: [List<Op>], ops: [Op], first: Int, last: Int, piece: Op) {
   require groups.size == ops.size, is_layer(ops, first, last), 0 < opacity_of(ops[first]) < 255
-  require is_range_trimmed(groups, ops, first + 1, last),
+  require is_finished_range(groups, ops, first + 1, last),
     groups[first] == [piece],
     groups[last] == [ops[last]]
   require piece == Op { ..ops[first], area: piece.area }
@@ -183,7 +184,7 @@ pub proof fn keep_layer(groups: [List<Op>], ops: [Op], first: Int, last: Int, pi
         <= Int(ops[first].area.covers(x, y))
     }
 
-  claim is_range_trimmed(groups, ops, first, last + 1)
+  claim is_finished_range(groups, ops, first, last + 1)
   claim every x: Int, y: Int {
     (times_written(joined(groups[first..last + 1]), x, y) > 0) == piece.area.covers(x, y)
   }
@@ -198,5 +199,5 @@ pub proof fn keep_layer(groups: [List<Op>], ops: [Op], first: Int, last: Int, pi
   prove after_layer(joined(groups[first + 1..])) == later
   prove every x: Int, y: Int { hides(joined(groups[last..]), x, y) == hides(later, x, y) }
   prove is_seen(contents, later)
-  prove is_trimmed(groups, ops, first) and is_trimmed(groups, ops, last)
+  prove is_valid_group(groups, ops, first) and is_valid_group(groups, ops, last)
 }

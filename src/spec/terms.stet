@@ -59,7 +59,7 @@ pub spec fn is_layer(ops: [Op], first: Int, last: Int) -> Bool {
 
 // What becomes of the layer from `first` to `last`. If it goes, so do its contents, unless its
 // opacity is 255. If it stays, it holds all that they write, and some of that is seen after it.
-pub spec fn is_layer_trimmed(groups: [List<Op>], ops: [Op], first: Int, last: Int) -> Bool {
+pub spec fn is_gone_or_needed(groups: [List<Op>], ops: [Op], first: Int, last: Int) -> Bool {
   if not 0 <= first < last < ops.size or groups.size != ops.size { return false }
   contents = joined(groups[first + 1..last])
   later = joined(groups[last + 1..])
