@@ -6,7 +6,7 @@ import ../spec/meaning {
   Screen, faded, hides, opacity_of, open_layer, painted, pixel_after, times_written,
 }
 import ../spec/terms { folded_color, is_exact, is_plain, plain_color }
-import ./one_paint { paint_keeps_nesting }
+import ./one_paint { paint_keeps_nesting, pieces_paint }
 
 // Whatever is drawn before a run of operations.
 pub spec data Earlier { ops: [Op] }
@@ -106,7 +106,11 @@ proof fn stay_alike(
       if first >= ops.size {
         spec beneath = rest[..first - ops.size]
         stay_alike(ops, others, shared, beneath, start, x, y)
-      } else if first >= 0 {}
+      } else if first >= 0 {
+        // The layer was opened in the shared part, so both lists have the same beneath it.
+        prove (ops + rest)[..first] == (others + rest)[..first]
+        prove (ops + rest)[first] == (others + rest)[first]
+      }
     }
   }
 }
@@ -118,30 +122,6 @@ pub spec fn are_one_paint(pieces: [Op], model: Op) -> Bool {
       and plain_color(piece) == plain_color(model)
       and (piece.mode == model.mode or plain_color(model).is_opaque())
   }) and every x: Int, y: Int { times_written(pieces, x, y) <= 1 }
-}
-
-proof fn one_paint_draws(earlier: [Op], pieces: [Op], model: Op, start: Screen, x: Int, y: Int) {
-  require every piece in pieces {
-    is_plain(piece.paint)
-      and plain_color(piece) == plain_color(model)
-      and (piece.mode == model.mode or plain_color(model).is_opaque())
-  }
-
-  require times_written(pieces, x, y) <= 1
-  decreases pieces.size
-
-  spec below = pixel_after(earlier, start, x, y)
-  claim pixel_after(earlier + pieces, start, x, y)
-    == if times_written(pieces, x, y) == 0 {
-      below
-    } else {
-      painted(plain_color(model), model.mode, below)
-    }
-
-  if pieces.size > 0 {
-    spec others = pieces[..pieces.size - 1]
-    one_paint_draws(earlier, others, model, start, x, y)
-  }
 }
 
 pub spec fn are_recolored(pieces: [Op], originals: [Op], color: Color) -> Bool {
@@ -191,8 +171,8 @@ proof fn fold_draws(
   spec model = contents[contents.size - 1]
   spec (below, inside) = (pixel_after(earlier, start, x, y), earlier + [layer] + contents)
   recolored_write_alike(folded, contents, folded_color(model, opacity_of(layer)), x, y)
-  one_paint_draws(earlier + [layer], contents, model, start, x, y)
-  one_paint_draws(earlier, folded, folded[0], start, x, y)
+  pieces_paint(earlier + [layer], contents, plain_color(model), model.mode, start, x, y)
+  pieces_paint(earlier, folded, plain_color(folded[0]), :blended, start, x, y)
   paint_keeps_nesting(earlier + [layer], contents, [])
   prove pixel_after(earlier + [layer], start, x, y) == below
   prove open_layer(inside) == earlier.size
@@ -288,7 +268,7 @@ pub proof fn clear_fold_draws_nothing(
   claim faded(pixel_after(earlier + contents, start, x, y), below, opacity) == below
 
   if contents.last() is some(model) {
-    one_paint_draws(earlier, contents, model, start, x, y)
+    pieces_paint(earlier, contents, plain_color(model), model.mode, start, x, y)
     prove painted(folded_color(model, opacity), :blended, below)
       == faded(painted(plain_color(model), model.mode, below), below, opacity)
   }

@@ -1,11 +1,12 @@
 // When some pieces may stand for one fill, polygon, image or screen copy, and why the picture is
 // then the same.
-import ../display_list { Op }
+import ../color { Color }
+import ../display_list { Mode, Op }
 import ../spec/meaning {
   Screen, affects, after_layer, color_of, hides, is_paint, open_layer, painted, pixel_after, reads,
   times_written, writes,
 }
-import ../spec/terms { are_pieces_of, is_piece_of }
+import ../spec/terms { are_pieces_of }
 
 // `later` is the part of the trimmed list that follows the pieces.
 pub spec fn stand_for(pieces: [Op], op: Op, later: [Op]) -> Bool {
@@ -28,23 +29,33 @@ pub proof fn pieces_hide(pieces: [Op], op: Op, later: [Op], x: Int, y: Int) {
   if pieces.size > 0 { pieces_hide(pieces[1..], op, later, x, y) }
 }
 
-// Pieces that don't overlap paint a pixel as their operation does, or else leave it alone.
-proof fn pieces_paint(earlier: [Op], pieces: [Op], op: Op, start: Screen, x: Int, y: Int) {
-  require every piece in pieces { is_piece_of(piece, op) }
-  require is_paint(op), op.paint is not :screen_copy(_), times_written(pieces, x, y) <= 1
+// Pieces that don't overlap, and all paint a pixel in one way, paint it once or leave it alone.
+pub proof fn pieces_paint(
+  earlier: [Op],
+  pieces: [Op],
+  color: Color,
+  mode: Mode,
+  start: Screen,
+  x: Int,
+  y: Int,
+) {
+  require times_written(pieces, x, y) <= 1
+  require every piece in pieces {
+    is_paint(piece)
+      and piece.paint is not :screen_copy(_)
+      and color_of(piece.paint, x, y) == color
+      and (piece.mode == mode or color.is_opaque() or not writes(piece, x, y))
+  }
+
   decreases pieces.size
 
   spec below = pixel_after(earlier, start, x, y)
   claim pixel_after(earlier + pieces, start, x, y)
-    == if times_written(pieces, x, y) == 0 {
-      below
-    } else {
-      painted(color_of(op.paint, x, y), op.mode, below)
-    }
+    == if times_written(pieces, x, y) == 0 { below } else { painted(color, mode, below) }
 
   if pieces.size > 0 {
     spec others = pieces[..pieces.size - 1]
-    pieces_paint(earlier, others, op, start, x, y)
+    pieces_paint(earlier, others, color, mode, start, x, y)
     prove (earlier + pieces)[..earlier.size + pieces.size - 1] == earlier + others
   }
 }
@@ -74,7 +85,9 @@ pub proof fn paint_step(
   prove times_written(pieces, x, y) <= Int(writes(op, x, y))
 
   pieces_hide(pieces, op, later, x, y)
-  if op.paint is not :screen_copy(_) { pieces_paint(trimmed, pieces, op, start, x, y) }
+  if op.paint is not :screen_copy(_) {
+    pieces_paint(trimmed, pieces, color_of(op.paint, x, y), op.mode, start, x, y)
+  }
 }
 
 // Paint opens and closes no layer.
