@@ -6,16 +6,16 @@ import ./fold { is_color_for }
 import ./footprint { Footprint }
 import ./nesting { Nesting }
 import ./walk { Outcome, Walk }
-import ./spec/meaning {
-  Screen, affects, hides, is_erasing, is_paint, opacity_of, open_layer, pixel_after, reads,
-  times_written, writes,
+import ./spec/meaning { is_erasing, is_paint, opacity_of, open_layer }
+import ./spec/rules {
+  draws_the_same_pixels, folds_leave_one_paint, is_made_of_pieces, keeps_uncovered_paint,
+  keeps_what_copies_read, keeps_what_layers_show, leaves_nothing_to_fold, leaves_only_lean_paint,
+  leaves_only_needed_layers, writes_no_pixel_more,
 }
-import ./spec/terms {
-  are_folded_from, are_lean, are_pieces_of, can_fold, has_one_left, is_covered, is_gone_or_needed,
-  is_in_fold, is_in_idle_layer, is_layer, joined,
-}
+import ./spec/terms { is_layer, joined }
 import ./proofs/after_folds { Progress, first_left }
 import ./proofs/before_folds
+import ./proofs/conclusion
 import ./proofs/ranges { is_finished_range }
 
 pub data Trimmed {
@@ -34,102 +34,19 @@ pub fn Trimmed.pieces_of(self, original: Op) -> [Op] {
 
 // An operation is split only where each extra piece saves more than `op_cost` pixels.
 pub fn trim(list: DisplayList, op_cost: u32) -> Trimmed {
-  // It draws the same pixels, whatever was on the screen before.
+  // These are spelled out in spec/rules.stet.
   claim result.list.width == list.width and result.list.height == list.height
-  claim every start: Screen, x: Int, y: Int {
-    pixel_after(result.list.ops, start, x, y) == pixel_after(list.ops, start, x, y)
-  }
-
-  // It writes no pixel more often.
-  claim every x: Int, y: Int {
-    times_written(result.list.ops, x, y) <= times_written(list.ops, x, y)
-  }
-
-  // It's made of pieces of my operations, in their order. Those in a folded layer are of a fill or
-  // a polygon, and keep all but their alpha and their mode.
-  claim result.list.ops == joined(result.groups) and result.groups.size == list.ops.size
-  claim result.is_folded.size == list.ops.size
-  claim every i, op in list.ops {
-    if is_in_fold(list.ops, result.is_folded, i) {
-      are_folded_from(result.groups[i], op, joined(result.groups[i + 1..]))
-    } else {
-      are_pieces_of(result.groups[i], op)
-    }
-  }
-
-  // Paint is kept unless it's in a layer that changes nothing, or something opaque covers it later.
-  // So translucent paint hides nothing, and nor does any paint in a later layer that fades it.
-  claim every i, op in list.ops {
-    every x: Int, y: Int {
-      if affects(op, x, y)
-          and not is_erasing(list.ops[..i])
-          and not is_in_idle_layer(list.ops, i)
-          and not is_covered(list.ops, i, list.ops.size, x, y) {
-        times_written(result.groups[i], x, y) == 1
-      }
-    }
-  }
-
-  // Each pixel that a screen copy reads has the color that it had at that point in my list.
-  claim every i in 0..list.ops.size {
-    every start: Screen, x: Int, y: Int {
-      if result.groups[i].any(piece => reads(piece, x, y)) {
-        pixel_after(joined(result.groups[..i]), start, x, y)
-          == pixel_after(list.ops[..i], start, x, y)
-      }
-    }
-  }
-
-  // Wherever a translucent layer is seen, what's beneath it has the color that it had in my list.
-  // Of a folded layer, or one that changes nothing, and the layers inside it, that's said of the
-  // outermost.
-  claim every first in 0..list.ops.size, last in 0..list.ops.size {
-    is_shown = is_layer(list.ops, first, last)
-      and not is_erasing(list.ops[..first])
-      and not is_in_idle_layer(list.ops, first)
-      and not is_in_fold(list.ops, result.is_folded, first)
-    every start: Screen, x: Int, y: Int {
-      if is_shown
-          and opacity_of(list.ops[first]) < 255
-          and not hides(joined(result.groups[last + 1..]), x, y) {
-        pixel_after(joined(result.groups[..first]), start, x, y)
-          == pixel_after(list.ops[..first], start, x, y)
-      }
-    }
-  }
-
-  // No invisible paint is left, folded or not, and nothing wholly opaque is still blended.
-  claim every i, op in list.ops {
-    if is_paint(op) { are_lean(result.groups[i], joined(result.groups[i + 1..])) }
-  }
-
-  // Only translucent layers are left. Each is in one piece, which holds its contents and is seen.
-  claim every first in 0..list.ops.size, last in 0..list.ops.size {
-    if is_layer(list.ops, first, last) and not result.is_folded[first] {
-      result.groups[first].size <= Int(0 < opacity_of(list.ops[first]) < 255)
-        and is_gone_or_needed(result.groups, list.ops, first, last)
-    }
-  }
-
-  // A folded layer is translucent, and leaves nothing but the pieces of one operation inside it.
-  claim every i, op in list.ops {
-    if result.is_folded[i] { 0 < opacity_of(op) < 255 }
-  }
-
-  claim every first in 0..list.ops.size, last in 0..list.ops.size {
-    if is_layer(list.ops, first, last) and result.is_folded[first] {
-      result.groups[first].is_empty()
-        and result.groups[last].is_empty()
-        and has_one_left(result.groups, first + 1, last)
-    }
-  }
-
-  // No layer is left that could be folded without changing a pixel.
-  claim every first in 0..list.ops.size, last in 0..list.ops.size {
-    if is_layer(list.ops, first, last) and not result.groups[first].is_empty() {
-      not can_fold(joined(result.groups[first + 1..last]), opacity_of(list.ops[first]))
-    }
-  }
+  claim draws_the_same_pixels(list.ops, result.list.ops)
+  claim writes_no_pixel_more(list.ops, result.list.ops)
+  claim result.list.ops == joined(result.groups)
+  claim is_made_of_pieces(list.ops, result.groups, result.is_folded)
+  claim keeps_uncovered_paint(list.ops, result.groups)
+  claim keeps_what_copies_read(list.ops, result.groups)
+  claim keeps_what_layers_show(list.ops, result.groups, result.is_folded)
+  claim leaves_only_lean_paint(list.ops, result.groups)
+  claim leaves_only_needed_layers(list.ops, result.groups, result.is_folded)
+  claim folds_leave_one_paint(list.ops, result.groups, result.is_folded)
+  claim leaves_nothing_to_fold(list.ops, result.groups)
 
   var trimmer = Trimmer {
     walk: Walk.new(list.width, list.height, op_cost),
@@ -143,77 +60,7 @@ pub fn trim(list: DisplayList, op_cost: u32) -> Trimmed {
   var no_layer: Footprint? = none
   trimmer.trim_range(Nesting.of(list.ops), 0, list.ops.size, edit no_layer)
   trimmer.kept.reverse()
-
-  // Every trimming keeps the rules, and still does once it's folded.
-  spec (done, groups, unfolded) = (trimmer.progress(list.ops), trimmer.groups, trimmer.unfolded)
-  proof before_folds.same_picture(unfolded, list.ops)
-  proof done.is_alike_at(list.ops.size)
-  prove every i, op in list.ops {
-    (every x: Int, y: Int { times_written(groups[i], x, y) <= Int(writes(op, x, y)) })
-      and (not trimmer.is_folded[i] or 0 < opacity_of(op) < 255)
-      and (not is_paint(op) or are_lean(groups[i], joined(groups[i + 1..])))
-      and if is_in_fold(list.ops, trimmer.is_folded, i) {
-        are_folded_from(groups[i], op, joined(groups[i + 1..]))
-      } else {
-        are_pieces_of(groups[i], op)
-      }
-  } by {
-    done.pieces_keep_rules(i)
-  }
-
-  proof before_folds.no_more_writes(groups, list.ops, list.ops.size)
-  prove every i, op in list.ops {
-    every x: Int, y: Int {
-      if affects(op, x, y)
-          and not is_erasing(list.ops[..i])
-          and not is_in_idle_layer(list.ops, i)
-          and not is_covered(list.ops, i, list.ops.size, x, y) {
-        times_written(groups[i], x, y) == 1
-      }
-    }
-  } by {
-    before_folds.uncovered_paint_is_kept(unfolded, list.ops, i)
-    done.pieces_keep_rules(i)
-  }
-
-  prove every i in 0..list.ops.size {
-    every start: Screen, x: Int, y: Int {
-      if groups[i].any(piece => reads(piece, x, y)) {
-        pixel_after(joined(groups[..i]), start, x, y) == pixel_after(list.ops[..i], start, x, y)
-      }
-    }
-  } by {
-    done.copy_reads_the_same(i)
-  }
-
-  prove every first in 0..list.ops.size, last in 0..list.ops.size {
-    is_shown = is_layer(list.ops, first, last)
-      and not is_erasing(list.ops[..first])
-      and not is_in_idle_layer(list.ops, first)
-      and not is_in_fold(list.ops, trimmer.is_folded, first)
-    every start: Screen, x: Int, y: Int {
-      if is_shown
-          and opacity_of(list.ops[first]) < 255
-          and not hides(joined(groups[last + 1..]), x, y) {
-        pixel_after(joined(groups[..first]), start, x, y)
-          == pixel_after(list.ops[..first], start, x, y)
-      }
-    }
-  } by {
-    if is_layer(list.ops, first, last)
-        and not is_erasing(list.ops[..first])
-        and not is_in_idle_layer(list.ops, first)
-        and not is_in_fold(list.ops, trimmer.is_folded, first)
-        and opacity_of(list.ops[first]) < 255 {
-      done.beneath_is_the_same(first, last)
-    }
-  }
-
-  prove every first in 0..list.ops.size, last in 0..list.ops.size {
-    if is_layer(list.ops, first, last) { done.keeps_layer_rules(first, last) }
-  } by {
-    done.layer_keeps_rules(first, last)
-  }
+  proof conclusion.keeps_the_rules(trimmer.progress(list.ops))
 
   Trimmed {
     list: DisplayList { width: list.width, height: list.height, ops: take trimmer.kept },

@@ -3,13 +3,13 @@
 import ../display_list { Op }
 import ../nesting { are_lines_rising, is_nested }
 import ../spec/meaning {
-  Screen, after_layer, hides, is_erasing, is_paint, opacity_of, open_layer, pixel_after, reads,
+  Screen, after_layer, hides, is_erasing, is_paint, opacity_of, open_layer, pixel_after,
   times_written, writes,
 }
+import ../spec/rules { is_same_beneath, is_shown_layer, reads_the_same }
 import ../spec/terms {
   are_folded_from, are_lean, are_pieces_of, can_fold, folded_color, has_one_left, has_same_shape,
-  is_exact, is_gone_or_needed, is_in_fold, is_in_idle_layer, is_layer, is_plain, is_seen, joined,
-  plain_color,
+  is_exact, is_gone_or_needed, is_in_fold, is_layer, is_plain, is_seen, joined, plain_color,
 }
 import ./before_folds {
   can_replace_list, changes_no_pixel, is_valid_group, nesting_step, split_at, split_between,
@@ -710,32 +710,31 @@ pub proof fn Progress.is_alike_at(self, i: Int) {
   one_fold.draw_alike_after(Earlier { ops: [] }, joined(@groups[..i]), joined(@unfolded[..i]))
 }
 
-// What `trim` says of one operation's pieces.
-pub proof fn Progress.pieces_keep_rules(self, i: Int) {
-  require @is_right(), @is_sized(), can_replace_list(@unfolded, @ops), 0 <= i < @ops.size
+// What the rules say of one operation's pieces, and how they compare with nothing folded.
+pub spec fn Progress.keeps_piece_rules(self, i: Int) -> Bool {
+  require @is_sized(), 0 <= i < @ops.size
 
-  spec (op, pieces, later) = (@ops[i], @groups[i], joined(@groups[i + 1..]))
-  claim if is_in_fold(@ops, @is_folded, i) {
+  (op, pieces, later) = (@ops[i], @groups[i], joined(@groups[i + 1..]))
+  are_right = if is_in_fold(@ops, @is_folded, i) {
     are_folded_from(pieces, op, later) and every piece in pieces { is_plain(piece.paint) }
   } else {
-    are_pieces_of(pieces, op)
+    are_pieces_of(pieces, op) and (pieces.is_empty() or pieces == @unfolded[i])
   }
 
-  claim not is_paint(op) or are_lean(pieces, later)
-  claim every x: Int, y: Int { times_written(pieces, x, y) <= Int(writes(op, x, y)) }
-  claim if is_paint(op) {
-    every x: Int, y: Int {
-      times_written(pieces, x, y) == times_written(@unfolded[i], x, y)
-    }
-  }
+  are_right
+    and (not is_paint(op) or (are_lean(pieces, later) and write_alike(pieces, @unfolded[i])))
+    and (not @is_folded[i] or 0 < opacity_of(op) < 255)
+    and every x: Int, y: Int { times_written(pieces, x, y) <= Int(writes(op, x, y)) }
+}
 
-  claim is_in_fold(@ops, @is_folded, i) or pieces.is_empty() or pieces == @unfolded[i]
-  claim if @is_folded[i] { 0 < opacity_of(op) < 255 }
+pub proof fn Progress.pieces_keep_rules(self, i: Int) {
+  require @is_right(), @is_sized(), can_replace_list(@unfolded, @ops), 0 <= i < @ops.size
+  claim @keeps_piece_rules(i)
 
   prove @is_right_at(i) and is_valid_group(@unfolded, @ops, i)
 }
 
-// What `trim` says of one layer.
+// What the rules say of one layer.
 pub spec fn Progress.keeps_layer_rules(self, first: Int, last: Int) -> Bool {
   require @is_sized(), 0 <= first < last < @ops.size
 
@@ -760,11 +759,7 @@ pub proof fn Progress.layer_keeps_rules(self, first: Int, last: Int) {
 
 pub proof fn Progress.copy_reads_the_same(self, i: Int) {
   require @is_right(), @is_sized(), can_replace_list(@unfolded, @ops), 0 <= i < @ops.size
-  claim every start: Screen, x: Int, y: Int {
-    if @groups[i].any(piece => reads(piece, x, y)) {
-      pixel_after(joined(@groups[..i]), start, x, y) == pixel_after(@ops[..i], start, x, y)
-    }
-  }
+  claim reads_the_same(@ops, @groups, i)
 
   @pieces_keep_rules(i)
   before_folds.copy_reads_the_same(@unfolded, @ops, i)
@@ -772,14 +767,9 @@ pub proof fn Progress.copy_reads_the_same(self, i: Int) {
 }
 
 pub proof fn Progress.beneath_is_the_same(self, first: Int, last: Int) {
-  require @is_right(), @is_sized(), can_replace_list(@unfolded, @ops), is_layer(@ops, first, last)
-  require opacity_of(@ops[first]) < 255, not is_erasing(@ops[..first])
-  require not is_in_fold(@ops, @is_folded, first), not is_in_idle_layer(@ops, first)
-  claim every start: Screen, x: Int, y: Int {
-    if not hides(joined(@groups[last + 1..]), x, y) {
-      pixel_after(joined(@groups[..first]), start, x, y) == pixel_after(@ops[..first], start, x, y)
-    }
-  }
+  require @is_right(), @is_sized(), can_replace_list(@unfolded, @ops)
+  require is_shown_layer(@ops, @is_folded, first, last)
+  claim is_same_beneath(@ops, @groups, first, last)
 
   before_folds.beneath_is_the_same(@unfolded, @ops, last)
   fold_ends_outside(@ops, @is_folded, first, last)

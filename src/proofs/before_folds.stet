@@ -3,9 +3,10 @@
 import ../display_list { Op }
 import ../nesting { is_nested }
 import ../spec/meaning {
-  Screen, affects, faded, fading_layer, hides, is_erasing, is_paint, opacity_of, open_layer,
-  pixel_after, reads, times_written, writes,
+  Screen, faded, fading_layer, hides, is_erasing, is_paint, opacity_of, open_layer, pixel_after,
+  reads, times_written, writes,
 }
+import ../spec/rules { is_kept_unless_covered }
 import ../spec/terms {
   are_lean, are_pieces_of, is_covered, is_gone_or_needed, is_idle, is_in_idle_layer, joined,
 }
@@ -507,18 +508,14 @@ proof fn faded_layer_is_idle(groups: [List<Op>], ops: [Op], i: Int, last: Int) {
 
 pub proof fn uncovered_paint_is_kept(groups: [List<Op>], ops: [Op], i: Int) {
   require can_replace_list(groups, ops), 0 <= i < ops.size
-  claim every x: Int, y: Int {
-    if affects(ops[i], x, y)
-        and not is_erasing(ops[..i])
-        and not is_in_idle_layer(ops, i)
-        and not is_covered(ops, i, ops.size, x, y) {
-      times_written(groups[i], x, y) == 1
-    }
-  } by {
-    if hides(joined(groups[i + 1..]), x, y) { only_opaque_hides(groups, ops, i, ops.size, x, y) }
-  }
+  claim is_kept_unless_covered(ops, groups, i)
 
   only_idle_layers_fade(groups, ops, i)
+  prove every x: Int, y: Int {
+    if hides(joined(groups[i + 1..]), x, y) { is_covered(ops, i, ops.size, x, y) }
+  } by {
+    only_opaque_hides(groups, ops, i, ops.size, x, y)
+  }
 }
 
 pub proof fn copy_reads_the_same(groups: [List<Op>], ops: [Op], i: Int) {
