@@ -8,6 +8,7 @@ import ./spec/meaning { times_written }
 pub type Footprint {
   pub readonly area: Rect,  // the layer's
   pub readonly written: Rect = nowhere,  // the smallest rectangle around all that they write
+  pub readonly earliest: Int? = none,  // the position in my list of the first paint among them
   unpainted: Bitmap,  // the pixels of `area` that they leave, or blend clear paint on
 }
   claim @written.is_inside(@area)
@@ -25,9 +26,11 @@ pub fn Footprint.new(area: Rect) -> Footprint {
   Footprint { area, unpainted }
 }
 
-pub fn Footprint.add(edit self, pieces: [Op]) {
+// Adds the pieces of the operation at `index`, which comes before all that's been added.
+pub fn Footprint.add(edit self, index: Int, pieces: [Op]) {
   claim @has_added(old self, pieces)
 
+  if not pieces.is_empty() { @earliest = index }
   for at, piece in pieces {
     invariant @has_added(old self, pieces[..at])
 
@@ -46,6 +49,7 @@ fn Footprint.paint(edit self, piece: Op) {
 }
 
 pub fn Footprint.add_layer(edit self, inner: Footprint) {
+  @earliest = inner.earliest
   @enclose(inner.written)
   @keep_unpainted(inner.written, inner.unpainted, inner.area.corner().negated())
 }

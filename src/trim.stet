@@ -1,22 +1,23 @@
 // Rewrites a display list so that it paints less. It walks the list backward, and keeps what's
 // needed of each operation.
+import ./bitmap { Bitmap }
 import ./color { Color }
 import ./display_list { DisplayList, Op }
 import ./fold { is_color_for }
 import ./footprint { Footprint }
 import ./nesting { Nesting }
 import ./walk { Outcome, Walk }
-import ./spec/meaning { is_erasing, is_paint, opacity_of, open_layer }
+import ./spec/meaning { hides, is_erasing, is_paint, opacity_of, open_layer }
 import ./spec/rules {
   draws_the_same_pixels, folds_leave_one_paint, is_made_of_pieces, keeps_uncovered_paint,
   keeps_what_copies_read, keeps_what_layers_show, leaves_nothing_to_fold, leaves_only_lean_paint,
   leaves_only_needed_layers, writes_no_pixel_more,
 }
-import ./spec/terms { is_layer, joined }
-import ./proofs/after_folds { Progress, first_left }
-import ./proofs/before_folds
+import ./spec/terms { can_fold, is_layer, joined }
+import ./proofs/after_folds { Progress, leaves_nothing }
 import ./proofs/conclusion
-import ./proofs/ranges { is_finished_range }
+import ./proofs/ranges
+import ./proofs/steps
 
 pub data Trimmed {
   list: DisplayList,  // a polygon's area may reach outside a shrunk layer, though its pixels don't
@@ -52,21 +53,21 @@ pub fn trim(list: DisplayList, op_cost: u32) -> Trimmed {
     walk: Walk.new(list.width, list.height, op_cost),
     wasted: List.filled(list.ops.size, 0),
     is_folded: List.filled(list.ops.size, false),
-    groups: proof_only(list.ops.map(_ => List<Op>())),
-    unfolded: proof_only(list.ops.map(_ => List<Op>())),
+    progress: proof_only(steps.untrimmed(list.ops)),
   }
 
-  proof Progress.begin(trimmer.progress(list.ops))
+  proof trimmer.progress.begin()
   var no_layer: Footprint? = none
   trimmer.trim_range(Nesting.of(list.ops), 0, list.ops.size, edit no_layer)
   trimmer.kept.reverse()
-  proof conclusion.keeps_the_rules(trimmer.progress(list.ops))
+  spec done = trimmer.progress
+  proof conclusion.keeps_the_rules(done)
 
   Trimmed {
     list: DisplayList { width: list.width, height: list.height, ops: take trimmer.kept },
     wasted: take trimmer.wasted,
     is_folded: take trimmer.is_folded,
-    groups: trimmer.groups,
+    groups: proof_only(done.groups),
   }
 }
 
@@ -75,40 +76,18 @@ type Trimmer {
   kept: List<Op> = [],  // the trimmed list so far, from its end backward
   wasted: List<Int>,
   is_folded: List<Bool>,
-  groups: ProofOnly<List<List<Op>>>,
-  unfolded: ProofOnly<List<List<Op>>>,  // what `groups` would be if no layer were folded
+  progress: ProofOnly<Progress>,
 }
 
-spec fn Trimmer.progress(self, ops: [Op]) -> Progress {
-  Progress { ops, unfolded: @unfolded, groups: @groups, is_folded: @is_folded }
-}
-
-// Whether the operations from `index` on are the ones that have been trimmed.
-spec fn Trimmer.is_at(self, ops: [Op], index: Int) -> Bool {
-  @progress(ops).begins_at(index)
-    and @progress(ops).is_right()
-    and @kept.reversed() == joined(@groups)
-    and @walk.is_before(joined(@unfolded[index..]))
-}
-
-spec fn Trimmer.has_trimmed(self, earlier: Trimmer, ops: [Op], start: Int, end: Int) -> Bool {
-  @is_at(ops, start)
-    and start <= end <= ops.size
-    and earlier.unfolded.size == ops.size
-    and earlier.groups.size == ops.size
-    and earlier.is_folded.size == ops.size
-    and @unfolded[end..] == earlier.unfolded[end..]
-    and @groups[end..] == earlier.groups[end..]
-    and @is_folded[end..] == earlier.is_folded[end..]
-    and is_finished_range(@unfolded, ops, start, end)
-}
-
-spec fn has_gathered(now: Footprint?, earlier: Footprint?, pieces: [Op]) -> Bool {
-  if earlier is some(was) {
-    now is some(grown) and grown.has_added(was, pieces)
-  } else {
-    now is none
-  }
+// A translucent layer whose contents have been trimmed, and that's about to be dropped, folded or
+// kept.
+type OpenLayer {
+  first: Int,            // where it is in my list
+  last: Int,             // where its `unlayer` is in my list
+  unlayer_at: Size,      // where its `unlayer` is in `kept`. All that follows is its contents
+  hidden_after: Bitmap,  // the pixels of its area that are hidden after it
+  footprint: Footprint,
+  after: ProofOnly<Progress>,  // how things stood when the walk came to its `unlayer`
 }
 
 // Trims the operations from `start` up to `end`, which leave no layer half done. `footprint`
@@ -116,17 +95,16 @@ spec fn has_gathered(now: Footprint?, earlier: Footprint?, pieces: [Op]) -> Bool
 fn Trimmer.trim_range(edit self, list: Nesting, start: Int, end: Int, edit footprint: Footprint?) {
   proved require @is_at(list.ops, end), 0 <= start <= end
   proved require open_layer(list.ops[..end]) == start - 1, not is_erasing(list.ops[..end])
-  claim @has_trimmed(old self, list.ops, start, end)
-  claim has_gathered(footprint, old footprint, joined(@unfolded[start..end]))
+  claim @has_trimmed(old @progress, start, end), @has_gathered(footprint, old footprint, start, end)
 
   var rest = end
   while rest > start {
     // All from `rest` on is trimmed, and the walk is back in the layer that it began in.
-    invariant start <= rest <= end and @has_trimmed(old self, list.ops, rest, end)
+    invariant start <= rest and @has_trimmed(old @progress, rest, end)
     invariant open_layer(list.ops[..rest]) == start - 1 and not is_erasing(list.ops[..rest])
-    invariant has_gathered(footprint, old footprint, joined(@unfolded[rest..end]))
+    invariant @has_gathered(footprint, old footprint, rest, end)
 
-    spec unfolded = @unfolded
+    spec between = @progress
     last = rest - 1
     if list.ops[last].paint is :unlayer {
       rest = list.open_layers[last]
@@ -136,31 +114,25 @@ fn Trimmer.trim_range(edit self, list: Nesting, start: Int, end: Int, edit footp
       @trim_paint(list, last, edit footprint)
     }
 
-    proof ranges.earlier_groups_are_free(unfolded, @unfolded, list.ops, last + 1, end)
-    proof ranges.join(@unfolded, list.ops, rest, last + 1, end)
+    proof steps.join(@progress, between, old @progress, rest, last + 1, end)
   }
 }
 
 fn Trimmer.trim_paint(edit self, list: Nesting, index: Int, edit footprint: Footprint?) {
   proved require 0 <= index, @is_at(list.ops, index + 1)
   proved require is_paint(list.ops[index]), not is_erasing(list.ops[..index])
-  claim @has_trimmed(old self, list.ops, index, index + 1)
-  claim has_gathered(footprint, old footprint, joined(@unfolded[index..index + 1]))
+  claim @has_trimmed(old @progress, index, index + 1)
+  claim @has_gathered(footprint, old footprint, index, index + 1)
 
-  spec earlier = @progress(list.ops)
-  spec (before, later) = (@walk, joined(@unfolded[index + 1..]))
   Outcome { wasted, pieces } = @walk.visit(list.ops[index], footprint is not none)
-  @unfolded = proof_only(@unfolded.with_item_at(index, pieces))
-  @groups = proof_only(@groups.with_item_at(index, pieces))
+  proof {
+    (old @walk).step_back(@walk, list.ops[index], pieces, joined(@progress.unfolded[index + 1..]))
+    steps.add_paint(@progress, index, pieces)
+  }
 
-  // The pieces stand for this operation, given the trimmed list that follows it.
-  proof before.step_back(@walk, list.ops[index], pieces, later)
-  proof ranges.add_paint(@unfolded, list.ops, index)
-  proof before_folds.split_at(@unfolded, index)
-  proof earlier.add(@progress(list.ops), index)
-
+  @progress = proof_only(@progress.with_pieces(index, pieces))
   @wasted[index] = wasted
-  if edit footprint is some(painted) { painted.add(pieces) }
+  if edit footprint is some(painted) { painted.add(index, pieces) }
   var kept = take pieces
   kept.reverse()
   @kept.append(kept)
@@ -168,23 +140,22 @@ fn Trimmer.trim_paint(edit self, list: Nesting, index: Int, edit footprint: Foot
 
 // The layer is at `first`, and its `unlayer` is at `last`.
 fn Trimmer.trim_layer(edit self, list: Nesting, first: Int, last: Int, edit outer: Footprint?) {
-  proved require @is_at(list.ops, last + 1),
-    is_layer(list.ops, first, last),
-    not is_erasing(list.ops[..first])
-  claim @has_trimmed(old self, list.ops, first, last + 1)
-  claim has_gathered(outer, old outer, joined(@unfolded[first..last + 1]))
+  proved require @is_at_unlayer(list.ops, first, last)
+  claim @has_trimmed(old @progress, first, last + 1)
+  claim @has_gathered(outer, old outer, first, last + 1)
 
-  match list.ops[first].paint {
-    :layer(0) => {
-      proof ranges.erase_layer(@unfolded, list.ops, first, last)
+  :layer(opacity) = list.ops[first].paint else panic("an `unlayer` is paired with a layer")
+  match opacity {
+    0 => {
       for index in first..last { @wasted[index] = list.ops[index].pixels_written() }
+      proof ranges.erase_layer(@progress.unfolded, list.ops, first, last)
     }
-    :layer(255) => {
+    255 => {
       @wasted[first] = list.ops[first].pixels_written()
       @trim_range(list, first + 1, last, edit outer)
-      proof ranges.unwrap_layer(@unfolded, list.ops, first, last)
+      proof ranges.unwrap_layer(@progress.unfolded, list.ops, first, last)
     }
-    else => @trim_translucent(list, first, last, edit outer)
+    else => @trim_translucent(list, first, last, opacity, edit outer)
   }
 }
 
@@ -193,130 +164,158 @@ fn Trimmer.trim_translucent(
   list: Nesting,
   first: Int,
   last: Int,
+  opacity: u8,
   edit outer: Footprint?,
 ) {
-  proved require @is_at(list.ops, last + 1),
-    is_layer(list.ops, first, last),
-    not is_erasing(list.ops[..first])
-  proved require 0 < opacity_of(list.ops[first]) < 255
-  claim @has_trimmed(old self, list.ops, first, last + 1)
-  claim has_gathered(outer, old outer, joined(@unfolded[first..last + 1]))
+  proved require @is_at_unlayer(list.ops, first, last)
+  proved require opacity == opacity_of(list.ops[first]), 0 < opacity < 255
+  claim @has_trimmed(old @progress, first, last + 1)
+  claim @has_gathered(outer, old outer, first, last + 1)
 
-  spec earlier = @progress(list.ops)
-  layer = list.ops[first]
-  hidden_after = @walk.hidden_in(layer.area)
+  layer = @trim_contents(list, first, last)
+  is_empty = @kept[layer.unlayer_at + 1..].is_empty()
+  match fold.color_for(@kept[layer.unlayer_at + 1..], opacity) {
+    none if is_empty => @drop_layer(list.ops, layer)
+    some(color) if color.alpha() == 0 => @drop_layer(list.ops, layer)
+    some(color) => @fold_layer(list.ops, layer, color, edit outer)
+    none => @keep_layer(list.ops, layer, edit outer)
+  }
+}
 
-  // The `unlayer` is taken back if the layer is dropped or folded.
+// Keeps a translucent layer's `unlayer` for now, and trims what's inside it.
+fn Trimmer.trim_contents(edit self, list: Nesting, first: Int, last: Int) -> OpenLayer {
+  proved require @is_at_unlayer(list.ops, first, last), 0 < opacity_of(list.ops[first]) < 255
+  claim @is_inside(list.ops, result)
+  claim result.first == first and result.last == last and result.after == old @progress
+
+  area = list.ops[first].area
+  hidden_after = @walk.hidden_in(area)
+  unlayer_at = @kept.size
   @kept.push(list.ops[last])
-  size_if_empty = @kept.size
-  @unfolded = proof_only(@unfolded.with_item_at(last, [list.ops[last]]))
-  @groups = proof_only(@groups.with_item_at(last, [list.ops[last]]))
-  proof before_folds.split_at(@unfolded, last)
-  proof earlier.add(@progress(list.ops), last)
+  proof steps.add_unlayer(@progress, last)
+  @progress = proof_only(@progress.with_pieces(last, [list.ops[last]]))
 
-  var inner: Footprint? = Footprint.new(layer.area)
+  var inner: Footprint? = Footprint.new(area)
   @trim_range(list, first + 1, last, edit inner)
+  proof steps.add_contents(@progress, old @progress, first, last)
   footprint = take inner else panic("a footprint is only added to")
-
-  spec unfolded = @unfolded
-  prove unfolded[last] == [list.ops[last]] and unfolded[last + 1..] == (old @unfolded)[last + 1..]
-  proof before_folds.split_between(unfolded, first + 1, last)
-  spec inside = @progress(list.ops)
-  prove @groups[last] == [list.ops[last]] and @groups[last + 1..] == (old @groups)[last + 1..]
-  prove @is_folded[last] == (old @is_folded)[last]
-    and @is_folded[last + 1..] == (old @is_folded)[last + 1..]
-  proof inside.contents(first, last)
-  proof earlier.hides_alike(last + 1)
-  spec contents = joined(@groups[first + 1..last])
-  prove @kept[size_if_empty..].reversed() == contents
-  prove @kept[..size_if_empty - 1].reversed() == joined(@groups[last + 1..])
-
-  :layer(opacity) = layer.paint else panic("an `unlayer` is paired with a layer")
-  folded = fold.color_for(@kept[size_if_empty..], opacity)
-  if @kept.size == size_if_empty or (folded is some(color) and color.alpha() == 0) {
-    proof inside.may_drop(first, last)
-    @drop_layer(list, first, last, size_if_empty)
-    @unfolded = proof_only(old @unfolded)
-    @groups = proof_only(old @groups)
-    proof ranges.drop_layer(@unfolded, list.ops, first, last)
-    prove @is_folded == old @is_folded
-    prove @progress(list.ops).is_right()
-    prove has_gathered(outer, old outer, joined(@unfolded[first..last + 1]))
-    return
-  }
-
-  shrunk = Op { ..layer, area: footprint.written }
-  spec next = unfolded.with_item_at(first, [shrunk])
-  proof ranges.earlier_groups_are_free(unfolded, next, list.ops, first + 1, last)
-  proof ranges.keep_layer(next, list.ops, first, last, shrunk)
-  @close_layer(list, first, last, shrunk, size_if_empty, folded)
-  @walk.show_through(footprint.written, hidden_after, layer.area.corner())
-  prove @walk.is_before(joined(@unfolded[first..]))
-  if edit outer is some(painted) { painted.add_layer(footprint) }
-  @wasted[first] = if @is_folded[first] {
-    layer.pixels_written()
-  } else {
-    footprint.waste(hidden_after)
-  }
+  OpenLayer { first, last, unlayer_at, hidden_after, footprint, after: proof_only(old @progress) }
 }
 
-// Takes back a layer's `unlayer`, and any pieces that are `kept` from `start` on. Those are of one
-// paint that folds to nothing, so it's all waste, and the layers that were folded into it go too.
-fn Trimmer.drop_layer(edit self, list: Nesting, first: Int, last: Int, start: Size) {
-  if @kept.get(start) is some(piece) {
-    paint = list.ops.partition_point(op => op.line < piece.line)
-    @wasted[paint] = list.ops[paint].pixels_written()
-  }
+// Takes back all that's kept of a layer. Any paint in that folds to nothing, so it's all waste, and
+// so are the layers that were folded into it.
+fn Trimmer.drop_layer(edit self, ops: [Op], layer: OpenLayer) {
+  proved require @is_inside(ops, layer)
+  proved require leaves_nothing(@contents(layer), opacity_of(ops[layer.first]))
+  claim @has_trimmed(layer.after, layer.first, layer.last + 1)
+  claim joined(@progress.unfolded[layer.first..layer.last + 1]).is_empty()
 
-  @wasted[first] = list.ops[first].pixels_written()
-  @is_folded[first..last].fill(false)
-  @kept.truncate(start - 1)
+  @kept.truncate(layer.unlayer_at)
+  @is_folded[layer.first..layer.last].fill(false)
+  @wasted[layer.first] = ops[layer.first].pixels_written()
+  if layer.footprint.earliest is some(paint) { @wasted[paint] = ops[paint].pixels_written() }
+
+  proof steps.drop_layer(@progress, layer.after, layer.first, layer.last)
+  @progress = layer.after
 }
 
-// Puts a shrunk layer before its contents, which are `kept` from `start` on, or folds it into them.
-fn Trimmer.close_layer(
+// Gives a layer's one paint the folded color, and takes back its `unlayer`.
+fn Trimmer.fold_layer(
   edit self,
-  list: Nesting,
-  first: Int,
-  last: Int,
-  take layer: Op,
-  start: Size,
-  folded: Color?,
+  ops: [Op],
+  layer: OpenLayer,
+  color: Color,
+  edit outer: Footprint?,
 ) {
-  proved require @progress(list.ops).is_at_layer(first, last)
-  proved require is_finished_range(
-    @unfolded.with_item_at(first, [layer]),
-    list.ops,
-    first,
-    last + 1,
-  )
-  proved require layer.paint == list.ops[first].paint
-  proved require @kept.reversed() == joined(@groups)
-  proved require start == @kept.size - joined(@groups[first + 1..last]).size
-  proved require is_color_for(folded, joined(@groups[first + 1..last]), opacity_of(layer))
-  proved require if folded is some(color) { color.alpha() > 0 }
-  claim @progress(list.ops).begins_at(first) and @progress(list.ops).is_right()
-  claim @kept.reversed() == joined(@groups) and @walk == old @walk
-  claim @unfolded == (old @unfolded).with_item_at(first, [layer])
-  claim @groups[last + 1..] == (old @groups)[last + 1..]
-    and @is_folded[last + 1..] == (old @is_folded)[last + 1..]
+  proved require @is_inside(ops, layer), color.alpha() > 0
+  proved require is_color_for(color, @contents(layer), opacity_of(ops[layer.first]))
+  claim @has_trimmed(layer.after, layer.first, layer.last + 1)
+  claim @has_gathered(outer, old outer, layer.first, layer.last + 1)
 
-  spec inside = @progress(list.ops)
-  @unfolded = proof_only(@unfolded.with_item_at(first, [layer]))
-  spec shrunk = Progress { ..@progress(list.ops), groups: @groups.with_item_at(first, [layer]) }
-  proof inside.contents(first, last)
-  color = folded else {
-    @groups = proof_only(@groups.with_item_at(first, [layer]))
-    proof inside.keep(@progress(list.ops), first, last)
-    @kept.push(layer)
-    return
-  }
+  fold.apply(edit @kept[layer.unlayer_at + 1..], color, ops[layer.first].label)
+  spec (pieces, area) = (@kept[layer.unlayer_at + 1..].reversed(), layer.footprint.written)
+  _ = @kept.remove(layer.unlayer_at)
+  @is_folded[layer.first] = true
+  @wasted[layer.first] = ops[layer.first].pixels_written()
+  layer.leave(edit @walk, edit outer)
 
-  proof inside.has_one_paint(first, last)
-  spec only = first_left(@groups)
-  fold.apply(edit @kept[start..], color, layer.label)
-  @groups = proof_only(@groups.with_item_at(last, []).with_item_at(only, @kept[start..].reversed()))
-  _ = @kept.remove(start - 1)
-  @is_folded[first] = true
-  proof inside.fold(shrunk, @progress(list.ops), first, only, last)
+  proof steps.fold_layer(@progress, layer.after, layer.first, layer.last, area, pieces, color)
+  @progress = proof_only(steps.with_fold(@progress, layer.first, layer.last, area, pieces))
+}
+
+// Shrinks a layer around its contents, and puts it before them.
+fn Trimmer.keep_layer(edit self, ops: [Op], take layer: OpenLayer, edit outer: Footprint?) {
+  proved require @is_inside(ops, layer), not @contents(layer).is_empty()
+  proved require not can_fold(@contents(layer), opacity_of(ops[layer.first]))
+  claim @has_trimmed(layer.after, layer.first, layer.last + 1)
+  claim @has_gathered(outer, old outer, layer.first, layer.last + 1)
+
+  area = layer.footprint.written
+  @kept.push(Op { ..ops[layer.first], area })
+  layer.leave(edit @walk, edit outer)
+
+  proof steps.keep_layer(@progress, layer.after, layer.first, layer.last, area)
+  @progress = proof_only(steps.with_layer(@progress, layer.first, area))
+  @wasted[layer.first] = layer.footprint.waste(layer.hidden_after)
+}
+
+// Moves the walk to before a layer whose paint remains, and adds that paint to the layer around it.
+fn OpenLayer.leave(self, edit walk: Walk, edit outer: Footprint?) {
+  walk.show_through(@footprint.written, @hidden_after, @footprint.area.corner())
+  if edit outer is some(painted) { painted.add_layer(@footprint) }
+}
+
+// The rest ties the Trimmer to its `progress`, which is what proofs/steps.stet is about.
+
+// Whether the operations from `index` on are the ones that have been trimmed.
+spec fn Trimmer.is_at(self, ops: [Op], index: Int) -> Bool {
+  @progress.ops == ops
+    and @progress.is_at(index)
+    and @progress.is_folded == @is_folded
+    and @kept.reversed() == joined(@progress.groups)
+    and @walk.is_before(joined(@progress.unfolded[index..]))
+}
+
+spec fn Trimmer.is_at_unlayer(self, ops: [Op], first: Int, last: Int) -> Bool {
+  @is_at(ops, last + 1) and is_layer(ops, first, last) and not is_erasing(ops[..first])
+}
+
+spec fn Trimmer.has_trimmed(self, earlier: Progress, start: Int, end: Int) -> Bool {
+  @is_at(earlier.ops, start) and steps.has_trimmed(@progress, earlier, start, end)
+}
+
+// Whether the pieces of a range have been added to the footprint of the layer around it, if any.
+spec fn Trimmer.has_gathered(
+  self,
+  now: Footprint?,
+  earlier: Footprint?,
+  start: Int,
+  end: Int,
+) -> Bool {
+  if not 0 <= start <= end <= @progress.unfolded.size { return false }
+  was = earlier else return now is none
+  now is some(grown) and grown.has_added(was, joined(@progress.unfolded[start..end]))
+}
+
+spec fn Trimmer.contents(self, layer: OpenLayer) -> [Op] {
+  require 0 <= layer.first < layer.last < @progress.groups.size
+
+  joined(@progress.groups[layer.first + 1..layer.last])
+}
+
+spec fn Trimmer.is_inside(self, ops: [Op], layer: OpenLayer) -> Bool {
+  (first, last, area) = (layer.first, layer.last, layer.footprint.area)
+  @is_at(ops, first + 1)
+    and steps.is_in_layer(@progress, layer.after, first, last)
+    and area == ops[first].area
+    and steps.can_shrink_to(@progress, first, last, layer.footprint.written)
+    and layer.unlayer_at < @kept.size
+    and @kept[..layer.unlayer_at].reversed() == joined(layer.after.groups)
+    and @kept[layer.unlayer_at + 1..].reversed() == @contents(layer)
+    and every x: Int, y: Int {
+      if area.covers(x, y) {
+        layer.hidden_after.is_set(x - area.left, y - area.top)
+          == hides(joined(@progress.unfolded[last + 1..]), x, y)
+      }
+    }
 }

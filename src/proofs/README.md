@@ -17,4 +17,5 @@ Each file builds on those above it.
 | ranges.stet | Valid unfolded groups can be put together from the end of the list backward. |
 | one_fold.stet | Folded paint draws and hides just what its layer did. |
 | after_folds.stet | The real groups are so like the unfolded ones that they keep the rules too. |
+| steps.stet | Each step that ../trim.stet takes keeps all of the above true. |
 | conclusion.stet | Once the whole list is done, each rule in ../spec/rules.stet holds. |

@@ -1,6 +1,7 @@
 // How the groups of before_folds.stet change when layers are folded, and why they still keep the
 // rules.
 import ../display_list { Op }
+import ../fold { is_color_for }
 import ../nesting { are_lines_rising, is_nested }
 import ../spec/meaning {
   Screen, after_layer, hides, is_erasing, is_paint, opacity_of, open_layer, pixel_after,
@@ -93,6 +94,30 @@ pub spec fn is_layer_kept(groups: [List<Op>], ops: [Op], first: Int, last: Int) 
 pub spec fn Progress.begins_at(self, index: Int) -> Bool {
   @is_sized() and 0 <= index <= @ops.size and every i in 0..index {
     @unfolded[i].is_empty() and @groups[i].is_empty() and not @is_folded[i]
+  }
+}
+
+// Whether the operations from `index` on are the ones that have been trimmed.
+pub spec fn Progress.is_at(self, index: Int) -> Bool { @begins_at(index) and @is_right() }
+
+// Whether nothing has changed from `index` on.
+pub spec fn Progress.ends_like(self, earlier: Progress, index: Int) -> Bool {
+  @is_sized()
+    and earlier.is_sized()
+    and @ops == earlier.ops
+    and 0 <= index <= @ops.size
+    and @unfolded[index..] == earlier.unfolded[index..]
+    and @groups[index..] == earlier.groups[index..]
+    and @is_folded[index..] == earlier.is_folded[index..]
+}
+
+pub spec fn Progress.with_pieces(self, index: Int, pieces: [Op]) -> Progress {
+  require @is_sized(), 0 <= index < @ops.size
+
+  Progress {
+    ..self,
+    unfolded: @unfolded.with_item_at(index, pieces),
+    groups: @groups.with_item_at(index, pieces),
   }
 }
 
@@ -487,19 +512,20 @@ proof fn Progress.folds_one_paint(self, i: Int, folded: [Op], opacity: u8) {
   prove color.rgb() == plain_color(@ops[i]).rgb() and not color.is_opaque()
 }
 
-// A layer may go if nothing remains in it, or only paint that folds to nothing.
+// Whether nothing remains in a layer, or only paint that folds to nothing.
+pub spec fn leaves_nothing(contents: [Op], opacity: u8) -> Bool {
+  model = contents.last() else return true
+  is_color_for(folded_color(model, opacity), contents, opacity)
+    and folded_color(model, opacity).alpha() == 0
+}
+
 pub proof fn Progress.may_drop(self, first: Int, last: Int) {
   require @is_at_layer(first, last), is_nested(@ops), are_lines_rising(@ops)
   require not is_erasing(@ops[..last])
 
   spec (contents, opacity) = (joined(@groups[first + 1..last]), opacity_of(@ops[first]))
 
-  require opacity > 0
-  require if contents.last() is some(model) {
-    (every piece in contents { piece.line == model.line })
-      and is_exact(model, opacity)
-      and folded_color(model, opacity).alpha() == 0
-  }
+  require opacity > 0, leaves_nothing(contents, opacity)
 
   spec later = joined(@unfolded[last + 1..])
   claim changes_no_pixel(@ops, first, last, later)
