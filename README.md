@@ -176,10 +176,10 @@ list, with layers or without, and every `--op-cost` (the claims are on `trim`, i
 - It writes no pixel more often than yours does.
 - Paint is kept unless opaque paint or a screen copy covers it later. So translucent paint hides
   nothing, and nor does paint in a later layer whose opacity is below 255. Paint that does nothing
-  needn't be kept: clear paint that's blended, a pixel copied onto itself, and all in a layer at 0
-  or in a translucent one that changes no uncovered pixel, as when its paint folds to alpha 0.
+  needn't be kept: clear paint that's blended, a pixel copied onto itself, all in a layer at 0,
+  and a fill or a polygon whose folded alpha is 0.
 - Wherever a translucent layer is seen, what's beneath it has the color that it had in your list.
-  This leaves out layers that are inside a folded one, or one that changes no uncovered pixel.
+  This leaves out layers that are inside a folded one, or one whose paint folds to alpha 0.
 - Each pixel that a remaining screen copy reads has the color that it had at that point in your
   list, even if it's covered afterward.
 - No fill, polygon, image or screen copy is left that opaque paint wholly covers before it's read
@@ -221,7 +221,6 @@ These are only tested:
   CR LF give the same trimmed list, report and pictures.
 - The numbers in the report, and the heat map.
 - The labels, and that folded paint has just the formula's alpha and the same pieces as before.
-- That the only paint to go with a translucent layer is waste, or has a folded alpha of 0.
 - How much is saved: which holes are cut out, that each extra piece pays for itself, and that a
   layer is as small as it can be.
 - How long it takes, and which paint the allowance for finding holes applies to.

@@ -14,10 +14,9 @@ import ./spec/rules {
   leaves_only_needed_layers, writes_no_pixel_more,
 }
 import ./spec/terms { can_fold, is_layer, joined }
-import ./proofs/after_folds { Progress, leaves_nothing }
+import ./proofs/after_folds { Progress }
 import ./proofs/conclusion
-import ./proofs/ranges
-import ./proofs/steps
+import ./proofs/steps { leaves_nothing }
 
 pub data Trimmed {
   list: DisplayList,  // a polygon's area may reach outside a shrunk layer, though its pixels don't
@@ -148,12 +147,12 @@ fn Trimmer.trim_layer(edit self, list: Nesting, first: Int, last: Int, edit oute
   match opacity {
     0 => {
       for index in first..last { @wasted[index] = list.ops[index].pixels_written() }
-      proof ranges.erase_layer(@progress.unfolded, list.ops, first, last)
+      proof steps.erase_layer(@progress, first, last)
     }
     255 => {
       @wasted[first] = list.ops[first].pixels_written()
       @trim_range(list, first + 1, last, edit outer)
-      proof ranges.unwrap_layer(@progress.unfolded, list.ops, first, last)
+      proof steps.unwrap_layer(@progress, old @progress, first, last)
     }
     else => @trim_translucent(list, first, last, opacity, edit outer)
   }

@@ -17,5 +17,6 @@ Each file builds on those above it.
 | ranges.stet | Valid unfolded groups can be put together from the end of the list backward. |
 | one_fold.stet | Folded paint draws and hides just what its layer did. |
 | after_folds.stet | The real groups are so like the unfolded ones that they keep the rules too. |
+| vanishing.stet | The only paint to go with a translucent layer is waste, or has a folded alpha of 0. |
 | steps.stet | Each step that ../trim.stet takes keeps all of the above true. |
 | conclusion.stet | Once the whole list is done, each rule in ../spec/rules.stet holds. |

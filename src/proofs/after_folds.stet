@@ -1,24 +1,26 @@
 // How the groups of before_folds.stet change when layers are folded, and why they still keep the
 // rules.
+import ../color { Color }
 import ../display_list { Op }
 import ../fold { is_color_for }
 import ../nesting { are_lines_rising, is_nested }
 import ../spec/meaning {
-  Screen, after_layer, hides, is_erasing, is_paint, opacity_of, open_layer, pixel_after,
+  Screen, affects, after_layer, hides, is_erasing, is_paint, opacity_of, open_layer, pixel_after,
   times_written, writes,
 }
 import ../spec/rules { is_same_beneath, is_shown_layer, reads_the_same }
 import ../spec/terms {
-  are_folded_from, are_lean, are_pieces_of, can_fold, folded_color, has_one_left, has_same_shape,
-  is_exact, is_gone_or_needed, is_in_fold, is_layer, is_plain, is_seen, joined, plain_color,
+  are_folded_from, are_lean, are_pieces_of, blended_color, can_fold, folded_color, has_one_left,
+  has_same_shape, is_exact, is_gone_or_needed, is_in_fold, is_in_vanished_layer, is_layer, is_plain,
+  is_seen, joined, plain_color,
 }
 import ./before_folds {
-  can_replace_list, changes_no_pixel, is_valid_group, nesting_step, split_at, split_between,
-  stays_open,
+  can_replace_list, changes_no_pixel, is_valid_group, nesting_step, no_pieces, split_at,
+  split_between, stays_open,
 }
 import ./one_fold { Earlier, are_one_paint, are_recolored, draw_alike, hide_alike, is_fold }
 import ./one_paint { paint_keeps_nesting, pieces_hide }
-import ./ranges { is_finished_range, no_pieces, split_layer }
+import ./ranges { is_finished_range, split_layer }
 
 // What has become of each operation. `unfolded` has the pieces that it would have if no layer were
 // folded, and `groups` those that it really has.
@@ -489,6 +491,33 @@ proof fn Progress.is_one_paint(self, i: Int) {
   }
 }
 
+// What the one paint in a layer was without folding, and how it's blended now.
+pub proof fn Progress.lone_paint(self, first: Int, last: Int, color: Color) {
+  require @is_at_layer(first, last), are_lines_rising(@ops)
+
+  spec (contents, only) = (joined(@groups[first + 1..last]), first_left(@groups))
+
+  require is_color_for(color, contents, opacity_of(@ops[first]))
+
+  claim first < only < last, not contents.is_empty(), contents[0].line == @ops[only].line
+  claim is_plain(contents[0].paint), blended_color(contents[0]).alpha() > 0
+  claim blended_color(contents[0]) == blended_color(contents[contents.size - 1])
+  claim every i in first + 1..last {
+    i == only or not is_paint(@ops[i]) or @unfolded[i].is_empty()
+  }
+
+  @has_one_paint(first, last)
+  prove @is_right_at(only) and is_valid_group(@unfolded, @ops, only)
+  @is_one_paint(only)
+  @keeps_lines(only)
+  prove any x: Int, y: Int { affects(contents[0], x, y) }
+  prove every i in first + 1..last {
+    i == only or not is_paint(@ops[i]) or @unfolded[i].is_empty()
+  } by {
+    prove @is_right_at(i)
+  }
+}
+
 proof fn Progress.folds_one_paint(self, i: Int, folded: [Op], opacity: u8) {
   require @is_sized(), 0 <= i < @ops.size, @is_right_at(i), is_valid_group(@unfolded, @ops, i)
   require not @groups[i].is_empty()
@@ -512,30 +541,20 @@ proof fn Progress.folds_one_paint(self, i: Int, folded: [Op], opacity: u8) {
   prove color.rgb() == plain_color(@ops[i]).rgb() and not color.is_opaque()
 }
 
-// Whether nothing remains in a layer, or only paint that folds to nothing.
-pub spec fn leaves_nothing(contents: [Op], opacity: u8) -> Bool {
-  model = contents.last() else return true
-  is_color_for(folded_color(model, opacity), contents, opacity)
-    and folded_color(model, opacity).alpha() == 0
-}
-
-pub proof fn Progress.may_drop(self, first: Int, last: Int) {
+pub proof fn Progress.clear_fold_changes_nothing(self, first: Int, last: Int, color: Color) {
   require @is_at_layer(first, last), is_nested(@ops), are_lines_rising(@ops)
   require not is_erasing(@ops[..last])
 
   spec (contents, opacity) = (joined(@groups[first + 1..last]), opacity_of(@ops[first]))
 
-  require opacity > 0, leaves_nothing(contents, opacity)
+  require opacity > 0, is_color_for(color, contents, opacity), color.alpha() == 0
 
   spec later = joined(@unfolded[last + 1..])
   claim changes_no_pixel(@ops, first, last, later)
   claim hide_alike(joined(@unfolded[first + 1..]), later)
 
-  if not contents.is_empty() {
-    @has_one_paint(first, last)
-    @is_one_paint(first_left(@groups))
-  }
-
+  @has_one_paint(first, last)
+  @is_one_paint(first_left(@groups))
   @hides_alike(first + 1)
   stays_open(@ops, last)
   prove not is_in_fold(@ops, @is_folded, last)
@@ -783,6 +802,16 @@ pub proof fn Progress.layer_keeps_rules(self, first: Int, last: Int) {
   @range_is_whole(first + 1, last)
 }
 
+// A layer that's gone with nothing folded is gone in the real groups too.
+pub proof fn Progress.vanishes_alike(self, i: Int) {
+  require @is_right(), @is_sized(), can_replace_list(@unfolded, @ops), 0 <= i < @ops.size
+  claim if is_in_vanished_layer(@ops, @unfolded, i) { is_in_vanished_layer(@ops, @groups, i) }
+
+  prove every j in 0..@ops.size { not @unfolded[j].is_empty() or @groups[j].is_empty() } by {
+    prove @is_right_at(j)
+  }
+}
+
 pub proof fn Progress.copy_reads_the_same(self, i: Int) {
   require @is_right(), @is_sized(), can_replace_list(@unfolded, @ops), 0 <= i < @ops.size
   claim reads_the_same(@ops, @groups, i)
@@ -794,9 +823,10 @@ pub proof fn Progress.copy_reads_the_same(self, i: Int) {
 
 pub proof fn Progress.beneath_is_the_same(self, first: Int, last: Int) {
   require @is_right(), @is_sized(), can_replace_list(@unfolded, @ops)
-  require is_shown_layer(@ops, @is_folded, first, last)
+  require is_shown_layer(@ops, @groups, @is_folded, first, last)
   claim is_same_beneath(@ops, @groups, first, last)
 
+  @vanishes_alike(first)
   before_folds.beneath_is_the_same(@unfolded, @ops, last)
   fold_ends_outside(@ops, @is_folded, first, last)
   @is_alike_at(first)

@@ -8,7 +8,8 @@ import ../spec/meaning {
 }
 import ../spec/rules { is_kept_unless_covered }
 import ../spec/terms {
-  are_lean, are_pieces_of, is_covered, is_gone_or_needed, is_idle, is_in_idle_layer, joined,
+  are_lean, are_pieces_of, folds_to_nothing, is_covered, is_gone_or_needed, is_in_vanished_layer,
+  joined,
 }
 import ./one_paint {
   agree, paint_keeps_nesting, paint_step, pieces_hide, stand_for, unpainted_is_unchanged,
@@ -77,16 +78,30 @@ pub spec fn goes_with_its_layer(groups: [List<Op>], ops: [Op], i: Int, end: Int)
   }
 }
 
-// Whether a layer ends at `last` that's dropped, and changed nothing that's seen.
+// Whether a layer ends at `last` that's dropped since its paint folds to alpha 0. That the later
+// groups hide only what's covered is true of any whole list, but isn't known until the list is
+// done.
 pub spec fn ends_vanished_layer(groups: [List<Op>], ops: [Op], last: Int) -> Bool {
   require 0 <= last < ops.size, groups.size == ops.size
 
-  first = open_layer(ops[..last])
+  (first, later) = (open_layer(ops[..last]), joined(groups[last + 1..]))
   ops[last].paint is :unlayer
     and first >= 0
     and opacity_of(ops[first]) < 255
     and groups[last].is_empty()
-    and changes_no_pixel(ops, first, last, joined(groups[last + 1..]))
+    and changes_no_pixel(ops, first, last, later)
+    and (not hides_only_covered(later, ops, last) or folds_to_nothing(ops, first, last))
+}
+
+// Whether my list covers each pixel that `later` hides, after operation `i`.
+pub spec fn hides_only_covered(later: [Op], ops: [Op], i: Int) -> Bool {
+  opaque
+
+  require 0 <= i
+
+  every x: Int, y: Int {
+    if hides(later, x, y) { is_covered(ops, i, ops.size, x, y) }
+  }
 }
 
 // Whether a layer leaves each pixel as it was, apart from those that `later` hides.
@@ -111,6 +126,14 @@ pub proof fn split_between(groups: [List<Op>], from: Int, to: Int) {
   require 0 <= from <= to <= groups.size
   claim joined(groups[from..]) == joined(groups[from..to]) + joined(groups[to..])
   claim joined(groups[..to]) == joined(groups[..from]) + joined(groups[from..to])
+}
+
+pub proof fn no_pieces(groups: [List<Op>], start: Int, end: Int) {
+  require 0 <= start <= end <= groups.size
+  decreases end - start
+  claim joined(groups[start..end]).is_empty() == every i in start..end { groups[i].is_empty() }
+
+  if start < end { no_pieces(groups, start + 1, end) }
 }
 
 // What one more operation does to the layers that are open.
@@ -442,8 +465,18 @@ pub proof fn no_more_writes(groups: [List<Op>], ops: [Op], count: Int) {
 }
 
 // Whatever the trimmed list hides, my list covers with opaque paint.
-proof fn only_opaque_hides(groups: [List<Op>], ops: [Op], i: Int, end: Int, x: Int, y: Int) {
-  require can_replace_list(groups, ops), 0 <= i < end <= ops.size, fading_layer(ops[..end]) <= i
+pub proof fn only_opaque_hides(
+  groups: [List<Op>],
+  ops: [Op],
+  from: Int,
+  to: Int,
+  i: Int,
+  end: Int,
+  x: Int,
+  y: Int,
+) {
+  require is_nested(ops), can_replace_range(groups, ops, from, to)
+  require from <= i < end <= to, fading_layer(ops[..end]) <= i
   require hides(joined(groups[i + 1..]), x, y)
   decreases end
   claim is_covered(ops, i, end, x, y) or hides(joined(groups[end..]), x, y)
@@ -461,6 +494,8 @@ proof fn only_opaque_hides(groups: [List<Op>], ops: [Op], i: Int, end: Int, x: I
     only_opaque_hides(
       groups,
       ops,
+      from,
+      to,
       i,
       if fading_layer(ops[..last]) <= i { last } else { open_layer(ops[..last]) },
       x,
@@ -469,53 +504,51 @@ proof fn only_opaque_hides(groups: [List<Op>], ops: [Op], i: Int, end: Int, x: I
   }
 }
 
-proof fn only_idle_layers_fade(groups: [List<Op>], ops: [Op], i: Int) {
+proof fn list_hides_only_covered(groups: [List<Op>], ops: [Op], i: Int) {
   require can_replace_list(groups, ops), 0 <= i < ops.size
-  claim if goes_with_its_layer(groups, ops, i, ops.size) {
-    is_in_idle_layer(ops, i) and groups[i].is_empty()
-  }
+  claim hides_only_covered(joined(groups[i + 1..]), ops, i)
 
-  prove every last in i..ops.size {
-    first = open_layer(ops[..last])
-    if ends_vanished_layer(groups, ops, last) and first < i {
-      is_idle(ops, first, last) and groups[i].is_empty()
-    }
+  prove every x: Int, y: Int {
+    if hides(joined(groups[i + 1..]), x, y) { is_covered(ops, i, ops.size, x, y) }
   } by {
-    if ends_vanished_layer(groups, ops, last) and open_layer(ops[..last]) < i {
-      faded_layer_is_idle(groups, ops, i, last)
-    }
+    only_opaque_hides(groups, ops, 0, ops.size, i, ops.size, x, y)
   }
 }
 
-proof fn faded_layer_is_idle(groups: [List<Op>], ops: [Op], i: Int, last: Int) {
+proof fn goes_only_with_vanished_layer(groups: [List<Op>], ops: [Op], i: Int) {
+  require can_replace_list(groups, ops), 0 <= i < ops.size
+  claim if goes_with_its_layer(groups, ops, i, ops.size) {
+    is_in_vanished_layer(ops, groups, i) and groups[i].is_empty()
+  }
+
+  prove every last in i..ops.size {
+    if ends_vanished_layer(groups, ops, last) and open_layer(ops[..last]) < i {
+      is_in_vanished_layer(ops, groups, i) and groups[i].is_empty()
+    }
+  } by {
+    vanished_layer_is_gone(groups, ops, last)
+  }
+}
+
+proof fn vanished_layer_is_gone(groups: [List<Op>], ops: [Op], last: Int) {
   require can_replace_list(groups, ops),
-    0 <= i <= last < ops.size,
+    0 <= last < ops.size,
     ends_vanished_layer(groups, ops, last)
 
   spec first = open_layer(ops[..last])
-
-  require first < i
-
-  claim is_idle(ops, first, last), groups[i].is_empty()
+  claim folds_to_nothing(ops, first, last), every j in first..last + 1 { groups[j].is_empty() }
 
   prove is_valid_group(groups, ops, last)
-  prove every x: Int, y: Int {
-    if hides(joined(groups[last + 1..]), x, y) { is_covered(ops, last, ops.size, x, y) }
-  } by {
-    only_opaque_hides(groups, ops, last, ops.size, x, y)
-  }
+  no_pieces(groups, first + 1, last)
+  list_hides_only_covered(groups, ops, last)
 }
 
 pub proof fn uncovered_paint_is_kept(groups: [List<Op>], ops: [Op], i: Int) {
   require can_replace_list(groups, ops), 0 <= i < ops.size
   claim is_kept_unless_covered(ops, groups, i)
 
-  only_idle_layers_fade(groups, ops, i)
-  prove every x: Int, y: Int {
-    if hides(joined(groups[i + 1..]), x, y) { is_covered(ops, i, ops.size, x, y) }
-  } by {
-    only_opaque_hides(groups, ops, i, ops.size, x, y)
-  }
+  goes_only_with_vanished_layer(groups, ops, i)
+  list_hides_only_covered(groups, ops, i)
 }
 
 pub proof fn copy_reads_the_same(groups: [List<Op>], ops: [Op], i: Int) {
@@ -530,7 +563,7 @@ pub proof fn copy_reads_the_same(groups: [List<Op>], ops: [Op], i: Int) {
 
   prove is_valid_group(groups, ops, i)
 
-  only_idle_layers_fade(groups, ops, i)
+  goes_only_with_vanished_layer(groups, ops, i)
 
   split_at(groups, i)
 }
@@ -541,14 +574,14 @@ pub proof fn beneath_is_the_same(groups: [List<Op>], ops: [Op], last: Int) {
   spec first = open_layer(ops[..last])
 
   require first >= 0, opacity_of(ops[first]) < 255, not is_erasing(ops[..first])
-  require not is_in_idle_layer(ops, first)
+  require not is_in_vanished_layer(ops, groups, first)
 
   claim every start: Screen, x: Int, y: Int {
     if not hides(joined(groups[last + 1..]), x, y) {
       pixel_after(joined(groups[..first]), start, x, y) == pixel_after(ops[..first], start, x, y)
     }
   } by {
-    only_idle_layers_fade(groups, ops, first)
+    goes_only_with_vanished_layer(groups, ops, first)
     same_unless_hidden(groups, ops, 0, ops.size, first, start, x, y)
     layer_hides_nothing(groups, ops, last, x, y)
   }

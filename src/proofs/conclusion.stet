@@ -1,11 +1,13 @@
 // Why a list that's been trimmed from end to end keeps each of the rules in ../spec/rules.stet.
+import ../display_list { Op }
+import ../spec/meaning { affects, is_erasing, times_written, writes_opaquely }
 import ../spec/rules {
   draws_the_same_pixels, folds_leave_one_paint, is_kept_unless_covered, is_made_of_pieces,
   is_same_beneath, is_shown_layer, keeps_uncovered_paint, keeps_what_copies_read,
   keeps_what_layers_show, leaves_nothing_to_fold, leaves_only_lean_paint, leaves_only_needed_layers,
   reads_the_same, writes_no_pixel_more,
 }
-import ../spec/terms { is_layer, joined }
+import ../spec/terms { folds_to_nothing, is_covered, is_layer, is_waste, joined }
 import ./after_folds { Progress }
 import ./before_folds { can_replace_list }
 
@@ -27,12 +29,15 @@ pub proof fn keeps_the_rules(done: Progress) {
   before_folds.no_more_writes(groups, ops, ops.size)
   prove every i in 0..ops.size { is_kept_unless_covered(ops, groups, i) } by {
     before_folds.uncovered_paint_is_kept(done.unfolded, ops, i)
+    done.vanishes_alike(i)
   }
 
   prove every i in 0..ops.size { reads_the_same(ops, groups, i) } by { done.copy_reads_the_same(i) }
 
   prove every first in 0..ops.size, last in 0..ops.size {
-    if is_shown_layer(ops, is_folded, first, last) { is_same_beneath(ops, groups, first, last) }
+    if is_shown_layer(ops, groups, is_folded, first, last) {
+      is_same_beneath(ops, groups, first, last)
+    }
   } by {
     done.beneath_is_the_same(first, last)
   }
@@ -42,4 +47,21 @@ pub proof fn keeps_the_rules(done: Progress) {
   } by {
     done.layer_keeps_rules(first, last)
   }
+}
+
+// The rule that paint is kept lets off no more than it should. Two fills in one layer have to stay,
+// even if they're so faint that the layer changes no pixel.
+pub proof fn two_faint_fills_stay(ops: [Op], groups: [List<Op>], x: Int, y: Int) {
+  require ops.size == 4, ops[0].paint is :layer(1..=254), ops[3].paint is :unlayer
+  require every i in 1..3 { affects(ops[i], x, y) and not writes_opaquely(ops[i], x, y) }
+  require keeps_uncovered_paint(ops, groups)
+  claim times_written(groups[1], x, y) == 1, times_written(groups[2], x, y) == 1
+
+  prove every i in 1..3 { not is_erasing(ops[..i]) and not is_covered(ops, i, 4, x, y) }
+  prove every first in 0..4, last in 0..4 {
+    not is_layer(ops, first, last) or (first, last) == (0, 3)
+  }
+
+  prove not is_waste(ops, 1) and not is_waste(ops, 2)
+  prove not folds_to_nothing(ops, 0, 3)
 }

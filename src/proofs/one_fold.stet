@@ -246,9 +246,9 @@ pub proof fn fold_hides_nothing(layer: Op, contents: [Op], unlayer: Op, folded: 
   }
 }
 
-// Whether a layer holds nothing, or one paint that folds exactly to an alpha of 0.
+// Whether a layer holds one paint, which folds exactly to an alpha of 0.
 pub spec fn folds_to_clear(contents: [Op], opacity: u8) -> Bool {
-  model = contents.last() else return true
+  model = contents.last() else return false
   are_one_paint(contents, model)
     and is_exact(model, opacity)
     and folded_color(model, opacity).alpha() == 0

@@ -8,9 +8,10 @@ import ../spec/meaning {
 }
 import ../spec/terms { are_lean, is_layer, is_seen, joined }
 import ./before_folds {
-  can_replace_range, changes_no_pixel, ends_vanished_layer, is_paired_from, is_valid_group,
-  keeps_paint, split_at, split_between, stays_open,
+  can_replace_range, ends_vanished_layer, is_paired_from, is_valid_group, keeps_paint, no_pieces,
+  split_at, split_between, stays_open,
 }
+import ./one_fold { hide_alike }
 import ./one_paint { paint_keeps_nesting, stand_for }
 
 // The groups can replace a range, leave no layer half done, and are seen unless they're empty.
@@ -78,14 +79,6 @@ proof fn is_all_erased(ops: [Op], start: Int, end: Int) {
   }
 }
 
-pub proof fn no_pieces(groups: [List<Op>], start: Int, end: Int) {
-  require 0 <= start <= end <= groups.size
-  decreases end - start
-  claim joined(groups[start..end]).is_empty() == every i in start..end { groups[i].is_empty() }
-
-  if start < end { no_pieces(groups, start + 1, end) }
-}
-
 // A range may be left with no pieces if none of its paint needs any.
 proof fn drop_all(groups: [List<Op>], ops: [Op], start: Int, end: Int) {
   require groups.size == ops.size, 0 <= start <= end <= ops.size
@@ -109,17 +102,51 @@ pub proof fn erase_layer(groups: [List<Op>], ops: [Op], first: Int, last: Int) {
   drop_all(groups, ops, first, last + 1)
 }
 
-pub proof fn drop_layer(groups: [List<Op>], ops: [Op], first: Int, last: Int) {
-  require groups.size == ops.size, is_layer(ops, first, last), opacity_of(ops[first]) < 255
+// `groups` still has the `unlayer` of a layer in which nothing remains, and `next` doesn't.
+pub proof fn drop_empty_layer(
+  groups: [List<Op>],
+  next: [List<Op>],
+  ops: [Op],
+  first: Int,
+  last: Int,
+) {
+  require groups.size == ops.size, next.size == ops.size, is_layer(ops, first, last)
+  require is_finished_range(groups, ops, first + 1, last),
+    joined(groups[first + 1..last]).is_empty()
+  require groups[last] == [ops[last]], next[last + 1..] == groups[last + 1..]
+  require every i in first..last + 1 { next[i].is_empty() }
+  claim is_finished_range(next, ops, first, last + 1), joined(next[first..last + 1]).is_empty()
+  claim hide_alike(joined(next[first..]), joined(groups[first + 1..]))
+
+  no_pieces(groups, first + 1, last)
+  split_at(groups, last)
+  prove every i in first..last { hide_alike(joined(next[i + 1..]), joined(groups[i + 1..])) } by {
+    no_pieces(groups, i + 1, last)
+    no_pieces(next, i + 1, last + 1)
+    split_between(groups, i + 1, last)
+    split_between(next, i + 1, last + 1)
+  }
+
+  prove every i in first + 1..last {
+    if ends_vanished_layer(groups, ops, i) { ends_vanished_layer(next, ops, i) }
+  }
+
+  prove every i in first + 1..last { keeps_paint(next, ops, i, last + 1) } by {
+    prove keeps_paint(groups, ops, i, last)
+  }
+
+  drop_all(next, ops, first, last + 1)
+}
+
+pub proof fn drop_vanished_layer(groups: [List<Op>], ops: [Op], first: Int, last: Int) {
+  require groups.size == ops.size,
+    is_layer(ops, first, last),
+    ends_vanished_layer(groups, ops, last)
   require every i in first..last + 1 { groups[i].is_empty() }
-  require changes_no_pixel(ops, first, last, joined(groups[last + 1..]))
   claim is_finished_range(groups, ops, first, last + 1), joined(groups[first..last + 1]).is_empty()
   claim joined(groups[first..]) == joined(groups[last + 1..])
 
   stays_open(ops, last)
-
-  // None of the paint inside needs any pieces, since the layer as a whole changes nothing.
-  prove ends_vanished_layer(groups, ops, last)
   drop_all(groups, ops, first, last + 1)
 }
 

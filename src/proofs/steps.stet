@@ -4,13 +4,14 @@ import ../display_list { Op }
 import ../fold { is_color_for }
 import ../geometry { Rect }
 import ../nesting { are_lines_rising, is_nested }
-import ../spec/meaning { hides, is_erasing, is_paint, opacity_of, times_written }
-import ../spec/terms { are_lean, can_fold, is_layer, joined }
-import ./after_folds { Progress, first_left, leaves_nothing }
-import ./before_folds { split_at }
+import ../spec/meaning { fading_layer, hides, is_erasing, is_paint, opacity_of, times_written }
+import ../spec/terms { are_lean, can_fold, folded_color, is_layer, joined }
+import ./after_folds { Progress, first_left }
+import ./before_folds { hides_only_covered, nesting_step, no_pieces, split_at, split_between }
 import ./one_fold { are_recolored, hide_alike }
 import ./one_paint { stand_for }
-import ./ranges { is_finished_range }
+import ./ranges { is_finished_range, split_layer }
+import ./vanishing { is_folded_up_to }
 
 pub spec fn untrimmed(ops: [Op]) -> Progress {
   no_pieces = ops.map(_ => List<Op>())
@@ -23,6 +24,8 @@ pub spec fn has_trimmed(now: Progress, earlier: Progress, start: Int, end: Int) 
     and start <= end
     and now.ends_like(earlier, end)
     and is_finished_range(now.unfolded, now.ops, start, end)
+    and fading_layer(now.ops[..start]) == fading_layer(now.ops[..end])
+    and is_folded_up_to(joined(now.groups[start..end]), now.ops, fading_layer(now.ops[..end]))
 }
 
 pub proof fn join(
@@ -40,6 +43,9 @@ pub proof fn join(
 
   ranges.earlier_groups_are_free(between.unfolded, now.unfolded, now.ops, middle, end)
   ranges.join(now.unfolded, now.ops, start, middle, end)
+  prove now.groups[middle..end] == between.groups[middle..end]
+  prove joined(now.groups[start..end])
+    == joined(now.groups[start..middle]) + joined(between.groups[middle..end])
 }
 
 pub proof fn add_paint(now: Progress, index: Int, pieces: [Op]) {
@@ -59,6 +65,34 @@ pub proof fn add_paint(now: Progress, index: Int, pieces: [Op]) {
   ranges.add_paint(next.unfolded, now.ops, index)
   split_at(next.unfolded, index)
   now.add(next, index)
+  nesting_step(now.ops, index)
+  prove joined(next.groups[index..index + 1]) == pieces
+  vanishing.paint_has_its_own_color(pieces, now.ops, index, later)
+}
+
+pub proof fn erase_layer(now: Progress, first: Int, last: Int) {
+  require now.is_at(last + 1), is_layer(now.ops, first, last), opacity_of(now.ops[first]) == 0
+  claim has_trimmed(now, now, first, last + 1), joined(now.unfolded[first..last + 1]).is_empty()
+  claim joined(now.unfolded[first..]) == joined(now.unfolded[last + 1..])
+
+  ranges.erase_layer(now.unfolded, now.ops, first, last)
+  nesting_step(now.ops, last)
+  no_pieces(now.groups, first, last + 1)
+}
+
+pub proof fn unwrap_layer(now: Progress, after: Progress, first: Int, last: Int) {
+  require after.is_at(last + 1), has_trimmed(now, after, first + 1, last)
+  require is_layer(now.ops, first, last), opacity_of(now.ops[first]) == 255
+  claim has_trimmed(now, after, first, last + 1)
+  claim joined(now.unfolded[first..last + 1]) == joined(now.unfolded[first + 1..last])
+  claim joined(now.unfolded[first..]) == joined(now.unfolded[first + 1..])
+
+  prove now.unfolded[last] == after.unfolded[last] and now.groups[last] == after.groups[last]
+
+  ranges.unwrap_layer(now.unfolded, now.ops, first, last)
+  nesting_step(now.ops, first)
+  nesting_step(now.ops, last)
+  split_layer(now.groups, first, last)
 }
 
 pub proof fn add_unlayer(now: Progress, last: Int) {
@@ -78,6 +112,7 @@ pub spec fn is_in_layer(now: Progress, after: Progress, first: Int, last: Int) -
   now.is_at_layer(first, last)
     and after.is_at(last + 1)
     and now.ends_like(after, last + 1)
+    and is_folded_up_to(joined(now.groups[first + 1..last]), now.ops, first)
     and 0 < opacity_of(now.ops[first]) < 255
     and not is_erasing(now.ops[..first])
     and is_nested(now.ops)
@@ -99,16 +134,38 @@ pub proof fn add_contents(now: Progress, after: Progress, first: Int, last: Int)
   after.hides_alike(last + 1)
 }
 
+// Whether nothing remains in a layer, or only paint that folds to an alpha of 0.
+pub spec fn leaves_nothing(contents: [Op], opacity: u8) -> Bool {
+  model = contents.last() else return true
+  is_color_for(folded_color(model, opacity), contents, opacity)
+    and folded_color(model, opacity).alpha() == 0
+}
+
 // Dropping a layer goes back to `after`.
 pub proof fn drop_layer(now: Progress, after: Progress, first: Int, last: Int) {
   require is_in_layer(now, after, first, last)
-  require leaves_nothing(joined(now.groups[first + 1..last]), opacity_of(now.ops[first]))
+
+  spec (contents, opacity) = (joined(now.groups[first + 1..last]), opacity_of(now.ops[first]))
+
+  require leaves_nothing(contents, opacity)
+
   claim has_trimmed(after, after, first, last + 1), not now.is_folded[last]
   claim joined(after.unfolded[first..last + 1]).is_empty()
   claim hide_alike(joined(after.unfolded[first..]), joined(now.unfolded[first + 1..]))
 
-  now.may_drop(first, last)
-  ranges.drop_layer(after.unfolded, now.ops, first, last)
+  nesting_step(now.ops, last)
+  no_pieces(after.groups, first, last + 1)
+  if contents.last() is some(model) {
+    now.clear_fold_changes_nothing(first, last, folded_color(model, opacity))
+    if hides_only_covered(joined(now.unfolded[last + 1..]), now.ops, last) {
+      vanishing.layer_folds_to_nothing(now, first, last, folded_color(model, opacity))
+    }
+
+    ranges.drop_vanished_layer(after.unfolded, now.ops, first, last)
+  } else {
+    now.contents(first, last)
+    ranges.drop_empty_layer(now.unfolded, after.unfolded, now.ops, first, last)
+  }
 }
 
 pub spec fn with_layer(now: Progress, first: Int, area: Rect) -> Progress {
@@ -169,6 +226,8 @@ pub proof fn keep_layer(now: Progress, after: Progress, first: Int, last: Int, a
 
   shrink_layer(now, after, first, last, area)
   now.keep(next, first, last)
+  nesting_step(now.ops, last)
+  split_layer(next.groups, first, last)
 }
 
 // `pieces` take the place of all that's left of the layer.
@@ -206,4 +265,9 @@ pub proof fn fold_layer(
   now.has_one_paint(first, last)
   now.fold(with_layer(now, first, area), next, first, first_left(now.groups), last)
   after.hides_alike(last + 1)
+  nesting_step(now.ops, last)
+  next.hides_alike(first)
+  split_between(next.groups, first, last + 1)
+  prove joined(next.groups[first..last + 1]) == pieces
+  vanishing.fold_gives_its_color(now, first, last, pieces, color)
 }

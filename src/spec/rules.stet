@@ -6,7 +6,7 @@ import ./meaning {
 }
 import ./terms {
   are_folded_from, are_lean, are_pieces_of, can_fold, has_one_left, is_covered, is_gone_or_needed,
-  is_in_fold, is_in_idle_layer, is_layer, joined,
+  is_in_fold, is_in_vanished_layer, is_layer, joined,
 }
 
 pub spec fn draws_the_same_pixels(ops: [Op], trimmed: [Op]) -> Bool {
@@ -30,8 +30,8 @@ pub spec fn is_made_of_pieces(ops: [Op], groups: [List<Op>], is_folded: [Bool]) 
   }
 }
 
-// Paint is kept unless it's in a layer that changes nothing, or something opaque covers it later.
-// So translucent paint hides nothing, and nor does any paint in a later layer that fades it.
+// Paint is kept unless it's in a layer at 0, its folded alpha is 0, or something opaque covers it
+// later. So translucent paint hides nothing, and nor does any paint in a later layer that fades it.
 pub spec fn keeps_uncovered_paint(ops: [Op], groups: [List<Op>]) -> Bool {
   groups.size == ops.size and every i in 0..ops.size { is_kept_unless_covered(ops, groups, i) }
 }
@@ -39,7 +39,7 @@ pub spec fn keeps_uncovered_paint(ops: [Op], groups: [List<Op>]) -> Bool {
 pub spec fn is_kept_unless_covered(ops: [Op], groups: [List<Op>], i: Int) -> Bool {
   require 0 <= i < ops.size, groups.size == ops.size
 
-  is_erasing(ops[..i]) or is_in_idle_layer(ops, i) or every x: Int, y: Int {
+  is_erasing(ops[..i]) or is_in_vanished_layer(ops, groups, i) or every x: Int, y: Int {
     if affects(ops[i], x, y) and not is_covered(ops, i, ops.size, x, y) {
       times_written(groups[i], x, y) == 1
     }
@@ -64,7 +64,9 @@ pub spec fn reads_the_same(ops: [Op], groups: [List<Op>], i: Int) -> Bool {
 // Wherever a translucent layer is seen, what's beneath it has the color that it had in my list.
 pub spec fn keeps_what_layers_show(ops: [Op], groups: [List<Op>], is_folded: [Bool]) -> Bool {
   groups.size == ops.size and every first in 0..ops.size, last in 0..ops.size {
-    if is_shown_layer(ops, is_folded, first, last) { is_same_beneath(ops, groups, first, last) }
+    if is_shown_layer(ops, groups, is_folded, first, last) {
+      is_same_beneath(ops, groups, first, last)
+    }
   }
 }
 
@@ -78,12 +80,20 @@ pub spec fn is_same_beneath(ops: [Op], groups: [List<Op>], first: Int, last: Int
   }
 }
 
-// A layer that's folded, or that changes nothing, stands for all the layers inside it.
-pub spec fn is_shown_layer(ops: [Op], is_folded: [Bool], first: Int, last: Int) -> Bool {
+// A layer that's folded, even to alpha 0, stands for all the layers inside it.
+pub spec fn is_shown_layer(
+  ops: [Op],
+  groups: [List<Op>],
+  is_folded: [Bool],
+  first: Int,
+  last: Int,
+) -> Bool {
+  require groups.size == ops.size
+
   is_layer(ops, first, last)
     and opacity_of(ops[first]) < 255
     and not is_erasing(ops[..first])
-    and not is_in_idle_layer(ops, first)
+    and not is_in_vanished_layer(ops, groups, first)
     and not is_in_fold(ops, is_folded, first)
 }
 

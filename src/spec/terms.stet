@@ -3,8 +3,8 @@
 import ../color { Color, Pixel }
 import ../display_list { Op, Paint }
 import ./meaning {
-  Screen, affects, after_layer, color_of, faded, fading_layer, hides, opacity_of, open_layer,
-  painted, pixel_after, times_written, writes, writes_opaquely,
+  affects, after_layer, color_of, faded, fading_layer, hides, is_erasing, opacity_of, open_layer,
+  painted, times_written, writes, writes_opaquely,
 }
 
 pub spec fn joined(groups: [List<Op>]) -> [Op] { groups.flat_map(pieces => pieces) }
@@ -92,12 +92,25 @@ pub spec fn has_same_shape(paint: Paint, other: Paint) -> Bool {
   }
 }
 
-pub spec fn folded_color(piece: Op, opacity: u8) -> Color {
-  color = plain_color(piece)
-  (if piece.mode is :copied { color.with_alpha(255) } else { color }).folded(opacity)
+// Paint in `copy` mode counts as having alpha 255.
+pub spec fn blended_color(piece: Op) -> Color {
+  if piece.mode is :copied { plain_color(piece).with_alpha(255) } else { plain_color(piece) }
 }
 
-// Whether the folded color draws what a piece does inside a layer, whatever is below.
+pub spec fn folded_color(piece: Op, opacity: u8) -> Color { blended_color(piece).folded(opacity) }
+
+// Whether the folded color draws what the color does inside a layer, whatever is below.
+pub spec fn is_exact_for(color: Color, opacity: u8) -> Bool {
+  opaque
+  every below: Pixel {
+    if below <= 0xff_ffff {
+      painted(color.folded(opacity), :blended, below)
+        == faded(painted(color, :blended, below), below, opacity)
+    }
+  }
+}
+
+// The same, of a piece as it's drawn.
 pub spec fn is_exact(piece: Op, opacity: u8) -> Bool {
   opaque
   is_plain(piece.paint) and every below: Pixel {
@@ -146,29 +159,70 @@ pub spec fn has_one_left(groups: [List<Op>], start: Int, end: Int) -> Bool {
   }
 }
 
-// Whether operation `i` is inside a layer that changes no pixel, whatever was on the screen, apart
-// from those that opaque paint covers later. So it is with paint whose folded alpha is 0.
-pub spec fn is_in_idle_layer(ops: [Op], i: Int) -> Bool {
+// Whether operation `i` is inside a layer that has gone whole, since its paint folds to alpha 0.
+pub spec fn is_in_vanished_layer(ops: [Op], groups: [List<Op>], i: Int) -> Bool {
   opaque
 
-  require 0 <= i
+  require 0 <= i < ops.size, groups.size == ops.size
 
-  any last in i..ops.size {
-    first = open_layer(ops[..last])
-    ops[last].paint is :unlayer
-      and 0 <= first < i
-      and opacity_of(ops[first]) < 255
-      and is_idle(ops, first, last)
+  any first in 0..i, last in i..ops.size {
+    folds_to_nothing(ops, first, last) and every j in first..last + 1 { groups[j].is_empty() }
   }
 }
 
-pub spec fn is_idle(ops: [Op], first: Int, last: Int) -> Bool {
+// Whether all that a layer holds is waste, apart from one fill or polygon whose alpha it folds
+// to 0. So it's false of a layer with two faint fills, even if they change no pixel.
+pub spec fn folds_to_nothing(ops: [Op], first: Int, last: Int) -> Bool {
   opaque
 
-  require 0 <= first < last < ops.size
+  decreases last - first
 
-  every start: Screen, x: Int, y: Int {
-    is_covered(ops, last, ops.size, x, y)
-      or pixel_after(ops[..last + 1], start, x, y) == pixel_after(ops[..first], start, x, y)
+  is_layer(ops, first, last) and any only in first + 1..last {
+    is_cleared_by(ops, only, first) and every other in first + 1..last {
+      other == only
+        or is_waste(ops, other)
+        or any inner in first + 1..other, end in other..last { folds_to_nothing(ops, inner, end) }
+    }
   }
+}
+
+// Whether operation `i` is in a layer at 0, or opaque paint later covers all that it affects.
+pub spec fn is_waste(ops: [Op], i: Int) -> Bool {
+  opaque
+
+  require 0 <= i < ops.size
+
+  is_erasing(ops[..i]) or every x: Int, y: Int {
+    if affects(ops[i], x, y) { is_covered(ops, i, ops.size, x, y) }
+  }
+}
+
+// Whether a layer is the one that folds the alpha of operation `i` to 0, and does so exactly.
+pub spec fn is_cleared_by(ops: [Op], i: Int, layer: Int) -> Bool {
+  require 0 <= layer < i < ops.size
+
+  color = color_in_layer(ops, i, layer) else return false
+  opacity = opacity_of(ops[layer])
+  color.alpha() > 0 and is_exact_for(color, opacity) and color.folded(opacity).alpha() == 0
+}
+
+// Returns the color that a fill or a polygon has in a translucent layer around it, once those that
+// are between them have been folded. It's none if any of those can't be folded exactly.
+pub spec fn color_in_layer(ops: [Op], i: Int, layer: Int) -> Color? {
+  require 0 <= i < ops.size
+
+  if is_plain(ops[i].paint) { fold_outward(ops, i, blended_color(ops[i]), layer) } else { none }
+}
+
+pub spec fn fold_outward(ops: [Op], from: Int, color: Color, layer: Int) -> Color? {
+  require 0 <= from <= ops.size
+  decreases from
+
+  around = fading_layer(ops[..from])
+  if around == layer { return color }
+  if around < 0 or around < layer or not is_exact_for(color, opacity_of(ops[around])) {
+    return none
+  }
+
+  fold_outward(ops, around, color.folded(opacity_of(ops[around])), layer)
 }
