@@ -7,7 +7,7 @@ import ./display_list { Mode, Op }
 import ./effort { Effort }
 import ./geometry { Point, Rect, nowhere }
 import ./polygon { Corners }
-import ./tally { Tally }
+import ./tallied_bitmap { TalliedBitmap }
 import ./texture { Texture }
 import ./spec/meaning {
   affects, hides, is_in_shape, is_paint, reads, times_written, writes_opaquely,
@@ -21,8 +21,7 @@ pub type Walk {
 
   // A pixel is set if its value at this point in the list can't affect the final picture. So an
   // operation may paint it or leave it alone, whichever is cheaper.
-  hidden: Bitmap,
-  tally: Tally,  // of `hidden`
+  hidden: TalliedBitmap,
 
   // Scratch space, for the pixels that the current operation needn't paint, and for those of them
   // that a polygon would.
@@ -37,15 +36,15 @@ pub data Outcome {
 
 // Whether `later` is the part of the trimmed list that the walk has passed.
 pub spec fn Walk.is_before(self, later: [Op]) -> Bool {
-  every x: Int, y: Int { @hidden.is_set(x, y) == hides(later, x, y) }
+  every x: Int, y: Int { @hidden.pixels.is_set(x, y) == hides(later, x, y) }
 }
 
 // What a visit does, where `next` is the walk after it.
 pub spec fn Walk.is_step(self, next: Walk, op: Op, pieces: [Op]) -> Bool {
-  keeps_what_shows(pieces, op, @hidden) and every x: Int, y: Int {
+  keeps_what_shows(pieces, op, @hidden.pixels) and every x: Int, y: Int {
     is_read = pieces.size == 1 and reads(pieces[0], x, y)
-    is_covered = @hidden.is_set(x, y) or (affects(op, x, y) and writes_opaquely(op, x, y))
-    next.hidden.is_set(x, y) == (is_covered and not is_read)
+    is_covered = @hidden.pixels.is_set(x, y) or (affects(op, x, y) and writes_opaquely(op, x, y))
+    next.hidden.pixels.is_set(x, y) == (is_covered and not is_read)
   }
 }
 
@@ -70,7 +69,9 @@ pub proof fn Walk.step_back(self, next: Walk, op: Op, pieces: [Op], later: [Op])
   require @is_before(later), @is_step(next, op, pieces), is_paint(op)
   claim stand_for(pieces, op, later), are_lean(pieces, later), next.is_before(pieces + later)
 
-  prove every x: Int, y: Int { next.hidden.is_set(x, y) == hides(pieces + later, x, y) } by {
+  prove every x: Int, y: Int {
+    next.hidden.pixels.is_set(x, y) == hides(pieces + later, x, y)
+  } by {
     pieces_hide(pieces, op, later, x, y)
   }
 }
@@ -82,8 +83,7 @@ pub fn Walk.new(width: Size, height: Size, op_cost: u32) -> Walk {
   Walk {
     op_cost,
     effort: Effort.new(),
-    hidden: blank,
-    tally: Tally.new(width, height),
+    hidden: TalliedBitmap.new(width, height),
     unneeded: blank,
     hidden_in_polygon: blank,
   }
@@ -111,7 +111,7 @@ fn Walk.leaves_holes(self, op: Op, is_faded: Bool) -> Bool {
     :fill(color) | :polygon(color, _) => is_faded or not color.is_opaque()
     :image(texture, offset) => op.area.pixel_count() > @op_cost
       and (is_faded or 2 * texture.opaque.count(op.area.moved(offset)) < op.area.pixel_count())
-      and @hidden.count(op.area) > @op_cost
+      and @hidden.pixels.count(op.area) > @op_cost
     else => false
   }
 }
@@ -123,10 +123,10 @@ pub fn Walk.hidden_in(self, area: Rect) -> Bitmap {
     }
   }
 
-  @hidden.part(area)
+  @hidden.pixels.part(area)
 }
 
-pub spec fn Walk.is_hidden(self, x: Int, y: Int) -> Bool { @hidden.is_set(x, y) }
+pub spec fn Walk.is_hidden(self, x: Int, y: Int) -> Bool { @hidden.pixels.is_set(x, y) }
 
 // Moves `hidden` to the point before a translucent layer. What's beneath the layer shows through
 // its contents, so they've hidden only what was hidden after it too. `after` is that part of
@@ -138,7 +138,6 @@ pub fn Walk.show_through(edit self, written: Rect, after: Bitmap, corner: Point)
   }
 
   @hidden.keep_from(after, written, corner.negated())
-  @tally.forget(written)
 }
 
 fn Walk.visit_fill(edit self, op: Op, color: Color) -> Outcome {
@@ -149,24 +148,20 @@ fn Walk.visit_fill(edit self, op: Op, color: Color) -> Outcome {
   if size == 0 or changes_nothing(color, op.mode) { return Outcome { wasted: size } }
 
   // Most fills that can be seen show in their top row, so they needn't be read in full.
-  if @hidden.is_full(op.area.row(op.area.top)) and @hidden.count(op.area) == size {
+  if @hidden.pixels.is_full(op.area.row(op.area.top)) and @hidden.pixels.count(op.area) == size {
     return Outcome { wasted: size }
   }
 
-  wasted = @tally.count(@hidden, op.area)
+  wasted = @hidden.count(op.area)
   areas = if wasted > @op_cost {
-    cutting.around_holes(op.area, @hidden, @hidden, @op_cost, edit @effort)
+    cutting.around_holes(op.area, @hidden.pixels, @hidden.pixels, @op_cost, edit @effort)
   } else {
-    [@hidden.unset_bounds(op.area)]
+    [@hidden.pixels.unset_bounds(op.area)]
   }
 
   pieces = pieces_in(areas, op, cheapest_mode(color, op.mode))
-  prove keeps_what_shows(pieces, op, @hidden)
-  if color.is_opaque() {
-    @hidden.set(op.area)
-    @tally.forget(op.area)
-  }
-
+  prove keeps_what_shows(pieces, op, @hidden.pixels)
+  if color.is_opaque() { @hidden.set(op.area) }
   Outcome { wasted, pieces }
 }
 
@@ -176,7 +171,7 @@ fn Walk.visit_polygon(edit self, op: Op, color: Color, corners: Corners) -> Outc
     and its_corners == corners
   claim (old self).is_step(self, op, result.pieces)
 
-  Coverage { written, wasted, painted, visible } = coverage(corners, op.area, @hidden)
+  Coverage { written, wasted, painted, visible } = coverage(corners, op.area, @hidden.pixels)
   if changes_nothing(color, op.mode) or wasted == written { return Outcome { wasted: written } }
 
   // Each piece repeats the whole polygon inside a clip, so it costs more the more corners there
@@ -187,15 +182,11 @@ fn Walk.visit_polygon(edit self, op: Op, color: Color, corners: Corners) -> Outc
 
   // A clip that would save nothing is left out.
   if areas == [painted] { areas = [op.area] }
-  prove are_clips_for(areas, corners, op.area, @hidden)
+  prove are_clips_for(areas, corners, op.area, @hidden.pixels)
 
   pieces = pieces_in(areas, op, cheapest_mode(color, op.mode))
-  prove keeps_what_shows(pieces, op, @hidden)
-  if color.is_opaque() {
-    set_polygon(edit @hidden, corners, visible)
-    @tally.forget(visible)
-  }
-
+  prove keeps_what_shows(pieces, op, @hidden.pixels)
+  if color.is_opaque() { @hidden.set_polygon(corners, visible) }
   Outcome { wasted, pieces }
 }
 
@@ -250,7 +241,8 @@ fn coverage(corners: Corners, area: Rect, hidden: Bitmap) -> Coverage {
 }
 
 fn Walk.cut_polygon(edit self, corners: Corners, area: Rect, piece_cost: Int) -> List<Rect> {
-  claim are_clips_for(result, corners, area, @hidden) and @hidden == old @hidden
+  claim are_clips_for(result, corners, area, @hidden.pixels)
+    and @hidden.pixels == old @hidden.pixels
 
   @unneeded.set(area)
   @hidden_in_polygon.clear(area)
@@ -260,35 +252,17 @@ fn Walk.cut_polygon(edit self, corners: Corners, area: Rect, piece_cost: Int) ->
     }
 
     invariant every x: Int, y: Int {
-      is_needed = polygon_shows(corners, area, @hidden, x, y) and not _rest.will_give(x, y)
+      is_needed = polygon_shows(corners, area, @hidden.pixels, x, y) and not _rest.will_give(x, y)
       if area.covers(x, y) {
         @unneeded.is_set(x, y) != is_needed and not (is_needed and @hidden_in_polygon.is_set(x, y))
       }
     }
 
-    @unneeded.copy_from(@hidden, span)
-    @hidden_in_polygon.copy_from(@hidden, span)
+    @unneeded.copy_from(@hidden.pixels, span)
+    @hidden_in_polygon.copy_from(@hidden.pixels, span)
   }
 
   cutting.around_holes(area, @unneeded, @hidden_in_polygon, piece_cost, edit @effort)
-}
-
-fn set_polygon(edit bitmap: Bitmap, corners: Corners, area: Rect) {
-  claim every x: Int, y: Int {
-    bitmap.is_set(x, y)
-      == ((old bitmap).is_set(x, y) or (area.covers(x, y) and polygon.contains(corners, x, y)))
-  }
-
-  for span in polygon.spans(corners, area) {
-    invariant every x: Int, y: Int {
-      is_inside = area.covers(x, y) and polygon.contains(corners, x, y)
-      (is_inside or not _rest.will_give(x, y))
-        and bitmap.is_set(x, y)
-          == ((old bitmap).is_set(x, y) or (is_inside and not _rest.will_give(x, y)))
-    }
-
-    bitmap.set(span)
-  }
 }
 
 fn Walk.visit_image(edit self, op: Op, texture: Texture, offset: Point) -> Outcome {
@@ -297,10 +271,10 @@ fn Walk.visit_image(edit self, op: Op, texture: Texture, offset: Point) -> Outco
     and its_offset == offset
   claim (old self).is_step(self, op, result.pieces)
 
-  @unneeded.copy_from(@hidden, op.area)
+  @unneeded.copy_from(@hidden.pixels, op.area)
   if op.mode is :blended { @unneeded.add_from(texture.clear, op.area, offset) }
   prove every x: Int, y: Int {
-    if op.area.covers(x, y) { @unneeded.is_set(x, y) != shows(op, @hidden, x, y) }
+    if op.area.covers(x, y) { @unneeded.is_set(x, y) != shows(op, @hidden.pixels, x, y) }
   }
 
   wasted = @unneeded.count(op.area)
@@ -312,9 +286,8 @@ fn Walk.visit_image(edit self, op: Op, texture: Texture, offset: Point) -> Outco
     :blended => @cut_by_opacity(areas, op, texture, offset)
   }
 
-  prove keeps_what_shows(pieces, op, @hidden)
+  prove keeps_what_shows(pieces, op, @hidden.pixels)
   @hidden.add_from(texture.opaque, op.area, offset)
-  @tally.forget(op.area)
   Outcome { wasted, pieces }
 }
 
@@ -325,12 +298,12 @@ fn Walk.cut_by_opacity(self, areas: [Rect], op: Op, texture: Texture, offset: Po
   proved require op.mode is :blended, is_cut_from(areas, op.area, @unneeded)
   proved require every x: Int, y: Int {
     if op.area.covers(x, y) {
-      @unneeded.is_set(x, y) != shows(op, @hidden, x, y)
+      @unneeded.is_set(x, y) != shows(op, @hidden.pixels, x, y)
         and texture.opaque.is_set(x + offset.x, y + offset.y) == writes_opaquely(op, x, y)
     }
   }
 
-  claim keeps_what_shows(result, op, @hidden)
+  claim keeps_what_shows(result, op, @hidden.pixels)
 
   var parts = List<Piece>()
   for at, area in areas {
@@ -360,7 +333,7 @@ fn Walk.cut_by_opacity(self, areas: [Rect], op: Op, texture: Texture, offset: Po
     prove piece.area == areas_of(parts)[i]
   }
 
-  prove every piece in pieces { is_visible(piece, @hidden) }
+  prove every piece in pieces { is_visible(piece, @hidden.pixels) }
   prove every piece in pieces { (piece.mode is :copied) == is_wholly_opaque(piece) }
   pieces
 }
@@ -371,18 +344,16 @@ fn Walk.visit_screen_copy(edit self, op: Op, offset: Point) -> Outcome {
 
   if offset == Point { x: 0, y: 0 } { return Outcome { wasted: op.area.pixel_count() } }
 
-  wasted = @hidden.count(op.area)
+  wasted = @hidden.pixels.count(op.area)
   if wasted == op.area.pixel_count() { return Outcome { wasted } }
 
   // It's never split, since one piece could overwrite what another has yet to read.
-  visible = @hidden.unset_bounds(op.area)
+  visible = @hidden.pixels.unset_bounds(op.area)
   pieces = pieces_in([visible], op, op.mode)
 
   // The source is uncovered last, since a pixel that's both read and overwritten is still needed.
   @hidden.set(visible)
   @hidden.clear(visible.moved(offset))
-  @tally.forget(visible)
-  @tally.forget(visible.moved(offset))
   Outcome { wasted, pieces }
 }
 
