@@ -1,8 +1,8 @@
 // Cuts an operation's area into rectangles, where that's cheaper than drawing it whole.
+import ./allowance { Allowance, Effort }
 import ./bitmap { Bitmap }
 import ./display_list { Mode }
-import ./effort { Effort }
-import ./geometry { Point, Rect, nowhere }
+import ./geometry { Point, Rect }
 import ./large_rect
 
 pub spec fn times_covered(rects: [Rect], x: Int, y: Int) -> Int {
@@ -30,13 +30,15 @@ spec fn is_subset(part: Bitmap, whole: Bitmap, area: Rect) -> Bool {
 
 // Returns pieces of an area that hold all of its needed pixels, and leave out the larger holes.
 // `wasted` has the unneeded pixels that the operation would paint. Each extra piece has to save
-// more than `piece_cost` of those. Once `effort` is spent, only large holes are looked for.
+// more than `piece_cost` of those. If `effort` is limited and the allowance is spent, only large
+// holes are looked for.
 pub fn around_holes(
   area: Rect,
   unneeded: Bitmap,
   wasted: Bitmap,
   piece_cost: Int,
-  edit effort: Effort,
+  effort: Effort,
+  edit allowance: Allowance,
 ) -> List<Rect> {
   proved require is_subset(wasted, unneeded, area)
   claim is_cut_from(result, area, unneeded), are_needed(result, unneeded)
@@ -46,7 +48,7 @@ pub fn around_holes(
     invariant is_cut_from(pending + pieces, area, unneeded)
     invariant are_needed(pending, unneeded) and are_needed(pieces, unneeded)
 
-    if cheaper_parts(piece, unneeded, wasted, piece_cost, edit effort) is some(parts) {
+    if cheaper_parts(piece, unneeded, wasted, piece_cost, effort, edit allowance) is some(parts) {
       pending.extend(parts)
     } else {
       pieces.push(piece)
@@ -63,32 +65,44 @@ fn cheaper_parts(
   unneeded: Bitmap,
   wasted: Bitmap,
   piece_cost: Int,
-  edit effort: Effort,
+  effort: Effort,
+  edit allowance: Allowance,
 ) -> List<Rect>? {
   proved require is_subset(wasted, unneeded, piece)
   claim if result is some(parts) {
     is_cut_from(parts, piece, unneeded) and are_needed(parts, unneeded)
   }
 
-  // A coarse search comes before the count, since it's quicker and usually finds nothing.
-  var hole = nowhere
-  if effort.is_spent() {
-    hole = large_rect.find_coarsely(wasted, piece)
-    if hole.is_empty() { return none }
+  (hole, waste) = try find_hole(piece, wasted, piece_cost, effort, edit allowance)
+  parts = needed_parts(piece.without(hole), unneeded)
+  saved = waste - parts.sum(part => wasted.count(part))
+  if saved > (parts.size - 1) * piece_cost { parts } else { none }
+}
+
+// Returns a large hole in a piece, and how many pixels the whole piece wastes. It's none if the
+// piece wastes too few to pay for another, or if no hole is found.
+fn find_hole(
+  piece: Rect,
+  wasted: Bitmap,
+  piece_cost: Int,
+  effort: Effort,
+  edit allowance: Allowance,
+) -> (Rect, Int)? {
+  claim if result is some((hole, _)) { wasted.is_all_set(hole) }
+
+  if effort is :limited and allowance.is_spent() {
+    // This search comes before the count, since it's quicker and usually finds nothing.
+    hole = try large_rect.find_coarsely(wasted, piece)
+    waste = wasted.count(piece)
+    return if waste > piece_cost { (hole, waste) } else { none }
   }
 
   waste = wasted.count(piece)
   if waste <= piece_cost { return none }
 
-  if hole.is_empty() {
-    found = large_rect.find(wasted, piece)
-    effort.spend(found.steps)
-    hole = found.rect
-  }
-
-  parts = needed_parts(piece.without(hole), unneeded)
-  saved = waste - parts.sum(part => wasted.count(part))
-  if saved > (parts.size - 1) * piece_cost { parts } else { none }
+  found = large_rect.find(wasted, piece)
+  if effort is :limited { allowance.spend(found.steps) }
+  (found.rect, waste)
 }
 
 pub data Piece { area: Rect, mode: Mode }

@@ -3,8 +3,8 @@ import random
 const square = Rect.at(0, 0, 10, 10)
 
 fn cut_in_full(area: Rect, holes: Bitmap, piece_cost: Int) -> List<Rect> {
-  var effort = Effort.new()
-  around_holes(area, holes, holes, piece_cost, edit effort)
+  var allowance = Allowance.new()
+  around_holes(area, holes, holes, piece_cost, :unlimited, edit allowance)
 }
 
 test "a hole is cut out only if it pays for the extra pieces" {
@@ -26,10 +26,10 @@ test "once the allowance is spent, limited paint is only cut around large holes"
   (area, large, small) =
     (Rect.at(0, 0, 300, 300), Rect.at(9, 9, 130, 140), Rect.at(200, 200, 50, 50))
   holes = Bitmap.of(300, 300, (x, y) => large.has(x, y) or small.has(x, y))
-  var effort = Effort.new(steps: 1)
-  for (is_limited, saved) in [(false, 20_700), (true, 18_200), (true, 18_200), (false, 20_700)] {
-    effort.is_limited = is_limited
-    pieces = around_holes(area, holes, holes, 256, edit effort)
+  var allowance = Allowance.new(steps: 1)
+  for effort in [Effort.unlimited, :limited, :limited, :unlimited] {
+    pieces = around_holes(area, holes, holes, 256, effort, edit allowance)
+    saved = if effort is :limited { 18_200 } else { 20_700 }
     expect pieces.sum(piece => piece.pixel_count()) == area.pixel_count() - saved
   }
 }

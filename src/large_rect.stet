@@ -75,11 +75,11 @@ pub fn find(bitmap: Bitmap, area: Rect) -> Found {
 
 // Finds a rectangle too, but looks only at whole blocks, so small shapes take it no time. It finds
 // one if the area has a square of set pixels that's two blocks a side.
-pub fn find_coarsely(bitmap: Bitmap, area: Rect) -> Rect {
-  claim bitmap.is_all_set(result)
+pub fn find_coarsely(bitmap: Bitmap, area: Rect) -> Rect? {
+  claim if result is some(rect) { bitmap.is_all_set(rect) }
 
   blocks = full_blocks(bitmap, area)
-  if blocks.count(blocks.bounds) == 0 { return nowhere }
+  if blocks.count(blocks.bounds) == 0 { return none }
 
   // Each side is less than a block short of where it could be.
   var best = in_pixels(find(blocks, blocks.bounds).rect, area)

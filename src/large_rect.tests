@@ -64,7 +64,7 @@ test "a coarse search finds a rectangle that can't grow, if there's a large squa
     bitmap.set(patch.intersection(bitmap.bounds))
   }
 
-  found = find_coarsely(bitmap, area)
+  found = try find_coarsely(bitmap, area)
   expect not found.is_empty() and found.is_inside(area) and bitmap.is_full(found)
   expect not can_grow(found, bitmap, area)
 }

@@ -1,10 +1,10 @@
 // One step of the backward walk: what's needed of an operation, given a bitmap of the pixels that
 // later ones hide.
+import ./allowance { Allowance, Effort }
 import ./bitmap { Bitmap }
 import ./color { Color }
 import ./cutting { Piece, are_needed, areas_of, have_right_modes, is_cut_from, times_covered }
 import ./display_list { Mode, Op }
-import ./effort { Effort }
 import ./geometry { Point, Rect, nowhere }
 import ./polygon { Corners }
 import ./tallied_bitmap { TalliedBitmap }
@@ -17,7 +17,7 @@ import ./proofs/one_paint { pieces_hide, stand_for }
 
 pub type Walk {
   op_cost: Int,
-  effort: Effort,
+  allowance: Allowance,
 
   // A pixel is set if its value at this point in the list can't affect the final picture. So an
   // operation may paint it or leave it alone, whichever is cheaper.
@@ -82,38 +82,59 @@ pub fn Walk.new(width: Size, height: Size, op_cost: u32) -> Walk {
   blank = Bitmap.new(width, height)
   Walk {
     op_cost,
-    effort: Effort.new(),
+    allowance: Allowance.new(),
     hidden: TalliedBitmap.new(width, height),
     unneeded: blank,
     hidden_in_polygon: blank,
   }
 }
 
-// Returns what's needed of an operation, and moves `hidden` to the point before it. `is_faded` says
-// whether it's in a translucent layer.
-pub fn Walk.visit(edit self, op: Op, is_faded: Bool) -> Outcome {
+// Returns what's needed of an operation, and moves `hidden` to the point before it.
+pub fn Walk.visit(edit self, op: Op, is_in_translucent_layer: Bool) -> Outcome {
   claim (old self).is_step(self, op, result.pieces)
 
-  @effort.is_limited = @op_cost > 0 and @leaves_holes(op, is_faded)
+  is_limited = @op_cost > 0 and @leaves_holes(op, is_in_translucent_layer)
+  effort: Effort = if is_limited { :limited } else { :unlimited }
   match op.paint {
-    :fill(color) => @visit_fill(op, color)
-    :polygon(color, corners) => @visit_polygon(op, color, corners)
-    :image(texture, offset) => @visit_image(op, texture, offset)
+    :fill(color) => @visit_fill(op, color, effort)
+    :polygon(color, corners) => @visit_polygon(op, color, corners, effort)
+    :image(texture, offset) => @visit_image(op, texture, offset, effort)
     :screen_copy(offset) => @visit_screen_copy(op, offset)
     :layer(_) | :unlayer => panic("a layer is trimmed along with its contents")
   }
 }
 
 // Whether the holes in an operation will mostly still be there for the paint beneath it to search.
-// An image's own clear pixels won't.
-fn Walk.leaves_holes(self, op: Op, is_faded: Bool) -> Bool {
+// They won't if it hides all around them, which nothing in a translucent layer does.
+fn Walk.leaves_holes(self, op: Op, is_in_translucent_layer: Bool) -> Bool {
   match op.paint {
-    :fill(color) | :polygon(color, _) => is_faded or not color.is_opaque()
-    :image(texture, offset) => op.area.pixel_count() > @op_cost
-      and (is_faded or 2 * texture.opaque.count(op.area.moved(offset)) < op.area.pixel_count())
-      and @hidden.pixels.count(op.area) > @op_cost
+    :fill(color) | :polygon(color, _) => is_in_translucent_layer or not color.is_opaque()
+    :image(texture, offset) =>
+      @image_leaves_holes(op.area, texture, offset, is_in_translucent_layer)
     else => false
   }
+}
+
+// An image has two kinds of hole: its own clear pixels, and the pixels that are hidden. Paint
+// beneath it only meets the hidden ones, so those count only if there are enough to pay for a
+// piece.
+fn Walk.image_leaves_holes(
+  self,
+  area: Rect,
+  texture: Texture,
+  offset: Point,
+  is_in_translucent_layer: Bool,
+) -> Bool {
+  // One that's as small as a letter can't have enough, so nothing needs to be counted.
+  size = area.pixel_count()
+  if size <= @op_cost { return false }
+
+  // One that's at least half opaque is taken to hide all around its holes.
+  if not is_in_translucent_layer and 2 * texture.opaque.count(area.moved(offset)) >= size {
+    return false
+  }
+
+  @hidden.pixels.count(area) > @op_cost
 }
 
 pub fn Walk.hidden_in(self, area: Rect) -> Bitmap {
@@ -140,7 +161,7 @@ pub fn Walk.show_through(edit self, written: Rect, after: Bitmap, corner: Point)
   @hidden.keep_from(after, written, corner.negated())
 }
 
-fn Walk.visit_fill(edit self, op: Op, color: Color) -> Outcome {
+fn Walk.visit_fill(edit self, op: Op, color: Color, effort: Effort) -> Outcome {
   proved require op.paint == :fill(color)
   claim (old self).is_step(self, op, result.pieces)
 
@@ -154,7 +175,7 @@ fn Walk.visit_fill(edit self, op: Op, color: Color) -> Outcome {
 
   wasted = @hidden.count(op.area)
   areas = if wasted > @op_cost {
-    cutting.around_holes(op.area, @hidden.pixels, @hidden.pixels, @op_cost, edit @effort)
+    cutting.around_holes(op.area, @hidden.pixels, @hidden.pixels, @op_cost, effort, edit @allowance)
   } else {
     [@hidden.pixels.unset_bounds(op.area)]
   }
@@ -165,7 +186,13 @@ fn Walk.visit_fill(edit self, op: Op, color: Color) -> Outcome {
   Outcome { wasted, pieces }
 }
 
-fn Walk.visit_polygon(edit self, op: Op, color: Color, corners: Corners) -> Outcome {
+fn Walk.visit_polygon(
+  edit self,
+  op: Op,
+  color: Color,
+  corners: Corners,
+  effort: Effort,
+) -> Outcome {
   proved require op.paint is :polygon(its_color, its_corners)
     and its_color == color
     and its_corners == corners
@@ -178,7 +205,7 @@ fn Walk.visit_polygon(edit self, op: Op, color: Color, corners: Corners) -> Outc
   // are.
   piece_cost = @op_cost * corners.size
   var areas: List<Rect> = [visible]
-  if wasted > piece_cost { areas = @cut_polygon(corners, visible, piece_cost) }
+  if wasted > piece_cost { areas = @cut_polygon(corners, visible, piece_cost, effort) }
 
   // A clip that would save nothing is left out.
   if areas == [painted] { areas = [op.area] }
@@ -240,7 +267,13 @@ fn coverage(corners: Corners, area: Rect, hidden: Bitmap) -> Coverage {
   Coverage { written, wasted, painted, visible }
 }
 
-fn Walk.cut_polygon(edit self, corners: Corners, area: Rect, piece_cost: Int) -> List<Rect> {
+fn Walk.cut_polygon(
+  edit self,
+  corners: Corners,
+  area: Rect,
+  piece_cost: Int,
+  effort: Effort,
+) -> List<Rect> {
   claim are_clips_for(result, corners, area, @hidden.pixels)
     and @hidden.pixels == old @hidden.pixels
 
@@ -262,10 +295,10 @@ fn Walk.cut_polygon(edit self, corners: Corners, area: Rect, piece_cost: Int) ->
     @hidden_in_polygon.copy_from(@hidden.pixels, span)
   }
 
-  cutting.around_holes(area, @unneeded, @hidden_in_polygon, piece_cost, edit @effort)
+  cutting.around_holes(area, @unneeded, @hidden_in_polygon, piece_cost, effort, edit @allowance)
 }
 
-fn Walk.visit_image(edit self, op: Op, texture: Texture, offset: Point) -> Outcome {
+fn Walk.visit_image(edit self, op: Op, texture: Texture, offset: Point, effort: Effort) -> Outcome {
   proved require op.paint is :image(its_texture, its_offset)
     and its_texture == texture
     and its_offset == offset
@@ -280,7 +313,7 @@ fn Walk.visit_image(edit self, op: Op, texture: Texture, offset: Point) -> Outco
   wasted = @unneeded.count(op.area)
   if wasted == op.area.pixel_count() { return Outcome { wasted } }
 
-  areas = cutting.around_holes(op.area, @unneeded, @unneeded, @op_cost, edit @effort)
+  areas = cutting.around_holes(op.area, @unneeded, @unneeded, @op_cost, effort, edit @allowance)
   pieces = match op.mode {
     :copied => pieces_in(areas, op, :copied)
     :blended => @cut_by_opacity(areas, op, texture, offset)

@@ -4,17 +4,15 @@
 
 // This is a few seconds of the steps that `large_rect.find` counts. Steps stand in for time, so
 // that a list is always trimmed in the same way.
-const allowance = 2_250_000_000
+const default_steps = 2_250_000_000
 
-pub type Effort {
-  pub is_limited: Bool = false,  // whether the current operation draws on the allowance
-  steps_left: Int,
-}
+pub type Allowance { steps_left: Int }
 
-pub fn Effort.new(steps: Int = allowance) -> Effort { Effort { steps_left: steps } }
+// Whether a search for holes draws on the allowance.
+pub type Effort = limited | unlimited
 
-pub fn Effort.is_spent(self) -> Bool { @is_limited and @steps_left <= 0 }
+pub fn Allowance.new(steps: Int = default_steps) -> Allowance { Allowance { steps_left: steps } }
 
-pub fn Effort.spend(edit self, steps: Int) {
-  if @is_limited { @steps_left -= steps }
-}
+pub fn Allowance.is_spent(self) -> Bool { @steps_left <= 0 }
+
+pub fn Allowance.spend(edit self, steps: Int) { @steps_left -= steps }
