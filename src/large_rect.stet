@@ -6,10 +6,16 @@
 import ./bitmap { Bitmap }
 import ./geometry { Rect, nowhere }
 
+// A step is about the time that it takes to read a word. Besides its words, each row costs a search
+// some setting up, and each bar has to be extended, opened and closed. These are rough figures for
+// those, so that the steps follow the time in a narrow or ragged area too. They decide when the
+// allowance runs out, so changing them changes how some lists are cut.
 const steps_per_row = 10
 const steps_per_bar = 12
 
-const block_side = 64
+// The side of a coarse search's blocks is a power of two, so that halving it reaches one pixel.
+const block_bits = 6
+const block_side = 1 << block_bits
 
 // Neighboring columns whose pixels are all set from `top` down to the current row.
 data Bar { left: Int, right: Int, top: Int }
@@ -40,7 +46,7 @@ type Search {
 }
   claim @bitmap.is_all_set(@best)
 
-// `steps` is how much work the search was. One is about the time that it takes to read a word.
+// `steps` is how much work the search was.
 pub data Found { rect: Rect, steps: Int }
 
 // Finds a rectangle that can't grow on any side, and is at least four fifths of the size of the
@@ -81,11 +87,13 @@ pub fn find_coarsely(bitmap: Bitmap, area: Rect) -> Rect? {
   blocks = full_blocks(bitmap, area)
   if blocks.count(blocks.bounds) == 0 { return none }
 
-  // Each side is less than a block short of where it could be.
+  // Each side is less than a block short of where it could be. So it gets there by trying half a
+  // block, then a quarter, and so on.
   var best = in_pixels(find(blocks, blocks.bounds).rect, area)
-  for step in [32, 16, 8, 4, 2, 1] {
+  for bit in reverse 0..block_bits {
     invariant bitmap.is_all_set(best)
 
+    step = 1 << bit
     grow(edit best, Rect { ..best, left: best.left - step, right: best.left }, bitmap, area)
     grow(edit best, Rect { ..best, left: best.right, right: best.right + step }, bitmap, area)
     grow(edit best, Rect { ..best, top: best.top - step, bottom: best.top }, bitmap, area)
