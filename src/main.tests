@@ -21,6 +21,22 @@ fn refusal(exit_code: u8, message: Str) -> CommandResult {
   CommandResult { exit_code, stderr: "overdraw: {message}\n" }
 }
 
+// What `trim` prints, and the list that it saves.
+data Trimming { report: Text = "", list: Text = "" }
+
+// Trims a recording on a machine of its own, and expects that to succeed with no complaint.
+fn trim_recording(recording: Str, options: Str = "") -> Trimming {
+  var trimming = Trimming {}
+  with_tool(() => {
+    write_file("in", recording)
+    result = run_command("trim in -o out {options}")
+    expect result == CommandResult { exit_code: 0, stdout: result.stdout }
+    trimming = Trimming { report: result.stdout, list: read_file("out") else panic("no list") }
+  })
+
+  trimming
+}
+
 const trimmed_frame = """
   screen 40 30
   fill copy ffffff 0 10 40 20  # window
@@ -132,15 +148,15 @@ test "each command says what went wrong, and writes nothing" with scenarios {
 }
 
 test "a layer with its unlayer is one operation in the report" with scenarios {
-  recording = """
+  result = trim_recording("""
     screen 20 10
     fill blend ffffff 0 0 20 10 # page
     layer 128 0 0 20 10 # fade
     fill blend ff0000 4 2 10 6 # dialog
     fill blend 0000ff 4 2 10 2 # title
     unlayer
-    """
-  stdout = """
+    """)
+  expect result.report == """
                       recorded  trimmed
     operations               4        4
     pixels written         480      320
@@ -155,14 +171,10 @@ test "a layer with its unlayer is one operation in the report" with scenarios {
        4  fill            60      20     20  shrunk  dialog
 
     """
-  with_tool(() => {
-    write_file("in", recording)
-    expect run_command("trim in -o out") == CommandResult { exit_code: 0, stdout }
-  })
 }
 
 test "layers are dropped, unwrapped or shrunk" with scenarios {
-  recording = """
+  result = trim_recording("""
     screen 20 10
     fill blend ffffff 0 0 20 10 # page
     clip 0 0 16 10
@@ -184,8 +196,8 @@ test "layers are dropped, unwrapped or shrunk" with scenarios {
     fill blend ff0000 18 0 2 3 # dot
     unlayer
     fill blend 202020 18 0 2 5 # scroll bar
-    """
-  stdout = """
+    """)
+  expect result.report == """
                       recorded  trimmed
     operations              12        7
     pixels written         856      358
@@ -206,7 +218,7 @@ test "layers are dropped, unwrapped or shrunk" with scenarios {
       19  fill             6       6      6  dropped    dot
 
     """
-  trimmed = """
+  expect result.list == """
     screen 20 10
     fill copy ffffff 0 0 20 10  # page
     layer 200 2 0 14 8  # panel
@@ -219,15 +231,10 @@ test "layers are dropped, unwrapped or shrunk" with scenarios {
     fill copy 202020 18 0 2 5  # scroll bar
 
     """
-  with_tool(() => {
-    write_file("in", recording)
-    expect run_command("trim in -o out") == CommandResult { exit_code: 0, stdout }
-    expect read_file("out") == trimmed
-  })
 }
 
 test "a layer wastes what's covered before it's read" with scenarios {
-  recording = """
+  result = trim_recording("""
     screen 20 10
     fill copy ffffff 0 0 20 10 # page
     layer 128 0 0 20 5 # list
@@ -236,8 +243,8 @@ test "a layer wastes what's covered before it's read" with scenarios {
     unlayer
     screen-copy 10 8 2 2 10 0 # thumbnail
     fill copy 000000 0 0 20 5 # cover
-    """
-  stdout = """
+    """)
+  expect result.report == """
                       recorded  trimmed
     operations               6        6
     pixels written         424      336
@@ -254,21 +261,17 @@ test "a layer wastes what's covered before it's read" with scenarios {
        5  screen-copy        8       4      4  shrunk  repeat
 
     """
-  with_tool(() => {
-    write_file("in", recording)
-    expect run_command("trim in -o out") == CommandResult { exit_code: 0, stdout }
-  })
 }
 
 test "a layer with one fill is folded, and wastes and saves all its pixels" with scenarios {
-  recording = """
+  result = trim_recording("""
     screen 20 10
     fill blend ffffff 0 0 20 10 # page
     layer 100 0 0 20 10 # scrim
     fill blend 000000 0 0 20 10
     unlayer
-    """
-  stdout = """
+    """)
+  expect result.report == """
                       recorded  trimmed
     operations               3        2
     pixels written         600      400
@@ -282,21 +285,16 @@ test "a layer with one fill is folded, and wastes and saves all its pixels" with
        3  layer          200     200    200  folded  scrim
 
     """
-  trimmed = """
+  expect result.list == """
     screen 20 10
     fill copy ffffff 0 0 20 10  # page
     fill blend 00000064 0 0 20 10  # scrim
 
     """
-  with_tool(() => {
-    write_file("in", recording)
-    expect run_command("trim in -o out") == CommandResult { exit_code: 0, stdout }
-    expect read_file("out") == trimmed
-  })
 }
 
 test "folded paint keeps its color, its clip and its own label" with scenarios {
-  recording = """
+  result = trim_recording("""
     screen 20 10
     layer 138 0 0 6 10 # icon
     polygon blend 2060c0 2 2 10 2 10 6 2 6 # arrow
@@ -307,8 +305,8 @@ test "folded paint keeps its color, its clip and its own label" with scenarios {
     layer 254 10 5 10 5
     fill blend 00ff00 12 6 3 3
     unlayer
-    """
-  trimmed = """
+    """)
+  expect result.list == """
     screen 20 10
     clip 2 2 4 4
     polygon blend 2060c08a 2 2 10 2 10 6 2 6  # arrow
@@ -317,15 +315,10 @@ test "folded paint keeps its color, its clip and its own label" with scenarios {
     fill blend 00ff00fe 12 6 3 3
 
     """
-  with_tool(() => {
-    write_file("in", recording)
-    expect run_command("trim in -o out").exit_code == 0
-    expect read_file("out") == trimmed
-  })
 }
 
 test "a layer is folded by what remains in it after trimming" with scenarios {
-  recording = """
+  result = trim_recording("""
     screen 20 10
     layer 64 0 0 20 10 # panel
     fill blend 808080 2 2 8 4 # placeholder
@@ -336,8 +329,8 @@ test "a layer is folded by what remains in it after trimming" with scenarios {
     unlayer
     screen-copy 0 8 2 2 2 2 # thumbnail
     fill blend 202020 16 0 4 10 # scroll bar
-    """
-  stdout = """
+    """)
+  expect result.report == """
                       recorded  trimmed
     operations               7        3
     pixels written         416       76
@@ -354,10 +347,6 @@ test "a layer is folded by what remains in it after trimming" with scenarios {
        7  screen-copy        8       8      8  dropped    preview
 
     """
-  with_tool(() => {
-    write_file("in", recording)
-    expect run_command("trim in -o out") == CommandResult { exit_code: 0, stdout }
-  })
 }
 
 test "a fill in pieces is folded" with scenarios {
@@ -368,22 +357,17 @@ test "a fill in pieces is folded" with scenarios {
     unlayer
     fill blend ffffff 0 3 20 4 # banner
     """
-  trimmed = """
+  expect trim_recording(recording, "--op-cost 0").list == """
     screen 20 10
     fill blend 00000064 0 0 20 3  # scrim
     fill blend 00000064 0 7 20 3  # scrim
     fill copy ffffff 0 3 20 4  # banner
 
     """
-  with_tool(() => {
-    write_file("in", recording)
-    expect run_command("trim in -o out --op-cost 0").exit_code == 0
-    expect read_file("out") == trimmed
-  })
 }
 
 test "a layer with two fills, an image or a screen copy stays" with scenarios {
-  recording = """
+  result = trim_recording("""
     screen 20 10
     texture dot 2 1
     ff0000 00ff00
@@ -397,8 +381,8 @@ test "a layer with two fills, an image or a screen copy stays" with scenarios {
     layer 128 0 5 10 5 # reflection
     screen-copy 0 6 6 2 0 0
     unlayer
-    """
-  stdout = """
+    """)
+  expect result.report == """
                       recorded  trimmed
     operations               7        7
     pixels written         172       48
@@ -414,14 +398,10 @@ test "a layer with two fills, an image or a screen copy stays" with scenarios {
       11  layer           50      38     38  shrunk  reflection
 
     """
-  with_tool(() => {
-    write_file("in", recording)
-    expect run_command("trim in -o out") == CommandResult { exit_code: 0, stdout }
-  })
 }
 
 test "a layer is folded inside one that stays" with scenarios {
-  recording = """
+  result = trim_recording("""
     screen 20 10
     layer 200 0 0 20 10 # dialog
     fill blend ffffff 4 2 12 6 # sheet
@@ -429,8 +409,8 @@ test "a layer is folded inside one that stays" with scenarios {
     fill blend 000000 0 4 20 1
     unlayer
     unlayer
-    """
-  stdout = """
+    """)
+  expect result.report == """
                       recorded  trimmed
     operations               4        3
     pixels written         356      156
@@ -445,7 +425,7 @@ test "a layer is folded inside one that stays" with scenarios {
        4  layer           72      72     72  folded  divider
 
     """
-  trimmed = """
+  expect result.list == """
     screen 20 10
     layer 200 4 2 12 6  # dialog
     fill copy ffffff 4 2 12 6  # sheet
@@ -453,22 +433,17 @@ test "a layer is folded inside one that stays" with scenarios {
     unlayer
 
     """
-  with_tool(() => {
-    write_file("in", recording)
-    expect run_command("trim in -o out") == CommandResult { exit_code: 0, stdout }
-    expect read_file("out") == trimmed
-  })
 }
 
 test "paint that folds to alpha 0 is dropped with its layer, and both are waste" with scenarios {
-  recording = """
+  result = trim_recording("""
     screen 20 10
     fill copy ffffff 0 0 20 10 # page
     layer 8 0 0 20 10 # fade
     fill blend 0000000c 0 0 20 10 # tint
     unlayer
-    """
-  stdout = """
+    """)
+  expect result.report == """
                       recorded  trimmed
     operations               3        1
     pixels written         600      200
@@ -483,14 +458,10 @@ test "paint that folds to alpha 0 is dropped with its layer, and both are waste"
        4  fill           200     200    200  dropped  tint
 
     """
-  with_tool(() => {
-    write_file("in", recording)
-    expect run_command("trim in -o out") == CommandResult { exit_code: 0, stdout }
-  })
 }
 
 test "paint goes only if its folded alpha is 0" with scenarios {
-  recording = """
+  result = trim_recording("""
     screen 20 10
     layer 1 0 0 10 5 # under
     fill blend 0000007f 0 0 10 5
@@ -504,8 +475,8 @@ test "paint goes only if its folded alpha is 0" with scenarios {
     layer 1 10 5 10 5 # copied
     fill copy ff000001 10 5 10 5
     unlayer
-    """
-  trimmed = """
+    """)
+  expect result.list == """
     screen 20 10
     layer 1 10 0 10 5  # over
     fill blend 00000080 10 0 10 5
@@ -513,15 +484,10 @@ test "paint goes only if its folded alpha is 0" with scenarios {
     fill blend ff000001 10 5 10 5  # copied
 
     """
-  with_tool(() => {
-    write_file("in", recording)
-    expect run_command("trim in -o out").exit_code == 0
-    expect read_file("out") == trimmed
-  })
 }
 
 test "an outer layer folds by what else it holds" with scenarios {
-  recording = """
+  result = trim_recording("""
     screen 20 10
     layer 100 0 0 20 10 # panel
     fill blend 2060c0 2 2 6 4 # card
@@ -529,21 +495,16 @@ test "an outer layer folds by what else it holds" with scenarios {
     fill blend 0000000c 0 0 20 10 # tint
     unlayer
     unlayer
-    """
-  trimmed = """
+    """)
+  expect result.list == """
     screen 20 10
     fill blend 2060c064 2 2 6 4  # card
 
     """
-  with_tool(() => {
-    write_file("in", recording)
-    expect run_command("trim in -o out").exit_code == 0
-    expect read_file("out") == trimmed
-  })
 }
 
 test "the layers that held only such paint go, and one with more in it shrinks" with scenarios {
-  recording = """
+  result = trim_recording("""
     screen 20 10
     layer 200 0 0 20 10 # dialog
     fill blend ffffff 2 2 6 4 # sheet
@@ -556,8 +517,8 @@ test "the layers that held only such paint go, and one with more in it shrinks" 
     unlayer
     unlayer
     unlayer
-    """
-  stdout = """
+    """)
+  expect result.report == """
                       recorded  trimmed
     operations               7        3
     pixels written         782       96
@@ -575,21 +536,17 @@ test "the layers that held only such paint go, and one with more in it shrinks" 
        8  fill            64      64     64  dropped    ink
 
     """
-  with_tool(() => {
-    write_file("in", recording)
-    expect run_command("trim in -o out") == CommandResult { exit_code: 0, stdout }
-  })
 }
 
 test "two faint fills aren't folded, so they stay" with scenarios {
-  recording = """
+  result = trim_recording("""
     screen 20 10
     layer 8 0 0 20 10 # fade
     fill blend 0000000c 0 0 20 10 # tint
     fill blend 0000000c 0 0 20 10 # second tint
     unlayer
-    """
-  trimmed = """
+    """)
+  expect result.list == """
     screen 20 10
     layer 8 0 0 20 10  # fade
     fill blend 0000000c 0 0 20 10  # tint
@@ -597,20 +554,15 @@ test "two faint fills aren't folded, so they stay" with scenarios {
     unlayer
 
     """
-  with_tool(() => {
-    write_file("in", recording)
-    expect run_command("trim in -o out").exit_code == 0
-    expect read_file("out") == trimmed
-  })
 }
 
 test "a polygon may run off both sides of the screen" with scenarios {
-  recording = """
+  result = trim_recording("""
     screen 20 10
     fill blend ffffff 0 0 20 10 # page
     polygon blend 2060c0 -90 4 -80 0 -70 9 -60 1 -50 7 0 7 10 2 20 7 50 0 60 9 70 1 80 8 90 10 -90 10 # wave
-    """
-  stdout = """
+    """)
+  expect result.report == """
                       recorded  trimmed
     operations               2        2
     pixels written         310      250
@@ -624,10 +576,6 @@ test "a polygon may run off both sides of the screen" with scenarios {
        2  fill           200     110     60  shrunk  page
 
     """
-  with_tool(() => {
-    write_file("in", recording)
-    expect run_command("trim in -o out") == CommandResult { exit_code: 0, stdout }
-  })
 }
 
 test "a mistake with layers is refused, and nothing is written" with scenarios {
@@ -691,7 +639,7 @@ test "a line may end in any number of carriage returns" with scenarios {
     "fill blend ffffff 0 0 20 10 # page\r\r",
     "fill blend 2060c0 0 0 20 4 # header\r",
   ]
-  stdout = """
+  expect trim_recording(lines.join("\n")).report == """
                       recorded  trimmed
     operations               2        2
     pixels written         280      200
@@ -705,10 +653,6 @@ test "a line may end in any number of carriage returns" with scenarios {
        3  fill           200      80     80  shrunk  page
 
     """
-  with_tool(() => {
-    write_file("in", lines.join("\n"))
-    expect run_command("trim in -o out") == CommandResult { exit_code: 0, stdout }
-  })
 }
 
 table LineEnd | text: Str {
