@@ -70,3 +70,24 @@ for ways in [
 
 # But not if all of it is being thrown away.
 assert run("trim list -o /dev/null > /dev/null") == [b"", b""]
+
+# Standard output then has just the list, without its remarks and unused textures.
+BUTTON = b"""\
+screen 20 10
+# a remark
+texture unused 1 1
+00ff00
+texture pill 9 1
+00000000 ff000080 ff0000 ff0000 ff0000 ff0000 ff0000 ff000080 00000000
+image blend pill 3 4 # button
+"""
+TRIMMED_BUTTON = b"""\
+screen 20 10
+texture pill 9 1
+00000000 ff000080 ff0000 ff0000 ff0000 ff0000 ff0000 ff000080 00000000
+image blend pill 4 4 1 1 1 0  # button
+image copy pill 5 4 5 1 2 0  # button
+image blend pill 10 4 1 1 7 0  # button
+"""
+Path("button").write_bytes(BUTTON)
+assert run("trim ../button -o /dev/stdout --op-cost 2")[0] == TRIMMED_BUTTON

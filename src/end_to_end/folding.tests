@@ -296,3 +296,23 @@ test "two faint fills aren't folded, so they stay" {
 
     """
 }
+
+test "two faint fills aren't waste, even if their layer changes no pixel" {
+  result = trim_recording("""
+    screen 20 10
+    layer 1 0 0 20 10 # fade
+    fill blend 0000000c 0 0 20 10 # tint
+    fill blend 0000000c 0 0 20 10 # second tint
+    unlayer
+    """)
+  expect result.report == """
+                      recorded  trimmed
+    operations               3        3
+    pixels written         600      600
+    pixels blended         600      600
+    writes per pixel      3.00     3.00
+
+    No paint was wasted.
+
+    """
+}

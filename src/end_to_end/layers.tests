@@ -128,6 +128,7 @@ test "a mistake with layers is refused, and nothing is written" {
     ("line 4: there's no clip to undo", "clip 0 0 5 5\n{layer}unclip\nunlayer\n"),
     ("line 4: there's no layer to close", "{layer}unlayer\nunlayer\n"),
     ("line 66: too many layers are open", layer.repeat(65) + "unlayer\n".repeat(65)),
+    ("line 3: the list ends before this texture's last row", "{layer}texture t 1 2\nff0000\n"),
     (
       "line 3: this layer is never closed",
       "{layer}layer 64 0 0 5 5\nlayer 32 0 0 2 2\nunlayer\nfill copy ff0000 0 0 5 5\n",
