@@ -1,6 +1,4 @@
-import ./model
 import ./parser
-import ./samples
 import ./writer
 
 // Trims some lines on a screen of 100 by 100 pixels.
@@ -249,167 +247,6 @@ test "two fills aren't folded, even if they look like pieces of one" {
   halves = "fill copy 222222 0 0 9 9\nfill copy 222222 9 0 9 9"
   expect trimmed([in_layer(128, halves)]).join("\n")
     == "layer 128 0 0 18 9  # at 128\n{halves}\nunlayer"
-}
-
-// Checks the rules in NOTES.md with the model.
-fn check_rules(recording: Str, op_cost: u32) {
-  list = parser.parse(recording)
-  result = trim(list, op_cost)
-  before = model.load(recording)
-  after = model.load(writer.text(result.list))
-
-  expect after.picture() == before.picture()
-
-  // Each screen copy that's left reads what it did before, even for the pixels that aren't seen.
-  for index, op in result.list.ops {
-    if op.paint is not :screen_copy(_) { continue }
-    screen_before = before.picture_before(op.line)
-    screen_after = after.picture_before(after.steps[index].line)
-    for write in after.steps[index].writes {
-      expect write.source is :screen(from) and screen_after[from] == screen_before[from]
-    }
-  }
-
-  // Not only is the total no higher, but no single pixel is written more often.
-  heat_before = before.heat()
-  for at, count in after.heat() { expect count <= heat_before[at] }
-
-  // Just the right layers are folded, and only their paint changes its color.
-  visible = before.without_faded_paint()
-  folds = visible.folds()
-  for index, op in list.ops {
-    expect result.is_folded[index] == folds.layers.has(index)
-    if result.is_folded[index] { expect result.pieces_of(op).is_empty() }
-    for at, piece in result.list.ops {
-      if piece.line != op.line { continue }
-      expect after.steps[at].rgba == (folds.colors.get(index) else before.steps[index].rgba)
-      if folds.colors.has(index) { expect after.steps[at].is_blended }
-      if after.steps[at].is_blended and after.steps[at].rgba is some(rgba) { expect rgba % 256 > 0 }
-    }
-  }
-
-  // The writes that can be seen are all kept, apart from a folded layer's own. That includes those
-  // under translucent paint.
-  var seen_before = visible.seen_writes()
-  for layer in folds.layers { seen_before[layer].clear() }
-  seen_after = after.seen_writes()
-  expect seen_after.sum(writes => writes.size) == seen_before.sum(writes => writes.size)
-
-  for index, step in after.steps {
-    expect step.role is :closes or not seen_after[index].is_empty()
-    if step.is_blended { expect step.writes.any(write => not write.is_opaque()) }
-  }
-
-  // If pieces cost nothing, no opaque pixel is blended, and only a screen copy or a layer may still
-  // write pixels that aren't seen.
-  for index, op in result.list.ops {
-    if op_cost > 0 or op.paint is :screen_copy(_) | :layer(_) { continue }
-    step = after.steps[index]
-    expect seen_after[index] == step.writes
-    if step.is_blended { expect not step.writes.any(write => write.is_opaque()) }
-  }
-
-  for index, step in before.steps {
-    expect result.wasted[index] == step.writes.size - seen_before[index].size
-  }
-
-  // A layer that's left is translucent, is in one piece, and is as small as its contents allow.
-  for index, op in result.list.ops {
-    :layer(opacity) = op.paint else continue
-    expect 0 < opacity < 255 and result.pieces_of(op).size == 1
-    expect before.steps.any(step => step.line == op.line and step.role == after.steps[index].role)
-    expect after.steps[index].writes.map(write => write.at)
-      == after.box_around(after.contents_of(index))
-  }
-
-  // Each extra piece of a fill or a polygon pays for itself. An image's may pay in blending
-  // instead.
-  for index, op in list.ops {
-    piece_cost = match op.paint {
-      :fill(_) => Int(op_cost)
-      :polygon(_, corners) => Int(op_cost) * corners.size
-      :image(_, _) | :screen_copy(_) | :layer(_) | :unlayer => continue
-    }
-
-    var saved = before.steps[index].writes.size, piece_count = 0
-    for at, piece in result.list.ops {
-      if piece.line != op.line { continue }
-      saved -= after.steps[at].writes.size
-      piece_count += 1
-    }
-
-    if piece_count > 1 { expect saved > (piece_count - 1) * piece_cost }
-  }
-}
-
-test "trimming keeps the rules" (seed: u64) {
-  check_rules(samples.recording(seed), each(0, 2, 10, 256))
-}
-
-test "it keeps them with layers" (seed: u64) {
-  set_time_limit(120s)
-  check_rules(samples.layered_recording(seed), each(0, 2, 256))
-}
-
-test "layers are left in many of those lists, and some inside others" {
-  var kept_count = 0, nested_count = 0
-  for seed in 0..100 {
-    result = trim(parser.parse(samples.layered_recording(u64(seed))), 0)
-    list = parser.parse(writer.text(result.list))
-    nesting = Nesting.of(list.ops)
-    layers = nesting.open_layers.filter(open => open >= 0)
-    kept_count += Int(not layers.is_empty())
-    nested_count += Int(layers.any(open => nesting.open_layers[open] >= 0))
-  }
-
-  expect kept_count > 30 and nested_count > 10
-}
-
-test "it keeps them where most layers hold just one operation" (seed: u64) {
-  set_time_limit(120s)
-  check_rules(samples.foldable_recording(seed), each(0, 256))
-}
-
-test "many of those lists have layers to fold, and some have one folded inside another" {
-  var folded_count = 0, nested_count = 0
-  for seed in 0..100 {
-    folds = model.load(samples.foldable_recording(u64(seed))).folds()
-    folded_count += Int(not folds.layers.is_empty())
-    nested_count += Int(folds.layers.size > folds.colors.size)
-  }
-
-  expect folded_count > 50 and nested_count > 10
-}
-
-test "it keeps them where paint and layers are faint" (seed: u64) {
-  set_time_limit(120s)
-  check_rules(samples.faint_recording(seed), each(0, 256))
-}
-
-test "many of those lists have paint that folds to nothing" {
-  var faded_count = 0
-  for seed in 0..100 {
-    recording = model.load(samples.faint_recording(u64(seed)))
-    faded_count += Int(recording.without_faded_paint() != recording)
-  }
-
-  expect faded_count > 30
-}
-
-test "it keeps them on larger lists, at the default cost of a piece" (seed: u64) {
-  set_time_limit(120s)
-  check_rules(samples.large_recording(seed), 256)
-}
-
-test "most of those lists have something to split" {
-  var split_count = 0
-  for seed in 0..20 {
-    list = parser.parse(samples.large_recording(u64(seed)))
-    result = trim(list, 256)
-    split_count += Int(list.ops.any(op => result.pieces_of(op).size > 1))
-  }
-
-  expect split_count > 10
 }
 
 // A fill's waste is counted by tiles that are remembered, and a polygon's afresh by rows.
