@@ -233,7 +233,7 @@ These are only tested:
 Two models that share no code with the program check it from text to text, on a screen that starts
 out full of leftovers. src/model.tests works a pixel at a time, on generated lists of up to 40
 commands and 140 by 70 pixels, and on small screens with layers up to four deep. It checks the rules
-above, which layers fold, the counts of waste and the heat map's counts. test/model.py checks the
+above, which layers fold, the counts of waste and the heat map's counts. test/helpers/model.py checks the
 picture, the writes, the report's totals and the heat map on lists of up to 1,500 operations and
 1920 by 1080 pixels, in which hundreds are split at the default cost, and on two of up to 400
 operations with layers. Larger lists, up to the largest screen and the most layers, are only

@@ -77,14 +77,14 @@ claim never uses files except [files.read, save]
 
 fn main() -> u8 {
   command = cli.read<Command>("overdraw") catch error { return cli.report(error) }
-  run(command) catch failure {
+  attempt_during(command) catch failure {
     return io.report(failure.exit_code, "overdraw: {system.unquoted_line(failure.message)}")
   }
 
   0
 }
 
-fn run(command: Command) {
+fn attempt_during(command: Command) {
   match command {
     :trim(list, options) => run_trim(list.path(), options)
     :render(list, options) => run_render(list.path(), options.out.path())

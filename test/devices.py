@@ -2,13 +2,12 @@
 """Names one file in each pair of roles, which is only allowed of a character device."""
 import os
 import pty
-import subprocess
 import termios
 import threading
 from itertools import product
 from pathlib import Path
 
-RECORDING = b"screen 4 4\nfill blend 111111 0 0 4 4\nfill blend 222222 0 0 4 4\n"
+from helpers.program import RECORDING, attempt, refusal
 
 # Each has the two names as {0} and {1}, and the refusal that a plain file or a pipe gets.
 COMMANDS = [
@@ -19,12 +18,6 @@ COMMANDS = [
 ]
 
 
-def run(command, **streams):
-    streams = {"stdout": subprocess.PIPE, "stderr": subprocess.PIPE, **streams}
-    done = subprocess.run([os.environ["PROGRAM"], *command.split()], timeout=60, **streams)
-    return done.returncode, done.stdout, done.stderr.decode()
-
-
 def reads_it(command):
     return command.split()[1] == "{0}"
 
@@ -32,7 +25,7 @@ def reads_it(command):
 def with_plain_files(command):
     """Returns what's written to the two names and then printed, if they're different files."""
     Path("first").write_bytes(RECORDING)
-    _, report, _ = run(command.format("first", "second"))
+    _, report, _ = attempt(command.format("first", "second"))
     written = b"" if reads_it(command) else Path("first").read_bytes()
     return written + Path("second").read_bytes(), report
 
@@ -46,8 +39,8 @@ def on_terminal(command, names):
     termios.tcsetattr(terminal, termios.TCSANOW, settings)
     os.write(master, RECORDING + b"\x04")
     names = [name or os.ttyname(terminal) for name in names]
-    outcome = run(command.format(*names), stdin=terminal, stdout=terminal)
-    assert outcome == (0, None, ""), (command, names, outcome)
+    outcome = attempt(command.format(*names), stdin=terminal, stdout=terminal)
+    assert outcome == (0, None, b""), (command, names, outcome)
 
     os.write(terminal, b"the end")
     shown = b""
@@ -69,16 +62,16 @@ for command, message in COMMANDS:
         assert on_terminal(command, names) == written + report, (command, names)
 
     # As a list, /dev/null is empty, which is a mistake of its own.
-    no_screen = "overdraw: line 1: a list has to begin with `screen WIDTH HEIGHT`\n"
-    expected = (1, b"", no_screen) if reads_it(command) else (0, report, "")
-    assert run(command.format("/dev/null", "/dev/null")) == expected, command
+    no_screen = refusal("line 1: a list has to begin with `screen WIDTH HEIGHT`", exit_code=1)
+    expected = no_screen if reads_it(command) else (0, report, b"")
+    assert attempt(command.format("/dev/null", "/dev/null")) == expected, command
 
-    refusal = (2, b"", f"overdraw: {message}\n")
-    assert run(command.format("plain", "plain")) == refusal, command
+    refused = refusal(message)
+    assert attempt(command.format("plain", "plain")) == refused, command
     assert Path("plain").read_bytes() == RECORDING
 
     if reads_it(command):
         threading.Thread(target=Path("pipe").write_bytes, args=[RECORDING], daemon=True).start()
     else:
-        assert run(command.format("/dev/stdout", "/dev/stdout")) == refusal, command
-    assert run(command.format("pipe", "pipe")) == refusal, command
+        assert attempt(command.format("/dev/stdout", "/dev/stdout")) == refused, command
+    assert attempt(command.format("pipe", "pipe")) == refused, command

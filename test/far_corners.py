@@ -2,7 +2,7 @@
 """Checks that the parts of a polygon outside the screen or its clip take little time."""
 import random
 
-from timing import render, trim
+from helpers.timing import render, trim
 
 PAGE = "fill blend ffffff 0 0 3840 2160"
 

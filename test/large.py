@@ -1,22 +1,13 @@
 #!/usr/bin/env python3
 """Trims large lists with the built program, and checks that each renders the same afterward."""
 import filecmp
-import os
 import random
 import re
-import subprocess
 
-from pictures import read_png
+from helpers.pictures import read_png
+from helpers.program import DEMOS, run
 
-PROGRAM = os.environ["PROGRAM"]
-DEMO = os.path.join(os.path.dirname(os.path.abspath(__file__)), "..", "demo", "dashboard.txt")
 rng = random.Random(1)
-
-
-def run(*arguments):
-    # Each run takes a few seconds at most, so the limit only catches a search that has blown up.
-    done = subprocess.run([PROGRAM, *arguments], check=True, stdout=subprocess.PIPE, timeout=60)
-    return done.stdout.decode()
 
 
 def check(path):
@@ -95,7 +86,7 @@ def table():
         yield from (f"fill blend 2060c0 {x} {y} 60 30" for x in range(0, 3840, 80))
 
 
-before, after = check(DEMO)
+before, after = check(DEMOS / "dashboard.txt")
 assert after < before / 4
 heat = read_png("heat.png")
 assert (len(heat[0]), len(heat)) == (800, 500)

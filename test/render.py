@@ -1,10 +1,10 @@
 #!/usr/bin/env python3
 """Checks that another decoder reads back the pixels that the built program drew."""
-import os
 import random
-import subprocess
+from pathlib import Path
 
-from pictures import read_png
+from helpers.pictures import read_png
+from helpers.program import run
 
 WIDTH, HEIGHT = 300, 400
 rng = random.Random(1)
@@ -24,7 +24,6 @@ for x in range(WIDTH):
     for y in range(WIDTH, WIDTH + 20):
         fill(rng.randrange(1 << 24), x, y, 1)
 
-with open("list", "w") as file:
-    file.write("\n".join(lines))
-subprocess.run([os.environ["PROGRAM"], "render", "list", "-o", "out.png"], check=True)
+Path("list").write_text("\n".join(lines))
+run("render", "list", "-o", "out.png")
 assert read_png("out.png") == expected

@@ -1,10 +1,11 @@
 #!/usr/bin/env python3
 """Rewrites a recording while the built program reads it, as a recorder's next frame would."""
 import os
-import subprocess
 import threading
 from itertools import cycle
 from pathlib import Path
+
+from helpers.program import attempt, refusal
 
 COMMANDS = ["trim in -o out --heat-map heat", "render in -o out"]
 
@@ -17,7 +18,7 @@ def frame(color):
 RED, GREEN = frame("ff0000"), frame("00ff00")
 
 
-def run(command, change):
+def attempt_during(command, change):
     """Keeps calling `change` with each frame in turn, for as long as the command runs."""
     Path("in").write_bytes(RED)
     for name in ["out", "heat"]:
@@ -34,8 +35,7 @@ def run(command, change):
     recorder = threading.Thread(target=record)
     recorder.start()
     try:
-        arguments = [os.environ["PROGRAM"], *command.split()]
-        return subprocess.run(arguments, capture_output=True, text=True, timeout=60)
+        return attempt(command)
     finally:
         is_done.set()
         recorder.join()
@@ -53,10 +53,9 @@ def replace(recording):
 
 
 for command in COMMANDS:
-    done = run(command, overwrite)
-    outcome = (done.returncode, done.stdout, done.stderr)
-    assert outcome == (2, "", "overdraw: the list changed while it was read\n"), outcome
+    outcome = attempt_during(command, overwrite)
+    assert outcome == refusal("the list changed while it was read"), outcome
     assert Path("out").read_text() == Path("heat").read_text() == "old"
 
-assert run(COMMANDS[0], replace).returncode == 0
+assert attempt_during(COMMANDS[0], replace)[0] == 0
 assert Path("out").read_bytes() in [RED, GREEN]

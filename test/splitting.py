@@ -1,20 +1,14 @@
 #!/usr/bin/env python3
 """Trims lists that have a lot to split at the default cost, and checks them with model.py."""
-import os
 import random
 import re
-import subprocess
 from collections import Counter
 
-from model import Screen
-from pictures import read_png
+from helpers.model import Screen
+from helpers.pictures import read_png
+from helpers.program import DEMOS, run
 
-DEMOS = os.path.join(os.path.dirname(os.path.abspath(__file__)), "..", "demo")
 rng = random.Random(1)
-
-
-def run(*arguments):
-    return subprocess.check_output([os.environ["PROGRAM"], *arguments], text=True, timeout=60)
 
 
 def check(recording):
@@ -113,12 +107,7 @@ def with_lone_layers(recording, width, height):
     return "\n".join(lines)
 
 
-def read_demo(name):
-    with open(os.path.join(DEMOS, name)) as file:
-        return file.read()
-
-
-demo, fading = read_demo("dashboard.txt"), read_demo("fading-dialog.txt")
+demo, fading = ((DEMOS / name).read_text() for name in ["dashboard.txt", "fading-dialog.txt"])
 check(demo)
 check(fading)
 

@@ -3,7 +3,7 @@
 import random
 import re
 
-from timing import render, trim
+from helpers.timing import render, trim
 
 rng = random.Random(1)
 

@@ -1,4 +1,4 @@
-"""Reads a PNG with Python's own zlib, for the scripts in this folder."""
+"""Reads a PNG with Python's own zlib."""
 import struct
 import zlib
 
