@@ -3,8 +3,10 @@
 import random
 from pathlib import Path
 
+from helpers.checks import check_render
+from helpers.frames import frame
 from helpers.pictures import read_png
-from helpers.program import run
+from helpers.program import read_demo, run
 
 WIDTH, HEIGHT = 300, 400
 rng = random.Random(1)
@@ -27,3 +29,7 @@ for x in range(WIDTH):
 Path("list").write_text("\n".join(lines))
 run("render", "list", "-o", "out.png")
 assert read_png("out.png") == expected
+
+# Other scripts rely on `render`, so it's compared with the model at a real size too.
+check_render(read_demo("dashboard.txt"))
+check_render(frame(640, 480, 200, 400))

@@ -11,6 +11,10 @@ RECORDING = b"screen 4 4\nfill blend 111111 0 0 4 4\nfill blend 222222 0 0 4 4\n
 TRIMMED = b"screen 4 4\nfill copy 222222 0 0 4 4\n"
 
 
+def read_demo(name):
+    return (DEMOS / name).read_text()
+
+
 def outcome_of(command, timeout=60, **options):
     """Returns a command's exit code, standard output and standard error."""
     options = {"stdout": subprocess.PIPE, "stderr": subprocess.PIPE, **options}
