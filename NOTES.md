@@ -64,8 +64,8 @@ These are the ones that neither SPEC.md nor README.md gives.
 - The list is saved before the heat map, and the report is printed last.
 - The report also goes to standard error if standard output is the recording, or if the system can't
   tell. It always stays on standard output if that's a terminal or /dev/null.
-- A file that's named twice, even through a link, is refused before anything is written. But if one
-  output is a link to the other, and that doesn't exist yet, the list is saved and only the heat map
-  is refused.
+- A plain file or a pipe that's named twice, even through a link, is refused before anything is
+  written. But if one output is a link to the other, and that doesn't exist yet, the list is saved
+  and only the heat map is refused.
 - The only devices that can be outputs are terminals and /dev/null, which can't be named by a link.
   Any other gives exit code 3, whether it's named once or twice.
