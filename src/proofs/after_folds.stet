@@ -483,10 +483,6 @@ proof fn Progress.is_one_paint(self, i: Int) {
   }
 
   prove every piece in pieces {
-    has_same_shape(piece.paint, @ops[i].paint) and plain_color(piece) == plain_color(model)
-  }
-
-  prove every piece in pieces {
     piece.mode == @ops[i].mode or piece.mode is :blended or plain_color(model).is_opaque()
   }
 }
@@ -507,7 +503,6 @@ pub proof fn Progress.lone_paint(self, first: Int, last: Int, color: Color) {
   }
 
   @has_one_paint(first, last)
-  prove @is_right_at(only) and is_valid_group(@unfolded, @ops, only)
   @is_one_paint(only)
   @keeps_lines(only)
   prove any x: Int, y: Int { affects(contents[0], x, y) }
@@ -807,9 +802,7 @@ pub proof fn Progress.vanishes_alike(self, i: Int) {
   require @is_right(), @is_sized(), can_replace_list(@unfolded, @ops), 0 <= i < @ops.size
   claim if is_in_vanished_layer(@ops, @unfolded, i) { is_in_vanished_layer(@ops, @groups, i) }
 
-  prove every j in 0..@ops.size { not @unfolded[j].is_empty() or @groups[j].is_empty() } by {
-    prove @is_right_at(j)
-  }
+  prove every j in 0..@ops.size { not @unfolded[j].is_empty() or @groups[j].is_empty() }
 }
 
 pub proof fn Progress.copy_reads_the_same(self, i: Int) {

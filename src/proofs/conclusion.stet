@@ -58,9 +58,6 @@ pub proof fn two_faint_fills_stay(ops: [Op], groups: [List<Op>], x: Int, y: Int)
   claim times_written(groups[1], x, y) == 1, times_written(groups[2], x, y) == 1
 
   prove every i in 1..3 { not is_erasing(ops[..i]) and not is_covered(ops, i, 4, x, y) }
-  prove every first in 0..4, last in 0..4 {
-    not is_layer(ops, first, last) or (first, last) == (0, 3)
-  }
 
   prove not is_waste(ops, 1) and not is_waste(ops, 2)
   prove not folds_to_nothing(ops, 0, 3)

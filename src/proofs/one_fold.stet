@@ -109,7 +109,6 @@ proof fn stay_alike(
       } else if first >= 0 {
         // The layer was opened in the shared part, so both lists have the same beneath it.
         prove (ops + rest)[..first] == (others + rest)[..first]
-        prove (ops + rest)[first] == (others + rest)[first]
       }
     }
   }

@@ -56,7 +56,6 @@ pub proof fn pieces_paint(
   if pieces.size > 0 {
     spec others = pieces[..pieces.size - 1]
     pieces_paint(earlier, others, color, mode, start, x, y)
-    prove (earlier + pieces)[..earlier.size + pieces.size - 1] == earlier + others
   }
 }
 

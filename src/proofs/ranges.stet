@@ -123,7 +123,6 @@ pub proof fn drop_empty_layer(
   prove every i in first..last { hide_alike(joined(next[i + 1..]), joined(groups[i + 1..])) } by {
     no_pieces(groups, i + 1, last)
     no_pieces(next, i + 1, last + 1)
-    split_between(groups, i + 1, last)
     split_between(next, i + 1, last + 1)
   }
 

@@ -65,8 +65,6 @@ pub proof fn add_paint(now: Progress, index: Int, pieces: [Op]) {
   ranges.add_paint(next.unfolded, now.ops, index)
   split_at(next.unfolded, index)
   now.add(next, index)
-  nesting_step(now.ops, index)
-  prove joined(next.groups[index..index + 1]) == pieces
   vanishing.paint_has_its_own_color(pieces, now.ops, index, later)
 }
 
@@ -76,8 +74,6 @@ pub proof fn erase_layer(now: Progress, first: Int, last: Int) {
   claim joined(now.unfolded[first..]) == joined(now.unfolded[last + 1..])
 
   ranges.erase_layer(now.unfolded, now.ops, first, last)
-  nesting_step(now.ops, last)
-  no_pieces(now.groups, first, last + 1)
 }
 
 pub proof fn unwrap_layer(now: Progress, after: Progress, first: Int, last: Int) {
@@ -87,12 +83,7 @@ pub proof fn unwrap_layer(now: Progress, after: Progress, first: Int, last: Int)
   claim joined(now.unfolded[first..last + 1]) == joined(now.unfolded[first + 1..last])
   claim joined(now.unfolded[first..]) == joined(now.unfolded[first + 1..])
 
-  prove now.unfolded[last] == after.unfolded[last] and now.groups[last] == after.groups[last]
-
   ranges.unwrap_layer(now.unfolded, now.ops, first, last)
-  nesting_step(now.ops, first)
-  nesting_step(now.ops, last)
-  split_layer(now.groups, first, last)
 }
 
 pub proof fn add_unlayer(now: Progress, last: Int) {
@@ -103,7 +94,6 @@ pub proof fn add_unlayer(now: Progress, last: Int) {
   claim joined(next.groups) == [now.ops[last]] + joined(now.groups)
   claim hide_alike(joined(next.unfolded[last..]), joined(now.unfolded[last + 1..]))
 
-  split_at(next.unfolded, last)
   now.add(next, last)
 }
 
@@ -125,10 +115,6 @@ pub proof fn add_contents(now: Progress, after: Progress, first: Int, last: Int)
   claim now.is_at_layer(first, last), now.ends_like(after, last + 1)
   claim joined(now.groups)
     == joined(now.groups[first + 1..last]) + [now.ops[last]] + joined(after.groups)
-
-  prove now.groups[last] == [now.ops[last]] and now.groups[last + 1..] == after.groups[last + 1..]
-  prove now.unfolded[last] == [now.ops[last]]
-    and now.unfolded[last + 1..] == after.unfolded[last + 1..]
 
   now.contents(first, last)
   after.hides_alike(last + 1)

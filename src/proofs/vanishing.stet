@@ -1,19 +1,16 @@
 // Why a layer that's dropped with some paint still in it `folds_to_nothing`: that paint has the
 // color that its folds give it, and all the rest of the layer is waste.
-import ../color { Color, Pixel }
+import ../color { Color }
 import ../display_list { Op }
 import ../fold { is_color_for }
 import ../nesting { are_lines_rising, is_nested }
-import ../spec/meaning { fading_layer, hides, is_paint, opacity_of, open_layer, painted }
+import ../spec/meaning { fading_layer, hides, is_paint, opacity_of, open_layer }
 import ../spec/terms {
   are_lean, are_pieces_of, blended_color, color_in_layer, fold_outward, folded_color,
-  folds_to_nothing, is_cleared_by, is_covered, is_exact_for, is_layer, is_plain, is_waste, joined,
-  plain_color,
+  folds_to_nothing, is_covered, is_exact_for, is_layer, is_plain, is_waste, joined,
 }
 import ./after_folds { Progress, first_left }
-import ./before_folds {
-  can_replace_range, ends_vanished_layer, hides_only_covered, keeps_paint, nesting_step, split_at,
-}
+import ./before_folds { can_replace_range, hides_only_covered }
 import ./one_fold { are_recolored }
 
 // If some pieces begin with a fill or a polygon, it's been folded out of each layer inside `layer`.
@@ -29,12 +26,6 @@ pub spec fn is_folded_up_to(pieces: [Op], ops: [Op], layer: Int) -> Bool {
 pub proof fn paint_has_its_own_color(pieces: [Op], ops: [Op], i: Int, later: [Op]) {
   require 0 <= i < ops.size, are_pieces_of(pieces, ops[i]), are_lean(pieces, later)
   claim is_folded_up_to(pieces, ops, fading_layer(ops[..i]))
-
-  if pieces.first() is some(piece) and is_plain(piece.paint) {
-    prove piece.mode == ops[i].mode or plain_color(piece).is_opaque()
-    prove blended_color(piece) == blended_color(ops[i])
-    prove color_in_layer(ops, i, fading_layer(ops[..i])) == blended_color(piece)
-  }
 }
 
 proof fn fold_once_more(ops: [Op], from: Int, color: Color, layer: Int, inside: Color) {
@@ -65,11 +56,6 @@ proof fn lone_paint_color(now: Progress, first: Int, last: Int, folded: Color) {
     folded == folded_color(contents[0], opacity)
 
   now.lone_paint(first, last, folded)
-  prove every i in 0..now.ops.size { i == only or now.ops[i].line != now.ops[only].line }
-  spec model = contents[contents.size - 1]
-  prove every below: Pixel {
-    painted(blended_color(model), :blended, below) == painted(plain_color(model), model.mode, below)
-  }
 }
 
 pub proof fn fold_gives_its_color(
@@ -91,25 +77,6 @@ pub proof fn fold_gives_its_color(
   spec only = first_left(now.groups)
   lone_paint_color(now, first, last, folded)
   fold_once_more(now.ops, only, blended_color(now.ops[only]), first, blended_color(contents[0]))
-  prove color_in_layer(now.ops, only, fading_layer(now.ops[..first])) == blended_color(pieces[0])
-}
-
-// A layer that fades some paint has been open since it began.
-proof fn stays_fading(ops: [Op], end: Int) {
-  require 0 <= end <= ops.size
-  decreases end
-
-  spec first = fading_layer(ops[..end])
-  claim every i in first + 1..=end { fading_layer(ops[..i]) >= first }
-
-  if first >= 0 and first + 1 < end {
-    spec last = end - 1
-    nesting_step(ops, last)
-    stays_fading(ops, last)
-    if ops[last].paint is :unlayer and open_layer(ops[..last]) >= 0 {
-      stays_fading(ops, open_layer(ops[..last]))
-    }
-  }
 }
 
 // What's covered after a layer is covered for the paint inside it too.
@@ -118,12 +85,9 @@ proof fn covers_contents(ops: [Op], i: Int, last: Int, x: Int, y: Int) {
   require is_covered(ops, last, ops.size, x, y)
   claim is_covered(ops, i, ops.size, x, y)
 
-  nesting_step(ops, last)
-  prove fading_layer(ops[..last + 1]) <= i
+  // Once the layer is closed, neither it nor a layer inside it fades any later paint.
   prove every j in last + 1..ops.size {
     if fading_layer(ops[..j]) <= last { fading_layer(ops[..j]) <= i }
-  } by {
-    stays_fading(ops, j)
   }
 }
 
@@ -133,8 +97,6 @@ proof fn contents_hide_only_covered(groups: [List<Op>], ops: [Op], first: Int, l
   require hides_only_covered(joined(groups[last + 1..]), ops, last)
   claim hides_only_covered(joined(groups[i + 1..]), ops, i)
 
-  split_at(groups, last)
-  prove fading_layer(ops[..last]) <= first
   prove every x: Int, y: Int {
     if hides(joined(groups[i + 1..]), x, y) { is_covered(ops, i, ops.size, x, y) }
   } by {
@@ -152,13 +114,6 @@ proof fn is_waste_or_vanished(groups: [List<Op>], ops: [Op], first: Int, last: I
   require not is_paint(ops[i]) or groups[i].is_empty()
   claim is_waste(ops, i)
     or any inner in first + 1..i, end in i..last { folds_to_nothing(ops, inner, end) }
-
-  prove keeps_paint(groups, ops, i, last) and hides_only_covered(joined(groups[i + 1..]), ops, i)
-  prove every end in i..last {
-    if ends_vanished_layer(groups, ops, end) {
-      open_layer(ops[..end]) > first and folds_to_nothing(ops, open_layer(ops[..end]), end)
-    }
-  }
 }
 
 pub proof fn layer_folds_to_nothing(now: Progress, first: Int, last: Int, folded: Color) {
@@ -174,8 +129,6 @@ pub proof fn layer_folds_to_nothing(now: Progress, first: Int, last: Int, folded
 
   spec only = first_left(now.groups)
   now.lone_paint(first, last, folded)
-  lone_paint_color(now, first, last, folded)
-  prove is_cleared_by(ops, only, first)
   prove every i in first + 1..last {
     hides_only_covered(joined(now.unfolded[i + 1..]), ops, i)
   } by {
